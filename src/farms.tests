@@ -1,0 +1,36 @@
+import test_tabs
+import server/scenarios { anonymous, kill, start }
+import ./account { joined }
+import ./main { play }
+
+pub fn profile_of(name: Str) -> Profile {
+  Profile {
+    name: "Ferme {name}",
+    town: "Melle",
+    goats: 120,
+    parlor: :parallel,
+    can_run: [:parallel],
+  }
+}
+
+test "a farmer registers a farm, which is still there after a restart" with scenarios, test_tabs {
+  play(() => {
+    ann = joined("ann")
+    tab = ann.open_tab("/")
+    tab.type("Farm name", "Ferme ann")
+    tab.type("Town", "Melle")
+    tab.type("Goats in milk", "120")
+    tab.type("Your parlor", "Parallel parlor")
+    tab.click("Save my farm")
+    expect tab.is_visible("Tick at least one kind of parlor that you can run.")
+    tab.click("Parallel parlor")
+    tab.click("Save my farm")
+    expect tab.is_visible("Your farm has been saved.")
+
+    kill()
+    start([])
+    expect ann.send(Server.farms.mine()) == profile_of("ann")
+    expect joined("bo").send(Server.farms.mine()) is none
+    expect anonymous().send(Server.farms.mine()) fails e and e.kind is :signed_out
+  })
+}
