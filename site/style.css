@@ -1,8 +1,42 @@
 @import "stet/look";
 
-/* The build works out the page's colors from this one. `stet doc PAGE-PARTS.look` has the other settings, and the classes. */
-@palette { color: #0f766e }
+@palette { color: #3f6b3a; gray: warm }
 
+:root {
+  --font-size: 15px;
+  --font-heading: "Iowan Old Style", "Palatino Linotype", Charter, Georgia, serif;
+  --radius: 10px;
+  --background: light-dark(#fdfbf5, #171613);
+  --milk: light-dark(#f0ebdd, #2c2a25);
+}
+
+/* Each kind of day has the same color on every screen. */
+.dry { --fill: light-dark(#b9d3a4, #47653a); --on-fill: light-dark(#22391c, #f1f7ec) }
+.vacation { --fill: #f2b84b; --on-fill: #3d2a00; --wash: light-dark(#fdf0d0, #43351a) }
+.relief { --fill: light-dark(#33679b, #7fb0e0); --on-fill: light-dark(#fff, #0c2238); --wash: light-dark(#dfebf7, #1f3347) }
+
+.brand {
+  display: flex;
+  align-items: center;
+  gap: .6rem;
+  color: inherit;
+  font: 600 1.15rem var(--font-heading);
+  text-decoration: none;
+}
+.brand img { width: 2rem; height: 2rem }
+.shell > main { max-width: 72rem }
+.shell h1 { font-size: 1.9rem }
+.shell h2 { font-size: 1.25rem }
+.lobby { max-width: 32rem }
+
+/* Forms */
+form:has(.fields) { max-width: 52rem }
+.fields { display: grid; grid-template-columns: repeat(auto-fit, minmax(min(13rem, 100%), 1fr)); gap: 1rem }
+.choices { display: grid; grid-template-columns: repeat(auto-fill, minmax(min(15rem, 100%), 1fr)); gap: .5rem 1rem }
+.choices label { padding: .6rem .75rem; border: 1px solid var(--border); border-radius: var(--radius) }
+.choices label:has(:checked) { border-color: var(--ring); background: var(--selected) }
+
+/* Signing in */
 .sign-in { width: 100%; max-width: 24rem; margin-inline: auto }
 .signed-out { visibility: hidden }
 .sign-in-again { width: 26rem; border: 0; background: none; box-shadow: none }
@@ -10,8 +44,3 @@
 .sign-in-again > .row { order: -1 }
 .sign-in-again::backdrop { background: var(--background) }
 fieldset[name=code] { display: contents }
-
-.fields { display: grid; grid-template-columns: repeat(auto-fit, minmax(13rem, 1fr)); gap: 1rem }
-.choices { display: grid; grid-template-columns: repeat(auto-fill, minmax(16rem, 1fr)); gap: .5rem 1rem }
-.choices label { padding: .6rem .75rem; border: 1px solid var(--border); border-radius: var(--radius) }
-.choices label:has(:checked) { border-color: var(--ring); background: var(--selected) }

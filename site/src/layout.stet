@@ -1,26 +1,81 @@
 // What the screens share.
+import avatar { Avatar }
+import icons { Icon }
+import messages { translate }
+import router
+import widgets/dialog
+import widgets/menus
 import widgets/toasts
+import widgets/tooltips
+import ../../src/account
 import ./sign_in { SignInAgain }
 
 // Goes around every screen.
 pub view Layout(children: view()) {
-  <title>"Milking Weeks"</title>
+  <title>{translate("Milking Weeks")}</title>
   if Server.session_ended { <SignInAgain/> }
 
-  // Put any header in here too. An invisible screen keeps its typing and its scroll position.
-  <div class.signed-out={Server.session_ended}>
-    <main class="flow narrow">children()</main>
-  </div>
+  // An invisible screen keeps its typing and its scroll position.
+  <div class.signed-out={Server.session_ended}>children()</div>
 
   // The last title wins, and the screen's may be private.
-  if Server.session_ended { <title>"Sign in again"</title> }
+  if Server.session_ended { <title>{translate("Sign in again")}</title> }
 }
 
 // Goes around the screens that need an account.
 pub view Shell(children: view()) in Layout {
-  <button on.click={Server.sign_out("/")}>"Sign out"</button>
-  children()
+  live name = await Server.account.my_name()
+  live is_adviser = await Server.account.is_adviser()
+
+  // Shows what partners and advisers have done meanwhile.
+  task live { await Server.follow_changes() }
+
+  <div class="shell">
+    <header>
+      <Brand/>
+      <nav>
+        <a href="/" aria-current={current([""])}>
+          <Icon name={icons.warehouse}/>{translate("My farm")}
+        </a>
+        if @is_adviser {
+          <a href="/people" aria-current={current(["people"])}>
+            <Icon name={icons.users}/>{translate("People")}
+          </a>
+        }
+      </nav>
+      <div class="row"><AccountMenu name={@name}/></div>
+    </header>
+    <main class="flow">children()</main>
+  </div>
+  <dialog.ConfirmDialog/>
   <toasts.ToastList/>
+  <tooltips.Tooltips/>
+}
+
+// A link is the current one while the address begins with one of its sections.
+fn current(sections: [Str]) -> Text? {
+  section = router.segments().first() else ""
+  if sections.has(section) { "page" } else { none }
+}
+
+pub view Brand() {
+  <a class="brand" href="/"><img src="/goat.svg" alt=""/>{translate("Milking Weeks")}</a>
+}
+
+view AccountMenu(name: Str) {
+  <menus.Menu aria-label={translate("Account menu")} class="ghost">
+    view label() {
+      <Avatar name={name}/>
+      <span class="wide-only">{name}</span>
+    }
+    <menus.MenuLink href="/account">{translate("Your account")}</menus.MenuLink>
+    <menus.MenuItem on.click={Server.sign_out("/")}>{translate("Sign out")}</menus.MenuItem>
+  </menus.Menu>
+}
+
+// Goes around the small screens that a visitor can reach.
+pub view Lobby(children: view()) in Layout {
+  <main class="flow narrow lobby"><Brand/> children()</main>
 }
 
 // An input and its label. If what's typed is refused, Stet puts the reason after the label, inside
