@@ -1,4 +1,5 @@
 // What a farmer says about their farm. A form shows the message that follows each `where`.
+import ./departments
 
 pub type FarmName = Text
   where not it.is_blank() and it.char_count() <= 80, "Enter a farm name of up to 80 characters."
@@ -17,6 +18,7 @@ pub type Parlors = List<Parlor>
 pub data Profile {
   name: FarmName,
   town: Town,
+  department: departments.Code,
   goats: Goats,
   about: About = "",
   milkings_per_day: MilkingsPerDay = 2,

@@ -7,6 +7,7 @@ pub fn profile_of(name: Str) -> Profile {
   Profile {
     name: "Ferme {name}",
     town: "Melle",
+    department: "79",
     goats: 120,
     parlor: :parallel,
     can_run: [:parallel],
@@ -19,6 +20,7 @@ test "a farmer registers a farm, which is still there after a restart" with scen
     tab = ann.open_tab("/")
     tab.type("Farm name", "Ferme ann")
     tab.type("Town", "Melle")
+    tab.type("Department", "79 Deux-Sèvres")
     tab.type("Goats in milk", "120")
     tab.type("Your parlor", "Parallel parlor")
     tab.click("Save my farm")

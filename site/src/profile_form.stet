@@ -1,7 +1,10 @@
 // The form in which a farmer registers their farm, and later edits it.
 import editing { Draft }
 import messages { translate }
+import text_search
+import widgets/combobox
 import widgets/toasts
+import ../../share/departments
 import ../../share/profile { Parlor, Profile }
 import ../../src/farms
 import ./layout { Field }
@@ -21,6 +24,7 @@ pub view ProfileForm(saved: Profile?) {
     <div class="fields">
       <Field label={translate("Farm name")} value={edit @draft.name} required/>
       <Field label={translate("Town")} value={edit @draft.town} required/>
+      <DepartmentField code={edit @draft.department} saved={saved?.department}/>
     </div>
     <div class="fields">
       <Field label={translate("Goats in milk")} type="number" value={edit @draft.goats} required/>
@@ -68,4 +72,28 @@ pub view ProfileForm(saved: Profile?) {
     </div>
     <footer><button class="primary">{translate("Save my farm")}</button></footer>
   </form>
+}
+
+view DepartmentField(edit code: Draft<departments.Code>, saved: departments.Code?) {
+  var search = ""
+  live options =
+    departments.all.map(as_option).filter(it => text_search.contains(it.label, @search))
+
+  <div>
+    <label>
+      {translate("Department")}
+      <combobox.SelectField
+        value={edit @code}
+        options={@options}
+        saved={saved.map(it => as_option(departments.with_code(it)))}
+        mode={:auto_highlight}
+        on.search={@search = value}
+        required
+      />
+    </label>
+  </div>
+}
+
+fn as_option(department: departments.Department) -> combobox.Option {
+  combobox.Option { value: department.code, label: "{department.code} {department.name}" }
 }
