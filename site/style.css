@@ -30,7 +30,7 @@
 .lobby { max-width: 32rem }
 
 /* Forms */
-form:has(.fields) { max-width: 52rem }
+.readable, form:has(.fields) { max-width: 52rem }
 .fields { display: grid; grid-template-columns: repeat(auto-fit, minmax(min(13rem, 100%), 1fr)); gap: 1rem }
 .choices { display: grid; grid-template-columns: repeat(auto-fill, minmax(min(15rem, 100%), 1fr)); gap: .5rem 1rem }
 .choices label { padding: .6rem .75rem; border: 1px solid var(--border); border-radius: var(--radius) }

@@ -1,5 +1,5 @@
 import test_tabs
-import server/scenarios { anonymous, kill, start }
+import server/scenarios { TestClient, anonymous, kill, start }
 import ./account { joined }
 import ./main { play }
 
@@ -12,6 +12,16 @@ pub fn profile_of(name: Str) -> Profile {
     parlor: :parallel,
     can_run: [:parallel],
   }
+}
+
+pub fn registered(name: Str, profile: Profile? = none) -> TestClient {
+  farmer = joined(name)
+  _ = farmer.send(Server.farms.save(Edit.of(none, some(profile else profile_of(name)))))
+  farmer
+}
+
+pub fn own_farm(farmer: TestClient) -> FarmCard {
+  farmer.send(Server.farms.mine()) else panic("they have no farm")
 }
 
 test "a farmer registers a farm, which is still there after a restart" with scenarios, test_tabs {
@@ -27,11 +37,11 @@ test "a farmer registers a farm, which is still there after a restart" with scen
     expect tab.is_visible("Tick at least one kind of parlor that you can run.")
     tab.click("Parallel parlor")
     tab.click("Save my farm")
-    expect tab.is_visible("Your farm has been saved.")
+    expect tab.is_visible("Your farm has been saved.") and tab.is_visible("Add a dry period")
 
     kill()
     start([])
-    expect ann.send(Server.farms.mine()) == profile_of("ann")
+    expect own_farm(ann).profile == profile_of("ann")
     expect joined("bo").send(Server.farms.mine()) is none
     expect anonymous().send(Server.farms.mine()) fails e and e.kind is :signed_out
   })

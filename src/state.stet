@@ -3,6 +3,7 @@
 import server/members
 import server/saved_state
 import server/store
+import ../share/periods { Period }
 import ../share/profile { Profile }
 import ./roles { Role }
 
@@ -10,7 +11,8 @@ import ./roles { Role }
 pub type UserName = Text
   where not it.is_blank() and it.char_count() <= 100, "Enter a name of up to 100 characters."
 
-pub data Farm { profile: Profile }
+// The dry periods are in order, and have at least a day between them.
+pub data Farm { profile: Profile, dry_periods: List<Period> = [] }
 
 pub type State {
   // By user id. Show these to others, and not email addresses.

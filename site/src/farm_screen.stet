@@ -1,11 +1,42 @@
 // A farmer's own farm.
+import messages { translate }
+import widgets/tabs
 import ../../src/farms
+import ./dry_periods_editor { DryPeriodsEditor }
 import ./layout { Shell }
 import ./profile_form { ProfileForm }
 
-view FarmScreen() at "/" in Shell {
-  live profile = await Server.farms.mine()
+type Tab = details | dry
 
-  <h1>"My farm"</h1>
-  <ProfileForm saved={@profile}/>
+fn Tab.label(self) -> Text {
+  match self {
+    :details => translate("Details")
+    :dry => translate("Dry periods")
+  }
+}
+
+view FarmScreen(edit tab: Tab = :details) at "/" in Shell {
+  live farm = await Server.farms.mine()
+
+  <title>{translate("My farm")}</title>
+  <h1>{@farm?.profile.name else translate("Register your farm")}</h1>
+  if @farm is some(farm) {
+    <tabs.Tabs
+      id="farm"
+      aria-label={translate("My farm")}
+      items={Tab.all}
+      selected={@tab}
+      on.select={@tab = value}
+    >
+      view label(item) { {item.label()} }
+    </tabs.Tabs>
+    <tabs.Panel id="farm" class="stack readable">
+      match @tab {
+        :details => <ProfileForm saved={farm.profile}/>
+        :dry => <DryPeriodsEditor periods={farm.dry_periods}/>
+      }
+    </tabs.Panel>
+  } else {
+    <ProfileForm saved={none} on.save={@tab = :dry}/>
+  }
 }

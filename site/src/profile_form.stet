@@ -10,7 +10,7 @@ import ../../src/farms
 import ./layout { Field }
 import ./words
 
-pub view ProfileForm(saved: Profile?) {
+pub view ProfileForm(saved: Profile?, on.save) {
   var draft = Draft.of(saved)
 
   <form
@@ -19,6 +19,7 @@ pub view ProfileForm(saved: Profile?) {
     on.submit={
       await Server.farms.save(form)
       toasts.show(translate("Your farm has been saved."), kind: :success)
+      await on.save()
     }
   >
     <div class="fields">

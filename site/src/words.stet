@@ -1,15 +1,28 @@
 // The wording that several screens share. A fixed sentence goes through `translate`, and one that
 // has values in it is a row of its file's `Say` table.
+import locale
 import messages { translate }
+import time { Date }
+import ../../share/periods { Period }
 import ../../share/profile { Parlor }
 
 table Say                      | text: Literal? {
   milkings_per_day(count: Int) | `{count, plural, one {# milking a day} other {# milkings a day}}`
+  days(count: Int)             | `{count, plural, one {# day} other {# days}}`
 }
 
 Say is translated
 
 pub fn milkings_per_day(count: Int) -> Text { say(:milkings_per_day(count)) }
+
+pub fn days(count: Int) -> Text { say(:days(count)) }
+
+pub fn period(dates: Period) -> Text {
+  (first, last) = (Date.from_day_number(dates.first), Date.from_day_number(dates.last))
+  if first == last { return locale.date(first) }
+  start = locale.date(first, if first.year == last.year { :month_and_day } else { :medium })
+  "{start} – {locale.date(last)}"
+}
 
 pub fn parlor(kind: Parlor) -> Text {
   match kind {

@@ -1,0 +1,62 @@
+// The dates on which a farmer's herd rests.
+import calls
+import time { Date }
+import server/backend { Tx }
+import ../share/periods { Day, Period }
+import ./access
+import ./calendar
+import ./state { Farm, State }
+
+const max_days = 366
+const max_days_ahead = 731
+const max_unfinished = 12
+
+export mutation add(edit db: State, edit tx: Tx, first: Date, last: Date) {
+  farm = access.own_farm(db, tx.user_id)
+  dry_periods = with_dates(farm.dry_periods, first, last, calendar.today(tx.now))
+  db.farms.put(tx.user_id, Farm { ..farm, dry_periods })
+}
+
+// A period is known by its dates, so a screen that's out of date can't change the wrong one.
+export mutation change(edit db: State, edit tx: Tx, period: Period, first: Date, last: Date) {
+  farm = access.own_farm(db, tx.user_id)
+  dry_periods = with_dates(all_but(farm.dry_periods, period), first, last, calendar.today(tx.now))
+  db.farms.put(tx.user_id, Farm { ..farm, dry_periods })
+}
+
+export mutation remove(edit db: State, edit tx: Tx, period: Period) {
+  farm = access.own_farm(db, tx.user_id)
+  dry_periods = all_but(farm.dry_periods, period)
+  db.farms.put(tx.user_id, Farm { ..farm, dry_periods })
+}
+
+fn all_but(saved: [Period], period: Period) -> List<Period> {
+  if not saved.has(period) {
+    fail calls.invalid("That dry period has been changed or removed since you saw it.")
+  }
+
+  saved.filter(other => other != period)
+}
+
+fn with_dates(others: [Period], first: Date, last: Date, today: Day) -> List<Period> {
+  period = periods.between_dates(first, last)
+    else fail calls.invalid("The last day can't be before the first.")
+  if period.last < today { fail calls.invalid("That dry period is already over.") }
+  if period.days() > max_days {
+    fail calls.invalid("A dry period can't be longer than a year.")
+  }
+
+  if period.last > today + max_days_ahead {
+    fail calls.invalid("Enter dates within the next two years.")
+  }
+
+  if others.any(other => other.touches(period)) {
+    fail calls.invalid("That runs into another of your dry periods. Change that one instead.")
+  }
+
+  if others.count(other => other.last >= today) >= max_unfinished {
+    fail calls.invalid("You can't have more than twelve dry periods to come.")
+  }
+
+  (others + [period]).sorted_by(it => it.first)
+}

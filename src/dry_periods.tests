@@ -1,0 +1,83 @@
+import test_tabs { css }
+import server/scenarios { TestClient, wait }
+import ./account { joined }
+import ./calendar { date, period }
+import ./farms { own_farm, registered }
+import ./main { play }
+
+with scenarios
+
+pub fn add_dry(farmer: TestClient, first: Str, last: Str) {
+  farmer.send(Server.dry_periods.add(date(first), date(last)))
+}
+
+test "a farmer adds, changes and removes dry periods, which are listed in order" with test_tabs {
+  play(() => {
+    ann = registered("ann")
+    tab = ann.open_tab("/?tab=dry")
+    expect tab.has_text(css(".empty"), "You have no dry period to come.")
+    tab.type("First dry day", "2027-12-01")
+    tab.type("Last dry day", "2028-01-31")
+    tab.click("Add a dry period")
+    tab.click("Change")
+    tab.type("Last day", "2028-02-29")
+    tab.click("Save")
+    add_dry(ann, "06-01", "06-01")
+    wait(2s)
+    expect tab.texts(css("li strong")) == ["Jun 1, 2027", "Dec 1, 2027 – Feb 29, 2028"]
+    expect tab.texts(css("li small")) == ["1 day", "91 days"]
+
+    tab.click(css("li:first-child button", text: "Remove"))
+    tab.click("Remove it")
+    expect own_farm(ann).dry_periods == [period("12-01", "2028-02-29")]
+  })
+}
+
+test "dates that can't be right are refused, with the reason" {
+  play(() => {
+    ann = registered("ann")
+    add_dry(ann, "07-01", "08-31")
+    mistakes: List<(Text, Text, Text)> = [
+      ("10-02", "10-01", "before the first"),
+      ("01-01", "02-28", "already over"),
+      ("10-01", "2028-10-01", "longer than a year"),
+      ("2207-01-01", "2207-02-01", "next two years"),
+      ("08-31", "09-10", "runs into another"),
+      ("09-01", "09-10", "runs into another"),
+      ("06-01", "06-30", "runs into another"),
+    ]
+    for (first, last, reason) in mistakes {
+      expect add_dry(ann, first, last) fails e and e.message.contains(reason)
+    }
+
+    for month in 1..=11 {
+      add_dry(ann, "2028-{month.zero_pad(2)}-01", "2028-{month.zero_pad(2)}-02")
+    }
+
+    expect add_dry(ann, "10-01", "10-02") fails e and e.message.contains("twelve")
+    expect add_dry(joined("bo"), "07-01", "08-31") fails e
+      and e.message == "Register your farm first."
+  })
+}
+
+test "a screen that's out of date can't change or remove a dry period" {
+  play(() => {
+    (ann, seen) = (registered("ann"), period("07-01", "08-31"))
+    add_dry(ann, "07-01", "08-31")
+    change_it = Server.dry_periods.change(seen, date("07-01"), date("09-15"))
+    ann.send(change_it)
+    expect ann.send(change_it) fails e and e.message.contains("since you saw it")
+    expect ann.send(Server.dry_periods.remove(seen)) fails e
+      and e.message.contains("since you saw it")
+  })
+}
+
+test "a dry period is listed until its last day is over" {
+  play(() => {
+    ann = registered("ann")
+    add_dry(ann, "01-01", "03-01")
+    expect own_farm(ann).dry_periods.size == 1
+    wait(24h)
+    expect own_farm(ann).dry_periods.is_empty()
+  })
+}
