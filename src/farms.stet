@@ -6,7 +6,7 @@ import ../share/profile { Profile }
 import ./access
 import ./account
 import ./calendar
-import ./state { Farm, State }
+import ./state { Farm, Review, State }
 
 // A farm as the page shows it, without the dry periods that are over.
 pub data FarmCard { key id: Text, farmer: Text, profile: Profile, dry_periods: List<Period> }
@@ -20,14 +20,34 @@ pub fn card(db: State, id: Str, farm: Farm, today: Day) -> FarmCard {
   }
 }
 
-export query mine(user: User, db: State, now: Now) -> FarmCard? {
-  card(db, user.id, try access.find_own_farm(db, user.id), calendar.today(now))
+// Only the farmer and the advisers see a review.
+pub data ReviewedFarm { card: FarmCard, review: Review }
+
+pub fn reviewed(db: State, id: Str, farm: Farm, today: Day) -> ReviewedFarm {
+  ReviewedFarm { card: card(db, id, farm, today), review: farm.review }
+}
+
+export query mine(user: User, db: State, now: Now) -> ReviewedFarm? {
+  reviewed(db, user.id, try access.find_own_farm(db, user.id), calendar.today(now))
 }
 
 // Registers the caller's farm, or edits the one that they have.
 export mutation save(edit db: State, edit tx: Tx, change: Edit<Profile?>) -> Profile? {
   saved = access.find_own_farm(db, tx.user_id)
   profile = change.over(saved?.profile) else fail calls.invalid("A farm can't be removed.")
-  db.farms.put(tx.user_id, Farm { profile, dry_periods: saved?.dry_periods else [] })
+  farm = saved else Farm { profile }
+  review = if needs_new_review(farm.profile, profile) { Review.waiting } else { farm.review }
+  db.farms.put(tx.user_id, Farm { ..farm, profile, review })
   profile
+}
+
+fn needs_new_review(saved: Profile, edited: Profile) -> Bool {
+  edited != Profile { ..saved, goats: edited.goats, about: edited.about }
+}
+
+// Puts a farm that was sent back in front of the advisers again.
+export mutation ask_again(edit db: State, edit tx: Tx) {
+  farm = access.own_farm(db, tx.user_id)
+  if farm.review is not :sent_back(_) { fail calls.invalid("Your farm hasn't been sent back.") }
+  db.farms.put(tx.user_id, Farm { ..farm, review: :waiting })
 }

@@ -21,7 +21,14 @@ pub fn registered(name: Str, profile: Profile? = none) -> TestClient {
 }
 
 pub fn own_farm(farmer: TestClient) -> FarmCard {
-  farmer.send(Server.farms.mine()) else panic("they have no farm")
+  farmer.send(Server.farms.mine())?.card else panic("they have no farm")
+}
+
+pub fn edit_profile(farmer: TestClient, make_edit: fn(edit Profile)) {
+  saved = own_farm(farmer).profile
+  var edited = copy saved
+  make_edit(edit edited)
+  _ = farmer.send(Server.farms.save(Edit.of(some(saved), some(edited))))
 }
 
 test "a farmer registers a farm, which is still there after a restart" with scenarios, test_tabs {

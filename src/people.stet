@@ -4,12 +4,14 @@
 //
 // Nothing here sets a password or an address, since whoever can do that can sign in as anyone, and
 // read what's private to them. People choose their own passwords, by a link that's mailed to them.
+import calls
 import server/backend { After, Staff, Tx }
 import server/members
 import server/password_reset
 import ./account
 import ./account { UserName }
 import ./account_mail
+import ./reviews
 import ./roles
 import ./roles { Role }
 import ./state { database, State }
@@ -82,11 +84,16 @@ export mutation set_role(staff: Staff, edit _db: State, edit tx: Tx, id: Text, r
 // For someone who has left. They're signed out and can't sign in, and their rows stay.
 export mutation set_disabled(
   staff: Staff,
-  edit _db: State,
+  edit db: State,
   edit tx: Tx,
   id: Text,
   is_disabled: Bool,
 ) {
+  if id == tx.user_id {
+    fail calls.forbidden("You can't disable or enable your own account.")
+  }
+
+  reviews.set_closed(edit db, id, is_disabled)
   if is_disabled {
     members.disable(edit tx, id, members.as_staff(staff), database)
   } else {

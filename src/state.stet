@@ -5,14 +5,20 @@ import server/saved_state
 import server/store
 import ../share/periods { Period }
 import ../share/profile { Profile }
+import ./farm_rules
 import ./roles { Role }
 
 // A form shows the message that follows each `where`.
 pub type UserName = Text
   where not it.is_blank() and it.char_count() <= 100, "Enter a name of up to 100 characters."
 
+pub type Reason = Text
+  where not it.is_blank() and it.char_count() <= 500, "Give a reason of up to 500 characters."
+
+pub type Review = waiting | approved | sent_back(Reason) | closed
+
 // The dry periods are in order, and have at least a day between them.
-pub data Farm { profile: Profile, dry_periods: List<Period> = [] }
+pub data Farm { profile: Profile, dry_periods: List<Period> = [], review: Review = :waiting }
 
 pub type State {
   // By user id. Show these to others, and not email addresses.
@@ -52,7 +58,20 @@ pub State is saved_state.Stored {
       only_own_name or tx.role >= Role.adviser.rank(),
     )
 
-    only_own_farm = farms.all_changes(before.farms, (id, _, _) => id == tx.user_id)
-    tx.guard_rule("only its farmer can edit a farm", only_own_farm)
+    farms_are_own = farms.all_changes(before.farms, (id, was, farm) => {
+      farm_rules.only_its_farmer_edits(was, farm, is_own: id == tx.user_id)
+    })
+
+    kept_own = tx.keeps_rule("only its farmer can edit a farm", farms_are_own)
+    proved require kept_own
+
+    is_adviser = tx.role >= Role.adviser.rank()
+    advisers_review = farms.all_changes(before.farms, (id, was, farm) => {
+      farm_rules.only_an_adviser_reviews(was, farm, id == tx.user_id, is_adviser)
+        and farm_rules.approval_is_current(was, farm)
+    })
+
+    kept_reviews = tx.keeps_rule("only an adviser approves a farm", advisers_review)
+    proved require kept_reviews
   }
 }

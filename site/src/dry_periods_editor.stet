@@ -71,6 +71,7 @@ view ChangeDialog(period: Period, on.close) {
     <h2>{translate("Change a dry period")}</h2>
     <form
       on.submit={
+        // allow(unchecked-edit): The call is refused unless `period` is still saved as it was.
         await Server.dry_periods.change(period, form)
         on.close()
       }

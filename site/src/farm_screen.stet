@@ -19,7 +19,7 @@ view FarmScreen(edit tab: Tab = :details) at "/" in Shell {
   live farm = await Server.farms.mine()
 
   <title>{translate("My farm")}</title>
-  <h1>{@farm?.profile.name else translate("Register your farm")}</h1>
+  <h1>{@farm?.card.profile.name else translate("Register your farm")}</h1>
   if @farm is some(farm) {
     <tabs.Tabs
       id="farm"
@@ -32,8 +32,8 @@ view FarmScreen(edit tab: Tab = :details) at "/" in Shell {
     </tabs.Tabs>
     <tabs.Panel id="farm" class="stack readable">
       match @tab {
-        :details => <ProfileForm saved={farm.profile}/>
-        :dry => <DryPeriodsEditor periods={farm.dry_periods}/>
+        :details => <ProfileForm saved={farm.card.profile}/>
+        :dry => <DryPeriodsEditor periods={farm.card.dry_periods}/>
       }
     </tabs.Panel>
   } else {

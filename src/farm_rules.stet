@@ -1,0 +1,31 @@
+// How a farm may change. `State.rules` asks these about each farm that a change touches. A farm is
+// none before it's registered, and would be after it was removed.
+import ./state { Farm }
+
+pub fn only_its_farmer_edits(before: Farm?, after: Farm?, is_own: Bool) -> Bool {
+  farm = after else return false
+  is_own or (before?.profile == farm.profile and before?.dry_periods == farm.dry_periods)
+}
+
+pub fn only_an_adviser_reviews(
+  before: Farm?,
+  after: Farm?,
+  is_own: Bool,
+  is_adviser: Bool,
+) -> Bool {
+  if before?.review == after?.review { return true }
+  if is_own { after?.review == :waiting } else { is_adviser }
+}
+
+// Only the size of the herd and the description can change while a farm stays approved.
+pub fn approval_is_current(before: Farm?, after: Farm?) -> Bool {
+  farm = after else return true
+  if farm.review is not :approved { return true }
+  reviewed = before?.profile else return false
+  farm.profile.name == reviewed.name
+    and farm.profile.town == reviewed.town
+    and farm.profile.department == reviewed.department
+    and farm.profile.milkings_per_day == reviewed.milkings_per_day
+    and farm.profile.parlor == reviewed.parlor
+    and farm.profile.can_run == reviewed.can_run
+}

@@ -1,0 +1,51 @@
+// An adviser's review of the farms.
+import calls { Seen }
+import server/backend { Now, Staff, Tx }
+import ./access
+import ./calendar
+import ./farms { ReviewedFarm }
+import ./state { Farm, Reason, Review, State }
+
+pub data FarmToReview { farm: ReviewedFarm, may_review: Bool }
+
+export query all(_: Staff, db: State, now: Now) -> List<ReviewedFarm> {
+  db.farms.all().map(row => farms.reviewed(db, row.key(), row.value(), calendar.today(now)))
+}
+
+export query one(staff: Staff, db: State, now: Now, id: Text) -> FarmToReview {
+  farm = access.any_farm(db, staff, id)
+  FarmToReview {
+    farm: farms.reviewed(db, id, farm, calendar.today(now)),
+    may_review: access.review_refusal(staff.id, id, farm) is none,
+  }
+}
+
+export mutation approve(staff: Staff, edit db: State, edit tx: Tx, seen: Seen<ReviewedFarm>) {
+  decide(staff, edit db, edit tx, seen, :approved)
+}
+
+export mutation send_back(
+  staff: Staff,
+  edit db: State,
+  edit tx: Tx,
+  seen: Seen<ReviewedFarm>,
+  reason: Reason,
+) {
+  decide(staff, edit db, edit tx, seen, :sent_back(reason))
+}
+
+fn decide(staff: Staff, edit db: State, edit tx: Tx, seen: Seen<ReviewedFarm>, review: Review) {
+  id = seen.value.card.id
+  farm = access.any_farm(db, staff, id)
+  if access.review_refusal(tx.user_id, id, farm) is some(refusal) { fail refusal }
+  seen.check_unchanged(farms.reviewed(db, id, farm, calendar.today(tx.now)))
+  db.farms.put(id, Farm { ..farm, review })
+}
+
+// A farmer who can't sign in can't answer a proposal, so their farm is closed along with their
+// account.
+pub fn set_closed(edit db: State, id: Str, is_closed: Bool) {
+  farm = db.farms.get(id) else return
+  if is_closed == (farm.review is :closed) { return }
+  db.farms.put(id, Farm { ..farm, review: if is_closed { :closed } else { :waiting } })
+}

@@ -1,0 +1,87 @@
+import calls { Edit }
+import server/scenarios { TestClient }
+import ../share/profile { Profile }
+import ./account { signed_in }
+import ./dry_periods { add_dry }
+import ./farms { edit_profile, own_farm, profile_of, registered }
+import ./main { play }
+import ./people { invited }
+
+with scenarios
+
+fn as_reviewed(farmer: TestClient) -> ReviewedFarm {
+  farmer.send(Server.farms.mine()) else panic("they have no farm")
+}
+
+pub fn get_approved(farmer: TestClient, adviser: TestClient? = none) {
+  (adviser else signed_in("admin")).send(Server.reviews.approve(Seen.of(as_reviewed(farmer))))
+}
+
+pub fn get_sent_back(farmer: TestClient, reason: Reason = "Call me.") {
+  signed_in("admin").send(Server.reviews.send_back(Seen.of(as_reviewed(farmer)), reason))
+}
+
+test "only an adviser approves a farm, and never their own" {
+  play(() => {
+    (ann, bo, (vet, _)) = (registered("ann"), registered("bo"), invited("vet", :adviser))
+    expect get_approved(ann, ann) fails e and e.kind is :forbidden
+    expect get_approved(ann, bo) fails e and e.kind is :forbidden
+    expect bo.send(Server.reviews.all()) fails e and e.kind is :forbidden
+    get_approved(ann, vet)
+    expect as_reviewed(ann).review is :approved
+
+    _ = vet.send(Server.farms.save(Edit.of(none, some(profile_of("vet")))))
+    expect not vet.send(Server.reviews.one(own_farm(vet).id)).may_review
+    expect get_approved(vet, vet) fails e and e.message.contains("Another adviser")
+  })
+}
+
+test "a farm that has changed since the adviser saw it isn't approved" {
+  play(() => {
+    ann = registered("ann")
+    seen = Seen.of(as_reviewed(ann))
+    edit_profile(ann, profile => profile.can_run = [:parallel, :rotary])
+    expect signed_in("admin").send(Server.reviews.approve(seen)) fails e
+      and e.code == "changed_elsewhere"
+  })
+}
+
+test "an approval outlasts new dry dates and a larger herd, but not a new skill" {
+  play(() => {
+    ann = registered("ann")
+    get_approved(ann)
+    add_dry(ann, "07-01", "08-31")
+    edit_profile(ann, profile => profile = Profile { ..profile, goats: 130, about: "Alpines" })
+    expect as_reviewed(ann).review is :approved
+    edit_profile(ann, profile => profile.can_run = [:parallel, :rotary])
+    expect as_reviewed(ann).review is :waiting and own_farm(ann).dry_periods.size == 1
+  })
+}
+
+test "a farmer can ask again only after being sent back" {
+  play(() => {
+    ann = registered("ann")
+    get_approved(ann)
+    expect ann.send(Server.farms.ask_again()) fails e
+      and e.message.contains("hasn't been sent back")
+    get_sent_back(ann, "Which parlor?")
+    expect as_reviewed(ann).review == :sent_back("Which parlor?")
+    ann.send(Server.farms.ask_again())
+    expect as_reviewed(ann).review is :waiting
+  })
+}
+
+test "a farm is closed while its farmer is disabled, and then waits for approval" {
+  play(() => {
+    (ann, admin) = (registered("ann"), signed_in("admin"))
+    id = own_farm(ann).id
+    get_approved(ann)
+    admin.send(Server.people.set_disabled(id, true))
+    closed = admin.send(Server.reviews.one(id))
+    expect closed.farm.review is :closed and not closed.may_review
+    expect admin.send(Server.reviews.approve(Seen.of(closed.farm))) fails e
+      and e.message.contains("disabled")
+    admin.send(Server.people.set_disabled(id, false))
+    expect admin.send(Server.reviews.one(id)).farm.review is :waiting
+  })
+}
