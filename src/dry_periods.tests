@@ -1,4 +1,4 @@
-import test_tabs { css }
+import test_tabs { css, role }
 import server/scenarios { TestClient, wait }
 import ./account { joined }
 import ./calendar { date, period }
@@ -30,6 +30,25 @@ test "a farmer adds, changes and removes dry periods, which are listed in order"
     tab.click(css("li:first-child button", text: "Remove"))
     tab.click("Remove it")
     expect own_farm(ann).dry_periods == [period("12-01", "2028-02-29")]
+  })
+}
+
+test "the timeline draws each dry period over its own months" with test_tabs {
+  play(() => {
+    ann = registered("ann")
+    add_dry(ann, "02-01", "03-31")
+    add_dry(ann, "08-31", "10-30")
+    tab = ann.open_tab("/?tab=dry")
+
+    // March to February has 366 days. The second period starts after 183 of them, and lasts 61.
+    expect tab.count(css(".months > span")) == 12
+    expect tab.attribute(role(:img, "Herd dry · Feb 1 – Mar 31, 2027"), "style")
+      == "left: 0%; width: 8.46%;"
+    expect tab.attribute(role(:img, "Herd dry · Aug 31 – Oct 30, 2027"), "style")
+      == "left: 50%; width: 16.66%;"
+    add_dry(ann, "2028-04-01", "2028-05-01")
+    tab.reload()
+    expect tab.count(css(".months > span")) == 15
   })
 }
 

@@ -2,12 +2,13 @@
 import messages { translate }
 import time { Date }
 import widgets/dialog
-import ../../share/periods { Period }
+import ../../share/periods { Day, Period }
 import ../../src/dry_periods
 import ./layout { Field }
+import ./timeline { Strip, Timeline }
 import ./words
 
-pub view DryPeriodsEditor(periods: [Period]) {
+pub view DryPeriodsEditor(periods: [Period], today: Day) {
   <p class="muted">
     {translate(
       "When does your whole herd stop being milked? These are the only days on which you can be asked to go away."
@@ -15,6 +16,8 @@ pub view DryPeriodsEditor(periods: [Period]) {
   </p>
   if periods.is_empty() {
     <p class="empty">{translate("You have no dry period to come. Add one to find partners.")}</p>
+  } else {
+    <Timeline today={today} strips={[Strip { label: "", bars: timeline.bars(:dry, periods) }]}/>
   }
   <ul class="list">
     for period in periods key period.first { <PeriodRow period={period}/> }

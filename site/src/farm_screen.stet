@@ -5,6 +5,7 @@ import ../../src/farms
 import ./dry_periods_editor { DryPeriodsEditor }
 import ./layout { Shell }
 import ./profile_form { ProfileForm }
+import ../../src/calendar
 
 type Tab = details | dry
 
@@ -17,6 +18,7 @@ fn Tab.label(self) -> Text {
 
 view FarmScreen(edit tab: Tab = :details) at "/" in Shell {
   live farm = await Server.farms.mine()
+  live today = await Server.calendar.current_day()
 
   <title>{translate("My farm")}</title>
   <h1>{@farm?.card.profile.name else translate("Register your farm")}</h1>
@@ -33,7 +35,7 @@ view FarmScreen(edit tab: Tab = :details) at "/" in Shell {
     <tabs.Panel id="farm" class="stack readable">
       match @tab {
         :details => <ProfileForm saved={farm.card.profile}/>
-        :dry => <DryPeriodsEditor periods={farm.card.dry_periods}/>
+        :dry => <DryPeriodsEditor periods={farm.card.dry_periods} today={@today}/>
       }
     </tabs.Panel>
   } else {
