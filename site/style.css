@@ -29,6 +29,22 @@
 .shell h2 { font-size: 1.25rem }
 .lobby { max-width: 32rem }
 
+/* Cards and their contents */
+.cards { display: grid; grid-template-columns: repeat(auto-fill, minmax(min(var(--card-width, 19rem), 100%), 1fr)); gap: 1rem }
+.cards:empty { display: none }
+.tile { display: grid; align-content: start; gap: .4rem; color: inherit; text-decoration: none }
+.tile:hover { border-color: var(--ring) }
+.tile > * { margin: 0 }
+.card h3 { font: 600 1.15rem var(--font-heading) }
+.attention { border-color: var(--warning-mark); box-shadow: 0 0 0 4px var(--warning-soft) }
+.facts { display: flex; flex-wrap: wrap; gap: .75rem 2.5rem; margin: 0 }
+.facts > div { display: block }
+.facts dt { color: var(--muted-foreground); font-size: .85rem }
+.facts dd { margin: 0; font-weight: 500 }
+.written { white-space: pre-line; overflow-wrap: anywhere }
+.two-lines { display: grid }
+.two-lines small { color: var(--muted-foreground) }
+
 /* Forms */
 .readable, form:has(.fields) { max-width: 52rem }
 .fields { display: grid; grid-template-columns: repeat(auto-fit, minmax(min(13rem, 100%), 1fr)); gap: 1rem }

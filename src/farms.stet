@@ -6,7 +6,9 @@ import ../share/profile { Profile }
 import ./access
 import ./account
 import ./calendar
-import ./state { Farm, Review, State }
+import ./state { Farm, State }
+
+pub type Review = state.Review
 
 // A farm as the page shows it, without the dry periods that are over.
 pub data FarmCard { key id: Text, farmer: Text, profile: Profile, dry_periods: List<Period> }

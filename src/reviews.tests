@@ -1,5 +1,6 @@
 import calls { Edit }
-import server/scenarios { TestClient }
+import test_tabs { css }
+import server/scenarios { TestClient, wait }
 import ../share/profile { Profile }
 import ./account { signed_in }
 import ./dry_periods { add_dry }
@@ -83,5 +84,48 @@ test "a farm is closed while its farmer is disabled, and then waits for approval
       and e.message.contains("disabled")
     admin.send(Server.people.set_disabled(id, false))
     expect admin.send(Server.reviews.one(id)).farm.review is :waiting
+  })
+}
+
+// ## Through the page
+
+test "an adviser sends a farm back, its farmer asks again, and it's approved" with test_tabs {
+  play(() => {
+    (farmer, office) = (registered("ann").open_tab("/"), signed_in("admin").open_tab("/farms"))
+    expect farmer.is_visible("Waiting for approval") and not farmer.is_visible("Farms")
+    office.click(css(".tile"))
+    office.click("Send it back…")
+    office.type("What should the farmer do?", "Check your parlor.")
+    office.click("Send back")
+    expect office.is_visible("No farm is waiting for you.")
+
+    wait(2s)
+    expect farmer.is_visible("Check your parlor.")
+    farmer.click("Ask for approval again")
+    wait(2s)
+    office.click(css(".tile"))
+    expect office.texts(css(".facts dd"))
+      == ["120 goats", "2 milkings a day", "Parallel parlor", "Parallel parlor"]
+    office.click("Approve this farm")
+    wait(2s)
+    expect farmer.is_visible("Approved")
+  })
+}
+
+test "an adviser sees every farm, and only those that are waiting come first" with test_tabs {
+  play(() => {
+    office = signed_in("admin").open_tab("/farms")
+    expect office.is_visible("No farm has been registered yet.")
+    (bo, _) = (
+      registered("bo", Profile { ..profile_of("bo"), goats: 45, parlor: :bucket }),
+      registered("ann"),
+    )
+    add_dry(bo, "07-01", "08-31")
+    get_approved(bo)
+    wait(2s)
+    expect office.texts(css(".tile h3")) == ["Ferme ann"]
+    expect office.texts(css("tbody a")) == ["Ferme ann", "Ferme bo"]
+    expect office.texts(css("tbody td"))[6..]
+      == ["45", "Bucket milker", "Jul 1 – Aug 31, 2027", "Approved"]
   })
 }

@@ -5,9 +5,11 @@ import messages { translate }
 import site
 import ./account_screen
 import ./farm_screen
+import ./farms_screen
 import ./layout { Brand, Layout }
 import ./people_screen
 import ./reset_screens
+import ./review_screen
 import ./welcome { Welcome }
 
 // The page's settings, which an ordinary app leaves as they are.

@@ -1,11 +1,12 @@
 // A farmer's own farm.
 import messages { translate }
 import widgets/tabs
+import ../../src/calendar
 import ../../src/farms
 import ./dry_periods_editor { DryPeriodsEditor }
+import ./farm_views { ReviewBadge }
 import ./layout { Shell }
 import ./profile_form { ProfileForm }
-import ../../src/calendar
 
 type Tab = details | dry
 
@@ -21,8 +22,12 @@ view FarmScreen(edit tab: Tab = :details) at "/" in Shell {
   live today = await Server.calendar.current_day()
 
   <title>{translate("My farm")}</title>
-  <h1>{@farm?.card.profile.name else translate("Register your farm")}</h1>
   if @farm is some(farm) {
+    <header>
+      <hgroup><h1>{farm.card.profile.name}</h1><p>{farm_views.byline(farm.card)}</p></hgroup>
+      <ReviewBadge review={farm.review}/>
+    </header>
+    if farm.review is :sent_back(reason) { <SentBack reason={reason}/> }
     <tabs.Tabs
       id="farm"
       aria-label={translate("My farm")}
@@ -39,6 +44,15 @@ view FarmScreen(edit tab: Tab = :details) at "/" in Shell {
       }
     </tabs.Panel>
   } else {
+    <h1>{translate("Register your farm")}</h1>
     <ProfileForm saved={none} on.save={@tab = :dry}/>
   }
+}
+
+view SentBack(reason: Str) {
+  <div class="card stack attention">
+    <h2>{translate("Your adviser has sent your farm back")}</h2>
+    <p class="written">{reason}</p>
+    <button on.click={await Server.farms.ask_again()}>{translate("Ask for approval again")}</button>
+  </div>
 }

@@ -38,6 +38,9 @@ pub view Shell(children: view()) in Layout {
           <Icon name={icons.warehouse}/>{translate("My farm")}
         </a>
         if @is_adviser {
+          <a href="/farms" aria-current={current(["farms"])}>
+            <Icon name={icons.clipboard_check}/>{translate("Farms")}
+          </a>
           <a href="/people" aria-current={current(["people"])}>
             <Icon name={icons.users}/>{translate("People")}
           </a>

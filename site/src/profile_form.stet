@@ -71,6 +71,13 @@ pub view ProfileForm(saved: Profile?, on.save) {
         ></textarea>
       </label>
     </div>
+    if saved is not none {
+      <small class="muted">
+        {translate(
+          "If you change anything but the number of goats or the description, your farm waits for approval again."
+        )}
+      </small>
+    }
     <footer><button class="primary">{translate("Save my farm")}</button></footer>
   </form>
 }

@@ -3,12 +3,14 @@
 import locale
 import messages { translate }
 import time { Date }
+import ../../share/departments
 import ../../share/periods { Period }
-import ../../share/profile { Parlor }
+import ../../share/profile { Parlor, Profile }
 
 table Say                      | text: Literal? {
   milkings_per_day(count: Int) | `{count, plural, one {# milking a day} other {# milkings a day}}`
   days(count: Int)             | `{count, plural, one {# day} other {# days}}`
+  goats(count: Int)            | `{count, plural, one {# goat} other {# goats}}`
 }
 
 Say is translated
@@ -16,6 +18,9 @@ Say is translated
 pub fn milkings_per_day(count: Int) -> Text { say(:milkings_per_day(count)) }
 
 pub fn days(count: Int) -> Text { say(:days(count)) }
+pub fn goats(count: Int) -> Text { say(:goats(count)) }
+
+pub fn place(farm: Profile) -> Text { "{farm.town}, {departments.with_code(farm.department).name}" }
 
 pub fn period(dates: Period) -> Text {
   (first, last) = (Date.from_day_number(dates.first), Date.from_day_number(dates.last))
