@@ -34,3 +34,10 @@ pub fn Period.overlaps(self, other: Period) -> Bool {
 pub fn Period.touches(self, other: Period) -> Bool {
   @first <= other.last + 1 and other.first <= @last + 1
 }
+
+// The days that are left once `other`'s are taken out, which make up to two periods.
+pub fn Period.without(self, other: Period) -> List<Period> {
+  earlier = between(@first, min(@last, other.first - 1))
+  later = between(max(@first, other.last + 1), @last)
+  [earlier, later].filter_map(part => part)
+}
