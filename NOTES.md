@@ -7,7 +7,7 @@
 
 ## Who may see and do what
 - **A visitor** can sign in, or join as a farmer. They see nothing else.
-- **A farmer** has one farm, which only they can edit. Once it's approved, they see the other approved farms, with their dry dates and the days that are still free for an exchange, and can propose one. They see only their own exchanges.
+- **A farmer** has one farm, which only they can edit. Once it's approved, they see the other approved farms, with their dry dates and the days that are still free for an exchange, and can propose one. They see only their own exchanges, and can always see the other farm in each.
 - **An adviser** sees every farm and the dates of every exchange, approves a farm or sends it back, and invites or disables farmers. They can't change an exchange. They may have a farm too.
 - **An admin** is an adviser who also gives out roles.
 

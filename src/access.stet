@@ -2,7 +2,8 @@
 // test the caller themselves.
 import calls { CallError }
 import server/backend { Staff }
-import ./state { Farm, State }
+import ../share/plans { Side }
+import ./state { Exchange, Farm, State }
 
 // ## Farms
 
@@ -10,6 +11,18 @@ pub fn find_own_farm(db: State, user_id: Str) -> Farm? { db.farms.get(user_id) }
 
 pub fn own_farm(db: State, user_id: Str) -> Farm {
   find_own_farm(db, user_id) else fail calls.forbidden("Register your farm first.")
+}
+
+// Other farms are only for a farmer whose own is approved.
+pub fn own_approved_farm(db: State, user_id: Str) -> Farm {
+  db.approved_farm(user_id) else fail calls.forbidden("An adviser has to approve your farm first.")
+}
+
+// Returns the caller's farm and another, if both are approved.
+pub fn pair(db: State, user_id: Str, other_id: Str) -> (Farm, Farm) {
+  own = own_approved_farm(db, user_id)
+  if other_id == user_id { fail calls.invalid("That's your own farm.") }
+  (own, db.approved_farm(other_id) else fail calls.not_found("That farm isn't open to exchanges."))
 }
 
 pub fn any_farm(db: State, _adviser: Staff, id: Str) -> Farm {
@@ -24,4 +37,15 @@ pub fn review_refusal(adviser_id: Str, farm_id: Str, farm: Farm) -> CallError? {
 
   if farm.review is :closed { return calls.invalid("This farmer's account is disabled.") }
   none
+}
+
+// ## Exchanges
+
+// Returns one of the caller's exchanges, and their side of it.
+pub fn exchange(db: State, user_id: Str, id: Str) -> (Exchange, Side) {
+  if db.exchanges.get(id) is some(found) and found.side_of(user_id) is some(side) {
+    return (found, side)
+  }
+
+  fail calls.not_found("There's no such exchange.")
 }

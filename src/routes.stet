@@ -5,6 +5,7 @@ import ./account
 import ./account_mail
 import ./calendar
 import ./dry_periods
+import ./exchanges
 import ./farms
 import ./people
 import ./reset
@@ -23,6 +24,7 @@ pub fn add(edit router: backend.Router) {
   account.add_routes(edit router)
   calendar.add_routes(edit router)
   dry_periods.add_routes(edit router)
+  exchanges.add_routes(edit router)
   farms.add_routes(edit router)
   people.add_routes(edit router)
   reset.add_routes(edit router)

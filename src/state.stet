@@ -4,7 +4,9 @@ import server/members
 import server/saved_state
 import server/store
 import ../share/periods { Period }
+import ../share/plans { Side }
 import ../share/profile { Profile }
+import ../share/terms { Terms }
 import ./farm_rules
 import ./roles { Role }
 
@@ -20,13 +22,64 @@ pub type Review = waiting | approved | sent_back(Reason) | closed
 // The dry periods are in order, and have at least a day between them.
 pub data Farm { profile: Profile, dry_periods: List<Period> = [], review: Review = :waiting }
 
+pub data Exchange { proposer_id: Text, partner_id: Text, terms: Terms }
+  where proposer_id != partner_id
+
+pub fn Exchange.farmer(self, side: Side) -> Text {
+  if side is :proposer { @proposer_id } else { @partner_id }
+}
+
+pub fn Exchange.side_of(self, user_id: Str) -> Side? {
+  claim every side: Side { (result == side) == (@farmer(side) == user_id) }
+
+  if user_id == @proposer_id { :proposer } else if user_id == @partner_id { :partner } else { none }
+}
+
+pub data ExchangeIndexes { farmer: store.Index<Text> }
+
+pub ExchangeIndexes is store.Indexes<Text, Exchange> {
+  fn add_keys(edit self, _id: Text, exchange: Exchange) {
+    @farmer.add(exchange.proposer_id)
+    @farmer.add(exchange.partner_id)
+  }
+}
+
 pub type State {
   // By user id. Show these to others, and not email addresses.
   pub names: store.Table<Text, UserName> = store.Table(),
   pub farms: store.Table<Text, Farm> = store.Table(),  // by its farmer's user id
+  pub exchanges: store.Table<Text, Exchange, store.InMemory, ExchangeIndexes> = store.Table(),
 }
 
 pub State is store.Tables
+
+pub fn State.approved_farm(self, id: Str) -> Farm? {
+  claim (result is not none) == (@farms.row(id)?.review == :approved)
+
+  farm = try @farms.get(id)
+  if farm.review is :approved { farm } else { none }
+}
+
+// A farmer's exchanges with their ids, oldest first.
+pub fn State.exchanges_of(self, farmer_id: Str) -> List<(Text, Exchange)> {
+  @exchanges.all_with_key(it => it.farmer, farmer_id).to_list()
+}
+
+// Whether the farmer has no agreed visit in this period, leaving out one exchange.
+pub fn State.is_free(self, farmer_id: Str, period: Period, apart_from: Str) -> Bool {
+  @exchanges_of(farmer_id).all(((id, exchange)) => {
+    id == apart_from or exchange.terms.agreed_plan()?.overlaps(period) != true
+  })
+}
+
+// The id of the proposal that two farmers haven't settled, if there is one.
+pub fn State.open_proposal(self, farmer_id: Str, other_id: Str) -> Text? {
+  for (id, exchange) in @exchanges_of(farmer_id) {
+    if exchange.terms.status is :proposed and exchange.side_of(other_id) is not none { return id }
+  }
+
+  none
+}
 
 pub const database = saved_state.Database<State>.new()
 
@@ -50,7 +103,7 @@ pub State is saved_state.Stored {
   // nothing is saved. To add a rule, copy one of these, and test it in state.tests.
   fn rules(before: State, after: State, edit tx: saved_state.Tx) {
     // A new table won't compile until it's listed here. Give it a rule, or write `name: _`.
-    State { names, farms } = after
+    State { names, farms, exchanges: _ } = after
 
     only_own_name = names.all_changes(before.names, (member_id, _, _) => member_id == tx.user_id)
     tx.guard_rule(

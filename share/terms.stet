@@ -1,0 +1,25 @@
+// Where an exchange stands between its two farmers.
+import ./periods { Day }
+import ./plans { Plan, Side }
+
+pub type Status = proposed | agreed | declined | withdrawn | called_off
+
+// What one farmer has asked for, and the other hasn't answered. With no plan, it's a request to
+// call the exchange off.
+pub data Request { by: Side, plan: Plan? }
+
+// `plan` is the one that was last agreed, or else the one that was last proposed.
+pub data Terms { status: Status, plan: Plan, request: Request? = none }
+
+pub fn Terms.agreed_plan(self) -> Plan? {
+  claim result == (if @status == :agreed { some(@plan) } else { none })
+
+  if @status is :agreed { @plan } else { none }
+}
+
+pub fn Terms.awaits(self, side: Side) -> Bool { @request?.by == side.other() }
+
+// Whether it's still being discussed, or has a visit that hasn't ended.
+pub fn Terms.is_open(self, today: Day) -> Bool {
+  @status is :proposed or (@status is :agreed and not @plan.is_over(today))
+}

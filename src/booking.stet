@@ -1,0 +1,65 @@
+// Whether two farmers can agree to a plan, and if not, how to tell them why.
+import calls { CallError }
+import ../share/periods { Day }
+import ../share/plans { Plan, Side, Visit }
+import ./cover { Obstacle }
+import ./state { Exchange, State }
+
+// Returns why the exchange can't have this plan, worded for the farmer on the `reader`'s side.
+pub fn refusal(
+  db: State,
+  id: Str,
+  exchange: Exchange,
+  plan: Plan,
+  reader: Side,
+  today: Day,
+) -> CallError? {
+  if visit_refusal(db, id, exchange, :proposer, plan.at_proposer, reader, today) is some(found) {
+    return found
+  }
+
+  visit_refusal(db, id, exchange, :partner, plan.at_partner, reader, today)
+}
+
+fn visit_refusal(
+  db: State,
+  id: Str,
+  exchange: Exchange,
+  at: Side,
+  visit: Visit,
+  reader: Side,
+  today: Day,
+) -> CallError? {
+  if visit.has_begun(today) { return calls.invalid("A visit can't start before tomorrow.") }
+
+  (helper_id, host_id) = (exchange.farmer(at.other()), exchange.farmer(at))
+  (some(helper), some(host)) = (db.approved_farm(helper_id), db.approved_farm(host_id))
+    else return calls.invalid("Both farms have to be approved by an adviser first.")
+  if cover.obstacle(helper, host, visit) is some(found) {
+    return explain(found, is_host: at == reader)
+  }
+
+  if not db.is_free(exchange.farmer(reader), visit.period, apart_from: id) {
+    return calls.invalid("You have another visit agreed on some of those days.")
+  }
+
+  if not db.is_free(exchange.farmer(reader.other()), visit.period, apart_from: id) {
+    return calls.invalid("Your partner isn't free on all of those days.")
+  }
+
+  none
+}
+
+fn explain(obstacle: Obstacle, is_host: Bool) -> CallError {
+  match obstacle {
+    :unknown_parlor if is_host => calls.invalid("Your partner can't run your kind of parlor.")
+    :unknown_parlor => calls.invalid("Your partner's parlor isn't one that you can run.")
+    :helper_in_milk if is_host =>
+      calls.invalid("Your vacation has to fall within your partner's dry period.")
+    :helper_in_milk => calls.invalid("You can only go away during your own dry period.")
+    :host_dry if is_host => calls.invalid("Your own herd is dry for some of your vacation.")
+    :host_dry => calls.invalid("Your partner's herd is dry for some of your visit.")
+    :other_milkings =>
+      calls.invalid("A farm's milkings per day have changed, so choose the dates again.")
+  }
+}

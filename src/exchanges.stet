@@ -1,0 +1,110 @@
+// A farmer's exchanges. Every step is a request by one farmer, which the other then answers.
+import calls { Seen }
+import server/backend { Now, Tx, User }
+import ../share/periods { Day }
+import ../share/plans { Plan, Side }
+import ../share/terms { Request, Status, Terms }
+import ./access
+import ./booking
+import ./calendar
+import ./farms { FarmCard }
+import ./state { Exchange, State }
+
+// `side` is the reader's, and `obstacle` says why the open request can no longer be accepted.
+pub data OwnExchange { key id: Text, side: Side, partner: FarmCard, terms: Terms, obstacle: Text? }
+
+export query mine(user: User, db: State, now: Now) -> List<OwnExchange> {
+  db.exchanges_of(user.id).map(((id, _)) => shown(db, user.id, id, calendar.today(now)))
+}
+
+export query one(user: User, db: State, now: Now, id: Text) -> OwnExchange {
+  shown(db, user.id, id, calendar.today(now))
+}
+
+fn shown(db: State, user_id: Str, id: Str, today: Day) -> OwnExchange {
+  (exchange, side) = access.exchange(db, user_id, id)
+  partner_id = exchange.farmer(side.other())
+  partner = db.farms.get(partner_id) else panic("a farm is never removed")
+  refusal = if exchange.terms.request?.plan is some(plan) {
+    booking.refusal(db, id, exchange, plan, side, today)
+  } else {
+    none
+  }
+
+  OwnExchange {
+    id,
+    side,
+    partner: farms.card(db, partner_id, partner, today),
+    terms: exchange.terms,
+    obstacle: refusal?.message,
+  }
+}
+
+// Returns the new exchange's id.
+export mutation propose(edit db: State, edit tx: Tx, partner_id: Text, plan: Plan) -> Text {
+  _ = access.pair(db, tx.user_id, partner_id)
+  if db.open_proposal(tx.user_id, partner_id) is not none {
+    fail calls.invalid("There's already a proposal between your two farms. Settle that one first.")
+  }
+
+  id = tx.new_id()
+  proposal = Terms { status: :proposed, plan, request: Request { by: :proposer, plan } }
+  exchange = Exchange { proposer_id: tx.user_id, partner_id, terms: proposal }
+  if booking.refusal(db, id, exchange, plan, :proposer, calendar.today(tx.now)) is some(refusal) {
+    fail refusal
+  }
+
+  db.exchanges.insert(id, exchange)
+  id
+}
+
+// The farms may have changed since the request was made, so it's checked again.
+export mutation accept(edit db: State, edit tx: Tx, id: Text, seen: Seen<Terms>) {
+  (exchange, side) = as_seen(db, tx, id, seen)
+  wanted = request_to_answer(exchange.terms, side).plan else panic("every request has a plan")
+  if booking.refusal(db, id, exchange, wanted, side, calendar.today(tx.now)) is some(refusal) {
+    fail refusal
+  }
+
+  db.exchanges.put(id, Exchange { ..exchange, terms: Terms { status: :agreed, plan: wanted } })
+}
+
+export mutation decline(edit db: State, edit tx: Tx, id: Text, seen: Seen<Terms>) {
+  (exchange, side) = as_seen(db, tx, id, seen)
+  _ = request_to_answer(exchange.terms, side)
+  db.exchanges.put(id, Exchange { ..exchange, terms: without_request(exchange.terms, :declined) })
+}
+
+export mutation withdraw(edit db: State, edit tx: Tx, id: Text, seen: Seen<Terms>) {
+  (exchange, side) = as_seen(db, tx, id, seen)
+  if exchange.terms.request?.by != side { fail calls.invalid("You have no request to withdraw.") }
+  db.exchanges.put(id, Exchange { ..exchange, terms: without_request(exchange.terms, :withdrawn) })
+}
+
+// Returns the caller's exchange and their side of it, if it's open and is as their screen shows it.
+fn as_seen(db: State, tx: Tx, id: Str, seen: Seen<Terms>) -> (Exchange, Side) {
+  (exchange, side) = access.exchange(db, tx.user_id, id)
+  seen.check_unchanged(exchange.terms)
+  if not exchange.terms.is_open(calendar.today(tx.now)) {
+    fail calls.invalid("This exchange is over.")
+  }
+
+  (exchange, side)
+}
+
+fn request_to_answer(current: Terms, side: Side) -> Request {
+  request = current.request else fail calls.invalid("There's no request to answer.")
+  if request.by == side {
+    fail calls.forbidden("Only your partner can answer your request.")
+  }
+
+  request
+}
+
+// A proposal ends with its request, but an agreed exchange goes on as it was.
+fn without_request(current: Terms, ending: Status) -> Terms {
+  Terms {
+    status: if current.status is :proposed { ending } else { current.status },
+    plan: current.plan,
+  }
+}

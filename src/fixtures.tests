@@ -1,0 +1,70 @@
+// The farmers and the steps that the tests of exchanges share.
+import calls { Seen }
+import server/scenarios { TestClient }
+import ../share/plans { Plan, Visit }
+import ../share/profile { Profile }
+import ../share/terms { Terms }
+import ./calendar { day, period }
+import ./dry_periods { add_dry }
+import ./exchanges
+import ./farms { own_farm, profile_of, registered }
+import ./reviews { get_approved }
+
+pub fn approved_farmer(name: Str, farm: Profile, first_dry: Str, last_dry: Str) -> TestClient {
+  farmer = registered(name, farm)
+  add_dry(farmer, first_dry, last_dry)
+  get_approved(farmer)
+  farmer
+}
+
+// Milks twice a day, and is dry in November and December.
+pub fn winter_farmer(name: Str) -> TestClient {
+  approved_farmer(
+    name,
+    Profile { ..profile_of(name), can_run: [:parallel, :bucket] },
+    "11-01",
+    "12-31",
+  )
+}
+
+pub fn summer_profile(name: Str) -> Profile {
+  Profile {
+    ..profile_of(name),
+    department: "86",
+    milkings_per_day: 3,
+    parlor: :bucket,
+    can_run: [:parallel, :bucket],
+  }
+}
+
+// Milks three times a day, and is dry in July and August.
+pub fn summer_farmer(name: Str) -> TestClient {
+  approved_farmer(name, summer_profile(name), "07-01", "08-31")
+}
+
+// What a winter farmer proposes to a summer one. The usual plan trades 14 milkings for 15, which
+// take until November 12.
+pub fn plan_of(first: Str = "07-10", last: Str = "07-16", return_from: Str = "11-08") -> Plan {
+  vacation = Visit { period: period(first, last), milkings_per_day: 2 }
+  plans.sized(vacation, day(return_from), 3) else panic("that's in the calendar")
+}
+
+pub fn proposed(proposer: TestClient, partner: TestClient, plan: Plan? = none) -> Text {
+  proposer.send(Server.exchanges.propose(own_farm(partner).id, plan else plan_of()))
+}
+
+pub fn agreed(proposer: TestClient, partner: TestClient, plan: Plan? = none) -> Text {
+  id = proposed(proposer, partner, plan)
+  say_yes(partner, id)
+  id
+}
+
+pub fn terms_of(farmer: TestClient, id: Str) -> Terms {
+  farmer.send(Server.exchanges.one(id)).terms
+}
+
+pub fn seen_by(farmer: TestClient, id: Str) -> Seen<Terms> { Seen.of(terms_of(farmer, id)) }
+
+pub fn say_yes(farmer: TestClient, id: Str) {
+  farmer.send(Server.exchanges.accept(id, seen_by(farmer, id)))
+}
