@@ -1,6 +1,6 @@
 // Where an exchange stands between its two farmers.
 import ./periods { Day }
-import ./plans { Plan, Side }
+import ./plans { Plan, Side, Visit }
 
 pub type Status = proposed | agreed | declined | withdrawn | called_off
 
@@ -16,6 +16,8 @@ pub fn Terms.agreed_plan(self) -> Plan? {
 
   if @status is :agreed { @plan } else { none }
 }
+
+pub fn Terms.agreed_visit(self, host: Side) -> Visit? { @agreed_plan()?.at(host) }
 
 pub fn Terms.awaits(self, side: Side) -> Bool { @request?.by == side.other() }
 

@@ -5,15 +5,21 @@ import ../share/plans { Plan, Side, Visit }
 import ./cover { Obstacle }
 import ./state { Exchange, State }
 
-// Returns why the exchange can't have this plan, worded for the farmer on the `reader`'s side.
+// Returns why the exchange can't have this plan, worded for the farmer on the `reader`'s side. With
+// no plan, it's about calling the exchange off.
 pub fn refusal(
   db: State,
   id: Str,
   exchange: Exchange,
-  plan: Plan,
+  wanted: Plan?,
   reader: Side,
   today: Day,
 ) -> CallError? {
+  plan = wanted else {
+    if not exchange.terms.plan.has_begun(today) { return none }
+    return calls.invalid("An exchange can't be called off once a visit has begun.")
+  }
+
   if visit_refusal(db, id, exchange, :proposer, plan.at_proposer, reader, today) is some(found) {
     return found
   }
@@ -30,6 +36,13 @@ fn visit_refusal(
   reader: Side,
   today: Day,
 ) -> CallError? {
+  if exchange.terms.agreed_visit(at) is some(agreed) {
+    if agreed == visit { return none }
+    if agreed.has_begun(today) {
+      return calls.invalid("A visit that has begun can't be changed.")
+    }
+  }
+
   if visit.has_begun(today) { return calls.invalid("A visit can't start before tomorrow.") }
 
   (helper_id, host_id) = (exchange.farmer(at.other()), exchange.farmer(at))

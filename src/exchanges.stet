@@ -25,8 +25,8 @@ fn shown(db: State, user_id: Str, id: Str, today: Day) -> OwnExchange {
   (exchange, side) = access.exchange(db, user_id, id)
   partner_id = exchange.farmer(side.other())
   partner = db.farms.get(partner_id) else panic("a farm is never removed")
-  refusal = if exchange.terms.request?.plan is some(plan) {
-    booking.refusal(db, id, exchange, plan, side, today)
+  refusal = if exchange.terms.request is some(request) {
+    booking.refusal(db, id, exchange, request.plan, side, today)
   } else {
     none
   }
@@ -50,23 +50,40 @@ export mutation propose(edit db: State, edit tx: Tx, partner_id: Text, plan: Pla
   id = tx.new_id()
   proposal = Terms { status: :proposed, plan, request: Request { by: :proposer, plan } }
   exchange = Exchange { proposer_id: tx.user_id, partner_id, terms: proposal }
-  if booking.refusal(db, id, exchange, plan, :proposer, calendar.today(tx.now)) is some(refusal) {
-    fail refusal
-  }
-
+  check_plan(db, tx, id, exchange, plan, :proposer)
   db.exchanges.insert(id, exchange)
   id
+}
+
+// Asks for other dates, or with no plan, asks to call the exchange off. This replaces any open
+// request, and changes nothing that's agreed.
+export mutation ask(edit db: State, edit tx: Tx, id: Text, seen: Seen<Terms>, wanted: Plan?) {
+  (exchange, side) = as_seen(db, tx, id, seen)
+  if wanted == exchange.terms.plan {
+    fail calls.invalid("Those are the dates that it already has.")
+  }
+
+  var asking = Terms { ..exchange.terms, request: Request { by: side, plan: wanted } }
+  if asking.status is :proposed {
+    asking.plan =
+      wanted else fail calls.invalid("Nothing is agreed yet, so there's nothing to call off.")
+  }
+
+  check_plan(db, tx, id, exchange, wanted, side)
+  db.exchanges.put(id, Exchange { ..exchange, terms: asking })
 }
 
 // The farms may have changed since the request was made, so it's checked again.
 export mutation accept(edit db: State, edit tx: Tx, id: Text, seen: Seen<Terms>) {
   (exchange, side) = as_seen(db, tx, id, seen)
-  wanted = request_to_answer(exchange.terms, side).plan else panic("every request has a plan")
-  if booking.refusal(db, id, exchange, wanted, side, calendar.today(tx.now)) is some(refusal) {
-    fail refusal
+  wanted = request_to_answer(exchange.terms, side).plan
+  check_plan(db, tx, id, exchange, wanted, side)
+  settled = match wanted {
+    some(plan) => Terms { status: :agreed, plan }
+    none => Terms { status: :called_off, plan: exchange.terms.plan }
   }
 
-  db.exchanges.put(id, Exchange { ..exchange, terms: Terms { status: :agreed, plan: wanted } })
+  db.exchanges.put(id, Exchange { ..exchange, terms: settled })
 }
 
 export mutation decline(edit db: State, edit tx: Tx, id: Text, seen: Seen<Terms>) {
@@ -90,6 +107,11 @@ fn as_seen(db: State, tx: Tx, id: Str, seen: Seen<Terms>) -> (Exchange, Side) {
   }
 
   (exchange, side)
+}
+
+fn check_plan(db: State, tx: Tx, id: Str, exchange: Exchange, wanted: Plan?, side: Side) {
+  today = calendar.today(tx.now)
+  if booking.refusal(db, id, exchange, wanted, side, today) is some(refusal) { fail refusal }
 }
 
 fn request_to_answer(current: Terms, side: Side) -> Request {

@@ -1,7 +1,10 @@
-import server/scenarios { kill, start }
+import server/scenarios { kill, start, wait }
 import ./account { signed_in }
+import ./dry_periods { add_dry }
 import ./farms { own_farm }
-import ./fixtures { plan_of, proposed, say_yes, seen_by, summer_farmer, terms_of, winter_farmer }
+import ./fixtures {
+  agreed, ask_for, plan_of, proposed, say_yes, seen_by, summer_farmer, terms_of, winter_farmer,
+}
 import ./main { play }
 
 with scenarios
@@ -53,5 +56,69 @@ test "a proposal is saved once, even if the server crashes or the reply is lost"
     _ = simulate(() => same_call.post_call(proposing))
     _ = same_call.send(proposing)
     expect bo.send(Server.exchanges.mine()).size == 1
+  })
+}
+
+test "a farmer who answers with other dates has to wait for the proposer" {
+  play(() => {
+    (ann, bo, later) = (winter_farmer("ann"), summer_farmer("bo"), plan_of(return_from: "12-01"))
+    id = proposed(ann, bo)
+    expect ask_for(bo, id, none) fails e and e.message.contains("nothing to call off")
+    expect ask_for(bo, id, plan_of()) fails e and e.message.contains("already has")
+    ask_for(bo, id, later)
+    expect say_yes(bo, id) fails e and e.kind is :forbidden
+    say_yes(ann, id)
+    expect terms_of(bo, id).agreed_plan() == later
+  })
+}
+
+test "agreed dates stand until the other farmer accepts a change" {
+  play(() => {
+    (ann, bo) = (winter_farmer("ann"), summer_farmer("bo"))
+    id = agreed(ann, bo)
+    changes: List<Plan?> = [plan_of("08-01", "08-03"), none]
+    for wanted in changes {
+      standing = terms_of(ann, id)
+      ask_for(ann, id, wanted)
+      expect terms_of(bo, id).agreed_plan() == standing.plan
+      expect say_yes(ann, id) fails e and e.kind is :forbidden
+      bo.send(Server.exchanges.decline(id, seen_by(bo, id)))
+      expect terms_of(bo, id) == standing
+
+      ask_for(bo, id, wanted)
+      say_yes(ann, id)
+      expect terms_of(bo, id).agreed_plan() == wanted
+    }
+
+    // Calling it off has freed the days.
+    _ = agreed(ann, bo, plan_of("08-01", "08-03"))
+  })
+}
+
+test "dates that are swapped in while a farmer is deciding aren't accepted" {
+  play(() => {
+    (ann, bo) = (winter_farmer("ann"), summer_farmer("bo"))
+    id = agreed(ann, bo)
+    expect ask_for(ann, id, plan_of("09-01", "09-07")) fails e and e.message.contains("dry period")
+    ask_for(ann, id, plan_of("07-11", "07-17"))
+    on_bos_screen = seen_by(bo, id)
+    ask_for(ann, id, plan_of("07-01", "08-31"))
+    expect bo.send(Server.exchanges.accept(id, on_bos_screen)) fails e
+      and e.code == "changed_elsewhere"
+  })
+}
+
+test "once a visit has begun, only the other can be moved, and neither can be called off" {
+  play(() => {
+    (ann, bo) = (winter_farmer("ann"), summer_farmer("bo"))
+    add_dry(bo, "03-01", "03-31")
+    id = agreed(ann, bo, plan_of("03-02", "03-08"))
+    ask_for(ann, id, none)
+    wait(24h)
+    expect say_yes(bo, id) fails e and e.message.contains("can't be called off")
+    expect ask_for(bo, id, none) fails e and e.message.contains("can't be called off")
+    expect ask_for(ann, id, plan_of("03-10", "03-16")) fails e and e.message.contains("has begun")
+    ask_for(ann, id, plan_of("03-02", "03-08", "12-01"))
+    say_yes(bo, id)
   })
 }

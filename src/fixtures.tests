@@ -68,3 +68,7 @@ pub fn seen_by(farmer: TestClient, id: Str) -> Seen<Terms> { Seen.of(terms_of(fa
 pub fn say_yes(farmer: TestClient, id: Str) {
   farmer.send(Server.exchanges.accept(id, seen_by(farmer, id)))
 }
+
+pub fn ask_for(farmer: TestClient, id: Str, wanted: Plan?) {
+  farmer.send(Server.exchanges.ask(id, seen_by(farmer, id), wanted))
+}
