@@ -7,6 +7,8 @@ import ../share/periods { Period }
 import ../share/plans { Side }
 import ../share/profile { Profile }
 import ../share/terms { Terms }
+import ./calendar
+import ./exchange_rules
 import ./farm_rules
 import ./roles { Role }
 
@@ -67,6 +69,14 @@ pub fn State.exchanges_of(self, farmer_id: Str) -> List<(Text, Exchange)> {
 
 // Whether the farmer has no agreed visit in this period, leaving out one exchange.
 pub fn State.is_free(self, farmer_id: Str, period: Period, apart_from: Str) -> Bool {
+  claim result == every id: Text {
+    if id != apart_from
+        and @exchanges.row(id) is some(other)
+        and other.side_of(farmer_id) is not none {
+      other.terms.agreed_plan()?.overlaps(period) != true
+    }
+  }
+
   @exchanges_of(farmer_id).all(((id, exchange)) => {
     id == apart_from or exchange.terms.agreed_plan()?.overlaps(period) != true
   })
@@ -103,7 +113,7 @@ pub State is saved_state.Stored {
   // nothing is saved. To add a rule, copy one of these, and test it in state.tests.
   fn rules(before: State, after: State, edit tx: saved_state.Tx) {
     // A new table won't compile until it's listed here. Give it a rule, or write `name: _`.
-    State { names, farms, exchanges: _ } = after
+    State { names, farms, exchanges } = after
 
     only_own_name = names.all_changes(before.names, (member_id, _, _) => member_id == tx.user_id)
     tx.guard_rule(
@@ -126,5 +136,29 @@ pub State is saved_state.Stored {
 
     kept_reviews = tx.keeps_rule("only an adviser approves a farm", advisers_review)
     proved require kept_reviews
+
+    both_agree = exchanges.all_changes(before.exchanges, (_, was, exchange) => {
+      exchange_rules.has_consent(was, exchange, tx.user_id)
+    })
+
+    kept_consent = tx.keeps_rule("it takes both farmers to agree or move a visit", both_agree)
+    proved require kept_consent
+
+    today = calendar.today(tx.now)
+    past_is_fixed = exchanges.all_changes(before.exchanges, (_, was, exchange) => {
+      exchange_rules.leaves_past_alone(was, exchange, :proposer, today)
+        and exchange_rules.leaves_past_alone(was, exchange, :partner, today)
+    })
+
+    kept_past = tx.keeps_rule("only visits that are still to come can change", past_is_fixed)
+    proved require kept_past
+
+    visits_suit = exchanges.all_changes(before.exchanges, (id, was, exchange) => {
+      exchange_rules.can_be_kept(after, id, was, exchange, :proposer)
+        and exchange_rules.can_be_kept(after, id, was, exchange, :partner)
+    })
+
+    kept_visits = tx.keeps_rule("a visit is only agreed if both farmers can keep it", visits_suit)
+    proved require kept_visits
   }
 }

@@ -1,14 +1,23 @@
 // These tests break each rule in `State.rules` on purpose. The mutations never do, so nothing else
 // would notice if a rule were weakened or removed.
+import ../share/plans { Plan }
+import ../share/terms { Request }
 import ./calendar { date, period }
 import ./farms { profile_of }
+import ./fixtures { plan_of, summer_profile }
 
 // Ann's herd rests in winter, and Bo's and Cy's in summer.
 fn three_farms() -> State {
   var sample = State {}
-  for id in ["ann", "bo", "cy"] {
-    dry = if id == "ann" { period("11-01", "12-31") } else { period("07-01", "08-31") }
-    sample.farms.put(id, Farm { profile: profile_of(id), dry_periods: [dry], review: :approved })
+  anns = Profile { ..profile_of("ann"), can_run: [:parallel, :bucket] }
+  (winter, summer) = (period("11-01", "12-31"), period("07-01", "08-31"))
+  sample.farms.put("ann", Farm { profile: anns, dry_periods: [winter], review: :approved })
+  for id in ["bo", "cy"] {
+    sample.farms.put(id, Farm {
+      profile: summer_profile(id),
+      dry_periods: [summer],
+      review: :approved,
+    })
   }
 
   sample
@@ -65,4 +74,86 @@ test "only an adviser approves a farm, as it is, and never their own" {
   expect broken_rule(sample, "bo", :adviser, approve_ann) is none
   expect broken_rule(sample, "bo", approve_ann) == rule
   expect broken_rule(sample, "ann", :admin, approve_ann) == rule
+}
+
+// ## Exchanges
+
+fn put_terms(edit db: State, with_ann: Str, wanted: Terms) {
+  db.exchanges.put(with_ann, Exchange { proposer_id: "ann", partner_id: with_ann, terms: wanted })
+}
+
+fn asked_by(by: Side, plan: Plan) -> Terms {
+  Terms { status: :proposed, plan, request: Request { by, plan } }
+}
+
+fn settled(plan: Plan) -> Terms { Terms { status: :agreed, plan } }
+
+fn ann_and_bo(between_them: Terms) -> State {
+  var sample = three_farms()
+  put_terms(edit sample, "bo", between_them)
+  sample
+}
+
+// The rule that Bo would break by accepting Ann's proposal.
+fn broken_by_accepting(sample: State, today: Str = "03-01") -> Text? {
+  plan = sample.exchanges.get("bo")?.terms.plan else panic("Ann has proposed nothing")
+  broken_rule(sample, "bo", :farmer, today, db => put_terms(edit db, "bo", settled(plan)))
+}
+
+test "it takes both farmers to agree a visit" {
+  (sample, rule) =
+    (ann_and_bo(asked_by(:proposer, plan_of())), "it takes both farmers to agree or move a visit")
+  other_plan = plan_of("08-01", "08-07")
+  expect broken_by_accepting(sample) is none
+  expect broken_rule(
+    sample,
+    each("ann", "cy"),
+    :admin,
+    db => put_terms(edit db, "bo", settled(plan_of())),
+  ) == rule
+  expect broken_rule(sample, "bo", db => put_terms(edit db, "bo", settled(other_plan))) == rule
+  expect broken_rule(sample, "bo", db => put_terms(edit db, "bo", asked_by(:proposer, other_plan)))
+    == rule
+}
+
+test "one farmer can't move, call off, remove or hand over an agreed exchange" {
+  (sample, rule) =
+    (ann_and_bo(settled(plan_of())), "it takes both farmers to agree or move a visit")
+  changed = each(settled(plan_of("08-01", "08-07")), Terms { status: :called_off, plan: plan_of() })
+  handed_over = Exchange { proposer_id: "ann", partner_id: "cy", terms: settled(plan_of()) }
+  expect broken_rule(sample, "ann", db => put_terms(edit db, "bo", changed)) == rule
+  expect broken_rule(sample, "ann", db => db.exchanges.remove("bo")) == rule
+  expect broken_rule(sample, "ann", db => db.exchanges.put("bo", handed_over)) == rule
+}
+
+test "only visits that are still to come can change" {
+  (sample, rule) =
+    (ann_and_bo(asked_by(:proposer, plan_of())), "only visits that are still to come can change")
+  expect broken_by_accepting(sample, "07-09") is none
+  expect broken_by_accepting(sample, "07-10") == rule
+
+  calling_off =
+    ann_and_bo(Terms { ..settled(plan_of()), request: Request { by: :proposer, plan: none } })
+  called_off = Terms { status: :called_off, plan: plan_of() }
+  expect broken_rule(
+    calling_off,
+    "bo",
+    :farmer,
+    "07-10",
+    db => put_terms(edit db, "bo", called_off),
+  ) == rule
+}
+
+test "a visit is only agreed if both farmers can keep it" {
+  var sample = ann_and_bo(asked_by(:proposer, plan_of()))
+  farmer = each("ann", "bo")
+  match each(0..5) {
+    0 => edit_farm(edit sample, farmer, farm => farm.dry_periods = [])
+    1 => edit_farm(edit sample, farmer, farm => farm.profile.parlor = :rotary)
+    2 => edit_farm(edit sample, farmer, farm => farm.profile.milkings_per_day = 1)
+    3 => edit_farm(edit sample, farmer, farm => farm.review = :waiting)
+    else => put_terms(edit sample, "cy", settled(plan_of("07-16", "07-20", "12-01")))
+  }
+
+  expect broken_by_accepting(sample) == "a visit is only agreed if both farmers can keep it"
 }
