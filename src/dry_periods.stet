@@ -5,6 +5,7 @@ import server/backend { Tx }
 import ../share/periods { Day, Period }
 import ./access
 import ./calendar
+import ./commitments
 import ./state { Farm, State }
 
 const max_days = 366
@@ -12,22 +13,22 @@ const max_days_ahead = 731
 const max_unfinished = 12
 
 export mutation add(edit db: State, edit tx: Tx, first: Date, last: Date) {
-  farm = access.own_farm(db, tx.user_id)
-  dry_periods = with_dates(farm.dry_periods, first, last, calendar.today(tx.now))
-  db.farms.put(tx.user_id, Farm { ..farm, dry_periods })
+  (farm, today) = (access.own_farm(db, tx.user_id), calendar.today(tx.now))
+  dry_periods = with_dates(farm.dry_periods, first, last, today)
+  commitments.save_farm(edit db, tx.user_id, Farm { ..farm, dry_periods }, today)
 }
 
 // A period is known by its dates, so a screen that's out of date can't change the wrong one.
 export mutation change(edit db: State, edit tx: Tx, period: Period, first: Date, last: Date) {
-  farm = access.own_farm(db, tx.user_id)
-  dry_periods = with_dates(all_but(farm.dry_periods, period), first, last, calendar.today(tx.now))
-  db.farms.put(tx.user_id, Farm { ..farm, dry_periods })
+  (farm, today) = (access.own_farm(db, tx.user_id), calendar.today(tx.now))
+  dry_periods = with_dates(all_but(farm.dry_periods, period), first, last, today)
+  commitments.save_farm(edit db, tx.user_id, Farm { ..farm, dry_periods }, today)
 }
 
 export mutation remove(edit db: State, edit tx: Tx, period: Period) {
-  farm = access.own_farm(db, tx.user_id)
+  (farm, today) = (access.own_farm(db, tx.user_id), calendar.today(tx.now))
   dry_periods = all_but(farm.dry_periods, period)
-  db.farms.put(tx.user_id, Farm { ..farm, dry_periods })
+  commitments.save_farm(edit db, tx.user_id, Farm { ..farm, dry_periods }, today)
 }
 
 fn all_but(saved: [Period], period: Period) -> List<Period> {

@@ -6,6 +6,7 @@ import ../share/profile { Profile }
 import ./access
 import ./account
 import ./calendar
+import ./commitments
 import ./state { Farm, State }
 
 pub type Review = state.Review
@@ -39,7 +40,8 @@ export mutation save(edit db: State, edit tx: Tx, change: Edit<Profile?>) -> Pro
   profile = change.over(saved?.profile) else fail calls.invalid("A farm can't be removed.")
   farm = saved else Farm { profile }
   review = if needs_new_review(farm.profile, profile) { Review.waiting } else { farm.review }
-  db.farms.put(tx.user_id, Farm { ..farm, profile, review })
+  edited = Farm { ..farm, profile, review }
+  commitments.save_farm(edit db, tx.user_id, edited, calendar.today(tx.now))
   profile
 }
 

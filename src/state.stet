@@ -8,8 +8,10 @@ import ../share/plans { Side }
 import ../share/profile { Profile }
 import ../share/terms { Terms }
 import ./calendar
+import ./commitments
 import ./exchange_rules
 import ./farm_rules
+import ./guarantees { every_visit_is_sound, nobody_is_booked_twice }
 import ./roles { Role }
 
 // A form shows the message that follows each `where`.
@@ -160,5 +162,19 @@ pub State is saved_state.Stored {
 
     kept_visits = tx.keeps_rule("a visit is only agreed if both farmers can keep it", visits_suit)
     proved require kept_visits
+
+    edits_suit = farms.all_changes(before.farms, (id, was, farm) => {
+      (was?.profile == farm?.profile and was?.dry_periods == farm?.dry_periods)
+        or commitments.are_kept(after, id, today)
+    })
+
+    kept_edits = tx.keeps_rule("editing a farm doesn't spoil an agreed visit", edits_suit)
+    proved require kept_edits
+
+    // Only the tests that break a rule on purpose skip these.
+    if not tx.skips_proof {
+      proved require if every_visit_is_sound(before, today) { every_visit_is_sound(after, today) }
+      proved require if nobody_is_booked_twice(before) { nobody_is_booked_twice(after) }
+    }
   }
 }

@@ -157,3 +157,9 @@ test "a visit is only agreed if both farmers can keep it" {
 
   expect broken_by_accepting(sample) == "a visit is only agreed if both farmers can keep it"
 }
+
+test "editing a farm doesn't spoil an agreed visit" {
+  (sample, rule) = (ann_and_bo(settled(plan_of())), "editing a farm doesn't spoil an agreed visit")
+  expect broken_rule(sample, "ann", :farmer, "11-12", clear_anns_dates) == rule
+  expect broken_rule(sample, "ann", :farmer, "11-13", clear_anns_dates) is none
+}

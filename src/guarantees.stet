@@ -1,0 +1,68 @@
+// What must never happen to a farmer, said of all the saved rows at once. These use none of the
+// code's own tests, and `State.rules` proves that every change keeps them true.
+import ../share/periods { Period }
+import ../share/plans { Plan, Visit }
+import ./cover
+import ./state { Exchange, State }
+
+// On each day of every agreed visit that hasn't ended, the helper's herd is dry, and there's a herd
+// to milk in a parlor that they can run.
+pub spec fn every_visit_is_sound(db: State, today: Int) -> Bool {
+  every id: Text {
+    if db.exchanges.row(id) is some(exchange) and exchange.terms.status == :agreed {
+      is_sound(
+        db, exchange.partner_id, exchange.proposer_id, exchange.terms.plan.at_proposer, today,
+      )
+        and is_sound(
+          db, exchange.proposer_id, exchange.partner_id, exchange.terms.plan.at_partner, today,
+        )
+    }
+  }
+}
+
+spec fn is_sound(db: State, helper_id: Str, host_id: Str, visit: Visit, today: Int) -> Bool {
+  visit.period.last < today
+    or (db.farms.row(helper_id) is some(helper)
+      and db.farms.row(host_id) is some(host)
+      and cover.is_sound(helper, host, visit))
+}
+
+pub spec fn nobody_is_booked_twice(db: State) -> Bool {
+  every id: Text {
+    every other_id: Text {
+      if id != other_id
+          and db.exchanges.row(id) is some(one)
+          and db.exchanges.row(other_id) is some(other) {
+        not clash(one, other)
+      }
+    }
+  }
+}
+
+spec fn clash(one: Exchange, other: Exchange) -> Bool {
+  one.terms.status == :agreed
+    and other.terms.status == :agreed
+    and (takes_part(other, one.proposer_id) or takes_part(other, one.partner_id))
+    and (has_a_day_in(other.terms.plan, one.terms.plan.at_proposer.period)
+      or has_a_day_in(other.terms.plan, one.terms.plan.at_partner.period))
+}
+
+spec fn takes_part(exchange: Exchange, farmer_id: Str) -> Bool {
+  exchange.proposer_id == farmer_id or exchange.partner_id == farmer_id
+}
+
+spec fn has_a_day_in(plan: Plan, period: Period) -> Bool {
+  share_a_day(plan.at_proposer.period, period) or share_a_day(plan.at_partner.period, period)
+}
+
+spec fn share_a_day(one: Period, other: Period) -> Bool {
+  max(one.first, other.first) <= min(one.last, other.last)
+}
+
+pub proof fn hold_on_a_new_server(today: Int) {
+  claim every_visit_is_sound(State {}, today) and nobody_is_booked_twice(State {})
+}
+
+pub proof fn hold_as_days_pass(db: State, today: Int, later: Int) {
+  claim if today <= later and every_visit_is_sound(db, today) { every_visit_is_sound(db, later) }
+}
