@@ -2,6 +2,7 @@
 // test the caller themselves.
 import calls { CallError }
 import server/backend { Staff }
+import ../share/periods { Day }
 import ../share/plans { Side }
 import ./state { Exchange, Farm, State }
 
@@ -14,13 +15,15 @@ pub fn own_farm(db: State, user_id: Str) -> Farm {
 }
 
 // Other farms are only for a farmer whose own is approved.
-pub fn own_approved_farm(db: State, user_id: Str) -> Farm {
-  db.approved_farm(user_id) else fail calls.forbidden("An adviser has to approve your farm first.")
+pub fn other_farm_ids(db: State, user_id: Str) -> List<Text> {
+  if db.approved_farm(user_id) is none { return [] }
+  db.farms.all().keys().filter(id => id != user_id and db.approved_farm(id) is not none)
 }
 
 // Returns the caller's farm and another, if both are approved.
 pub fn pair(db: State, user_id: Str, other_id: Str) -> (Farm, Farm) {
-  own = own_approved_farm(db, user_id)
+  own = db.approved_farm(user_id)
+    else fail calls.forbidden("An adviser has to approve your farm first.")
   if other_id == user_id { fail calls.invalid("That's your own farm.") }
   (own, db.approved_farm(other_id) else fail calls.not_found("That farm isn't open to exchanges."))
 }
@@ -48,4 +51,11 @@ pub fn exchange(db: State, user_id: Str, id: Str) -> (Exchange, Side) {
   }
 
   fail calls.not_found("There's no such exchange.")
+}
+
+// The same, for one that can still be changed.
+pub fn open_exchange(db: State, user_id: Str, id: Str, today: Day) -> (Exchange, Side) {
+  (found, side) = exchange(db, user_id, id)
+  if not found.terms.is_open(today) { fail calls.invalid("This exchange is over.") }
+  (found, side)
 }

@@ -16,6 +16,9 @@ test "each route keeps users apart" with scenarios {
   access_test.run(play, set_up_users, [
     :shared("/_calls/account/join"),
     :shared("/_calls/reset/*"),
+    // Approved farms are meant to see each other. matching.tests has who doesn't see them.
+    :shared("/_calls/matching/candidates"),
+    :shared("/_calls/matching/candidate"),
   ])
 }
 

@@ -100,12 +100,8 @@ export mutation withdraw(edit db: State, edit tx: Tx, id: Text, seen: Seen<Terms
 
 // Returns the caller's exchange and their side of it, if it's open and is as their screen shows it.
 fn as_seen(db: State, tx: Tx, id: Str, seen: Seen<Terms>) -> (Exchange, Side) {
-  (exchange, side) = access.exchange(db, tx.user_id, id)
+  (exchange, side) = access.open_exchange(db, tx.user_id, id, calendar.today(tx.now))
   seen.check_unchanged(exchange.terms)
-  if not exchange.terms.is_open(calendar.today(tx.now)) {
-    fail calls.invalid("This exchange is over.")
-  }
-
   (exchange, side)
 }
 

@@ -42,7 +42,7 @@ test "two farms have one proposal at a time, until it's declined or withdrawn" {
     on_bos_screen = seen_by(bo, second)
     ann.send(Server.exchanges.withdraw(second, seen_by(ann, second)))
     expect bo.send(Server.exchanges.accept(second, on_bos_screen)) fails e
-      and e.code == "changed_elsewhere"
+      and e.message == "This exchange is over."
     expect say_yes(bo, second) fails e and e.message == "This exchange is over."
     expect bo.send(Server.exchanges.mine()).map(it => it.terms.status) == [:declined, :withdrawn]
   })

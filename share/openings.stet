@@ -1,0 +1,48 @@
+// The days from which two farmers can choose their visits.
+import ./periods { Period }
+import ./plans { Plan, Side, Visit }
+import ./profile { MilkingsPerDay }
+
+// When one farm can be covered by the other's farmer.
+pub data Opening { windows: List<Period>, milkings_per_day: MilkingsPerDay }
+
+pub fn Opening.has_room_for(self, period: Period) -> Bool {
+  @windows.any(window => window.contains(period))
+}
+
+fn Opening.longest(self) -> Period? { @windows.max_by(window => window.days()) }
+
+pub data Openings { at_proposer: Opening, at_partner: Opening }
+
+pub fn Openings.at(self, host: Side) -> Opening {
+  if host is :proposer { @at_proposer } else { @at_partner }
+}
+
+// The most days that the proposer can take in a row and still pay back. It's 0 if the two farms
+// can't have an exchange.
+pub fn Openings.longest_vacation(self) -> Int {
+  for days in reverse 1..=(@at_proposer.longest()?.days() else 0) {
+    if @centered_plan(days) is not none { return days }
+  }
+
+  0
+}
+
+// A week if there's room for one, for the farmer to start from.
+pub fn Openings.suggestion(self) -> Plan? { @centered_plan(min(7, @longest_vacation())) }
+
+// Each visit goes in the middle of its window, where a herd that dries off late or kids early is
+// least likely to upset it.
+fn Openings.centered_plan(self, days: Int) -> Plan? {
+  period = try middle(try @at_proposer.longest(), days)
+  vacation = Visit { period, milkings_per_day: @at_proposer.milkings_per_day }
+  per_day = @at_partner.milkings_per_day
+  return_visit = try middle(try @at_partner.longest(), plans.return_days(vacation, per_day))
+  plans.sized(vacation, return_visit.first, per_day)
+}
+
+fn middle(window: Period, days: Int) -> Period? {
+  if days > window.days() { return none }
+  first = window.first + (window.days() - days) / 2
+  periods.between(first, first + days - 1)
+}

@@ -1,0 +1,96 @@
+import server/scenarios { TestClient, wait }
+import ../share/profile { Profile }
+import ./calendar { period }
+import ./dry_periods { add_dry }
+import ./exchanges
+import ./farms { edit_profile, own_farm, registered }
+import ./fixtures { agreed, approved_farmer, plan_of, summer_farmer, summer_profile, winter_farmer }
+import ./main { play }
+import ./reviews { get_sent_back }
+
+with scenarios
+
+fn openings_with(farmer: TestClient, other: TestClient) -> Openings {
+  :good(found) =
+    farmer.send(Server.matching.candidate(own_farm(other).id)).fit else panic("they don't match")
+  found
+}
+
+test "each approved farm is listed, nearest first, with what stands in the way" {
+  play(() => {
+    (ann, _, _) = (winter_farmer("ann"), summer_farmer("bo"), winter_farmer("zoe"))
+    _ = approved_farmer("cy", Profile { ..summer_profile("cy"), parlor: :rotary }, "07-01", "08-31")
+    _ = approved_farmer(
+      "di",
+      Profile { ..summer_profile("di"), can_run: [:bucket] },
+      "07-01",
+      "08-31",
+    )
+    get_sent_back(summer_farmer("ed"))
+    newcomer = registered("flo")
+    expect newcomer.send(Server.matching.candidates()).is_empty()
+    expect openings_with(newcomer, ann) fails e and e.kind is :forbidden
+    expect openings_with(ann, newcomer) fails e and e.kind is :not_found
+
+    found = ann.send(Server.matching.candidates())
+    expect found.map(it => "{it.farm.farmer} {it.km}") == ["zoe 0", "bo 70", "cy 70", "di 70"]
+    expect found.map(it => it.fit) is [:no_dates, :good(_), :cannot_run_theirs, :cannot_run_yours]
+  })
+}
+
+test "two farms aren't a pair if only one can cover for the other" {
+  play(() => {
+    (ann, bo) =
+      (winter_farmer("ann"), approved_farmer("bo", summer_profile("bo"), "10-01", "12-31"))
+    for farmer in [ann, bo] {
+      expect farmer.send(Server.matching.candidates())[0].fit is :no_dates
+    }
+  })
+}
+
+test "a vacation is no longer than its farmer can pay back" {
+  play(() => {
+    (ann, bo) = (winter_farmer("ann"), summer_farmer("bo"))
+    expect openings_with(ann, bo).longest_vacation() == 62
+
+    // Bo has 62 days to give 124 milkings. That pays for 41 of his own days, and not for 42.
+    expect openings_with(bo, ann).longest_vacation() == 41
+  })
+}
+
+test "agreed days are offered only to the exchange that has them" {
+  play(() => {
+    (ann, bo, zoe) = (winter_farmer("ann"), summer_farmer("bo"), winter_farmer("zoe"))
+    id = agreed(ann, bo)
+    around_it: List<Period> = [period("07-01", "07-09"), period("07-17", "08-31")]
+    expect openings_with(zoe, bo).at_proposer.windows == around_it
+    expect openings_with(bo, zoe).at_partner.windows == around_it
+    expect ann.send(Server.matching.room_to_move(id)).at_proposer.windows
+      == [period("07-01", "08-31")]
+  })
+}
+
+test "every suggestion can be agreed, until the two farms have no days left" {
+  play(() => {
+    (ann, bo) =
+      (winter_farmer("ann"), approved_farmer("bo", summer_profile("bo"), "02-01", "03-25"))
+    while ann.send(Server.matching.candidates())[0].fit is :good(free) {
+      _ = agreed(ann, bo, free.suggestion() else panic("a match has a suggestion"))
+    }
+
+    expect ann.send(Server.exchanges.mine()).sum(it => it.terms.plan.at_proposer.period.days())
+      == 24
+  })
+}
+
+test "a visit that has been made keeps its count when the other is moved" {
+  play(() => {
+    (ann, bo) = (winter_farmer("ann"), summer_farmer("bo"))
+    add_dry(bo, "03-01", "03-31")
+    id = agreed(ann, bo, plan_of("03-02", "03-02"))
+    wait(48h)
+    edit_profile(ann, farm => farm.milkings_per_day = 1)
+    expect bo.send(Server.matching.room_to_move(id)).at_proposer
+      == Opening { windows: [period("03-02", "03-02")], milkings_per_day: 2 }
+  })
+}
