@@ -31,6 +31,7 @@
 
 /* Cards and their contents */
 .cards { display: grid; grid-template-columns: repeat(auto-fill, minmax(min(var(--card-width, 19rem), 100%), 1fr)); gap: 1rem }
+.matches { --card-width: 26rem; --strip-height: 1.1rem }
 .cards:empty { display: none }
 .tile { display: grid; align-content: start; gap: .4rem; color: inherit; text-decoration: none }
 .tile:hover { border-color: var(--ring) }

@@ -1,3 +1,4 @@
+import test_tabs { css }
 import server/scenarios { TestClient, wait }
 import ../share/profile { Profile }
 import ./calendar { period }
@@ -92,5 +93,30 @@ test "a visit that has been made keeps its count when the other is moved" {
     edit_profile(ann, farm => farm.milkings_per_day = 1)
     expect bo.send(Server.matching.room_to_move(id)).at_proposer
       == Opening { windows: [period("03-02", "03-02")], milkings_per_day: 2 }
+  })
+}
+
+test "the page shows each match, and says why the other farms aren't" with test_tabs {
+  play(() => {
+    (ann, waiting) = (winter_farmer("ann"), registered("flo").open_tab("/partners"))
+    expect waiting.has_text(css(".empty"), "once an adviser has approved")
+    expect ann.open_tab("/partners").has_text(css(".empty"), "No farm matches yours yet.")
+
+    _ = summer_farmer("cy")
+    _ = approved_farmer(
+      "di",
+      Profile { ..summer_profile("di"), department: "36", parlor: :rotary },
+      "11-01",
+      "12-31",
+    )
+    tab = summer_farmer("bo").open_tab("/partners")
+    expect tab.texts(css("article small")) == ["ann · Melle, Deux-Sèvres · About 70 km"]
+    expect tab.texts(css("article .badge")) == ["120 goats", "2 milkings a day", "Parallel parlor"]
+    expect tab.texts(css("article strong")) == ["Up to 41 days off"]
+    expect tab.attribute(css(".strip:last-child .bar"), "aria-label")
+      == "Herd dry · Nov 1 – Dec 31, 2027"
+    expect tab.texts(css("td:nth-child(3)"))
+      == ["No dates suit you both", "You can't run their parlor"]
+    expect tab.texts(css("td:nth-child(4)")) == ["Same department", "About 110 km"]
   })
 }

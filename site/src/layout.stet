@@ -34,6 +34,9 @@ pub view Shell(children: view()) in Layout {
     <header>
       <Brand/>
       <nav>
+        <a href="/partners" aria-current={current(["partners"])}>
+          <Icon name={icons.handshake}/>{translate("Partners")}
+        </a>
         <a href="/" aria-current={current([""])}>
           <Icon name={icons.warehouse}/>{translate("My farm")}
         </a>

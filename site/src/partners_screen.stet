@@ -1,0 +1,142 @@
+// The farms that a farmer could trade with, and why the others don't fit.
+import fields
+import messages { translate }
+import extra/data_table { DataTable, column }
+import ../../share/openings { Openings }
+import ../../share/periods { Day }
+import ../../src/calendar
+import ../../src/farms { FarmCard }
+import ../../src/matching { Candidate }
+import ./farm_views
+import ./layout { Shell }
+import ./timeline { Legend, Strip, Timeline }
+import ./words
+
+table Say                      | text: Literal? {
+  km(count: Int)               | `About {count} km`
+  longest_vacation(count: Int) | `{count, plural, one {# day off} other {Up to # days off}}`
+}
+
+Say is translated
+
+view PartnersScreen() at "/partners" in Shell {
+  live own = await Server.farms.mine()
+  live candidates = await Server.matching.candidates()
+  live today = await Server.calendar.current_day()
+  live others = @candidates.filter_map(as_row)
+
+  <title>{translate("Partners")}</title>
+  <hgroup>
+    <h1>{translate("Partners")}</h1>
+    <p>
+      {translate(
+        "Farms whose herds rest while yours is in milk, and the other way round. You can each run the other's parlor."
+      )}
+    </p>
+  </hgroup>
+  if @own is some(own) and own.review is :approved {
+    if @others.size == @candidates.size {
+      <p class="empty">
+        {translate(
+          "No farm matches yours yet. Check that your dry periods are up to date, and look again as more farms join."
+        )}
+      </p>
+    } else {
+      <Legend kinds={[:dry]}/>
+    }
+    <div class="cards matches">
+      for candidate in @candidates key candidate.farm.id {
+        if candidate.fit is :good(openings) {
+          <Match own={own.card} candidate={candidate} openings={openings} today={@today}/>
+        }
+      }
+    </div>
+    if not @others.is_empty() { <OtherFarms rows={@others}/> }
+  } else {
+    <p class="empty">
+      {translate("You'll see your partners here once an adviser has approved your farm.")}
+    </p>
+  }
+}
+
+view Match(own: FarmCard, candidate: Candidate, openings: Openings, today: Day) {
+  live farm = candidate.farm
+  live strips = [
+    Strip { label: translate("You"), bars: timeline.bars(:dry, own.dry_periods) },
+    Strip { label: translate("Them"), bars: timeline.bars(:dry, @farm.dry_periods) },
+  ]
+
+  <article class="card stack">
+    <div class="two-lines">
+      <h3>{@farm.profile.name}</h3>
+      <small>"{farm_views.byline(@farm)} · {distance(candidate.km)}"</small>
+    </div>
+    <div class="row">
+      <span class="badge">{words.goats(@farm.profile.goats)}</span>
+      <span class="badge">{words.milkings_per_day(@farm.profile.milkings_per_day)}</span>
+      <span class="badge">{words.parlor(@farm.profile.parlor)}</span>
+    </div>
+    <Timeline today={today} strips={@strips}/>
+    <div class="row">
+      <strong>{say(:longest_vacation(openings.longest_vacation()))}</strong>
+      if candidate.open_proposal is some(id) {
+        <a class="button end" href="/exchanges/{id}">{translate("See the proposal")}</a>
+      } else {
+        <a class="button primary end" href="/partners/{@farm.id}">{translate("Propose dates")}</a>
+      }
+    </div>
+  </article>
+}
+
+pub fn distance(km: Int) -> Text {
+  if km == 0 { translate("Same department") } else { say(:km(km)) }
+}
+
+// Says why a farm isn't a match, or returns none if it is.
+pub fn mismatch(candidate: Candidate) -> Text? {
+  match candidate.fit {
+    :good(_) => none
+    :cannot_run_theirs => translate("You can't run their parlor")
+    :cannot_run_yours => translate("They can't run your parlor")
+    :no_dates => translate("No dates suit you both")
+  }
+}
+
+data Row { id: Text, name: Text, byline: Text, km: Int, parlor: Text, reason: Text }
+
+Row is fields.Fields
+
+fn as_row(candidate: Candidate) -> Row? {
+  farm = candidate.farm
+  Row {
+    id: farm.id,
+    name: farm.profile.name,
+    byline: farm_views.byline(farm),
+    km: candidate.km,
+    parlor: words.parlor(farm.profile.parlor),
+    reason: try mismatch(candidate),
+  }
+}
+
+view OtherFarms(rows: List<Row>) {
+  live columns = [
+    column("name", translate("Farm"), cell_class: "wrap", also_shows: ["byline"]),
+    column("parlor", translate("Parlor")),
+    column("reason", translate("Why not"), filter: true),
+    column("km", translate("Distance")),
+  ]
+  live table = data_table.table(rows, row => row.id, @columns, default_sort: "km")
+
+  <section>
+    <h2>{translate("Farms that don't match")}</h2>
+    <DataTable table={@table} label={translate("Farms that don't match")}>
+      view cell(row, field) {
+        match field {
+          "name" => <div class="two-lines">{row.name} <small>{row.byline}</small></div>
+          "km" => "{distance(row.km)}"
+          else => "{@table.cell_text(row, field)}"
+        }
+      }
+    </DataTable>
+  </section>
+}
