@@ -38,6 +38,7 @@
 .tile > * { margin: 0 }
 .card h3 { font: 600 1.15rem var(--font-heading) }
 .attention { border-color: var(--warning-mark); box-shadow: 0 0 0 4px var(--warning-soft) }
+.dropped { filter: grayscale(1) }
 .facts { display: flex; flex-wrap: wrap; gap: .75rem 2.5rem; margin: 0 }
 .facts > div { display: block }
 .facts dt { color: var(--muted-foreground); font-size: .85rem }

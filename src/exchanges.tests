@@ -1,3 +1,4 @@
+import test_tabs { css }
 import server/scenarios { kill, start, wait }
 import ./account { signed_in }
 import ./dry_periods { add_dry }
@@ -120,5 +121,62 @@ test "once a visit has begun, only the other can be moved, and neither can be ca
     expect ask_for(ann, id, plan_of("03-10", "03-16")) fails e and e.message.contains("has begun")
     ask_for(ann, id, plan_of("03-02", "03-08", "12-01"))
     say_yes(bo, id)
+  })
+}
+
+// ## Through the page
+
+test "each farmer sees the visits and the remainder from their own side" with test_tabs {
+  play(() => {
+    (ann, bo) = (winter_farmer("ann"), summer_farmer("bo"))
+    address = "/exchanges/{proposed(ann, bo)}"
+    (anns, bos) = (ann.open_tab(address), bo.open_tab(address))
+    expect anns.texts(css(".visit.vacation strong")) == ["Jul 10 – Jul 16, 2027"]
+    expect bos.texts(css(".visit.vacation strong")) == ["Nov 8 – Nov 12, 2027"]
+    expect bos.texts(css(".visit-title")) == ["You milk for ann", "Your vacation"]
+    expect bos.texts(css(".visit small"))
+      == ["Saturday to Friday · 7 days", "Monday to Friday · 5 days"]
+    expect anns.texts(css(".sum")) == ["7 days × 2 = 14 milkings", "5 days × 3 = 15 milkings"]
+    expect bos.texts(css(".sum")) == anns.texts(css(".sum")).reversed()
+    expect anns.count(css(".vacation .blocks span")) == 7
+    expect anns.attribute(css(".vacation .blocks"), "style") == "width: 93%;"
+    expect anns.is_visible("Remainder: you give 1 milking more than bo.")
+    expect bos.is_visible("Remainder: ann gives 1 milking more than you.")
+
+    expect anns.is_visible("Waiting for bo to answer.") and not anns.is_visible("Accept")
+    bos.set_network(each(:ok, :lost_reply(1)))
+    bos.click("Accept")
+    wait(45s)
+    expect anns.is_visible("Agreed") and bos.is_visible("Agreed dates")
+  })
+}
+
+test "an exchange is called off only when the other farmer accepts that" with test_tabs {
+  play(() => {
+    (ann, bo) = (winter_farmer("ann"), summer_farmer("bo"))
+    address = "/exchanges/{agreed(ann, bo)}"
+    anns = ann.open_tab(address)
+    anns.click("Ask to call it off")
+    anns.click("Ask")
+    bos = bo.open_tab(address)
+    expect bos.is_visible("ann asks to call this exchange off") and bos.is_visible("Agreed dates")
+
+    answer = each("Accept", "Decline", "Withdraw")
+    if answer == "Withdraw" { anns.click(answer) } else { bos.click(answer) }
+    if answer == "Decline" { bos.click("Decline it") }
+    wait(2s)
+    expect anns.texts(css(".badge")) == [if answer == "Accept" { "Called off" } else { "Agreed" }]
+    expect anns.count(css(".request")) == 0
+  })
+}
+
+test "a proposal that can no longer be accepted says why" with test_tabs {
+  play(() => {
+    (ann, bo) = (winter_farmer("ann"), summer_farmer("bo"))
+    id = proposed(ann, bo)
+    _ = agreed(winter_farmer("zoe"), bo)
+    tab = bo.open_tab("/exchanges/{id}")
+    expect tab.has_text(css(".alert"), "You have another visit agreed")
+      and not tab.is_visible("Accept")
   })
 }

@@ -4,6 +4,7 @@ import calls { CallError }
 import messages { translate }
 import site
 import ./account_screen
+import ./exchange_screen
 import ./farm_screen
 import ./farms_screen
 import ./layout { Brand, Layout }

@@ -7,10 +7,12 @@ import ../../share/departments
 import ../../share/periods { Period }
 import ../../share/profile { Parlor, Profile }
 
-table Say                      | text: Literal? {
-  milkings_per_day(count: Int) | `{count, plural, one {# milking a day} other {# milkings a day}}`
-  days(count: Int)             | `{count, plural, one {# day} other {# days}}`
-  goats(count: Int)            | `{count, plural, one {# goat} other {# goats}}`
+table Say                           | text: Literal? {
+  milkings_per_day(count: Int)      | `{count, plural, one {# milking a day} other {# milkings a day}}`
+  days(count: Int)                  | `{count, plural, one {# day} other {# days}}`
+  goats(count: Int)                 | `{count, plural, one {# goat} other {# goats}}`
+  milkings(count: Int)              | `{count, plural, one {# milking} other {# milkings}}`
+  weekdays(first: Text, last: Text) | `{first} to {last}`
 }
 
 Say is translated
@@ -18,6 +20,7 @@ Say is translated
 pub fn milkings_per_day(count: Int) -> Text { say(:milkings_per_day(count)) }
 
 pub fn days(count: Int) -> Text { say(:days(count)) }
+pub fn milkings(count: Int) -> Text { say(:milkings(count)) }
 pub fn goats(count: Int) -> Text { say(:goats(count)) }
 
 pub fn place(farm: Profile) -> Text { "{farm.town}, {departments.with_code(farm.department).name}" }
@@ -27,6 +30,12 @@ pub fn period(dates: Period) -> Text {
   if first == last { return locale.date(first) }
   start = locale.date(first, if first.year == last.year { :month_and_day } else { :medium })
   "{start} – {locale.date(last)}"
+}
+
+pub fn weekdays(dates: Period) -> Text {
+  first = locale.date(Date.from_day_number(dates.first), :weekday)
+  last = locale.date(Date.from_day_number(dates.last), :weekday)
+  if dates.days() == 1 { first } else { say(:weekdays(first, last)) }
 }
 
 pub fn parlor(kind: Parlor) -> Text {

@@ -1,0 +1,71 @@
+// One exchange, as one of its two farmers sees it.
+import calls
+import messages { translate }
+import widgets/dialog
+import ../../share/periods { Day }
+import ../../src/calendar
+import ../../src/exchanges { OwnExchange }
+import ./farm_views { FarmFacts }
+import ./layout { Shell }
+import ./plan_views { Balance, StatusBadge, Visits }
+import ./request_card { RequestCard }
+
+view ExchangeScreen(id: Text) at "/exchanges/{id}" in Shell {
+  live exchange = await Server.exchanges.one(id)
+  live today = await Server.calendar.current_day()
+  live partner = @exchange.partner
+
+  <title>{@partner.profile.name}</title>
+  <header>
+    <hgroup><h1>{@partner.profile.name}</h1><p>{farm_views.byline(@partner)}</p></hgroup>
+    <StatusBadge terms={@exchange.terms} today={@today}/>
+  </header>
+  if @exchange.terms.request is some(request) and @exchange.terms.is_open(@today) {
+    <RequestCard exchange={@exchange} request={request}/>
+  }
+  if @exchange.terms.status is not :proposed { <Dates exchange={@exchange} today={@today}/> }
+  <div class="card stack">
+    <h2>{translate("Their farm")}</h2>
+    <FarmFacts farm={@partner}/>
+  </div>
+}
+
+view Dates(exchange: OwnExchange, today: Day) {
+  live terms = exchange.terms
+
+  <div class="card stack dates" class.dropped={@terms.status is not :agreed}>
+    <h2>
+      {
+        if @terms.status is :agreed {
+          translate("Agreed dates")
+        } else {
+          translate("These visits won't take place")
+        }
+      }
+    </h2>
+    <Visits plan={@terms.plan} side={exchange.side} partner={exchange.partner.farmer}/>
+    <Balance plan={@terms.plan} side={exchange.side} partner={exchange.partner.farmer}/>
+    if @terms.is_open(today) and @terms.request is none {
+      <div class="row">
+        if not @terms.plan.has_begun(today) { <CallOffButton exchange={exchange}/> }
+      </div>
+    }
+  </div>
+}
+
+view CallOffButton(exchange: OwnExchange) {
+  live decision = calls.deciding_on(exchange.terms)
+
+  <button
+    class="ghost"
+    on.click={
+      question = translate("Ask to call this exchange off?")
+      detail = translate("The agreed dates stand unless you both accept this.")
+      if await dialog.confirm(question, detail, accept: translate("Ask")) {
+        await Server.exchanges.ask(exchange.id, @decision.seen, none)
+      }
+    }
+  >
+    {translate("Ask to call it off")}
+  </button>
+}

@@ -1,0 +1,115 @@
+// A plan's two visits and their balance, as the farmer on one `side` sees them.
+import icons { Icon }
+import messages { translate }
+import ../../share/periods { Day }
+import ../../share/plans { Plan, Side, Visit }
+import ../../share/terms { Terms }
+import ./timeline { Kind }
+import ./words
+
+table Say                                | text: Literal? {
+  milks_for_you(name: Text)              | `{name} milks for you`
+  you_milk_for(name: Text)               | `You milk for {name}`
+  they_give_more(name: Text, count: Int) | `Remainder: {name} gives {count, plural, one {# milking} other {# milkings}} more than you.`
+  you_give_more(name: Text, count: Int)  | `Remainder: you give {count, plural, one {# milking} other {# milkings}} more than {name}.`
+}
+
+Say is translated
+
+pub fn kind_of(host: Side, side: Side) -> Kind {
+  if host == side { :vacation } else { :relief }
+}
+
+// The hosts of the two visits, in the order that those take place.
+pub fn hosts_in_order(plan: Plan) -> List<Side> {
+  Side.all.sorted_by(host => plan.at(host).period.first)
+}
+
+pub view VisitTitle(kind: Kind, partner: Str) {
+  <span class="visit-title {kind.name}">
+    <i>
+      <Icon name={if kind is :vacation { icons.sun } else { icons.milk }}/>
+    </i>
+    {if kind is :vacation { translate("Your vacation") } else { say(:you_milk_for(partner)) }}
+  </span>
+}
+
+// If the plan would replace another, the dates that it changes are shown struck out.
+pub view Visits(plan: Plan, side: Side, partner: Str, replaces: Plan? = none) {
+  <div class="visits">
+    for host in hosts_in_order(plan) key host {
+      (visit, kind) = (plan.at(host), kind_of(host, side))
+      <div class="visit {kind.name}">
+        <VisitTitle kind={kind} partner={partner}/>
+        <strong>{words.period(visit.period)}</strong>
+        <small>"{words.weekdays(visit.period)} · {words.days(visit.period.days())}"</small>
+        if replaces?.at(host) is some(agreed) and agreed != visit {
+          <del>{words.period(agreed.period)}</del>
+        }
+      </div>
+    }
+  </div>
+}
+
+pub view Balance(plan: Plan, side: Side, partner: Str) {
+  live most = max(plan.at_proposer.milkings(), plan.at_partner.milkings())
+
+  <div class="balance">
+    <Tally
+      label={say(:milks_for_you(partner))}
+      kind={:vacation}
+      visit={plan.at(side)}
+      most={@most}
+    />
+    <Tally
+      label={say(:you_milk_for(partner))}
+      kind={:relief}
+      visit={plan.at(side.other())}
+      most={@most}
+    />
+    <p class="remainder"><Icon name={icons.scale}/>{remainder(plan, side, partner)}</p>
+  </div>
+}
+
+// A bar whose length is the visit's milkings, with a block for each day.
+view Tally(label: Str, kind: Kind, visit: Visit, most: Int) {
+  <div class="tally {kind.name}">
+    <span>{label}</span>
+    <span class="sum">
+      "{words.days(visit.period.days())} × {visit.milkings_per_day} = "
+      <b>{words.milkings(visit.milkings())}</b>
+    </span>
+    <div class="blocks" style.width="{visit.milkings() * 100 / most}%">
+      for _day in 0..visit.period.days() { <span></span> }
+    </div>
+  </div>
+}
+
+pub fn remainder(plan: Plan, side: Side, partner: Str) -> Text {
+  extra = plan.remainder(side)
+  if extra > 0 { return say(:you_give_more(partner, extra)) }
+  if extra < 0 { return say(:they_give_more(partner, -extra)) }
+  translate("An even trade, with no remainder.")
+}
+
+pub fn status_label(terms: Terms, today: Day) -> Text {
+  match terms.status {
+    :proposed => translate("Proposed")
+    :agreed if terms.plan.is_over(today) => translate("Completed")
+    :agreed if terms.plan.has_begun(today) => translate("Under way")
+    :agreed => translate("Agreed")
+    :declined => translate("Declined")
+    :withdrawn => translate("Withdrawn")
+    :called_off => translate("Called off")
+  }
+}
+
+pub view StatusBadge(terms: Terms, today: Day) {
+  <span
+    class="badge"
+    class.success={terms.status is :agreed}
+    class.warning={terms.status is :proposed}
+  >
+    {status_label(terms, today)}
+  </span>
+}

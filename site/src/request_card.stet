@@ -1,0 +1,87 @@
+// The request that's open on an exchange, with the buttons to answer or withdraw it.
+import calls
+import messages { translate }
+import widgets/dialog
+import ../../share/terms { Request }
+import ../../src/exchanges { OwnExchange }
+import ./plan_views { Balance, Visits }
+
+table Say                      | text: Literal? {
+  proposes(name: Text)         | `{name} proposes these dates`
+  asks_to_move(name: Text)     | `{name} asks to change the dates`
+  asks_to_call_off(name: Text) | `{name} asks to call this exchange off`
+  waiting_for(name: Text)      | `Waiting for {name} to answer.`
+}
+
+Say is translated
+
+pub fn headline(exchange: OwnExchange, request: Request) -> Text {
+  (is_own, name) = (request.by == exchange.side, exchange.partner.farmer)
+  if exchange.terms.status is :proposed {
+    if is_own { translate("You've proposed these dates") } else { say(:proposes(name)) }
+  } else if request.plan is none {
+    if is_own {
+      translate("You've asked to call this exchange off")
+    } else {
+      say(:asks_to_call_off(name))
+    }
+  } else {
+    if is_own { translate("You've asked to change the dates") } else { say(:asks_to_move(name)) }
+  }
+}
+
+pub view RequestCard(exchange: OwnExchange, request: Request) {
+  live partner = exchange.partner.farmer
+  live agreed = exchange.terms.agreed_plan()
+
+  <div class="card stack request" class.attention={request.by != exchange.side}>
+    <h2>{headline(exchange, request)}</h2>
+    if request.plan is some(plan) {
+      <Visits plan={plan} side={exchange.side} partner={@partner} replaces={@agreed}/>
+      <Balance plan={plan} side={exchange.side} partner={@partner}/>
+    }
+    if exchange.obstacle is some(obstacle) {
+      <p class="alert warning">
+        "{translate("This can't be accepted now.")} {translate(obstacle)}"
+      </p>
+    }
+    if @agreed is not none {
+      <p class="muted">{translate("The agreed dates stand unless you both accept this.")}</p>
+    }
+    <Answers exchange={exchange}/>
+  </div>
+}
+
+view Answers(exchange: OwnExchange) {
+  live decision = calls.deciding_on(exchange.terms)
+
+  <div class="row">
+    if exchange.terms.awaits(exchange.side) {
+      if exchange.obstacle is none {
+        <button
+          class="primary"
+          on.click={await Server.exchanges.accept(exchange.id, @decision.seen)}
+        >
+          {translate("Accept")}
+        </button>
+      }
+      <button
+        on.click={
+          if await dialog.confirm(
+            translate("Decline this request?"),
+            accept: translate("Decline it"),
+          ) {
+            await Server.exchanges.decline(exchange.id, @decision.seen)
+          }
+        }
+      >
+        {translate("Decline")}
+      </button>
+    } else {
+      <span class="status warning">{say(:waiting_for(exchange.partner.farmer))}</span>
+      <button on.click={await Server.exchanges.withdraw(exchange.id, @decision.seen)}>
+        {translate("Withdraw")}
+      </button>
+    }
+  </div>
+}
