@@ -10,6 +10,7 @@ import ./farms_screen
 import ./layout { Brand, Layout }
 import ./partners_screen
 import ./people_screen
+import ./planning_screens
 import ./reset_screens
 import ./review_screen
 import ./welcome { Welcome }

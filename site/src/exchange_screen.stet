@@ -47,6 +47,9 @@ view Dates(exchange: OwnExchange, today: Day) {
     <Balance plan={@terms.plan} side={exchange.side} partner={exchange.partner.farmer}/>
     if @terms.is_open(today) and @terms.request is none {
       <div class="row">
+        <a class="button" href="/exchanges/{exchange.id}/dates">
+          {translate("Suggest other dates")}
+        </a>
         if not @terms.plan.has_begun(today) { <CallOffButton exchange={exchange}/> }
       </div>
     }

@@ -71,7 +71,9 @@ pub view Balance(plan: Plan, side: Side, partner: Str) {
   </div>
 }
 
-// A bar whose length is the visit's milkings, with a block for each day.
+const max_blocks = 70
+
+// A bar whose length is the visit's milkings, with a block for each day if there's room.
 view Tally(label: Str, kind: Kind, visit: Visit, most: Int) {
   <div class="tally {kind.name}">
     <span>{label}</span>
@@ -80,7 +82,8 @@ view Tally(label: Str, kind: Kind, visit: Visit, most: Int) {
       <b>{words.milkings(visit.milkings())}</b>
     </span>
     <div class="blocks" style.width="{visit.milkings() * 100 / most}%">
-      for _day in 0..visit.period.days() { <span></span> }
+      blocks = if visit.period.days() <= max_blocks { visit.period.days() } else { 1 }
+      for _block in 0..blocks { <span></span> }
     </div>
   </div>
 }

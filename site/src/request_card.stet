@@ -83,5 +83,6 @@ view Answers(exchange: OwnExchange) {
         {translate("Withdraw")}
       </button>
     }
+    <a class="button" href="/exchanges/{exchange.id}/dates">{translate("Suggest other dates")}</a>
   </div>
 }

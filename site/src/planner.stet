@@ -1,0 +1,135 @@
+// The form in which a farmer chooses dates, and sees the return visit sized to match as they do.
+import messages { translate }
+import time { Date }
+import ../../share/openings { Opening, Openings }
+import ../../share/periods { Period }
+import ../../share/plans { Plan, Side, Visit }
+import ./day_picker { DayPicker }
+import ./layout { Field }
+import ./plan_views { Balance, VisitTitle, kind_of }
+import ./timeline { Kind }
+import ./words
+
+table Say               | text: Literal? {
+  possible(dates: Text) | `Possible days: {dates}`
+}
+
+Say is translated
+
+// `begun` has the hosts whose visits can no longer change.
+pub view Planner(
+  start: Plan,
+  openings: Openings,
+  side: Side,
+  partner: Str,
+  begun: [Side] = [],
+  on.send: Plan,
+) {
+  var first: Date? = Date.from_day_number(start.at_proposer.period.first)
+  var last: Date? = Date.from_day_number(start.at_proposer.period.last)
+  var return_from: Date? = Date.from_day_number(start.at_partner.period.first)
+  var is_picking_last = false
+
+  live vacation = period_of(@first, @last)
+  live plan = sized_plan(openings, @vacation, @return_from)
+  live return_visit = @plan?.at_partner.period
+  live fits = @plan is some(plan)
+    and Side.all.all(host => openings.at(host).has_room_for(plan.at(host).period))
+
+  // One click picks the first day, and the next picks the last.
+  fn pick(date: Date) {
+    is_last = @is_picking_last and @first is some(first) and first <= date
+    if not is_last { @first = date }
+    @last = date
+    @is_picking_last = not is_last
+  }
+
+  <form class="planner" on.submit={if @plan is some(plan) { await on.send(plan) }}>
+    <div class="cards">
+      <VisitPicker
+        kind={kind_of(:proposer, side)}
+        partner={partner}
+        opening={openings.at_proposer}
+        chosen={@vacation}
+        has_begun={begun.has(:proposer)}
+        on.pick={pick(value)}
+      >
+        <Field
+          label={translate("First day")}
+          type="date"
+          value={edit @first}
+          disabled={begun.has(:proposer)}
+        />
+        <Field
+          label={translate("Last day")}
+          type="date"
+          value={edit @last}
+          disabled={begun.has(:proposer)}
+        />
+      </VisitPicker>
+      <VisitPicker
+        kind={kind_of(:partner, side)}
+        partner={partner}
+        opening={openings.at_partner}
+        chosen={@return_visit}
+        has_begun={begun.has(:partner)}
+        on.pick={@return_from = value}
+      >
+        <Field
+          label={translate("Starts on")}
+          type="date"
+          value={edit @return_from}
+          disabled={begun.has(:partner)}
+        />
+        <label>
+          {translate("Sized to match")} <output>{@return_visit.map(words.period) else "—"}</output>
+        </label>
+      </VisitPicker>
+    </div>
+    <div class="card stack">
+      if @plan is some(plan) {
+        <Balance plan={plan} side={side} partner={partner}/>
+      } else {
+        <p class="muted">
+          {translate("Fill in all three dates, with the first day before the last.")}
+        </p>
+      }
+      <button class="primary" disabled={not @fits}>{translate("Send these dates")}</button>
+    </div>
+  </form>
+}
+
+view VisitPicker(
+  kind: Kind,
+  partner: Str,
+  opening: Opening,
+  chosen: Period?,
+  has_begun: Bool,
+  on.pick: Date,
+  children: view(),
+) {
+  <div class="card stack {kind.name}">
+    <h2><VisitTitle kind={kind} partner={partner}/></h2>
+    <div class="date-fields">children()</div>
+    if has_begun {
+      <p class="muted">{translate("A visit that has begun can't be changed.")}</p>
+    } else {
+      <DayPicker windows={opening.windows} chosen={chosen} on.pick={on.pick(value)}/>
+      <small class="muted">{say(:possible(opening.windows.map(words.period).join(" · ")))}</small>
+    }
+    if chosen is some(period) and not opening.has_room_for(period) {
+      <p class="alert danger" role="alert">
+        {translate(
+          "Some of these days aren't possible. Move this visit, or make the exchange shorter."
+        )}
+      </p>
+    }
+  </div>
+}
+
+fn period_of(first: Date?, last: Date?) -> Period? { periods.between_dates(try first, try last) }
+
+fn sized_plan(openings: Openings, vacation: Period?, return_from: Date?) -> Plan? {
+  visit = Visit { period: try vacation, milkings_per_day: openings.at_proposer.milkings_per_day }
+  plans.sized(visit, (try return_from).day_number(), openings.at_partner.milkings_per_day)
+}

@@ -1,0 +1,76 @@
+// The two screens that have the planner: one for a new exchange, and one for other dates.
+import calls
+import messages { translate }
+import router
+import ../../share/plans { Side }
+import ../../src/calendar
+import ../../src/exchanges
+import ../../src/matching
+import ./farm_views { FarmFacts }
+import ./layout { Shell }
+import ./partners_screen { distance, mismatch }
+import ./planner { Planner }
+
+view ProposalScreen(id: Text) at "/partners/{id}" in Shell {
+  live candidate = await Server.matching.candidate(id)
+  live farm = @candidate.farm
+
+  <title>{@farm.profile.name}</title>
+  <hgroup>
+    <h1>{@farm.profile.name}</h1>
+    <p>"{farm_views.byline(@farm)} · {distance(@candidate.km)}"</p>
+  </hgroup>
+  <FarmFacts farm={@farm}/>
+  if @candidate.open_proposal is some(proposal) {
+    <p class="alert">
+      <span>
+        {translate("There's already a proposal between your two farms. Settle that one first.")} " "
+        <a href="/exchanges/{proposal}">{translate("See the proposal")}</a>
+      </span>
+    </p>
+  } else if @candidate.fit is :good(openings) and openings.suggestion() is some(start) {
+    <Planner
+      start={start}
+      openings={openings}
+      side={:proposer}
+      partner={@farm.farmer}
+      on.send={
+        proposal = await Server.exchanges.propose(id, value)
+        router.push("/exchanges/{proposal}")
+      }
+    />
+  } else {
+    <p class="empty">{mismatch(@candidate) else ""}</p>
+  }
+}
+
+view OtherDatesScreen(id: Text) at "/exchanges/{id}/dates" in Shell {
+  live exchange = await Server.exchanges.one(id)
+  live openings = await Server.matching.room_to_move(id)
+  live today = await Server.calendar.current_day()
+  live decision = calls.deciding_on(@exchange.terms)
+  live requested = if @exchange.obstacle is none { @exchange.terms.request?.plan } else { none }
+
+  <title>{translate("Suggest other dates")}</title>
+  <header>
+    <hgroup>
+      <h1>{translate("Suggest other dates")}</h1><p>{@exchange.partner.profile.name}</p>
+    </hgroup>
+    <a class="button" href="/exchanges/{id}">{translate("Back to the exchange")}</a>
+  </header>
+  if Side.all.any(host => @openings.at(host).windows.is_empty()) {
+    <p class="empty">{translate("No dates suit you both")}</p>
+  } else {
+    <Planner
+      start={@requested else @exchange.terms.plan}
+      openings={@openings}
+      side={@exchange.side}
+      partner={@exchange.partner.farmer}
+      begun={Side.all.filter(host => @exchange.terms.agreed_visit(host)?.has_begun(@today) == true)}
+      on.send={
+        await Server.exchanges.ask(id, @decision.seen, value)
+        router.push("/exchanges/{id}")
+      }
+    />
+  }
+}

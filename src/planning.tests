@@ -1,0 +1,90 @@
+// Choosing dates through the page.
+import test_tabs { css }
+import server/scenarios { wait }
+import ./dry_periods { add_dry }
+import ./exchanges
+import ./fixtures { agreed, ask_for, plan_of, summer_farmer, terms_of, winter_farmer }
+import ./main { play }
+
+with scenarios
+
+test "a farmer picks a vacation on the calendar, and the return visit is sized" with test_tabs {
+  play(() => {
+    (tab, bo) = (winter_farmer("ann").open_tab("/"), summer_farmer("bo"))
+    tab.click("Partners")
+    tab.click("Propose dates")
+    expect tab.value("First day") == "2027-07-28" and tab.value("Last day") == "2027-08-03"
+    expect tab.is_visible("Possible days: Nov 1 – Dec 31, 2027")
+
+    // July 2027 begins on a Thursday, so its calendar has three blanks.
+    expect tab.count(css(".vacation .month:first-of-type > span")) == 3
+    for day in ["July 10, 2027", "July 17, 2027", "November 8, 2027"] { tab.click(day) }
+    expect tab.texts(css("output")) == ["Nov 8 – Nov 12, 2027"]
+    expect tab.texts(css(".relief [aria-pressed=true]")) == ["8", "9", "10", "11", "12"]
+    expect tab.is_visible("Remainder: bo gives 1 milking more than you.")
+
+    tab.set_network(each(:ok, :lost_reply(1)))
+    tab.click("Send these dates")
+    wait(45s)
+    expect tab.is_visible("You've proposed these dates")
+    expect bo.send(Server.exchanges.mine()).map(it => it.terms.plan) == [plan_of("07-10", "07-17")]
+    tab.click("Partners")
+    expect tab.is_visible("See the proposal") and not tab.is_visible("Propose dates")
+  })
+}
+
+test "dates that don't fit can't be sent, and the planner says why" with test_tabs {
+  play(() => {
+    (_, tab) = (summer_farmer("bo"), winter_farmer("ann").open_tab("/partners"))
+    tab.click("Propose dates")
+    tab.type("Starts on", "2027-12-28")
+    expect tab.has_text(css(".relief .alert"), "aren't possible")
+      and tab.is_disabled("Send these dates")
+    tab.type("Starts on", "2027-12-27")
+    expect tab.is_enabled("Send these dates")
+    tab.type("Last day", "2027-07-01")
+    expect tab.has_text(css("form"), "the first day before the last")
+      and tab.is_disabled("Send these dates")
+
+    // A year that's only half typed counts as no date, and a mistyped one mustn't flood the page.
+    tab.type("First day", "0202-07-01")
+    expect tab.has_text(css("form"), "Fill in all three dates")
+    tab.type("First day", "1027-07-01")
+    expect tab.is_disabled("Send these dates") and tab.count(css(".blocks span")) == 2
+  })
+}
+
+test "a farmer asks to move an agreed visit, and it moves when the other accepts" with test_tabs {
+  play(() => {
+    (ann, bo) = (winter_farmer("ann"), summer_farmer("bo"))
+    address = "/exchanges/{agreed(ann, bo)}"
+    bos = bo.open_tab(address)
+    bos.click("Suggest other dates")
+    bos.click("December 1, 2027")
+    bos.click("Send these dates")
+
+    anns = ann.open_tab(address)
+    expect anns.is_visible("bo asks to change the dates")
+    expect anns.texts(css(".request del")) == ["Nov 8 – Nov 12, 2027"]
+    expect anns.texts(css(".dates .relief strong")) == ["Nov 8 – Nov 12, 2027"]
+    anns.click("Accept")
+    expect anns.texts(css(".dates .relief strong")) == ["Dec 1 – Dec 5, 2027"]
+  })
+}
+
+test "a visit that has begun is fixed, even if an old request would have moved it" with test_tabs {
+  play(() => {
+    (ann, bo) = (winter_farmer("ann"), summer_farmer("bo"))
+    add_dry(bo, "03-01", "03-31")
+    id = agreed(ann, bo, plan_of("03-02", "03-08"))
+    ask_for(bo, id, plan_of("03-12", "03-18"))
+    wait(24h)
+    tab = ann.open_tab("/exchanges/{id}")
+    expect tab.is_visible("Under way")
+    tab.click("Suggest other dates")
+    expect tab.is_disabled("First day") and tab.is_disabled("Last day")
+    tab.click("December 1, 2027")
+    tab.click("Send these dates")
+    expect terms_of(bo, id).request?.plan == plan_of("03-02", "03-08", "12-01")
+  })
+}
