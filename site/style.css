@@ -32,11 +32,14 @@
 /* Cards and their contents */
 .cards { display: grid; grid-template-columns: repeat(auto-fill, minmax(min(var(--card-width, 19rem), 100%), 1fr)); gap: 1rem }
 .matches { --card-width: 26rem; --strip-height: 1.1rem }
+.group { --card-width: 29rem; padding-top: 0; border: 0 }
+.group .tile { gap: .75rem }
+.year { --strip-height: 2.75rem }
 .cards:empty { display: none }
 .tile { display: grid; align-content: start; gap: .4rem; color: inherit; text-decoration: none }
 .tile:hover { border-color: var(--ring) }
 .tile > * { margin: 0 }
-.card h3 { font: 600 1.15rem var(--font-heading) }
+.card h3 { margin: 0; font: 600 1.15rem var(--font-heading) }
 .attention { border-color: var(--warning-mark); box-shadow: 0 0 0 4px var(--warning-soft) }
 .dropped { filter: grayscale(1) }
 .facts { display: flex; flex-wrap: wrap; gap: .75rem 2.5rem; margin: 0 }

@@ -14,7 +14,7 @@ pub fn add_dry(farmer: TestClient, first: Str, last: Str) {
 test "a farmer adds, changes and removes dry periods, which are listed in order" with test_tabs {
   play(() => {
     ann = registered("ann")
-    tab = ann.open_tab("/?tab=dry")
+    tab = ann.open_tab("/farm?tab=dry")
     expect tab.has_text(css(".empty"), "You have no dry period to come.")
     tab.type("First dry day", "2027-12-01")
     tab.type("Last dry day", "2028-01-31")
@@ -38,7 +38,7 @@ test "the timeline draws each dry period over its own months" with test_tabs {
     ann = registered("ann")
     add_dry(ann, "02-01", "03-31")
     add_dry(ann, "08-31", "10-30")
-    tab = ann.open_tab("/?tab=dry")
+    tab = ann.open_tab("/farm?tab=dry")
 
     // March to February has 366 days. The second period starts after 183 of them, and lasts 61.
     expect tab.count(css(".months > span")) == 12

@@ -34,7 +34,7 @@ pub fn edit_profile(farmer: TestClient, make_edit: fn(edit Profile)) {
 test "a farmer registers a farm, which is still there after a restart" with scenarios, test_tabs {
   play(() => {
     ann = joined("ann")
-    tab = ann.open_tab("/")
+    tab = ann.open_tab("/farm")
     tab.type("Farm name", "Ferme ann")
     tab.type("Town", "Melle")
     tab.type("Department", "79 Deux-Sèvres")

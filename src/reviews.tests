@@ -91,7 +91,7 @@ test "a farm is closed while its farmer is disabled, and then waits for approval
 
 test "an adviser sends a farm back, its farmer asks again, and it's approved" with test_tabs {
   play(() => {
-    (farmer, office) = (registered("ann").open_tab("/"), signed_in("admin").open_tab("/farms"))
+    (farmer, office) = (registered("ann").open_tab("/farm"), signed_in("admin").open_tab("/farms"))
     expect farmer.is_visible("Waiting for approval") and not farmer.is_visible("Farms")
     office.click(css(".tile"))
     office.click("Send it back…")

@@ -7,6 +7,7 @@ import ./account_screen
 import ./exchange_screen
 import ./farm_screen
 import ./farms_screen
+import ./home_screen
 import ./layout { Brand, Layout }
 import ./partners_screen
 import ./people_screen

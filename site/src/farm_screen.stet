@@ -17,7 +17,7 @@ fn Tab.label(self) -> Text {
   }
 }
 
-view FarmScreen(edit tab: Tab = :details) at "/" in Shell {
+view FarmScreen(edit tab: Tab = :details) at "/farm" in Shell {
   live farm = await Server.farms.mine()
   live today = await Server.calendar.current_day()
 

@@ -8,6 +8,7 @@ import widgets/menus
 import widgets/toasts
 import widgets/tooltips
 import ../../src/account
+import ../../src/farms
 import ./sign_in { SignInAgain }
 
 // Goes around every screen.
@@ -26,6 +27,7 @@ pub view Layout(children: view()) {
 pub view Shell(children: view()) in Layout {
   live name = await Server.account.my_name()
   live is_adviser = await Server.account.is_adviser()
+  live farm = await Server.farms.mine()
 
   // Shows what partners and advisers have done meanwhile.
   task live { await Server.follow_changes() }
@@ -34,10 +36,15 @@ pub view Shell(children: view()) in Layout {
     <header>
       <Brand/>
       <nav>
-        <a href="/partners" aria-current={current(["partners"])}>
-          <Icon name={icons.handshake}/>{translate("Partners")}
-        </a>
-        <a href="/" aria-current={current([""])}>
+        if @farm is not none or not @is_adviser {
+          <a href="/" aria-current={current(["", "exchanges"])}>
+            <Icon name={icons.calendar_range}/>{translate("My year")}
+          </a>
+          <a href="/partners" aria-current={current(["partners"])}>
+            <Icon name={icons.handshake}/>{translate("Partners")}
+          </a>
+        }
+        <a href="/farm" aria-current={current(["farm"])}>
           <Icon name={icons.warehouse}/>{translate("My farm")}
         </a>
         if @is_adviser {

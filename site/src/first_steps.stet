@@ -1,0 +1,45 @@
+// What a farmer has left to do before they can have a vacation. It goes away once all is done.
+import icons { Icon }
+import messages { translate }
+import ../../src/farms { ReviewedFarm }
+import ./farm_views
+
+pub view FirstSteps(farm: ReviewedFarm?, has_exchange: Bool) {
+  live has_dates = farm?.card.dry_periods.is_empty() == false
+  live is_approved = farm?.review == :approved
+
+  if @has_dates and @is_approved and has_exchange { return }
+  <ol>
+    <Step number={1} title={translate("Register your farm")} is_done={farm is not none}>
+      <a class="button primary" href="/farm">{translate("Describe my farm")}</a>
+    </Step>
+    <Step number={2} title={translate("Say when your herd rests")} is_done={@has_dates}>
+      if farm is not none {
+        <a class="button primary" href="/farm?tab=dry">{translate("Add a dry period")}</a>
+      }
+    </Step>
+    <Step number={3} title={translate("Get your adviser's approval")} is_done={@is_approved}>
+      if farm is some(own) { <a href="/farm">{farm_views.review_label(own.review)}</a> }
+    </Step>
+    <Step number={4} title={translate("Propose an exchange")} is_done={has_exchange}>
+      if @has_dates and @is_approved {
+        <a class="button primary" href="/partners">{translate("Find a partner")}</a>
+      }
+    </Step>
+  </ol>
+}
+
+view Step(number: Int, title: Str, is_done: Bool, children: view()) {
+  <li class="card" class.done={is_done}>
+    <span class="mark">
+      if is_done {
+        <Icon name={icons.check}/>
+        <span class="sr-only">{translate("Done")}</span>
+      } else {
+        "{number}"
+      }
+    </span>
+    <h3>{title}</h3>
+    if not is_done { children() }
+  </li>
+}

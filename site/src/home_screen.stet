@@ -1,0 +1,135 @@
+// A farmer's year: their totals, their calendar and their exchanges.
+import messages { translate }
+import router
+import ../../share/periods { Day }
+import ../../src/account
+import ../../src/calendar
+import ../../src/exchanges { OwnExchange }
+import ../../src/farms { FarmCard }
+import ./farm_views
+import ./first_steps { FirstSteps }
+import ./layout { Shell }
+import ./plan_views { StatusBadge, Visits }
+import ./request_card
+import ./timeline { Kind, Legend, Strip, Timeline, bars }
+
+view HomeScreen() at "/" in Shell {
+  live farm = await Server.farms.mine()
+  live all = await Server.exchanges.mine()
+  live today = await Server.calendar.current_day()
+  live is_adviser = await Server.account.is_adviser()
+  live open = @all.filter(it => it.terms.is_open(@today)).sorted_by(first_day)
+  live others = @open.filter(it => not it.terms.awaits(it.side))
+
+  task send_adviser_to_work {
+    if @is_adviser and @farm is none { router.replace("/farms") }
+  }
+
+  <title>{translate("My year")}</title>
+  <header>
+    <hgroup>
+      <h1>{translate("My year")}</h1>
+      if @farm is some(farm) { <p>{farm.card.profile.name}</p> }
+    </hgroup>
+    if not @all.is_empty() {
+      <a class="button primary" href="/partners">{translate("Find a partner")}</a>
+    }
+  </header>
+  <FirstSteps farm={@farm} has_exchange={not @all.is_empty()}/>
+  <Group
+    title={translate("Waiting for your answer")}
+    members={@open.filter(it => it.terms.awaits(it.side))}
+    today={@today}
+  />
+  if @farm is some(farm) {
+    <Year farm={farm.card} agreed={@all.filter(it => it.terms.status is :agreed)} today={@today}/>
+  }
+  <Group
+    title={translate("Agreed exchanges")}
+    members={@others.filter(it => it.terms.status is :agreed)}
+    today={@today}
+  />
+  <Group
+    title={translate("Your proposals")}
+    members={@others.filter(it => it.terms.status is :proposed)}
+    today={@today}
+  />
+  <Group
+    title={translate("Earlier exchanges")}
+    members={@all.filter(it => not it.terms.is_open(@today)).reversed()}
+    today={@today}
+  />
+}
+
+fn first_day(exchange: OwnExchange) -> Day {
+  min(exchange.terms.plan.at_proposer.period.first, exchange.terms.plan.at_partner.period.first)
+}
+
+view Year(farm: FarmCard, agreed: [OwnExchange], today: Day) {
+  live vacations = agreed.map(it => it.terms.plan.at(it.side))
+  live reliefs = agreed.map(it => it.terms.plan.at(it.side.other()))
+  live days_off = @vacations.sum(it => max(0, it.period.last - max(it.period.first, today) + 1))
+  live remainder = agreed.sum(it => it.terms.plan.remainder(it.side))
+  live strip = Strip {
+    label: "",
+    bars: bars(:dry, farm.dry_periods)
+      + bars(:vacation, @vacations.map(it => it.period))
+      + bars(:relief, @reliefs.map(it => it.period)),
+  }
+
+  <div class="card stack year">
+    <Timeline today={today} strips={[@strip]}/>
+    <Legend kinds={Kind.all}/>
+    if not agreed.is_empty() {
+      <dl class="stats">
+        <div><dt>{translate("Days off to come")}</dt><dd>"{@days_off}"</dd></div>
+        <div>
+          <dt>{translate("Milkings you get")}</dt><dd>"{@vacations.sum(it => it.milkings())}"</dd>
+        </div>
+        <div>
+          <dt>{translate("Milkings you give")}</dt><dd>"{@reliefs.sum(it => it.milkings())}"</dd>
+        </div>
+        <div><dt>{remainder_label(@remainder)}</dt><dd>"{@remainder.abs()}"</dd></div>
+      </dl>
+    }
+  </div>
+}
+
+fn remainder_label(remainder: Int) -> Text {
+  if remainder > 0 { return translate("Extra milkings you give") }
+  if remainder < 0 { return translate("Extra milkings you get") }
+  translate("Remainder")
+}
+
+view Group(title: Str, members: [OwnExchange], today: Day) {
+  if members.is_empty() { return }
+  <section class="group" aria-label={title}>
+    <h2>{title}</h2>
+    <div class="cards">
+      for exchange in members { <ExchangeTile exchange={exchange} today={today}/> }
+    </div>
+  </section>
+}
+
+view ExchangeTile(exchange: OwnExchange, today: Day) {
+  OwnExchange { id, side, partner, terms, .. } = exchange
+
+  <a
+    class="card tile"
+    class.attention={terms.is_open(today) and terms.awaits(side)}
+    class.dropped={terms.status is :declined | :withdrawn | :called_off}
+    href="/exchanges/{id}"
+  >
+    <div class="row">
+      <div class="two-lines">
+        <h3>{partner.profile.name}</h3><small>{farm_views.byline(partner)}</small>
+      </div>
+      <span class="end"><StatusBadge terms={terms} today={today}/></span>
+    </div>
+    <Visits plan={terms.plan} side={side} partner={partner.farmer}/>
+    <p class="muted">{plan_views.remainder(terms.plan, side, partner.farmer)}</p>
+    if terms.request is some(request) and terms.is_open(today) {
+      <b class="primary">"{request_card.headline(exchange, request)} →"</b>
+    }
+  </a>
+}
