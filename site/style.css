@@ -26,15 +26,14 @@
 .brand img { width: 2rem; height: 2rem }
 .shell > main { max-width: 72rem }
 .shell h1 { font-size: 1.9rem }
-.shell h2 { font-size: 1.25rem }
+.shell h2 { font: 600 1.3rem var(--font-heading) }
+.shell section { padding-top: 0; border: 0 }
+h1, h2, h3 { overflow-wrap: anywhere }
 .lobby { max-width: 32rem }
 
 /* Cards and their contents */
 .cards { display: grid; grid-template-columns: repeat(auto-fill, minmax(min(var(--card-width, 19rem), 100%), 1fr)); gap: 1rem }
 .matches { --card-width: 26rem; --strip-height: 1.1rem }
-.group { --card-width: 29rem; padding-top: 0; border: 0 }
-.group .tile { gap: .75rem }
-.year { --strip-height: 2.75rem }
 .cards:empty { display: none }
 .tile { display: grid; align-content: start; gap: .4rem; color: inherit; text-decoration: none }
 .tile:hover { border-color: var(--ring) }

@@ -91,6 +91,9 @@ view Year(farm: FarmCard, agreed: [OwnExchange], today: Day) {
         </div>
         <div><dt>{remainder_label(@remainder)}</dt><dd>"{@remainder.abs()}"</dd></div>
       </dl>
+      <small class="muted">
+        {translate("The milkings are those of all your agreed exchanges, past and to come.")}
+      </small>
     }
   </div>
 }
@@ -103,9 +106,9 @@ fn remainder_label(remainder: Int) -> Text {
 
 view Group(title: Str, members: [OwnExchange], today: Day) {
   if members.is_empty() { return }
-  <section class="group" aria-label={title}>
+  <section aria-label={title}>
     <h2>{title}</h2>
-    <div class="cards">
+    <div class="stack">
       for exchange in members { <ExchangeTile exchange={exchange} today={today}/> }
     </div>
   </section>
@@ -120,16 +123,15 @@ view ExchangeTile(exchange: OwnExchange, today: Day) {
     class.dropped={terms.status is :declined | :withdrawn | :called_off}
     href="/exchanges/{id}"
   >
-    <div class="row">
-      <div class="two-lines">
-        <h3>{partner.profile.name}</h3><small>{farm_views.byline(partner)}</small>
-      </div>
-      <span class="end"><StatusBadge terms={terms} today={today}/></span>
+    <div class="summary">
+      <StatusBadge terms={terms} today={today}/>
+      <h3>{partner.profile.name}</h3>
+      <small class="muted">{farm_views.byline(partner)}</small>
+      <small>{plan_views.remainder(terms.plan, side, partner.farmer)}</small>
+      if terms.request is some(request) and terms.is_open(today) {
+        <b class="primary">"{request_card.headline(exchange, request)} →"</b>
+      }
     </div>
     <Visits plan={terms.plan} side={side} partner={partner.farmer}/>
-    <p class="muted">{plan_views.remainder(terms.plan, side, partner.farmer)}</p>
-    if terms.request is some(request) and terms.is_open(today) {
-      <b class="primary">"{request_card.headline(exchange, request)} →"</b>
-    }
   </a>
 }

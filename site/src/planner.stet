@@ -45,6 +45,11 @@ pub view Planner(
   }
 
   <form class="planner" on.submit={if @plan is some(plan) { await on.send(plan) }}>
+    <p class="muted">
+      {translate(
+        "In the first calendar, pick a first and a last day. In the second, pick only a start."
+      )}
+    </p>
     <div class="cards">
       <VisitPicker
         kind={kind_of(:proposer, side)}

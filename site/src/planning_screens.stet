@@ -20,7 +20,7 @@ view ProposalScreen(id: Text) at "/partners/{id}" in Shell {
     <h1>{@farm.profile.name}</h1>
     <p>"{farm_views.byline(@farm)} · {distance(@candidate.km)}"</p>
   </hgroup>
-  <FarmFacts farm={@farm}/>
+  <div class="card stack"><FarmFacts farm={@farm}/></div>
   if @candidate.open_proposal is some(proposal) {
     <p class="alert">
       <span>
