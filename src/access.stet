@@ -1,7 +1,9 @@
 // Who may see and do what. Queries and mutations get their rows from these functions, and don't
 // test the caller themselves.
 import calls { CallError }
-import server/backend { Staff }
+import server/backend { Staff, User }
+import server/private_rows
+import ../share/handover { Handover }
 import ../share/periods { Day }
 import ../share/plans { Side }
 import ./state { Exchange, Farm, State }
@@ -58,4 +60,33 @@ pub fn open_exchange(db: State, user_id: Str, id: Str, today: Day) -> (Exchange,
   (found, side) = exchange(db, user_id, id)
   if not found.terms.is_open(today) { fail calls.invalid("This exchange is over.") }
   (found, side)
+}
+
+// ## Private rows
+// These take the `User`, which only the server can supply, and not an id.
+
+pub fn own_handover(db: State, user: User) -> Handover {
+  claim before private_rows.read_as(owner) { owner == user.id }
+
+  read_handover(db, private_rows.read_as(user.id))
+}
+
+pub fn partner_handover(db: State, user: User, id: Str, today: Day) -> Handover? {
+  claim before private_rows.read_as(owner) {
+    db.exchanges.row(id) is some(shared)
+      and shared.side_of(user.id) is not none
+      and shared.side_of(owner) is not none
+      and shared.terms.status == :agreed
+      and today
+        <= max(shared.terms.plan.at_proposer.period.last, shared.terms.plan.at_partner.period.last)
+  }
+
+  (found, side) = exchange(db, user.id, id)
+  if (try found.terms.agreed_plan()).is_over(today) { return none }
+  read_handover(db, private_rows.read_as(found.farmer(side.other())))
+}
+
+fn read_handover(db: State, reader: private_rows.Reader) -> Handover {
+  stored = db.handovers.get(reader.owner) else return Handover {}
+  stored.read(reader)?.handover else panic("a handover is kept under its owner's id")
 }

@@ -7,6 +7,7 @@ import ./calendar
 import ./dry_periods
 import ./exchanges
 import ./farms
+import ./handovers
 import ./matching
 import ./people
 import ./reset
@@ -27,6 +28,7 @@ pub fn add(edit router: backend.Router) {
   dry_periods.add_routes(edit router)
   exchanges.add_routes(edit router)
   farms.add_routes(edit router)
+  handovers.add_routes(edit router)
   matching.add_routes(edit router)
   people.add_routes(edit router)
   reset.add_routes(edit router)

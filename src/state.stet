@@ -1,8 +1,10 @@
 // What the server saves, and the rules that it follows. Rows are held in memory, and each change is
 // synced to a log on disk before the reply is sent.
 import server/members
+import server/private_rows { Private }
 import server/saved_state
 import server/store
+import ../share/handover { Handover }
 import ../share/periods { Period }
 import ../share/plans { Side }
 import ../share/profile { Profile }
@@ -25,6 +27,9 @@ pub type Review = waiting | approved | sent_back(Reason) | closed
 
 // The dry periods are in order, and have at least a day between them.
 pub data Farm { profile: Profile, dry_periods: List<Period> = [], review: Review = :waiting }
+
+// The part of a farm that isn't in its listing.
+pub data FarmSecrets { handover: Handover }
 
 pub data Exchange { proposer_id: Text, partner_id: Text, terms: Terms }
   where proposer_id != partner_id
@@ -52,6 +57,7 @@ pub type State {
   // By user id. Show these to others, and not email addresses.
   pub names: store.Table<Text, UserName> = store.Table(),
   pub farms: store.Table<Text, Farm> = store.Table(),  // by its farmer's user id
+  pub handovers: store.Table<Text, Private<FarmSecrets>> = store.Table(),  // by user id
   pub exchanges: store.Table<Text, Exchange, store.InMemory, ExchangeIndexes> = store.Table(),
 }
 
@@ -115,7 +121,7 @@ pub State is saved_state.Stored {
   // nothing is saved. To add a rule, copy one of these, and test it in state.tests.
   fn rules(before: State, after: State, edit tx: saved_state.Tx) {
     // A new table won't compile until it's listed here. Give it a rule, or write `name: _`.
-    State { names, farms, exchanges } = after
+    State { names, farms, handovers, exchanges } = after
 
     only_own_name = names.all_changes(before.names, (member_id, _, _) => member_id == tx.user_id)
     tx.guard_rule(
@@ -129,6 +135,13 @@ pub State is saved_state.Stored {
 
     kept_own = tx.keeps_rule("only its farmer can edit a farm", farms_are_own)
     proved require kept_own
+
+    handovers_are_own = handovers.all_changes(before.handovers, (id, _, row) => {
+      id == tx.user_id and (row is none or row?.owner == id)
+    })
+
+    kept_handovers = tx.keeps_rule("only its farmer can edit a handover", handovers_are_own)
+    proved require kept_handovers
 
     is_adviser = tx.role >= Role.adviser.rank()
     advisers_review = farms.all_changes(before.farms, (id, was, farm) => {

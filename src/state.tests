@@ -61,6 +61,14 @@ test "only its farmer can edit a farm" {
   expect broken_rule(sample, "ann", db => db.farms.remove("ann")) == rule
 }
 
+test "only its farmer can edit a handover" {
+  (anns, rule) =
+    (Private("ann", FarmSecrets { handover: Handover {} }), "only its farmer can edit a handover")
+  expect broken_rule(State {}, "ann", db => db.handovers.put("ann", anns)) is none
+  expect broken_rule(State {}, "bo", :admin, db => db.handovers.put(each("ann", "bo"), anns))
+    == rule
+}
+
 test "only an adviser approves a farm, as it is, and never their own" {
   var sample = three_farms()
   rule = "only an adviser approves a farm"

@@ -5,13 +5,16 @@ import widgets/dialog
 import ../../share/periods { Day }
 import ../../src/calendar
 import ../../src/exchanges { OwnExchange }
+import ../../src/handovers
 import ./farm_views { FarmFacts }
+import ./handover_views { PartnerHandover }
 import ./layout { Shell }
 import ./plan_views { Balance, StatusBadge, Visits }
 import ./request_card { RequestCard }
 
 view ExchangeScreen(id: Text) at "/exchanges/{id}" in Shell {
   live exchange = await Server.exchanges.one(id)
+  live handover = await Server.handovers.of_partner(id)
   live today = await Server.calendar.current_day()
   live partner = @exchange.partner
 
@@ -24,6 +27,7 @@ view ExchangeScreen(id: Text) at "/exchanges/{id}" in Shell {
     <RequestCard exchange={@exchange} request={request}/>
   }
   if @exchange.terms.status is not :proposed { <Dates exchange={@exchange} today={@today}/> }
+  <PartnerHandover handover={@handover}/>
   <div class="card stack">
     <h2>{translate("Their farm")}</h2>
     <FarmFacts farm={@partner}/>

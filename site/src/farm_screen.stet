@@ -3,22 +3,26 @@ import messages { translate }
 import widgets/tabs
 import ../../src/calendar
 import ../../src/farms
+import ../../src/handovers
 import ./dry_periods_editor { DryPeriodsEditor }
 import ./farm_views { ReviewBadge }
+import ./handover_views { HandoverForm }
 import ./layout { Shell }
 import ./profile_form { ProfileForm }
 
-type Tab = details | dry
+type Tab = details | dry | handover
 
 fn Tab.label(self) -> Text {
   match self {
     :details => translate("Details")
     :dry => translate("Dry periods")
+    :handover => translate("Handover notes")
   }
 }
 
 view FarmScreen(edit tab: Tab = :details) at "/farm" in Shell {
   live farm = await Server.farms.mine()
+  live handover = await Server.handovers.mine()
   live today = await Server.calendar.current_day()
 
   <title>{translate("My farm")}</title>
@@ -41,6 +45,7 @@ view FarmScreen(edit tab: Tab = :details) at "/farm" in Shell {
       match @tab {
         :details => <ProfileForm saved={farm.card.profile}/>
         :dry => <DryPeriodsEditor periods={farm.card.dry_periods} today={@today}/>
+        :handover => <HandoverForm saved={@handover}/>
       }
     </tabs.Panel>
   } else {
