@@ -6,7 +6,7 @@ import server/private_rows
 import ../share/handover { Handover }
 import ../share/periods { Day }
 import ../share/plans { Side }
-import ./state { Exchange, Farm, State }
+import ./state { Entry, Exchange, Farm, State }
 
 // ## Farms
 
@@ -89,4 +89,14 @@ pub fn partner_handover(db: State, user: User, id: Str, today: Day) -> Handover?
 fn read_handover(db: State, reader: private_rows.Reader) -> Handover {
   stored = db.handovers.get(reader.owner) else return Handover {}
   stored.read(reader)?.handover else panic("a handover is kept under its owner's id")
+}
+
+pub fn thread(db: State, user: User, id: Str) -> List<Entry> {
+  claim before private_rows.read_as(owner) { db.exchanges.row(owner)?.side_of(user.id) is not none }
+
+  _ = exchange(db, user.id, id)
+  reader = private_rows.read_as(id)
+  db.threads.all().under(id).values().map(stored => {
+    copy (stored.read(reader) else panic("an entry is kept under its exchange's id"))
+  })
 }

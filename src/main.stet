@@ -18,7 +18,11 @@ import ./routes
 import ./state { database }
 
 // Nothing else can look inside a private row.
-claim never uses private_rows.read_as except [access.own_handover, access.partner_handover]
+claim never uses private_rows.read_as except [
+  access.own_handover,
+  access.partner_handover,
+  access.thread,
+]
 
 fn main() {
   system.private_file_modes()  // so that this machine's other users can't read what it saves

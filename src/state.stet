@@ -6,7 +6,7 @@ import server/saved_state
 import server/store
 import ../share/handover { Handover }
 import ../share/periods { Period }
-import ../share/plans { Side }
+import ../share/plans { Plan, Side }
 import ../share/profile { Profile }
 import ../share/terms { Terms }
 import ./calendar
@@ -53,12 +53,21 @@ pub ExchangeIndexes is store.Indexes<Text, Exchange> {
   }
 }
 
+pub type Message = Text
+  where not it.is_blank() and it.char_count() <= 2_000, "Write a message of up to 2,000 characters."
+
+pub type Event = wrote(Message) | asked(Plan?) | accepted | declined | withdrew
+pub data Entry { by: Side, at: Moment, event: Event }
+
 pub type State {
   // By user id. Show these to others, and not email addresses.
   pub names: store.Table<Text, UserName> = store.Table(),
   pub farms: store.Table<Text, Farm> = store.Table(),  // by its farmer's user id
   pub handovers: store.Table<Text, Private<FarmSecrets>> = store.Table(),  // by user id
   pub exchanges: store.Table<Text, Exchange, store.InMemory, ExchangeIndexes> = store.Table(),
+
+  // By the ids of the exchange and of the entry. The exchange is the owner.
+  pub threads: store.Table<(Text, Text), Private<Entry>> = store.Table(),
 }
 
 pub State is store.Tables
@@ -121,7 +130,7 @@ pub State is saved_state.Stored {
   // nothing is saved. To add a rule, copy one of these, and test it in state.tests.
   fn rules(before: State, after: State, edit tx: saved_state.Tx) {
     // A new table won't compile until it's listed here. Give it a rule, or write `name: _`.
-    State { names, farms, handovers, exchanges } = after
+    State { names, farms, handovers, exchanges, threads } = after
 
     only_own_name = names.all_changes(before.names, (member_id, _, _) => member_id == tx.user_id)
     tx.guard_rule(
@@ -183,6 +192,10 @@ pub State is saved_state.Stored {
 
     kept_edits = tx.keeps_rule("editing a farm doesn't spoil an agreed visit", edits_suit)
     proved require kept_edits
+
+    history_is_fixed = threads.all_old_rows(before.threads, _ => false)
+    kept_history = tx.keeps_rule("a thread is never rewritten", history_is_fixed)
+    proved require kept_history
 
     // Only the tests that break a rule on purpose skip these.
     if not tx.skips_proof {

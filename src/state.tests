@@ -171,3 +171,15 @@ test "editing a farm doesn't spoil an agreed visit" {
   expect broken_rule(sample, "ann", :farmer, "11-12", clear_anns_dates) == rule
   expect broken_rule(sample, "ann", :farmer, "11-13", clear_anns_dates) is none
 }
+
+test "a thread is never rewritten" {
+  var sample = State {}
+  sample.threads.put(("bo", "1"), Private("bo", Entry {
+    by: :partner,
+    at: Moment.epoch(),
+    event: :accepted,
+  }))
+
+  expect broken_rule(sample, "bo", db => db.threads.remove(("bo", "1")))
+    == "a thread is never rewritten"
+}

@@ -6,14 +6,17 @@ import ../../share/periods { Day }
 import ../../src/calendar
 import ../../src/exchanges { OwnExchange }
 import ../../src/handovers
+import ../../src/threads
 import ./farm_views { FarmFacts }
 import ./handover_views { PartnerHandover }
 import ./layout { Shell }
 import ./plan_views { Balance, StatusBadge, Visits }
 import ./request_card { RequestCard }
+import ./thread_view { Thread }
 
 view ExchangeScreen(id: Text) at "/exchanges/{id}" in Shell {
   live exchange = await Server.exchanges.one(id)
+  live entries = await Server.threads.entries(id)
   live handover = await Server.handovers.of_partner(id)
   live today = await Server.calendar.current_day()
   live partner = @exchange.partner
@@ -23,14 +26,19 @@ view ExchangeScreen(id: Text) at "/exchanges/{id}" in Shell {
     <hgroup><h1>{@partner.profile.name}</h1><p>{farm_views.byline(@partner)}</p></hgroup>
     <StatusBadge terms={@exchange.terms} today={@today}/>
   </header>
-  if @exchange.terms.request is some(request) and @exchange.terms.is_open(@today) {
-    <RequestCard exchange={@exchange} request={request}/>
-  }
-  if @exchange.terms.status is not :proposed { <Dates exchange={@exchange} today={@today}/> }
-  <PartnerHandover handover={@handover}/>
-  <div class="card stack">
-    <h2>{translate("Their farm")}</h2>
-    <FarmFacts farm={@partner}/>
+  <div class="panels">
+    <div class="stack">
+      if @exchange.terms.request is some(request) and @exchange.terms.is_open(@today) {
+        <RequestCard exchange={@exchange} request={request}/>
+      }
+      if @exchange.terms.status is not :proposed { <Dates exchange={@exchange} today={@today}/> }
+      <PartnerHandover handover={@handover}/>
+      <div class="card stack">
+        <h2>{translate("Their farm")}</h2>
+        <FarmFacts farm={@partner}/>
+      </div>
+    </div>
+    <Thread id={id} entries={@entries} partner={@partner.farmer}/>
   </div>
 }
 

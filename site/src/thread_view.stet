@@ -1,0 +1,60 @@
+// An exchange's messages and history, with a form to add to them.
+import messages { translate }
+import widgets/relative_time { RelativeTime }
+import ../../src/threads { Event, ShownEntry }
+import ./plan_views { hosts_in_order }
+import ./words
+
+table Say                             | text: Literal? {
+  proposed(first: Text, second: Text) | `Dates proposed: {first} and {second}`
+}
+
+Say is translated
+
+pub view Thread(id: Text, entries: [ShownEntry], partner: Text) {
+  var sent_count = 0
+
+  <div class="card stack">
+    <h2>{translate("Messages and history")}</h2>
+    <ol class="thread" follow={@sent_count}>
+      for i, entry in entries key i {
+        <li class.own={entry.is_own} class.message={entry.event is :wrote(_)}>
+          <small>
+            <b>
+              {if entry.is_own { translate("You") } else { partner }}
+            </b>
+            " · "
+            <RelativeTime at={entry.at} is_past={true}/>
+          </small>
+          <p class="written">{describe(entry.event)}</p>
+        </li>
+      }
+    </ol>
+    <form
+      on.submit={
+        await Server.threads.write(id, form)
+        form.reset()
+        @sent_count += 1
+      }
+    >
+      <div>
+        <label>{translate("Your message")} <textarea name="message" required></textarea></label>
+      </div>
+      <button>{translate("Send")}</button>
+    </form>
+  </div>
+}
+
+fn describe(event: Event) -> Text {
+  match event {
+    :wrote(message) => message
+    :asked(some(plan)) => {
+      dates = hosts_in_order(plan).map(host => words.period(plan.at(host).period))
+      say(:proposed(dates[0], dates[1]))
+    }
+    :asked(none) => translate("Asked to call the exchange off")
+    :accepted => translate("Request accepted")
+    :declined => translate("Request declined")
+    :withdrew => translate("Request withdrawn")
+  }
+}
