@@ -1,4 +1,4 @@
-.thread { display: grid; gap: .75rem; max-height: 30rem; margin: 0; padding: 0; overflow-y: auto; list-style: none }
+.thread { display: grid; gap: .75rem; margin: 0; padding: 0; list-style: none }
 li { margin: 0; padding-left: .75rem; border-left: 2px solid var(--border); font-size: .9rem }
 small { color: var(--muted-foreground) }
 p { margin: 0 }

@@ -12,11 +12,9 @@ table Say                             | text: Literal? {
 Say is translated
 
 pub view Thread(id: Text, entries: [ShownEntry], partner: Text) {
-  var sent_count = 0
-
   <div class="card stack">
     <h2>{translate("Messages and history")}</h2>
-    <ol class="thread" follow={@sent_count}>
+    <ol class="thread">
       for i, entry in entries key i {
         <li class.own={entry.is_own} class.message={entry.event is :wrote(_)}>
           <small>
@@ -34,7 +32,6 @@ pub view Thread(id: Text, entries: [ShownEntry], partner: Text) {
       on.submit={
         await Server.threads.write(id, form)
         form.reset()
-        @sent_count += 1
       }
     >
       <div>
