@@ -35,4 +35,4 @@
 - Once a visit has begun, the exchange can't be called off, but its other visit can still be moved.
 - A farm that's sent back, or whose farmer is disabled, is no longer offered to others, and its agreed exchanges stand. If the farmer is enabled again, the farm waits for approval.
 - Farms are in metropolitan France. Distances are straight lines between the departments' prefectures, to the nearest 10 km.
-- A farmer gets an email, in French and English, when their farm is reviewed or their partner does something. It has only a link. Messages that one person writes less than an hour apart send one email.
+- A farmer gets an email, in French and English, when their farm is reviewed or their partner does something. It has only a link. A message sends none if it follows its writer's own message or step by less than an hour.

@@ -53,7 +53,7 @@ export mutation propose(edit db: State, edit tx: Tx, partner_id: Text, plan: Pla
   exchange = Exchange { proposer_id: tx.user_id, partner_id, terms: proposal }
   check_plan(db, tx, id, exchange, plan, :proposer)
   db.exchanges.insert(id, exchange)
-  threads.record(edit db, edit tx, id, :proposer, :asked(plan))
+  threads.record(edit db, edit tx, id, :asked(plan))
   id
 }
 
@@ -73,7 +73,7 @@ export mutation ask(edit db: State, edit tx: Tx, id: Text, seen: Seen<Terms>, wa
 
   check_plan(db, tx, id, exchange, wanted, side)
   db.exchanges.put(id, Exchange { ..exchange, terms: asking })
-  threads.record(edit db, edit tx, id, side, :asked(wanted))
+  threads.record(edit db, edit tx, id, :asked(wanted))
 }
 
 // The farms may have changed since the request was made, so it's checked again.
@@ -87,21 +87,21 @@ export mutation accept(edit db: State, edit tx: Tx, id: Text, seen: Seen<Terms>)
   }
 
   db.exchanges.put(id, Exchange { ..exchange, terms: settled })
-  threads.record(edit db, edit tx, id, side, :accepted)
+  threads.record(edit db, edit tx, id, :accepted)
 }
 
 export mutation decline(edit db: State, edit tx: Tx, id: Text, seen: Seen<Terms>) {
   (exchange, side) = as_seen(db, tx, id, seen)
   _ = request_to_answer(exchange.terms, side)
   db.exchanges.put(id, Exchange { ..exchange, terms: without_request(exchange.terms, :declined) })
-  threads.record(edit db, edit tx, id, side, :declined)
+  threads.record(edit db, edit tx, id, :declined)
 }
 
 export mutation withdraw(edit db: State, edit tx: Tx, id: Text, seen: Seen<Terms>) {
   (exchange, side) = as_seen(db, tx, id, seen)
   if exchange.terms.request?.by != side { fail calls.invalid("You have no request to withdraw.") }
   db.exchanges.put(id, Exchange { ..exchange, terms: without_request(exchange.terms, :withdrawn) })
-  threads.record(edit db, edit tx, id, side, :withdrew)
+  threads.record(edit db, edit tx, id, :withdrew)
 }
 
 // Returns the caller's exchange and their side of it, if it's open and is as their screen shows it.

@@ -4,6 +4,7 @@ import server/backend { Now, Staff, Tx }
 import ./access
 import ./calendar
 import ./farms { ReviewedFarm }
+import ./notices
 import ./state { Farm, Reason, Review, State }
 
 pub data FarmToReview { farm: ReviewedFarm, may_review: Bool }
@@ -40,6 +41,7 @@ fn decide(staff: Staff, edit db: State, edit tx: Tx, seen: Seen<ReviewedFarm>, r
   if access.review_refusal(tx.user_id, id, farm) is some(refusal) { fail refusal }
   seen.check_unchanged(farms.reviewed(db, id, farm, calendar.today(tx.now)))
   db.farms.put(id, Farm { ..farm, review })
+  notices.add(edit tx, id, :review)
 }
 
 // A farmer who can't sign in can't answer a proposal, so their farm is closed along with their

@@ -9,6 +9,7 @@ import ./exchanges
 import ./farms
 import ./handovers
 import ./matching
+import ./notices
 import ./people
 import ./reset
 import ./reviews
@@ -38,6 +39,7 @@ pub fn add(edit router: backend.Router) {
   backend.add_sign_out(edit router, database)
   router.background(() => account_mail.send_codes(database))
   router.background(() => account_mail.send_links(database))
+  router.background(() => notices.send_all())
 }
 
 // Says who sent each request.

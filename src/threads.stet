@@ -3,6 +3,7 @@ import server/backend { Tx, User }
 import server/private_rows { Private }
 import ../share/plans { Side }
 import ./access
+import ./notices
 import ./state { Entry, Message, State }
 
 pub type Event = state.Event
@@ -16,11 +17,24 @@ export query entries(user: User, db: State, id: Text) -> List<ShownEntry> {
     .map(entry => ShownEntry { is_own: entry.by == side, at: entry.at, event: entry.event })
 }
 
-export mutation write(edit db: State, edit tx: Tx, id: Text, message: Message) {
-  (_, side) = access.exchange(db, tx.user_id, id)
-  record(edit db, edit tx, id, side, :wrote(message))
+export mutation write(user: User, edit db: State, edit tx: Tx, id: Text, message: Message) {
+  (exchange, side) = access.exchange(db, user.id, id)
+  was_just_told = access.thread(db, user, id).last() is some(previous)
+    and previous.by == side
+    and tx.now - previous.at < 1h
+  add_entry(edit db, edit tx, id, side, :wrote(message))
+  if not was_just_told {
+    notices.add(edit tx, exchange.farmer(side.other()), :exchange(id))
+  }
 }
 
-pub fn record(edit db: State, edit tx: Tx, id: Str, by: Side, take event: Event) {
+// Records a step that the caller has just taken, and tells their partner.
+pub fn record(edit db: State, edit tx: Tx, id: Str, take event: Event) {
+  (exchange, side) = access.exchange(db, tx.user_id, id)
+  add_entry(edit db, edit tx, id, side, event)
+  notices.add(edit tx, exchange.farmer(side.other()), :exchange(id))
+}
+
+fn add_entry(edit db: State, edit tx: Tx, id: Str, by: Side, take event: Event) {
   db.threads.insert((id, tx.new_id()), Private(id, Entry { by, at: tx.now, event }))
 }
