@@ -10,6 +10,7 @@ import ./farms
 import ./handovers
 import ./matching
 import ./notices
+import ./overview
 import ./people
 import ./reset
 import ./reviews
@@ -32,6 +33,7 @@ pub fn add(edit router: backend.Router) {
   farms.add_routes(edit router)
   handovers.add_routes(edit router)
   matching.add_routes(edit router)
+  overview.add_routes(edit router)
   people.add_routes(edit router)
   reset.add_routes(edit router)
   reviews.add_routes(edit router)

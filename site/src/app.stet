@@ -9,6 +9,7 @@ import ./farm_screen
 import ./farms_screen
 import ./home_screen
 import ./layout { Brand, Layout }
+import ./overview_screen
 import ./partners_screen
 import ./people_screen
 import ./planning_screens

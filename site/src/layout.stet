@@ -35,27 +35,7 @@ pub view Shell(children: view()) in Layout {
   <div class="shell">
     <header>
       <Brand/>
-      <nav>
-        if @farm is not none or not @is_adviser {
-          <a href="/" aria-current={current(["", "exchanges"])}>
-            <Icon name={icons.calendar_range}/>{translate("My year")}
-          </a>
-          <a href="/partners" aria-current={current(["partners"])}>
-            <Icon name={icons.handshake}/>{translate("Partners")}
-          </a>
-        }
-        <a href="/farm" aria-current={current(["farm"])}>
-          <Icon name={icons.warehouse}/>{translate("My farm")}
-        </a>
-        if @is_adviser {
-          <a href="/farms" aria-current={current(["farms"])}>
-            <Icon name={icons.clipboard_check}/>{translate("Farms")}
-          </a>
-          <a href="/people" aria-current={current(["people"])}>
-            <Icon name={icons.users}/>{translate("People")}
-          </a>
-        }
-      </nav>
+      <Links is_farming={@farm is not none or not @is_adviser} is_adviser={@is_adviser}/>
       <div class="row"><AccountMenu name={@name}/></div>
     </header>
     <main class="flow">children()</main>
@@ -63,6 +43,33 @@ pub view Shell(children: view()) in Layout {
   <dialog.ConfirmDialog/>
   <toasts.ToastList/>
   <tooltips.Tooltips/>
+}
+
+view Links(is_farming: Bool, is_adviser: Bool) {
+  <nav>
+    if is_farming {
+      <a href="/" aria-current={current(["", "exchanges"])}>
+        <Icon name={icons.calendar_range}/>{translate("My year")}
+      </a>
+      <a href="/partners" aria-current={current(["partners"])}>
+        <Icon name={icons.handshake}/>{translate("Partners")}
+      </a>
+    }
+    if is_adviser {
+      <a href="/farms" aria-current={current(["farms"])}>
+        <Icon name={icons.clipboard_check}/>{translate("Farms")}
+      </a>
+      <a href="/overview" aria-current={current(["overview"])}>
+        <Icon name={icons.scale}/>{translate("Exchanges")}
+      </a>
+      <a href="/people" aria-current={current(["people"])}>
+        <Icon name={icons.users}/>{translate("People")}
+      </a>
+    }
+    <a href="/farm" aria-current={current(["farm"])}>
+      <Icon name={icons.warehouse}/>{translate("My farm")}
+    </a>
+  </nav>
 }
 
 // A link is the current one while the address begins with one of its sections.
