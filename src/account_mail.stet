@@ -28,8 +28,8 @@ fn send_code(mailer: Mailer, address: smtp.Address, code: Str) {
   message = smtp.Mail {
     sender: smtp.Mailbox { name: "", address: mailer.sender },
     to: [smtp.Mailbox { name: "", address }],
-    subject: "Your code to join",
-    text: "{code}\n\nEnter that code within an hour. {closing}",
+    subject: "Votre code / Your code to join",
+    text: "{code}\n\nSaisissez ce code dans l'heure.\nEnter that code within an hour.\n\n{closing}",
   }
 
   with mail.Transport = mailer.relay { jobs.require_sent(mail.try_send("", message)) }
@@ -46,18 +46,20 @@ pub fn send_links<D: members.Database>(database: D) {
     password_reset.mail_codes(
       mailer.sender.as_str(),
       database,
-      code => link_text(site_url, code, "an hour"),
-      subject: "Reset your password",
-      invitation_text: code => link_text(site_url, code, "a week of being invited"),
-      invitation_subject: "You're invited",
+      code => link_text(site_url, code, "une heure", "an hour"),
+      subject: "Votre mot de passe / Reset your password",
+      invitation_text: code => link_text(site_url, code, "une semaine", "a week of being invited"),
+      invitation_subject: "Votre invitation / You're invited",
     )
   }
 }
 
 // A browser doesn't send what follows the # to any server, so the code stays out of access logs.
-fn link_text(site_url: Href, code: Str, limit: Str) -> Text {
+fn link_text(site_url: Href, code: Str, french_limit: Str, limit: Str) -> Text {
   link: Href = "{site_url}/reset#{code}"
-  "{link}\n\nTo choose a password, open that link within {limit}. {closing}"
+  french = "Pour choisir un mot de passe, ouvrez ce lien. Il est valable {french_limit}."
+  "{link}\n\n{french}\nTo choose a password, open that link within {limit}.\n\n{closing}"
 }
 
-const closing = "If you didn't expect this email, ignore it.\n"
+const closing = "Si vous n'attendiez pas cet e-mail, ignorez-le.\n"
+  + "If you didn't expect this email, ignore it.\n"

@@ -180,3 +180,20 @@ test "a proposal that can no longer be accepted says why" with test_tabs {
       and not tab.is_visible("Accept")
   })
 }
+
+test "a farmer can read an exchange in French, even what the server says of it" with test_tabs {
+  play(() => {
+    (ann, bo) = (winter_farmer("ann"), summer_farmer("bo"))
+    id = proposed(ann, bo)
+    _ = agreed(winter_farmer("zoe"), bo)
+    tab = bo.open_tab("/exchanges/{id}")
+    tab.click("Français")
+    expect tab.is_visible("ann propose ces dates")
+    expect tab.texts(css(".visit.vacation strong")) == ["8 nov. – 12 nov. 2027"]
+    expect tab.texts(css(".sum")) == ["5 jours × 3 = 15 traites", "7 jours × 2 = 14 traites"]
+    expect tab.has_text(css(".remainder"), "ann assure 1 traite de plus que vous.")
+    expect tab.has_text(css(".alert"), "Vous avez déjà un remplacement convenu")
+    tab.click("English")
+    expect tab.is_visible("ann proposes these dates")
+  })
+}

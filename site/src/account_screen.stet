@@ -1,12 +1,13 @@
 // A user's own account.
+import messages { translate }
 import ../../src/account
 import ./layout { Field, Shell }
 
 view AccountScreen() at "/account" in Shell {
   var is_changed = false
 
-  <title>"Your account"</title>
-  <h1>"Your account"</h1>
+  <title>{translate("Your account")}</title>
+  <h1>{translate("Your account")}</h1>
   <form
     class="card lobby"
     on.submit={
@@ -17,22 +18,22 @@ view AccountScreen() at "/account" in Shell {
     }
   >
     <Field
-      label="Current password"
+      label={translate("Current password")}
       name="old_password"
       type="password"
       required
       autocomplete="current-password"
     />
     <Field
-      label="New password"
+      label={translate("New password")}
       name="new_password"
       type="password"
       required
       autocomplete="new-password"
     />
-    <button class="primary">"Change password"</button>
+    <button class="primary">{translate("Change password")}</button>
     <p role="status">
-      if @is_changed { "Your password has been changed." }
+      if @is_changed { {translate("Your password has been changed.")} }
     </p>
   </form>
 }

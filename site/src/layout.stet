@@ -1,6 +1,7 @@
 // What the screens share.
 import avatar { Avatar }
 import icons { Icon }
+import locale
 import messages { translate }
 import router
 import widgets/dialog
@@ -36,7 +37,7 @@ pub view Shell(children: view()) in Layout {
     <header>
       <Brand/>
       <Links is_farming={@farm is not none or not @is_adviser} is_adviser={@is_adviser}/>
-      <div class="row"><AccountMenu name={@name}/></div>
+      <div class="row"><LanguageLink/><AccountMenu name={@name}/></div>
     </header>
     <main class="flow">children()</main>
   </div>
@@ -80,6 +81,14 @@ fn current(sections: [Str]) -> Text? {
 
 pub view Brand() {
   <a class="brand" href="/"><img src="/goat.svg" alt=""/>{translate("Milking Weeks")}</a>
+}
+
+pub view LanguageLink() {
+  if locale.language().starts_with("fr") {
+    <a class="button ghost small" href="?lang=en" lang="en" aria-label="English">"EN"</a>
+  } else {
+    <a class="button ghost small" href="?lang=fr" lang="fr" aria-label="Français">"FR"</a>
+  }
 }
 
 view AccountMenu(name: Str) {

@@ -1,4 +1,5 @@
 // A form that asks for a link by email, and the form that a reset link or an invitation opens.
+import messages { translate }
 import router
 import ../../src/reset
 import ./layout { Field, Lobby }
@@ -6,8 +7,8 @@ import ./layout { Field, Lobby }
 view ForgotPassword() at "/forgot-password" in Lobby {
   var is_sent = false
 
-  <title>"Forgot your password?"</title>
-  <h1>"Forgot your password?"</h1>
+  <title>{translate("Forgot your password?")}</title>
+  <h1>{translate("Forgot your password?")}</h1>
   <form
     class="card"
     on.submit={
@@ -16,14 +17,25 @@ view ForgotPassword() at "/forgot-password" in Lobby {
       @is_sent = true
     }
   >
-    <Field label="Email" name="email" type="email" required autocomplete="email" autofocus/>
-    <button class="primary">"Send a link"</button>
+    <Field
+      label={translate("Email")}
+      name="email"
+      type="email"
+      required
+      autocomplete="email"
+      autofocus
+    />
+    <button class="primary">{translate("Send a link")}</button>
     <p role="status">
       if @is_sent {
-        "If that address has an account, a link is on its way. We send at most one every ten minutes. If your invitation has expired, ask to be invited again."
+        {
+          translate(
+            "If that address has an account, a link is on its way. We send at most one every ten minutes. If your invitation has expired, ask to be invited again."
+          )
+        }
       }
     </p>
-    <a href="/">"Back"</a>
+    <a href="/">{translate("Back")}</a>
   </form>
 }
 
@@ -31,12 +43,14 @@ view ForgotPassword() at "/forgot-password" in Lobby {
 view ChoosePassword() at "/reset" in Lobby {
   var is_set = false
 
-  <title>"Choose a password"</title>
-  <h1>"Choose a password"</h1>
+  <title>{translate("Choose a password")}</title>
+  <h1>{translate("Choose a password")}</h1>
   if @is_set and router.fragment().is_empty() {
-    <p role="status">"Your password has been set."</p>
+    <p role="status">{translate("Your password has been set.")}</p>
     // Someone else may be signed in on this browser.
-    <button class="primary" autofocus on.click={Server.sign_out("/")}>"Sign in with it"</button>
+    <button class="primary" autofocus on.click={Server.sign_out("/")}>
+      {translate("Sign in with it")}
+    </button>
   } else {
     <form
       class="card"
@@ -46,9 +60,15 @@ view ChoosePassword() at "/reset" in Lobby {
         router.replace("/reset")
       }
     >
-      <Field label="Password" name="password" type="password" required autocomplete="new-password"/>
-      <button class="primary">"Set password"</button>
-      <a href="/forgot-password">"Get a new link"</a>
+      <Field
+        label={translate("Password")}
+        name="password"
+        type="password"
+        required
+        autocomplete="new-password"
+      />
+      <button class="primary">{translate("Set password")}</button>
+      <a href="/forgot-password">{translate("Get a new link")}</a>
     </form>
   }
 }

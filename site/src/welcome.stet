@@ -1,12 +1,12 @@
 // What a visitor sees: the idea in a picture, and the form to sign in.
 import icons { Icon }
 import messages { translate }
-import ./layout { Brand }
+import ./layout { Brand, LanguageLink }
 import ./sign_in { SignInForm }
 
 pub view Welcome() {
   <div class="welcome">
-    <header class="row"><Brand/></header>
+    <header class="row"><Brand/><LanguageLink/></header>
     <main>
       <div class="pitch">
         <h1>{translate("When your goats rest, give another farmer a vacation.")}</h1>
