@@ -52,6 +52,8 @@ h1, h2, h3 { overflow-wrap: anywhere }
 /* Forms */
 .readable, form:has(.fields) { max-width: 52rem }
 .fields { display: grid; grid-template-columns: repeat(auto-fit, minmax(min(13rem, 100%), 1fr)); gap: 1rem }
+.fields label > *, .fields input { width: 100% }
+textarea.tall { min-height: 10rem }
 .choices { display: grid; grid-template-columns: repeat(auto-fill, minmax(min(15rem, 100%), 1fr)); gap: .5rem 1rem }
 .choices label { padding: .6rem .75rem; border: 1px solid var(--border); border-radius: var(--radius) }
 .choices label:has(:checked) { border-color: var(--ring); background: var(--selected) }

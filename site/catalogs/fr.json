@@ -272,7 +272,7 @@
   "text: Milkings per day": "Traites par jour",
   "text: Your parlor": "Votre installation",
   "text: Parlors that you can run on your own": "Installations que vous maîtrisez en autonomie",
-  "text: About the farm": "À propos de la ferme",
+  "text: About the farm": "Présentation de la ferme",
   "text: Breed, cheese making, where a helper would stay… Other farmers can read this.": "Race, fromagerie, logement du remplaçant… Les autres éleveurs peuvent lire ce texte.",
   "text: If you change anything but the number of goats or the description, your farm waits for approval again.": "Si vous modifiez autre chose que le nombre de chèvres ou la présentation, votre ferme devra être validée à nouveau.",
   "text: Save my farm": "Enregistrer ma ferme",
@@ -413,5 +413,9 @@
   "text: Your partner isn't free on all of those days.": "Votre partenaire n’est pas libre sur tous ces jours.",
   "text: Your partner's herd is dry for some of your visit.": "Le troupeau de votre partenaire est tari pendant une partie de votre remplacement.",
   "text: Your partner's parlor isn't one that you can run.": "Vous ne maîtrisez pas l’installation de votre partenaire.",
-  "text: Your vacation has to fall within your partner's dry period.": "Vos vacances doivent tomber pendant le tarissement de votre partenaire."
+  "text: Your vacation has to fall within your partner's dry period.": "Vos vacances doivent tomber pendant le tarissement de votre partenaire.",
+  "text: Your herd, your parlor, and the other kinds that you can run.": "Votre troupeau, votre installation, et les autres que vous maîtrisez.",
+  "text: Those are the days on which you could milk for someone else.": "Ce sont les jours où vous pourriez traire chez quelqu’un d’autre.",
+  "text: You'll get an email when they've looked at your farm.": "Vous recevrez un e-mail dès que votre conseiller l’aura examinée.",
+  "text: Choose your vacation, and the return visit is sized to match.": "Choisissez vos vacances, et la durée du remplacement en retour est calculée."
 }

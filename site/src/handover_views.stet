@@ -36,7 +36,7 @@ pub view HandoverForm(saved: Handover) {
       <label>
         {translate("Milking instructions")}
         <textarea
-          rows="8"
+          class="tall"
           value={edit @draft.instructions}
           placeholder={translate(
             "Milking times, feed, the wash cycle, milk collection, the vet, where the keys are…"

@@ -3,7 +3,7 @@
 .label:not(:empty) { padding-right: .75rem }
 
 .months { grid-column: 2; display: flex; container-type: inline-size; color: var(--muted-foreground) }
-.months > span { min-width: 0; padding-left: .25rem; border-left: 1px solid var(--border); white-space: nowrap; line-height: 1.3 }
+.months > span { min-width: 0; padding-left: .25rem; background: linear-gradient(var(--border) 0 0) 0 100% / 1px 50% no-repeat; white-space: nowrap; line-height: 1.3 }
 .months b { display: block; height: 1.3em; font-size: .7rem; font-weight: 600 }
 .initial { display: none; text-transform: uppercase }
 @container (width < 36rem) { .name { display: none } .initial { display: inline } }
