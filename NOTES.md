@@ -33,6 +33,6 @@
 - A proposal reserves no days, and is checked again when it's accepted. Two farms have one open proposal at a time.
 - An exchange has one open request at a time. Asking for other dates replaces it, whoever made it.
 - Once a visit has begun, the exchange can't be called off, but its other visit can still be moved.
-- A farm that's sent back, or whose farmer is disabled, is no longer offered to others, and its agreed exchanges stand. If the farmer is enabled again, the farm waits for approval.
+- A farm that's sent back, or whose farmer is disabled, is no longer offered to others, and its agreed exchanges stand. Its partners are shown that it isn't approved, but not why. If the farmer is enabled again, the farm waits for approval.
 - Farms are in metropolitan France. Distances are straight lines between the departments' prefectures, to the nearest 10 km.
 - A farmer gets an email, in French and English, when their farm is reviewed or their partner does something. It has only a link. A message sends none if it follows its writer's own message or step by less than an hour.

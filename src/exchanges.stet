@@ -12,7 +12,14 @@ import ./state { Exchange, State }
 import ./threads
 
 // `side` is the reader's, and `obstacle` says why the open request can no longer be accepted.
-pub data OwnExchange { key id: Text, side: Side, partner: FarmCard, terms: Terms, obstacle: Text? }
+pub data OwnExchange {
+  key id: Text,
+  side: Side,
+  partner: FarmCard,
+  is_partner_approved: Bool,
+  terms: Terms,
+  obstacle: Text?,
+}
 
 export query mine(user: User, db: State, now: Now) -> List<OwnExchange> {
   db.exchanges_of(user.id).map(((id, _)) => shown(db, user.id, id, calendar.today(now)))
@@ -36,6 +43,7 @@ fn shown(db: State, user_id: Str, id: Str, today: Day) -> OwnExchange {
     id,
     side,
     partner: farms.card(db, partner_id, partner, today),
+    is_partner_approved: partner.review is :approved,
     terms: exchange.terms,
     obstacle: refusal?.message,
   }

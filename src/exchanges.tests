@@ -7,6 +7,7 @@ import ./fixtures {
   agreed, ask_for, plan_of, proposed, say_yes, seen_by, summer_farmer, terms_of, winter_farmer,
 }
 import ./main { play }
+import ./reviews { get_sent_back }
 
 with scenarios
 
@@ -195,5 +196,18 @@ test "a farmer can read an exchange in French, even what the server says of it" 
     expect tab.has_text(css(".alert"), "Vous avez déjà un remplacement convenu")
     tab.click("English")
     expect tab.is_visible("ann proposes these dates")
+  })
+}
+
+test "an exchange stands if a farm loses its approval, and the partner is warned" with test_tabs {
+  play(() => {
+    (ann, bo) = (winter_farmer("ann"), summer_farmer("bo"))
+    id = agreed(ann, bo)
+    tab = ann.open_tab(if each(true, false) { "/" } else { "/exchanges/{id}" })
+    expect tab.count(css(".alert")) == 0
+    get_sent_back(bo, "Your tank is broken.")
+    wait(2s)
+    expect tab.has_text(css(".alert"), "isn't approved at the moment") and tab.is_visible("Agreed")
+    expect not tab.received_text().contains("tank is broken")
   })
 }

@@ -417,5 +417,6 @@
   "text: Your herd, your parlor, and the other kinds that you can run.": "Votre troupeau, votre installation, et les autres que vous maîtrisez.",
   "text: Those are the days on which you could milk for someone else.": "Ce sont les jours où vous pourriez traire chez quelqu’un d’autre.",
   "text: You'll get an email when they've looked at your farm.": "Vous recevrez un e-mail dès que votre conseiller l’aura examinée.",
-  "text: Choose your vacation, and the return visit is sized to match.": "Choisissez vos vacances, et la durée du remplacement en retour est calculée."
+  "text: Choose your vacation, and the return visit is sized to match.": "Choisissez vos vacances, et la durée du remplacement en retour est calculée.",
+  "text: This farm isn't approved at the moment. Agreed dates stand, but ask your adviser if you're in doubt.": "Cette ferme n’est pas validée en ce moment. Les dates convenues restent valables, mais consultez votre conseiller en cas de doute."
 }

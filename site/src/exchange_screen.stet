@@ -26,6 +26,7 @@ view ExchangeScreen(id: Text) at "/exchanges/{id}" in Shell {
     <hgroup><h1>{@partner.profile.name}</h1><p>{farm_views.byline(@partner)}</p></hgroup>
     <StatusBadge terms={@exchange.terms} today={@today}/>
   </header>
+  <ApprovalWarning exchange={@exchange} today={@today}/>
   <div class="panels">
     <div class="stack">
       if @exchange.terms.request is some(request) and @exchange.terms.is_open(@today) {
@@ -40,6 +41,12 @@ view ExchangeScreen(id: Text) at "/exchanges/{id}" in Shell {
     </div>
     <Thread id={id} entries={@entries} partner={@partner.farmer}/>
   </div>
+}
+
+pub view ApprovalWarning(exchange: OwnExchange, today: Day) {
+  if exchange.terms.is_open(today) and not exchange.is_partner_approved {
+    <p class="alert warning">{translate("This farm isn't approved at the moment. Agreed dates stand, but ask your adviser if you're in doubt.")}</p>
+  }
 }
 
 view Dates(exchange: OwnExchange, today: Day) {

@@ -6,6 +6,7 @@ import ../../src/account
 import ../../src/calendar
 import ../../src/exchanges { OwnExchange }
 import ../../src/farms { FarmCard }
+import ./exchange_screen { ApprovalWarning }
 import ./farm_views
 import ./first_steps { FirstSteps }
 import ./layout { Shell }
@@ -128,6 +129,7 @@ view ExchangeTile(exchange: OwnExchange, today: Day) {
       <h3>{partner.profile.name}</h3>
       <small class="muted">{farm_views.byline(partner)}</small>
       <small>{plan_views.remainder(terms.plan, side, partner.farmer)}</small>
+      <ApprovalWarning exchange={exchange} today={today}/>
       if terms.request is some(request) and terms.is_open(today) {
         <b class="primary">"{request_card.headline(exchange, request)} →"</b>
       }
