@@ -2,7 +2,7 @@
 import calls { Edit }
 import server/backend { Now, Tx, User }
 import ../share/periods { Day, Period }
-import ../share/profile { Profile }
+import ../share/profile { Parlor, Profile }
 import ./access
 import ./account
 import ./calendar
@@ -37,12 +37,19 @@ export query mine(user: User, db: State, now: Now) -> ReviewedFarm? {
 // Registers the caller's farm, or edits the one that they have.
 export mutation save(edit db: State, edit tx: Tx, change: Edit<Profile?>) -> Profile? {
   saved = access.find_own_farm(db, tx.user_id)
-  profile = change.over(saved?.profile) else fail calls.invalid("A farm can't be removed.")
+  var profile = change.over(saved?.profile) else fail calls.invalid("A farm can't be removed.")
   farm = saved else Farm { profile }
+
+  // The page lists the parlors in the order that they were ticked, which means nothing.
+  if are_same(profile.can_run, farm.profile.can_run) { profile.can_run = farm.profile.can_run }
   review = if needs_new_review(farm.profile, profile) { Review.waiting } else { farm.review }
   edited = Farm { ..farm, profile, review }
   commitments.save_farm(edit db, tx.user_id, edited, calendar.today(tx.now))
   profile
+}
+
+fn are_same(one: [Parlor], other: [Parlor]) -> Bool {
+  Parlor.all.all(kind => one.has(kind) == other.has(kind))
 }
 
 fn needs_new_review(saved: Profile, edited: Profile) -> Bool {

@@ -129,3 +129,16 @@ test "an adviser sees every farm, and only those that are waiting come first" wi
       == ["45", "Bucket milker", "Jul 1 – Aug 31, 2027", "Approved"]
   })
 }
+
+test "unticking a parlor and ticking it again doesn't cost a farm its approval" with test_tabs {
+  play(() => {
+    ann = registered("ann", Profile { ..profile_of("ann"), can_run: [:parallel, :bucket] })
+    get_approved(ann)
+    (tab, parlor) = (ann.open_tab("/farm"), each("Parallel parlor", "Bucket milker"))
+    tab.click(parlor)
+    tab.type("Goats in milk", "130")
+    tab.click(parlor)
+    tab.click("Save my farm")
+    expect own_farm(ann).profile.goats == 130 and as_reviewed(ann).review is :approved
+  })
+}
