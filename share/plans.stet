@@ -19,7 +19,12 @@ pub fn Visit.milkings(self) -> Int {
   @period.days() * @milkings_per_day
 }
 
-pub fn Visit.has_begun(self, today: Day) -> Bool { @period.first <= today }
+pub fn Visit.has_begun(self, today: Day) -> Bool {
+  claim result == (@period.has(today) or @period.last < today)
+
+  @period.first <= today
+}
+
 pub fn Visit.is_over(self, today: Day) -> Bool { @period.last < today }
 
 // The visit to the proposer's farm is the vacation that they asked for, and the one to the

@@ -17,7 +17,15 @@ pub fn Terms.agreed_plan(self) -> Plan? {
   if @status is :agreed { @plan } else { none }
 }
 
-pub fn Terms.agreed_visit(self, host: Side) -> Visit? { @agreed_plan()?.at(host) }
+pub fn Terms.agreed_visit(self, host: Side) -> Visit? {
+  // The rules and the code both call this, so only these claims would notice a mistake in it.
+  claim (result is none) == (@status != :agreed)
+  claim if result is some(visit) {
+    visit == (if host == :proposer { @plan.at_proposer } else { @plan.at_partner })
+  }
+
+  @agreed_plan()?.at(host)
+}
 
 pub fn Terms.awaits(self, side: Side) -> Bool { @request?.by == side.other() }
 

@@ -1,5 +1,5 @@
 // What must never happen to a farmer, said of all the saved rows at once. These use none of the
-// code's own tests, and `State.rules` proves that every change keeps them true.
+// code's own checks, and `State.rules` proves that every change keeps them true.
 import ../share/periods { Period }
 import ../share/plans { Plan, Visit }
 import ./cover

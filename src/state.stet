@@ -35,6 +35,9 @@ pub data Exchange { proposer_id: Text, partner_id: Text, terms: Terms }
   where proposer_id != partner_id
 
 pub fn Exchange.farmer(self, side: Side) -> Text {
+  claim (side, result) == (Side.proposer, @proposer_id)
+    or (side, result) == (Side.partner, @partner_id)
+
   if side is :proposer { @proposer_id } else { @partner_id }
 }
 
@@ -116,7 +119,7 @@ pub const store_options: saved_state.Options = saved_state.Options {
     token_transport: :cookie,
     names: :confirmed_emails,
     // So that an admin who leaves can be removed by another. Any admin can then demote or disable
-    // the rest, so say that in your README.
+    // the rest.
     top_role: Role.admin.rank(),
   },
 }

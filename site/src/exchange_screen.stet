@@ -45,7 +45,11 @@ view ExchangeScreen(id: Text) at "/exchanges/{id}" in Shell {
 
 pub view ApprovalWarning(exchange: OwnExchange, today: Day) {
   if exchange.terms.is_open(today) and not exchange.is_partner_approved {
-    <p class="alert warning">{translate("This farm isn't approved at the moment. Agreed dates stand, but ask your adviser if you're in doubt.")}</p>
+    <p class="alert warning">
+      {translate(
+        "This farm isn't approved at the moment. Agreed dates stand, but ask your adviser if you're in doubt."
+      )}
+    </p>
   }
 }
 

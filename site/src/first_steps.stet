@@ -10,18 +10,38 @@ pub view FirstSteps(farm: ReviewedFarm?, has_exchange: Bool) {
 
   if @has_dates and @is_approved and has_exchange { return }
   <ol>
-    <Step number={1} title={translate("Register your farm")} hint={translate("Your herd, your parlor, and the other kinds that you can run.")} is_done={farm is not none}>
+    <Step
+      number={1}
+      title={translate("Register your farm")}
+      hint={translate("Your herd, your parlor, and the other kinds that you can run.")}
+      is_done={farm is not none}
+    >
       <a class="button primary" href="/farm">{translate("Describe my farm")}</a>
     </Step>
-    <Step number={2} title={translate("Say when your herd rests")} hint={translate("Those are the days on which you could milk for someone else.")} is_done={@has_dates}>
+    <Step
+      number={2}
+      title={translate("Say when your herd rests")}
+      hint={translate("Those are the days on which you could milk for someone else.")}
+      is_done={@has_dates}
+    >
       if farm is not none {
         <a class="button primary" href="/farm?tab=dry">{translate("Add a dry period")}</a>
       }
     </Step>
-    <Step number={3} title={translate("Get your adviser's approval")} hint={translate("You'll get an email when they've looked at your farm.")} is_done={@is_approved}>
+    <Step
+      number={3}
+      title={translate("Get your adviser's approval")}
+      hint={translate("You'll get an email when they've looked at your farm.")}
+      is_done={@is_approved}
+    >
       if farm is some(own) { <a href="/farm">{farm_views.review_label(own.review)}</a> }
     </Step>
-    <Step number={4} title={translate("Propose an exchange")} hint={translate("Choose your vacation, and the return visit is sized to match.")} is_done={has_exchange}>
+    <Step
+      number={4}
+      title={translate("Propose an exchange")}
+      hint={translate("Choose your vacation, and the return visit is sized to match.")}
+      is_done={has_exchange}
+    >
       if @has_dates and @is_approved {
         <a class="button primary" href="/partners">{translate("Find a partner")}</a>
       }
