@@ -48,6 +48,8 @@ test "exchanges are grouped, and only the agreed ones are counted and drawn" wit
     bos = bo.open_tab("/")
     expect bos.texts(css(".stats dd")) == ["5", "15", "14", "1"]
       and bos.is_visible("Extra milkings you get")
+    expect bos.attribute(css(".bar.relief"), "aria-label")
+      == "You milk for them · Jul 10 – Jul 16, 2027"
     expect bos.attribute(css(".bar.vacation"), "aria-label")
       == "Your vacation · Nov 8 – Nov 12, 2027"
   })

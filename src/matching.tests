@@ -113,6 +113,8 @@ test "the page shows each match, and says why the other farms aren't" with test_
     expect tab.texts(css("article small")) == ["ann · Melle, Deux-Sèvres · About 70 km"]
     expect tab.texts(css("article .badge")) == ["120 goats", "2 milkings a day", "Parallel parlor"]
     expect tab.texts(css("article strong")) == ["Up to 41 days off"]
+    expect tab.attribute(css(".strip:not(:last-child) .bar"), "aria-label")
+      == "Herd dry · Jul 1 – Aug 31, 2027"
     expect tab.attribute(css(".strip:last-child .bar"), "aria-label")
       == "Herd dry · Nov 1 – Dec 31, 2027"
     expect tab.texts(css("td:nth-child(3)"))

@@ -33,6 +33,24 @@ test "a farmer picks a vacation on the calendar, and the return visit is sized" 
   })
 }
 
+test "the calendar offers only the free days, in the months that have them" with test_tabs {
+  play(() => {
+    (ann, bo) = (winter_farmer("ann"), summer_farmer("bo"))
+    add_dry(bo, "06-28", "06-29")
+    _ = agreed(winter_farmer("zoe"), bo, plan_of("07-06", "08-28"))
+    tab = ann.open_tab("/partners")
+    tab.click("Propose dates")
+    free_days = css(".vacation .day:not([disabled])")
+    expect tab.texts(free_days) == ["1", "2", "3", "4", "5", "29", "30", "31"]
+    expect tab.is_disabled(css(".vacation .later"))
+
+    tab.click(css(".vacation .earlier"))
+    expect tab.texts(css(".vacation .month b")) == ["June 2027", "July 2027"]
+    expect tab.texts(free_days) == ["28", "29", "1", "2", "3", "4", "5"]
+    expect tab.is_disabled(css(".vacation .earlier"))
+  })
+}
+
 test "dates that don't fit can't be sent, and the planner says why" with test_tabs {
   play(() => {
     (_, tab) = (summer_farmer("bo"), winter_farmer("ann").open_tab("/partners"))
@@ -60,6 +78,7 @@ test "a farmer asks to move an agreed visit, and it moves when the other accepts
     address = "/exchanges/{agreed(ann, bo)}"
     bos = bo.open_tab(address)
     bos.click("Suggest other dates")
+    expect bos.texts(css(".visit-title")) == ["You milk for ann", "Your vacation"]
     bos.click("December 1, 2027")
     bos.click("Send these dates")
 
@@ -86,5 +105,8 @@ test "a visit that has begun is fixed, even if an old request would have moved i
     tab.click("December 1, 2027")
     tab.click("Send these dates")
     expect terms_of(bo, id).request?.plan == plan_of("03-02", "03-08", "12-01")
+
+    tab.click("Withdraw")
+    expect tab.is_visible("Suggest other dates") and not tab.is_visible("Ask to call it off")
   })
 }

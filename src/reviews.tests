@@ -127,6 +127,11 @@ test "an adviser sees every farm, and only those that are waiting come first" wi
     expect office.texts(css("tbody a")) == ["Ferme ann", "Ferme bo"]
     expect office.texts(css("tbody td"))[6..]
       == ["45", "Bucket milker", "Jul 1 – Aug 31, 2027", "Approved"]
+
+    office.click("Ferme bo")
+    expect office.texts(css(".facts dd"))
+      == ["45 goats", "2 milkings a day", "Bucket milker", "Parallel parlor"]
+    expect office.is_visible("Jul 1 – Aug 31, 2027")
   })
 }
 
