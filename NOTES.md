@@ -24,6 +24,7 @@
 10. Only an adviser approves a farm, and never their own. A farm waits for approval again if its name, place, parlors or milkings per day change.
 11. A farmer's phone number, address and milking instructions are seen only by them, and by a partner whose exchange with them is agreed and not yet over.
 12. An exchange's messages and history are seen only by its two farmers, and are never rewritten.
+13. An exchange that was declined, withdrawn, called off or completed is never opened again. Its farmers can still write in its thread.
 
 ## Other rules
 - "Today" is the date in Paris. A visit is whole days, includes its first and last, starts tomorrow at the earliest, and has begun on its first day.

@@ -16,6 +16,10 @@ pub fn refusal(
   today: Day,
 ) -> CallError? {
   plan = wanted else {
+    if exchange.terms.status is :proposed {
+      return calls.invalid("Nothing is agreed yet, so there's nothing to call off.")
+    }
+
     if not exchange.terms.plan.has_begun(today) { return none }
     return calls.invalid("An exchange can't be called off once a visit has begun.")
   }

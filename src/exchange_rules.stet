@@ -2,6 +2,7 @@
 // They're written apart from booking.stet, which they check.
 import ../share/periods { Day }
 import ../share/plans { Side }
+import ../share/terms { Status }
 import ./cover
 import ./state { Exchange, State }
 
@@ -23,6 +24,21 @@ pub fn has_consent(before: Exchange?, after: Exchange?, user_id: Str) -> Bool {
   agreed = exchange.terms.agreed_plan()
   agreed == before?.terms.agreed_plan()
     or (open_request is some(asked) and asked.by != side and asked.plan == agreed)
+}
+
+// An exchange starts as a proposal and never goes back a step. Once it has ended, or both its
+// visits are over, nothing in it changes.
+pub fn only_moves_on(before: Exchange?, after: Exchange?, today: Day) -> Bool {
+  status = after?.terms.status else return false
+  was = before?.terms else return status is :proposed
+  last_day = max(was.plan.at_proposer.period.last, was.plan.at_partner.period.last)
+  can_become(was.status, status) and (was.status is :proposed or today <= last_day)
+}
+
+table can_become(before: Status, after: Status) -> Bool {
+  :proposed | :proposed or :agreed or :declined or :withdrawn => true
+  :agreed   | :agreed or :called_off                          => true
+  _         | _                                               => false
 }
 
 pub fn leaves_past_alone(before: Exchange?, after: Exchange?, host: Side, today: Day) -> Bool {

@@ -74,11 +74,7 @@ export mutation ask(edit db: State, edit tx: Tx, id: Text, seen: Seen<Terms>, wa
   }
 
   var asking = Terms { ..exchange.terms, request: Request { by: side, plan: wanted } }
-  if asking.status is :proposed {
-    asking.plan =
-      wanted else fail calls.invalid("Nothing is agreed yet, so there's nothing to call off.")
-  }
-
+  if asking.status is :proposed and wanted is some(plan) { asking.plan = plan }
   check_plan(db, tx, id, exchange, wanted, side)
   db.exchanges.put(id, Exchange { ..exchange, terms: asking })
   threads.record(edit db, edit tx, id, :asked(wanted))

@@ -180,6 +180,13 @@ pub State is saved_state.Stored {
     kept_past = tx.keeps_rule("only visits that are still to come can change", past_is_fixed)
     proved require kept_past
 
+    stays_ended = exchanges.all_changes(before.exchanges, (_, was, exchange) => {
+      exchange_rules.only_moves_on(was, exchange, today)
+    })
+
+    kept_ended = tx.keeps_rule("an exchange is never opened again", stays_ended)
+    proved require kept_ended
+
     visits_suit = exchanges.all_changes(before.exchanges, (id, was, exchange) => {
       exchange_rules.can_be_kept(after, id, was, exchange, :proposer)
         and exchange_rules.can_be_kept(after, id, was, exchange, :partner)

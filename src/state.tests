@@ -1,7 +1,7 @@
 // These tests break each rule in `State.rules` on purpose. The mutations never do, so nothing else
 // would notice if a rule were weakened or removed.
 import ../share/plans { Plan }
-import ../share/terms { Request }
+import ../share/terms { Request, Status }
 import ./calendar { date, period }
 import ./farms { profile_of }
 import ./fixtures { plan_of, summer_profile }
@@ -150,6 +150,47 @@ test "only visits that are still to come can change" {
     "07-10",
     db => put_terms(edit db, "bo", called_off),
   ) == rule
+}
+
+const never_reopened = "an exchange is never opened again"
+
+test "an exchange that was declined, withdrawn or called off never changes" {
+  ending: Status = each(:declined, :withdrawn, :called_off)
+  sample = ann_and_bo(Terms { status: ending, plan: plan_of() })
+  changed = each(
+    asked_by(:proposer, plan_of()),
+    Terms { ..asked_by(:proposer, plan_of()), status: ending },
+    Terms { status: ending, plan: plan_of("08-01", "08-07") },
+  )
+
+  expect broken_rule(sample, "ann", db => put_terms(edit db, "bo", changed)) == never_reopened
+}
+
+test "a request that's left on an ended exchange can't be accepted" {
+  ending: Status = each(:declined, :withdrawn, :called_off)
+  sample = ann_and_bo(Terms { ..asked_by(:proposer, plan_of()), status: ending })
+  expect broken_by_accepting(sample) == never_reopened
+}
+
+test "an exchange takes no request after its last day" {
+  sample = ann_and_bo(settled(plan_of()))
+  asking = Terms { ..settled(plan_of()), request: Request { by: :proposer, plan: none } }
+  expect broken_rule(sample, "ann", :farmer, "11-12", db => put_terms(edit db, "bo", asking))
+    is none
+  expect broken_rule(sample, "ann", :farmer, "11-13", db => put_terms(edit db, "bo", asking))
+    == never_reopened
+}
+
+test "an exchange starts as a proposal, and once agreed can only be called off" {
+  status: Status = each(:proposed, :declined, :withdrawn, :called_off)
+  changed = Terms { status, plan: plan_of() }
+  expect broken_rule(three_farms(), "ann", db => put_terms(edit db, "bo", changed))
+    == if status is :proposed { none } else { some(never_reopened) }
+
+  calling_off =
+    ann_and_bo(Terms { ..settled(plan_of()), request: Request { by: :proposer, plan: none } })
+  expect broken_rule(calling_off, "bo", db => put_terms(edit db, "bo", changed))
+    == if status is :called_off { none } else { some(never_reopened) }
 }
 
 test "a visit is only agreed if both farmers can keep it" {
