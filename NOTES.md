@@ -23,7 +23,7 @@
 9. Dates are only agreed between two approved farms.
 10. Only an adviser approves a farm, and never their own. A farm waits for approval again if its name, place, parlors or milkings per day change.
 11. A farmer's phone number, address and milking instructions are seen only by them, and by a partner whose exchange with them is agreed and not yet over.
-12. An exchange's messages and history are seen only by its two farmers, and are never rewritten.
+12. An exchange's messages and history are seen only by its two farmers, and are never rewritten. Only those two add to them, each in their own name, and every step adds an entry.
 13. An exchange that was declined, withdrawn, called off or completed is never opened again. Its farmers can still write in its thread.
 
 ## Other rules

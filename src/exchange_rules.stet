@@ -37,8 +37,8 @@ pub fn only_moves_on(before: Exchange?, after: Exchange?, today: Day) -> Bool {
 
 table can_become(before: Status, after: Status) -> Bool {
   :proposed | :proposed or :agreed or :declined or :withdrawn => true
-  :agreed   | :agreed or :called_off                          => true
-  _         | _                                               => false
+  :agreed   | :agreed or :called_off => true
+  _         | _                      => false
 }
 
 pub fn leaves_past_alone(before: Exchange?, after: Exchange?, host: Side, today: Day) -> Bool {

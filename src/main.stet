@@ -16,12 +16,14 @@ import ./access
 import ./people
 import ./routes
 import ./state { database }
+import ./thread_rules
 
 // Nothing else can look inside a private row.
 claim never uses private_rows.read_as except [
   access.own_handover,
   access.partner_handover,
   access.thread,
+  thread_rules.is_in_own_name,
 ]
 
 fn main() {

@@ -15,6 +15,7 @@ import ./exchange_rules
 import ./farm_rules
 import ./guarantees { every_visit_is_sound, nobody_is_booked_twice }
 import ./roles { Role }
+import ./thread_rules
 
 // A form shows the message that follows each `where`.
 pub type UserName = Text
@@ -206,6 +207,21 @@ pub State is saved_state.Stored {
     history_is_fixed = threads.all_old_rows(before.threads, _ => false)
     kept_history = tx.keeps_rule("a thread is never rewritten", history_is_fixed)
     proved require kept_history
+
+    entries_are_own = threads.all_changes(before.threads, (key, was, entry) => {
+      (none, some(stored)) = (was, entry) else return true
+      thread_rules.is_in_own_name(after, key.0, stored, tx.user_id, tx.now)
+    })
+
+    kept_entries = tx.keeps_rule("a farmer adds to a thread only as themselves", entries_are_own)
+    proved require kept_entries
+
+    steps_are_recorded = exchanges.all_changes(before.exchanges, (id, _, _) => {
+      threads.count_under(id) > before.threads.count_under(id)
+    })
+
+    kept_steps = tx.keeps_rule("each step of an exchange adds to its thread", steps_are_recorded)
+    proved require kept_steps
 
     // Only the tests that break a rule on purpose skip these.
     if not tx.skips_proof {

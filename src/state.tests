@@ -29,13 +29,24 @@ fn broken_rule(
   user_id: Str,
   role: Role = :farmer,
   today: Str = "03-01",
+  records_steps: Bool = true,
   make_edit: fn(edit State),
 ) -> Text? {
   var after = copy before
   var tx = saved_state.fake_tx(user_id, date(today).start_of_day(), role.rank())
   make_edit(edit after)
+  if records_steps { record_steps(before, edit after, user_id, tx.now) }
   saved_state.run_rules(before, after, edit tx)
   tx.broken_rule.map(rule => "{rule.text()}")
+}
+
+// Adds to the thread of each exchange that the user has changed, as the mutations do.
+fn record_steps(before: State, edit after: State, user_id: Str, at: Moment) {
+  for (id, exchange) in after.exchanges_of(user_id) {
+    if before.exchanges.get(id) != exchange and exchange.side_of(user_id) is some(by) {
+      after.threads.put((id, "step"), Private(id, Entry { by, at, event: :accepted }))
+    }
+  }
 }
 
 fn edit_farm(edit db: State, id: Str, make_edit: fn(edit Farm)) {
@@ -213,6 +224,8 @@ test "editing a farm doesn't spoil an agreed visit" {
   expect broken_rule(sample, "ann", :farmer, "11-13", clear_anns_dates) is none
 }
 
+// ## Threads
+
 test "a thread is never rewritten" {
   var sample = State {}
   sample.threads.put(("bo", "1"), Private("bo", Entry {
@@ -223,4 +236,38 @@ test "a thread is never rewritten" {
 
   expect broken_rule(sample, "bo", db => db.threads.remove(("bo", "1")))
     == "a thread is never rewritten"
+}
+
+fn message(by: Side, owner: Str = "bo", day: Str = "03-01") -> Private<Entry> {
+  Private(owner, Entry { by, at: date(day).start_of_day(), event: :wrote("Hello") })
+}
+
+test "a farmer adds to a thread only as themselves" {
+  (sample, rule) = (ann_and_bo(settled(plan_of())), "a farmer adds to a thread only as themselves")
+  expect broken_rule(sample, "ann", db => db.threads.put(("bo", "1"), message(:proposer))) is none
+  expect broken_rule(sample, "bo", db => db.threads.put(("bo", "1"), message(:partner))) is none
+
+  (user_id, exchange_id, forged) = each(
+    ("ann", "bo", message(:partner)),
+    ("bo", "bo", message(:proposer)),
+    ("cy", "bo", message(:proposer)),
+    ("cy", "bo", message(:partner)),
+    ("ann", "bo", message(:proposer, day: "02-28")),
+    ("ann", "bo", message(:proposer, owner: "ann")),
+    ("ann", "missing", message(:proposer, owner: "missing")),
+  )
+
+  expect broken_rule(sample, user_id, :admin, db => db.threads.put((exchange_id, "1"), forged))
+    == rule
+}
+
+test "each step of an exchange adds to its thread" {
+  var sample = ann_and_bo(asked_by(:proposer, plan_of()))
+  sample.threads.put(("bo", "1"), message(:proposer))
+  expect broken_rule(
+    sample,
+    "bo",
+    records_steps: false,
+    db => put_terms(edit db, "bo", settled(plan_of())),
+  ) == "each step of an exchange adds to its thread"
 }

@@ -5,6 +5,7 @@ import ../share/plans { Side }
 import ./access
 import ./notices
 import ./state { Entry, Message, State }
+import ./thread_rules
 
 pub type Event = state.Event
 
@@ -30,6 +31,12 @@ export mutation write(user: User, edit db: State, edit tx: Tx, id: Text, message
 
 // Records a step that the caller has just taken, and tells their partner.
 pub fn record(edit db: State, edit tx: Tx, id: Str, take event: Event) {
+  claim every key: (Text, Text) {
+    if db.threads.row(key) is some(entry) and (old db).threads.row(key) is none {
+      thread_rules.is_in_own_name(db, key.0, entry, tx.user_id, tx.now)
+    }
+  }
+
   (exchange, side) = access.exchange(db, tx.user_id, id)
   add_entry(edit db, edit tx, id, side, event)
   notices.add(edit tx, exchange.farmer(side.other()), :exchange(id))
