@@ -1,13 +1,13 @@
 import tasks
 import server/scenarios { wait }
 import ../share/profile { Profile }
-import ./calendar { day }
+import ./calendar { date, day, period }
 import ./dry_periods { add_dry }
 import ./exchanges
 import ./farms { edit_profile, own_farm, registered }
 import ./fixtures {
-  agreed, approved_farmer, plan_of, proposed, say_yes, seen_by, summer_farmer, summer_profile,
-  winter_farmer,
+  agreed, approved_farmer, ask_for, plan_of, proposed, say_yes, seen_by, summer_farmer,
+  summer_profile, winter_farmer,
 }
 import ./main { play }
 import ./reviews { get_approved }
@@ -117,5 +117,19 @@ test "a visit can follow another, but can't share a day with it" {
     }
 
     _ = agreed(ann, cy, plan_of("07-17", "07-20", "11-13"))
+  })
+}
+
+test "the return visit can follow the vacation, but can't share a day with it" {
+  play(() => {
+    // Both herds are dry on November 1, so either farmer could be away then.
+    (ann, bo) =
+      (winter_farmer("ann"), approved_farmer("bo", summer_profile("bo"), "10-01", "11-01"))
+    sharing_a_day = plan_of("10-30", "11-01", "11-01")
+    expect proposed(ann, bo, sharing_a_day) fails e and e.message.contains("own herd is dry")
+
+    bo.send(Server.dry_periods.change(period("10-01", "11-01"), date("10-01"), date("10-31")))
+    id = agreed(ann, bo, plan_of("10-29", "10-31", "11-01"))
+    expect ask_for(ann, id, sharing_a_day) fails e and e.message.contains("partner's dry period")
   })
 }

@@ -27,6 +27,16 @@ spec fn is_sound(db: State, helper_id: Str, host_id: Str, visit: Visit, today: I
       and cover.is_sound(helper, host, visit))
 }
 
+// The two visits of one agreed exchange never share a day, even once they're over.
+pub spec fn farmers_take_turns(db: State) -> Bool {
+  every id: Text {
+    if db.exchanges.row(id)?.terms is some(terms) and terms.status == :agreed {
+      not share_a_day(terms.plan.at_proposer.period, terms.plan.at_partner.period)
+    }
+  }
+}
+
+// Nor do the visits of two agreed exchanges that have a farmer in common.
 pub spec fn nobody_is_booked_twice(db: State) -> Bool {
   every id: Text {
     every other_id: Text {
@@ -61,6 +71,7 @@ spec fn share_a_day(one: Period, other: Period) -> Bool {
 
 pub proof fn hold_on_a_new_server(today: Int) {
   claim every_visit_is_sound(State {}, today) and nobody_is_booked_twice(State {})
+  claim farmers_take_turns(State {})
 }
 
 pub proof fn hold_as_days_pass(db: State, today: Int, later: Int) {
