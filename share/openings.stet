@@ -6,7 +6,17 @@ import ./profile { MilkingsPerDay }
 // When one farm can be covered by the other's farmer.
 pub data Opening { windows: List<Period>, milkings_per_day: MilkingsPerDay }
 
+pub spec fn is_within(windows: [Period], period: Period) -> Bool {
+  any window in windows { window.first <= period.first and period.last <= window.last }
+}
+
+pub spec fn Opening.offers(self, visit: Visit) -> Bool {
+  visit.milkings_per_day == @milkings_per_day and is_within(@windows, visit.period)
+}
+
 pub fn Opening.has_room_for(self, period: Period) -> Bool {
+  claim result == is_within(@windows, period)
+
   @windows.any(window => window.contains(period))
 }
 
@@ -18,9 +28,23 @@ pub fn Openings.at(self, host: Side) -> Opening {
   if host is :proposer { @at_proposer } else { @at_partner }
 }
 
+pub spec fn Openings.offer(self, plan: Plan) -> Bool {
+  @at_proposer.offers(plan.at_proposer) and @at_partner.offers(plan.at_partner)
+}
+
+pub spec fn days_off(plan: Plan) -> Int {
+  plan.at_proposer.period.last - plan.at_proposer.period.first + 1
+}
+
 // The most days that the proposer can take in a row and still pay back. It's 0 if the two farms
 // can't have an exchange.
 pub fn Openings.longest_vacation(self) -> Int {
+  claim every plan: Plan {
+    if @offer(plan) { days_off(plan) <= result }
+  }
+
+  claim result == 0 or any plan: Plan { @offer(plan) and days_off(plan) == result }
+
   for days in reverse 1..=(@at_proposer.longest()?.days() else 0) {
     if @centered_plan(days) is not none { return days }
   }
@@ -29,11 +53,23 @@ pub fn Openings.longest_vacation(self) -> Int {
 }
 
 // A week if there's room for one, for the farmer to start from.
-pub fn Openings.suggestion(self) -> Plan? { @centered_plan(min(7, @longest_vacation())) }
+pub fn Openings.suggestion(self) -> Plan? {
+  claim (result is none) == (@longest_vacation() == 0)
+  claim if result is some(plan) {
+    @offer(plan) and days_off(plan) == min(7, @longest_vacation())
+  }
+
+  @centered_plan(min(7, @longest_vacation()))
+}
 
 // Each visit goes in the middle of its window, where a herd that dries off late or kids early is
 // least likely to upset it.
 fn Openings.centered_plan(self, days: Int) -> Plan? {
+  claim if result is some(plan) { @offer(plan) and days_off(plan) == days }
+  claim every plan: Plan {
+    if @offer(plan) and 1 <= days <= days_off(plan) { result is not none }
+  }
+
   period = try middle(try @at_proposer.longest(), days)
   vacation = Visit { period, milkings_per_day: @at_proposer.milkings_per_day }
   per_day = @at_partner.milkings_per_day
