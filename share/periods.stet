@@ -37,6 +37,11 @@ pub fn Period.touches(self, other: Period) -> Bool {
 
 // The days that are left once `other`'s are taken out, which make up to two periods.
 pub fn Period.without(self, other: Period) -> List<Period> {
+  claim every period: Period {
+    (any part in result { part.contains(period) })
+      == (@contains(period) and not period.overlaps(other))
+  }
+
   earlier = between(@first, min(@last, other.first - 1))
   later = between(max(@first, other.last + 1), @last)
   [earlier, later].filter_map(part => part)

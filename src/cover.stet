@@ -1,4 +1,5 @@
 // Whether one farmer, the helper, can milk for another, the host.
+import ../share/openings { is_within }
 import ../share/periods { Day, Period }
 import ../share/plans { Visit }
 import ./state { Farm }
@@ -18,8 +19,28 @@ pub spec fn is_sound(helper: Farm, host: Farm, visit: Visit) -> Bool {
     }
 }
 
+// Whether the herd is milked for at least a day between any two dry periods.
+pub spec fn are_apart(dry_periods: [Period]) -> Bool {
+  every one in dry_periods {
+    every other in dry_periods {
+      one == other or one.last + 1 < other.first or other.last + 1 < one.first
+    }
+  }
+}
+
 pub fn obstacle(helper: Farm, host: Farm, visit: Visit) -> Obstacle? {
   claim if result is none { is_sound(helper, host, visit) }
+  claim if are_apart(helper.dry_periods) and is_sound(helper, host, visit) { result is none }
+
+  // So a visit whose days are all dry can't run past the period that it starts in.
+  prove if are_apart(helper.dry_periods) {
+    every dry in helper.dry_periods { not is_dry(helper, dry.last + 1) }
+  }
+
+  prove if is_sound(helper, host, visit) { is_dry(helper, visit.period.first) }
+  prove every dry in host.dry_periods {
+    if dry.overlaps(visit.period) { is_dry(host, max(dry.first, visit.period.first)) }
+  }
 
   if not knows_parlor(helper, host) { return :unknown_parlor }
   if not helper.dry_periods.any(dry => dry.contains(visit.period)) { return :helper_in_milk }
@@ -32,11 +53,38 @@ pub fn knows_parlor(helper: Farm, host: Farm) -> Bool {
   helper.profile.can_run.has(host.profile.parlor)
 }
 
+pub spec fn avoids(period: Period, others: [Period]) -> Bool {
+  every other in others { other.last < period.first or period.last < other.first }
+}
+
 // The runs of days after today on which the helper's herd is dry, the host's is in milk, and
 // nothing is booked.
 pub fn windows(helper: Farm, host: Farm, booked: [Period], today: Day) -> List<Period> {
+  claim every period: Period {
+    is_within(result, period)
+      == (period.first > today
+        and is_within(helper.dry_periods, period)
+        and avoids(period, host.dry_periods)
+        and avoids(period, booked))
+  }
+
   var free =
     helper.dry_periods.filter_map(dry => periods.between(max(dry.first, today + 1), dry.last))
-  for taken in host.dry_periods + booked { free = free.flat_map(window => window.without(taken)) }
+  take_out(edit free, host.dry_periods)
+  take_out(edit free, booked)
   free
+}
+
+fn take_out(edit free: List<Period>, taken: [Period]) {
+  claim every period: Period {
+    is_within(free, period) == (is_within(old free, period) and avoids(period, taken))
+  }
+
+  for done, next in taken {
+    invariant every period: Period {
+      is_within(free, period) == (is_within(old free, period) and avoids(period, taken[..done]))
+    }
+
+    free = free.flat_map(window => window.without(next))
+  }
 }

@@ -69,9 +69,16 @@ spec fn share_a_day(one: Period, other: Period) -> Bool {
   max(one.first, other.first) <= min(one.last, other.last)
 }
 
+// If two dry periods touched, a visit that ran from one into the other would be refused.
+pub spec fn dry_periods_are_apart(db: State) -> Bool {
+  every id: Text {
+    if db.farms.row(id) is some(farm) { cover.are_apart(farm.dry_periods) }
+  }
+}
+
 pub proof fn hold_on_a_new_server(today: Int) {
   claim every_visit_is_sound(State {}, today) and nobody_is_booked_twice(State {})
-  claim farmers_take_turns(State {})
+  claim farmers_take_turns(State {}) and dry_periods_are_apart(State {})
 }
 
 pub proof fn hold_as_days_pass(db: State, today: Int, later: Int) {

@@ -13,7 +13,9 @@ import ./calendar
 import ./commitments
 import ./exchange_rules
 import ./farm_rules
-import ./guarantees { every_visit_is_sound, farmers_take_turns, nobody_is_booked_twice }
+import ./guarantees {
+  dry_periods_are_apart, every_visit_is_sound, farmers_take_turns, nobody_is_booked_twice,
+}
 import ./roles { Role }
 import ./thread_rules
 
@@ -227,6 +229,7 @@ pub State is saved_state.Stored {
     if not tx.skips_proof {
       proved require if every_visit_is_sound(before, today) { every_visit_is_sound(after, today) }
       proved require if nobody_is_booked_twice(before) { nobody_is_booked_twice(after) }
+      proved require if dry_periods_are_apart(before) { dry_periods_are_apart(after) }
       proved require if every_visit_is_sound(before, today) and farmers_take_turns(before) {
         farmers_take_turns(after)
       }
