@@ -3,6 +3,8 @@ import calls { CallError }
 import ../share/periods { Day }
 import ../share/plans { Plan, Side, Visit }
 import ./cover { Obstacle }
+import ./fair_dates { can_visit, is_fair }
+import ./guarantees { dry_periods_are_apart }
 import ./state { Exchange, State }
 
 // Returns why the exchange can't have this plan, worded for the farmer on the `reader`'s side. With
@@ -15,6 +17,13 @@ pub fn refusal(
   reader: Side,
   today: Day,
 ) -> CallError? {
+  claim if dry_periods_are_apart(db)
+      and exchange.terms.status == :proposed
+      and wanted is some(dates) {
+    (result is none)
+      == is_fair(db, exchange.proposer_id, exchange.partner_id, dates, today, some(id))
+  }
+
   plan = wanted else {
     if exchange.terms.status is :proposed {
       return calls.invalid("Nothing is agreed yet, so there's nothing to call off.")
@@ -40,6 +49,11 @@ fn visit_refusal(
   reader: Side,
   today: Day,
 ) -> CallError? {
+  claim if dry_periods_are_apart(db) and exchange.terms.status == :proposed {
+    (result is none)
+      == can_visit(db, exchange.farmer(at.other()), exchange.farmer(at), visit, today, some(id))
+  }
+
   if exchange.terms.agreed_visit(at) is some(agreed) {
     if agreed == visit { return none }
     if agreed.has_begun(today) {

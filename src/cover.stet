@@ -19,6 +19,14 @@ pub spec fn is_sound(helper: Farm, host: Farm, visit: Visit) -> Bool {
     }
 }
 
+// A herd can't be both dry and in milk, so two farmers never cover for each other on the same day.
+pub proof fn sound_visits_take_turns(one: Farm, other: Farm, there: Visit, back: Visit) {
+  about is_sound(one, other, there), is_sound(other, one, back)
+  claim if is_sound(one, other, there) and is_sound(other, one, back) {
+    there.period.last < back.period.first or back.period.last < there.period.first
+  }
+}
+
 // Whether the herd is milked for at least a day between any two dry periods.
 pub spec fn are_apart(dry_periods: [Period]) -> Bool {
   every one in dry_periods {

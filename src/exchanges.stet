@@ -7,7 +7,9 @@ import ../share/terms { Request, Status, Terms }
 import ./access
 import ./booking
 import ./calendar
+import ./fair_dates { are_negotiating, is_fair }
 import ./farms { FarmCard }
+import ./guarantees { dry_periods_are_apart }
 import ./state { Exchange, State }
 import ./threads
 
@@ -51,6 +53,12 @@ fn shown(db: State, user_id: Str, id: Str, today: Day) -> OwnExchange {
 
 // Returns the new exchange's id.
 export mutation propose(edit db: State, edit tx: Tx, partner_id: Text, plan: Plan) -> Text {
+  claim if dry_periods_are_apart(old db) {
+    succeeds
+      == (is_fair(old db, tx.user_id, partner_id, plan, calendar.today(tx.now), none)
+        and not are_negotiating(old db, tx.user_id, partner_id))
+  }
+
   _ = access.pair(db, tx.user_id, partner_id)
   if db.open_proposal(tx.user_id, partner_id) is not none {
     fail calls.invalid("There's already a proposal between your two farms. Settle that one first.")
@@ -82,6 +90,18 @@ export mutation ask(edit db: State, edit tx: Tx, id: Text, seen: Seen<Terms>, wa
 
 // The farms may have changed since the request was made, so it's checked again.
 export mutation accept(edit db: State, edit tx: Tx, id: Text, seen: Seen<Terms>) {
+  // A fair proposal can be accepted by the farmer who was asked, and is then agreed as they saw it.
+  claim if dry_periods_are_apart(old db)
+      and (old db).exchanges.row(id) is some(was)
+      and was.terms == seen.value
+      and was.terms.status == :proposed
+      and was.terms.request is some(request)
+      and request.plan is some(dates)
+      and tx.user_id == was.farmer(request.by.other())
+      and is_fair(old db, was.proposer_id, was.partner_id, dates, calendar.today(tx.now), none) {
+    succeeds and db.exchanges.row(id)?.terms.agreed_plan() == dates
+  }
+
   (exchange, side) = as_seen(db, tx, id, seen)
   wanted = request_to_answer(exchange.terms, side).plan
   check_plan(db, tx, id, exchange, wanted, side)

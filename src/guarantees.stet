@@ -57,11 +57,11 @@ spec fn clash(one: Exchange, other: Exchange) -> Bool {
       or has_a_day_in(other.terms.plan, one.terms.plan.at_partner.period))
 }
 
-spec fn takes_part(exchange: Exchange, farmer_id: Str) -> Bool {
+pub spec fn takes_part(exchange: Exchange, farmer_id: Str) -> Bool {
   exchange.proposer_id == farmer_id or exchange.partner_id == farmer_id
 }
 
-spec fn has_a_day_in(plan: Plan, period: Period) -> Bool {
+pub spec fn has_a_day_in(plan: Plan, period: Period) -> Bool {
   share_a_day(plan.at_proposer.period, period) or share_a_day(plan.at_partner.period, period)
 }
 

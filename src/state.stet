@@ -12,6 +12,7 @@ import ../share/terms { Terms }
 import ./calendar
 import ./commitments
 import ./exchange_rules
+import ./fair_dates { are_negotiating }
 import ./farm_rules
 import ./guarantees {
   dry_periods_are_apart, every_visit_is_sound, farmers_take_turns, nobody_is_booked_twice,
@@ -107,6 +108,8 @@ pub fn State.is_free(self, farmer_id: Str, period: Period, apart_from: Str) -> B
 
 // The id of the proposal that two farmers haven't settled, if there is one.
 pub fn State.open_proposal(self, farmer_id: Str, other_id: Str) -> Text? {
+  claim (result is not none) == are_negotiating(self, farmer_id, other_id)
+
   for (id, exchange) in @exchanges_of(farmer_id) {
     if exchange.terms.status is :proposed and exchange.side_of(other_id) is not none { return id }
   }

@@ -1,0 +1,59 @@
+// The dates that two farmers should be able to agree to, taken from the rules in NOTES.md. Both
+// finding pairs and proposing are proved against this, so they can't drift apart.
+import ../share/periods { Period }
+import ../share/plans { Plan, Visit }
+import ./cover
+import ./guarantees { has_a_day_in, takes_part }
+import ./state { State }
+
+// `replacing` is the exchange, if any, whose own days don't count as taken.
+pub spec fn is_fair(
+  db: State,
+  proposer_id: Str,
+  partner_id: Str,
+  plan: Plan,
+  today: Int,
+  replacing: Text?,
+) -> Bool {
+  proposer_id != partner_id
+    and can_visit(db, partner_id, proposer_id, plan.at_proposer, today, replacing)
+    and can_visit(db, proposer_id, partner_id, plan.at_partner, today, replacing)
+}
+
+pub spec fn can_visit(
+  db: State,
+  helper_id: Str,
+  host_id: Str,
+  visit: Visit,
+  today: Int,
+  replacing: Text?,
+) -> Bool {
+  db.farms.row(helper_id) is some(helper)
+    and db.farms.row(host_id) is some(host)
+    and helper.review == :approved
+    and host.review == :approved
+    and cover.is_sound(helper, host, visit)
+    and visit.period.first > today
+    and has_no_visit(db, helper_id, visit.period, replacing)
+    and has_no_visit(db, host_id, visit.period, replacing)
+}
+
+pub spec fn has_no_visit(db: State, farmer_id: Str, period: Period, replacing: Text?) -> Bool {
+  every id: Text {
+    if replacing != id
+        and db.exchanges.row(id) is some(exchange)
+        and exchange.terms.status == :agreed
+        and takes_part(exchange, farmer_id) {
+      not has_a_day_in(exchange.terms.plan, period)
+    }
+  }
+}
+
+pub spec fn are_negotiating(db: State, one_id: Str, other_id: Str) -> Bool {
+  any id: Text {
+    db.exchanges.row(id) is some(exchange)
+      and exchange.terms.status == :proposed
+      and takes_part(exchange, one_id)
+      and takes_part(exchange, other_id)
+  }
+}
