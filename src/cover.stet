@@ -36,9 +36,12 @@ pub spec fn are_apart(dry_periods: [Period]) -> Bool {
   }
 }
 
-pub fn obstacle(helper: Farm, host: Farm, visit: Visit) -> Obstacle? {
-  claim if result is none { is_sound(helper, host, visit) }
-  claim if are_apart(helper.dry_periods) and is_sound(helper, host, visit) { result is none }
+// The code compares whole periods, which comes to the same as looking at each day.
+pub proof fn sound_visits_fit_one_period(helper: Farm, host: Farm, visit: Visit) {
+  about is_sound(helper, host, visit), are_apart(helper.dry_periods)
+  claim if are_apart(helper.dry_periods) and is_sound(helper, host, visit) {
+    is_within(helper.dry_periods, visit.period) and avoids(visit.period, host.dry_periods)
+  }
 
   // So a visit whose days are all dry can't run past the period that it starts in.
   prove if are_apart(helper.dry_periods) {
@@ -49,6 +52,11 @@ pub fn obstacle(helper: Farm, host: Farm, visit: Visit) -> Obstacle? {
   prove every dry in host.dry_periods {
     if dry.overlaps(visit.period) { is_dry(host, max(dry.first, visit.period.first)) }
   }
+}
+
+pub fn obstacle(helper: Farm, host: Farm, visit: Visit) -> Obstacle? {
+  claim if result is none { is_sound(helper, host, visit) }
+  claim if are_apart(helper.dry_periods) and is_sound(helper, host, visit) { result is none }
 
   if not knows_parlor(helper, host) { return :unknown_parlor }
   if not helper.dry_periods.any(dry => dry.contains(visit.period)) { return :helper_in_milk }

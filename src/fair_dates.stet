@@ -15,9 +15,15 @@ pub spec fn is_fair(
   today: Int,
   replacing: Text?,
 ) -> Bool {
-  proposer_id != partner_id
-    and can_visit(db, partner_id, proposer_id, plan.at_proposer, today, replacing)
+  can_visit(db, partner_id, proposer_id, plan.at_proposer, today, replacing)
     and can_visit(db, proposer_id, partner_id, plan.at_partner, today, replacing)
+}
+
+// Whether these are two farms, and both are approved.
+pub spec fn are_approved(db: State, one_id: Str, other_id: Str) -> Bool {
+  one_id != other_id
+    and db.farms.row(one_id)?.review == :approved
+    and db.farms.row(other_id)?.review == :approved
 }
 
 pub spec fn can_visit(
@@ -28,10 +34,9 @@ pub spec fn can_visit(
   today: Int,
   replacing: Text?,
 ) -> Bool {
-  db.farms.row(helper_id) is some(helper)
+  are_approved(db, helper_id, host_id)
+    and db.farms.row(helper_id) is some(helper)
     and db.farms.row(host_id) is some(host)
-    and helper.review == :approved
-    and host.review == :approved
     and cover.is_sound(helper, host, visit)
     and visit.period.first > today
     and has_no_visit(db, helper_id, visit.period, replacing)

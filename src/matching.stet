@@ -1,13 +1,15 @@
 // Finds the farmers who can each cover for the other.
 import server/backend { Now, User }
 import ../share/departments
-import ../share/openings { Opening, Openings }
+import ../share/openings { Opening, Openings, days_off }
 import ../share/periods { Day, Period }
-import ../share/plans { Visit }
+import ../share/plans { Plan, Visit }
 import ./access
 import ./calendar
 import ./cover
+import ./fair_dates { are_approved, has_no_visit, is_fair }
 import ./farms { FarmCard }
+import ./guarantees { dry_periods_are_apart }
 import ./state { State }
 
 pub type Fit = good(Openings) | cannot_run_theirs | cannot_run_yours | no_dates
@@ -15,17 +17,62 @@ pub type Fit = good(Openings) | cannot_run_theirs | cannot_run_yours | no_dates
 // Another farm, as a partner for the reader's.
 pub data Candidate { farm: FarmCard, km: Int, fit: Fit, open_proposal: Text? }
 
+// A farm is a match if the reader has any fair dates to propose, and it then offers just those.
+pub spec fn is_rightly_judged(db: State, user_id: Str, judged: Candidate, today: Int) -> Bool {
+  match judged.fit {
+    :good(free) => (any plan: Plan { free.offer(plan) }) and every plan: Plan {
+      free.offer(plan) == is_fair(db, user_id, judged.farm.id, plan, today, none)
+    }
+    else => every plan: Plan { not is_fair(db, user_id, judged.farm.id, plan, today, none) }
+  }
+}
+
+// The page says "Up to N days off" and opens the planner on a suggestion, both from `free` alone.
+pub proof fn match_keeps_its_word(db: State, user_id: Str, shown: Candidate, today: Int) {
+  require is_rightly_judged(db, user_id, shown, today)
+
+  claim if shown.fit is :good(free) and free.longest_vacation() returns most {
+    (any plan: Plan {
+      is_fair(db, user_id, shown.farm.id, plan, today, none) and days_off(plan) == most
+    })
+      and every plan: Plan {
+        if is_fair(db, user_id, shown.farm.id, plan, today, none) { days_off(plan) <= most }
+      }
+  }
+
+  claim if shown.fit is :good(free) {
+    free.suggestion() is some(plan) and is_fair(db, user_id, shown.farm.id, plan, today, none)
+  }
+}
+
 // Every other approved farm, nearest first.
 export query candidates(user: User, db: State, now: Now) -> List<Candidate> {
+  claim succeeds and every id: Text {
+    (any it in result { it.farm.id == id }) == are_approved(db, user.id, id)
+  }
+
+  claim if succeeds and dry_periods_are_apart(db) {
+    every it in result { is_rightly_judged(db, user.id, it, calendar.today(now)) }
+  }
+
   found = access.other_farm_ids(db, user.id).map(id => assess(db, user.id, id, calendar.today(now)))
   found.sorted_by(it => (it.km, it.farm.profile.name[..]))
 }
 
 export query candidate(user: User, db: State, now: Now, id: Text) -> Candidate {
+  claim succeeds == are_approved(db, user.id, id)
+  claim if succeeds and dry_periods_are_apart(db) {
+    result.farm.id == id and is_rightly_judged(db, user.id, result, calendar.today(now))
+  }
+
   assess(db, user.id, id, calendar.today(now))
 }
 
 fn assess(db: State, user_id: Str, other_id: Str, today: Day) -> Candidate {
+  claim succeeds == are_approved(db, user_id, other_id)
+  claim if succeeds { result.farm.id == other_id }
+  claim if succeeds and dry_periods_are_apart(db) { is_rightly_judged(db, user_id, result, today) }
+
   (own, other) = access.pair(db, user_id, other_id)
   free = openings_between(db, user_id, other_id, today)
   fit: Fit = if free.longest_vacation() == 0 {
@@ -48,6 +95,17 @@ fn assess(db: State, user_id: Str, other_id: Str, today: Day) -> Candidate {
 
 // The days that an exchange's visits could be moved to.
 export query room_to_move(user: User, db: State, now: Now, id: Text) -> Openings {
+  claim if succeeds
+      and dry_periods_are_apart(db)
+      and db.exchanges.row(id) is some(moving)
+      and could_trade(db, moving.proposer_id, moving.partner_id)
+      and moving.terms.agreed_plan()?.has_begun(calendar.today(now)) != true {
+    every plan: Plan {
+      result.offer(plan)
+        == is_fair(db, moving.proposer_id, moving.partner_id, plan, calendar.today(now), some(id))
+    }
+  }
+
   today = calendar.today(now)
   (exchange, _) = access.open_exchange(db, user.id, id, today)
   free = openings_between(db, exchange.proposer_id, exchange.partner_id, today, apart_from: id)
@@ -64,13 +122,28 @@ fn if_begun(agreed: Visit?, today: Day) -> Opening? {
   Opening { windows: [visit.period], milkings_per_day: visit.milkings_per_day }
 }
 
+// Whether nothing but dates could stand in the way.
+spec fn could_trade(db: State, one_id: Str, other_id: Str) -> Bool {
+  are_approved(db, one_id, other_id)
+    and db.farms.row(one_id) is some(one)
+    and db.farms.row(other_id) is some(other)
+    and one.profile.can_run.has(other.profile.parlor)
+    and other.profile.can_run.has(one.profile.parlor)
+}
+
 fn openings_between(
   db: State,
   proposer_id: Str,
   partner_id: Str,
   today: Day,
-  apart_from: Str = "",
+  apart_from: Text? = none,
 ) -> Openings {
+  claim if dry_periods_are_apart(db) and could_trade(db, proposer_id, partner_id) {
+    every plan: Plan {
+      result.offer(plan) == is_fair(db, proposer_id, partner_id, plan, today, apart_from)
+    }
+  }
+
   (some(proposer), some(partner)) =
     (db.farms.get(proposer_id), db.farms.get(partner_id)) else panic("a farm is never removed")
   booked = booked_days(db, proposer_id, apart_from) + booked_days(db, partner_id, apart_from)
@@ -86,10 +159,21 @@ fn openings_between(
   }
 }
 
-fn booked_days(db: State, farmer_id: Str, apart_from: Str) -> List<Period> {
+fn booked_days(db: State, farmer_id: Str, apart_from: Text?) -> List<Period> {
+  claim every period: Period {
+    cover.avoids(period, result) == has_no_visit(db, farmer_id, period, apart_from)
+  }
+
   var booked = List<Period>()
-  for (id, exchange) in db.exchanges_of(farmer_id) {
-    if id != apart_from and exchange.terms.agreed_plan() is some(plan) {
+  own = db.exchanges_of(farmer_id)
+  for done, (id, exchange) in own {
+    invariant every period: Period {
+      cover.avoids(period, booked) == every it in own[..done] {
+        apart_from == it.0 or it.1.terms.agreed_plan()?.overlaps(period) != true
+      }
+    }
+
+    if apart_from != id and exchange.terms.agreed_plan() is some(plan) {
       booked.extend([plan.at_proposer.period, plan.at_partner.period])
     }
   }

@@ -5,7 +5,9 @@ import ./calendar { period }
 import ./dry_periods { add_dry }
 import ./exchanges
 import ./farms { edit_profile, own_farm, registered }
-import ./fixtures { agreed, approved_farmer, plan_of, summer_farmer, summer_profile, winter_farmer }
+import ./fixtures {
+  agreed, approved_farmer, plan_of, proposed, summer_farmer, summer_profile, winter_farmer,
+}
 import ./main { play }
 import ./reviews { get_sent_back }
 
@@ -56,6 +58,22 @@ test "a vacation is no longer than its farmer can pay back" {
 
     // Bo has 62 days to give 124 milkings. That pays for 41 of his own days, and not for 42.
     expect openings_with(bo, ann).longest_vacation() == 41
+  })
+}
+
+test "the longest vacation can be agreed, and one that's a day longer can't" {
+  play(() => {
+    (ann, bo) =
+      (winter_farmer("ann"), approved_farmer("bo", summer_profile("bo"), "07-01", "12-28"))
+
+    // Ann can only help from December 29 to 31. Those 9 milkings pay for 10, and not for 12.
+    expect openings_with(ann, bo).longest_vacation() == 5
+    expect proposed(ann, bo, plan_of("07-01", "07-06", "12-28")) fails e
+      and e.message.contains("partner's herd is dry")
+    expect proposed(ann, bo, plan_of("07-01", "07-06", "12-29")) fails e
+      and e.message.contains("your own dry period")
+    _ = agreed(ann, bo, plan_of("07-01", "07-05", "12-29"))
+    expect ann.send(Server.matching.candidates())[0].fit is :no_dates
   })
 }
 
