@@ -1,17 +1,21 @@
 import calls { Edit, ExportCall }
 import server/access_test { Customer }
-import server/scenarios { TestClient, anonymous }
+import server/scenarios { TestClient, anonymous, checkpoint }
 import server/two_worlds
 import ../share/handover { Handover, Instructions }
-import ./account { joined, signed_in }
-import ./calendar { period }
+import ./account { joined, mailed_code, signed_in }
+import ./calendar { date, period }
 import ./dry_periods { add_dry }
 import ./exchanges
 import ./farms
-import ./fixtures { agreed, ask_for, plan_of, proposed, seen_by, summer_farmer, winter_farmer }
+import ./fixtures {
+  agreed, ask_for, plan_of, proposed, say_yes, seen_by, summer_farmer, summer_plan_of,
+  winter_farmer,
+}
 import ./handovers
 import ./main { play }
 import ./people { invited }
+import ./reset
 import ./reviews { get_approved, get_sent_back }
 import ./threads
 
@@ -28,18 +32,36 @@ test "each route keeps users apart" with scenarios {
   ])
 }
 
-// The test above lets a `:shared` route send anything. This one plays a scene twice, changing only
+// The test above says that it can't try this, or a farmer's approving a farm, which reviews.tests
+// has.
+test "a farmer who's disabled loses their exchange, its thread and their partner's notes"
+    with scenarios {
+  play(() => {
+    (ann, bo) = (winter_farmer("ann"), summer_farmer("bo"))
+    id = agreed(ann, bo)
+    calling_off = Server.exchanges.ask(id, seen_by(bo, id), none)
+    signed_in("admin").send(Server.people.set_disabled(farms.own_farm(bo).id, true))
+    expect bo.send(Server.exchanges.one(id)) fails e and e.kind is :signed_out
+    expect bo.send(Server.threads.entries(id)) fails e and e.kind is :signed_out
+    expect bo.send(Server.handovers.of_partner(id)) fails e and e.kind is :signed_out
+    expect bo.send(calling_off) fails e and e.kind is :signed_out
+  })
+}
+
+// The first test lets a `:shared` route send anything. This one plays a scene twice, changing only
 // a secret, and fails if any route then sends an outsider something different.
 test "only advisers can tell what a farmer's email address is" with scenarios {
   set_time_limit(5m)
   two_worlds.run(play, worlds => {
-    (admin, (bo, _)) = (signed_in("admin"), invited("bo"))
+    (admin, outsiders) = (signed_in("admin"), [summer_farmer("bo"), anonymous()])
     _ = worlds.secretly_either(
       owner: admin,
-      outsiders: [bo, anonymous()],
+      outsiders: outsiders,
       () => admin.post_call(Server.people.invite("Ann", "ann@example.com", :farmer)),
       () => admin.post_call(Server.people.invite("Ann", "amy@example.com", :farmer)),
     )
+
+    try_hard_routes(outsiders)
   })
 }
 
@@ -47,12 +69,15 @@ test "nobody but an agreed partner can tell what's in a farmer's notes" with sce
   set_time_limit(5m)
   two_worlds.run(play, worlds => {
     (ann, bo) = (winter_farmer("ann"), summer_farmer("bo"))
+    outsiders = [copy bo, signed_in("admin"), anonymous()]
     _ = worlds.secretly_either(
       owner: ann,
-      outsiders: [copy bo, signed_in("admin"), anonymous()],
+      outsiders: outsiders,
       () => ann.post_call(saving_notes("The key is under the churn.")),
       () => ann.post_call(saving_notes("The key is in the hay loft.")),
     )
+
+    try_hard_routes(outsiders)
 
     // Bo is waiting for Ann's answer, so nothing that he does can make the exchange agreed.
     ask_for(bo, proposed(ann, bo), plan_of("08-01", "08-07"))
@@ -65,13 +90,63 @@ test "nobody else can tell what two farmers write to each other" with scenarios 
     (ann, cy) = (winter_farmer("ann"), summer_farmer("cy"))
     id = agreed(ann, summer_farmer("bo"))
     _ = agreed(ann, cy, plan_of("08-01", "08-07", "12-01"))
+    outsiders = [cy, signed_in("admin"), anonymous()]
     _ = worlds.secretly_either(
       owner: ann,
-      outsiders: [cy, signed_in("admin"), anonymous()],
+      outsiders: outsiders,
       () => ann.post_call(Server.threads.write(id, "We're off to Corsica.")),
       () => ann.post_call(Server.threads.write(id, "We're off to Iceland.")),
     )
+
+    try_hard_routes(outsiders)
   })
+}
+
+// Calls the routes that two_worlds can't get to work by itself, since they need a saved period, a
+// farm that was sent back, an open request or a mailed code. The first outsider is a summer farmer,
+// whose farm and free days are left as they were.
+fn try_hard_routes(outsiders: [TestClient]) {
+  try_farm_routes(outsiders)
+  try_exchange_routes(outsiders)
+
+  since = checkpoint()
+  signed_in("admin").send(Server.people.invite("Flo", "flo@example.com", :farmer))
+  send_as_each(outsiders, Server.reset.set_password(mailed_code("flo", since), "a-password"))
+}
+
+fn try_farm_routes(outsiders: [TestClient]) {
+  farmer = outsiders[0]
+  send_as_each(outsiders, Server.dry_periods.add(date("04-01"), date("04-30")))
+  send_as_each(
+    outsiders,
+    Server.dry_periods.change(period("04-01", "04-30"), date("05-01"), date("05-31")),
+  )
+  send_as_each(outsiders, Server.dry_periods.remove(period("05-01", "05-31")))
+  get_sent_back(farmer)
+  send_as_each(outsiders, Server.farms.ask_again())
+  get_approved(farmer)
+}
+
+fn try_exchange_routes(outsiders: [TestClient]) {
+  (farmer, zoe) = (outsiders[0], winter_farmer("zoe"))
+  proposing =
+    Server.exchanges.propose(farms.own_farm(zoe).id, summer_plan_of("12-20", "12-21", "08-20"))
+  send_as_each(outsiders, proposing)
+  first = zoe.send(Server.exchanges.mine())[0].id
+  send_as_each(outsiders, Server.exchanges.withdraw(first, seen_by(farmer, first)))
+
+  id = proposed(zoe, farmer, plan_of("08-20", "08-22", "12-20"))
+  send_as_each(outsiders, Server.exchanges.accept(id, seen_by(farmer, id)))
+  ask_for(zoe, id, none)
+  send_as_each(outsiders, Server.exchanges.decline(id, seen_by(farmer, id)))
+  send_as_each(outsiders, Server.exchanges.ask(id, seen_by(farmer, id), none))
+  say_yes(zoe, id)
+}
+
+// The call has to work for the first of them, or it would only test the start of its route.
+fn send_as_each<T: Owned>(outsiders: [TestClient], call: ExportCall<T>) {
+  replies = outsiders.map(outsider => outsider.post_call(call))
+  expect replies[0].status() == 200
 }
 
 // List what a lower role may use after `except`, so that a route that's added later is refused too.

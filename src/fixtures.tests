@@ -49,6 +49,12 @@ pub fn plan_of(first: Str = "07-10", last: Str = "07-16", return_from: Str = "11
   plans.sized(vacation, day(return_from), 3) else panic("that's in the calendar")
 }
 
+// What a summer farmer proposes to a winter one.
+pub fn summer_plan_of(first: Str, last: Str, return_from: Str) -> Plan {
+  vacation = Visit { period: period(first, last), milkings_per_day: 3 }
+  plans.sized(vacation, day(return_from), 2) else panic("that's in the calendar")
+}
+
 pub fn proposed(proposer: TestClient, partner: TestClient, plan: Plan? = none) -> Text {
   proposer.send(Server.exchanges.propose(own_farm(partner).id, plan else plan_of()))
 }
