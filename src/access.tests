@@ -1,4 +1,4 @@
-import calls { Edit, ExportCall }
+import calls { Edit, ExportCall, Seen }
 import server/access_test { Customer }
 import server/scenarios { TestClient, anonymous, checkpoint }
 import server/two_worlds
@@ -96,6 +96,24 @@ test "nobody else can tell what two farmers write to each other" with scenarios 
       outsiders: outsiders,
       () => ann.post_call(Server.threads.write(id, "We're off to Corsica.")),
       () => ann.post_call(Server.threads.write(id, "We're off to Iceland.")),
+    )
+
+    try_hard_routes(outsiders)
+  })
+}
+
+test "not even a partner can tell why a farm was sent back" with scenarios {
+  set_time_limit(5m)
+  two_worlds.run(play, worlds => {
+    (ann, bo, admin) = (winter_farmer("ann"), summer_farmer("bo"), signed_in("admin"))
+    _ = agreed(ann, bo)
+    seen = Seen.of(admin.send(Server.reviews.one(farms.own_farm(ann).id)).farm)
+    outsiders = [bo, anonymous()]
+    _ = worlds.secretly_either(
+      owner: ann,
+      outsiders: outsiders,
+      () => admin.post_call(Server.reviews.send_back(seen, "Your tank is broken.")),
+      () => admin.post_call(Server.reviews.send_back(seen, "Your dues are unpaid.")),
     )
 
     try_hard_routes(outsiders)
