@@ -110,3 +110,27 @@ test "a visit that has begun is fixed, even if an old request would have moved i
     expect tab.is_visible("Suggest other dates") and not tab.is_visible("Ask to call it off")
   })
 }
+
+test "a return visit that has begun fixes the vacation's length" with test_tabs {
+  play(() => {
+    (ann, bo) = (winter_farmer("ann"), summer_farmer("bo"))
+    add_dry(ann, "03-01", "03-31")
+    id = agreed(ann, bo, plan_of(return_from: "03-02"))
+    wait(24h)
+    tab = ann.open_tab("/exchanges/{id}/dates")
+    expect tab.is_disabled("Starts on")
+    for too_short_or_long in ["2027-07-12", "2027-07-20"] {
+      tab.type("Last day", too_short_or_long)
+      expect tab.is_disabled("Send these dates")
+      expect tab.texts(css(".alert"))
+        == ["One visit has begun, so give the other a length that matches it."]
+      expect tab.texts(css("output")) == ["Mar 2 – Mar 6, 2027"] and tab.count(css(".balance")) == 0
+    }
+
+    tab.type("First day", "2027-07-14")
+    expect tab.count(css(".alert")) == 0
+      and tab.is_visible("Remainder: you give 1 milking more than bo.")
+    tab.click("Send these dates")
+    expect terms_of(bo, id).request?.plan == plan_of("07-14", "07-20", "03-02")
+  })
+}

@@ -262,6 +262,7 @@
   "text: Starts on": "À partir du",
   "text: Sized to match": "Durée calculée",
   "text: Fill in all three dates, with the first day before the last.": "Renseignez les trois dates, le premier jour précédant le dernier.",
+  "text: One visit has begun, so give the other a length that matches it.": "Un remplacement a commencé. Donnez à l’autre une durée qui lui correspond.",
   "text: Send these dates": "Envoyer ces dates",
   "text: There's already a proposal between your two farms. Settle that one first.": "Une proposition est déjà en cours entre vos deux fermes. Réglez-la d’abord.",
   "text: Back to the exchange": "Retour à l’échange",

@@ -31,8 +31,12 @@ pub view Planner(
   var is_picking_last = false
 
   live vacation = period_of(@first, @last)
-  live plan = sized_plan(openings, @vacation, @return_from)
-  live return_visit = @plan?.at_partner.period
+  live sized = sized_plan(openings, @vacation, @return_from)
+
+  // A return visit that has begun can't be resized, so then the vacation has to match it.
+  live is_mismatched = begun.has(:partner) and @sized is some(sized) and sized.at_partner != start.at_partner
+  live plan = if @is_mismatched { none } else { @sized }
+  live return_visit = if begun.has(:partner) { some(start.at_partner.period) } else { @plan?.at_partner.period }
   live fits = @plan is some(plan)
     and Side.all.all(host => openings.at(host).has_room_for(plan.at(host).period))
 
@@ -94,6 +98,10 @@ pub view Planner(
     <div class="card stack">
       if @plan is some(plan) {
         <Balance plan={plan} side={side} partner={partner}/>
+      } else if @is_mismatched {
+        <p class="alert danger" role="alert">
+          {translate("One visit has begun, so give the other a length that matches it.")}
+        </p>
       } else {
         <p class="muted">
           {translate("Fill in all three dates, with the first day before the last.")}
