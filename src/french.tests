@@ -101,6 +101,7 @@ test "both farmers read in French how an exchange ended, and can't take it up ag
       else => {
         for button in ["Accepter", "Demander l’annulation", "Demander"] { bos.click(button) }
         wait(2s)
+        expect bos.is_visible("Vous avez demandé à annuler cet échange")
         expect anns.is_visible("bo demande à annuler cet échange")
         anns.click("Accepter")
       }

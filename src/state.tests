@@ -95,6 +95,21 @@ test "only an adviser approves a farm, as it is, and never their own" {
   expect broken_rule(sample, "ann", :admin, approve_ann) == rule
 }
 
+test "a farm isn't born approved, and doesn't stay so if what was reviewed changes" {
+  (sample, rule) = (three_farms(), "only an adviser approves a farm")
+  var farm = sample.farms.get("ann") else panic("Ann has a farm")
+  expect broken_rule(State {}, "ann", :admin, db => db.farms.put("ann", farm)) == rule
+  match each(0..5) {
+    0 => farm.profile.name = "Ferme neuve"
+    1 => farm.profile.town = "Niort"
+    2 => farm.profile.department = "86"
+    3 => farm.profile.milkings_per_day = 1
+    else => farm.profile.can_run = [:rotary]
+  }
+
+  expect broken_rule(sample, "ann", db => db.farms.put("ann", farm)) == rule
+}
+
 // ## Exchanges
 
 fn put_terms(edit db: State, with_ann: Str, wanted: Terms) {
@@ -163,6 +178,11 @@ test "only visits that are still to come can change" {
   ) == rule
 }
 
+test "a return visit that comes first can't be agreed once it has begun" {
+  sample = ann_and_bo(asked_by(:proposer, plan_of("2028-07-10", "2028-07-16")))
+  expect broken_by_accepting(sample, "11-08") == "only visits that are still to come can change"
+}
+
 const never_reopened = "an exchange is never opened again"
 
 test "an exchange that was declined, withdrawn or called off never changes" {
@@ -218,6 +238,18 @@ test "a visit is only agreed if both farmers can keep it" {
   expect broken_by_accepting(sample) == "a visit is only agreed if both farmers can keep it"
 }
 
+test "neither farmer can be booked on a day of either visit" {
+  var sample = ann_and_bo(asked_by(:proposer, plan_of()))
+  clashing = each(plan_of("07-16", "07-20", "12-01"), plan_of("08-01", "08-07", "11-12"))
+  sample.exchanges.put("other", Exchange {
+    proposer_id: "zoe",
+    partner_id: each("ann", "bo"),
+    terms: settled(clashing),
+  })
+
+  expect broken_by_accepting(sample) == "a visit is only agreed if both farmers can keep it"
+}
+
 test "editing a farm doesn't spoil an agreed visit" {
   (sample, rule) = (ann_and_bo(settled(plan_of())), "editing a farm doesn't spoil an agreed visit")
   expect broken_rule(sample, "ann", :farmer, "11-12", clear_anns_dates) == rule
@@ -235,6 +267,8 @@ test "a thread is never rewritten" {
   }))
 
   expect broken_rule(sample, "bo", db => db.threads.remove(("bo", "1")))
+    == "a thread is never rewritten"
+  expect broken_rule(sample, "bo", db => db.threads.put(("bo", "1"), message(:partner)))
     == "a thread is never rewritten"
 }
 
