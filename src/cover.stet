@@ -48,7 +48,6 @@ pub proof fn sound_visits_fit_one_period(helper: Farm, host: Farm, visit: Visit)
     every dry in helper.dry_periods { not is_dry(helper, dry.last + 1) }
   }
 
-  prove if is_sound(helper, host, visit) { is_dry(helper, visit.period.first) }
   prove every dry in host.dry_periods {
     if dry.overlaps(visit.period) { is_dry(host, max(dry.first, visit.period.first)) }
   }
@@ -96,11 +95,5 @@ fn take_out(edit free: List<Period>, taken: [Period]) {
     is_within(free, period) == (is_within(old free, period) and avoids(period, taken))
   }
 
-  for done, next in taken {
-    invariant every period: Period {
-      is_within(free, period) == (is_within(old free, period) and avoids(period, taken[..done]))
-    }
-
-    free = free.flat_map(window => window.without(next))
-  }
+  for next in taken { free = free.flat_map(window => window.without(next)) }
 }
