@@ -4,6 +4,7 @@
 - **Can one farmer get out of an agreed exchange alone?** The brief only speaks of moving a visit. Calling one off would get round that, so it takes both farmers too, and an adviser can't overrule them. If a herd kids early, its farmer has to ask their partner before they can shorten the dry period.
 - **What if a farmer doesn't turn up?** Nothing records that. A visit counts as done once its last day has passed.
 - **Is a remainder paid back?** It's shown, and added up for each farmer, but it doesn't change the size of a later exchange.
+- **Should a match count dates that only the other farmer can propose?** Matches and "Up to N days off" count only what the reader can propose, since the proposer's vacation sets the size. So if two farms have one free day each, and milk once and three times a day, only the first is shown a match. A partner's proposal can also give a farmer a day more than their own N.
 
 ## Who may see and do what
 - **A visitor** can sign in, or join as a farmer. They see nothing else.
@@ -18,13 +19,14 @@
 4. Every milking that's counted is real: the host's herd is in milk on each day of the visit, and is milked as often as the exchange says.
 5. No visit is agreed, moved or called off unless one farmer asks and the other accepts. Until then, the agreed dates stand.
 6. Editing a farm never breaks rules 1, 2 or 4 for an agreed visit that hasn't ended.
-7. Nobody is booked for two visits on the same day.
+7. Nobody is booked for two visits on the same day, whether in one exchange or in two.
 8. Nobody agrees to a visit in the past, and a visit that has begun is never changed.
 9. Dates are only agreed between two approved farms.
 10. Only an adviser approves a farm, and never their own. A farm waits for approval again if its name, place, parlors or milkings per day change.
 11. A farmer's phone number, address and milking instructions are seen only by them, and by a partner whose exchange with them is agreed and not yet over.
 12. An exchange's messages and history are seen only by its two farmers, and are never rewritten. Only those two add to them, each in their own name, and every step adds an entry.
 13. An exchange that was declined, withdrawn, called off or completed is never opened again. Its farmers can still write in its thread.
+14. A farm is shown as a match exactly when the reader has dates to propose that keep these rules. "Up to N days off" is the longest such vacation.
 
 ## Other rules
 - "Today" is the date in Paris. A visit is whole days, includes its first and last, starts tomorrow at the earliest, and has begun on its first day.
@@ -33,7 +35,7 @@
 - A dry period lasts at most a year, and ends between today and two years from now. A farm's periods can't overlap or touch, and it can have twelve that haven't ended. Changing them needs no new approval.
 - A proposal reserves no days, and is checked again when it's accepted. Two farms have one open proposal at a time.
 - An exchange has one open request at a time. Asking for other dates replaces it, whoever made it.
-- Once a visit has begun, the exchange can't be called off, but its other visit can still be moved.
+- Once a visit has begun, the exchange can't be called off, but its other visit can still be moved, at a length that still balances.
 - A farm that's sent back, or whose farmer is disabled, is no longer offered to others, and its agreed exchanges stand. Its partners are shown that it isn't approved, but not why. If the farmer is enabled again, the farm waits for approval.
 - Farms are in metropolitan France. Distances are straight lines between the departments' prefectures, to the nearest 10 km.
 - A farmer gets an email, in French and English, when their farm is reviewed or their partner does something. It has only a link. A message sends none if it follows its writer's own message or step by less than an hour.

@@ -13,29 +13,43 @@ It's written in Stet, and its tests and `stet run --watch` need Node 22.15 or la
 Sign in as that admin to approve farms, or to invite advisers under People. Farmers join by themselves, with a mailed code, which `stet run` prints. The server also starts with no settings, but then nobody can approve a farm. Admins can demote or disable each other.
 
 ## What's proved
-These hold for every change that the server can make, starting from an empty store. The proofs trust Stet's store, and take today's date as given.
+The proofs trust Stet's store, take today's date as given, and say nothing of a call that panics.
+
+**Saved data.** These hold for every change that the server can make, starting from an empty store. They don't cover rows that another release saved.
 - On every day of an agreed visit that hasn't ended, the helper's herd is dry, the host's is in milk and is milked as often as was counted, and the helper can run the parlor. Editing a farm can't undo that.
-- No farmer has two agreed exchanges whose visits share a day.
+- No farmer has two agreed visits that share a day, whether in one exchange or in two.
 - Agreed dates appear, change or go only when one of the two farmers accepts what the other asked for. New dates need both farms to be approved.
 - A visit that has begun can't be agreed, moved or called off.
+- An exchange that was declined, withdrawn, called off or completed never changes again.
 - Only its farmer edits a farm or its handover notes. Only an adviser approves a farm, never their own, and it doesn't stay approved if its name, place, parlors or milkings per day change.
-- Nothing in a thread is ever edited or removed.
+- Two different dry periods of a farm never overlap or touch.
+- Nothing in a thread is ever edited or removed. Only the exchange's two farmers add to it, each in their own name and at the true time. Every change to an exchange adds an entry, but that it names the right step is only tested.
 
-It's also proved that the return visit is sized to the closest whole number of days, and that the remainder is the true difference in milkings, and less than one day of the return visit. Every plan that's sent to the server is checked against that size.
+**Sizing.** The return visit is the closest whole number of days. The remainder is the true difference in milkings, and less than one day of the return visit. A plan that's sent to the server is checked against that size at run time, on every call.
 
-Only three functions can open handover notes or a thread. Each is proved to do so only for the owner, an agreed partner or the exchange's two farmers.
+**Finding pairs.** Dates are *fair* if they balance, both farms are approved, and each visit starts after today, suits both herds and the parlor, and clashes with nothing that either farmer has agreed.
+- A farmer whose farm is approved is sent every other approved farm, and no others. One is a match exactly when they have fair dates to propose to it. NOTES.md has the rare case in which only the other farmer has any.
+- The dates that a match offers are exactly the fair ones. Its suggested dates are fair, and its days off are the longest fair vacation that the reader can propose.
+- A proposal is refused only if its dates aren't fair or the two farms already have one open, and it always is then. While its dates stay fair, the farmer who was asked can accept it, and it's agreed as they saw it.
+- The dates that are offered for a move are exactly the fair ones too, as long as neither visit has begun, both farms are approved and each farmer can run the other's parlor.
+
+These stop at what the server's functions and those in share/ return. That the page shows it is only tested.
+
+**Privacy.** Only four functions can open handover notes or a thread, and one of those is the rule that checks a new entry. Each does so only for the owner, an agreed partner or the exchange's two farmers. A farmer's notes make no difference to what the two queries for notes send anyone else, even in a refusal.
 
 ## What's only tested
-- That fair requests succeed, and that each refusal gives the right reason.
-- Finding pairs, their free days, the suggested dates and the distances. The prefectures' positions are approximate, and only a few distances are tested.
-- Today's date in Paris, and the limits on dry periods.
-- Who can see a farm or an exchange, and that no reply gives away notes or messages.
+- That fair requests succeed, apart from making and accepting a proposal. That each refusal, and each farm that isn't a match, gives the right reason.
+- Moving one visit once the other has begun.
+- Distances, and the order of the matches. The prefectures' positions are approximate, and only a few distances are tested.
+- Today's date in Paris, and the other limits on dry periods.
+- Who can see an exchange, or a farm outside the list of partners.
+- That no route gives away notes, messages, an email address or why a farm was sent back. Timing isn't tested.
 - Stale screens, people acting at once, lost replies, restarts and email.
-- Everything on the page, including that it shows the remainder. One screen is tested in French.
+- Everything on the page. Whose visit is whose, the remainder and the totals are read back from both farmers' sides, in both languages. French scenes go from registering a farm to ending an exchange, but leave out signing in, accounts, handover notes and sending a farm back. test/french.sh fails if the build finds a sentence with no French. No test can tell whether the French is good.
 
 ## Finding your way
 - share/ has what the page and the server both use. Start with plans.stet, which sizes the return visit.
-- src/ is the server. state.stet has the data and its rules, guarantees.stet what must never happen, and access.stet who may see what.
+- src/ is the server. state.stet has the data and its rules, guarantees.stet what must never happen, fair_dates.stet what has to be allowed, and access.stet who may see what.
 - site/ is the page, and site/catalogs/fr.json is its French. `stet build` lists any sentence that's missing there.
 
 The page uses Stet's look, data tables, dialogs, toasts, tabs, menus, tooltips, combobox and icons. MultiSelect is left out, since six kinds of parlor are easier to see as checkboxes. Matches are cards and not table rows, so that each has room for a timeline, and People is the starter's list. The timeline and the calendar are written by hand, since this copy of Stet has no chart or date picker.

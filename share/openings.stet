@@ -36,8 +36,8 @@ pub spec fn days_off(plan: Plan) -> Int {
   plan.at_proposer.period.last - plan.at_proposer.period.first + 1
 }
 
-// The most days that the proposer can take in a row and still pay back. It's 0 if the two farms
-// can't have an exchange.
+// The most days that the proposer can take in a row and still pay back. It's 0 if they have
+// nothing to propose.
 pub fn Openings.longest_vacation(self) -> Int {
   claim every plan: Plan {
     if @offer(plan) { days_off(plan) <= result }

@@ -43,11 +43,12 @@ pub proof fn sound_visits_fit_one_period(helper: Farm, host: Farm, visit: Visit)
     is_within(helper.dry_periods, visit.period) and avoids(visit.period, host.dry_periods)
   }
 
-  // So a visit whose days are all dry can't run past the period that it starts in.
+  // The day after a dry period is in milk, so a visit can't run past the one that it starts in.
   prove if are_apart(helper.dry_periods) {
     every dry in helper.dry_periods { not is_dry(helper, dry.last + 1) }
   }
 
+  // An overlap has a first day, on which the host's herd would be dry.
   prove every dry in host.dry_periods {
     if dry.overlaps(visit.period) { is_dry(host, max(dry.first, visit.period.first)) }
   }

@@ -34,9 +34,15 @@ pub view Planner(
   live sized = sized_plan(openings, @vacation, @return_from)
 
   // A return visit that has begun can't be resized, so then the vacation has to match it.
-  live is_mismatched = begun.has(:partner) and @sized is some(sized) and sized.at_partner != start.at_partner
+  live is_mismatched =
+    begun.has(:partner) and @sized is some(sized) and sized.at_partner != start.at_partner
   live plan = if @is_mismatched { none } else { @sized }
-  live return_visit = if begun.has(:partner) { some(start.at_partner.period) } else { @plan?.at_partner.period }
+  live return_visit = if begun.has(:partner) {
+    some(start.at_partner.period)
+  } else {
+    @plan?.at_partner.period
+  }
+
   live fits = @plan is some(plan)
     and Side.all.all(host => openings.at(host).has_room_for(plan.at(host).period))
 
