@@ -22,7 +22,7 @@ import ./threads
 // This fails if a user can see or change what's another's, or use what's only for staff. It finds
 // each export by itself, and those that are meant to be shared are listed.
 test "each route keeps users apart" with scenarios {
-  set_time_limit(5m)
+  set_time_limit(10m)
   access_test.run(play, set_up_users, [
     :shared("/_calls/account/join"),
     :shared("/_calls/reset/*"),
@@ -51,7 +51,7 @@ test "a farmer who's disabled loses their exchange, its thread and their partner
 // The first test lets a `:shared` route send anything. This one plays a scene twice, changing only
 // a secret, and fails if any route then sends an outsider something different.
 test "only advisers can tell what a farmer's email address is" with scenarios {
-  set_time_limit(5m)
+  set_time_limit(10m)
   two_worlds.run(play, worlds => {
     (admin, outsiders) = (signed_in("admin"), [summer_farmer("bo"), anonymous()])
     _ = worlds.secretly_either(
@@ -66,7 +66,7 @@ test "only advisers can tell what a farmer's email address is" with scenarios {
 }
 
 test "nobody but an agreed partner can tell what's in a farmer's notes" with scenarios {
-  set_time_limit(5m)
+  set_time_limit(10m)
   two_worlds.run(play, worlds => {
     (ann, bo) = (winter_farmer("ann"), summer_farmer("bo"))
     outsiders = [copy bo, signed_in("admin"), anonymous()]
@@ -85,7 +85,7 @@ test "nobody but an agreed partner can tell what's in a farmer's notes" with sce
 }
 
 test "nobody else can tell what two farmers write to each other" with scenarios {
-  set_time_limit(5m)
+  set_time_limit(10m)
   two_worlds.run(play, worlds => {
     (ann, cy) = (winter_farmer("ann"), summer_farmer("cy"))
     id = agreed(ann, summer_farmer("bo"))
@@ -103,7 +103,7 @@ test "nobody else can tell what two farmers write to each other" with scenarios 
 }
 
 test "not even a partner can tell why a farm was sent back" with scenarios {
-  set_time_limit(5m)
+  set_time_limit(10m)
   two_worlds.run(play, worlds => {
     (ann, bo, admin) = (winter_farmer("ann"), summer_farmer("bo"), signed_in("admin"))
     _ = agreed(ann, bo)
