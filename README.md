@@ -30,7 +30,7 @@ The proofs trust Stet's store, take today's date as given, and say nothing of a 
 **Finding pairs.** Dates are *fair* if they balance, both farms are approved, and each visit starts after today, suits both herds and the parlor, and clashes with nothing that either farmer has agreed.
 - A farmer whose farm is approved is sent every other approved farm, and no others. One is a match exactly when they have fair dates to propose to it. NOTES.md has the rare case in which only the other farmer has any.
 - The dates that a match offers are exactly the fair ones. Its suggested dates are fair, and its days off are the longest fair vacation that the reader can propose.
-- A proposal is refused only if its dates aren't fair or the two farms already have one open, and it always is then. While its dates stay fair, the farmer who was asked can accept it, and it's agreed as they saw it.
+- A proposal is refused exactly when its dates aren't fair or the two farms already have one open. While its dates stay fair, the farmer who was asked can accept it, and it's agreed as they saw it.
 - The dates that are offered for a move are exactly the fair ones too, as long as neither visit has begun, both farms are approved and each farmer can run the other's parlor.
 
 These stop at what the server's functions and those in share/ return. That the page shows it is only tested.
