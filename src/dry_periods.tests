@@ -100,3 +100,14 @@ test "a dry period is listed until its last day is over" {
     expect own_farm(ann).dry_periods.is_empty()
   })
 }
+
+test "a herd that's still dry the day after its period ended can be entered as dry" {
+  play(() => {
+    ann = registered("ann")
+    add_dry(ann, "01-01", "03-01")
+    wait(24h)
+    first = each("01-01", "03-02")
+    add_dry(ann, first, "03-15")
+    expect own_farm(ann).dry_periods == [period(first, "03-15")]
+  })
+}
