@@ -1,3 +1,4 @@
+import calls { ExportCall }
 import test_tabs { css, role }
 import server/scenarios { TestClient, wait }
 import ./account { joined }
@@ -109,5 +110,34 @@ test "a herd that's still dry the day after its period ended can be entered as d
     first = each("01-01", "03-02")
     add_dry(ann, first, "03-15")
     expect own_farm(ann).dry_periods == [period(first, "03-15")]
+  })
+}
+
+type DayOfMarch = Int where 1 <= it <= 12
+
+fn in_march(day: DayOfMarch) -> Text { "03-{day.zero_pad(2)}" }
+
+// The refusal, if there is one, and the periods that the farmer is then shown.
+fn outcome_of(farmer: TestClient, call: ExportCall<()>) -> (Text?, List<Period>) {
+  farmer.send(call) catch refusal { return (refusal.message, own_farm(farmer).dry_periods) }
+  (none, own_farm(farmer).dry_periods)
+}
+
+test "what a farmer can enter depends only on the dry periods that they're shown" (
+  dates: List<(DayOfMarch, DayOfMarch)>,
+) {
+  play(() => {
+    (veteran, newcomer) = (registered("ann"), registered("bo"))
+    for (first, last) in [("02-01", "03-01"), ("03-03", "03-04")] { add_dry(veteran, first, last) }
+    wait(24h * 4)
+    for i, (one, other) in dates {
+      (first, last) = (date(in_march(min(one, other))), date(in_march(max(one, other))))
+      call = match own_farm(newcomer).dry_periods.first() {
+        some(shown) if i % 2 == 1 => Server.dry_periods.change(shown, first, last)
+        else => Server.dry_periods.add(first, last)
+      }
+
+      expect outcome_of(veteran, call) == outcome_of(newcomer, call)
+    }
   })
 }
