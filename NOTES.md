@@ -32,7 +32,7 @@
 - "Today" is the date in Paris. A visit is whole days, includes its first and last, starts tomorrow at the earliest, and has begun on its first day.
 - The proposer's vacation sets the size, even if the return visit comes first. If two lengths are equally close, the return visit takes the shorter, and it's never less than a day.
 - A herd is milked one to three times a day, and is taken to be in milk on any day outside its dry periods.
-- A dry period lasts at most a year, and ends between today and two years from now. A farm's periods can't overlap or touch, and it can have twelve that haven't ended. Changing them needs no new approval.
+- A dry period lasts at most a year, and ends between today and two years from now. A farm can have twelve that haven't ended, and those can't overlap or touch. One that has ended is hidden and stands in the way of nothing. Changing them needs no new approval.
 - A proposal reserves no days, and is checked again when it's accepted. Two farms have one open proposal at a time.
 - An exchange has one open request at a time. Asking for other dates replaces it, whoever made it.
 - Once a visit has begun, the exchange can't be called off, but its other visit can still be moved, at a length that still balances.

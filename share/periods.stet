@@ -17,6 +17,10 @@ pub fn between_dates(first: Date, last: Date) -> Period? {
   between(first.day_number(), last.day_number())
 }
 
+pub fn unfinished(all: [Period], today: Day) -> List<Period> {
+  all.filter(period => period.last >= today)
+}
+
 pub fn Period.days(self) -> Int { @last - @first + 1 }
 pub fn Period.has(self, day: Int) -> Bool { @first <= day <= @last }
 

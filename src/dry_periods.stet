@@ -39,7 +39,13 @@ fn all_but(saved: [Period], period: Period) -> List<Period> {
   saved.filter(other => other != period)
 }
 
-fn with_dates(others: [Period], first: Date, last: Date, today: Day) -> List<Period> {
+// Those that are over are dropped. The farmer can't see them, so they mustn't get in the way.
+fn with_dates(saved: [Period], first: Date, last: Date, today: Day) -> List<Period> {
+  claim if succeeds {
+    every kept in saved { kept.last < today or result.has(kept) }
+  }
+
+  others = periods.unfinished(saved, today)
   period = periods.between_dates(first, last)
     else fail calls.invalid("The last day can't be before the first.")
   if period.last < today { fail calls.invalid("That dry period is already over.") }
@@ -55,7 +61,7 @@ fn with_dates(others: [Period], first: Date, last: Date, today: Day) -> List<Per
     fail calls.invalid("That runs into another of your dry periods. Change that one instead.")
   }
 
-  if others.count(other => other.last >= today) >= max_unfinished {
+  if others.size >= max_unfinished {
     fail calls.invalid("You can't have more than twelve dry periods to come.")
   }
 

@@ -19,7 +19,7 @@ pub fn card(db: State, id: Str, farm: Farm, today: Day) -> FarmCard {
     id,
     farmer: account.name_of(db, id),
     profile: farm.profile,
-    dry_periods: farm.dry_periods.filter(period => period.last >= today),
+    dry_periods: periods.unfinished(farm.dry_periods, today),
   }
 }
 
