@@ -9,7 +9,7 @@ import ./fixtures {
   agreed, approved_farmer, plan_of, proposed, summer_farmer, summer_profile, winter_farmer,
 }
 import ./main { play }
-import ./reviews { get_sent_back }
+import ./reviews { get_approved, get_sent_back }
 
 with scenarios
 
@@ -111,6 +111,30 @@ test "a visit that has been made keeps its count when the other is moved" {
     edit_profile(ann, farm => farm.milkings_per_day = 1)
     expect bo.send(Server.matching.room_to_move(id)).at_proposer
       == Opening { windows: [period("03-02", "03-02")], milkings_per_day: 2 }
+  })
+}
+
+test "an open exchange doesn't show a farm's free days unless both farms are approved" {
+  play(() => {
+    (ann, bo) = (winter_farmer("ann"), summer_farmer("bo"))
+    id = if each(true, false) { proposed(ann, bo) } else { agreed(ann, bo) }
+    get_sent_back(ann)
+    expect ann.send(Server.matching.room_to_move(id)) fails e
+      and e.message == "An adviser has to approve your farm first."
+    expect bo.send(Server.matching.room_to_move(id)) fails e
+      and e.message == "That farm isn't open to exchanges."
+  })
+}
+
+test "no other dates are offered for a proposal once a farmer can't run the parlor" with test_tabs {
+  play(() => {
+    (ann, bo) = (winter_farmer("ann"), summer_farmer("bo"))
+    address = "/exchanges/{proposed(ann, bo)}/dates"
+    edit_profile(bo, farm => farm.parlor = :rotary)
+    get_approved(bo)
+    expect ann.open_tab(address).texts(css("h1"))
+      == ["Your partner's parlor isn't one that you can run."]
+    expect bo.open_tab(address).texts(css("h1")) == ["Your partner can't run your kind of parlor."]
   })
 }
 
