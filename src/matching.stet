@@ -98,11 +98,19 @@ export query room_to_move(user: User, db: State, now: Now, id: Text) -> Openings
   claim if succeeds
       and dry_periods_are_apart(db)
       and db.exchanges.row(id) is some(moving)
-      and could_trade(db, moving.proposer_id, moving.partner_id)
       and moving.terms.agreed_plan()?.has_begun(calendar.today(now)) != true {
     every plan: Plan {
       result.offer(plan)
         == is_fair(db, moving.proposer_id, moving.partner_id, plan, calendar.today(now), some(id))
+    }
+  }
+
+  // Either farmer is sent those days, whenever there are any.
+  claim if db.exchanges.row(id) is some(moving)
+      and moving.side_of(user.id) is not none
+      and moving.terms.is_open(calendar.today(now)) {
+    succeeds or every plan: Plan {
+      not is_fair(db, moving.proposer_id, moving.partner_id, plan, calendar.today(now), some(id))
     }
   }
 
@@ -138,6 +146,9 @@ fn openings_between(
   today: Day,
   apart_from: Text? = none,
 ) -> Openings {
+  // The gaps in these days tell when a farmer is away, so they're only for two approved farms.
+  proved require are_approved(db, proposer_id, partner_id)
+
   claim if dry_periods_are_apart(db) and could_trade(db, proposer_id, partner_id) {
     every plan: Plan {
       result.offer(plan) == is_fair(db, proposer_id, partner_id, plan, today, apart_from)
