@@ -31,7 +31,8 @@ The proofs trust Stet's store, take today's date as given, and say nothing of a 
 - A farmer whose farm is approved is sent every other approved farm, and no others. One is a match exactly when they have fair dates to propose to it. NOTES.md has the rare case in which only the other farmer has any.
 - The dates that a match offers are exactly the fair ones. Its suggested dates are fair, and its days off are the longest fair vacation that the reader can propose.
 - A proposal is refused exactly when its dates aren't fair or the two farms already have one open. While its dates stay fair, the farmer who was asked can accept it, and it's agreed as they saw it.
-- The dates that are offered for a move are exactly the fair ones too, as long as neither visit has begun, both farms are approved and each farmer can run the other's parlor.
+- The dates that are offered for a move are exactly the fair ones too, as long as neither visit has begun.
+- The days on which a farm is free are only worked out for two approved farms.
 
 These stop at what the server's functions and those in share/ return. That the page shows it is only tested.
 

@@ -81,7 +81,7 @@ fn visit_refusal(
   none
 }
 
-fn explain(obstacle: Obstacle, is_host: Bool) -> CallError {
+pub fn explain(obstacle: Obstacle, is_host: Bool) -> CallError {
   match obstacle {
     :unknown_parlor if is_host => calls.invalid("Your partner can't run your kind of parlor.")
     :unknown_parlor => calls.invalid("Your partner's parlor isn't one that you can run.")

@@ -5,6 +5,7 @@ import ../share/openings { Opening, Openings, days_off }
 import ../share/periods { Day, Period }
 import ../share/plans { Plan, Visit }
 import ./access
+import ./booking
 import ./calendar
 import ./cover
 import ./fair_dates { are_approved, has_no_visit, is_fair }
@@ -115,7 +116,15 @@ export query room_to_move(user: User, db: State, now: Now, id: Text) -> Openings
   }
 
   today = calendar.today(now)
-  (exchange, _) = access.open_exchange(db, user.id, id, today)
+  (exchange, side) = access.open_exchange(db, user.id, id, today)
+  (own, other) = access.pair(db, user.id, exchange.farmer(side.other()))
+
+  // A parlor no longer matters once its visit has begun, and an agreed visit always suits its own.
+  if exchange.terms.agreed_plan()?.has_begun(today) != true {
+    if not cover.knows_parlor(own, other) { fail booking.explain(:unknown_parlor, is_host: false) }
+    if not cover.knows_parlor(other, own) { fail booking.explain(:unknown_parlor, is_host: true) }
+  }
+
   free = openings_between(db, exchange.proposer_id, exchange.partner_id, today, apart_from: id)
   Openings {
     at_proposer: if_begun(exchange.terms.agreed_visit(:proposer), today) else free.at_proposer,

@@ -109,6 +109,7 @@ test "a visit that has been made keeps its count when the other is moved" {
     id = agreed(ann, bo, plan_of("03-02", "03-02"))
     wait(48h)
     edit_profile(ann, farm => farm.milkings_per_day = 1)
+    get_approved(ann)
     expect bo.send(Server.matching.room_to_move(id)).at_proposer
       == Opening { windows: [period("03-02", "03-02")], milkings_per_day: 2 }
   })
