@@ -8,6 +8,8 @@ import ./main { play }
 
 with scenarios
 
+const until_just_before_midnight = 13h + 55m  // in Paris, from a scene's start
+
 test "a farmer picks a vacation on the calendar, and the return visit is sized" with test_tabs {
   play(() => {
     (tab, bo) = (winter_farmer("ann").open_tab("/"), summer_farmer("bo"))
@@ -132,5 +134,31 @@ test "a return visit that has begun fixes the vacation's length" with test_tabs 
       and tab.is_visible("Remainder: you give 1 milking more than bo.")
     tab.click("Send these dates")
     expect terms_of(bo, id).request?.plan == plan_of("07-14", "07-20", "03-02")
+  })
+}
+
+test "a vacation that begins while the planner is open is shown as it was agreed" with test_tabs {
+  play(() => {
+    (ann, bo) = (winter_farmer("ann"), summer_farmer("bo"))
+    add_dry(bo, "03-01", "03-31")
+    id = agreed(ann, bo, plan_of("03-02", "03-08"))
+    wait(until_just_before_midnight)
+    tab = ann.open_tab("/exchanges/{id}/dates")
+    tab.type("Last day", "2027-03-05")
+    wait(6m)
+    expect tab.is_disabled("Last day") and tab.value("Last day") == "2027-03-08"
+    expect tab.texts(css(".sum")) == ["7 days × 2 = 14 milkings", "5 days × 3 = 15 milkings"]
+  })
+}
+
+test "other dates aren't offered once both visits have begun" with test_tabs {
+  play(() => {
+    (ann, bo) = (winter_farmer("ann"), summer_farmer("bo"))
+    add_dry(bo, "03-02", "03-03")
+    add_dry(ann, "03-04", "03-31")
+    id = agreed(ann, bo, plan_of("03-02", "03-03", "03-04"))
+    wait(72h)
+    tab = ann.open_tab("/exchanges/{id}")
+    expect tab.is_visible("Under way") and not tab.is_visible("Suggest other dates")
   })
 }
