@@ -162,3 +162,49 @@ test "other dates aren't offered once both visits have begun" with test_tabs {
     expect tab.is_visible("Under way") and not tab.is_visible("Suggest other dates")
   })
 }
+
+// The planner is left open over the night on which the first visit begins, the night on which it
+// ends, or the one on which the second begins.
+test "on any day of an exchange, the dates that the page offers to send are taken" with test_tabs {
+  (vacation_is_first, has_request) = (each(true, false), each(true, false))
+  (days_passed, is_typed_early) = (each(0, 3, 4), each(true, false))
+  (first, last, return_from, return_to) = if vacation_is_first {
+    ("03-02", "03-04", "03-06", "03-08")
+  } else {
+    ("03-06", "03-08", "03-02", "03-04")
+  }
+
+  play(() => {
+    (ann, bo) = (winter_farmer("ann"), summer_farmer("bo"))
+    add_dry(bo, first, last)
+    add_dry(ann, return_from, return_to)
+    id = agreed(ann, bo, plan_of(first, last, return_from))
+    if has_request { ask_for(bo, id, none) }
+    wait(until_just_before_midnight + 24h * days_passed)
+
+    planner = ann.open_tab("/exchanges/{id}/dates")
+    for (field, day) in [("Last day", first), ("Starts on", return_to)] {
+      if is_typed_early and planner.is_enabled(field) { planner.type(field, "2027-{day}") }
+    }
+
+    wait(6m)
+    is_offered = ann.open_tab("/exchanges/{id}").is_visible("Suggest other dates")
+    expect is_offered == (days_passed < 4) and planner.is_visible("Send these dates") == is_offered
+    if not is_offered { return }
+
+    if vacation_is_first {
+      planner.type("Starts on", "2027-12-01")
+    } else {
+      planner.type("First day", "2027-07-01")
+      planner.type("Last day", "2027-07-03")
+    }
+
+    planner.click("Send these dates")
+    expect terms_of(bo, id).request?.plan
+      == if vacation_is_first {
+        plan_of(first, last, "12-01")
+      } else {
+        plan_of("07-01", "07-03", return_from)
+      }
+  })
+}
