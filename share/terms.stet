@@ -27,6 +27,15 @@ pub fn Terms.agreed_visit(self, host: Side) -> Visit? {
   @agreed_plan()?.at(host)
 }
 
+// The hosts of the agreed visits that have begun, and so can no longer change.
+pub fn Terms.begun_at(self, today: Day) -> List<Side> {
+  Side.all.filter(host => @agreed_visit(host)?.has_begun(today) == true)
+}
+
+pub fn Terms.has_visit_to_move(self, today: Day) -> Bool {
+  @is_open(today) and @begun_at(today).size < Side.all.size
+}
+
 pub fn Terms.awaits(self, side: Side) -> Bool { @request?.by == side.other() }
 
 // Whether it's still being discussed, or has a visit that hasn't ended.

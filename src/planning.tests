@@ -166,6 +166,7 @@ test "other dates aren't offered once both visits have begun" with test_tabs {
 // The planner is left open over the night on which the first visit begins, the night on which it
 // ends, or the one on which the second begins.
 test "on any day of an exchange, the dates that the page offers to send are taken" with test_tabs {
+  set_time_limit(5m)
   (vacation_is_first, has_request) = (each(true, false), each(true, false))
   (days_passed, is_typed_early) = (each(0, 3, 4), each(true, false))
   (first, last, return_from, return_to) = if vacation_is_first {

@@ -30,7 +30,7 @@ view ExchangeScreen(id: Text) at "/exchanges/{id}" in Shell {
   <div class="panels">
     <div class="stack">
       if @exchange.terms.request is some(request) and @exchange.terms.is_open(@today) {
-        <RequestCard exchange={@exchange} request={request}/>
+        <RequestCard exchange={@exchange} request={request} today={@today}/>
       }
       if @exchange.terms.status is not :proposed { <Dates exchange={@exchange} today={@today}/> }
       <PartnerHandover handover={@handover}/>
@@ -68,7 +68,7 @@ view Dates(exchange: OwnExchange, today: Day) {
     </h2>
     <Visits plan={@terms.plan} side={exchange.side} partner={exchange.partner.farmer}/>
     <Balance plan={@terms.plan} side={exchange.side} partner={exchange.partner.farmer}/>
-    if @terms.is_open(today) and @terms.request is none {
+    if @terms.has_visit_to_move(today) and @terms.request is none {
       <div class="row">
         <a class="button" href="/exchanges/{exchange.id}/dates">
           {translate("Suggest other dates")}

@@ -49,6 +49,7 @@ view OtherDatesScreen(id: Text) at "/exchanges/{id}/dates" in Shell {
   live openings = await Server.matching.room_to_move(id)
   live today = await Server.calendar.current_day()
   live decision = calls.deciding_on(@exchange.terms)
+  live begun = @exchange.terms.begun_at(@today)
   live requested = if @exchange.obstacle is none { @exchange.terms.request?.plan } else { none }
 
   <title>{translate("Suggest other dates")}</title>
@@ -58,15 +59,19 @@ view OtherDatesScreen(id: Text) at "/exchanges/{id}/dates" in Shell {
     </hgroup>
     <a class="button" href="/exchanges/{id}">{translate("Back to the exchange")}</a>
   </header>
-  if Side.all.any(host => @openings.at(host).windows.is_empty()) {
+  if not @exchange.terms.has_visit_to_move(@today) {
+    <p class="empty">{translate("A visit that has begun can't be changed.")}</p>
+  } else if Side.all.any(host => @openings.at(host).windows.is_empty()) {
     <p class="empty">{translate("No dates suit you both")}</p>
   } else {
+    // If a visit begins while this is open, it starts over, so that it shows the agreed dates.
     <Planner
+      key={@begun.size}
       start={@requested else @exchange.terms.plan}
       openings={@openings}
       side={@exchange.side}
       partner={@exchange.partner.farmer}
-      begun={Side.all.filter(host => @exchange.terms.agreed_visit(host)?.has_begun(@today) == true)}
+      begun={@begun}
       on.send={
         await Server.exchanges.ask(id, @decision.seen, value)
         router.push("/exchanges/{id}")

@@ -2,6 +2,7 @@
 import calls
 import messages { translate }
 import widgets/dialog
+import ../../share/periods { Day }
 import ../../share/terms { Request }
 import ../../src/exchanges { OwnExchange }
 import ./plan_views { Balance, Visits }
@@ -30,7 +31,7 @@ pub fn headline(exchange: OwnExchange, request: Request) -> Text {
   }
 }
 
-pub view RequestCard(exchange: OwnExchange, request: Request) {
+pub view RequestCard(exchange: OwnExchange, request: Request, today: Day) {
   live partner = exchange.partner.farmer
   live agreed = exchange.terms.agreed_plan()
 
@@ -48,11 +49,11 @@ pub view RequestCard(exchange: OwnExchange, request: Request) {
     if @agreed is not none {
       <p class="muted">{translate("The agreed dates stand unless you both accept this.")}</p>
     }
-    <Answers exchange={exchange}/>
+    <Answers exchange={exchange} today={today}/>
   </div>
 }
 
-view Answers(exchange: OwnExchange) {
+view Answers(exchange: OwnExchange, today: Day) {
   live decision = calls.deciding_on(exchange.terms)
 
   <div class="row">
@@ -83,6 +84,8 @@ view Answers(exchange: OwnExchange) {
         {translate("Withdraw")}
       </button>
     }
-    <a class="button" href="/exchanges/{exchange.id}/dates">{translate("Suggest other dates")}</a>
+    if exchange.terms.has_visit_to_move(today) {
+      <a class="button" href="/exchanges/{exchange.id}/dates">{translate("Suggest other dates")}</a>
+    }
   </div>
 }
