@@ -1,0 +1,1 @@
+// How much one farmer may send in a day.
