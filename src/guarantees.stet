@@ -76,6 +76,26 @@ pub spec fn dry_periods_are_apart(db: State) -> Bool {
   }
 }
 
+// A change that adds to a thread either closes a request, or is one of the hundred that its farmer
+// may make in a day. Each step adds to a thread, so this limits the exchanges too.
+pub spec fn nobody_is_flooded(before: State, after: State, user_id: Str, today: Int) -> Bool {
+  (every id: Text { sent_on(before, id, today) <= sent_on(after, id, today) })
+    and every key: (Text, Text) {
+      if before.threads.row(key) is none and after.threads.row(key) is not none {
+        closes_request(before.exchanges.row(key.0), after.exchanges.row(key.0))
+          or sent_on(before, user_id, today) < sent_on(after, user_id, today) <= 100
+      }
+    }
+}
+
+spec fn closes_request(before: Exchange?, after: Exchange?) -> Bool {
+  before?.terms.request is not none and after?.terms.request is none
+}
+
+pub spec fn sent_on(db: State, farmer_id: Str, day: Int) -> Int {
+  if db.tallies.row(farmer_id) is some(tally) and tally.day == day { tally.count } else { 0 }
+}
+
 pub proof fn hold_on_a_new_server(today: Int) {
   claim every_visit_is_sound(State {}, today) and nobody_is_booked_twice(State {})
   claim farmers_take_turns(State {}) and dry_periods_are_apart(State {})

@@ -5,7 +5,7 @@ import server/private_rows { Private }
 import server/saved_state
 import server/store
 import ../share/handover { Handover }
-import ../share/periods { Period }
+import ../share/periods { Day, Period }
 import ../share/plans { Plan, Side }
 import ../share/profile { Profile }
 import ../share/terms { Terms }
@@ -16,6 +16,7 @@ import ./fair_dates { are_negotiating }
 import ./farm_rules
 import ./guarantees {
   dry_periods_are_apart, every_visit_is_sound, farmers_take_turns, nobody_is_booked_twice,
+  nobody_is_flooded,
 }
 import ./roles { Role }
 import ./thread_rules
@@ -66,6 +67,9 @@ pub type Message = Text
 pub type Event = wrote(Message) | asked(Plan?) | accepted | declined | withdrew
 pub data Entry { by: Side, at: Moment, event: Event }
 
+// How many requests and messages a farmer sent, on the last day that they sent any.
+pub data Tally { day: Day, count: Size }
+
 pub type State {
   // By user id. Show these to others, and not email addresses.
   pub names: store.Table<Text, UserName> = store.Table(),
@@ -75,6 +79,7 @@ pub type State {
 
   // By the ids of the exchange and of the entry. The exchange is the owner.
   pub threads: store.Table<(Text, Text), Private<Entry>> = store.Table(),
+  pub tallies: store.Table<Text, Tally> = store.Table(),  // by user id
 }
 
 pub State is store.Tables
@@ -139,7 +144,7 @@ pub State is saved_state.Stored {
   // nothing is saved. To add a rule, copy one of these, and test it in state.tests.
   fn rules(before: State, after: State, edit tx: saved_state.Tx) {
     // A new table won't compile until it's listed here. Give it a rule, or write `name: _`.
-    State { names, farms, handovers, exchanges, threads } = after
+    State { names, farms, handovers, exchanges, threads, tallies: _ } = after
 
     only_own_name = names.all_changes(before.names, (member_id, _, _) => member_id == tx.user_id)
     tx.guard_rule(
@@ -236,6 +241,8 @@ pub State is saved_state.Stored {
       proved require if every_visit_is_sound(before, today) and farmers_take_turns(before) {
         farmers_take_turns(after)
       }
+
+      proved require nobody_is_flooded(before, after, tx.user_id, today)
     }
   }
 }
