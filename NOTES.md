@@ -35,6 +35,7 @@
 - A dry period lasts at most a year, and ends between today and two years from now. A farm can have twelve that haven't ended, and those can't overlap or touch. One that has ended is hidden and stands in the way of nothing. Changing them needs no new approval.
 - A proposal reserves no days, and is checked again when it's accepted. Two farms have one open proposal at a time.
 - An exchange has one open request at a time. Asking for other dates replaces it, whoever made it.
+- A farmer can send a hundred proposals, requests and messages a day, in all. Accepting, declining and withdrawing don't count, and are never held back.
 - Once a visit has begun, the exchange can't be called off, but its other visit can still be moved, at a length that still balances.
 - A farm that's sent back, or whose farmer is disabled, is no longer offered to others, and its agreed exchanges stand. Its partners are shown that it isn't approved, but not why. If the farmer is enabled again, the farm waits for approval.
 - Farms are in metropolitan France. Distances are straight lines between the departments' prefectures, to the nearest 10 km.

@@ -24,13 +24,14 @@ The proofs trust Stet's store, take today's date as given, and say nothing of a 
 - Only its farmer edits a farm or its handover notes. Only an adviser approves a farm, never their own, and it doesn't stay approved if its name, place, parlors or milkings per day change.
 - Two different dry periods of a farm never overlap or touch.
 - Nothing in a thread is ever edited or removed. Only the exchange's two farmers add to it, each in their own name and at the true time. Every change to an exchange adds an entry, but that it names the right step is only tested.
+- Apart from accepting, declining and withdrawing, a farmer can take a step or write a message only a hundred times a day.
 
 **Sizing.** The return visit is the closest whole number of days. The remainder is the true difference in milkings, and less than one day of the return visit. A plan that's sent to the server is checked against that size at run time, on every call.
 
 **Finding pairs.** Dates are *fair* if they balance, both farms are approved, and each visit starts after today, suits both herds and the parlor, and clashes with nothing that either farmer has agreed.
 - A farmer whose farm is approved is sent every other approved farm, and no others. One is a match exactly when they have fair dates to propose to it. NOTES.md has the rare case in which only the other farmer has any.
 - The dates that a match offers are exactly the fair ones. Its suggested dates are fair, and its days off are the longest fair vacation that the reader can propose.
-- A proposal is refused exactly when its dates aren't fair or the two farms already have one open. While its dates stay fair, the farmer who was asked can accept it, and it's agreed as they saw it.
+- A proposal is refused exactly when its dates aren't fair, the two farms already have one open, or its farmer has used up the day's hundred. While its dates stay fair, the farmer who was asked can accept it, and it's agreed as they saw it.
 - The dates that are offered for a move are exactly the fair ones too, as long as neither visit has begun.
 - The days on which a farm is free are only worked out for two approved farms.
 

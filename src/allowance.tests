@@ -1,6 +1,10 @@
-import server/scenarios { TestClient, checkpoint, wait }
+import tasks
+import server/scenarios { TestClient, checkpoint, kill, start, wait }
+import ./calendar { until_just_before_midnight }
 import ./exchanges
-import ./fixtures { agreed, ask_for, plan_of, proposed, seen_by, summer_farmer, winter_farmer }
+import ./fixtures {
+  agreed, ask_for, plan_of, proposed, say_yes, seen_by, summer_farmer, winter_farmer,
+}
 import ./main { play }
 import ./threads
 
@@ -37,5 +41,47 @@ test "one farmer can't flood another with proposals, requests or messages" {
 
     wait(5m)
     expect since.outgoing_calls("MAIL bo@example.com").size == mails
+  })
+}
+
+test "a farmer who has sent all that they may can still answer, and starts afresh at midnight" {
+  set_time_limit(5m)
+  play(() => {
+    (ann, bo) = (winter_farmer("ann"), summer_farmer("bo"))
+    id = agreed(ann, bo)
+
+    // A refusal costs nothing, and of three messages that race for the last place, one gets it.
+    expect proposed(ann, bo) fails e and e.message.contains("another visit")
+    for _ in 0..98 { pester(ann, bo, id, :messages) }
+    replies = tasks.map_index(3, i => ann.post_call(Server.threads.write(id, "Message {i}")))
+    expect replies.map(reply => reply.status()).sorted() == [200, 400, 400]
+
+    ask_for(bo, id, none)
+    ann.send(Server.exchanges.decline(id, seen_by(ann, id)))
+    ask_for(bo, id, plan_of("08-01", "08-07"))
+    say_yes(ann, id)
+
+    kill()
+    start([])
+    wait(until_just_before_midnight)
+    expect pester(ann, bo, id, :messages) fails e and e.message == too_many
+    wait(6m)
+    pester(ann, bo, id, :messages)
+  })
+}
+
+test "in one day, a farmer can ask twenty farms, suggest other dates to each, and write to each" {
+  set_time_limit(5m)
+  play(() => {
+    ann = winter_farmer("ann")
+    for i in 0..20 {
+      id = proposed(ann, summer_farmer("farmer-{i}"))
+      ask_for(ann, id, plan_of("08-01", "08-07"))
+      for message in ["Hello", "Is there a bed?", "Thank you"] {
+        ann.send(Server.threads.write(id, message))
+      }
+    }
+
+    expect ann.send(Server.exchanges.mine()).size == 20
   })
 }

@@ -9,6 +9,8 @@ pub fn date(text: Str) -> time.Date {
 pub fn day(text: Str) -> Day { date(text).day_number() }
 pub fn period(first: Str, last: Str) -> Period { Period { first: day(first), last: day(last) } }
 
+pub const until_just_before_midnight = 13h + 55m  // in Paris, from a scene's start
+
 fn today_at(moment: Str) -> Day { today(time.parse(moment) else panic("not a time")) }
 
 test "the day changes at midnight in Paris, in winter and in summer" {

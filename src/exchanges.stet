@@ -5,11 +5,12 @@ import ../share/periods { Day }
 import ../share/plans { Plan, Side }
 import ../share/terms { Request, Status, Terms }
 import ./access
+import ./allowance
 import ./booking
 import ./calendar
 import ./fair_dates { are_negotiating, is_fair }
 import ./farms { FarmCard }
-import ./guarantees { dry_periods_are_apart }
+import ./guarantees { dry_periods_are_apart, sent_on }
 import ./state { Exchange, State }
 import ./threads
 
@@ -56,7 +57,8 @@ export mutation propose(edit db: State, edit tx: Tx, partner_id: Text, plan: Pla
   claim if dry_periods_are_apart(old db) {
     succeeds
       == (is_fair(old db, tx.user_id, partner_id, plan, calendar.today(tx.now), none)
-        and not are_negotiating(old db, tx.user_id, partner_id))
+        and not are_negotiating(old db, tx.user_id, partner_id)
+        and sent_on(old db, tx.user_id, calendar.today(tx.now)) < 100)
   }
 
   _ = access.pair(db, tx.user_id, partner_id)
@@ -68,6 +70,7 @@ export mutation propose(edit db: State, edit tx: Tx, partner_id: Text, plan: Pla
   proposal = Terms { status: :proposed, plan, request: Request { by: :proposer, plan } }
   exchange = Exchange { proposer_id: tx.user_id, partner_id, terms: proposal }
   check_plan(db, tx, id, exchange, plan, :proposer)
+  allowance.spend(edit db, tx)
   db.exchanges.insert(id, exchange)
   threads.record(edit db, edit tx, id, :asked(plan))
   id
@@ -84,6 +87,7 @@ export mutation ask(edit db: State, edit tx: Tx, id: Text, seen: Seen<Terms>, wa
   var asking = Terms { ..exchange.terms, request: Request { by: side, plan: wanted } }
   if asking.status is :proposed and wanted is some(plan) { asking.plan = plan }
   check_plan(db, tx, id, exchange, wanted, side)
+  allowance.spend(edit db, tx)
   db.exchanges.put(id, Exchange { ..exchange, terms: asking })
   threads.record(edit db, edit tx, id, :asked(wanted))
 }

@@ -1,14 +1,13 @@
 // Choosing dates through the page.
 import test_tabs { css }
 import server/scenarios { wait }
+import ./calendar { until_just_before_midnight }
 import ./dry_periods { add_dry }
 import ./exchanges
 import ./fixtures { agreed, ask_for, plan_of, summer_farmer, terms_of, winter_farmer }
 import ./main { play }
 
 with scenarios
-
-const until_just_before_midnight = 13h + 55m  // in Paris, from a scene's start
 
 test "a farmer picks a vacation on the calendar, and the return visit is sized" with test_tabs {
   play(() => {

@@ -407,6 +407,7 @@
   "text: You need an invitation to join.": "Il faut une invitation pour s’inscrire.",
   "text: You sign in with your organization's account, so you can't add another way to sign in.": "Vous vous connectez avec le compte de votre organisation, et ne pouvez pas ajouter d’autre moyen de connexion.",
   "text: You've already been invited. To choose a password, open the link in your invitation. If that's lost or has expired, ask to be invited again.": "Vous avez déjà reçu une invitation. Ouvrez son lien pour choisir un mot de passe. S’il est perdu ou a expiré, demandez une nouvelle invitation.",
+  "text: You've sent 100 requests and messages today. You can send more tomorrow.": "Vous avez envoyé 100 demandes et messages aujourd’hui. Vous pourrez en envoyer d’autres demain.",
   "text: Your account has been created. Please sign in.": "Votre compte a été créé. Veuillez vous connecter.",
   "text: Your farm hasn't been sent back.": "Votre fiche ne vous a pas été renvoyée.",
   "text: Your own herd is dry for some of your vacation.": "Votre propre troupeau est tari pendant une partie de vos vacances.",
