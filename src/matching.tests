@@ -165,3 +165,12 @@ test "the page shows each match, and says why the other farms aren't" with test_
     expect tab.texts(css("td:nth-child(4)")) == ["Same department", "About 110 km"]
   })
 }
+
+test "a match's dry dates can be read with the keyboard" with test_tabs {
+  play(() => {
+    (_, tab) = (summer_farmer("bo"), winter_farmer("ann").open_tab("/partners"))
+    tab.press_in("Propose dates", "shift+tab")
+    wait(1s)
+    expect tab.texts(css("[role=tooltip]")) == ["Herd dry · Jul 1 – Aug 31, 2027"]
+  })
+}
