@@ -1,0 +1,37 @@
+// What the markup check can't see of using the page without a mouse.
+import test_tabs { css }
+import server/scenarios
+import ./account { signed_in }
+import ./farms { own_farm }
+import ./fixtures { agreed, summer_farmer, winter_farmer }
+import ./main { play }
+
+// The mark for today is let off, since its tooltip has no date.
+const out_of_reach = "[data-tip]:not(a, button, [tabindex='0'], .strip > i)"
+
+test "on each screen, the keyboard can reach whatever has a tooltip" with scenarios, test_tabs {
+  play(() => {
+    (ann, bo) = (winter_farmer("ann"), summer_farmer("bo"))
+    (exchange, other) = ("/exchanges/{agreed(ann, bo)}", own_farm(bo).id)
+    (farmer, office) = (ann.open_tab("/"), signed_in("admin").open_tab("/farms"))
+    farmers_screens: List<Text> = [
+      "/",
+      "/farm",
+      "/farm?tab=dry",
+      "/partners",
+      "/partners/{other}",
+      exchange,
+      "{exchange}/dates",
+    ]
+    for path in farmers_screens {
+      farmer.visit(path)
+      expect (path, farmer.count(css(out_of_reach))) == (path, 0)
+    }
+
+    advisers_screens: List<Text> = ["/farms", "/farms/{other}", "/overview", "/people"]
+    for path in advisers_screens {
+      office.visit(path)
+      expect (path, office.count(css(out_of_reach))) == (path, 0)
+    }
+  })
+}
