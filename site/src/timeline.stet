@@ -57,6 +57,7 @@ view BarOnStrip(bar: Bar, start: Day, length: Int) {
   <span
     class="bar {bar.kind.name}"
     role="img"
+    tabindex="0"
     aria-label={@description}
     data-tip={@description}
     style.left="{percent(@first - start, length)}%"
