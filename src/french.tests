@@ -118,3 +118,15 @@ test "both farmers read in French how an exchange ended, and can't take it up ag
     }
   })
 }
+
+test "the buttons for an invitation are named in French" with test_tabs {
+  play(() => {
+    office = Language.fr.open(signed_in("admin"), "/people")
+    office.type("Son nom", "Flo")
+    office.type("Son e-mail", "flo@example.com")
+    office.click("Inviter")
+    expect office.is_visible("Désactiver flo@example.com")
+    office.click("Supprimer flo@example.com")
+    expect office.count(css("main li")) == 1
+  })
+}
