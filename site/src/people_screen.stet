@@ -87,7 +87,7 @@ view PersonRow(person: Person, is_admin: Bool) {
       if person.is_invited {
         <button
           class="ghost small"
-          aria-label="Delete {person.email}"
+          aria-label="{translate("Delete")} {person.email}"
           on.click={await Server.people.withdraw(person.id)}
         >
           {translate("Delete")}
