@@ -1,14 +1,21 @@
 # Notes
 
 ## Open questions
-- **Can one farmer get out of an agreed exchange alone?** The brief only speaks of moving a visit. Calling one off would get round that, so it takes both farmers too, and an adviser can't overrule them. If a herd kids early, its farmer has to ask their partner before they can shorten the dry period.
+The first three can leave a herd unmilked or a farmer stuck, so they need an answer before release.
+
+- **Who can end an agreed exchange when one farmer can't or won't answer?** Nobody can. The brief only speaks of moving a visit, but calling one off would get round that, so it takes both farmers too. If a farmer is disabled, their partner gets no email, and can't move the exchange, call it off, offer those days to someone else or take them out of their dry period. The page tells them to ask their adviser, who can only enable the account again. An adviser could be allowed to call an exchange off.
+- **What if a herd kids early?** Its farmer can't shorten the dry period until their partner agrees to move the visit. Once that visit has begun, not even both farmers can cut it short, though the refusal still says to move it or call it off. Both together could be allowed to end it early, with the milkings that are left shown as a remainder.
+- **Should a farmer who's sent back still read their partner's address and instructions?** They do, since the exchange stands, and those may say where the keys are. The partner gets a warning on the page, but no email. The notes could be hidden until the farm is approved again.
+- **May a host change their farm under an agreed visit?** They may, if its dates, milkings and parlor still suit. So the farm can move to another department, or grow from 120 goats to 2,000, without the helper's consent. The helper is only warned while it waits for approval, which a larger herd doesn't need. Such edits could be refused until the visit is over.
+- **Should an ended exchange still join its two farmers?** It does. After a declined proposal, either can go on writing to the other and seeing their farm and dry dates, even without an approved farm. Only disabling their account stops that. The thread could close with the exchange.
+- **Is a hundred requests and messages a day enough for one farmer?** The brief sets no limit, but without one a farmer could flood another. It still lets them cause about 200 emails a day, until an adviser disables them.
 - **What if a farmer doesn't turn up?** Nothing records that. A visit counts as done once its last day has passed.
 - **Is a remainder paid back?** It's shown, and added up for each farmer, but it doesn't change the size of a later exchange.
-- **Should a match count dates that only the other farmer can propose?** Matches and "Up to N days off" count only what the reader can propose, since the proposer's vacation sets the size. So if two farms have one free day each, and milk once and three times a day, only the first is shown a match. A partner's proposal can also give a farmer a day more than their own N.
+- **Should a match count dates that only the other farmer can propose?** Matches and "Up to N days off" count only what the reader can propose, since the proposer's vacation sets the size. So a farmer who milks more often than the other, and has only a day or two free in a row, may be told that no dates suit while the other is shown a match. A partner's proposal can also give a farmer a day more than their own N.
 
 ## Who may see and do what
 - **A visitor** can sign in, or join as a farmer. They see nothing else.
-- **A farmer** has one farm, which only they can edit. Once it's approved, they see the other approved farms, with their dry dates and the days that are still free for an exchange, and can propose one. They see only their own exchanges, and can always see the other farm in each.
+- **A farmer** has one farm, which only they can edit. Once it's approved, they see the other approved farms, with their dry dates and the days that are still free for an exchange, and can propose one. They see only their own exchanges, and can always see the other farm in each, but its free days only while both farms are approved.
 - **An adviser** sees every farm and the dates of every exchange, approves a farm or sends it back, and invites or disables farmers. They can't change an exchange. They may have a farm too.
 - **An admin** is an adviser who also gives out roles.
 

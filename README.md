@@ -24,16 +24,16 @@ The proofs trust Stet's store, take today's date as given, and say nothing of a 
 - Only its farmer edits a farm or its handover notes. Only an adviser approves a farm, never their own, and it doesn't stay approved if its name, place, parlors or milkings per day change.
 - Two different dry periods of a farm never overlap or touch.
 - Nothing in a thread is ever edited or removed. Only the exchange's two farmers add to it, each in their own name and at the true time. Every change to an exchange adds an entry, but that it names the right step is only tested.
-- Apart from accepting, declining and withdrawing, a farmer can take a step or write a message only a hundred times a day.
+- A farmer can take a step or write a message only a hundred times a day, not counting the steps that close a request.
 
 **Sizing.** The return visit is the closest whole number of days. The remainder is the true difference in milkings, and less than one day of the return visit. A plan that's sent to the server is checked against that size at run time, on every call.
 
 **Finding pairs.** Dates are *fair* if they balance, both farms are approved, and each visit starts after today, suits both herds and the parlor, and clashes with nothing that either farmer has agreed.
 - A farmer whose farm is approved is sent every other approved farm, and no others. One is a match exactly when they have fair dates to propose to it. NOTES.md has the rare case in which only the other farmer has any.
 - The dates that a match offers are exactly the fair ones. Its suggested dates are fair, and its days off are the longest fair vacation that the reader can propose.
-- A proposal is refused exactly when its dates aren't fair, the two farms already have one open, or its farmer has used up the day's hundred. While its dates stay fair, the farmer who was asked can accept it, and it's agreed as they saw it.
-- The dates that are offered for a move are exactly the fair ones too, as long as neither visit has begun.
-- The days on which a farm is free are only worked out for two approved farms.
+- A proposal is refused exactly when its dates aren't fair, the two farms already have one open, or its farmer has already sent a hundred requests and messages that day. While its dates stay fair, the farmer who was asked can accept it, and it's agreed as they saw it.
+- As long as neither visit has begun, either farmer is offered exactly the fair dates for a move.
+- The free days that a match or a move offers are only worked out for two approved farms.
 
 These stop at what the server's functions and those in share/ return. That the page shows it is only tested.
 
@@ -43,11 +43,11 @@ These stop at what the server's functions and those in share/ return. That the p
 - That fair requests succeed, apart from making and accepting a proposal. That each refusal, and each farm that isn't a match, gives the right reason.
 - Moving one visit once the other has begun.
 - Distances, and the order of the matches. The prefectures' positions are approximate, and only a few distances are tested.
-- Today's date in Paris, and the other limits on dry periods.
+- Today's date in Paris, the other limits on dry periods, and that one which is over gets in nobody's way.
 - Who can see an exchange, or a farm outside the list of partners.
 - That no route gives away notes, messages, an email address or why a farm was sent back. Timing isn't tested.
 - Stale screens, people acting at once, lost replies, restarts and email.
-- Everything on the page. Whose visit is whose, the remainder and the totals are read back from both farmers' sides, in both languages. French scenes go from registering a farm to ending an exchange, but leave out signing in, accounts, handover notes and sending a farm back. test/french.sh fails if the build finds a sentence with no French. No test can tell whether the French is good.
+- Everything on the page. Whose visit is whose, the remainder and the totals are read back from both farmers' sides, in both languages. French scenes go from registering a farm to ending an exchange, but leave out signing in, most of accounts, handover notes and sending a farm back. test/french.sh fails if a sentence that's marked for translation has no French, but can't see one that isn't marked. No test can tell whether the French is good.
 
 ## Finding your way
 - share/ has what the page and the server both use. Start with plans.stet, which sizes the return visit.
