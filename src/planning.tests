@@ -166,7 +166,7 @@ test "other dates aren't offered once both visits have begun" with test_tabs {
 // ends, or the one on which the second begins.
 test "on any day of an exchange, the dates that the page offers to send are taken" with test_tabs {
   set_time_limit(5m)
-  (vacation_is_first, has_request) = (each(true, false), each(true, false))
+  (vacation_is_first, request) = (each(true, false), each("none", "call off", "move both"))
   (days_passed, is_typed_early) = (each(0, 3, 4), each(true, false))
   (first, last, return_from, return_to) = if vacation_is_first {
     ("03-02", "03-04", "03-06", "03-08")
@@ -179,7 +179,8 @@ test "on any day of an exchange, the dates that the page offers to send are take
     add_dry(bo, first, last)
     add_dry(ann, return_from, return_to)
     id = agreed(ann, bo, plan_of(first, last, return_from))
-    if has_request { ask_for(bo, id, none) }
+    if request == "call off" { ask_for(bo, id, none) }
+    if request == "move both" { ask_for(bo, id, plan_of("08-01", "08-03", "12-20")) }
     wait(until_just_before_midnight + 24h * days_passed)
 
     planner = ann.open_tab("/exchanges/{id}/dates")
