@@ -1,9 +1,10 @@
 // The farmers and the steps that the tests of exchanges share.
 import calls { Seen }
-import server/scenarios { TestClient }
+import server/scenarios { TestClient, checkpoint, move_clock }
 import ../share/plans { Plan, Visit }
 import ../share/profile { Profile }
 import ../share/terms { Terms }
+import ./account { signed_in }
 import ./calendar { day, period }
 import ./dry_periods { add_dry }
 import ./exchanges
@@ -77,4 +78,11 @@ pub fn say_yes(farmer: TestClient, id: Str) {
 
 pub fn ask_for(farmer: TestClient, id: Str, wanted: Plan?) {
   farmer.send(Server.exchanges.ask(id, seen_by(farmer, id), wanted))
+}
+
+// Goes forward to a day, and signs Ann and Bo in again, since a session only lasts a month.
+pub fn ann_and_bo_on(date: Str) -> (TestClient, TestClient) {
+  now = Moment.epoch() + Duration.from_ms(checkpoint().at)
+  move_clock(24h * (day(date) - calendar.today(now)))
+  (signed_in("ann"), signed_in("bo"))
 }
