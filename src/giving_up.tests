@@ -3,7 +3,7 @@ import test_tabs { css }
 import server/scenarios { wait }
 import ./calendar { date, period }
 import ./dry_periods
-import ./fixtures { agreed, ann_and_bo_on, summer_farmer, winter_farmer }
+import ./fixtures { agreed, ann_and_bo_on, summer_farmer, summer_plan_of, winter_farmer }
 import ./main { play }
 
 with scenarios
@@ -40,4 +40,43 @@ test "after the first visit, the two farmers can drop the second" with test_tabs
     expect bos.is_visible("Completed")
     ann.send(Server.dry_periods.remove(period("11-01", "12-31")))
   })
+}
+
+// The days are before, at the start of, in and at the end of each visit.
+test "on any day, two farmers who agree can be free of each other by tomorrow" with test_tabs {
+  set_time_limit(5m)
+  (today, tomorrow) = each(
+    ("07-09", "07-10"),
+    ("07-10", "07-11"),
+    ("07-15", "07-16"),
+    ("07-16", "07-17"),
+    ("11-07", "11-08"),
+    ("11-08", "11-09"),
+    ("11-11", "11-12"),
+    ("11-12", "11-13"),
+  )
+  is_anns_proposal = each(true, false)
+  play(() => {
+    address = "/exchanges/{usual_exchange(is_anns_proposal)}"
+    (ann, bo) = ann_and_bo_on(today)
+    for _ in 0..2 {
+      asking = ann.open_tab(address)
+      button = asking.texts(css(".dates button")).first() else break
+      asking.click(button)
+      asking.click("Ask")
+      bo.open_tab(address).click("Accept")
+    }
+
+    (ann_next_day, bo_next_day) = ann_and_bo_on(tomorrow)
+    expect ann_next_day.open_tab("/").texts(css("section h2")) == ["Earlier exchanges"]
+    ann_next_day.send(Server.dry_periods.remove(period("11-01", "12-31")))
+    bo_next_day.send(Server.dry_periods.remove(period("07-01", "08-31")))
+  })
+}
+
+// Either way, Bo milks for Ann on July 10–16, and she for him on November 8–12.
+fn usual_exchange(is_anns_proposal: Bool) -> Text {
+  (ann, bo) = (winter_farmer("ann"), summer_farmer("bo"))
+  if is_anns_proposal { return agreed(ann, bo) }
+  agreed(bo, ann, summer_plan_of("11-08", "11-12", "07-10"))
 }
