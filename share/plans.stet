@@ -28,7 +28,7 @@ pub fn Visit.has_begun(self, today: Day) -> Bool {
 pub fn Visit.is_over(self, today: Day) -> Bool { @period.last < today }
 
 // The visit to the proposer's farm is the vacation that they asked for, and the one to the
-// partner's is the return visit. A plan that doesn't balance can't be made, sent or saved.
+// partner's is the return visit. A plan that doesn't balance can't be made or sent.
 pub data Plan { at_proposer: Visit, at_partner: Visit }
   where at_partner.period.days() == return_days(at_proposer, at_partner.milkings_per_day),
     "The two visits don't balance."
@@ -58,33 +58,4 @@ pub fn sized(at_proposer: Visit, return_from: Day, milkings_per_day: MilkingsPer
   last = return_from + return_days(at_proposer, milkings_per_day) - 1
   period = try periods.between(return_from, last)
   Plan { at_proposer, at_partner: Visit { period, milkings_per_day } }
-}
-
-// The visit to this farmer's farm, which is their vacation.
-pub fn Plan.at(self, host: Side) -> Visit {
-  if host is :proposer { @at_proposer } else { @at_partner }
-}
-
-// How many more milkings this farmer gives than they get. It's negative if they get more.
-pub fn Plan.remainder(self, side: Side) -> Int {
-  claim result
-    == (@at_partner.milkings() - @at_proposer.milkings()) * (if side is :proposer { 1 } else { -1 })
-
-  // Nobody is short by as much as a day of the return visit, so never by more than two milkings.
-  claim -@at_partner.milkings_per_day < result < @at_partner.milkings_per_day
-
-  @at(side.other()).milkings() - @at(side).milkings()
-}
-
-pub fn Plan.has_begun(self, today: Day) -> Bool {
-  @at_proposer.has_begun(today) or @at_partner.has_begun(today)
-}
-
-pub fn Plan.is_over(self, today: Day) -> Bool {
-  @at_proposer.is_over(today) and @at_partner.is_over(today)
-}
-
-// Whether either visit has a day in this period.
-pub fn Plan.overlaps(self, period: Period) -> Bool {
-  @at_proposer.period.overlaps(period) or @at_partner.period.overlaps(period)
 }

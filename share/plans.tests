@@ -1,3 +1,5 @@
+import ./schedules
+
 fn plan_for(days: Int, proposer_milks: MilkingsPerDay, partner_milks: MilkingsPerDay) -> Plan {
   vacation = Visit { period: Period { first: 1, last: days }, milkings_per_day: proposer_milks }
   sized(vacation, 100, partner_milks) else panic("day 100 is in the calendar")
@@ -6,7 +8,7 @@ fn plan_for(days: Int, proposer_milks: MilkingsPerDay, partner_milks: MilkingsPe
 // The length of the return visit, and how many extra milkings the proposer gives.
 fn outcome(days: Int, proposer_milks: MilkingsPerDay, partner_milks: MilkingsPerDay) -> (Int, Int) {
   plan = plan_for(days, proposer_milks, partner_milks)
-  (plan.at_partner.period.days(), plan.remainder(:proposer))
+  (plan.at_partner.period.days(), schedules.of(plan).remainder(:proposer))
 }
 
 test "the return visit matches in milkings, and not in days" {

@@ -1,17 +1,18 @@
 // Where an exchange stands between its two farmers.
 import ./periods { Day }
-import ./plans { Plan, Side, Visit }
+import ./plans { Side, Visit }
+import ./schedules { Schedule }
 
 pub type Status = proposed | agreed | declined | withdrawn | called_off
 
 // What one farmer has asked for, and the other hasn't answered. With no plan, it's a request to
 // call the exchange off.
-pub data Request { by: Side, plan: Plan? }
+pub data Request { by: Side, plan: Schedule? }
 
 // `plan` is the one that was last agreed, or else the one that was last proposed.
-pub data Terms { status: Status, plan: Plan, request: Request? = none }
+pub data Terms { status: Status, plan: Schedule, request: Request? = none }
 
-pub fn Terms.agreed_plan(self) -> Plan? {
+pub fn Terms.agreed_plan(self) -> Schedule? {
   claim result == (if @status == :agreed { some(@plan) } else { none })
 
   if @status is :agreed { @plan } else { none }
@@ -19,9 +20,9 @@ pub fn Terms.agreed_plan(self) -> Plan? {
 
 pub fn Terms.agreed_visit(self, host: Side) -> Visit? {
   // The rules and the code both call this, so only these claims would notice a mistake in it.
-  claim (result is none) == (@status != :agreed)
-  claim if result is some(visit) {
-    visit == (if host == :proposer { @plan.at_proposer } else { @plan.at_partner })
+  claim if @status != :agreed { result is none }
+  claim if @status == :agreed {
+    result == (if host == :proposer { @plan.at_proposer } else { @plan.at_partner })
   }
 
   @agreed_plan()?.at(host)

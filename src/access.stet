@@ -77,8 +77,9 @@ pub fn partner_handover(db: State, user: User, id: Str, today: Day) -> Handover?
       and shared.side_of(user.id) is not none
       and shared.side_of(owner) is not none
       and shared.terms.status == :agreed
-      and today
-        <= max(shared.terms.plan.at_proposer.period.last, shared.terms.plan.at_partner.period.last)
+      and any host: Side {
+        shared.terms.plan.at(host) is some(visit) and today <= visit.period.last
+      }
   }
 
   (found, side) = exchange(db, user.id, id)

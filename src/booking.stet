@@ -1,7 +1,8 @@
 // Whether two farmers can agree to a plan, and if not, how to tell them why.
 import calls { CallError }
 import ../share/periods { Day }
-import ../share/plans { Plan, Side, Visit }
+import ../share/plans { Side, Visit }
+import ../share/schedules { Schedule }
 import ./cover { Obstacle }
 import ./fair_dates { can_visit, is_fair }
 import ./guarantees { dry_periods_are_apart }
@@ -13,13 +14,13 @@ pub fn refusal(
   db: State,
   id: Str,
   exchange: Exchange,
-  wanted: Plan?,
+  wanted: Schedule?,
   reader: Side,
   today: Day,
 ) -> CallError? {
   claim if dry_periods_are_apart(db)
       and exchange.terms.status == :proposed
-      and wanted is some(dates) {
+      and wanted?.as_plan() is some(dates) {
     (result is none)
       == is_fair(db, exchange.proposer_id, exchange.partner_id, dates, today, some(id))
   }
@@ -45,15 +46,18 @@ fn visit_refusal(
   id: Str,
   exchange: Exchange,
   at: Side,
-  visit: Visit,
+  wanted: Visit?,
   reader: Side,
   today: Day,
 ) -> CallError? {
-  claim if dry_periods_are_apart(db) and exchange.terms.status == :proposed {
+  claim if dry_periods_are_apart(db)
+      and exchange.terms.status == :proposed
+      and wanted is some(dates) {
     (result is none)
-      == can_visit(db, exchange.farmer(at.other()), exchange.farmer(at), visit, today, some(id))
+      == can_visit(db, exchange.farmer(at.other()), exchange.farmer(at), dates, today, some(id))
   }
 
+  visit = wanted else return none
   if exchange.terms.agreed_visit(at) is some(agreed) {
     if agreed == visit { return none }
     if agreed.has_begun(today) {

@@ -1,7 +1,7 @@
 // How an exchange may change. `State.rules` asks these about each exchange that a change touches.
 // They're written apart from booking.stet, which they check.
 import ../share/periods { Day }
-import ../share/plans { Side }
+import ../share/plans { Side, Visit }
 import ../share/terms { Status }
 import ./cover
 import ./state { Exchange, State }
@@ -31,9 +31,11 @@ pub fn has_consent(before: Exchange?, after: Exchange?, user_id: Str) -> Bool {
 pub fn only_moves_on(before: Exchange?, after: Exchange?, today: Day) -> Bool {
   status = after?.terms.status else return false
   was = before?.terms else return status is :proposed
-  last_day = max(was.plan.at_proposer.period.last, was.plan.at_partner.period.last)
-  can_become(was.status, status) and (was.status is :proposed or today <= last_day)
+  has_day_left = lasts_until(was.plan.at_proposer, today) or lasts_until(was.plan.at_partner, today)
+  can_become(was.status, status) and (was.status is :proposed or has_day_left)
 }
+
+fn lasts_until(visit: Visit?, day: Day) -> Bool { visit is some(kept) and day <= kept.period.last }
 
 table can_become(before: Status, after: Status) -> Bool {
   :proposed | :proposed or :agreed or :declined or :withdrawn => true

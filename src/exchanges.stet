@@ -3,6 +3,7 @@ import calls { Seen }
 import server/backend { Now, Tx, User }
 import ../share/periods { Day }
 import ../share/plans { Plan, Side }
+import ../share/schedules { Schedule }
 import ../share/terms { Request, Status, Terms }
 import ./access
 import ./allowance
@@ -67,18 +68,24 @@ export mutation propose(edit db: State, edit tx: Tx, partner_id: Text, plan: Pla
   }
 
   id = tx.new_id()
-  proposal = Terms { status: :proposed, plan, request: Request { by: :proposer, plan } }
+  dates = schedules.of(plan)
+  proposal = Terms {
+    status: :proposed,
+    plan: dates,
+    request: Request { by: :proposer, plan: dates },
+  }
+
   exchange = Exchange { proposer_id: tx.user_id, partner_id, terms: proposal }
-  check_plan(db, tx, id, exchange, plan, :proposer)
+  check_plan(db, tx, id, exchange, dates, :proposer)
   allowance.spend(edit db, tx)
   db.exchanges.insert(id, exchange)
-  threads.record(edit db, edit tx, id, :asked(plan))
+  threads.record(edit db, edit tx, id, :asked(dates))
   id
 }
 
 // Asks for other dates, or with no plan, asks to call the exchange off. This replaces any open
 // request, and changes nothing that's agreed.
-export mutation ask(edit db: State, edit tx: Tx, id: Text, seen: Seen<Terms>, wanted: Plan?) {
+export mutation ask(edit db: State, edit tx: Tx, id: Text, seen: Seen<Terms>, wanted: Schedule?) {
   (exchange, side) = as_seen(db, tx, id, seen)
   if wanted == exchange.terms.plan {
     fail calls.invalid("Those are the dates that it already has.")
@@ -100,10 +107,10 @@ export mutation accept(edit db: State, edit tx: Tx, id: Text, seen: Seen<Terms>)
       and was.terms == seen.value
       and was.terms.status == :proposed
       and was.terms.request is some(request)
-      and request.plan is some(dates)
+      and request.plan?.as_plan() is some(dates)
       and tx.user_id == was.farmer(request.by.other())
       and is_fair(old db, was.proposer_id, was.partner_id, dates, calendar.today(tx.now), none) {
-    succeeds and db.exchanges.row(id)?.terms.agreed_plan() == dates
+    succeeds and db.exchanges.row(id)?.terms.agreed_plan() == request.plan
   }
 
   (exchange, side) = as_seen(db, tx, id, seen)
@@ -139,7 +146,7 @@ fn as_seen(db: State, tx: Tx, id: Str, seen: Seen<Terms>) -> (Exchange, Side) {
   (exchange, side)
 }
 
-fn check_plan(db: State, tx: Tx, id: Str, exchange: Exchange, wanted: Plan?, side: Side) {
+fn check_plan(db: State, tx: Tx, id: Str, exchange: Exchange, wanted: Schedule?, side: Side) {
   today = calendar.today(tx.now)
   if booking.refusal(db, id, exchange, wanted, side, today) is some(refusal) { fail refusal }
 }

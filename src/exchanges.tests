@@ -4,7 +4,8 @@ import ./account { signed_in }
 import ./dry_periods { add_dry }
 import ./farms { own_farm }
 import ./fixtures {
-  agreed, ask_for, plan_of, proposed, say_yes, seen_by, summer_farmer, terms_of, winter_farmer,
+  agreed, ask_for, plan_of, proposed, say_yes, schedule_of, seen_by, summer_farmer, terms_of,
+  winter_farmer,
 }
 import ./main { play }
 import ./reviews { get_sent_back }
@@ -26,7 +27,7 @@ test "a proposal is agreed once the other farmer accepts it, and nobody else can
     say_yes(bo, id)
     kill()
     start([])
-    expect terms_of(ann, id) == Terms { status: :agreed, plan: plan_of() }
+    expect terms_of(ann, id) == Terms { status: :agreed, plan: schedule_of() }
     expect say_yes(bo, id) fails e and e.message == "There's no request to answer."
   })
 }
@@ -70,7 +71,7 @@ test "a farmer who answers with other dates has to wait for the proposer" {
     ask_for(bo, id, later)
     expect say_yes(bo, id) fails e and e.kind is :forbidden
     say_yes(ann, id)
-    expect terms_of(bo, id).agreed_plan() == later
+    expect terms_of(bo, id).agreed_plan() == schedules.of(later)
   })
 }
 
@@ -89,7 +90,7 @@ test "agreed dates stand until the other farmer accepts a change" {
 
       ask_for(bo, id, wanted)
       say_yes(ann, id)
-      expect terms_of(bo, id).agreed_plan() == wanted
+      expect terms_of(bo, id).agreed_plan() == wanted.map(schedules.of)
     }
 
     // Calling it off has freed the days.

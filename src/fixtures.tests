@@ -3,6 +3,7 @@ import calls { Seen }
 import server/scenarios { TestClient, checkpoint, move_clock }
 import ../share/plans { Plan, Visit }
 import ../share/profile { Profile }
+import ../share/schedules { Schedule }
 import ../share/terms { Terms }
 import ./account { signed_in }
 import ./calendar { day, period }
@@ -50,6 +51,15 @@ pub fn plan_of(first: Str = "07-10", last: Str = "07-16", return_from: Str = "11
   plans.sized(vacation, day(return_from), 3) else panic("that's in the calendar")
 }
 
+// The same, as an exchange has it.
+pub fn schedule_of(
+  first: Str = "07-10",
+  last: Str = "07-16",
+  return_from: Str = "11-08",
+) -> Schedule {
+  schedules.of(plan_of(first, last, return_from))
+}
+
 // What a summer farmer proposes to a winter one.
 pub fn summer_plan_of(first: Str, last: Str, return_from: Str) -> Plan {
   vacation = Visit { period: period(first, last), milkings_per_day: 3 }
@@ -77,7 +87,7 @@ pub fn say_yes(farmer: TestClient, id: Str) {
 }
 
 pub fn ask_for(farmer: TestClient, id: Str, wanted: Plan?) {
-  farmer.send(Server.exchanges.ask(id, seen_by(farmer, id), wanted))
+  farmer.send(Server.exchanges.ask(id, seen_by(farmer, id), wanted.map(schedules.of)))
 }
 
 // Goes forward to a day, and signs Ann and Bo in again, since a session only lasts a month.

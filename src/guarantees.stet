@@ -1,7 +1,8 @@
 // What must never happen to a farmer, said of all the saved rows at once. These use none of the
 // code's own checks, and `State.rules` proves that every change keeps them true.
 import ../share/periods { Period }
-import ../share/plans { Plan, Visit }
+import ../share/plans { Visit }
+import ../share/schedules { Schedule }
 import ./cover
 import ./state { Exchange, State }
 
@@ -20,7 +21,8 @@ pub spec fn every_visit_is_sound(db: State, today: Int) -> Bool {
   }
 }
 
-spec fn is_sound(db: State, helper_id: Str, host_id: Str, visit: Visit, today: Int) -> Bool {
+spec fn is_sound(db: State, helper_id: Str, host_id: Str, kept: Visit?, today: Int) -> Bool {
+  visit = kept else return true
   visit.period.last < today
     or (db.farms.row(helper_id) is some(helper)
       and db.farms.row(host_id) is some(host)
@@ -31,7 +33,7 @@ spec fn is_sound(db: State, helper_id: Str, host_id: Str, visit: Visit, today: I
 pub spec fn farmers_take_turns(db: State) -> Bool {
   every id: Text {
     if db.exchanges.row(id)?.terms is some(terms) and terms.status == :agreed {
-      not share_a_day(terms.plan.at_proposer.period, terms.plan.at_partner.period)
+      not share_a_day(terms.plan.at_proposer?.period, terms.plan.at_partner?.period)
     }
   }
 }
@@ -53,20 +55,20 @@ spec fn clash(one: Exchange, other: Exchange) -> Bool {
   one.terms.status == :agreed
     and other.terms.status == :agreed
     and (takes_part(other, one.proposer_id) or takes_part(other, one.partner_id))
-    and (has_a_day_in(other.terms.plan, one.terms.plan.at_proposer.period)
-      or has_a_day_in(other.terms.plan, one.terms.plan.at_partner.period))
+    and (has_a_day_in(other.terms.plan, one.terms.plan.at_proposer?.period)
+      or has_a_day_in(other.terms.plan, one.terms.plan.at_partner?.period))
 }
 
 pub spec fn takes_part(exchange: Exchange, farmer_id: Str) -> Bool {
   exchange.proposer_id == farmer_id or exchange.partner_id == farmer_id
 }
 
-pub spec fn has_a_day_in(plan: Plan, period: Period) -> Bool {
-  share_a_day(plan.at_proposer.period, period) or share_a_day(plan.at_partner.period, period)
+pub spec fn has_a_day_in(plan: Schedule, period: Period?) -> Bool {
+  share_a_day(plan.at_proposer?.period, period) or share_a_day(plan.at_partner?.period, period)
 }
 
-spec fn share_a_day(one: Period, other: Period) -> Bool {
-  max(one.first, other.first) <= min(one.last, other.last)
+spec fn share_a_day(one: Period?, other: Period?) -> Bool {
+  one is some(a) and other is some(b) and max(a.first, b.first) <= min(a.last, b.last)
 }
 
 // If two dry periods touched, a visit that ran from one into the other would be refused.

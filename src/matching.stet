@@ -194,7 +194,7 @@ fn booked_days(db: State, farmer_id: Str, apart_from: Text?) -> List<Period> {
     }
 
     if apart_from != id and exchange.terms.agreed_plan() is some(plan) {
-      booked.extend([plan.at_proposer.period, plan.at_partner.period])
+      booked.extend(plan.visits().map(visit => visit.period))
     }
   }
 

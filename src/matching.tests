@@ -97,7 +97,8 @@ test "every suggestion can be agreed, until the two farms have no days left" {
       _ = agreed(ann, bo, free.suggestion() else panic("a match has a suggestion"))
     }
 
-    expect ann.send(Server.exchanges.mine()).sum(it => it.terms.plan.at_proposer.period.days())
+    expect ann.send(Server.exchanges.mine())
+        .sum(it => it.terms.plan.at_proposer?.period.days() else 0)
       == 24
   })
 }

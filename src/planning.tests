@@ -4,7 +4,7 @@ import server/scenarios { wait }
 import ./calendar { until_just_before_midnight }
 import ./dry_periods { add_dry }
 import ./exchanges
-import ./fixtures { agreed, ask_for, plan_of, summer_farmer, terms_of, winter_farmer }
+import ./fixtures { agreed, ask_for, plan_of, schedule_of, summer_farmer, terms_of, winter_farmer }
 import ./main { play }
 
 with scenarios
@@ -28,7 +28,8 @@ test "a farmer picks a vacation on the calendar, and the return visit is sized" 
     tab.click("Send these dates")
     wait(45s)
     expect tab.is_visible("You've proposed these dates")
-    expect bo.send(Server.exchanges.mine()).map(it => it.terms.plan) == [plan_of("07-10", "07-17")]
+    expect bo.send(Server.exchanges.mine()).map(it => it.terms.plan)
+      == [schedule_of("07-10", "07-17")]
     tab.click("Partners")
     expect tab.is_visible("See the proposal") and not tab.is_visible("Propose dates")
   })
@@ -105,7 +106,7 @@ test "a visit that has begun is fixed, even if an old request would have moved i
     expect tab.is_disabled("First day") and tab.is_disabled("Last day")
     tab.click("December 1, 2027")
     tab.click("Send these dates")
-    expect terms_of(bo, id).request?.plan == plan_of("03-02", "03-08", "12-01")
+    expect terms_of(bo, id).request?.plan == schedule_of("03-02", "03-08", "12-01")
 
     tab.click("Withdraw")
     expect tab.is_visible("Suggest other dates") and not tab.is_visible("Ask to call it off")
@@ -132,7 +133,7 @@ test "a return visit that has begun fixes the vacation's length" with test_tabs 
     expect tab.count(css(".alert")) == 0
       and tab.is_visible("Remainder: you give 1 milking more than bo.")
     tab.click("Send these dates")
-    expect terms_of(bo, id).request?.plan == plan_of("07-14", "07-20", "03-02")
+    expect terms_of(bo, id).request?.plan == schedule_of("07-14", "07-20", "03-02")
   })
 }
 
@@ -203,9 +204,9 @@ test "on any day of an exchange, the dates that the page offers to send are take
     planner.click("Send these dates")
     expect terms_of(bo, id).request?.plan
       == if vacation_is_first {
-        plan_of(first, last, "12-01")
+        schedule_of(first, last, "12-01")
       } else {
-        plan_of("07-01", "07-03", return_from)
+        schedule_of("07-01", "07-03", return_from)
       }
   })
 }

@@ -28,7 +28,7 @@ pub fn notes_change_no_reply(
     and exchange.side_of(user.id) is not none
     and exchange.side_of(farmer_id) is not none
     and exchange.terms.agreed_plan() is some(plan)
-    and calendar.today(now) <= max(plan.at_proposer.period.last, plan.at_partner.period.last)
+    and plan.visits().any(visit => calendar.today(now) <= visit.period.last)
   if user.id == farmer_id or is_partner { return proof_only(true) }
 
   before = (

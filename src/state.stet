@@ -6,8 +6,9 @@ import server/saved_state
 import server/store
 import ../share/handover { Handover }
 import ../share/periods { Day, Period }
-import ../share/plans { Plan, Side }
+import ../share/plans { Side }
 import ../share/profile { Profile }
+import ../share/schedules { Schedule }
 import ../share/terms { Terms }
 import ./calendar
 import ./commitments
@@ -64,7 +65,7 @@ pub ExchangeIndexes is store.Indexes<Text, Exchange> {
 pub type Message = Text
   where not it.is_blank() and it.char_count() <= 2_000, "Write a message of up to 2,000 characters."
 
-pub type Event = wrote(Message) | asked(Plan?) | accepted | declined | withdrew
+pub type Event = wrote(Message) | asked(Schedule?) | accepted | declined | withdrew
 pub data Entry { by: Side, at: Moment, event: Event }
 
 // How many requests and messages a farmer sent, on the last day that they sent any.

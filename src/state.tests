@@ -1,10 +1,9 @@
 // These tests break each rule in `State.rules` on purpose. The mutations never do, so nothing else
 // would notice if a rule were weakened or removed.
-import ../share/plans { Plan }
 import ../share/terms { Request, Status }
 import ./calendar { date, period }
 import ./farms { profile_of }
-import ./fixtures { plan_of, summer_profile }
+import ./fixtures { schedule_of, summer_profile }
 
 // Ann's herd rests in winter, and Bo's and Cy's in summer.
 fn three_farms() -> State {
@@ -116,11 +115,11 @@ fn put_terms(edit db: State, with_ann: Str, wanted: Terms) {
   db.exchanges.put(with_ann, Exchange { proposer_id: "ann", partner_id: with_ann, terms: wanted })
 }
 
-fn asked_by(by: Side, plan: Plan) -> Terms {
+fn asked_by(by: Side, plan: Schedule) -> Terms {
   Terms { status: :proposed, plan, request: Request { by, plan } }
 }
 
-fn settled(plan: Plan) -> Terms { Terms { status: :agreed, plan } }
+fn settled(plan: Schedule) -> Terms { Terms { status: :agreed, plan } }
 
 fn ann_and_bo(between_them: Terms) -> State {
   var sample = three_farms()
@@ -135,15 +134,17 @@ fn broken_by_accepting(sample: State, today: Str = "03-01") -> Text? {
 }
 
 test "it takes both farmers to agree a visit" {
-  (sample, rule) =
-    (ann_and_bo(asked_by(:proposer, plan_of())), "it takes both farmers to agree or move a visit")
-  other_plan = plan_of("08-01", "08-07")
+  (sample, rule) = (
+    ann_and_bo(asked_by(:proposer, schedule_of())),
+    "it takes both farmers to agree or move a visit",
+  )
+  other_plan = schedule_of("08-01", "08-07")
   expect broken_by_accepting(sample) is none
   expect broken_rule(
     sample,
     each("ann", "cy"),
     :admin,
-    db => put_terms(edit db, "bo", settled(plan_of())),
+    db => put_terms(edit db, "bo", settled(schedule_of())),
   ) == rule
   expect broken_rule(sample, "bo", db => put_terms(edit db, "bo", settled(other_plan))) == rule
   expect broken_rule(sample, "bo", db => put_terms(edit db, "bo", asked_by(:proposer, other_plan)))
@@ -152,23 +153,26 @@ test "it takes both farmers to agree a visit" {
 
 test "one farmer can't move, call off, remove or hand over an agreed exchange" {
   (sample, rule) =
-    (ann_and_bo(settled(plan_of())), "it takes both farmers to agree or move a visit")
-  changed = each(settled(plan_of("08-01", "08-07")), Terms { status: :called_off, plan: plan_of() })
-  handed_over = Exchange { proposer_id: "ann", partner_id: "cy", terms: settled(plan_of()) }
+    (ann_and_bo(settled(schedule_of())), "it takes both farmers to agree or move a visit")
+  changed =
+    each(settled(schedule_of("08-01", "08-07")), Terms { status: :called_off, plan: schedule_of() })
+  handed_over = Exchange { proposer_id: "ann", partner_id: "cy", terms: settled(schedule_of()) }
   expect broken_rule(sample, "ann", db => put_terms(edit db, "bo", changed)) == rule
   expect broken_rule(sample, "ann", db => db.exchanges.remove("bo")) == rule
   expect broken_rule(sample, "ann", db => db.exchanges.put("bo", handed_over)) == rule
 }
 
 test "only visits that are still to come can change" {
-  (sample, rule) =
-    (ann_and_bo(asked_by(:proposer, plan_of())), "only visits that are still to come can change")
+  (sample, rule) = (
+    ann_and_bo(asked_by(:proposer, schedule_of())),
+    "only visits that are still to come can change",
+  )
   expect broken_by_accepting(sample, "07-09") is none
   expect broken_by_accepting(sample, "07-10") == rule
 
   calling_off =
-    ann_and_bo(Terms { ..settled(plan_of()), request: Request { by: :proposer, plan: none } })
-  called_off = Terms { status: :called_off, plan: plan_of() }
+    ann_and_bo(Terms { ..settled(schedule_of()), request: Request { by: :proposer, plan: none } })
+  called_off = Terms { status: :called_off, plan: schedule_of() }
   expect broken_rule(
     calling_off,
     "bo",
@@ -179,7 +183,7 @@ test "only visits that are still to come can change" {
 }
 
 test "a return visit that comes first can't be agreed once it has begun" {
-  sample = ann_and_bo(asked_by(:proposer, plan_of("2028-07-10", "2028-07-16")))
+  sample = ann_and_bo(asked_by(:proposer, schedule_of("2028-07-10", "2028-07-16")))
   expect broken_by_accepting(sample, "11-08") == "only visits that are still to come can change"
 }
 
@@ -187,11 +191,11 @@ const never_reopened = "an exchange is never opened again"
 
 test "an exchange that was declined, withdrawn or called off never changes" {
   ending: Status = each(:declined, :withdrawn, :called_off)
-  sample = ann_and_bo(Terms { status: ending, plan: plan_of() })
+  sample = ann_and_bo(Terms { status: ending, plan: schedule_of() })
   changed = each(
-    asked_by(:proposer, plan_of()),
-    Terms { ..asked_by(:proposer, plan_of()), status: ending },
-    Terms { status: ending, plan: plan_of("08-01", "08-07") },
+    asked_by(:proposer, schedule_of()),
+    Terms { ..asked_by(:proposer, schedule_of()), status: ending },
+    Terms { status: ending, plan: schedule_of("08-01", "08-07") },
   )
 
   expect broken_rule(sample, "ann", db => put_terms(edit db, "bo", changed)) == never_reopened
@@ -199,13 +203,13 @@ test "an exchange that was declined, withdrawn or called off never changes" {
 
 test "a request that's left on an ended exchange can't be accepted" {
   ending: Status = each(:declined, :withdrawn, :called_off)
-  sample = ann_and_bo(Terms { ..asked_by(:proposer, plan_of()), status: ending })
+  sample = ann_and_bo(Terms { ..asked_by(:proposer, schedule_of()), status: ending })
   expect broken_by_accepting(sample) == never_reopened
 }
 
 test "an exchange takes no request after its last day" {
-  sample = ann_and_bo(settled(plan_of()))
-  asking = Terms { ..settled(plan_of()), request: Request { by: :proposer, plan: none } }
+  sample = ann_and_bo(settled(schedule_of()))
+  asking = Terms { ..settled(schedule_of()), request: Request { by: :proposer, plan: none } }
   expect broken_rule(sample, "ann", :farmer, "11-12", db => put_terms(edit db, "bo", asking))
     is none
   expect broken_rule(sample, "ann", :farmer, "11-13", db => put_terms(edit db, "bo", asking))
@@ -214,33 +218,33 @@ test "an exchange takes no request after its last day" {
 
 test "an exchange starts as a proposal, and once agreed can only be called off" {
   status: Status = each(:proposed, :declined, :withdrawn, :called_off)
-  changed = Terms { status, plan: plan_of() }
+  changed = Terms { status, plan: schedule_of() }
   expect broken_rule(three_farms(), "ann", db => put_terms(edit db, "bo", changed))
     == if status is :proposed { none } else { some(never_reopened) }
 
   calling_off =
-    ann_and_bo(Terms { ..settled(plan_of()), request: Request { by: :proposer, plan: none } })
+    ann_and_bo(Terms { ..settled(schedule_of()), request: Request { by: :proposer, plan: none } })
   expect broken_rule(calling_off, "bo", db => put_terms(edit db, "bo", changed))
     == if status is :called_off { none } else { some(never_reopened) }
 }
 
 test "a visit is only agreed if both farmers can keep it" {
-  var sample = ann_and_bo(asked_by(:proposer, plan_of()))
+  var sample = ann_and_bo(asked_by(:proposer, schedule_of()))
   farmer = each("ann", "bo")
   match each(0..5) {
     0 => edit_farm(edit sample, farmer, farm => farm.dry_periods = [])
     1 => edit_farm(edit sample, farmer, farm => farm.profile.parlor = :rotary)
     2 => edit_farm(edit sample, farmer, farm => farm.profile.milkings_per_day = 1)
     3 => edit_farm(edit sample, farmer, farm => farm.review = :waiting)
-    else => put_terms(edit sample, "cy", settled(plan_of("07-16", "07-20", "12-01")))
+    else => put_terms(edit sample, "cy", settled(schedule_of("07-16", "07-20", "12-01")))
   }
 
   expect broken_by_accepting(sample) == "a visit is only agreed if both farmers can keep it"
 }
 
 test "neither farmer can be booked on a day of either visit" {
-  var sample = ann_and_bo(asked_by(:proposer, plan_of()))
-  clashing = each(plan_of("07-16", "07-20", "12-01"), plan_of("08-01", "08-07", "11-12"))
+  var sample = ann_and_bo(asked_by(:proposer, schedule_of()))
+  clashing = each(schedule_of("07-16", "07-20", "12-01"), schedule_of("08-01", "08-07", "11-12"))
   sample.exchanges.put("other", Exchange {
     proposer_id: "zoe",
     partner_id: each("ann", "bo"),
@@ -251,7 +255,8 @@ test "neither farmer can be booked on a day of either visit" {
 }
 
 test "editing a farm doesn't spoil an agreed visit" {
-  (sample, rule) = (ann_and_bo(settled(plan_of())), "editing a farm doesn't spoil an agreed visit")
+  (sample, rule) =
+    (ann_and_bo(settled(schedule_of())), "editing a farm doesn't spoil an agreed visit")
   expect broken_rule(sample, "ann", :farmer, "11-12", clear_anns_dates) == rule
   expect broken_rule(sample, "ann", :farmer, "11-13", clear_anns_dates) is none
 }
@@ -277,7 +282,8 @@ fn message(by: Side, owner: Str = "bo", day: Str = "03-01") -> Private<Entry> {
 }
 
 test "a farmer adds to a thread only as themselves" {
-  (sample, rule) = (ann_and_bo(settled(plan_of())), "a farmer adds to a thread only as themselves")
+  (sample, rule) =
+    (ann_and_bo(settled(schedule_of())), "a farmer adds to a thread only as themselves")
   expect broken_rule(sample, "ann", db => db.threads.put(("bo", "1"), message(:proposer))) is none
   expect broken_rule(sample, "bo", db => db.threads.put(("bo", "1"), message(:partner))) is none
 
@@ -296,12 +302,12 @@ test "a farmer adds to a thread only as themselves" {
 }
 
 test "each step of an exchange adds to its thread" {
-  var sample = ann_and_bo(asked_by(:proposer, plan_of()))
+  var sample = ann_and_bo(asked_by(:proposer, schedule_of()))
   sample.threads.put(("bo", "1"), message(:proposer))
   expect broken_rule(
     sample,
     "bo",
     records_steps: false,
-    db => put_terms(edit db, "bo", settled(plan_of())),
+    db => put_terms(edit db, "bo", settled(schedule_of())),
   ) == "each step of an exchange adds to its thread"
 }

@@ -63,12 +63,12 @@ view HomeScreen() at "/" in Shell {
 }
 
 fn first_day(exchange: OwnExchange) -> Day {
-  min(exchange.terms.plan.at_proposer.period.first, exchange.terms.plan.at_partner.period.first)
+  exchange.terms.plan.visits().map(it => it.period.first).min() else panic("it has a visit")
 }
 
 view Year(farm: FarmCard, agreed: [OwnExchange], today: Day) {
-  live vacations = agreed.map(it => it.terms.plan.at(it.side))
-  live reliefs = agreed.map(it => it.terms.plan.at(it.side.other()))
+  live vacations = agreed.filter_map(it => it.terms.plan.at(it.side))
+  live reliefs = agreed.filter_map(it => it.terms.plan.at(it.side.other()))
   live days_off = @vacations.sum(it => max(0, it.period.last - max(it.period.first, today) + 1))
   live remainder = agreed.sum(it => it.terms.plan.remainder(it.side))
   live strip = Strip {

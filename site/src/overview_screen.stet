@@ -14,7 +14,7 @@ view OverviewScreen() at "/overview" in Shell {
   live all = await Server.overview.exchanges()
   live today = await Server.calendar.current_day()
   live agreed = @all.filter_map(exchange => exchange.terms.agreed_plan())
-  live visits = @agreed.flat_map(plan => [plan.at_proposer, plan.at_partner])
+  live visits = @agreed.flat_map(plan => plan.visits())
 
   <title>{translate("Exchanges")}</title>
   <h1>{translate("Exchanges")}</h1>
@@ -53,7 +53,8 @@ fn as_row(exchange: ListedExchange, today: Day) -> Row {
   }
 }
 
-fn describe(visit: Visit) -> Text {
+fn describe(kept: Visit?) -> Text {
+  visit = kept else return ""
   "{words.period(visit.period)} · {words.milkings(visit.milkings())}"
 }
 

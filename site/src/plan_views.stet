@@ -2,7 +2,8 @@
 import icons { Icon }
 import messages { translate }
 import ../../share/periods { Day }
-import ../../share/plans { Plan, Side, Visit }
+import ../../share/plans { Side, Visit }
+import ../../share/schedules { Schedule }
 import ../../share/terms { Terms }
 import ./timeline { Kind }
 import ./words
@@ -21,8 +22,8 @@ pub fn kind_of(host: Side, side: Side) -> Kind {
 }
 
 // The hosts of the two visits, in the order that those take place.
-pub fn hosts_in_order(plan: Plan) -> List<Side> {
-  Side.all.sorted_by(host => plan.at(host).period.first)
+pub fn hosts_in_order(plan: Schedule) -> List<Side> {
+  Side.all.sorted_by(host => plan.at(host)?.period.first else Int.max_value())
 }
 
 pub view VisitTitle(kind: Kind, partner: Str) {
@@ -35,15 +36,17 @@ pub view VisitTitle(kind: Kind, partner: Str) {
 }
 
 // If the plan would replace another, the dates that it changes are shown struck out.
-pub view Visits(plan: Plan, side: Side, partner: Str, replaces: Plan? = none) {
+pub view Visits(plan: Schedule, side: Side, partner: Str, replaces: Schedule? = none) {
   <div class="visits">
     for host in hosts_in_order(plan) key host {
-      (visit, kind) = (plan.at(host), kind_of(host, side))
+      kind = kind_of(host, side)
       <div class="visit {kind.name}">
         <VisitTitle kind={kind} partner={partner}/>
-        <strong>{words.period(visit.period)}</strong>
-        <small>"{words.weekdays(visit.period)} · {words.days(visit.period.days())}"</small>
-        if replaces?.at(host) is some(agreed) and agreed != visit {
+        if plan.at(host) is some(visit) {
+          <strong>{words.period(visit.period)}</strong>
+          <small>"{words.weekdays(visit.period)} · {words.days(visit.period.days())}"</small>
+        }
+        if replaces?.at(host) is some(agreed) and agreed != plan.at(host) {
           <del>{words.period(agreed.period)}</del>
         }
       </div>
@@ -51,20 +54,15 @@ pub view Visits(plan: Plan, side: Side, partner: Str, replaces: Plan? = none) {
   </div>
 }
 
-pub view Balance(plan: Plan, side: Side, partner: Str) {
-  live most = max(plan.at_proposer.milkings(), plan.at_partner.milkings())
+pub view Balance(plan: Schedule, side: Side, partner: Str) {
+  live most = max(plan.milkings_at(:proposer), plan.milkings_at(:partner))
 
   <div class="balance">
-    <Tally
-      label={say(:milks_for_you(partner))}
-      kind={:vacation}
-      visit={plan.at(side)}
-      most={@most}
-    />
+    <Tally label={say(:milks_for_you(partner))} kind={:vacation} kept={plan.at(side)} most={@most}/>
     <Tally
       label={say(:you_milk_for(partner))}
       kind={:relief}
-      visit={plan.at(side.other())}
+      kept={plan.at(side.other())}
       most={@most}
     />
     <p class="remainder"><Icon name={icons.scale}/>{remainder(plan, side, partner)}</p>
@@ -74,7 +72,9 @@ pub view Balance(plan: Plan, side: Side, partner: Str) {
 const max_blocks = 70
 
 // A bar whose length is the visit's milkings, with a block for each day if there's room.
-view Tally(label: Str, kind: Kind, visit: Visit, most: Int) {
+view Tally(label: Str, kind: Kind, kept: Visit?, most: Int) {
+  visit = kept else return
+
   <div class="tally {kind.name}">
     <span>{label}</span>
     <span class="sum">
@@ -88,7 +88,7 @@ view Tally(label: Str, kind: Kind, visit: Visit, most: Int) {
   </div>
 }
 
-pub fn remainder(plan: Plan, side: Side, partner: Str) -> Text {
+pub fn remainder(plan: Schedule, side: Side, partner: Str) -> Text {
   extra = plan.remainder(side)
   if extra > 0 { return say(:you_give_more(partner, extra)) }
   if extra < 0 { return say(:they_give_more(partner, -extra)) }

@@ -4,6 +4,7 @@ import time { Date }
 import ../../share/openings { Opening, Openings }
 import ../../share/periods { Period }
 import ../../share/plans { Plan, Side, Visit }
+import ../../share/schedules { Schedule }
 import ./day_picker { DayPicker }
 import ./layout { Field }
 import ./plan_views { Balance, VisitTitle, kind_of }
@@ -18,16 +19,16 @@ Say is translated
 
 // `begun` has the hosts whose visits can no longer change.
 pub view Planner(
-  start: Plan,
+  start: Schedule,
   openings: Openings,
   side: Side,
   partner: Str,
   begun: [Side] = [],
   on.send: Plan,
 ) {
-  var first: Date? = Date.from_day_number(start.at_proposer.period.first)
-  var last: Date? = Date.from_day_number(start.at_proposer.period.last)
-  var return_from: Date? = Date.from_day_number(start.at_partner.period.first)
+  var first: Date? = start.at_proposer.map(it => Date.from_day_number(it.period.first))
+  var last: Date? = start.at_proposer.map(it => Date.from_day_number(it.period.last))
+  var return_from: Date? = start.at_partner.map(it => Date.from_day_number(it.period.first))
   var is_picking_last = false
 
   live vacation = period_of(@first, @last)
@@ -38,13 +39,14 @@ pub view Planner(
     begun.has(:partner) and @sized is some(sized) and sized.at_partner != start.at_partner
   live plan = if @is_mismatched { none } else { @sized }
   live return_visit = if begun.has(:partner) {
-    some(start.at_partner.period)
+    start.at_partner?.period
   } else {
     @plan?.at_partner.period
   }
 
   live fits = @plan is some(plan)
-    and Side.all.all(host => openings.at(host).has_room_for(plan.at(host).period))
+    and openings.at_proposer.has_room_for(plan.at_proposer.period)
+    and openings.at_partner.has_room_for(plan.at_partner.period)
 
   // One click picks the first day, and the next picks the last.
   fn pick(date: Date) {
@@ -103,7 +105,7 @@ pub view Planner(
     </div>
     <div class="card stack">
       if @plan is some(plan) {
-        <Balance plan={plan} side={side} partner={partner}/>
+        <Balance plan={schedules.of(plan)} side={side} partner={partner}/>
       } else if @is_mismatched {
         <p class="alert danger" role="alert">
           {translate("One visit has begun, so give the other a length that matches it.")}

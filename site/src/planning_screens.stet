@@ -3,6 +3,7 @@ import calls
 import messages { translate }
 import router
 import ../../share/plans { Side }
+import ../../share/schedules
 import ../../src/calendar
 import ../../src/exchanges
 import ../../src/matching
@@ -30,7 +31,7 @@ view ProposalScreen(id: Text) at "/partners/{id}" in Shell {
     </p>
   } else if @candidate.fit is :good(openings) and openings.suggestion() is some(start) {
     <Planner
-      start={start}
+      start={schedules.of(start)}
       openings={openings}
       side={:proposer}
       partner={@farm.farmer}
@@ -73,7 +74,7 @@ view OtherDatesScreen(id: Text) at "/exchanges/{id}/dates" in Shell {
       partner={@exchange.partner.farmer}
       begun={@begun}
       on.send={
-        await Server.exchanges.ask(id, @decision.seen, value)
+        await Server.exchanges.ask(id, @decision.seen, schedules.of(value))
         router.push("/exchanges/{id}")
       }
     />

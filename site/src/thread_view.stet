@@ -46,7 +46,7 @@ fn describe(event: Event) -> Text {
   match event {
     :wrote(message) => message
     :asked(some(plan)) => {
-      dates = hosts_in_order(plan).map(host => words.period(plan.at(host).period))
+      dates = hosts_in_order(plan).filter_map(host => plan.at(host)?.period).map(words.period)
       say(:proposed(dates[0], dates[1]))
     }
     :asked(none) => translate("Asked to call the exchange off")
