@@ -1,11 +1,11 @@
-// The visits that an exchange has.
+// The visits that an exchange has, and how its farmers can give up some of their days.
 import ./periods { Day, Period }
 import ./plans { Plan, Side, Visit }
 
-// A schedule starts with both of a plan's visits. One that doesn't balance can't be made, sent or
-// saved.
-pub data Schedule { at_proposer: Visit?, at_partner: Visit? }
-  where is_balanced(at_proposer, at_partner), "The two visits don't balance."
+// A schedule starts with both of a plan's visits, and has to balance until it's cut. A visit that
+// was dropped is none.
+pub data Schedule { at_proposer: Visit?, at_partner: Visit?, is_cut: Bool = false }
+  where is_cut or is_balanced(at_proposer, at_partner), "The two visits don't balance."
 
 fn is_balanced(at_proposer: Visit?, at_partner: Visit?) -> Bool {
   (some(vacation), some(back)) = (at_proposer, at_partner) else return false
@@ -16,8 +16,9 @@ pub fn of(plan: Plan) -> Schedule {
   Schedule { at_proposer: plan.at_proposer, at_partner: plan.at_partner }
 }
 
-// The plan that it was made of.
+// The plan that it was made of, unless it has been cut since.
 pub spec fn Schedule.as_plan(self) -> Plan? {
+  if @is_cut { return none }
   Plan { at_proposer: try @at_proposer, at_partner: try @at_partner }
 }
 
@@ -28,6 +29,7 @@ pub fn Schedule.at(self, host: Side) -> Visit? {
 
 pub fn Schedule.visits(self) -> List<Visit> { Side.all.filter_map(host => @at(host)) }
 
+pub fn Schedule.days_at(self, host: Side) -> Int { @at(host)?.period.days() else 0 }
 pub fn Schedule.milkings_at(self, host: Side) -> Int { @at(host)?.milkings() else 0 }
 
 // How many more milkings this farmer gives than they get. It's negative if they get more.
@@ -36,8 +38,9 @@ pub fn Schedule.remainder(self, side: Side) -> Int {
     == (milkings_in(@at_partner) - milkings_in(@at_proposer))
       * (if side is :proposer { 1 } else { -1 })
 
-  // Nobody is short by as much as a day of the return visit, so never by more than two milkings.
-  claim @at_partner is some(back) and -back.milkings_per_day < result < back.milkings_per_day
+  // Until it's cut, nobody is short by as much as a day of the return visit.
+  claim @is_cut
+    or (@at_partner is some(back) and -back.milkings_per_day < result < back.milkings_per_day)
 
   @milkings_at(side.other()) - @milkings_at(side)
 }
@@ -58,4 +61,58 @@ pub fn Schedule.is_over(self, today: Day) -> Bool {
 // Whether either visit has a day in this period.
 pub fn Schedule.overlaps(self, period: Period) -> Bool {
   @at_proposer?.period.overlaps(period) == true or @at_partner?.period.overlaps(period) == true
+}
+
+// ## Giving up days
+
+pub type Cut = end_on(host: Side, last: Day) | drop(host: Side)
+
+// What's left after a cut, or none if it takes nothing away or leaves no visit. Whether it's too
+// early or too late for it is up to the caller.
+pub fn Schedule.after(self, cut: Cut) -> Schedule? {
+  match cut {
+    :drop(host) => if @at(host) is none {
+      none
+    } else {
+      cut_down(host, none, try @at(host.other()))
+    }
+    :end_on(host, last) => {
+      visit = try @at(host)
+      if not visit.period.first <= last < visit.period.last { return none }
+      ended = Visit { ..visit, period: Period { first: visit.period.first, last } }
+      cut_down(host, ended, @at(host.other()).map(other => shrunk_to_match(other, ended)))
+    }
+  }
+}
+
+fn cut_down(host: Side, at_host: Visit?, at_other: Visit?) -> Schedule {
+  match host {
+    :proposer => Schedule { at_proposer: at_host, at_partner: at_other, is_cut: true }
+    :partner => Schedule { at_proposer: at_other, at_partner: at_host, is_cut: true }
+  }
+}
+
+// Only a visit that comes later shrinks, and it never grows.
+fn shrunk_to_match(other: Visit, ended: Visit) -> Visit {
+  days = plans.return_days(ended, other.milkings_per_day)
+  if other.period.first <= ended.period.last or other.period.days() <= days { return other }
+  Visit {
+    ..other,
+    period: Period { first: other.period.first, last: other.period.first + days - 1 },
+  }
+}
+
+// The cut that would leave just `wanted`, if there's one.
+pub fn Schedule.cut_to(self, wanted: Schedule) -> Cut? {
+  @cut_at(:proposer, wanted) else @cut_at(:partner, wanted)
+}
+
+fn Schedule.cut_at(self, host: Side, wanted: Schedule) -> Cut? {
+  cut: Cut = if wanted.at(host) is some(kept) {
+    :end_on(host, kept.period.last)
+  } else {
+    :drop(host)
+  }
+
+  if @after(cut) == wanted { cut } else { none }
 }

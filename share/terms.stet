@@ -1,7 +1,7 @@
 // Where an exchange stands between its two farmers.
 import ./periods { Day }
 import ./plans { Side, Visit }
-import ./schedules { Schedule }
+import ./schedules { Cut, Schedule }
 
 pub type Status = proposed | agreed | declined | withdrawn | called_off
 
@@ -28,14 +28,17 @@ pub fn Terms.agreed_visit(self, host: Side) -> Visit? {
   @agreed_plan()?.at(host)
 }
 
-// The hosts of the agreed visits that have begun, and so can no longer change.
+// The hosts of the agreed visits that have begun, and so can no longer be moved.
 pub fn Terms.begun_at(self, today: Day) -> List<Side> {
   Side.all.filter(host => @agreed_visit(host)?.has_begun(today) == true)
 }
 
 pub fn Terms.has_visit_to_move(self, today: Day) -> Bool {
-  @is_open(today) and @begun_at(today).size < Side.all.size
+  @is_open(today) and @begun_at(today).size < @plan.visits().size
 }
+
+// The cut that a request for these dates is, unless it's a move or calls the exchange off.
+pub fn Terms.cut_to(self, wanted: Schedule?) -> Cut? { (try @agreed_plan()).cut_to(try wanted) }
 
 pub fn Terms.awaits(self, side: Side) -> Bool { @request?.by == side.other() }
 

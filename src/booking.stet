@@ -2,7 +2,7 @@
 import calls { CallError }
 import ../share/periods { Day }
 import ../share/plans { Side, Visit }
-import ../share/schedules { Schedule }
+import ../share/schedules { Cut, Schedule }
 import ./cover { Obstacle }
 import ./fair_dates { can_visit, is_fair }
 import ./guarantees { dry_periods_are_apart }
@@ -34,11 +34,47 @@ pub fn refusal(
     return calls.invalid("An exchange can't be called off once a visit has begun.")
   }
 
+  if exchange.terms.cut_to(plan) is some(cut) {
+    return cut_refusal(exchange.terms.plan, cut, today)
+  }
+
+  if length_refusal(exchange.terms.agreed_plan(), plan) is some(found) { return found }
   if visit_refusal(db, id, exchange, :proposer, plan.at_proposer, reader, today) is some(found) {
     return found
   }
 
   visit_refusal(db, id, exchange, :partner, plan.at_partner, reader, today)
+}
+
+// Giving up days asks nothing new of either farm, so only the date matters.
+fn cut_refusal(agreed: Schedule, cut: Cut, today: Day) -> CallError? {
+  if not agreed.has_begun(today) {
+    return calls.invalid("Until a visit has begun, an exchange can only be moved or called off.")
+  }
+
+  match cut {
+    :drop(host) if agreed.at(host)?.has_begun(today) == true =>
+      calls.invalid("The visit has begun, so it can't be dropped.")
+    :end_on(host, _) if agreed.at(host)?.has_begun(today) != true =>
+      calls.invalid("Only the visit that's under way can be cut short.")
+    :end_on(_, last) if last < today => calls.invalid("The new last day has passed.")
+    else => none
+  }
+}
+
+// A schedule that says it's cut needn't balance, so its lengths have to be the agreed ones.
+fn length_refusal(agreed: Schedule?, wanted: Schedule) -> CallError? {
+  if agreed is some(kept) and kept.is_cut {
+    if wanted.is_cut
+        and wanted.days_at(:proposer) == kept.days_at(:proposer)
+        and wanted.days_at(:partner) == kept.days_at(:partner) {
+      return none
+    }
+
+    return calls.invalid("Days have been given up, so a visit that's moved has to keep its length.")
+  }
+
+  if wanted.is_cut { calls.invalid("The two visits don't balance.") } else { none }
 }
 
 fn visit_refusal(
@@ -61,7 +97,7 @@ fn visit_refusal(
   if exchange.terms.agreed_visit(at) is some(agreed) {
     if agreed == visit { return none }
     if agreed.has_begun(today) {
-      return calls.invalid("A visit that has begun can't be changed.")
+      return calls.invalid("A visit that has begun can't be moved.")
     }
   }
 

@@ -2,6 +2,7 @@
 // They're written apart from booking.stet, which they check.
 import ../share/periods { Day }
 import ../share/plans { Side, Visit }
+import ../share/schedules { Schedule }
 import ../share/terms { Status }
 import ./cover
 import ./state { Exchange, State }
@@ -45,14 +46,43 @@ table can_become(before: Status, after: Status) -> Bool {
 
 pub fn leaves_past_alone(before: Exchange?, after: Exchange?, host: Side, today: Day) -> Bool {
   (was, visit) = (before?.terms.agreed_visit(host), after?.terms.agreed_visit(host))
-  was == visit or (was?.has_begun(today) != true and visit?.has_begun(today) != true)
+  was == visit
+    or (was?.has_begun(today) != true and visit?.has_begun(today) != true)
+    or (is_start_of(visit, was) and lasts_until(visit, today))
+}
+
+// Whether a visit is the same as another, but for any days that are missing from its end.
+fn is_start_of(part: Visit?, whole: Visit?) -> Bool {
+  kept = part else return true
+  whole is some(visit)
+    and kept.milkings_per_day == visit.milkings_per_day
+    and kept.period.first == visit.period.first
+    and kept.period.last <= visit.period.last
+}
+
+fn only_gives_up_days(before: Schedule, after: Schedule) -> Bool {
+  is_start_of(after.at_proposer, before.at_proposer)
+    and is_start_of(after.at_partner, before.at_partner)
+}
+
+// A schedule's type makes it balance unless it's cut. It's only cut once a visit has begun, and
+// from then on a visit that's moved keeps its length.
+pub fn stays_in_balance(before: Exchange?, after: Exchange?, today: Day) -> Bool {
+  plan = after?.terms.agreed_plan() else return true
+  was = before?.terms.agreed_plan() else return not plan.is_cut
+  if not plan.is_cut { return not was.is_cut }
+  (was.has_begun(today) and only_gives_up_days(was, plan))
+    or (was.is_cut
+      and plan.days_at(:proposer) == was.days_at(:proposer)
+      and plan.days_at(:partner) == was.days_at(:partner))
 }
 
 // A visit that's newly agreed is between approved farms, suits both, and clashes with no other.
 pub fn can_be_kept(db: State, id: Str, before: Exchange?, after: Exchange?, at: Side) -> Bool {
   exchange = after else return true
   visit = exchange.terms.agreed_visit(at) else return true
-  if before?.terms.agreed_visit(at) == visit { return true }
+  was = before?.terms.agreed_visit(at)
+  if was == visit or (exchange.terms.plan.is_cut and is_start_of(visit, was)) { return true }
 
   db.approved_farm(exchange.farmer(at.other())) is some(helper)
     and db.approved_farm(exchange.farmer(at)) is some(host)

@@ -83,8 +83,8 @@ export mutation propose(edit db: State, edit tx: Tx, partner_id: Text, plan: Pla
   id
 }
 
-// Asks for other dates, or with no plan, asks to call the exchange off. This replaces any open
-// request, and changes nothing that's agreed.
+// Asks for other dates, for what a cut would leave, or with no plan, to call the exchange off. This
+// replaces any open request, and changes nothing that's agreed.
 export mutation ask(edit db: State, edit tx: Tx, id: Text, seen: Seen<Terms>, wanted: Schedule?) {
   (exchange, side) = as_seen(db, tx, id, seen)
   if wanted == exchange.terms.plan {
@@ -96,7 +96,10 @@ export mutation ask(edit db: State, edit tx: Tx, id: Text, seen: Seen<Terms>, wa
   check_plan(db, tx, id, exchange, wanted, side)
   allowance.spend(edit db, tx)
   db.exchanges.put(id, Exchange { ..exchange, terms: asking })
-  threads.record(edit db, edit tx, id, :asked(wanted))
+  threads.record(edit db, edit tx, id, match (exchange.terms.cut_to(wanted), wanted) {
+    (some(cut), some(kept)) => :asked_to_cut(cut, kept)
+    else => :asked(wanted)
+  })
 }
 
 // The farms may have changed since the request was made, so it's checked again.

@@ -1,6 +1,7 @@
 // The farmers and the steps that the tests of exchanges share.
 import calls { Seen }
 import server/scenarios { TestClient, checkpoint, move_clock }
+import ../share/periods { Period }
 import ../share/plans { Plan, Visit }
 import ../share/profile { Profile }
 import ../share/schedules { Schedule }
@@ -95,4 +96,17 @@ pub fn ann_and_bo_on(date: Str) -> (TestClient, TestClient) {
   now = Moment.epoch() + Duration.from_ms(checkpoint().at)
   move_clock(24h * (day(date) - calendar.today(now)))
   (signed_in("ann"), signed_in("bo"))
+}
+
+// What's left of an exchange between a winter farmer and a summer one, once days are given up.
+pub fn kept(vacation: Period?, return_visit: Period?) -> Schedule {
+  Schedule {
+    at_proposer: vacation.map(days => Visit { period: days, milkings_per_day: 2 }),
+    at_partner: return_visit.map(days => Visit { period: days, milkings_per_day: 3 }),
+    is_cut: true,
+  }
+}
+
+pub fn ask_to_keep(farmer: TestClient, id: Str, wanted: Schedule) {
+  farmer.send(Server.exchanges.ask(id, seen_by(farmer, id), wanted))
 }

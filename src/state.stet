@@ -8,7 +8,7 @@ import ../share/handover { Handover }
 import ../share/periods { Day, Period }
 import ../share/plans { Side }
 import ../share/profile { Profile }
-import ../share/schedules { Schedule }
+import ../share/schedules { Cut, Schedule }
 import ../share/terms { Terms }
 import ./calendar
 import ./commitments
@@ -65,7 +65,14 @@ pub ExchangeIndexes is store.Indexes<Text, Exchange> {
 pub type Message = Text
   where not it.is_blank() and it.char_count() <= 2_000, "Write a message of up to 2,000 characters."
 
-pub type Event = wrote(Message) | asked(Schedule?) | accepted | declined | withdrew
+pub type Event =
+  | wrote(Message)
+  | asked(Schedule?)
+  | asked_to_cut(Cut, Schedule)
+  | accepted
+  | declined
+  | withdrew
+
 pub data Entry { by: Side, at: Moment, event: Event }
 
 // How many requests and messages a farmer sent, on the last day that they sent any.
@@ -189,8 +196,15 @@ pub State is saved_state.Stored {
         and exchange_rules.leaves_past_alone(was, exchange, :partner, today)
     })
 
-    kept_past = tx.keeps_rule("only visits that are still to come can change", past_is_fixed)
+    kept_past = tx.keeps_rule("only days that are still to come can change", past_is_fixed)
     proved require kept_past
+
+    only_cuts_unbalance = exchanges.all_changes(before.exchanges, (_, was, exchange) => {
+      exchange_rules.stays_in_balance(was, exchange, today)
+    })
+
+    kept_balance = tx.keeps_rule("only giving up days upsets the balance", only_cuts_unbalance)
+    proved require kept_balance
 
     stays_ended = exchanges.all_changes(before.exchanges, (_, was, exchange) => {
       exchange_rules.only_moves_on(was, exchange, today)

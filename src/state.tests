@@ -3,7 +3,7 @@
 import ../share/terms { Request, Status }
 import ./calendar { date, period }
 import ./farms { profile_of }
-import ./fixtures { schedule_of, summer_profile }
+import ./fixtures { kept, schedule_of, summer_profile }
 
 // Ann's herd rests in winter, and Bo's and Cy's in summer.
 fn three_farms() -> State {
@@ -162,11 +162,9 @@ test "one farmer can't move, call off, remove or hand over an agreed exchange" {
   expect broken_rule(sample, "ann", db => db.exchanges.put("bo", handed_over)) == rule
 }
 
-test "only visits that are still to come can change" {
-  (sample, rule) = (
-    ann_and_bo(asked_by(:proposer, schedule_of())),
-    "only visits that are still to come can change",
-  )
+test "only days that are still to come can change" {
+  (sample, rule) =
+    (ann_and_bo(asked_by(:proposer, schedule_of())), "only days that are still to come can change")
   expect broken_by_accepting(sample, "07-09") is none
   expect broken_by_accepting(sample, "07-10") == rule
 
@@ -184,7 +182,38 @@ test "only visits that are still to come can change" {
 
 test "a return visit that comes first can't be agreed once it has begun" {
   sample = ann_and_bo(asked_by(:proposer, schedule_of("2028-07-10", "2028-07-16")))
-  expect broken_by_accepting(sample, "11-08") == "only visits that are still to come can change"
+  expect broken_by_accepting(sample, "11-08") == "only days that are still to come can change"
+}
+
+// The rule that Bo would break by accepting Ann's request for other dates.
+fn broken_by_changing(agreed: Schedule, wanted: Schedule, today: Str) -> Text? {
+  sample = ann_and_bo(Terms { ..settled(agreed), request: Request { by: :proposer, plan: wanted } })
+  broken_rule(sample, "bo", :farmer, today, db => put_terms(edit db, "bo", settled(wanted)))
+}
+
+test "a visit that has begun can only lose days after today" {
+  (november, rule) = (period("11-08", "11-10"), "only days that are still to come can change")
+  shorter = kept(period("07-10", "07-13"), november)
+  expect broken_by_changing(schedule_of(), shorter, "07-13") is none
+  expect broken_by_changing(schedule_of(), shorter, "07-14") == rule
+  july = each(some(period("07-11", "07-13")), some(period("07-10", "07-17")), none)
+  expect broken_by_changing(schedule_of(), kept(july, november), "07-12") == rule
+}
+
+test "only giving up days upsets the balance" {
+  (july, rule) = (period("07-10", "07-13"), "only giving up days upsets the balance")
+  shorter = kept(july, period("11-08", "11-10"))
+  expect broken_by_changing(shorter, kept(july, period("11-15", "11-17")), "07-12") is none
+  expect broken_by_accepting(ann_and_bo(asked_by(:proposer, shorter))) == rule
+  (agreed, wanted, today) = each(
+    (schedule_of(), shorter, "07-09"),
+    (schedule_of(), kept(july, period("11-08", "11-20")), "07-12"),
+    (shorter, kept(july, period("11-15", "11-19")), "07-12"),
+    (shorter, schedule_of("07-10", "07-13"), "07-12"),
+    (kept(july, none), shorter, "07-12"),
+  )
+
+  expect broken_by_changing(agreed, wanted, today) == rule
 }
 
 const never_reopened = "an exchange is never opened again"

@@ -45,6 +45,8 @@
   "site/src/request_card.Say.asks_to_call_off: {name} asks to call this exchange off": "{name} demande à annuler cet échange",
   "site/src/request_card.Say.waiting_for: Waiting for {name} to answer.": "{name} n’a pas encore répondu.",
   "site/src/thread_view.Say.proposed: Dates proposed: {first} and {second}": "Dates proposées : {first} et {second}",
+  "site/src/thread_view.Say.kept_both: Dates kept: {first} and {second}": "Dates conservées : {first} et {second}",
+  "site/src/thread_view.Say.kept_one: Dates kept: {dates}": "Dates conservées : {dates}",
   "site/src/words.Say.milkings_per_day: {count, plural, one {# milking a day} other {# milkings a day}}": "{count, plural, one {# traite par jour} other {# traites par jour}}",
   "site/src/words.Say.days: {count, plural, one {# day} other {# days}}": "{count, plural, one {# jour} other {# jours}}",
   "site/src/words.Say.goats: {count, plural, one {# goat} other {# goats}}": "{count, plural, one {# chèvre} other {# chèvres}}",
@@ -256,7 +258,7 @@
   "text: Called off": "Annulé",
   "text: Your vacation": "Vos vacances",
   "text: An even trade, with no remainder.": "Un échange équilibré, sans reliquat.",
-  "text: A visit that has begun can't be changed.": "Un remplacement commencé ne peut plus être modifié.",
+  "text: A visit that has begun can't be moved.": "Un remplacement commencé ne peut plus être décalé.",
   "text: Some of these days aren't possible. Move this visit, or make the exchange shorter.": "Certains de ces jours ne sont pas possibles. Décalez ce remplacement, ou raccourcissez l’échange.",
   "text: In the first calendar, pick a first and a last day. In the second, pick only a start.": "Dans le premier calendrier, choisissez un premier et un dernier jour. Dans le second, seulement le début.",
   "text: Starts on": "À partir du",
@@ -322,6 +324,8 @@
   "text: Your message": "Votre message",
   "text: Send": "Envoyer",
   "text: Asked to call the exchange off": "Annulation demandée",
+  "text: Asked to cut a visit short": "Demande d’écourter un remplacement",
+  "text: Asked to drop a visit": "Demande de supprimer un remplacement",
   "text: Request accepted": "Demande acceptée",
   "text: Request declined": "Demande refusée",
   "text: Request withdrawn": "Demande retirée",
@@ -357,6 +361,12 @@
   "text: A visit can't start before tomorrow.": "Un remplacement ne peut pas commencer avant demain.",
   "text: An adviser has to approve your farm first.": "Un conseiller doit d’abord valider votre ferme.",
   "text: An exchange can't be called off once a visit has begun.": "Un échange ne peut plus être annulé dès qu’un remplacement a commencé.",
+  "text: Until a visit has begun, an exchange can only be moved or called off.": "Tant qu’aucun remplacement n’a commencé, un échange peut seulement être décalé ou annulé.",
+  "text: The visit has begun, so it can't be dropped.": "Le remplacement a commencé, et ne peut donc plus être supprimé.",
+  "text: Only the visit that's under way can be cut short.": "Seul le remplacement en cours peut être écourté.",
+  "text: The new last day has passed.": "Le nouveau dernier jour est passé.",
+  "text: Days have been given up, so a visit that's moved has to keep its length.": "L’échange a été écourté. Un remplacement décalé doit donc garder sa durée.",
+  "text: The two visits don't balance.": "Les deux remplacements ne s’équilibrent pas.",
   "text: Both farms have to be approved by an adviser first.": "Les deux fermes doivent d’abord être validées par un conseiller.",
   "text: Enter dates within the next two years.": "Saisissez des dates dans les deux ans à venir.",
   "text: Nothing is agreed yet, so there's nothing to call off.": "Rien n’est encore convenu, il n’y a donc rien à annuler.",

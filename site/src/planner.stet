@@ -17,7 +17,7 @@ table Say               | text: Literal? {
 
 Say is translated
 
-// `begun` has the hosts whose visits can no longer change.
+// `begun` has the hosts whose visits can no longer be moved.
 pub view Planner(
   start: Schedule,
   openings: Openings,
@@ -133,7 +133,7 @@ view VisitPicker(
     <h2><VisitTitle kind={kind} partner={partner}/></h2>
     <div class="date-fields">children()</div>
     if has_begun {
-      <p class="muted">{translate("A visit that has begun can't be changed.")}</p>
+      <p class="muted">{translate("A visit that has begun can't be moved.")}</p>
     } else {
       <DayPicker windows={opening.windows} chosen={chosen} on.pick={on.pick(value)}/>
       <small class="muted">{say(:possible(opening.windows.map(words.period).join(" · ")))}</small>

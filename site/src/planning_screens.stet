@@ -61,7 +61,7 @@ view OtherDatesScreen(id: Text) at "/exchanges/{id}/dates" in Shell {
     <a class="button" href="/exchanges/{id}">{translate("Back to the exchange")}</a>
   </header>
   if not @exchange.terms.has_visit_to_move(@today) {
-    <p class="empty">{translate("A visit that has begun can't be changed.")}</p>
+    <p class="empty">{translate("A visit that has begun can't be moved.")}</p>
   } else if Side.all.any(host => @openings.at(host).windows.is_empty()) {
     <p class="empty">{translate("No dates suit you both")}</p>
   } else {

@@ -1,12 +1,15 @@
 // An exchange's messages and history, with a form to add to them.
 import messages { translate }
 import widgets/relative_time { RelativeTime }
+import ../../share/schedules { Schedule }
 import ../../src/threads { Event, ShownEntry }
 import ./plan_views { hosts_in_order }
 import ./words
 
-table Say                             | text: Literal? {
-  proposed(first: Text, second: Text) | `Dates proposed: {first} and {second}`
+table Say                              | text: Literal? {
+  proposed(first: Text, second: Text)  | `Dates proposed: {first} and {second}`
+  kept_both(first: Text, second: Text) | `Dates kept: {first} and {second}`
+  kept_one(dates: Text)                | `Dates kept: {dates}`
 }
 
 Say is translated
@@ -46,12 +49,24 @@ fn describe(event: Event) -> Text {
   match event {
     :wrote(message) => message
     :asked(some(plan)) => {
-      dates = hosts_in_order(plan).filter_map(host => plan.at(host)?.period).map(words.period)
+      dates = dates_of(plan)
       say(:proposed(dates[0], dates[1]))
     }
     :asked(none) => translate("Asked to call the exchange off")
+    :asked_to_cut(:end_on(_, _), kept) =>
+      "{translate("Asked to cut a visit short")}\n{dates_kept(kept)}"
+    :asked_to_cut(:drop(_), kept) => "{translate("Asked to drop a visit")}\n{dates_kept(kept)}"
     :accepted => translate("Request accepted")
     :declined => translate("Request declined")
     :withdrew => translate("Request withdrawn")
   }
+}
+
+fn dates_of(plan: Schedule) -> List<Text> {
+  hosts_in_order(plan).filter_map(host => plan.at(host)?.period).map(words.period)
+}
+
+fn dates_kept(plan: Schedule) -> Text {
+  dates = dates_of(plan)
+  if dates is [first, second] { say(:kept_both(first, second)) } else { say(:kept_one(dates[0])) }
 }
