@@ -37,6 +37,19 @@ pub fn Terms.has_visit_to_move(self, today: Day) -> Bool {
   @is_open(today) and @begun_at(today).size < @plan.visits().size
 }
 
+// The host of the visit that's under way, unless this is its last day.
+pub fn Terms.host_to_cut_short(self, today: Day) -> Side? {
+  Side.all.first_where(host => {
+    @agreed_visit(host) is some(visit) and visit.period.first <= today < visit.period.last
+  })
+}
+
+// The host of the visit that's still to come, once the other has begun.
+pub fn Terms.host_to_drop(self, today: Day) -> Side? {
+  if not @plan.has_begun(today) { return none }
+  Side.all.first_where(host => @agreed_visit(host)?.has_begun(today) == false)
+}
+
 // The cut that a request for these dates is, unless it's a move or calls the exchange off.
 pub fn Terms.cut_to(self, wanted: Schedule?) -> Cut? { (try @agreed_plan()).cut_to(try wanted) }
 

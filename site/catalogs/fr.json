@@ -43,6 +43,8 @@
   "site/src/request_card.Say.proposes: {name} proposes these dates": "{name} propose ces dates",
   "site/src/request_card.Say.asks_to_move: {name} asks to change the dates": "{name} demande à changer les dates",
   "site/src/request_card.Say.asks_to_call_off: {name} asks to call this exchange off": "{name} demande à annuler cet échange",
+  "site/src/request_card.Say.asks_to_cut_short: {name} asks to cut a visit short": "{name} demande à écourter un remplacement",
+  "site/src/request_card.Say.asks_to_drop: {name} asks to drop a visit": "{name} demande à supprimer un remplacement",
   "site/src/request_card.Say.waiting_for: Waiting for {name} to answer.": "{name} n’a pas encore répondu.",
   "site/src/thread_view.Say.proposed: Dates proposed: {first} and {second}": "Dates proposées : {first} et {second}",
   "site/src/thread_view.Say.kept_both: Dates kept: {first} and {second}": "Dates conservées : {first} et {second}",
@@ -155,6 +157,14 @@
   "text: The agreed dates stand unless you both accept this.": "Sans votre accord à tous les deux, les dates convenues restent valables.",
   "text: Ask": "Demander",
   "text: Ask to call it off": "Demander l’annulation",
+  "text: Ask to cut this visit short": "Demander à écourter ce remplacement",
+  "text: Cut this visit short": "Écourter ce remplacement",
+  "text: New last day": "Nouveau dernier jour",
+  "text: Choose today or a later day, before the visit's present last day.": "Choisissez aujourd’hui ou un jour suivant, avant le dernier jour actuel du remplacement.",
+  "text: Ask to drop the next visit": "Demander à supprimer le prochain remplacement",
+  "text: Drop the next visit": "Supprimer le prochain remplacement",
+  "text: A visit that's dropped can't be brought back.": "Un remplacement supprimé ne peut pas être rétabli.",
+  "text: Dropped": "Supprimé",
   "text: Agreed dates": "Dates convenues",
   "text: These visits won't take place": "Ces remplacements n’auront pas lieu",
   "text: Suggest other dates": "Proposer d’autres dates",
@@ -283,6 +293,8 @@
   "text: You've proposed these dates": "Vous avez proposé ces dates",
   "text: You've asked to call this exchange off": "Vous avez demandé à annuler cet échange",
   "text: You've asked to change the dates": "Vous avez demandé à changer les dates",
+  "text: You've asked to cut a visit short": "Vous avez demandé à écourter un remplacement",
+  "text: You've asked to drop a visit": "Vous avez demandé à supprimer un remplacement",
   "text: Accept": "Accepter",
   "text: Decline this request?": "Refuser cette demande ?",
   "text: Decline it": "Oui, refuser",

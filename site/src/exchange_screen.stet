@@ -7,6 +7,7 @@ import ../../src/calendar
 import ../../src/exchanges { OwnExchange }
 import ../../src/handovers
 import ../../src/threads
+import ./cut_buttons { CutButtons }
 import ./farm_views { FarmFacts }
 import ./handover_views { PartnerHandover }
 import ./layout { Shell }
@@ -68,14 +69,15 @@ view Dates(exchange: OwnExchange, today: Day) {
     </h2>
     <Visits plan={@terms.plan} side={exchange.side} partner={exchange.partner.farmer}/>
     <Balance plan={@terms.plan} side={exchange.side} partner={exchange.partner.farmer}/>
-    if @terms.has_visit_to_move(today) and @terms.request is none {
-      <div class="row">
+    <div class="row changes">
+      if @terms.has_visit_to_move(today) and @terms.request is none {
         <a class="button" href="/exchanges/{exchange.id}/dates">
           {translate("Suggest other dates")}
         </a>
         if not @terms.plan.has_begun(today) { <CallOffButton exchange={exchange}/> }
-      </div>
-    }
+      }
+      <CutButtons exchange={exchange} today={today}/>
+    </div>
   </div>
 }
 

@@ -54,7 +54,7 @@ fn as_row(exchange: ListedExchange, today: Day) -> Row {
 }
 
 fn describe(kept: Visit?) -> Text {
-  visit = kept else return ""
+  visit = kept else return translate("Dropped")
   "{words.period(visit.period)} · {words.milkings(visit.milkings())}"
 }
 

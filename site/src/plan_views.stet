@@ -21,7 +21,7 @@ pub fn kind_of(host: Side, side: Side) -> Kind {
   if host == side { :vacation } else { :relief }
 }
 
-// The hosts of the two visits, in the order that those take place.
+// The hosts of the two visits, in the order that those take place. One that's dropped is last.
 pub fn hosts_in_order(plan: Schedule) -> List<Side> {
   Side.all.sorted_by(host => plan.at(host)?.period.first else Int.max_value())
 }
@@ -40,11 +40,13 @@ pub view Visits(plan: Schedule, side: Side, partner: Str, replaces: Schedule? = 
   <div class="visits">
     for host in hosts_in_order(plan) key host {
       kind = kind_of(host, side)
-      <div class="visit {kind.name}">
+      <div class="visit {kind.name}" class.dropped={plan.at(host) is none}>
         <VisitTitle kind={kind} partner={partner}/>
         if plan.at(host) is some(visit) {
           <strong>{words.period(visit.period)}</strong>
           <small>"{words.weekdays(visit.period)} · {words.days(visit.period.days())}"</small>
+        } else {
+          <strong>{translate("Dropped")}</strong>
         }
         if replaces?.at(host) is some(agreed) and agreed != plan.at(host) {
           <del>{words.period(agreed.period)}</del>
@@ -73,18 +75,20 @@ const max_blocks = 70
 
 // A bar whose length is the visit's milkings, with a block for each day if there's room.
 view Tally(label: Str, kind: Kind, kept: Visit?, most: Int) {
-  visit = kept else return
-
   <div class="tally {kind.name}">
     <span>{label}</span>
     <span class="sum">
-      "{words.days(visit.period.days())} × {visit.milkings_per_day} = "
-      <b>{words.milkings(visit.milkings())}</b>
+      if kept is some(visit) {
+        "{words.days(visit.period.days())} × {visit.milkings_per_day} = "
+      }
+      <b>{words.milkings(kept?.milkings() else 0)}</b>
     </span>
-    <div class="blocks" style.width="{visit.milkings() * 100 / most}%">
-      blocks = if visit.period.days() <= max_blocks { visit.period.days() } else { 1 }
-      for _block in 0..blocks { <span></span> }
-    </div>
+    if kept is some(visit) {
+      <div class="blocks" style.width="{visit.milkings() * 100 / most}%">
+        blocks = if visit.period.days() <= max_blocks { visit.period.days() } else { 1 }
+        for _block in 0..blocks { <span></span> }
+      </div>
+    }
   </div>
 }
 

@@ -7,11 +7,13 @@ import ../../share/terms { Request }
 import ../../src/exchanges { OwnExchange }
 import ./plan_views { Balance, Visits }
 
-table Say                      | text: Literal? {
-  proposes(name: Text)         | `{name} proposes these dates`
-  asks_to_move(name: Text)     | `{name} asks to change the dates`
-  asks_to_call_off(name: Text) | `{name} asks to call this exchange off`
-  waiting_for(name: Text)      | `Waiting for {name} to answer.`
+table Say                       | text: Literal? {
+  proposes(name: Text)          | `{name} proposes these dates`
+  asks_to_move(name: Text)      | `{name} asks to change the dates`
+  asks_to_call_off(name: Text)  | `{name} asks to call this exchange off`
+  asks_to_cut_short(name: Text) | `{name} asks to cut a visit short`
+  asks_to_drop(name: Text)      | `{name} asks to drop a visit`
+  waiting_for(name: Text)       | `Waiting for {name} to answer.`
 }
 
 Say is translated
@@ -25,6 +27,13 @@ pub fn headline(exchange: OwnExchange, request: Request) -> Text {
       translate("You've asked to call this exchange off")
     } else {
       say(:asks_to_call_off(name))
+    }
+  } else if exchange.terms.cut_to(request.plan) is some(cut) {
+    match cut {
+      :end_on(_, _) if is_own => translate("You've asked to cut a visit short")
+      :end_on(_, _) => say(:asks_to_cut_short(name))
+      :drop(_) if is_own => translate("You've asked to drop a visit")
+      :drop(_) => say(:asks_to_drop(name))
     }
   } else {
     if is_own { translate("You've asked to change the dates") } else { say(:asks_to_move(name)) }

@@ -1,0 +1,1 @@
+.cut { width: 38rem }

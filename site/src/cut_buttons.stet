@@ -1,0 +1,98 @@
+// The buttons to give up days once a visit has begun. Each first shows what would be left.
+import calls
+import messages { translate }
+import time { Date }
+import widgets/dialog
+import ../../share/periods { Day }
+import ../../share/plans { Side }
+import ../../share/schedules { Schedule }
+import ../../src/exchanges { OwnExchange }
+import ./layout { Field }
+import ./plan_views { Balance, Visits }
+
+pub view CutButtons(exchange: OwnExchange, today: Day) {
+  if exchange.terms.host_to_cut_short(today) is some(host) {
+    <CutShortButton key={host} exchange={exchange} host={host} today={today}/>
+  }
+  if exchange.terms.host_to_drop(today) is some(host) {
+    <DropButton exchange={exchange} host={host}/>
+  }
+}
+
+view CutShortButton(exchange: OwnExchange, host: Side, today: Day) {
+  var is_open = false
+  var last: Date? = none
+  live kept = if @last is some(last) and last.day_number() >= today {
+    exchange.terms.plan.after(:end_on(host, last.day_number()))
+  } else {
+    none
+  }
+
+  <button
+    on.click={
+      @last = Date.from_day_number(today)
+      @is_open = true
+    }
+  >
+    {translate("Ask to cut this visit short")}
+  </button>
+  if @is_open {
+    <CutDialog
+      title={translate("Cut this visit short")}
+      exchange={exchange}
+      kept={@kept}
+      on.close={@is_open = false}
+    >
+      <Field label={translate("New last day")} type="date" value={edit @last}/>
+      if @kept is none {
+        <p class="alert danger" role="alert">
+          {translate("Choose today or a later day, before the visit's present last day.")}
+        </p>
+      }
+    </CutDialog>
+  }
+}
+
+view DropButton(exchange: OwnExchange, host: Side) {
+  var is_open = false
+
+  <button on.click={@is_open = true}>{translate("Ask to drop the next visit")}</button>
+  if @is_open {
+    <CutDialog
+      title={translate("Drop the next visit")}
+      exchange={exchange}
+      kept={exchange.terms.plan.after(:drop(host))}
+      on.close={@is_open = false}
+    >
+      <p class="muted">{translate("A visit that's dropped can't be brought back.")}</p>
+    </CutDialog>
+  }
+}
+
+view CutDialog(title: Str, exchange: OwnExchange, kept: Schedule?, on.close, children: view()) {
+  live decision = calls.deciding_on(exchange.terms)
+  live partner = exchange.partner.farmer
+
+  <dialog.Dialog class="cut" aria-label={title} on.close={on.close()}>
+    <h2>{title}</h2>
+    <form
+      on.submit={
+        if kept is some(wanted) {
+          await Server.exchanges.ask(exchange.id, @decision.seen, wanted)
+          await on.close()
+        }
+      }
+    >
+      children()
+      if kept is some(plan) {
+        <Visits plan={plan} side={exchange.side} partner={@partner} replaces={exchange.terms.plan}/>
+        <Balance plan={plan} side={exchange.side} partner={@partner}/>
+      }
+      <p class="muted">{translate("The agreed dates stand unless you both accept this.")}</p>
+      <footer>
+        <button type="button" on.click={on.close()}>{translate("Cancel")}</button>
+        <button class="primary" disabled={kept is none}>{translate("Ask")}</button>
+      </footer>
+    </form>
+  </dialog.Dialog>
+}
