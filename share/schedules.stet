@@ -63,6 +63,16 @@ pub fn Schedule.overlaps(self, period: Period) -> Bool {
   @at_proposer?.period.overlaps(period) == true or @at_partner?.period.overlaps(period) == true
 }
 
+// The same schedule, with another first day for one visit.
+pub fn Schedule.moved(self, host: Side, first: Day) -> Schedule? {
+  visit = try @at(host)
+  period = try periods.between(first, first + visit.period.days() - 1)
+  match host {
+    :proposer => Schedule { ..self, at_proposer: Visit { ..visit, period } }
+    :partner => Schedule { ..self, at_partner: Visit { ..visit, period } }
+  }
+}
+
 // ## Giving up days
 
 pub type Cut = end_on(host: Side, last: Day) | drop(host: Side)

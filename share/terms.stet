@@ -45,7 +45,7 @@ pub fn Terms.host_to_cut_short(self, today: Day) -> Side? {
 }
 
 // The host of the visit that's still to come, once the other has begun.
-pub fn Terms.host_to_drop(self, today: Day) -> Side? {
+pub fn Terms.host_to_come(self, today: Day) -> Side? {
   if not @plan.has_begun(today) { return none }
   Side.all.first_where(host => @agreed_visit(host)?.has_begun(today) == false)
 }

@@ -1,10 +1,13 @@
 // Choosing dates through the page.
 import test_tabs { css }
 import server/scenarios { wait }
-import ./calendar { until_just_before_midnight }
+import ./calendar { period, until_just_before_midnight }
 import ./dry_periods { add_dry }
 import ./exchanges
-import ./fixtures { agreed, ask_for, plan_of, schedule_of, summer_farmer, terms_of, winter_farmer }
+import ./fixtures {
+  agreed, ann_and_bo_on, ask_for, ask_to_keep, kept, plan_of, say_yes, schedule_of, summer_farmer,
+  terms_of, winter_farmer,
+}
 import ./main { play }
 
 with scenarios
@@ -208,5 +211,58 @@ test "on any day of an exchange, the dates that the page offers to send are take
       } else {
         schedule_of("07-01", "07-03", return_from)
       }
+  })
+}
+
+test "after a cut, the return visit moves at its new length, even if the planner was open"
+    with test_tabs {
+  play(() => {
+    id = agreed(winter_farmer("ann"), summer_farmer("bo"))
+    (ann, bo) = ann_and_bo_on("07-12")
+    july = period("07-10", "07-13")
+    ask_to_keep(bo, id, kept(july, period("11-08", "11-10")))
+    tab = bo.open_tab("/exchanges/{id}/dates")
+    expect tab.value("Last day") == "2027-07-16"
+    say_yes(ann, id)
+    wait(2s)
+    expect tab.texts(css(".visit-title, output")) == ["Your vacation", "Nov 8 – Nov 10, 2027"]
+
+    tab.type("Starts on", "2027-12-30")
+    expect tab.is_disabled("Send these dates") and tab.has_text(css(".alert"), "another start")
+    tab.click("November 15, 2027")
+
+    // The first press only tells him that the exchange has changed meanwhile.
+    for _ in 0..2 { tab.click("Send these dates") }
+    expect ann.open_tab("/exchanges/{id}").is_visible("bo asks to change the dates")
+    say_yes(ann, id)
+    expect terms_of(bo, id).agreed_plan() == kept(july, period("11-15", "11-17"))
+  })
+}
+
+test "a return visit that comes first and is cut short fixes the vacation's length" with test_tabs {
+  play(() => {
+    (first_ann, first_bo) = (winter_farmer("ann"), summer_farmer("bo"))
+    add_dry(first_bo, "2028-07-01", "2028-08-31")
+    id = agreed(first_ann, first_bo, plan_of("2028-07-10", "2028-07-16"))
+    (ann, bo) = ann_and_bo_on("11-09")
+    tab = ann.open_tab("/exchanges/{id}")
+    tab.click("Ask to cut this visit short")
+    tab.type("New last day", "2027-11-10")
+    tab.click("Ask")
+    say_yes(bo, id)
+    wait(2s)
+    expect tab.texts(css(".dates .visit strong"))
+      == ["Nov 8 – Nov 10, 2027", "Jul 10 – Jul 13, 2028"]
+    expect tab.is_visible("Remainder: you give 1 milking more than bo.")
+
+    // Five days would have balanced too.
+    expect ask_for(ann, id, plan_of("2028-07-10", "2028-07-14")) fails e
+      and e.message.contains("keep its length")
+    tab.click("Suggest other dates")
+    tab.type("Starts on", "2028-08-01")
+    tab.click("Send these dates")
+    say_yes(bo, id)
+    expect terms_of(bo, id).agreed_plan()
+      == kept(period("2028-08-01", "2028-08-04"), period("11-08", "11-10"))
   })
 }

@@ -270,6 +270,7 @@
   "text: An even trade, with no remainder.": "Un échange équilibré, sans reliquat.",
   "text: A visit that has begun can't be moved.": "Un remplacement commencé ne peut plus être décalé.",
   "text: Some of these days aren't possible. Move this visit, or make the exchange shorter.": "Certains de ces jours ne sont pas possibles. Décalez ce remplacement, ou raccourcissez l’échange.",
+  "text: Some of these days aren't possible. Choose another start.": "Certains de ces jours ne sont pas possibles. Choisissez un autre début.",
   "text: In the first calendar, pick a first and a last day. In the second, pick only a start.": "Dans le premier calendrier, choisissez un premier et un dernier jour. Dans le second, seulement le début.",
   "text: Starts on": "À partir du",
   "text: Sized to match": "Durée calculée",

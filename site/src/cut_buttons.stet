@@ -14,7 +14,7 @@ pub view CutButtons(exchange: OwnExchange, today: Day) {
   if exchange.terms.host_to_cut_short(today) is some(host) {
     <CutShortButton key={host} exchange={exchange} host={host} today={today}/>
   }
-  if exchange.terms.host_to_drop(today) is some(host) {
+  if exchange.terms.host_to_come(today) is some(host) {
     <DropButton exchange={exchange} host={host}/>
   }
 }

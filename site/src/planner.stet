@@ -120,12 +120,55 @@ pub view Planner(
   </form>
 }
 
+// Once days have been given up, the visit that's still to come keeps its length, so only its start
+// is chosen.
+pub view StartPlanner(
+  agreed: Schedule,
+  host: Side,
+  opening: Opening,
+  side: Side,
+  partner: Str,
+  on.send: Schedule,
+) {
+  var first: Date? = agreed.at(host).map(it => Date.from_day_number(it.period.first))
+  live plan = if @first is some(first) { agreed.moved(host, first.day_number()) } else { none }
+  live chosen = @plan?.at(host)?.period
+  live fits = @chosen is some(period) and opening.has_room_for(period)
+
+  <form class="planner" on.submit={if @plan is some(plan) { await on.send(plan) }}>
+    <p class="muted">
+      {translate("Days have been given up, so a visit that's moved has to keep its length.")}
+    </p>
+    <div class="cards">
+      <VisitPicker
+        kind={kind_of(host, side)}
+        partner={partner}
+        opening={opening}
+        chosen={@chosen}
+        has_begun={false}
+        misfit={translate("Some of these days aren't possible. Choose another start.")}
+        on.pick={@first = value}
+      >
+        <Field label={translate("Starts on")} type="date" value={edit @first}/>
+        <label>
+          {translate("Sized to match")} <output>{@chosen.map(words.period) else "—"}</output>
+        </label>
+      </VisitPicker>
+      <div class="card stack">
+        <Balance plan={agreed} side={side} partner={partner}/>
+        <button class="primary" disabled={not @fits}>{translate("Send these dates")}</button>
+      </div>
+    </div>
+  </form>
+}
+
 view VisitPicker(
   kind: Kind,
   partner: Str,
   opening: Opening,
   chosen: Period?,
   has_begun: Bool,
+  misfit: Text? = none,
   on.pick: Date,
   children: view(),
 ) {
@@ -140,9 +183,11 @@ view VisitPicker(
     }
     if chosen is some(period) and not opening.has_room_for(period) {
       <p class="alert danger" role="alert">
-        {translate(
-          "Some of these days aren't possible. Move this visit, or make the exchange shorter."
-        )}
+        {
+          misfit else translate(
+            "Some of these days aren't possible. Move this visit, or make the exchange shorter."
+          )
+        }
       </p>
     }
   </div>

@@ -3,14 +3,14 @@ import calls
 import messages { translate }
 import router
 import ../../share/plans { Side }
-import ../../share/schedules
+import ../../share/schedules { Schedule }
 import ../../src/calendar
 import ../../src/exchanges
 import ../../src/matching
 import ./farm_views { FarmFacts }
 import ./layout { Shell }
 import ./partners_screen { distance, mismatch }
-import ./planner { Planner }
+import ./planner { Planner, StartPlanner }
 
 view ProposalScreen(id: Text) at "/partners/{id}" in Shell {
   live candidate = await Server.matching.candidate(id)
@@ -51,7 +51,17 @@ view OtherDatesScreen(id: Text) at "/exchanges/{id}/dates" in Shell {
   live today = await Server.calendar.current_day()
   live decision = calls.deciding_on(@exchange.terms)
   live begun = @exchange.terms.begun_at(@today)
-  live requested = if @exchange.obstacle is none { @exchange.terms.request?.plan } else { none }
+  live asked = @exchange.terms.request?.plan
+  live requested = if @exchange.obstacle is none and @asked?.is_cut == false {
+    @asked
+  } else {
+    none
+  }
+
+  fn send(wanted: Schedule) {
+    await Server.exchanges.ask(id, @decision.seen, wanted)
+    router.push("/exchanges/{id}")
+  }
 
   <title>{translate("Suggest other dates")}</title>
   <header>
@@ -64,6 +74,15 @@ view OtherDatesScreen(id: Text) at "/exchanges/{id}/dates" in Shell {
     <p class="empty">{translate("A visit that has begun can't be moved.")}</p>
   } else if Side.all.any(host => @openings.at(host).windows.is_empty()) {
     <p class="empty">{translate("No dates suit you both")}</p>
+  } else if @exchange.terms.plan.is_cut and @exchange.terms.host_to_come(@today) is some(host) {
+    <StartPlanner
+      agreed={@exchange.terms.plan}
+      host={host}
+      opening={@openings.at(host)}
+      side={@exchange.side}
+      partner={@exchange.partner.farmer}
+      on.send={await send(value)}
+    />
   } else {
     // If a visit begins while this is open, it starts over, so that it shows the agreed dates.
     <Planner
@@ -73,10 +92,7 @@ view OtherDatesScreen(id: Text) at "/exchanges/{id}/dates" in Shell {
       side={@exchange.side}
       partner={@exchange.partner.farmer}
       begun={@begun}
-      on.send={
-        await Server.exchanges.ask(id, @decision.seen, schedules.of(value))
-        router.push("/exchanges/{id}")
-      }
+      on.send={await send(schedules.of(value))}
     />
   }
 }
