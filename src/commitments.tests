@@ -4,7 +4,9 @@ import ./calendar { date, period }
 import ./dry_periods { add_dry }
 import ./exchanges
 import ./farms { edit_profile, own_farm }
-import ./fixtures { agreed, plan_of, proposed, seen_by, summer_farmer, winter_farmer }
+import ./fixtures {
+  agreed, ann_and_bo_on, plan_of, proposed, seen_by, summer_farmer, winter_farmer,
+}
 import ./main { play }
 
 with scenarios
@@ -61,5 +63,15 @@ test "if one farmer accepts just as the other removes their dry period, only one
 
       expect replies.map(reply => reply.status()).sorted() == [200, 400]
     })
+  })
+}
+
+test "a farmer whose visit is under way is told to cut it short, and not to call it off" {
+  play(() => {
+    _ = agreed(winter_farmer("ann"), summer_farmer("bo"))
+    (_, bo) = ann_and_bo_on("07-12")
+    kidding = Server.dry_periods.change(period("07-01", "08-31"), date("07-01"), date("07-13"))
+    expect bo.send(kidding) fails e
+      and e.message == "That change {spoils_a_visit}. First ask your partner to cut it short."
   })
 }
