@@ -1,13 +1,16 @@
 import tasks
-import server/scenarios { wait }
-import ./calendar { date, period }
+import server/scenarios { TestClient, move_clock, wait }
+import ../share/plans { Side }
+import ./calendar { date, day, period }
 import ./dry_periods { add_dry }
 import ./exchanges
 import ./farms { edit_profile, own_farm }
 import ./fixtures {
-  agreed, ann_and_bo_on, plan_of, proposed, seen_by, summer_farmer, winter_farmer,
+  agreed, ann_and_bo_on, plan_of, proposed, say_yes, terms_of, seen_by, summer_farmer,
+  winter_farmer,
 }
 import ./main { play }
+import ./reviews { get_sent_back }
 
 with scenarios
 
@@ -73,5 +76,77 @@ test "a farmer whose visit is under way is told to cut it short, and not to call
     kidding = Server.dry_periods.change(period("07-01", "08-31"), date("07-01"), date("07-13"))
     expect bo.send(kidding) fails e
       and e.message == "That change {spoils_a_visit}. First ask your partner to cut it short."
+  })
+}
+
+// Each of these spoils one visit of the usual exchange, until that has ended.
+table Change             | farmer: Str | host: Side {
+  early_kids_in_july     | "bo"        | :proposer
+  no_summer_rest         | "bo"        | :proposer
+  early_kids_in_november | "ann"       | :partner
+  forgotten_parlor       | "ann"       | :partner
+}
+
+// Returns the refusal, if there's one.
+fn refusal_of(change: Change, farmer: TestClient) -> Text? {
+  (summer, winter) = (period("07-01", "08-31"), period("11-01", "12-31"))
+  {
+    match change {
+      :early_kids_in_july =>
+        farmer.send(Server.dry_periods.change(summer, date("07-01"), date("07-13")))
+      :no_summer_rest => farmer.send(Server.dry_periods.remove(summer))
+      :early_kids_in_november =>
+        farmer.send(Server.dry_periods.change(winter, date("11-01"), date("11-09")))
+      :forgotten_parlor => edit_profile(farmer, farm => farm.can_run = [:parallel])
+    }
+  } catch e {
+    return e.message
+  }
+
+  none
+}
+
+test "whichever way out a refused edit suggests can be taken, and the edit is then saved" {
+  set_time_limit(5m)
+  (change, today) = each(
+    (Change.early_kids_in_july, "06-01"),
+    (Change.early_kids_in_july, "07-12"),
+    (Change.no_summer_rest, "06-01"),
+    (Change.no_summer_rest, "07-12"),
+    (Change.no_summer_rest, "07-16"),
+    (Change.early_kids_in_november, "06-01"),
+    (Change.early_kids_in_november, "07-12"),
+    (Change.early_kids_in_november, "09-01"),
+    (Change.early_kids_in_november, "11-09"),
+    (Change.forgotten_parlor, "06-01"),
+    (Change.forgotten_parlor, "09-01"),
+    (Change.forgotten_parlor, "11-09"),
+    (Change.forgotten_parlor, "11-12"),
+  )
+
+  play(() => {
+    id = agreed(winter_farmer("ann"), summer_farmer("bo"))
+    (ann, bo) = ann_and_bo_on(today)
+    (farmer, partner) = if change.farmer == "ann" { (ann, bo) } else { (bo, ann) }
+    if each(false, true) { get_sent_back(partner) }
+    refusal = refusal_of(change, farmer) else panic("the change spoils a visit")
+    ways =
+      ["move it", "call it off", "drop it", "cut it short"].filter(way => refusal.contains(way))
+    if not ways.is_empty() {
+      plan = terms_of(farmer, id).plan
+      wanted = match ways[each(0..ways.size)] {
+        "move it" =>
+          plan.moved(change.host, day(if change.host is :proposer { "07-01" } else { "11-01" }))
+        "drop it" => plan.after(:drop(change.host))
+        "cut it short" => plan.after(:end_on(change.host, day(today)))
+        else => none
+      }
+
+      farmer.send(Server.exchanges.ask(id, seen_by(farmer, id), wanted))
+      say_yes(partner, id)
+    }
+
+    if refusal.contains("has ended") { move_clock(24h) }
+    expect refusal_of(change, farmer) is none
   })
 }
