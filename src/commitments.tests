@@ -1,6 +1,7 @@
 import tasks
 import server/scenarios { TestClient, move_clock, wait }
 import ../share/plans { Side }
+import ./account { signed_in }
 import ./calendar { date, day, period }
 import ./dry_periods { add_dry }
 import ./exchanges
@@ -148,5 +149,21 @@ test "whichever way out a refused edit suggests can be taken, and the edit is th
 
     if refusal.contains("has ended") { move_clock(24h) }
     expect refusal_of(change, farmer) is none
+  })
+}
+
+test "a refused edit suggests a move only if there's room for one" {
+  (today, change, advice) = each(
+    ("06-01", Change.early_kids_in_july, "First ask your partner to move it or call it off."),
+    ("06-01", Change.no_summer_rest, "First ask your partner to call it off."),
+    ("09-01", Change.early_kids_in_november, "First ask your partner to move it or drop it."),
+    ("09-01", Change.forgotten_parlor, "First ask your partner to drop it."),
+    ("11-12", Change.forgotten_parlor, "Try again tomorrow, once it has ended."),
+  )
+
+  play(() => {
+    _ = agreed(winter_farmer("ann"), summer_farmer("bo"))
+    _ = ann_and_bo_on(today)
+    expect refusal_of(change, signed_in(change.farmer)) == "That change {spoils_a_visit}. {advice}"
   })
 }

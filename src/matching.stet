@@ -3,7 +3,7 @@ import server/backend { Now, User }
 import ../share/departments
 import ../share/openings { Opening, Openings, days_off }
 import ../share/periods { Day, Period }
-import ../share/plans { Plan, Visit }
+import ../share/plans { Plan, Side, Visit }
 import ./access
 import ./booking
 import ./calendar
@@ -11,7 +11,7 @@ import ./cover
 import ./fair_dates { are_approved, has_no_visit, is_fair }
 import ./farms { FarmCard }
 import ./guarantees { dry_periods_are_apart }
-import ./state { State }
+import ./state { Exchange, State }
 
 pub type Fit = good(Openings) | cannot_run_theirs | cannot_run_yours | no_dates
 
@@ -130,6 +130,21 @@ export query room_to_move(user: User, db: State, now: Now, id: Text) -> Openings
     at_proposer: if_begun(exchange.terms.agreed_visit(:proposer), today) else free.at_proposer,
     at_partner: if_begun(exchange.terms.agreed_visit(:partner), today) else free.at_partner,
   }
+}
+
+// Whether one of an exchange's visits could be moved to a run of so many free days.
+pub fn has_room_elsewhere(
+  db: State,
+  id: Str,
+  exchange: Exchange,
+  at: Side,
+  days: Int,
+  today: Day,
+) -> Bool {
+  (proposer_id, partner_id) = (exchange.proposer_id, exchange.partner_id)
+  if db.approved_farm(proposer_id) is none or db.approved_farm(partner_id) is none { return false }
+  free = openings_between(db, proposer_id, partner_id, today, apart_from: id)
+  free.at(at).windows.any(window => window.days() >= days)
 }
 
 // A visit that has begun stays as it was, even if its farm is now milked more or less often.

@@ -389,6 +389,12 @@
   "text: That account has been disabled.": "Ce compte a été désactivé.",
   "text: That account needs a code to sign in, and this page can't take one.": "Ce compte demande un code de connexion, que cette page ne permet pas de saisir.",
   "text: That change doesn't fit a visit that you've agreed to. First ask your partner to move it or call it off.": "Cette modification est incompatible avec un remplacement convenu. Demandez d’abord à votre partenaire de le décaler ou de l’annuler.",
+  "text: That change doesn't fit a visit that you've agreed to. First ask your partner to call it off.": "Cette modification est incompatible avec un remplacement convenu. Demandez d’abord à votre partenaire de l’annuler.",
+  "text: That change doesn't fit a visit that you've agreed to. First ask your partner to move it or drop it.": "Cette modification est incompatible avec un remplacement convenu. Demandez d’abord à votre partenaire de le décaler ou de le supprimer.",
+  "text: That change doesn't fit a visit that you've agreed to. First ask your partner to drop it.": "Cette modification est incompatible avec un remplacement convenu. Demandez d’abord à votre partenaire de le supprimer.",
+  "text: That change doesn't fit a visit that you've agreed to. First ask your partner to cut it short.": "Cette modification est incompatible avec un remplacement convenu. Demandez d’abord à votre partenaire de l’écourter.",
+  "text: That change doesn't fit a visit that you've agreed to. Ask your partner to cut it short, and try again once it has ended.": "Cette modification est incompatible avec un remplacement convenu. Demandez à votre partenaire de l’écourter, et réessayez quand il sera terminé.",
+  "text: That change doesn't fit a visit that you've agreed to. Try again tomorrow, once it has ended.": "Cette modification est incompatible avec un remplacement convenu. Réessayez demain, quand il sera terminé.",
   "text: That code is wrong or has expired.": "Ce code est incorrect ou a expiré.",
   "text: That didn't go through, because this has changed since you saw it. Please check it and try again.": "L’action n’a pas abouti, car ceci a changé entre-temps. Vérifiez, puis réessayez.",
   "text: That dry period has been changed or removed since you saw it.": "Ce tarissement a été modifié ou supprimé entre-temps.",
