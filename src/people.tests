@@ -14,6 +14,11 @@ pub fn invited(name: Str, role: Role = :farmer) -> (TestClient, Text) {
   (signed_in(name), id_of(admin, name))
 }
 
+pub fn set_account(name: Str, is_disabled: Bool) {
+  admin = signed_in("admin")
+  admin.send(Server.people.set_disabled(id_of(admin, name), is_disabled))
+}
+
 fn id_of(staff: TestClient, name: Str) -> Text {
   everyone = staff.send(Server.people.list())
   copy (everyone.first_where(it => it.email == "{name}@example.com") else panic("not listed")).id
