@@ -10,6 +10,7 @@ import ./fixtures {
 }
 import ./languages { Language }
 import ./main { play }
+import ./people { set_account }
 
 with scenarios
 
@@ -48,7 +49,8 @@ test "after the first visit, the two farmers can drop the second" with test_tabs
 }
 
 // The days are before, at the start of, in and at the end of each visit.
-test "on any day, two farmers who agree can be free of each other by tomorrow" with test_tabs {
+test "on any day, a farmer whose partner agrees or is disabled can be free by tomorrow"
+    with test_tabs {
   set_time_limit(5m)
   (today, tomorrow) = each(
     ("07-09", "07-10"),
@@ -60,18 +62,20 @@ test "on any day, two farmers who agree can be free of each other by tomorrow" w
     ("11-11", "11-12"),
     ("11-12", "11-13"),
   )
-  is_anns_proposal = each(true, false)
+  (is_anns_proposal, is_bo_disabled) = (each(true, false), each(false, true))
   play(() => {
     address = "/exchanges/{usual_exchange(is_anns_proposal)}"
     (ann, bo) = ann_and_bo_on(today)
+    set_account("bo", is_bo_disabled)
     for _ in 0..2 {
       asking = ann.open_tab(address)
       button = asking.texts(css(".dates button")).first() else break
       asking.click(button)
-      asking.click("Ask")
-      bo.open_tab(address).click("Accept")
+      asking.click(css("dialog .primary, dialog .danger"))
+      if not is_bo_disabled { bo.open_tab(address).click("Accept") }
     }
 
+    set_account("bo", is_disabled: false)
     (ann_next_day, bo_next_day) = ann_and_bo_on(tomorrow)
     expect ann_next_day.open_tab("/").texts(css("section h2")) == ["Earlier exchanges"]
     ann_next_day.send(Server.dry_periods.remove(period("11-01", "12-31")))

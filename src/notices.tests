@@ -1,6 +1,11 @@
 import server/scenarios { Checkpoint, checkpoint, last_as_reply, wait }
-import ./fixtures { plan_of, proposed, say_yes, summer_farmer, winter_farmer }
+import ./fixtures {
+  agreed, ann_and_bo_on, ask_for, plan_of, proposed, say_yes, summer_farmer, summer_plan_of,
+  winter_farmer,
+}
 import ./main { play }
+import ./people { set_account }
+import ./reviews { get_approved, get_sent_back }
 import ./threads
 
 with scenarios
@@ -42,5 +47,40 @@ test "a run of messages sends one email" {
     wait(1h)
     bo.send(Server.threads.write(id, "Or a barn?"))
     expect mails_to("ann", since) == 2
+  })
+}
+
+test "when a farm is closed or sent back, just those who count on it get one link each" {
+  (is_disabled, today) = (each(true, false), each("06-01", "07-12", "11-12", "11-13"))
+  play(() => {
+    bo = summer_farmer("bo")
+    (ann, cy, di, eve) =
+      (winter_farmer("ann"), winter_farmer("cy"), winter_farmer("di"), winter_farmer("eve"))
+    id = agreed(ann, bo)
+    _ = agreed(ann, bo, plan_of("07-01", "07-02", "11-01"))
+    _ = agreed(bo, cy, summer_plan_of("12-01", "12-02", "08-01"))
+    _ = proposed(di, bo, plan_of("08-20", "08-22", "12-20"))
+    called_off = agreed(eve, bo, plan_of("08-20", "08-22", "12-20"))
+    ask_for(eve, called_off, none)
+    say_yes(bo, called_off)
+    wait(20s)
+
+    (_, bo_today) = ann_and_bo_on(today)
+    since = checkpoint()
+    if is_disabled {
+      // Only the first of these changes anything for his partners.
+      for next in [true, true, false] { set_account("bo", next) }
+    } else {
+      get_sent_back(bo_today, "Your tank is broken.")
+      get_approved(bo_today)
+    }
+
+    expect ["ann", "cy", "di", "eve"].map(name => mails_to(name, since))
+      == [if today == "11-13" { 0 } else { 1 }, 1, 0, 0]
+    if today != "11-13" {
+      expect last_mail_to("ann", since).contains("https://app.example/exchanges/{id}")
+    }
+
+    expect not last_mail_to("cy", since).contains("tank")
   })
 }
