@@ -93,7 +93,7 @@ export mutation set_disabled(
     fail calls.forbidden("You can't disable or enable your own account.")
   }
 
-  reviews.set_closed(edit db, id, is_disabled)
+  reviews.set_closed(edit db, edit tx, id, is_disabled)
   if is_disabled {
     members.disable(edit tx, id, members.as_staff(staff), database)
   } else {

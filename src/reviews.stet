@@ -42,12 +42,28 @@ fn decide(staff: Staff, edit db: State, edit tx: Tx, seen: Seen<ReviewedFarm>, r
   seen.check_unchanged(farms.reviewed(db, id, farm, calendar.today(tx.now)))
   db.farms.put(id, Farm { ..farm, review })
   notices.add(edit tx, id, :review)
+  if review is :sent_back(_) { warn_partners(db, edit tx, id) }
 }
 
 // A farmer who can't sign in can't answer a proposal, so their farm is closed along with their
 // account.
-pub fn set_closed(edit db: State, id: Str, is_closed: Bool) {
+pub fn set_closed(edit db: State, edit tx: Tx, id: Str, is_closed: Bool) {
   farm = db.farms.get(id) else return
   if is_closed == (farm.review is :closed) { return }
   db.farms.put(id, Farm { ..farm, review: if is_closed { :closed } else { :waiting } })
+  if is_closed { warn_partners(db, edit tx, id) }
+}
+
+// Each farmer who's counting on this one gets one email, however many exchanges they have together.
+fn warn_partners(db: State, edit tx: Tx, farmer_id: Str) {
+  var warned = Set<Text>()
+  for (id, exchange) in db.exchanges_of(farmer_id) {
+    side = exchange.side_of(farmer_id) else panic("it's one of theirs")
+    partner_id = exchange.farmer(side.other())
+    is_counted_on = exchange.terms.agreed_plan()?.is_over(calendar.today(tx.now)) == false
+    if is_counted_on and not warned.has(partner_id) {
+      notices.add(edit tx, partner_id, :exchange(id))
+      warned.add(partner_id)
+    }
+  }
 }
