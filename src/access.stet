@@ -62,6 +62,12 @@ pub fn open_exchange(db: State, user_id: Str, id: Str, today: Day) -> (Exchange,
   (found, side)
 }
 
+// A farmer who's disabled can't answer, so their partner may give up days without them. A farm is
+// closed for just as long as its farmer is disabled.
+pub fn is_partner_disabled(db: State, found: Exchange, side: Side) -> Bool {
+  db.farms.get(found.farmer(side.other()))?.review == :closed
+}
+
 // ## Private rows
 // These take the `User`, which only the server can supply, and not an id.
 

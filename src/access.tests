@@ -14,7 +14,7 @@ import ./fixtures {
 }
 import ./handovers
 import ./main { play }
-import ./people { invited }
+import ./people { invited, set_account }
 import ./reset
 import ./reviews { get_approved, get_sent_back }
 import ./threads
@@ -121,8 +121,8 @@ test "not even a partner can tell why a farm was sent back" with scenarios {
 }
 
 // Calls the routes that two_worlds can't get to work by itself, since they need a saved period, a
-// farm that was sent back, an open request or a mailed code. The first outsider is a summer farmer,
-// whose farm and free days are left as they were.
+// farm that was sent back, an open request, a disabled partner or a mailed code. The first outsider
+// is a summer farmer, whose farm and free days are left as they were.
 fn try_hard_routes(outsiders: [TestClient]) {
   try_farm_routes(outsiders)
   try_exchange_routes(outsiders)
@@ -159,6 +159,10 @@ fn try_exchange_routes(outsiders: [TestClient]) {
   send_as_each(outsiders, Server.exchanges.decline(id, seen_by(farmer, id)))
   send_as_each(outsiders, Server.exchanges.ask(id, seen_by(farmer, id), none))
   say_yes(zoe, id)
+
+  stranded = agreed(zoe, farmer, plan_of("08-20", "08-22", "12-20"))
+  set_account("zoe", is_disabled: true)
+  send_as_each(outsiders, Server.exchanges.give_up_alone(stranded, seen_by(farmer, stranded), none))
 }
 
 // The call has to work for the first of them, or it would only test the start of its route.
@@ -188,6 +192,7 @@ fn set_up_users(name: Str) -> Customer {
   user.send(Server.farms.ask_again())
   get_approved(user)
   trade(user, partner, name)
+  lose_a_partner(user, "gone-{name}")
   Customer {
     people: [user, partner],
     staff: [copy admin, copy clerk],  // They may see every user's data.
@@ -207,6 +212,16 @@ fn trade(user: TestClient, partner: TestClient, name: Str) {
   ask_for(user, id, none)
   partner.send(Server.exchanges.decline(id, seen_by(partner, id)))
   ask_for(user, id, plan_of("08-01", "08-07"))
+}
+
+// Leaves a farmer with a partner who's disabled, and one exchange with them that's called off
+// alone.
+fn lose_a_partner(user: TestClient, name: Str) {
+  gone = summer_farmer(name)
+  id = agreed(gone, user, summer_plan_of("12-20", "12-21", "08-20"))
+  _ = agreed(gone, user, summer_plan_of("12-25", "12-26", "08-25"))
+  set_account(name, is_disabled: true)
+  user.send(Server.exchanges.give_up_alone(id, seen_by(user, id), none))
 }
 
 fn saving_notes(instructions: Instructions) -> ExportCall<Handover> {

@@ -1,11 +1,31 @@
 // What a farmer can do when their partner's account is disabled.
+import calls { Edit }
+import tasks
 import test_tabs { css }
-import server/scenarios { checkpoint, wait }
-import ./fixtures { agreed, ann_and_bo_on, summer_farmer, winter_farmer }
+import server/scenarios { TestClient, checkpoint, wait }
+import ../share/profile { Profile }
+import ../share/schedules { Schedule }
+import ../share/terms { Terms }
+import ./calendar { period }
+import ./exchanges
+import ./farms { edit_profile, own_farm }
+import ./account { signed_in }
+import ./fixtures {
+  agreed, ann_and_bo_on, ask_for, ask_to_keep, kept, plan_of, proposed, say_yes, schedule_of,
+  seen_by, signed_in_on, terms_of, summer_farmer, winter_farmer,
+}
 import ./main { play }
 import ./people { set_account }
+import ./reviews { get_sent_back }
+import ./handovers
 
 with scenarios
+
+fn usual_exchange() -> Text { agreed(winter_farmer("ann"), summer_farmer("bo")) }
+
+fn give_up(farmer: TestClient, id: Str, wanted: Schedule?) {
+  farmer.send(Server.exchanges.give_up_alone(id, seen_by(farmer, id), wanted))
+}
 
 test "a farmer is told that their partner is disabled, and calls the exchange off alone"
     with test_tabs {
@@ -27,5 +47,89 @@ test "a farmer is told that their partner is disabled, and calls the exchange of
     expect tab.texts(css(".thread b")).last() == "You"
     expect tab.texts(css(".thread p")).last() == "Called the exchange off alone"
     _ = agreed(ann, summer_farmer("cy"))
+  })
+}
+
+test "days are given up alone within the same limits, and nothing is moved alone" {
+  play(() => {
+    id = usual_exchange()
+    (july, stopping) =
+      (period("07-10", "07-16"), kept(period("07-10", "07-12"), period("11-08", "11-09")))
+    (ann_in_june, bo) = ann_and_bo_on("06-01")
+    ask_for(bo, id, plan_of("08-01", "08-07"))
+    set_account("bo", is_disabled: true)
+    expect say_yes(ann_in_june, id) fails e and e.message.contains("have to be approved")
+    for moved in [schedule_of("08-01", "08-07"), schedule_of("07-10", "07-12")] {
+      expect give_up(ann_in_june, id, moved) fails e and e.message.contains("if you both agree")
+    }
+
+    expect give_up(ann_in_june, id, stopping) fails e
+      and e.message.contains("Until a visit has begun")
+
+    ann = signed_in_on("ann", "07-12")
+    expect give_up(ann, id, none) fails e and e.message.contains("can't be called off")
+    expect give_up(ann, id, kept(period("07-10", "07-11"), period("11-08", "11-08"))) fails e
+      and e.message.contains("has passed")
+    expect give_up(ann, id, kept(none, period("11-08", "11-12"))) fails e
+      and e.message.contains("can't be dropped")
+
+    // Asking is still only asking.
+    ask_to_keep(ann, id, kept(july, none))
+    expect terms_of(ann, id).agreed_plan() == schedule_of()
+    give_up(ann, id, stopping)
+    expect terms_of(ann, id) == Terms { status: :agreed, plan: stopping }
+    expect give_up(ann, id, kept(period("07-10", "07-12"), period("11-15", "11-16"))) fails e
+      and e.message.contains("if you both agree")
+  })
+}
+
+test "a farm that's approved, sent back, waiting or enabled again gives no right to act alone" {
+  play(() => {
+    id = usual_exchange()
+    (ann, bo) = ann_and_bo_on("06-01")
+    match each("approved", "sent back", "waiting", "enabled again") {
+      "sent back" => get_sent_back(bo)
+      "waiting" => edit_profile(bo, farm => farm.town = "Poitiers")
+      "enabled again" => for is_disabled in [true, false] { set_account("bo", is_disabled) }
+      else => {}
+    }
+
+    expect not ann.send(Server.exchanges.one(id)).is_partner_disabled
+    expect give_up(ann, id, none) fails e and e.message.contains("you have to ask them")
+    expect signed_in("bo").send(Server.handovers.of_partner(id)) is not none
+    ask_for(ann, id, none)
+    say_yes(signed_in("bo"), id)
+  })
+}
+
+test "a proposal to a disabled farmer can't be agreed alone" {
+  play(() => {
+    ann = winter_farmer("ann")
+    id = proposed(ann, summer_farmer("bo"))
+    set_account("bo", is_disabled: true)
+    expect give_up(ann, id, schedule_of()) fails e and e.kind is :forbidden
+    expect give_up(ann, id, none) fails e and e.message.contains("nothing to call off")
+  })
+}
+
+test "a farmer who edits their farm just as they're disabled still leaves it closed" {
+  play(() => {
+    (ann, bo, admin) = (winter_farmer("ann"), summer_farmer("bo"), signed_in("admin"))
+    id = agreed(ann, bo)
+    farm = own_farm(bo)
+    disabling = Server.people.set_disabled(farm.id, true)
+    renaming = Server.farms.save(
+      Edit.of(some(farm.profile), some(Profile { ..farm.profile, name: "Ferme neuve" }))
+    )
+    simulate(only: [], () => {
+      replies = tasks.map_index(2, i => if i == 0 {
+        admin.post_call(disabling)
+      } else {
+        bo.post_call(renaming)
+      })
+
+      expect replies[0].status() == 200 and replies[1].status() is 200 | 401
+      give_up(ann, id, none)
+    })
   })
 }

@@ -1,13 +1,12 @@
 import tasks
 import server/scenarios { TestClient, move_clock, wait }
 import ../share/plans { Side }
-import ./account { signed_in }
 import ./calendar { date, day, period }
 import ./dry_periods { add_dry }
 import ./exchanges
 import ./farms { edit_profile, own_farm }
 import ./fixtures {
-  agreed, ann_and_bo_on, plan_of, proposed, say_yes, terms_of, seen_by, summer_farmer,
+  agreed, ann_and_bo_on, plan_of, proposed, say_yes, terms_of, seen_by, signed_in_on, summer_farmer,
   winter_farmer,
 }
 import ./main { play }
@@ -163,7 +162,7 @@ test "a refused edit suggests a move only if there's room for one" {
 
   play(() => {
     _ = agreed(winter_farmer("ann"), summer_farmer("bo"))
-    _ = ann_and_bo_on(today)
-    expect refusal_of(change, signed_in(change.farmer)) == "That change {spoils_a_visit}. {advice}"
+    expect refusal_of(change, signed_in_on(change.farmer, today))
+      == "That change {spoils_a_visit}. {advice}"
   })
 }

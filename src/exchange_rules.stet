@@ -8,8 +8,8 @@ import ./cover
 import ./state { Exchange, State }
 
 // Only its two farmers change an exchange, each asks in their own name, and what's agreed changes
-// only to what the other one has asked for.
-pub fn has_consent(before: Exchange?, after: Exchange?, user_id: Str) -> Bool {
+// only to what the other one has asked for. If that one was disabled, it can also just lose days.
+pub fn has_consent(db: State, before: Exchange?, after: Exchange?, user_id: Str) -> Bool {
   exchange = after else return false
   side = exchange.side_of(user_id) else return false
   if before is some(was)
@@ -25,6 +25,9 @@ pub fn has_consent(before: Exchange?, after: Exchange?, user_id: Str) -> Bool {
   agreed = exchange.terms.agreed_plan()
   agreed == before?.terms.agreed_plan()
     or (open_request is some(asked) and asked.by != side and asked.plan == agreed)
+    or (db.farms.get(exchange.farmer(side.other()))?.review == :closed
+      and before?.terms.agreed_plan() is some(standing)
+      and (agreed is none or (agreed is some(kept) and only_gives_up_days(standing, kept))))
 }
 
 // An exchange starts as a proposal and never goes back a step. Once it has ended, or both its

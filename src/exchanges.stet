@@ -1,4 +1,5 @@
-// A farmer's exchanges. Every step is a request by one farmer, which the other then answers.
+// A farmer's exchanges. Every step is a request by one farmer, which the other then answers, unless
+// they're disabled.
 import calls { Seen }
 import server/backend { Now, Tx, User }
 import ../share/periods { Day }
@@ -12,7 +13,7 @@ import ./calendar
 import ./fair_dates { are_negotiating, is_fair }
 import ./farms { FarmCard }
 import ./guarantees { dry_periods_are_apart, sent_on }
-import ./state { Exchange, State }
+import ./state { Event, Exchange, State }
 import ./threads
 
 // `side` is the reader's, and `obstacle` says why the open request can no longer be accepted.
@@ -21,6 +22,7 @@ pub data OwnExchange {
   side: Side,
   partner: FarmCard,
   is_partner_approved: Bool,
+  is_partner_disabled: Bool,
   terms: Terms,
   obstacle: Text?,
 }
@@ -48,6 +50,8 @@ fn shown(db: State, user_id: Str, id: Str, today: Day) -> OwnExchange {
     side,
     partner: farms.card(db, partner_id, partner, today),
     is_partner_approved: partner.review is :approved,
+    is_partner_disabled: exchange.terms.is_open(today)
+      and access.is_partner_disabled(db, exchange, side),
     terms: exchange.terms,
     obstacle: refusal?.message,
   }
@@ -119,13 +123,34 @@ export mutation accept(edit db: State, edit tx: Tx, id: Text, seen: Seen<Terms>)
   (exchange, side) = as_seen(db, tx, id, seen)
   wanted = request_to_answer(exchange.terms, side).plan
   check_plan(db, tx, id, exchange, wanted, side)
-  settled = match wanted {
-    some(plan) => Terms { status: :agreed, plan }
-    none => Terms { status: :called_off, plan: exchange.terms.plan }
+  db.exchanges.put(id, Exchange { ..exchange, terms: settled(exchange.terms, wanted) })
+  threads.record(edit db, edit tx, id, :accepted)
+}
+
+// Makes a cut, or with no plan, calls the exchange off, without waiting for a partner who's
+// disabled. It isn't part of `ask`, so that nobody does this when they only meant to ask.
+export mutation give_up_alone(
+  edit db: State,
+  edit tx: Tx,
+  id: Text,
+  seen: Seen<Terms>,
+  wanted: Schedule?,
+) {
+  (exchange, side) = as_seen(db, tx, id, seen)
+  if not access.is_partner_disabled(db, exchange, side) {
+    fail calls.forbidden("Your partner can answer, so you have to ask them.")
   }
 
-  db.exchanges.put(id, Exchange { ..exchange, terms: settled })
-  threads.record(edit db, edit tx, id, :accepted)
+  event: Event = match (exchange.terms.cut_to(wanted), wanted) {
+    (_, none) => :called_off_alone
+    (some(cut), some(kept)) => :cut_alone(cut, kept)
+    else => fail calls.forbidden("A visit can only be moved if you both agree.")
+  }
+
+  check_plan(db, tx, id, exchange, wanted, side)
+  allowance.spend(edit db, tx)
+  db.exchanges.put(id, Exchange { ..exchange, terms: settled(exchange.terms, wanted) })
+  threads.record(edit db, edit tx, id, event)
 }
 
 export mutation decline(edit db: State, edit tx: Tx, id: Text, seen: Seen<Terms>) {
@@ -161,6 +186,13 @@ fn request_to_answer(current: Terms, side: Side) -> Request {
   }
 
   request
+}
+
+fn settled(current: Terms, wanted: Schedule?) -> Terms {
+  match wanted {
+    some(plan) => Terms { status: :agreed, plan }
+    none => Terms { status: :called_off, plan: current.plan }
+  }
 }
 
 // A proposal ends with its request, but an agreed exchange goes on as it was.

@@ -91,11 +91,15 @@ pub fn ask_for(farmer: TestClient, id: Str, wanted: Plan?) {
   farmer.send(Server.exchanges.ask(id, seen_by(farmer, id), wanted.map(schedules.of)))
 }
 
-// Goes forward to a day, and signs Ann and Bo in again, since a session only lasts a month.
-pub fn ann_and_bo_on(date: Str) -> (TestClient, TestClient) {
+// Goes forward to a day, and signs someone in again, since a session only lasts a month.
+pub fn signed_in_on(name: Str, date: Str) -> TestClient {
   now = Moment.epoch() + Duration.from_ms(checkpoint().at)
   move_clock(24h * (day(date) - calendar.today(now)))
-  (signed_in("ann"), signed_in("bo"))
+  signed_in(name)
+}
+
+pub fn ann_and_bo_on(date: Str) -> (TestClient, TestClient) {
+  (signed_in_on("ann", date), signed_in("bo"))
 }
 
 // What's left of an exchange between a winter farmer and a summer one, once days are given up.

@@ -69,6 +69,8 @@ pub type Event =
   | wrote(Message)
   | asked(Schedule?)
   | asked_to_cut(Cut, Schedule)
+  | called_off_alone
+  | cut_alone(Cut, Schedule)
   | accepted
   | declined
   | withdrew
@@ -184,7 +186,7 @@ pub State is saved_state.Stored {
     proved require kept_reviews
 
     both_agree = exchanges.all_changes(before.exchanges, (_, was, exchange) => {
-      exchange_rules.has_consent(was, exchange, tx.user_id)
+      exchange_rules.has_consent(before, was, exchange, tx.user_id)
     })
 
     kept_consent = tx.keeps_rule("it takes both farmers to agree or move a visit", both_agree)

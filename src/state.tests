@@ -162,6 +162,24 @@ test "one farmer can't move, call off, remove or hand over an agreed exchange" {
   expect broken_rule(sample, "ann", db => db.exchanges.put("bo", handed_over)) == rule
 }
 
+test "one farmer alone can only give up days, and only if the other is disabled" {
+  var sample = ann_and_bo(settled(schedule_of()))
+  review: Review = each(:closed, :waiting, :sent_back("Call me."))
+  edit_farm(edit sample, "bo", farm => farm.review = review)
+  (july, rule) = (period("07-10", "07-12"), "it takes both farmers to agree or move a visit")
+  (changed, today, gives_up) = each(
+    (Terms { status: :called_off, plan: schedule_of() }, "06-01", true),
+    (settled(kept(july, period("11-08", "11-09"))), "07-12", true),
+    (settled(kept(july, none)), "07-12", true),
+    (settled(kept(july, period("11-09", "11-10"))), "07-12", false),
+    (settled(schedule_of("07-10", "07-20")), "06-01", false),
+  )
+
+  expect broken_rule(sample, "ann", :farmer, today, db => put_terms(edit db, "bo", changed))
+    == if gives_up and review is :closed { none } else { some(rule) }
+  expect broken_rule(sample, "bo", :farmer, today, db => put_terms(edit db, "bo", changed)) == rule
+}
+
 test "only days that are still to come can change" {
   (sample, rule) =
     (ann_and_bo(asked_by(:proposer, schedule_of())), "only days that are still to come can change")

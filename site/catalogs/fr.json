@@ -339,6 +339,9 @@
   "text: Asked to call the exchange off": "Annulation demandée",
   "text: Asked to cut a visit short": "Demande d’écourter un remplacement",
   "text: Asked to drop a visit": "Demande de supprimer un remplacement",
+  "text: Called the exchange off alone": "Échange annulé unilatéralement",
+  "text: Cut a visit short alone": "Remplacement écourté unilatéralement",
+  "text: Dropped a visit alone": "Remplacement supprimé unilatéralement",
   "text: Request accepted": "Demande acceptée",
   "text: Request declined": "Demande refusée",
   "text: Request withdrawn": "Demande retirée",
@@ -384,6 +387,8 @@
   "text: Enter dates within the next two years.": "Saisissez des dates dans les deux ans à venir.",
   "text: Nothing is agreed yet, so there's nothing to call off.": "Rien n’est encore convenu, il n’y a donc rien à annuler.",
   "text: Only your partner can answer your request.": "C’est à votre partenaire de répondre à votre demande.",
+  "text: Your partner can answer, so you have to ask them.": "Votre partenaire peut répondre. Vous devez donc lui demander son accord.",
+  "text: A visit can only be moved if you both agree.": "Un remplacement ne peut être décalé qu’avec votre accord à tous les deux.",
   "text: Register your farm first.": "Inscrivez d’abord votre ferme.",
   "text: Sign in again first.": "Reconnectez-vous d’abord.",
   "text: That account has been disabled.": "Ce compte a été désactivé.",

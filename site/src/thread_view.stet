@@ -56,6 +56,9 @@ fn describe(event: Event) -> Text {
     :asked_to_cut(:end_on(_, _), kept) =>
       "{translate("Asked to cut a visit short")}\n{dates_kept(kept)}"
     :asked_to_cut(:drop(_), kept) => "{translate("Asked to drop a visit")}\n{dates_kept(kept)}"
+    :called_off_alone => translate("Called the exchange off alone")
+    :cut_alone(:end_on(_, _), kept) => "{translate("Cut a visit short alone")}\n{dates_kept(kept)}"
+    :cut_alone(:drop(_), kept) => "{translate("Dropped a visit alone")}\n{dates_kept(kept)}"
     :accepted => translate("Request accepted")
     :declined => translate("Request declined")
     :withdrew => translate("Request withdrawn")
