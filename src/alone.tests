@@ -14,6 +14,7 @@ import ./fixtures {
   agreed, ann_and_bo_on, ask_for, ask_to_keep, kept, plan_of, proposed, say_yes, schedule_of,
   seen_by, signed_in_on, terms_of, summer_farmer, winter_farmer,
 }
+import ./languages { Language }
 import ./main { play }
 import ./people { set_account }
 import ./reviews { get_sent_back }
@@ -131,5 +132,61 @@ test "a farmer who edits their farm just as they're disabled still leaves it clo
       expect replies[0].status() == 200 and replies[1].status() is 200 | 401
       give_up(ann, id, none)
     })
+  })
+}
+
+test "a visit is cut short and another dropped alone, and both farmers read who did it"
+    with test_tabs {
+  language = each(Language.en, Language.fr)
+  july = language.pick("Jul 10 – Jul 12, 2027", "10 juil. – 12 juil. 2027")
+  november = language.pick("Nov 8 – Nov 9, 2027", "8 nov. – 9 nov. 2027")
+  confirm = language.pick("Confirm", "Confirmer")
+  play(() => {
+    address = "/exchanges/{usual_exchange()}"
+    tab = language.open(signed_in_on("ann", "07-12"), "/")
+    set_account("bo", is_disabled: true)
+    wait(2s)
+    expect tab.has_text(css(".tile .alert"), language.pick("account is disabled", "est désactivé"))
+    tab.click(css(".tile"))
+    tab.click(
+      language.pick("Cut this visit short alone", "Écourter unilatéralement ce remplacement")
+    )
+    expect tab.texts(css("dialog .visit strong")) == [july, november]
+    expect tab.texts(css("dialog .sum b"))
+      == List.filled(2, language.pick("6 milkings", "6 traites"))
+    tab.click(confirm)
+    expect tab.texts(css(".dates .visit strong")) == [july, november]
+    tab.click(
+      language.pick(
+        "Drop the next visit alone",
+        "Supprimer unilatéralement le prochain remplacement",
+      )
+    )
+    tab.click(confirm)
+
+    set_account("bo", is_disabled: false)
+    bos = language.open(signed_in("bo"), address)
+    expect bos.texts(css(".thread b"))[2..] == ["ann", "ann"]
+    expect bos.texts(css(".thread p"))[2..] == [
+      language.pick(
+        "Cut a visit short alone Dates kept: {july} and {november}",
+        "Remplacement écourté unilatéralement Dates conservées : {july} et {november}",
+      ),
+      language.pick(
+        "Dropped a visit alone Dates kept: {july}",
+        "Remplacement supprimé unilatéralement Dates conservées : {july}",
+      ),
+    ]
+  })
+}
+
+test "a farmer who set out to ask doesn't act alone by accident" with test_tabs {
+  play(() => {
+    id = usual_exchange()
+    tab = signed_in_on("ann", "07-12").open_tab("/exchanges/{id}")
+    tab.click("Ask to drop the next visit")
+    set_account("bo", is_disabled: true)
+    wait(2s)
+    expect tab.count(css("dialog")) == 0 and tab.is_visible("Drop the next visit alone")
   })
 }

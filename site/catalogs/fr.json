@@ -157,6 +157,14 @@
   "text: The agreed dates stand unless you both accept this.": "Sans votre accord à tous les deux, les dates convenues restent valables.",
   "text: Ask": "Demander",
   "text: Ask to call it off": "Demander l’annulation",
+  "text: Call it off alone": "Annuler unilatéralement",
+  "text: Call this exchange off alone?": "Annuler cet échange unilatéralement ?",
+  "text: This takes effect at once, and can't be undone.": "L’effet est immédiat et définitif.",
+  "text: Confirm": "Confirmer",
+  "text: Cut this visit short alone": "Écourter unilatéralement ce remplacement",
+  "text: Drop the next visit alone": "Supprimer unilatéralement le prochain remplacement",
+  "text: This farmer's account is disabled, so they can't answer you.": "Le compte de cet éleveur est désactivé. Il ne peut donc pas vous répondre.",
+  "text: You can give up the days that are still to come without them.": "Vous pouvez renoncer sans son accord aux jours à venir.",
   "text: Ask to cut this visit short": "Demander à écourter ce remplacement",
   "text: Cut this visit short": "Écourter ce remplacement",
   "text: New last day": "Nouveau dernier jour",

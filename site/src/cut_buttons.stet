@@ -34,7 +34,13 @@ view CutShortButton(exchange: OwnExchange, host: Side, today: Day) {
       @is_open = true
     }
   >
-    {translate("Ask to cut this visit short")}
+    {
+      if exchange.is_partner_disabled {
+        translate("Cut this visit short alone")
+      } else {
+        translate("Ask to cut this visit short")
+      }
+    }
   </button>
   if @is_open {
     <CutDialog
@@ -56,7 +62,15 @@ view CutShortButton(exchange: OwnExchange, host: Side, today: Day) {
 view DropButton(exchange: OwnExchange, host: Side) {
   var is_open = false
 
-  <button on.click={@is_open = true}>{translate("Ask to drop the next visit")}</button>
+  <button on.click={@is_open = true}>
+    {
+      if exchange.is_partner_disabled {
+        translate("Drop the next visit alone")
+      } else {
+        translate("Ask to drop the next visit")
+      }
+    }
+  </button>
   if @is_open {
     <CutDialog
       title={translate("Drop the next visit")}
@@ -72,13 +86,19 @@ view DropButton(exchange: OwnExchange, host: Side) {
 view CutDialog(title: Str, exchange: OwnExchange, kept: Schedule?, on.close, children: view()) {
   live decision = calls.deciding_on(exchange.terms)
   live partner = exchange.partner.farmer
+  live is_alone = exchange.is_partner_disabled
 
   <dialog.Dialog class="cut" aria-label={title} on.close={on.close()}>
     <h2>{title}</h2>
     <form
       on.submit={
         if kept is some(wanted) {
-          await Server.exchanges.ask(exchange.id, @decision.seen, wanted)
+          if @is_alone {
+            await Server.exchanges.give_up_alone(exchange.id, @decision.seen, wanted)
+          } else {
+            await Server.exchanges.ask(exchange.id, @decision.seen, wanted)
+          }
+
           await on.close()
         }
       }
@@ -88,10 +108,20 @@ view CutDialog(title: Str, exchange: OwnExchange, kept: Schedule?, on.close, chi
         <Visits plan={plan} side={exchange.side} partner={@partner} replaces={exchange.terms.plan}/>
         <Balance plan={plan} side={exchange.side} partner={@partner}/>
       }
-      <p class="muted">{translate("The agreed dates stand unless you both accept this.")}</p>
+      <p class="muted">
+        {
+          if @is_alone {
+            translate("This takes effect at once, and can't be undone.")
+          } else {
+            translate("The agreed dates stand unless you both accept this.")
+          }
+        }
+      </p>
       <footer>
         <button type="button" on.click={on.close()}>{translate("Cancel")}</button>
-        <button class="primary" disabled={kept is none}>{translate("Ask")}</button>
+        <button class={if @is_alone { "danger" } else { "primary" }} disabled={kept is none}>
+          {if @is_alone { translate("Confirm") } else { translate("Ask") }}
+        </button>
       </footer>
     </form>
   </dialog.Dialog>

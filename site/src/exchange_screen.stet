@@ -45,7 +45,14 @@ view ExchangeScreen(id: Text) at "/exchanges/{id}" in Shell {
 }
 
 pub view ApprovalWarning(exchange: OwnExchange, today: Day) {
-  if exchange.terms.is_open(today) and not exchange.is_partner_approved {
+  if exchange.is_partner_disabled {
+    <p class="alert warning">
+      {translate("This farmer's account is disabled, so they can't answer you.")}
+      if exchange.terms.status is :agreed {
+        " {translate("You can give up the days that are still to come without them.")}"
+      }
+    </p>
+  } else if exchange.terms.is_open(today) and not exchange.is_partner_approved {
     <p class="alert warning">
       {translate(
         "This farm isn't approved at the moment. Agreed dates stand, but ask your adviser if you're in doubt."
@@ -70,13 +77,19 @@ view Dates(exchange: OwnExchange, today: Day) {
     <Visits plan={@terms.plan} side={exchange.side} partner={exchange.partner.farmer}/>
     <Balance plan={@terms.plan} side={exchange.side} partner={exchange.partner.farmer}/>
     <div class="row changes">
-      if @terms.has_visit_to_move(today) and @terms.request is none {
+      if exchange.is_partner_disabled {
+        if @terms.status is :agreed and not @terms.plan.has_begun(today) {
+          <CallOffAloneButton exchange={exchange}/>
+        }
+      } else if @terms.has_visit_to_move(today) and @terms.request is none {
         <a class="button" href="/exchanges/{exchange.id}/dates">
           {translate("Suggest other dates")}
         </a>
         if not @terms.plan.has_begun(today) { <CallOffButton exchange={exchange}/> }
       }
-      <CutButtons exchange={exchange} today={today}/>
+
+      // A dialog that was opened to ask closes if the partner is disabled, rather than act alone.
+      <CutButtons key={exchange.is_partner_disabled} exchange={exchange} today={today}/>
     </div>
   </div>
 }
@@ -95,5 +108,26 @@ view CallOffButton(exchange: OwnExchange) {
     }
   >
     {translate("Ask to call it off")}
+  </button>
+}
+
+view CallOffAloneButton(exchange: OwnExchange) {
+  live decision = calls.deciding_on(exchange.terms)
+
+  <button
+    on.click={
+      question = translate("Call this exchange off alone?")
+      detail = translate("This takes effect at once, and can't be undone.")
+      if await dialog.confirm(
+        question,
+        detail,
+        accept: translate("Confirm"),
+        is_destructive: true,
+      ) {
+        await Server.exchanges.give_up_alone(exchange.id, @decision.seen, none)
+      }
+    }
+  >
+    {translate("Call it off alone")}
   </button>
 }

@@ -93,7 +93,7 @@ view Answers(exchange: OwnExchange, today: Day) {
         {translate("Withdraw")}
       </button>
     }
-    if exchange.terms.has_visit_to_move(today) {
+    if exchange.terms.has_visit_to_move(today) and not exchange.is_partner_disabled {
       <a class="button" href="/exchanges/{exchange.id}/dates">{translate("Suggest other dates")}</a>
     }
   </div>
