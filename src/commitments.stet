@@ -2,6 +2,7 @@
 import calls { CallError }
 import ../share/periods { Day, Period }
 import ../share/plans { Side, Visit }
+import ./access
 import ./cover
 import ./matching
 import ./state { Exchange, Farm, State }
@@ -46,7 +47,9 @@ fn refusal(db: State, farmer_id: Str, today: Day) -> CallError {
   for (id, exchange) in db.exchanges_of(farmer_id) {
     for at in Side.all {
       if not still_suits(db, exchange, at, today) {
-        return explain(way_out(db, id, exchange, at, today))
+        side = exchange.side_of(farmer_id) else panic("it's one of theirs")
+        is_alone = access.is_partner_disabled(db, exchange, side)
+        return explain(way_out(db, id, exchange, at, today), is_alone)
       }
     }
   }
@@ -71,8 +74,20 @@ fn way_out(db: State, id: Str, exchange: Exchange, at: Side, today: Day) -> WayO
 }
 
 // Each is written out in full, since that's how the page looks up its French.
-fn explain(way: WayOut) -> CallError {
+fn explain(way: WayOut, is_alone: Bool) -> CallError {
   match way {
+    :call_off if is_alone => calls.invalid(
+      "That change doesn't fit a visit that you've agreed to. Call it off first, which you can do alone."
+    )
+    :drop if is_alone => calls.invalid(
+      "That change doesn't fit a visit that you've agreed to. Drop it first, which you can do alone."
+    )
+    :cut_short if is_alone => calls.invalid(
+      "That change doesn't fit a visit that you've agreed to. Cut it short first, which you can do alone."
+    )
+    :cut_short_and_wait if is_alone => calls.invalid(
+      "That change doesn't fit a visit that you've agreed to. Cut it short, which you can do alone, and try again once it has ended."
+    )
     :move_or_call_off => calls.invalid(
       "That change doesn't fit a visit that you've agreed to. First ask your partner to move it or call it off."
     )

@@ -10,6 +10,7 @@ import ./fixtures {
   winter_farmer,
 }
 import ./main { play }
+import ./people { set_account }
 import ./reviews { get_sent_back }
 
 with scenarios
@@ -128,10 +129,16 @@ test "whichever way out a refused edit suggests can be taken, and the edit is th
     id = agreed(winter_farmer("ann"), summer_farmer("bo"))
     (ann, bo) = ann_and_bo_on(today)
     (farmer, partner) = if change.farmer == "ann" { (ann, bo) } else { (bo, ann) }
-    if each(false, true) { get_sent_back(partner) }
+    standing = each("approved", "sent back", "disabled")
+    if standing == "sent back" { get_sent_back(partner) }
+    if standing == "disabled" {
+      set_account(if change.farmer == "ann" { "bo" } else { "ann" }, true)
+    }
+
     refusal = refusal_of(change, farmer) else panic("the change spoils a visit")
-    ways =
-      ["move it", "call it off", "drop it", "cut it short"].filter(way => refusal.contains(way))
+    ways = ["move it", "call it off", "drop it", "cut it short"].filter(
+      way => refusal.lower_ascii().contains(way)
+    )
     if not ways.is_empty() {
       plan = terms_of(farmer, id).plan
       wanted = match ways[each(0..ways.size)] {
@@ -142,8 +149,12 @@ test "whichever way out a refused edit suggests can be taken, and the edit is th
         else => none
       }
 
-      farmer.send(Server.exchanges.ask(id, seen_by(farmer, id), wanted))
-      say_yes(partner, id)
+      if refusal.contains("alone") {
+        farmer.send(Server.exchanges.give_up_alone(id, seen_by(farmer, id), wanted))
+      } else {
+        farmer.send(Server.exchanges.ask(id, seen_by(farmer, id), wanted))
+        say_yes(partner, id)
+      }
     }
 
     if refusal.contains("has ended") { move_clock(24h) }

@@ -408,6 +408,10 @@
   "text: That change doesn't fit a visit that you've agreed to. First ask your partner to cut it short.": "Cette modification est incompatible avec un remplacement convenu. Demandez d’abord à votre partenaire de l’écourter.",
   "text: That change doesn't fit a visit that you've agreed to. Ask your partner to cut it short, and try again once it has ended.": "Cette modification est incompatible avec un remplacement convenu. Demandez à votre partenaire de l’écourter, et réessayez quand il sera terminé.",
   "text: That change doesn't fit a visit that you've agreed to. Try again tomorrow, once it has ended.": "Cette modification est incompatible avec un remplacement convenu. Réessayez demain, quand il sera terminé.",
+  "text: That change doesn't fit a visit that you've agreed to. Call it off first, which you can do alone.": "Cette modification est incompatible avec un remplacement convenu. Annulez-le d’abord, ce que vous pouvez faire unilatéralement.",
+  "text: That change doesn't fit a visit that you've agreed to. Drop it first, which you can do alone.": "Cette modification est incompatible avec un remplacement convenu. Supprimez-le d’abord, ce que vous pouvez faire unilatéralement.",
+  "text: That change doesn't fit a visit that you've agreed to. Cut it short first, which you can do alone.": "Cette modification est incompatible avec un remplacement convenu. Écourtez-le d’abord, ce que vous pouvez faire unilatéralement.",
+  "text: That change doesn't fit a visit that you've agreed to. Cut it short, which you can do alone, and try again once it has ended.": "Cette modification est incompatible avec un remplacement convenu. Écourtez-le, ce que vous pouvez faire unilatéralement, et réessayez quand il sera terminé.",
   "text: That code is wrong or has expired.": "Ce code est incorrect ou a expiré.",
   "text: That didn't go through, because this has changed since you saw it. Please check it and try again.": "L’action n’a pas abouti, car ceci a changé entre-temps. Vérifiez, puis réessayez.",
   "text: That dry period has been changed or removed since you saw it.": "Ce tarissement a été modifié ou supprimé entre-temps.",
