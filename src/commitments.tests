@@ -4,6 +4,7 @@ import ../share/plans { Side }
 import ./calendar { date, day, period }
 import ./dry_periods { add_dry }
 import ./exchanges
+import ./farms
 import ./farms { edit_profile, own_farm }
 import ./fixtures {
   agreed, ann_and_bo_on, plan_of, proposed, say_yes, terms_of, seen_by, signed_in_on, summer_farmer,
@@ -77,6 +78,24 @@ test "a farmer whose visit is under way is told to cut it short, and not to call
     kidding = Server.dry_periods.change(period("07-01", "08-31"), date("07-01"), date("07-13"))
     expect bo.send(kidding) fails e
       and e.message == "That change {spoils_a_visit}. First ask your partner to cut it short."
+  })
+}
+
+test "a farm stays in its department until every agreed visit to it has ended" {
+  (name, last_day, day_after) = each(("ann", "07-16", "07-17"), ("bo", "11-12", "11-13"))
+  play(() => {
+    _ = agreed(winter_farmer("ann"), summer_farmer("bo"))
+    for today in ["06-01", last_day] {
+      farmer = signed_in_on(name, today)
+      expect edit_profile(farmer, farm => farm.department = "07") fails e
+        and e.message == "A farm can't change department until every agreed visit to it has ended."
+      edit_profile(farmer, farm => farm.goats += 30)
+    }
+
+    farmer = signed_in_on(name, day_after)
+    edit_profile(farmer, farm => farm.department = "07")
+    expect own_farm(farmer).profile.department == "07"
+    expect farmer.send(Server.farms.mine())?.review == :waiting
   })
 }
 
