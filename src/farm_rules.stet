@@ -1,6 +1,7 @@
 // How a farm may change. `State.rules` asks these about each farm that a change touches. A farm is
 // none before it's registered, and would be after it was removed.
-import ./state { Farm }
+import ../share/periods { Day }
+import ./state { Farm, State }
 
 pub fn only_its_farmer_edits(before: Farm?, after: Farm?, is_own: Bool) -> Bool {
   farm = after else return false
@@ -28,4 +29,12 @@ pub fn approval_is_current(before: Farm?, after: Farm?) -> Bool {
     and farm.profile.milkings_per_day == reviewed.milkings_per_day
     and farm.profile.parlor == reviewed.parlor
     and farm.profile.can_run == reviewed.can_run
+}
+
+pub fn stays_for_its_visits(db: State, id: Str, before: Farm?, after: Farm?, today: Day) -> Bool {
+  department = before?.profile.department else return true
+  after?.profile.department == department or db.exchanges_of(id).all(((_, exchange)) => {
+    host = exchange.side_of(id) else return true
+    exchange.terms.agreed_visit(host)?.is_over(today) != false
+  })
 }

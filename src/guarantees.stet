@@ -1,7 +1,7 @@
 // What must never happen to a farmer, said of all the saved rows at once. These use none of the
 // code's own checks, and `State.rules` proves that every change keeps them true.
 import ../share/periods { Period }
-import ../share/plans { Visit }
+import ../share/plans { Side, Visit }
 import ../share/schedules { Schedule }
 import ./cover
 import ./state { Exchange, State }
@@ -27,6 +27,20 @@ spec fn is_sound(db: State, helper_id: Str, host_id: Str, kept: Visit?, today: I
     or (db.farms.row(helper_id) is some(helper)
       and db.farms.row(host_id) is some(host)
       and cover.is_sound(helper, host, visit))
+}
+
+// While a helper has a day of an agreed visit left, its farm is in the department that it was in.
+pub spec fn helpers_know_where_to_go(before: State, after: State, today: Int) -> Bool {
+  every id: Text {
+    every host: Side {
+      if after.exchanges.row(id) is some(exchange)
+          and exchange.terms.agreed_visit(host) is some(visit)
+          and today <= visit.period.last
+          and before.farms.row(exchange.farmer(host)) is some(farm) {
+        after.farms.row(exchange.farmer(host))?.profile.department == farm.profile.department
+      }
+    }
+  }
 }
 
 // The two visits of one agreed exchange never share a day, even once they're over.

@@ -16,8 +16,8 @@ import ./exchange_rules
 import ./fair_dates { are_negotiating }
 import ./farm_rules
 import ./guarantees {
-  dry_periods_are_apart, every_visit_is_sound, farmers_take_turns, nobody_is_booked_twice,
-  nobody_is_flooded,
+  dry_periods_are_apart, every_visit_is_sound, farmers_take_turns, helpers_know_where_to_go,
+  nobody_is_booked_twice, nobody_is_flooded,
 }
 import ./roles { Role }
 import ./thread_rules
@@ -231,6 +231,13 @@ pub State is saved_state.Stored {
     kept_edits = tx.keeps_rule("editing a farm doesn't spoil an agreed visit", edits_suit)
     proved require kept_edits
 
+    hosts_stay = farms.all_changes(before.farms, (id, was, farm) => {
+      farm_rules.stays_for_its_visits(after, id, was, farm, today)
+    })
+
+    kept_hosts = tx.keeps_rule("a farm doesn't move under an agreed visit", hosts_stay)
+    proved require kept_hosts
+
     history_is_fixed = threads.all_old_rows(before.threads, _ => false)
     kept_history = tx.keeps_rule("a thread is never rewritten", history_is_fixed)
     proved require kept_history
@@ -253,6 +260,7 @@ pub State is saved_state.Stored {
     // Only the tests that break a rule on purpose skip these.
     if not tx.skips_proof {
       proved require if every_visit_is_sound(before, today) { every_visit_is_sound(after, today) }
+      proved require helpers_know_where_to_go(before, after, today)
       proved require if nobody_is_booked_twice(before) { nobody_is_booked_twice(after) }
       proved require if dry_periods_are_apart(before) { dry_periods_are_apart(after) }
       proved require if every_visit_is_sound(before, today) and farmers_take_turns(before) {

@@ -308,6 +308,25 @@ test "editing a farm doesn't spoil an agreed visit" {
   expect broken_rule(sample, "ann", :farmer, "11-13", clear_anns_dates) is none
 }
 
+test "a farm doesn't move under an agreed visit" {
+  (farmer, last_day, day_after) = each(("ann", "07-16", "07-17"), ("bo", "11-12", "11-13"))
+  for (standing, today, is_allowed) in [
+    (settled(schedule_of()), last_day, false),
+    (settled(schedule_of()), day_after, true),
+    (asked_by(:proposer, schedule_of()), "03-01", true),
+  ] {
+    broken = broken_rule(ann_and_bo(standing), farmer, :farmer, today, db => {
+      edit_farm(edit db, farmer, farm => {
+        farm.profile.department = "07"
+        farm.review = :waiting
+      })
+    })
+
+    expect broken
+      == if is_allowed { none } else { some("a farm doesn't move under an agreed visit") }
+  }
+}
+
 // ## Threads
 
 test "a thread is never rewritten" {
