@@ -9,8 +9,22 @@ import ./state { Exchange, Farm, State }
 
 // Saves a farmer's edit, or else refuses it, which undoes the whole change.
 pub fn save_farm(edit db: State, id: Str, take farm: Farm, today: Day) {
+  is_moving =
+    db.farms.get(id) is some(saved) and saved.profile.department != farm.profile.department
+  if is_moving and expects_helper(db, id, today) {
+    fail calls.invalid("A farm can't change department until every agreed visit to it has ended.")
+  }
+
   db.farms.put(id, farm)
   if not are_kept(db, id, today) { fail refusal(db, id, today) }
+}
+
+fn expects_helper(db: State, farmer_id: Str, today: Day) -> Bool {
+  db.exchanges_of(farmer_id).any(((_, exchange)) => {
+    exchange.side_of(farmer_id) is some(host)
+      and exchange.terms.agreed_visit(host) is some(visit)
+      and not visit.is_over(today)
+  })
 }
 
 // Whether each of this farmer's agreed visits is over, or still suits both farms.

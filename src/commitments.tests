@@ -7,8 +7,8 @@ import ./exchanges
 import ./farms
 import ./farms { edit_profile, own_farm }
 import ./fixtures {
-  agreed, ann_and_bo_on, plan_of, proposed, say_yes, terms_of, seen_by, signed_in_on, summer_farmer,
-  winter_farmer,
+  agreed, ann_and_bo_on, kept, plan_of, proposed, say_yes, terms_of, seen_by, signed_in_on,
+  summer_farmer, winter_farmer,
 }
 import ./main { play }
 import ./people { set_account }
@@ -96,6 +96,24 @@ test "a farm stays in its department until every agreed visit to it has ended" {
     edit_profile(farmer, farm => farm.department = "07")
     expect own_farm(farmer).profile.department == "07"
     expect farmer.send(Server.farms.mine())?.review == :waiting
+  })
+}
+
+test "a farm can move once the visit to it is called off, dropped or cut short" {
+  play(() => {
+    id = agreed(winter_farmer("ann"), summer_farmer("bo"))
+    (today, wanted, name, moving_day) = each(
+      ("06-01", none, "ann", "06-01"),
+      ("09-01", some(kept(period("07-10", "07-16"), none)), "bo", "09-01"),
+      ("07-12", some(kept(period("07-10", "07-12"), period("11-08", "11-09"))), "ann", "07-13"),
+    )
+
+    (ann, bo) = ann_and_bo_on(today)
+    ann.send(Server.exchanges.ask(id, seen_by(ann, id), wanted))
+    say_yes(bo, id)
+    farmer = signed_in_on(name, moving_day)
+    edit_profile(farmer, farm => farm.department = "07")
+    expect own_farm(farmer).profile.department == "07"
   })
 }
 

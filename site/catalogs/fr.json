@@ -379,6 +379,7 @@
   "text: This browser is too old for this page, so parts of it may not work.": "Ce navigateur est trop ancien : certaines parties de la page risquent de ne pas fonctionner.",
   "text: A dry period can't be longer than a year.": "Un tarissement ne peut pas durer plus d’un an.",
   "text: A farm can't be removed.": "Une ferme ne peut pas être supprimée.",
+  "text: A farm can't change department until every agreed visit to it has ended.": "Une ferme ne peut pas changer de département tant qu’un remplacement convenu n’y est pas terminé.",
   "text: A farm's milkings per day have changed, so choose the dates again.": "Le nombre de traites par jour d’une des fermes a changé. Choisissez à nouveau les dates.",
   "text: A password has to be 1 to 4,096 bytes.": "Un mot de passe doit compter de 1 à 4 096 octets.",
   "text: A service that this site needs isn't available. Please try again.": "Un service dont ce site a besoin est indisponible. Veuillez réessayer.",
