@@ -3,9 +3,10 @@ import ./periods { Day, Period }
 import ./plans { Plan, Side, Visit }
 
 // A schedule starts with both of a plan's visits, and has to balance until it's cut. A visit that
-// was dropped is none.
+// was dropped is none, and one is always left.
 pub data Schedule { at_proposer: Visit?, at_partner: Visit?, is_cut: Bool = false }
-  where is_cut or is_balanced(at_proposer, at_partner), "The two visits don't balance."
+  where (is_cut and (at_proposer is not none or at_partner is not none))
+      or is_balanced(at_proposer, at_partner), "The two visits don't balance."
 
 fn is_balanced(at_proposer: Visit?, at_partner: Visit?) -> Bool {
   (some(vacation), some(back)) = (at_proposer, at_partner) else return false
@@ -77,9 +78,45 @@ pub fn Schedule.moved(self, host: Side, first: Day) -> Schedule? {
 
 pub type Cut = end_on(host: Side, last: Day) | drop(host: Side)
 
+// How many times the helper milks at this farm on this day.
+pub spec fn Schedule.milkings_on(self, host: Side, day: Int) -> Int {
+  if @at(host) is some(visit) and visit.period.first <= day <= visit.period.last {
+    visit.milkings_per_day
+  } else {
+    0
+  }
+}
+
 // What's left after a cut, or none if it takes nothing away or leaves no visit. Whether it's too
 // early or too late for it is up to the caller.
 pub fn Schedule.after(self, cut: Cut) -> Schedule? {
+  // No day is added, moved or counted differently.
+  claim if result is some(left) {
+    every host: Side {
+      every day: Int {
+        left.milkings_on(host, day) == 0 or left.milkings_on(host, day) == @milkings_on(host, day)
+      }
+    }
+  }
+
+  claim if cut is :drop(host) {
+    (result is some(left) and left.at(host) is none and left.at(host.other()) == @at(host.other()))
+      == (@at_proposer is not none and @at_partner is not none)
+  }
+
+  claim if cut is :end_on(host, last) {
+    (result is not none) == (@milkings_on(host, last) > 0 and @milkings_on(host, last + 1) > 0)
+  }
+
+  claim if cut is :end_on(host, last) and result is some(left) and left.at(host) is some(ended) {
+    ended.period.last == last and match (@at(host.other()), left.at(host.other())) {
+      (some(was), some(other)) if was.period.first > last => other.period.first == was.period.first
+        and other.period.days()
+          == min(was.period.days(), plans.return_days(ended, was.milkings_per_day))
+      (was, other) => other == was
+    }
+  }
+
   match cut {
     :drop(host) => if @at(host) is none {
       none
@@ -114,6 +151,8 @@ fn shrunk_to_match(other: Visit, ended: Visit) -> Visit {
 
 // The cut that would leave just `wanted`, if there's one.
 pub fn Schedule.cut_to(self, wanted: Schedule) -> Cut? {
+  claim every cut: Cut { (result == cut) == (@after(cut) == wanted) }
+
   @cut_at(:proposer, wanted) else @cut_at(:partner, wanted)
 }
 

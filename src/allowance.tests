@@ -1,11 +1,13 @@
 import tasks
 import server/scenarios { TestClient, checkpoint, kill, start, wait }
-import ./calendar { until_just_before_midnight }
+import ./calendar { period, until_just_before_midnight }
 import ./exchanges
 import ./fixtures {
-  agreed, ask_for, plan_of, proposed, say_yes, seen_by, summer_farmer, winter_farmer,
+  agreed, ann_and_bo_on, ask_for, ask_to_keep, kept, plan_of, proposed, say_yes, seen_by,
+  summer_farmer, winter_farmer,
 }
 import ./main { play }
+import ./people { set_account }
 import ./threads
 
 with scenarios
@@ -67,6 +69,21 @@ test "a farmer who has sent all that they may can still answer, and starts afres
     expect pester(ann, bo, id, :messages) fails e and e.message == too_many
     wait(6m)
     pester(ann, bo, id, :messages)
+  })
+}
+
+test "cutting a visit short counts toward the hundred, even alone" {
+  set_time_limit(5m)
+  play(() => {
+    id = agreed(winter_farmer("ann"), summer_farmer("bo"))
+    (ann, _) = ann_and_bo_on("07-12")
+    (july, stopping) = (period("07-10", "07-16"), kept(period("07-10", "07-12"), none))
+    for _ in 0..99 { ask_to_keep(ann, id, kept(july, none)) }
+    set_account("bo", is_disabled: true)
+    ann.send(Server.exchanges.give_up_alone(id, seen_by(ann, id), kept(july, none)))
+    expect ask_to_keep(ann, id, stopping) fails e and e.message == too_many
+    expect ann.send(Server.exchanges.give_up_alone(id, seen_by(ann, id), stopping)) fails e
+      and e.message == too_many
   })
 }
 

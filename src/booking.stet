@@ -4,7 +4,7 @@ import ../share/periods { Day }
 import ../share/plans { Side, Visit }
 import ../share/schedules { Cut, Schedule }
 import ./cover { Obstacle }
-import ./fair_dates { can_visit, is_fair }
+import ./fair_dates { can_visit, is_fair, is_fair_cut }
 import ./guarantees { dry_periods_are_apart }
 import ./state { Exchange, State }
 
@@ -23,6 +23,10 @@ pub fn refusal(
       and wanted?.as_plan() is some(dates) {
     (result is none)
       == is_fair(db, exchange.proposer_id, exchange.partner_id, dates, today, some(id))
+  }
+
+  claim if exchange.terms.cut_to(wanted) is not none {
+    (result is none) == is_fair_cut(exchange.terms, wanted, today)
   }
 
   plan = wanted else {

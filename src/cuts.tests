@@ -70,7 +70,6 @@ test "only days after today can be given up, and only once a visit has begun" {
     ("07-12", kept(period("07-10", "07-13"), november), "don't balance"),
     ("07-12", kept(july, period("11-08", "11-09")), "Only the visit that's under way"),
     ("07-12", kept(none, november), "can't be dropped"),
-    ("07-12", kept(none, none), "don't balance"),
     ("11-08", kept(july, none), "can't be dropped"),
   )
 
@@ -78,6 +77,16 @@ test "only days after today can be given up, and only once a visit has begun" {
     id = usual_exchange()
     (_, bo) = ann_and_bo_on(today)
     expect ask_to_keep(bo, id, wanted) fails e and e.message.contains(reason)
+  })
+}
+
+test "a schedule with no visits is refused, even if it's sent without the page" {
+  play(() => {
+    id = usual_exchange()
+    (_, bo) = ann_and_bo_on("07-12")
+    var forged = Server.exchanges.ask(id, seen_by(bo, id), none)
+    forged.body = forged.body.replace(`{"id":`, `{"wanted":{"is_cut":true},"id":`)
+    expect bo.send(forged) fails e and e.message.contains("don't balance")
   })
 }
 

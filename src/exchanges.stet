@@ -10,7 +10,7 @@ import ./access
 import ./allowance
 import ./booking
 import ./calendar
-import ./fair_dates { are_negotiating, is_fair }
+import ./fair_dates { are_negotiating, is_fair, is_fair_cut }
 import ./farms { FarmCard }
 import ./guarantees { dry_periods_are_apart, sent_on }
 import ./state { Event, Exchange, State }
@@ -90,6 +90,15 @@ export mutation propose(edit db: State, edit tx: Tx, partner_id: Text, plan: Pla
 // Asks for other dates, for what a cut would leave, or with no plan, to call the exchange off. This
 // replaces any open request, and changes nothing that's agreed.
 export mutation ask(edit db: State, edit tx: Tx, id: Text, seen: Seen<Terms>, wanted: Schedule?) {
+  // Either farmer can ask for a fair cut, whatever has become of their farms.
+  claim if (old db).exchanges.row(id) is some(was)
+      and was.terms == seen.value
+      and was.side_of(tx.user_id) is some(by)
+      and is_fair_cut(was.terms, wanted, calendar.today(tx.now))
+      and sent_on(old db, tx.user_id, calendar.today(tx.now)) < 100 {
+    succeeds and db.exchanges.row(id)?.terms.request == Request { by, plan: wanted }
+  }
+
   (exchange, side) = as_seen(db, tx, id, seen)
   if wanted == exchange.terms.plan {
     fail calls.invalid("Those are the dates that it already has.")
@@ -120,6 +129,15 @@ export mutation accept(edit db: State, edit tx: Tx, id: Text, seen: Seen<Terms>)
     succeeds and db.exchanges.row(id)?.terms.agreed_plan() == request.plan
   }
 
+  // So can a cut, for as long as it stays fair.
+  claim if (old db).exchanges.row(id) is some(was)
+      and was.terms == seen.value
+      and was.terms.request is some(request)
+      and tx.user_id == was.farmer(request.by.other())
+      and is_fair_cut(was.terms, request.plan, calendar.today(tx.now)) {
+    succeeds and db.exchanges.row(id)?.terms.agreed_plan() == request.plan
+  }
+
   (exchange, side) = as_seen(db, tx, id, seen)
   wanted = request_to_answer(exchange.terms, side).plan
   check_plan(db, tx, id, exchange, wanted, side)
@@ -136,6 +154,19 @@ export mutation give_up_alone(
   seen: Seen<Terms>,
   wanted: Schedule?,
 ) {
+  spec today = calendar.today((old tx).now)
+  claim if (old db).exchanges.row(id) is some(was)
+      and was.terms == seen.value
+      and was.side_of(tx.user_id) is some(by)
+      and sent_on(old db, tx.user_id, today) < 100 {
+    succeeds
+      == ((old db).farms.row(was.farmer(by.other()))?.review == :closed
+        and (is_fair_cut(was.terms, wanted, today)
+          or (wanted is none and was.terms.agreed_plan()?.has_begun(today) == false)))
+  }
+
+  claim if succeeds { db.exchanges.row(id)?.terms.agreed_plan() == wanted }
+
   (exchange, side) = as_seen(db, tx, id, seen)
   if not access.is_partner_disabled(db, exchange, side) {
     fail calls.forbidden("Your partner can answer, so you have to ask them.")

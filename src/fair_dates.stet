@@ -2,6 +2,8 @@
 // finding pairs and proposing are proved against this, so they can't drift apart.
 import ../share/periods { Period }
 import ../share/plans { Plan, Visit }
+import ../share/schedules { Cut, Schedule }
+import ../share/terms { Terms }
 import ./cover
 import ./guarantees { has_a_day_in, takes_part }
 import ./state { State }
@@ -60,5 +62,17 @@ pub spec fn are_negotiating(db: State, one_id: Str, other_id: Str) -> Bool {
       and exchange.terms.status == :proposed
       and takes_part(exchange, one_id)
       and takes_part(exchange, other_id)
+  }
+}
+
+// Whether `wanted` is what's left of an agreed exchange after a cut that's allowed today.
+pub spec fn is_fair_cut(terms: Terms, wanted: Schedule?, today: Int) -> Bool {
+  terms.status == :agreed and wanted is not none and any cut: Cut {
+    terms.plan.after(cut) == wanted and match cut {
+      :end_on(host, last) => terms.plan.milkings_on(host, today) > 0 and today <= last
+      :drop(host) => terms.plan.at(host.other()) is some(begun)
+        and terms.plan.at(host) is some(dropped)
+        and begun.period.first <= today < dropped.period.first
+    }
   }
 }

@@ -43,6 +43,43 @@ pub spec fn helpers_know_where_to_go(before: State, after: State, today: Int) ->
   }
 }
 
+spec fn milkings_due(db: State, id: Str, host: Side, day: Int) -> Int {
+  db.exchanges.row(id)?.terms.agreed_plan()?.milkings_on(host, day) else 0
+}
+
+// Nobody loses the credit for a day that has come, or is given any for one.
+pub spec fn past_is_kept(before: State, after: State, today: Int) -> Bool {
+  every id: Text {
+    every host: Side {
+      every day: Int {
+        if day <= today {
+          milkings_due(after, id, host, day) == milkings_due(before, id, host, day)
+        }
+      }
+    }
+  }
+}
+
+// A day only changes to what the caller's partner asked for, except that one can be given up if
+// that partner is disabled.
+pub spec fn nobody_is_overruled(before: State, after: State, user_id: Str) -> Bool {
+  every id: Text {
+    every host: Side {
+      every day: Int {
+        milkings_due(after, id, host, day) == milkings_due(before, id, host, day)
+          or (before.exchanges.row(id) is some(exchange)
+            and exchange.side_of(user_id) is some(side)
+            and ((exchange.terms.request is some(request)
+                and request.by != side
+                and milkings_due(after, id, host, day)
+                  == (request.plan?.milkings_on(host, day) else 0))
+              or (before.farms.row(exchange.farmer(side.other()))?.review == :closed
+                and milkings_due(after, id, host, day) == 0)))
+      }
+    }
+  }
+}
+
 // The two visits of one agreed exchange never share a day, even once they're over.
 pub spec fn farmers_take_turns(db: State) -> Bool {
   every id: Text {

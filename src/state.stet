@@ -17,7 +17,7 @@ import ./fair_dates { are_negotiating }
 import ./farm_rules
 import ./guarantees {
   dry_periods_are_apart, every_visit_is_sound, farmers_take_turns, helpers_know_where_to_go,
-  nobody_is_booked_twice, nobody_is_flooded,
+  nobody_is_booked_twice, nobody_is_flooded, nobody_is_overruled, past_is_kept,
 }
 import ./roles { Role }
 import ./thread_rules
@@ -260,6 +260,8 @@ pub State is saved_state.Stored {
     // Only the tests that break a rule on purpose skip these.
     if not tx.skips_proof {
       proved require if every_visit_is_sound(before, today) { every_visit_is_sound(after, today) }
+      proved require past_is_kept(before, after, today)
+      proved require nobody_is_overruled(before, after, tx.user_id)
       proved require helpers_know_where_to_go(before, after, today)
       proved require if nobody_is_booked_twice(before) { nobody_is_booked_twice(after) }
       proved require if dry_periods_are_apart(before) { dry_periods_are_apart(after) }
