@@ -169,12 +169,12 @@ test "a visit is cut short and another dropped alone, and both farmers read who 
     expect bos.texts(css(".thread b"))[2..] == ["ann", "ann"]
     expect bos.texts(css(".thread p"))[2..] == [
       language.pick(
-        "Cut a visit short alone Dates kept: {july} and {november}",
-        "Remplacement écourté unilatéralement Dates conservées : {july} et {november}",
+        "Cut a visit short alone Resulting dates: {july} and {november}",
+        "Remplacement écourté unilatéralement Dates résultantes : {july} et {november}",
       ),
       language.pick(
-        "Dropped a visit alone Dates kept: {july}",
-        "Remplacement supprimé unilatéralement Dates conservées : {july}",
+        "Dropped a visit alone Resulting dates: {july}",
+        "Remplacement supprimé unilatéralement Dates résultantes : {july}",
       ),
     ]
   })

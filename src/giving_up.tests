@@ -135,8 +135,8 @@ test "both farmers see what a cut leaves beforehand, and their totals follow" wi
     wait(2s)
     expect outcome_in(bos, ".dates") == for_bo and outcome_in(anns, ".dates") == for_ann
     expect bos.texts(css(".thread p"))[2] == language.pick(
-      "Asked to cut a visit short Dates kept: {july} and {november}",
-      "Demande d’écourter un remplacement Dates conservées : {july} et {november}",
+      "Asked to cut a visit short Resulting dates: {july} and {november}",
+      "Demande d’écourter un remplacement Dates résultantes : {july} et {november}",
     )
 
     for tab in [anns, bos] { tab.click(language.pick("My year", "Mon année")) }
@@ -178,8 +178,8 @@ test "a dropped visit counts no milkings, for either farmer or for the adviser" 
     expect bos.texts(css(".changes > *"))
       == [language.pick("Ask to cut this visit short", "Demander à écourter ce remplacement")]
     expect bos.texts(css(".thread p"))[2] == language.pick(
-      "Asked to drop a visit Dates kept: {july}",
-      "Demande de supprimer un remplacement Dates conservées : {july}",
+      "Asked to drop a visit Resulting dates: {july}",
+      "Demande de supprimer un remplacement Dates résultantes : {july}",
     )
 
     bos.click(language.pick("My year", "Mon année"))

@@ -47,8 +47,8 @@
   "site/src/request_card.Say.asks_to_drop: {name} asks to drop a visit": "{name} demande à supprimer un remplacement",
   "site/src/request_card.Say.waiting_for: Waiting for {name} to answer.": "{name} n’a pas encore répondu.",
   "site/src/thread_view.Say.proposed: Dates proposed: {first} and {second}": "Dates proposées : {first} et {second}",
-  "site/src/thread_view.Say.kept_both: Dates kept: {first} and {second}": "Dates conservées : {first} et {second}",
-  "site/src/thread_view.Say.kept_one: Dates kept: {dates}": "Dates conservées : {dates}",
+  "site/src/thread_view.Say.kept_both: Resulting dates: {first} and {second}": "Dates résultantes : {first} et {second}",
+  "site/src/thread_view.Say.kept_one: Resulting dates: {dates}": "Dates résultantes : {dates}",
   "site/src/words.Say.milkings_per_day: {count, plural, one {# milking a day} other {# milkings a day}}": "{count, plural, one {# traite par jour} other {# traites par jour}}",
   "site/src/words.Say.days: {count, plural, one {# day} other {# days}}": "{count, plural, one {# jour} other {# jours}}",
   "site/src/words.Say.goats: {count, plural, one {# goat} other {# goats}}": "{count, plural, one {# chèvre} other {# chèvres}}",

@@ -29,6 +29,7 @@ view CutShortButton(exchange: OwnExchange, host: Side, today: Day) {
   }
 
   <button
+    class="opener"
     on.click={
       @last = Date.from_day_number(today)
       @is_open = true
@@ -62,7 +63,7 @@ view CutShortButton(exchange: OwnExchange, host: Side, today: Day) {
 view DropButton(exchange: OwnExchange, host: Side) {
   var is_open = false
 
-  <button on.click={@is_open = true}>
+  <button class="opener" on.click={@is_open = true}>
     {
       if exchange.is_partner_disabled {
         translate("Drop the next visit alone")

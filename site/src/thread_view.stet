@@ -8,8 +8,8 @@ import ./words
 
 table Say                              | text: Literal? {
   proposed(first: Text, second: Text)  | `Dates proposed: {first} and {second}`
-  kept_both(first: Text, second: Text) | `Dates kept: {first} and {second}`
-  kept_one(dates: Text)                | `Dates kept: {dates}`
+  kept_both(first: Text, second: Text) | `Resulting dates: {first} and {second}`
+  kept_one(dates: Text)                | `Resulting dates: {dates}`
 }
 
 Say is translated
