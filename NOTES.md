@@ -1,17 +1,8 @@
 # Notes
 
 ## Open questions
-The first three can leave a herd unmilked or a farmer stuck, so they need an answer before release.
-
-- **Who can end an agreed exchange when one farmer can't or won't answer?** Nobody can. The brief only speaks of moving a visit, but calling one off would get round that, so it takes both farmers too. If a farmer is disabled, their partner gets no email, and can't move the exchange, call it off, offer those days to someone else or take them out of their dry period. The page tells them to ask their adviser, who can only enable the account again. An adviser could be allowed to call an exchange off.
-- **What if a herd kids early?** Its farmer can't shorten the dry period until their partner agrees to move the visit. Once that visit has begun, not even both farmers can cut it short, though the refusal still says to move it or call it off. Both together could be allowed to end it early, with the milkings that are left shown as a remainder.
-- **Should a farmer who's sent back still read their partner's address and instructions?** They do, since the exchange stands, and those may say where the keys are. The partner gets a warning on the page, but no email. The notes could be hidden until the farm is approved again.
-- **May a host change their farm under an agreed visit?** They may, if its dates, milkings and parlor still suit. So the farm can move to another department, or grow from 120 goats to 2,000, without the helper's consent. The helper is only warned while it waits for approval, which a larger herd doesn't need. Such edits could be refused until the visit is over.
-- **Should an ended exchange still join its two farmers?** It does. After a declined proposal, either can go on writing to the other and seeing their farm and dry dates, even without an approved farm. Only disabling their account stops that. The thread could close with the exchange.
-- **Is a hundred requests and messages a day enough for one farmer?** The brief sets no limit, but without one a farmer could flood another. It still lets them cause about 200 emails a day, until an adviser disables them.
-- **What if a farmer doesn't turn up?** Nothing records that. A visit counts as done once its last day has passed.
-- **Is a remainder paid back?** It's shown, and added up for each farmer, but it doesn't change the size of a later exchange.
-- **Should a match count dates that only the other farmer can propose?** Matches and "Up to N days off" count only what the reader can propose, since the proposer's vacation sets the size. So a farmer who milks more often than the other, and has only a day or two free in a row, may be told that no dates suit while the other is shown a match. A partner's proposal can also give a farmer a day more than their own N.
+- **Should a change of department end a farm's open proposals?** It doesn't. If Bo proposes to Ann, and she then moves and is approved again, she can accept, and he's bound to a department that he didn't choose. He gets the usual email, and can only ask to call it off. The move could withdraw such proposals.
+- **May an adviser act alone against a partner whom they disabled themselves?** They may, if they have a farm. The thread shows that they acted alone, but not who disabled the account. Another adviser could be required to do the disabling.
 
 ## Who may see and do what
 - **A visitor** can sign in, or join as a farmer. They see nothing else.
@@ -22,18 +13,18 @@ The first three can leave a herd unmilked or a farmer stuck, so they need an ans
 ## Rules that always hold
 1. A farmer is only ever sent away during their own dry period.
 2. A farmer is only ever sent to a parlor that they can run.
-3. An exchange balances in milkings. The return visit is the whole number of days that comes closest, and any remainder is shown to both farmers.
+3. An exchange balances in milkings until days are given up. The return visit is the whole number of days that comes closest. The remainder that both farmers see is the true difference in milkings over the days that are kept, however large.
 4. Every milking that's counted is real: the host's herd is in milk on each day of the visit, and is milked as often as the exchange says.
-5. No visit is agreed, moved or called off unless one farmer asks and the other accepts. Until then, the agreed dates stand.
-6. Editing a farm never breaks rules 1, 2 or 4 for an agreed visit that hasn't ended.
+5. No visit is agreed or changed unless one farmer asks and the other accepts. Until then, the agreed dates stand. The one exception is that a disabled farmer's partner may give up days alone.
+6. Editing a farm never breaks rules 1, 2 or 4 for an agreed visit that hasn't ended. Nor does a farm change department until every agreed visit to it has ended.
 7. Nobody is booked for two visits on the same day, whether in one exchange or in two.
-8. Nobody agrees to a visit in the past, and a visit that has begun is never changed.
-9. Dates are only agreed between two approved farms.
+8. Nobody agrees to a visit in the past, and a visit that has begun is never moved. Cutting short or dropping only removes days after today, and never adds or moves one.
+9. New dates are only agreed between two approved farms. Giving up days needs no approval.
 10. Only an adviser approves a farm, and never their own. A farm waits for approval again if its name, place, parlors or milkings per day change.
-11. A farmer's phone number, address and milking instructions are seen only by them, and by a partner whose exchange with them is agreed and not yet over.
+11. A farmer's phone number, address and milking instructions are seen only by them, and by a partner whose exchange with them is agreed and not yet over. That includes a partner who's been sent back, since the herd needs milking.
 12. An exchange's messages and history are seen only by its two farmers, and are never rewritten. Only those two add to them, each in their own name, and every step adds an entry.
-13. An exchange that was declined, withdrawn, called off or completed is never opened again. Its farmers can still write in its thread.
-14. A farm is shown as a match exactly when the reader has dates to propose that keep these rules. "Up to N days off" is the longest such vacation.
+13. An exchange that was declined, withdrawn, called off or completed is never opened again. Its farmers can still write in its thread, and see each other's farm.
+14. A farm is shown as a match exactly when the reader has dates to propose that keep these rules. "Up to N days off" is the longest such vacation. So with only a day or two free, one farmer may see a match that the other doesn't.
 
 ## Other rules
 - "Today" is the date in Paris. A visit is whole days, includes its first and last, starts tomorrow at the earliest, and has begun on its first day.
@@ -41,9 +32,16 @@ The first three can leave a herd unmilked or a farmer stuck, so they need an ans
 - A herd is milked one to three times a day, and is taken to be in milk on any day outside its dry periods.
 - A dry period lasts at most a year, and ends between today and two years from now. A farm can have twelve that haven't ended, and those can't overlap or touch. One that has ended is hidden and stands in the way of nothing. Changing them needs no new approval.
 - A proposal reserves no days, and is checked again when it's accepted. Two farms have one open proposal at a time.
-- An exchange has one open request at a time. Asking for other dates replaces it, whoever made it.
-- A farmer can send a hundred proposals, requests and messages a day, in all. Accepting, declining and withdrawing don't count, and are never held back.
-- Once a visit has begun, the exchange can't be called off, but its other visit can still be moved, at a length that still balances.
+- An exchange has one open request at a time. Any new request replaces it, whoever made it, and acting alone ends it.
+- A farmer can send a hundred proposals, requests and messages a day, in all. Accepting, declining and withdrawing don't count, and are never held back. Acting alone does count.
+- Once a visit has begun, the exchange can't be called off. Its other visit can still be moved, at a length that still balances, or dropped, after which it counts no milkings and can't be brought back.
+- The visit under way can be cut short, to a last day from today until the day before its present one. If the other visit is still to come, it keeps its first day and shrinks to the closest whole number of days, sized as a return visit is. It can then only be moved at that length. If it's over or dropped, it stays so.
+- A request can't be accepted once its new last day has passed, or the visit to drop has begun.
+- Days that are given up are free again, and bind neither farm. An exchange is over, and shown as completed, once no day of it is left.
+- While a farmer is disabled, their partner in an open exchange is told so, but not why. After confirming, the partner can call it off, cut it short or drop a visit alone, on the same dates as they could ask to, and the thread says so. A farm that's sent back or waiting gives no such right.
+- A host may change their town or the size of their herd under an agreed visit.
+- A refused edit of a farm names only the ways out that are open. It suggests a move only if both farms are approved and the edit leaves room for the visit at its present length.
+- A visit counts as done once its last day has passed. No-shows aren't recorded, and a remainder isn't carried over to a later exchange.
 - A farm that's sent back, or whose farmer is disabled, is no longer offered to others, and its agreed exchanges stand. Its partners are shown that it isn't approved, but not why. If the farmer is enabled again, the farm waits for approval.
 - Farms are in metropolitan France. Distances are straight lines between the departments' prefectures, to the nearest 10 km.
-- A farmer gets an email, in French and English, when their farm is reviewed or their partner does something. It has only a link. A message sends none if it follows its writer's own message or step by less than an hour.
+- A farmer gets an email, in French and English, when their farm is reviewed or their partner does something. They also get one when a partner in an agreed exchange that isn't over is disabled or sent back, and if there are several such exchanges, it leads to the oldest. An email has only a link. A message sends none if it follows its writer's own message or step by less than an hour.

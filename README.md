@@ -2,7 +2,7 @@
 
 A relief exchange for French goat farmers. While one herd is dry, its farmer milks for another, who returns the favor when their own herd rests.
 
-Farmers describe their farm and its dry periods, and a cooperative adviser approves it. The app finds the pairs who can cover for each other. One picks vacation dates, the return visit is sized to match in milkings, and the other accepts or suggests other dates. Each exchange has a private thread, and agreeing to it unlocks the partner's phone number and milking instructions. The page is in French or English, to suit the browser. NOTES.md has the rules and the open questions.
+Farmers describe their farm and its dry periods, and a cooperative adviser approves it. The app finds the pairs who can cover for each other. One picks vacation dates, the return visit is sized to match in milkings, and the other accepts or suggests other dates. If a herd kids early, they can agree to cut a visit short or drop one. Each exchange has a private thread, and agreeing to it unlocks the partner's phone number and milking instructions. The page is in French or English, to suit the browser. NOTES.md has the rules and the open questions.
 
 ## Starting it
 It's written in Stet, and its tests and `stet run --watch` need Node 22.15 or later.
@@ -16,17 +16,24 @@ Sign in as that admin to approve farms, or to invite advisers under People. Farm
 The proofs trust Stet's store, take today's date as given, and say nothing of a call that panics.
 
 **Saved data.** These hold for every change that the server can make, starting from an empty store. They don't cover rows that another release saved.
-- On every day of an agreed visit that hasn't ended, the helper's herd is dry, the host's is in milk and is milked as often as was counted, and the helper can run the parlor. Editing a farm can't undo that.
+- On every day of an agreed visit that hasn't ended, the helper's herd is dry, the host's is in milk and is milked as often as was counted, and the helper can run the parlor. Editing a farm can't undo that, or put the host's in another department.
 - No farmer has two agreed visits that share a day, whether in one exchange or in two.
-- Agreed dates appear, change or go only when one of the two farmers accepts what the other asked for. New dates need both farms to be approved.
-- A visit that has begun can't be agreed, moved or called off.
+- Agreed days appear, change or go only when one of the two farmers accepts what the other asked for, except that a farmer can give days up alone while the other's farm is closed. That a farm is closed just while its farmer is disabled is only tested.
+- New dates need both farms to be approved.
+- No day up to and including today is ever added to a visit or taken from it.
+- An exchange balances until days are given up, which can only happen once a visit has begun. After that, neither visit grows, and one that's moved keeps its length.
 - An exchange that was declined, withdrawn, called off or completed never changes again.
 - Only its farmer edits a farm or its handover notes. Only an adviser approves a farm, never their own, and it doesn't stay approved if its name, place, parlors or milkings per day change.
 - Two different dry periods of a farm never overlap or touch.
 - Nothing in a thread is ever edited or removed. Only the exchange's two farmers add to it, each in their own name and at the true time. Every change to an exchange adds an entry, but that it names the right step is only tested.
 - A farmer can take a step or write a message only a hundred times a day, not counting the steps that close a request.
 
-**Sizing.** The return visit is the closest whole number of days. The remainder is the true difference in milkings, and less than one day of the return visit. A plan that's sent to the server is checked against that size at run time, on every call.
+**Sizing.** The return visit is the closest whole number of days. The remainder is the true difference in milkings over the days that are kept. Until days are given up, it's less than one day of the return visit. A plan that's sent to the server is checked against that size at run time, on every call.
+
+**Giving up days.** A *cut* drops the visit that's still to come once the other has begun, or ends the one under way early, today at the soonest.
+- A cut never adds or moves a day. Dropping a visit leaves the other as it was. Ending one early gives a later one the closest whole number of days, unless that would lengthen it, and leaves an earlier one alone.
+- Either farmer can ask for a cut, within their daily hundred, whether or not the farms are approved. The other can accept it for as long as its dates allow, and it's agreed as they saw it.
+- Within the daily hundred, acting alone succeeds exactly when the partner's farm is closed, and it's a cut or calls off an exchange that hasn't begun.
 
 **Finding pairs.** Dates are *fair* if they balance, both farms are approved, and each visit starts after today, suits both herds and the parlor, and clashes with nothing that either farmer has agreed.
 - A farmer whose farm is approved is sent every other approved farm, and no others. One is a match exactly when they have fair dates to propose to it. NOTES.md has the rare case in which only the other farmer has any.
@@ -40,8 +47,9 @@ These stop at what the server's functions and those in share/ return. That the p
 **Privacy.** Only four functions can open handover notes or a thread, and one of those is the rule that checks a new entry. Each does so only for the owner, an agreed partner or the exchange's two farmers. A farmer's notes make no difference to what the two queries for notes send anyone else, even in a refusal.
 
 ## What's only tested
-- That fair requests succeed, apart from making and accepting a proposal. That each refusal, and each farm that isn't a match, gives the right reason.
+- That fair requests succeed, apart from making and accepting a proposal or a cut. That each refusal, and each farm that isn't a match, gives the right reason.
 - Moving one visit once the other has begun.
+- That the ways out which a refused edit suggests do work, and that a farm can change department once its visits have ended.
 - Distances, and the order of the matches. The prefectures' positions are approximate, and only a few distances are tested.
 - Today's date in Paris, the other limits on dry periods, and that one which is over gets in nobody's way.
 - Who can see an exchange, or a farm outside the list of partners.
@@ -50,7 +58,7 @@ These stop at what the server's functions and those in share/ return. That the p
 - Everything on the page. Whose visit is whose, the remainder and the totals are read back from both farmers' sides, in both languages. French scenes go from registering a farm to ending an exchange, but leave out signing in, most of accounts, handover notes and sending a farm back. test/french.sh fails if a sentence that's marked for translation has no French, but can't see one that isn't marked. No test can tell whether the French is good.
 
 ## Finding your way
-- share/ has what the page and the server both use. Start with plans.stet, which sizes the return visit.
+- share/ has what the page and the server both use. Start with plans.stet, which sizes the return visit, and schedules.stet, which has an exchange's visits and how they're cut.
 - src/ is the server. state.stet has the data and its rules, guarantees.stet what must never happen, fair_dates.stet what has to be allowed, and access.stet who may see what.
 - site/ is the page, and site/catalogs/fr.json is its French. `stet build` lists any sentence that's missing there.
 
