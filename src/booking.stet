@@ -4,7 +4,7 @@ import ../share/periods { Day }
 import ../share/plans { Side, Visit }
 import ../share/schedules { Cut, Schedule }
 import ./cover { Obstacle }
-import ./fair_dates { can_visit, is_fair, is_fair_cut }
+import ./fair_dates { can_visit, is_fair, is_fair_cut, takes_no_booked_day }
 import ./guarantees { dry_periods_are_apart }
 import ./state { Exchange, State }
 
@@ -27,6 +27,11 @@ pub fn refusal(
 
   claim if exchange.terms.cut_to(wanted) is not none {
     (result is none) == is_fair_cut(exchange.terms, wanted, today)
+  }
+
+  claim if result is none and wanted is some(dates) {
+    takes_no_booked_day(db, id, exchange, dates, :proposer)
+      and takes_no_booked_day(db, id, exchange, dates, :partner)
   }
 
   plan = wanted else {

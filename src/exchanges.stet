@@ -10,9 +10,9 @@ import ./access
 import ./allowance
 import ./booking
 import ./calendar
-import ./fair_dates { are_negotiating, is_fair, is_fair_cut }
+import ./fair_dates { are_negotiating, is_fair, is_fair_cut, takes_no_booked_day }
 import ./farms { FarmCard }
-import ./guarantees { dry_periods_are_apart, sent_on }
+import ./guarantees { dry_periods_are_apart, nobody_is_booked_twice, sent_on }
 import ./state { Event, Exchange, State }
 import ./threads
 
@@ -141,7 +141,7 @@ export mutation accept(edit db: State, edit tx: Tx, id: Text, seen: Seen<Terms>)
   (exchange, side) = as_seen(db, tx, id, seen)
   wanted = request_to_answer(exchange.terms, side).plan
   check_plan(db, tx, id, exchange, wanted, side)
-  db.exchanges.put(id, Exchange { ..exchange, terms: settled(exchange.terms, wanted) })
+  settle(edit db, id, exchange, wanted)
   threads.record(edit db, edit tx, id, :accepted)
 }
 
@@ -180,7 +180,7 @@ export mutation give_up_alone(
 
   check_plan(db, tx, id, exchange, wanted, side)
   allowance.spend(edit db, tx)
-  db.exchanges.put(id, Exchange { ..exchange, terms: settled(exchange.terms, wanted) })
+  settle(edit db, id, exchange, wanted)
   threads.record(edit db, edit tx, id, event)
 }
 
@@ -219,11 +219,22 @@ fn request_to_answer(current: Terms, side: Side) -> Request {
   request
 }
 
-fn settled(current: Terms, wanted: Schedule?) -> Terms {
-  match wanted {
-    some(plan) => Terms { status: :agreed, plan }
-    none => Terms { status: :called_off, plan: current.plan }
+// Makes these the agreed dates, or with none, calls the exchange off.
+fn settle(edit db: State, id: Str, exchange: Exchange, wanted: Schedule?) {
+  proved require db.exchanges.row(id) == exchange
+  proved require if wanted is some(dates) {
+    takes_no_booked_day(db, id, exchange, dates, :proposer)
+      and takes_no_booked_day(db, id, exchange, dates, :partner)
   }
+
+  claim if nobody_is_booked_twice(old db) { nobody_is_booked_twice(db) }
+
+  settled = match wanted {
+    some(plan) => Terms { status: :agreed, plan }
+    none => Terms { status: :called_off, plan: exchange.terms.plan }
+  }
+
+  db.exchanges.put(id, Exchange { ..exchange, terms: settled })
 }
 
 // A proposal ends with its request, but an agreed exchange goes on as it was.

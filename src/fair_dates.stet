@@ -1,12 +1,12 @@
 // The dates that two farmers should be able to agree to, taken from the rules in NOTES.md. Both
 // finding pairs and proposing are proved against this, so they can't drift apart.
 import ../share/periods { Period }
-import ../share/plans { Plan, Visit }
+import ../share/plans { Plan, Side, Visit }
 import ../share/schedules { Cut, Schedule }
 import ../share/terms { Terms }
 import ./cover
 import ./guarantees { has_a_day_in, takes_part }
-import ./state { State }
+import ./state { Exchange, State }
 
 // `replacing` is the exchange, if any, whose own days don't count as taken.
 pub spec fn is_fair(
@@ -54,6 +54,20 @@ pub spec fn has_no_visit(db: State, farmer_id: Str, period: Period, replacing: T
       not has_a_day_in(exchange.terms.plan, period)
     }
   }
+}
+
+// Whether a visit only keeps days that it had, or else is on days that both farmers have free.
+pub spec fn takes_no_booked_day(
+  db: State,
+  id: Text,
+  exchange: Exchange,
+  wanted: Schedule,
+  host: Side,
+) -> Bool {
+  visit = wanted.at(host) else return true
+  exchange.terms.agreed_visit(host)?.period.contains(visit.period) == true
+    or (has_no_visit(db, exchange.proposer_id, visit.period, some(id))
+      and has_no_visit(db, exchange.partner_id, visit.period, some(id)))
 }
 
 pub spec fn are_negotiating(db: State, one_id: Str, other_id: Str) -> Bool {
