@@ -20,7 +20,7 @@ The proofs trust Stet's store, take today's date as given, and say nothing of a 
 - No farmer has two agreed visits that share a day, whether in one exchange or in two.
 - Agreed days appear, change or go only when one of the two farmers accepts what the other asked for, except that a farmer can give days up alone while the other's farm is closed. That a farm is closed just while its farmer is disabled is only tested.
 - New dates need both farms to be approved.
-- No day up to and including today is ever added to a visit or taken from it.
+- No day up to and including today is ever added to a visit or taken from it. A visit that has begun can only be cut short.
 - An exchange balances until days are given up, which can only happen once a visit has begun. After that, neither visit grows, and one that's moved keeps its length.
 - An exchange that was declined, withdrawn, called off or completed never changes again.
 - Only its farmer edits a farm or its handover notes. Only an adviser approves a farm, never their own, and it doesn't stay approved if its name, place, parlors or milkings per day change.
