@@ -1,30 +1,33 @@
 # Notes
 
 ## Open questions
-- **Should a change of department end a farm's open proposals?** It doesn't. If Bo proposes to Ann, and she then moves and is approved again, she can accept, and he's bound to a department that he didn't choose. He gets the usual email, and can only ask to call it off. The move could withdraw such proposals.
-- **May an adviser act alone against a partner whom they disabled themselves?** They may, if they have a farm. The thread shows that they acted alone, but not who disabled the account. Another adviser could be required to do the disabling.
+- **May an adviser who has a farm work out other farmers' debts?** They're never shown one, but the adviser's list has each exchange's milkings, as it has to, and those add up to the debt.
 
 ## Who may see and do what
 - **A visitor** can sign in, or join as a farmer. They see nothing else.
-- **A farmer** has one farm, which only they can edit. Once it's approved, they see the other approved farms, with their dry dates and the days that are still free for an exchange, and can propose one. They see only their own exchanges, and can always see the other farm in each, but its free days only while both farms are approved.
+- **A farmer** has one farm, which only they can edit. Once it's approved, they see the other approved farms, with their dry dates and the days that are still free for an exchange, and can propose one. They see only their own exchanges and debts, and can always see the other farm in each, but its free days only while both farms are approved.
 - **An adviser** sees every farm and the dates of every exchange, approves a farm or sends it back, and invites or disables farmers. They can't change an exchange. They may have a farm too.
 - **An admin** is an adviser who also gives out roles.
 
 ## Rules that always hold
 1. A farmer is only ever sent away during their own dry period.
 2. A farmer is only ever sent to a parlor that they can run.
-3. An exchange balances in milkings until days are given up. The return visit is the whole number of days that comes closest. The remainder that both farmers see is the true difference in milkings over the days that are kept, however large.
+3. An ordinary exchange's dates balance in milkings until days are given up. The return visit is the whole number of days that comes closest. The remainder that both farmers see is the true difference in milkings over the days that are kept, however large, leaving out those that both agreed were missed.
 4. Every milking that's counted is real: the host's herd is in milk on each day of the visit, and is milked as often as the exchange says.
 5. No visit is agreed or changed unless one farmer asks and the other accepts. Until then, the agreed dates stand. The one exception is that a disabled farmer's partner may give up days alone.
-6. Editing a farm never breaks rules 1, 2 or 4 for an agreed visit that hasn't ended. Nor does a farm change department until every agreed visit to it has ended.
+6. Editing a farm never breaks rules 1, 2 or 4 for an agreed visit that hasn't ended. Nor does a farm change department until every agreed visit to it has ended, or while it has an open proposal, made or received.
 7. Nobody is booked for two visits on the same day, whether in one exchange or in two.
 8. Nobody agrees to a visit in the past, and a visit that has begun is never moved. Cutting short or dropping only removes days after today, and never adds or moves one.
 9. New dates are only agreed between two approved farms. Giving up days needs no approval.
 10. Only an adviser approves a farm, and never their own. A farm waits for approval again if its name, place, parlors or milkings per day change.
 11. A farmer's phone number, address and milking instructions are seen only by them, and by a partner whose exchange with them is agreed and not yet over. That includes a partner who's been sent back, since the herd needs milking.
 12. An exchange's messages and history are seen only by its two farmers, and are never rewritten. Only those two add to them, each in their own name, and every step adds an entry.
-13. An exchange that was declined, withdrawn, called off or completed is never opened again. Its farmers can still write in its thread, and see each other's farm.
-14. A farm is shown as a match exactly when the reader has dates to propose that keep these rules. "Up to N days off" is the longest such vacation. So with only a day or two free, one farmer may see a match that the other doesn't.
+13. An exchange that was declined, withdrawn, called off or completed is never opened again. Its farmers can still write in its thread and see each other's farm, and if it was completed, record missed milkings.
+14. A farm is shown as a match exactly when the reader has dates to propose that keep these rules. "Up to N days off" is the longest such vacation. So with only a day or two free, one farmer may see a match that the other doesn't. Debts and paybacks make no match, and don't size a return visit.
+15. Both farmers see the same debt, and no other farmer sees it. It's the true difference in the milkings that each has given the other, over their completed exchanges and their agreed paybacks, past or to come, leaving out those that both agreed were missed.
+16. A payback is only ever agreed from the farmer who owes, for no more days than the debt then allows, so nothing is paid back twice.
+17. Recording missed milkings takes both farmers, and never changes a date or reopens an exchange.
+18. No adviser or admin disables a farmer with whom they have an agreed exchange that isn't over.
 
 ## Other rules
 - "Today" is the date in Paris. A visit is whole days, includes its first and last, starts tomorrow at the earliest, and has begun on its first day.
@@ -39,9 +42,14 @@
 - A request can't be accepted once its new last day has passed, or the visit to drop has begun.
 - Days that are given up are free again, and bind neither farm. An exchange is over, and shown as completed, once no day of it is left.
 - While a farmer is disabled, their partner in an open exchange is told so, but not why. After confirming, the partner can call it off, cut it short or drop a visit alone, on the same dates as they could ask to, and the thread says so. A farm that's sent back or waiting gives no such right.
+- A payback is an exchange with one visit, by the farmer who owes. Either can propose it, and the farms needn't be a match, so only the helper has to know the other's parlor. It lasts from one day up to the whole number of days closest to the debt, at the host's milkings per day, and the shorter on a tie. If that's zero days, there's none.
+- Until a payback is agreed, its length and direction are checked against the debt at each step, and other dates can change both. Once agreed, it stands whatever the debt becomes, and can be moved at the same length, called off before it begins, or cut short. Days that are given up are owed again. A payback never becomes an ordinary exchange, or the reverse.
+- A payback has no remainder. Its farmers see the debt that it would leave, and it's marked in the calendar, the totals and the adviser's list.
+- Once an agreed visit has ended, either farmer can ask to record how many of its milkings were missed, from zero to all. The number replaces the earlier one, which starts at zero, and has to differ from it. It needs no approved farm, and it's the only request that can be made or answered once the exchange is over.
+- Missed milkings are shown with their visit, and don't count in the remainder, the debt, the totals or the adviser's figures. They change no sizing, and no count of days.
 - A host may change their town or the size of their herd under an agreed visit.
 - A refused edit of a farm names only the ways out that are open. It suggests a move only if both farms are approved and the edit leaves room for the visit at its present length.
-- A visit counts as done once its last day has passed. No-shows aren't recorded, and a remainder isn't carried over to a later exchange.
+- A visit counts as done once its last day has passed. An ordinary exchange adds to the debt only once it's over.
 - A farm that's sent back, or whose farmer is disabled, is no longer offered to others, and its agreed exchanges stand. Its partners are shown that it isn't approved, but not why. If the farmer is enabled again, the farm waits for approval.
 - Farms are in metropolitan France. Distances are straight lines between the departments' prefectures, to the nearest 10 km.
 - A farmer gets an email, in French and English, when their farm is reviewed or their partner does something. They also get one when a partner in an agreed exchange that isn't over is disabled or sent back, and if there are several such exchanges, it leads to the oldest. An email has only a link. A message sends none if it follows its writer's own message or step by less than an hour.
