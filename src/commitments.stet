@@ -15,6 +15,12 @@ pub fn save_farm(edit db: State, id: Str, take farm: Farm, today: Day) {
     fail calls.invalid("A farm can't change department until every agreed visit to it has ended.")
   }
 
+  if is_moving and db.exchanges_of(id).any(((_, exchange)) => exchange.terms.status is :proposed) {
+    fail calls.invalid(
+      "A farm can't change department while it has an open proposal. Settle that one first."
+    )
+  }
+
   db.farms.put(id, farm)
   if not are_kept(db, id, today) { fail refusal(db, id, today) }
 }

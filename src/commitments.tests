@@ -8,7 +8,7 @@ import ./farms
 import ./farms { edit_profile, own_farm }
 import ./fixtures {
   agreed, ann_and_bo_on, kept, plan_of, proposed, say_yes, terms_of, seen_by, signed_in_on,
-  summer_farmer, winter_farmer,
+  summer_farmer, summer_plan_of, winter_farmer,
 }
 import ./main { play }
 import ./people { set_account }
@@ -114,6 +114,27 @@ test "a farm can move once the visit to it is called off, dropped or cut short" 
     farmer = signed_in_on(name, moving_day)
     edit_profile(farmer, farm => farm.department = "07")
     expect own_farm(farmer).profile.department == "07"
+  })
+}
+
+test "a farm stays in its department until its open proposal is settled, made or received" {
+  play(() => {
+    _ = agreed(winter_farmer("ann"), summer_farmer("bo"))
+    (ann, _) = ann_and_bo_on("07-17")
+    cy = summer_farmer("cy")
+    id = proposed(cy, ann, summer_plan_of("12-20", "12-21", "08-20"))
+    for farmer in [copy ann, copy cy] {
+      expect edit_profile(farmer, farm => farm.department = "07") fails e
+        and e.message
+          == "A farm can't change department while it has an open proposal. Settle that one first."
+      edit_profile(farmer, farm => farm.goats += 30)
+    }
+
+    ann.send(Server.exchanges.decline(id, seen_by(ann, id)))
+    for farmer in [ann, cy] {
+      edit_profile(farmer, farm => farm.department = "07")
+      expect own_farm(farmer).profile.department == "07"
+    }
   })
 }
 

@@ -38,3 +38,9 @@ pub fn stays_for_its_visits(db: State, id: Str, before: Farm?, after: Farm?, tod
     exchange.terms.agreed_visit(host)?.is_over(today) != false
   })
 }
+
+pub fn stays_for_its_proposals(db: State, id: Str, before: Farm?, after: Farm?) -> Bool {
+  department = before?.profile.department else return true
+  after?.profile.department == department
+    or db.exchanges_of(id).all(((_, exchange)) => exchange.terms.status is not :proposed)
+}

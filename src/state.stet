@@ -238,6 +238,13 @@ pub State is saved_state.Stored {
     kept_hosts = tx.keeps_rule("a farm doesn't move under an agreed visit", hosts_stay)
     proved require kept_hosts
 
+    proposers_stay = farms.all_changes(before.farms, (id, was, farm) => {
+      farm_rules.stays_for_its_proposals(after, id, was, farm)
+    })
+
+    kept_places = tx.keeps_rule("a farm doesn't move under an open proposal", proposers_stay)
+    proved require kept_places
+
     history_is_fixed = threads.all_old_rows(before.threads, _ => false)
     kept_history = tx.keeps_rule("a thread is never rewritten", history_is_fixed)
     proved require kept_history

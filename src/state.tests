@@ -308,12 +308,13 @@ test "editing a farm doesn't spoil an agreed visit" {
   expect broken_rule(sample, "ann", :farmer, "11-13", clear_anns_dates) is none
 }
 
-test "a farm doesn't move under an agreed visit" {
+test "a farm doesn't move under an agreed visit or an open proposal" {
   (farmer, last_day, day_after) = each(("ann", "07-16", "07-17"), ("bo", "11-12", "11-13"))
-  for (standing, today, is_allowed) in [
-    (settled(schedule_of()), last_day, false),
-    (settled(schedule_of()), day_after, true),
-    (asked_by(:proposer, schedule_of()), "03-01", true),
+  for (standing, today, rule) in [
+    (settled(schedule_of()), last_day, "a farm doesn't move under an agreed visit"),
+    (settled(schedule_of()), day_after, ""),
+    (asked_by(:proposer, schedule_of()), "03-01", "a farm doesn't move under an open proposal"),
+    (Terms { status: :declined, plan: schedule_of() }, "03-01", ""),
   ] {
     broken = broken_rule(ann_and_bo(standing), farmer, :farmer, today, db => {
       edit_farm(edit db, farmer, farm => {
@@ -322,8 +323,7 @@ test "a farm doesn't move under an agreed visit" {
       })
     })
 
-    expect broken
-      == if is_allowed { none } else { some("a farm doesn't move under an agreed visit") }
+    expect (broken else "") == rule
   }
 }
 
