@@ -68,6 +68,19 @@ pub fn is_partner_disabled(db: State, found: Exchange, side: Side) -> Bool {
   db.farms.get(found.farmer(side.other()))?.review == :closed
 }
 
+// Otherwise an adviser could give themselves the right to act alone.
+pub fn check_may_disable(db: State, staff_id: Str, farmer_id: Str, today: Day) {
+  is_partner = db.exchanges_of(staff_id).any(((_, shared)) => {
+    shared.side_of(farmer_id) is not none and shared.terms.agreed_plan()?.is_over(today) == false
+  })
+
+  if is_partner {
+    fail calls.forbidden(
+      "You have an agreed exchange with this farmer, so another adviser or admin has to disable them."
+    )
+  }
+}
+
 // ## Private rows
 // These take the `User`, which only the server can supply, and not an id.
 

@@ -190,3 +190,31 @@ test "a farmer who set out to ask doesn't act alone by accident" with test_tabs 
     expect tab.count(css("dialog")) == 0 and tab.is_visible("Drop the next visit alone")
   })
 }
+
+test "an adviser or admin can't disable their own partner until the exchange is over"
+    with test_tabs {
+  play(() => {
+    (ann, bo) = (winter_farmer("ann"), summer_farmer("bo"))
+    _ = agreed(ann, bo)
+    disabling = Server.people.set_disabled(own_farm(bo).id, true)
+    signed_in("admin").send(Server.people.set_role(own_farm(ann).id, each(:adviser, :admin)))
+
+    office = Language.fr.open(signed_in_on("ann", "11-12"), "/people")
+    office.click("Désactiver bo@example.com")
+    expect office.screen().contains("Vous avez un échange convenu avec cet éleveur.")
+    office.close()
+    expect signed_in("ann").send(disabling) fails e and e.kind is :forbidden
+
+    // Someone else can, and she can enable him again.
+    set_account("bo", is_disabled: true)
+    expect signed_in("ann").send(Server.exchanges.mine())[0].is_partner_disabled
+    office_again = Language.en.open(signed_in("ann"), "/people")
+    office_again.click("Enable bo@example.com")
+    expect office_again.is_visible("Disable bo@example.com")
+    office_again.close()
+
+    next_day = Language.en.open(signed_in_on("ann", "11-13"), "/people")
+    next_day.click("Disable bo@example.com")
+    expect next_day.is_visible("Enable bo@example.com")
+  })
+}

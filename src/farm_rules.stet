@@ -44,3 +44,17 @@ pub fn stays_for_its_proposals(db: State, id: Str, before: Farm?, after: Farm?) 
   after?.profile.department == department
     or db.exchanges_of(id).all(((_, exchange)) => exchange.terms.status is not :proposed)
 }
+
+pub fn is_not_closed_by_partner(
+  db: State,
+  id: Str,
+  before: Farm?,
+  after: Farm?,
+  user_id: Str,
+  today: Day,
+) -> Bool {
+  if after?.review != :closed or before?.review == :closed { return true }
+  db.exchanges_of(id).all(((_, exchange)) => {
+    exchange.side_of(user_id) is none or exchange.terms.agreed_plan()?.is_over(today) != false
+  })
+}

@@ -8,9 +8,11 @@ import calls
 import server/backend { After, Staff, Tx }
 import server/members
 import server/password_reset
+import ./access
 import ./account
 import ./account { UserName }
 import ./account_mail
+import ./calendar
 import ./reviews
 import ./roles
 import ./roles { Role }
@@ -91,6 +93,10 @@ export mutation set_disabled(
 ) {
   if id == tx.user_id {
     fail calls.forbidden("You can't disable or enable your own account.")
+  }
+
+  if is_disabled {
+    access.check_may_disable(db, tx.user_id, id, calendar.today(tx.now))
   }
 
   reviews.set_closed(edit db, edit tx, id, is_disabled)

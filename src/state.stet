@@ -245,6 +245,13 @@ pub State is saved_state.Stored {
     kept_places = tx.keeps_rule("a farm doesn't move under an open proposal", proposers_stay)
     proved require kept_places
 
+    others_disable = farms.all_changes(before.farms, (id, was, farm) => {
+      farm_rules.is_not_closed_by_partner(after, id, was, farm, tx.user_id, today)
+    })
+
+    kept_partners = tx.keeps_rule("nobody disables their own partner", others_disable)
+    proved require kept_partners
+
     history_is_fixed = threads.all_old_rows(before.threads, _ => false)
     kept_history = tx.keeps_rule("a thread is never rewritten", history_is_fixed)
     proved require kept_history

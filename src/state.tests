@@ -327,6 +327,17 @@ test "a farm doesn't move under an agreed visit or an open proposal" {
   }
 }
 
+fn close_bo(edit db: State) { edit_farm(edit db, "bo", farm => farm.review = :closed) }
+
+test "nobody disables their own partner" {
+  (sample, role) = (ann_and_bo(settled(schedule_of())), each(Role.adviser, Role.admin))
+  expect broken_rule(sample, "ann", role, "11-12", close_bo) == "nobody disables their own partner"
+  expect broken_rule(sample, "ann", role, "11-13", close_bo) is none
+  expect broken_rule(sample, "cy", role, "11-12", close_bo) is none
+  expect broken_rule(ann_and_bo(asked_by(:proposer, schedule_of())), "ann", role, "03-01", close_bo)
+    is none
+}
+
 // ## Threads
 
 test "a thread is never rewritten" {

@@ -468,5 +468,6 @@
   "text: You'll get an email when they've looked at your farm.": "Vous recevrez un e-mail dès que votre conseiller l’aura examinée.",
   "text: Choose your vacation, and the return visit is sized to match.": "Choisissez vos vacances, et la durée du remplacement en retour est calculée.",
   "text: This farm isn't approved at the moment. Agreed dates stand, but ask your adviser if you're in doubt.": "Cette ferme n’est pas validée en ce moment. Les dates convenues restent valables, mais consultez votre conseiller en cas de doute.",
-  "text: A farm can't change department while it has an open proposal. Settle that one first.": "Une ferme ne peut pas changer de département tant qu’elle a une proposition en cours. Réglez-la d’abord."
+  "text: A farm can't change department while it has an open proposal. Settle that one first.": "Une ferme ne peut pas changer de département tant qu’elle a une proposition en cours. Réglez-la d’abord.",
+  "text: You have an agreed exchange with this farmer, so another adviser or admin has to disable them.": "Vous avez un échange convenu avec cet éleveur. C’est donc à un autre conseiller ou administrateur de désactiver son compte."
 }
