@@ -59,3 +59,14 @@ pub fn Terms.awaits(self, side: Side) -> Bool { @request?.by == side.other() }
 pub fn Terms.is_open(self, today: Day) -> Bool {
   @status is :proposed or (@status is :agreed and not @plan.is_over(today))
 }
+
+// ## Debts
+
+pub fn Terms.counts_toward_debt(self, today: Day) -> Bool {
+  @status is :agreed and @plan.is_over(today)
+}
+
+// What this exchange adds to the milkings that one farmer is owed by the other.
+pub fn Terms.owed_to(self, side: Side, today: Day) -> Int {
+  if @counts_toward_debt(today) { @plan.remainder(side) } else { 0 }
+}

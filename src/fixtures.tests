@@ -8,6 +8,7 @@ import ../share/schedules { Schedule }
 import ../share/terms { Terms }
 import ./account { signed_in }
 import ./calendar { day, period }
+import ./debts
 import ./dry_periods { add_dry }
 import ./exchanges
 import ./farms { own_farm, profile_of, registered }
@@ -113,4 +114,24 @@ pub fn kept(vacation: Period?, return_visit: Period?) -> Schedule {
 
 pub fn ask_to_keep(farmer: TestClient, id: Str, wanted: Schedule) {
   farmer.send(Server.exchanges.ask(id, seen_by(farmer, id), wanted))
+}
+
+// Ann and Bo agree to the usual exchange, and on September 1 to drop her visit, so she owes him 14.
+pub fn after_the_drop() -> (TestClient, TestClient, Text) {
+  id = agreed(winter_farmer("ann"), summer_farmer("bo"))
+  (ann, bo) = ann_and_bo_on("09-01")
+  ask_to_keep(ann, id, kept(period("07-10", "07-16"), none))
+  say_yes(bo, id)
+  (ann, bo, id)
+}
+
+// What the first farmer owes the second, who has to see the same.
+pub fn owes(farmer: TestClient, partner: TestClient) -> Int {
+  expect owed_to(farmer, partner) == -owed_to(partner, farmer)
+  owed_to(partner, farmer)
+}
+
+fn owed_to(farmer: TestClient, partner: TestClient) -> Int {
+  partner_id = own_farm(partner).id
+  farmer.send(Server.debts.mine()).filter(it => it.partner.id == partner_id).sum(it => it.owed)
 }

@@ -4,6 +4,7 @@ import server/http
 import ./account
 import ./account_mail
 import ./calendar
+import ./debts
 import ./dry_periods
 import ./exchanges
 import ./farms
@@ -28,6 +29,7 @@ pub fn config() -> http.Config {
 pub fn add(edit router: backend.Router) {
   account.add_routes(edit router)
   calendar.add_routes(edit router)
+  debts.add_routes(edit router)
   dry_periods.add_routes(edit router)
   exchanges.add_routes(edit router)
   farms.add_routes(edit router)

@@ -53,6 +53,12 @@ pub fn Exchange.side_of(self, user_id: Str) -> Side? {
   if user_id == @proposer_id { :proposer } else if user_id == @partner_id { :partner } else { none }
 }
 
+// What this exchange adds to one farmer's debt to another, which is nothing unless it's theirs.
+pub fn Exchange.owed_to(self, farmer_id: Str, by: Str, today: Day) -> Int {
+  side = @side_of(farmer_id) else return 0
+  if @farmer(side.other()) == by { @terms.owed_to(side, today) } else { 0 }
+}
+
 pub data ExchangeIndexes { farmer: store.Index<Text> }
 
 pub ExchangeIndexes is store.Indexes<Text, Exchange> {
@@ -130,6 +136,12 @@ pub fn State.open_proposal(self, farmer_id: Str, other_id: Str) -> Text? {
   }
 
   none
+}
+
+// How many milkings a farmer is owed by another. It's negative if they're the one who owes. A debt
+// is never saved, since it changes as days pass.
+pub fn State.owed_to(self, farmer_id: Str, by: Str, today: Day) -> Int {
+  @exchanges_of(farmer_id).sum(((_, exchange)) => exchange.owed_to(farmer_id, by, today))
 }
 
 pub const database = saved_state.Database<State>.new()

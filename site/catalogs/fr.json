@@ -54,6 +54,8 @@
   "site/src/words.Say.goats: {count, plural, one {# goat} other {# goats}}": "{count, plural, one {# chèvre} other {# chèvres}}",
   "site/src/words.Say.milkings: {count, plural, one {# milking} other {# milkings}}": "{count, plural, one {# traite} other {# traites}}",
   "site/src/words.Say.weekdays: {first} to {last}": "du {first} au {last}",
+  "site/src/debt_views.Say.they_owe: {name} owes you {count, plural, one {# milking} other {# milkings}}.": "{name} vous doit {count, plural, one {# traite} other {# traites}}.",
+  "site/src/debt_views.Say.you_owe: You owe {name} {count, plural, one {# milking} other {# milkings}}.": "Vous devez {count, plural, one {# traite} other {# traites}} à {name}.",
   "document: Milking Weeks": "Semaines de traite",
   "text: This isn't valid.": "Cette valeur n’est pas valide.",
   "text: Enter a whole number.": "Saisissez un nombre entier.",
@@ -469,5 +471,6 @@
   "text: Choose your vacation, and the return visit is sized to match.": "Choisissez vos vacances, et la durée du remplacement en retour est calculée.",
   "text: This farm isn't approved at the moment. Agreed dates stand, but ask your adviser if you're in doubt.": "Cette ferme n’est pas validée en ce moment. Les dates convenues restent valables, mais consultez votre conseiller en cas de doute.",
   "text: A farm can't change department while it has an open proposal. Settle that one first.": "Une ferme ne peut pas changer de département tant qu’elle a une proposition en cours. Réglez-la d’abord.",
-  "text: You have an agreed exchange with this farmer, so another adviser or admin has to disable them.": "Vous avez un échange convenu avec cet éleveur. C’est donc à un autre conseiller ou administrateur de désactiver son compte."
+  "text: You have an agreed exchange with this farmer, so another adviser or admin has to disable them.": "Vous avez un échange convenu avec cet éleveur. C’est donc à un autre conseiller ou administrateur de désactiver son compte.",
+  "text: Milkings owed": "Traites dues"
 }

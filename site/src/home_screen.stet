@@ -4,8 +4,10 @@ import router
 import ../../share/periods { Day }
 import ../../src/account
 import ../../src/calendar
+import ../../src/debts
 import ../../src/exchanges { OwnExchange }
 import ../../src/farms { FarmCard }
+import ./debt_views { Debts }
 import ./exchange_screen { ApprovalWarning }
 import ./farm_views
 import ./first_steps { FirstSteps }
@@ -17,6 +19,7 @@ import ./timeline { Kind, Legend, Strip, Timeline, bars }
 view HomeScreen() at "/" in Shell {
   live farm = await Server.farms.mine()
   live all = await Server.exchanges.mine()
+  live own_debts = await Server.debts.mine()
   live today = await Server.calendar.current_day()
   live is_adviser = await Server.account.is_adviser()
   live open = @all.filter(it => it.terms.is_open(@today)).sorted_by(first_day)
@@ -45,6 +48,7 @@ view HomeScreen() at "/" in Shell {
   if @farm is some(farm) {
     <Year farm={farm.card} agreed={@all.filter(it => it.terms.status is :agreed)} today={@today}/>
   }
+  <Debts all={@own_debts}/>
   <Group
     title={translate("Agreed exchanges")}
     members={@others.filter(it => it.terms.status is :agreed)}

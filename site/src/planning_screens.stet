@@ -5,8 +5,10 @@ import router
 import ../../share/plans { Side }
 import ../../share/schedules { Schedule }
 import ../../src/calendar
+import ../../src/debts
 import ../../src/exchanges
 import ../../src/matching
+import ./debt_views { DebtNote, owed_by }
 import ./farm_views { FarmFacts }
 import ./layout { Shell }
 import ./partners_screen { distance, mismatch }
@@ -14,6 +16,7 @@ import ./planner { Planner, StartPlanner }
 
 view ProposalScreen(id: Text) at "/partners/{id}" in Shell {
   live candidate = await Server.matching.candidate(id)
+  live own_debts = await Server.debts.mine()
   live farm = @candidate.farm
 
   <title>{@farm.profile.name}</title>
@@ -22,6 +25,7 @@ view ProposalScreen(id: Text) at "/partners/{id}" in Shell {
     <p>"{farm_views.byline(@farm)} · {distance(@candidate.km)}"</p>
   </hgroup>
   <div class="card stack"><FarmFacts farm={@farm}/></div>
+  <DebtNote owed={owed_by(@own_debts, id)} partner={@farm.farmer}/>
   if @candidate.open_proposal is some(proposal) {
     <p class="alert">
       <span>
@@ -48,7 +52,9 @@ view ProposalScreen(id: Text) at "/partners/{id}" in Shell {
 view OtherDatesScreen(id: Text) at "/exchanges/{id}/dates" in Shell {
   live exchange = await Server.exchanges.one(id)
   live openings = await Server.matching.room_to_move(id)
+  live own_debts = await Server.debts.mine()
   live today = await Server.calendar.current_day()
+  live owed = owed_by(@own_debts, @exchange.partner.id)
   live decision = calls.deciding_on(@exchange.terms)
   live begun = @exchange.terms.begun_at(@today)
   live asked = @exchange.terms.request?.plan
@@ -70,6 +76,7 @@ view OtherDatesScreen(id: Text) at "/exchanges/{id}/dates" in Shell {
     </hgroup>
     <a class="button" href="/exchanges/{id}">{translate("Back to the exchange")}</a>
   </header>
+  <DebtNote owed={@owed} partner={@exchange.partner.farmer}/>
   if not @exchange.terms.has_visit_to_move(@today) {
     <p class="empty">{translate("A visit that has begun can't be moved.")}</p>
   } else if Side.all.any(host => @openings.at(host).windows.is_empty()) {

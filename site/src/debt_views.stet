@@ -1,0 +1,42 @@
+// Who owes whom. `owed` is what the partner owes the reader, and is negative if the reader owes.
+import icons { Icon }
+import messages { translate }
+import ../../src/debts { Debt }
+import ./words
+
+table Say | text: Literal? {
+  they_owe(name: Text, count: Int) | `{name} owes you {count, plural, one {# milking} other {# milkings}}.`
+  you_owe(name: Text, count: Int) | `You owe {name} {count, plural, one {# milking} other {# milkings}}.`
+}
+
+Say is translated
+
+pub fn owed_by(all: [Debt], partner_id: Str) -> Int {
+  all.first_where(debt => debt.partner.id == partner_id)?.owed else 0
+}
+
+fn describe(owed: Int, partner: Str) -> Text {
+  if owed > 0 { say(:they_owe(partner, owed)) } else { say(:you_owe(partner, -owed)) }
+}
+
+pub view Debts(all: [Debt]) {
+  if all.is_empty() { return }
+  <section aria-label={translate("Milkings owed")}>
+    <h2>{translate("Milkings owed")}</h2>
+    <div class="stack">
+      for Debt { partner, owed } in all key partner.id {
+        <div class="card row debt">
+          <div class="two-lines">
+            <b>{describe(owed, partner.farmer)}</b>
+            <small>"{partner.profile.name} · {words.place(partner.profile)}"</small>
+          </div>
+        </div>
+      }
+    </div>
+  </section>
+}
+
+pub view DebtNote(owed: Int, partner: Str) {
+  if owed == 0 { return }
+  <p class="row debt"><Icon name={icons.scale}/><b>{describe(owed, partner)}</b></p>
+}
