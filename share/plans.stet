@@ -59,3 +59,22 @@ pub fn sized(at_proposer: Visit, return_from: Day, milkings_per_day: MilkingsPer
   period = try periods.between(return_from, last)
   Plan { at_proposer, at_partner: Visit { period, milkings_per_day } }
 }
+
+// One visit, by the farmer who owes milkings, with no return visit.
+pub data Payback { host: Side, visit: Visit }
+
+// The most days that a payback may take, on a farm that's owed so many milkings. It may be zero.
+pub fn payback_days(owed: Int, per_day: MilkingsPerDay) -> Int {
+  claim result >= 0
+
+  // No other length comes closer, and any shorter one is further off.
+  spec miss = distance(result * per_day, owed)
+  claim every days: Int {
+    if days >= 0 { miss <= distance(days * per_day, owed) }
+  }
+
+  claim every days in 0..result { miss < distance(days * per_day, owed) }
+
+  if owed <= 0 { return 0 }
+  if owed % per_day * 2 > per_day { owed / per_day + 1 } else { owed / per_day }
+}

@@ -27,3 +27,17 @@ test "a tie goes to the shorter visit, which is never less than a day" {
   expect outcome(1, 1, 2) == (1, 1)
   expect outcome(1, 1, 3) == (1, 2)
 }
+
+test payback_days {
+  -5, 1 => 0
+  0, 1  => 0
+  1, 1  => 1
+  1, 2  => 0
+  1, 3  => 0
+  2, 2  => 1
+  2, 3  => 1
+  5, 2  => 2
+  8, 3  => 3
+  13, 3 => 4
+  14, 3 => 5
+}

@@ -1,12 +1,21 @@
 // The visits that an exchange has, and how its farmers can give up some of their days.
 import ./periods { Day, Period }
-import ./plans { Plan, Side, Visit }
+import ./plans { Payback, Plan, Side, Visit }
 
 // A schedule starts with both of a plan's visits, and has to balance until it's cut. A visit that
-// was dropped is none, and one is always left.
-pub data Schedule { at_proposer: Visit?, at_partner: Visit?, is_cut: Bool = false }
-  where (is_cut and (at_proposer is not none or at_partner is not none))
-      or is_balanced(at_proposer, at_partner), "The two visits don't balance."
+// was dropped is none, and one is always left. A payback has just one from the start.
+pub data Schedule {
+  at_proposer: Visit?,
+  at_partner: Visit?,
+  is_cut: Bool = false,
+  is_payback: Bool = false,
+}
+  where if is_payback {
+    (at_proposer is none) != (at_partner is none)
+  } else {
+    (is_cut and (at_proposer is not none or at_partner is not none))
+      or is_balanced(at_proposer, at_partner)
+  }, "The two visits don't balance."
 
 fn is_balanced(at_proposer: Visit?, at_partner: Visit?) -> Bool {
   (some(vacation), some(back)) = (at_proposer, at_partner) else return false
@@ -15,6 +24,19 @@ fn is_balanced(at_proposer: Visit?, at_partner: Visit?) -> Bool {
 
 pub fn of(plan: Plan) -> Schedule {
   Schedule { at_proposer: plan.at_proposer, at_partner: plan.at_partner }
+}
+
+pub fn of_payback(payback: Payback) -> Schedule {
+  match payback.host {
+    :proposer => Schedule { at_proposer: payback.visit, at_partner: none, is_payback: true }
+    :partner => Schedule { at_proposer: none, at_partner: payback.visit, is_payback: true }
+  }
+}
+
+pub fn Schedule.as_payback(self) -> Payback? {
+  if not @is_payback { return none }
+  host: Side = if @at_proposer is none { :partner } else { :proposer }
+  Payback { host, visit: try @at(host) }
 }
 
 // The plan that it was made of, unless it has been cut since.
@@ -41,6 +63,7 @@ pub fn Schedule.remainder(self, side: Side) -> Int {
 
   // Until it's cut, nobody is short by as much as a day of the return visit.
   claim @is_cut
+    or @is_payback
     or (@at_partner is some(back) and -back.milkings_per_day < result < back.milkings_per_day)
 
   @milkings_at(side.other()) - @milkings_at(side)
@@ -121,21 +144,21 @@ pub fn Schedule.after(self, cut: Cut) -> Schedule? {
     :drop(host) => if @at(host) is none {
       none
     } else {
-      cut_down(host, none, try @at(host.other()))
+      @cut_down(host, none, try @at(host.other()))
     }
     :end_on(host, last) => {
       visit = try @at(host)
       if not visit.period.first <= last < visit.period.last { return none }
       ended = Visit { ..visit, period: Period { first: visit.period.first, last } }
-      cut_down(host, ended, @at(host.other()).map(other => shrunk_to_match(other, ended)))
+      @cut_down(host, ended, @at(host.other()).map(other => shrunk_to_match(other, ended)))
     }
   }
 }
 
-fn cut_down(host: Side, at_host: Visit?, at_other: Visit?) -> Schedule {
+fn Schedule.cut_down(self, host: Side, at_host: Visit?, at_other: Visit?) -> Schedule {
   match host {
-    :proposer => Schedule { at_proposer: at_host, at_partner: at_other, is_cut: true }
-    :partner => Schedule { at_proposer: at_other, at_partner: at_host, is_cut: true }
+    :proposer => Schedule { ..self, at_proposer: at_host, at_partner: at_other, is_cut: true }
+    :partner => Schedule { ..self, at_proposer: at_other, at_partner: at_host, is_cut: true }
   }
 }
 

@@ -62,8 +62,9 @@ pub fn Terms.is_open(self, today: Day) -> Bool {
 
 // ## Debts
 
+// A payback counts as soon as it's agreed, so that nothing is paid back twice.
 pub fn Terms.counts_toward_debt(self, today: Day) -> Bool {
-  @status is :agreed and @plan.is_over(today)
+  @status is :agreed and (@plan.is_payback or @plan.is_over(today))
 }
 
 // What this exchange adds to the milkings that one farmer is owed by the other.

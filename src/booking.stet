@@ -1,7 +1,7 @@
 // Whether two farmers can agree to a plan, and if not, how to tell them why.
 import calls { CallError }
 import ../share/periods { Day }
-import ../share/plans { Side, Visit }
+import ../share/plans { Payback, Side, Visit }
 import ../share/schedules { Cut, Schedule }
 import ./cover { Obstacle }
 import ./fair_dates { can_visit, is_fair, is_fair_cut, takes_no_booked_day }
@@ -20,6 +20,7 @@ pub fn refusal(
 ) -> CallError? {
   claim if dry_periods_are_apart(db)
       and exchange.terms.status == :proposed
+      and not exchange.terms.plan.is_payback
       and wanted?.as_plan() is some(dates) {
     (result is none)
       == is_fair(db, exchange.proposer_id, exchange.partner_id, dates, today, some(id))
@@ -47,7 +48,19 @@ pub fn refusal(
     return cut_refusal(exchange.terms.plan, cut, today)
   }
 
+  if plan.is_payback != exchange.terms.plan.is_payback {
+    return calls.invalid("A payback has one visit, and any other exchange has two.")
+  }
+
   if length_refusal(exchange.terms.agreed_plan(), plan) is some(found) { return found }
+
+  // Once it's agreed, a payback stands even if the debt changes.
+  if exchange.terms.status is :proposed
+      and plan.as_payback() is some(payback)
+      and debt_refusal(db, exchange, payback, today) is some(found) {
+    return found
+  }
+
   if visit_refusal(db, id, exchange, :proposer, plan.at_proposer, reader, today) is some(found) {
     return found
   }
@@ -71,19 +84,33 @@ fn cut_refusal(agreed: Schedule, cut: Cut, today: Day) -> CallError? {
   }
 }
 
-// A schedule that says it's cut needn't balance, so its lengths have to be the agreed ones.
+// A payback needn't balance, and nor does a schedule that says it's cut, so their lengths have to be
+// the agreed ones.
 fn length_refusal(agreed: Schedule?, wanted: Schedule) -> CallError? {
-  if agreed is some(kept) and kept.is_cut {
-    if wanted.is_cut
+  if agreed is some(kept) and (kept.is_cut or kept.is_payback) {
+    if wanted.is_cut == kept.is_cut
         and wanted.days_at(:proposer) == kept.days_at(:proposer)
         and wanted.days_at(:partner) == kept.days_at(:partner) {
       return none
     }
 
+    if kept.is_payback { return calls.invalid("A payback that's moved has to keep its length.") }
     return calls.invalid("Days have been given up, so a visit that's moved has to keep its length.")
   }
 
   if wanted.is_cut { calls.invalid("The two visits don't balance.") } else { none }
+}
+
+fn debt_refusal(db: State, exchange: Exchange, payback: Payback, today: Day) -> CallError? {
+  Payback { host, visit } = payback
+  owed = db.owed_to(exchange.farmer(host), by: exchange.farmer(host.other()), today)
+  most_days = plans.payback_days(owed, visit.milkings_per_day)
+  if visit.period.days() <= most_days { return none }
+
+  if owed == 0 { return calls.invalid("Neither of you owes the other any milkings.") }
+  if owed < 0 { return calls.invalid("Only the farmer who owes milkings can pay them back.") }
+  if most_days == 0 { return calls.invalid("The debt is too small for a whole day of payback.") }
+  calls.invalid("That payback is longer than the debt now allows.")
 }
 
 fn visit_refusal(

@@ -69,15 +69,28 @@ fn only_gives_up_days(before: Schedule, after: Schedule) -> Bool {
 }
 
 // A schedule's type makes it balance unless it's cut. It's only cut once a visit has begun, and
-// from then on a visit that's moved keeps its length.
+// from then on a visit that's moved keeps its length. So does a payback's, once it's agreed.
 pub fn stays_in_balance(before: Exchange?, after: Exchange?, today: Day) -> Bool {
+  if before is some(earlier) and after?.terms.plan.is_payback != earlier.terms.plan.is_payback {
+    return false
+  }
+
   plan = after?.terms.agreed_plan() else return true
   was = before?.terms.agreed_plan() else return not plan.is_cut
-  if not plan.is_cut { return not was.is_cut }
-  (was.has_begun(today) and only_gives_up_days(was, plan))
-    or (was.is_cut
-      and plan.days_at(:proposer) == was.days_at(:proposer)
-      and plan.days_at(:partner) == was.days_at(:partner))
+  keeps_lengths = plan.days_at(:proposer) == was.days_at(:proposer)
+    and plan.days_at(:partner) == was.days_at(:partner)
+  if not plan.is_cut { return not was.is_cut and (keeps_lengths or not plan.is_payback) }
+  (was.has_begun(today) and only_gives_up_days(was, plan)) or (was.is_cut and keeps_lengths)
+}
+
+// A payback that's newly agreed is for a host who's owed it, to within less than half a day.
+// `db` is from before the change.
+pub fn is_owed(db: State, before: Exchange?, after: Exchange?, host: Side, today: Day) -> Bool {
+  exchange = after else return true
+  visit = exchange.terms.agreed_visit(host) else return true
+  if not exchange.terms.plan.is_payback or before?.terms.status == :agreed { return true }
+  owed = db.owed_to(exchange.farmer(host), by: exchange.farmer(host.other()), today)
+  2 * (visit.milkings() - owed) < visit.milkings_per_day
 }
 
 // A visit that's newly agreed is between approved farms, suits both, and clashes with no other.

@@ -3,7 +3,7 @@
 import calls { Seen }
 import server/backend { Now, Tx, User }
 import ../share/periods { Day }
-import ../share/plans { Plan, Side }
+import ../share/plans { Payback, Plan, Side }
 import ../share/schedules { Schedule }
 import ../share/terms { Request, Status, Terms }
 import ./access
@@ -66,13 +66,26 @@ export mutation propose(edit db: State, edit tx: Tx, partner_id: Text, plan: Pla
         and sent_on(old db, tx.user_id, calendar.today(tx.now)) < 100)
   }
 
+  make_proposal(edit db, edit tx, partner_id, schedules.of(plan))
+}
+
+// Returns the new exchange's id. The caller is its proposer, whichever of the two owes.
+export mutation propose_payback(
+  edit db: State,
+  edit tx: Tx,
+  partner_id: Text,
+  payback: Payback,
+) -> Text {
+  make_proposal(edit db, edit tx, partner_id, schedules.of_payback(payback))
+}
+
+fn make_proposal(edit db: State, edit tx: Tx, partner_id: Text, dates: Schedule) -> Text {
   _ = access.pair(db, tx.user_id, partner_id)
   if db.open_proposal(tx.user_id, partner_id) is not none {
     fail calls.invalid("There's already a proposal between your two farms. Settle that one first.")
   }
 
   id = tx.new_id()
-  dates = schedules.of(plan)
   proposal = Terms {
     status: :proposed,
     plan: dates,
@@ -123,6 +136,7 @@ export mutation accept(edit db: State, edit tx: Tx, id: Text, seen: Seen<Terms>)
       and was.terms == seen.value
       and was.terms.status == :proposed
       and was.terms.request is some(request)
+      and not was.terms.plan.is_payback
       and request.plan?.as_plan() is some(dates)
       and tx.user_id == was.farmer(request.by.other())
       and is_fair(old db, was.proposer_id, was.partner_id, dates, calendar.today(tx.now), none) {

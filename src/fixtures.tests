@@ -2,7 +2,7 @@
 import calls { Seen }
 import server/scenarios { TestClient, checkpoint, move_clock }
 import ../share/periods { Period }
-import ../share/plans { Plan, Visit }
+import ../share/plans { Payback, Plan, Side, Visit }
 import ../share/profile { Profile }
 import ../share/schedules { Schedule }
 import ../share/terms { Terms }
@@ -134,4 +134,19 @@ pub fn owes(farmer: TestClient, partner: TestClient) -> Int {
 fn owed_to(farmer: TestClient, partner: TestClient) -> Int {
   partner_id = own_farm(partner).id
   farmer.send(Server.debts.mine()).filter(it => it.partner.id == partner_id).sum(it => it.owed)
+}
+
+// A payback at Bo's farm. `host` is his side of it, which is the partner's if Ann proposes it.
+pub fn payback_of(first: Str = "12-06", last: Str = "12-10", host: Side = :partner) -> Payback {
+  Payback { host, visit: Visit { period: period(first, last), milkings_per_day: 3 } }
+}
+
+pub fn proposed_payback(proposer: TestClient, partner: TestClient, payback: Payback) -> Text {
+  proposer.send(Server.exchanges.propose_payback(own_farm(partner).id, payback))
+}
+
+pub fn agreed_payback(proposer: TestClient, partner: TestClient, payback: Payback) -> Text {
+  id = proposed_payback(proposer, partner, payback)
+  say_yes(partner, id)
+  id
 }

@@ -220,6 +220,14 @@ pub State is saved_state.Stored {
     kept_balance = tx.keeps_rule("only giving up days upsets the balance", only_cuts_unbalance)
     proved require kept_balance
 
+    paybacks_are_owed = exchanges.all_changes(before.exchanges, (_, was, exchange) => {
+      exchange_rules.is_owed(before, was, exchange, :proposer, today)
+        and exchange_rules.is_owed(before, was, exchange, :partner, today)
+    })
+
+    kept_debts = tx.keeps_rule("a payback is only agreed for what's owed", paybacks_are_owed)
+    proved require kept_debts
+
     stays_ended = exchanges.all_changes(before.exchanges, (_, was, exchange) => {
       exchange_rules.only_moves_on(was, exchange, today)
     })

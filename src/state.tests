@@ -3,7 +3,7 @@
 import ../share/terms { Request, Status }
 import ./calendar { date, period }
 import ./farms { profile_of }
-import ./fixtures { kept, schedule_of, summer_profile }
+import ./fixtures { kept, payback_of, schedule_of, summer_profile }
 
 // Ann's herd rests in winter, and Bo's and Cy's in summer.
 fn three_farms() -> State {
@@ -232,6 +232,40 @@ test "only giving up days upsets the balance" {
   )
 
   expect broken_by_changing(agreed, wanted, today) == rule
+}
+
+fn payback(first: Str, last: Str) -> Schedule { schedules.of_payback(payback_of(first, last)) }
+
+test "a payback keeps its length once it's agreed, and no exchange changes its kind" {
+  (five_days, rule) = (payback("12-06", "12-10"), "only giving up days upsets the balance")
+  expect broken_by_changing(five_days, payback("12-13", "12-17"), "09-01") is none
+  (agreed, wanted) = each(
+    (five_days, payback("12-13", "12-16")),
+    (five_days, payback("12-06", "12-11")),
+    (five_days, schedule_of("2028-07-10", "2028-07-16")),
+    (schedule_of("2028-07-10", "2028-07-16"), five_days),
+  )
+
+  expect broken_by_changing(agreed, wanted, "09-01") == rule
+}
+
+test "a payback is only agreed for what's owed" {
+  (july, rule) = (period("07-10", "07-16"), "a payback is only agreed for what's owed")
+  (earlier, last_day, is_owed) = each(
+    (kept(july, none), "12-10", true),
+    (kept(july, none), "12-11", false),
+    (kept(july, period("11-08", "11-08")), "12-06", false),  // It isn't over yet.
+    (kept(none, july), "12-06", false),                      // Bo is the one who owes.
+  )
+
+  var sample = ann_and_bo(asked_by(:proposer, payback("12-06", last_day)))
+  sample.exchanges.put("earlier", Exchange {
+    proposer_id: "ann",
+    partner_id: "bo",
+    terms: settled(earlier),
+  })
+
+  expect broken_by_accepting(sample, "09-01") == if is_owed { none } else { some(rule) }
 }
 
 const never_reopened = "an exchange is never opened again"

@@ -472,5 +472,11 @@
   "text: This farm isn't approved at the moment. Agreed dates stand, but ask your adviser if you're in doubt.": "Cette ferme n’est pas validée en ce moment. Les dates convenues restent valables, mais consultez votre conseiller en cas de doute.",
   "text: A farm can't change department while it has an open proposal. Settle that one first.": "Une ferme ne peut pas changer de département tant qu’elle a une proposition en cours. Réglez-la d’abord.",
   "text: You have an agreed exchange with this farmer, so another adviser or admin has to disable them.": "Vous avez un échange convenu avec cet éleveur. C’est donc à un autre conseiller ou administrateur de désactiver son compte.",
-  "text: Milkings owed": "Traites dues"
+  "text: Milkings owed": "Traites dues",
+  "text: A payback has one visit, and any other exchange has two.": "Un rattrapage compte un seul remplacement, et tout autre échange en compte deux.",
+  "text: A payback that's moved has to keep its length.": "Un rattrapage décalé doit garder sa durée.",
+  "text: Neither of you owes the other any milkings.": "Aucun de vous deux ne doit de traites à l’autre.",
+  "text: Only the farmer who owes milkings can pay them back.": "Seul l’éleveur qui doit des traites peut les rendre.",
+  "text: The debt is too small for a whole day of payback.": "La dette est trop faible pour une journée entière de rattrapage.",
+  "text: That payback is longer than the debt now allows.": "Ce rattrapage est plus long que ce que permet la dette actuelle."
 }
