@@ -71,3 +71,10 @@ pub fn Terms.counts_toward_debt(self, today: Day) -> Bool {
 pub fn Terms.owed_to(self, side: Side, today: Day) -> Int {
   if @counts_toward_debt(today) { @plan.remainder(side) } else { 0 }
 }
+
+// What a farmer who's `owed` so much now would be owed if this payback had these dates, or with
+// none, were called off. It's none for an ordinary exchange, which shows its remainder instead.
+pub fn Terms.owed_after(self, wanted: Schedule?, side: Side, owed: Int) -> Int? {
+  if not @plan.is_payback { return none }
+  owed - (@agreed_plan()?.remainder(side) else 0) + (wanted?.remainder(side) else 0)
+}

@@ -46,9 +46,11 @@
   "site/src/request_card.Say.asks_to_cut_short: {name} asks to cut a visit short": "{name} demande à écourter un remplacement",
   "site/src/request_card.Say.asks_to_drop: {name} asks to drop a visit": "{name} demande à supprimer un remplacement",
   "site/src/request_card.Say.waiting_for: Waiting for {name} to answer.": "{name} n’a pas encore répondu.",
+  "site/src/request_card.Say.proposes_payback: {name} proposes this payback": "{name} propose ce rattrapage",
   "site/src/thread_view.Say.proposed: Dates proposed: {first} and {second}": "Dates proposées : {first} et {second}",
   "site/src/thread_view.Say.kept_both: Resulting dates: {first} and {second}": "Dates résultantes : {first} et {second}",
   "site/src/thread_view.Say.kept_one: Resulting dates: {dates}": "Dates résultantes : {dates}",
+  "site/src/thread_view.Say.proposed_payback: Payback proposed: {dates}": "Rattrapage proposé : {dates}",
   "site/src/words.Say.milkings_per_day: {count, plural, one {# milking a day} other {# milkings a day}}": "{count, plural, one {# traite par jour} other {# traites par jour}}",
   "site/src/words.Say.days: {count, plural, one {# day} other {# days}}": "{count, plural, one {# jour} other {# jours}}",
   "site/src/words.Say.goats: {count, plural, one {# goat} other {# goats}}": "{count, plural, one {# chèvre} other {# chèvres}}",
@@ -56,6 +58,8 @@
   "site/src/words.Say.weekdays: {first} to {last}": "du {first} au {last}",
   "site/src/debt_views.Say.they_owe: {name} owes you {count, plural, one {# milking} other {# milkings}}.": "{name} vous doit {count, plural, one {# traite} other {# traites}}.",
   "site/src/debt_views.Say.you_owe: You owe {name} {count, plural, one {# milking} other {# milkings}}.": "Vous devez {count, plural, one {# traite} other {# traites}} à {name}.",
+  "site/src/debt_views.Say.they_would_owe: After this, {name} would owe you {count, plural, one {# milking} other {# milkings}}.": "Ensuite, {name} vous devrait {count, plural, one {# traite} other {# traites}}.",
+  "site/src/debt_views.Say.you_would_owe: After this, you would owe {name} {count, plural, one {# milking} other {# milkings}}.": "Ensuite, vous devriez {count, plural, one {# traite} other {# traites}} à {name}.",
   "document: Milking Weeks": "Semaines de traite",
   "text: This isn't valid.": "Cette valeur n’est pas valide.",
   "text: Enter a whole number.": "Saisissez un nombre entier.",
@@ -478,5 +482,10 @@
   "text: Neither of you owes the other any milkings.": "Aucun de vous deux ne doit de traites à l’autre.",
   "text: Only the farmer who owes milkings can pay them back.": "Seul l’éleveur qui doit des traites peut les rendre.",
   "text: The debt is too small for a whole day of payback.": "La dette est trop faible pour une journée entière de rattrapage.",
-  "text: That payback is longer than the debt now allows.": "Ce rattrapage est plus long que ce que permet la dette actuelle."
+  "text: That payback is longer than the debt now allows.": "Ce rattrapage est plus long que ce que permet la dette actuelle.",
+  "text: After this, neither of you would owe anything.": "Ensuite, vous seriez quittes.",
+  "text: A payback, with no return visit.": "Un rattrapage, sans remplacement en retour.",
+  "text: Payback": "Rattrapage",
+  "text: You've proposed this payback": "Vous avez proposé ce rattrapage",
+  "text: This visit won't take place": "Ce remplacement n’aura pas lieu"
 }

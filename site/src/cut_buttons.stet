@@ -10,16 +10,16 @@ import ../../src/exchanges { OwnExchange }
 import ./layout { Field }
 import ./plan_views { Balance, Visits }
 
-pub view CutButtons(exchange: OwnExchange, today: Day) {
+pub view CutButtons(exchange: OwnExchange, owed: Int, today: Day) {
   if exchange.terms.host_to_cut_short(today) is some(host) {
-    <CutShortButton key={host} exchange={exchange} host={host} today={today}/>
+    <CutShortButton key={host} exchange={exchange} host={host} owed={owed} today={today}/>
   }
   if exchange.terms.host_to_come(today) is some(host) {
     <DropButton exchange={exchange} host={host}/>
   }
 }
 
-view CutShortButton(exchange: OwnExchange, host: Side, today: Day) {
+view CutShortButton(exchange: OwnExchange, host: Side, owed: Int, today: Day) {
   var is_open = false
   var last: Date? = none
   live kept = if @last is some(last) and last.day_number() >= today {
@@ -48,6 +48,7 @@ view CutShortButton(exchange: OwnExchange, host: Side, today: Day) {
       title={translate("Cut this visit short")}
       exchange={exchange}
       kept={@kept}
+      leaves={exchange.terms.owed_after(@kept, exchange.side, owed)}
       on.close={@is_open = false}
     >
       <Field label={translate("New last day")} type="date" value={edit @last}/>
@@ -84,7 +85,7 @@ view DropButton(exchange: OwnExchange, host: Side) {
   }
 }
 
-view CutDialog(title: Str, exchange: OwnExchange, kept: Schedule?, on.close, children: view()) {
+view CutDialog(title: Str, exchange: OwnExchange, kept: Schedule?, leaves: Int? = none, on.close, children: view()) {
   live decision = calls.deciding_on(exchange.terms)
   live partner = exchange.partner.farmer
   live is_alone = exchange.is_partner_disabled
@@ -107,7 +108,7 @@ view CutDialog(title: Str, exchange: OwnExchange, kept: Schedule?, on.close, chi
       children()
       if kept is some(plan) {
         <Visits plan={plan} side={exchange.side} partner={@partner} replaces={exchange.terms.plan}/>
-        <Balance plan={plan} side={exchange.side} partner={@partner}/>
+        <Balance plan={plan} side={exchange.side} partner={@partner} leaves={leaves}/>
       }
       <p class="muted">
         {

@@ -7,6 +7,8 @@ import ./words
 table Say | text: Literal? {
   they_owe(name: Text, count: Int) | `{name} owes you {count, plural, one {# milking} other {# milkings}}.`
   you_owe(name: Text, count: Int) | `You owe {name} {count, plural, one {# milking} other {# milkings}}.`
+  they_would_owe(name: Text, count: Int) | `After this, {name} would owe you {count, plural, one {# milking} other {# milkings}}.`
+  you_would_owe(name: Text, count: Int) | `After this, you would owe {name} {count, plural, one {# milking} other {# milkings}}.`
 }
 
 Say is translated
@@ -17,6 +19,12 @@ pub fn owed_by(all: [Debt], partner_id: Str) -> Int {
 
 fn describe(owed: Int, partner: Str) -> Text {
   if owed > 0 { say(:they_owe(partner, owed)) } else { say(:you_owe(partner, -owed)) }
+}
+
+pub fn describe_left(owed: Int, partner: Str) -> Text {
+  if owed > 0 { return say(:they_would_owe(partner, owed)) }
+  if owed < 0 { return say(:you_would_owe(partner, -owed)) }
+  translate("After this, neither of you would owe anything.")
 }
 
 pub view Debts(all: [Debt]) {

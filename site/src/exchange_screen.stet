@@ -4,10 +4,12 @@ import messages { translate }
 import widgets/dialog
 import ../../share/periods { Day }
 import ../../src/calendar
+import ../../src/debts
 import ../../src/exchanges { OwnExchange }
 import ../../src/handovers
 import ../../src/threads
 import ./cut_buttons { CutButtons }
+import ./debt_views { DebtNote, owed_by }
 import ./farm_views { FarmFacts }
 import ./handover_views { PartnerHandover }
 import ./layout { Shell }
@@ -19,8 +21,10 @@ view ExchangeScreen(id: Text) at "/exchanges/{id}" in Shell {
   live exchange = await Server.exchanges.one(id)
   live entries = await Server.threads.entries(id)
   live handover = await Server.handovers.of_partner(id)
+  live own_debts = await Server.debts.mine()
   live today = await Server.calendar.current_day()
   live partner = @exchange.partner
+  live owed = owed_by(@own_debts, @partner.id)
 
   <title>{@partner.profile.name}</title>
   <header>
@@ -28,12 +32,13 @@ view ExchangeScreen(id: Text) at "/exchanges/{id}" in Shell {
     <StatusBadge terms={@exchange.terms} today={@today}/>
   </header>
   <ApprovalWarning exchange={@exchange} today={@today}/>
+  if @exchange.terms.plan.is_payback { <DebtNote owed={@owed} partner={@partner.farmer}/> }
   <div class="panels">
     <div class="stack">
       if @exchange.terms.request is some(request) and @exchange.terms.is_open(@today) {
-        <RequestCard exchange={@exchange} request={request} today={@today}/>
+        <RequestCard exchange={@exchange} request={request} owed={@owed} today={@today}/>
       }
-      if @exchange.terms.status is not :proposed { <Dates exchange={@exchange} today={@today}/> }
+      if @exchange.terms.status is not :proposed { <Dates exchange={@exchange} owed={@owed} today={@today}/> }
       <PartnerHandover handover={@handover}/>
       <div class="card stack">
         <h2>{translate("Their farm")}</h2>
@@ -61,7 +66,7 @@ pub view ApprovalWarning(exchange: OwnExchange, today: Day) {
   }
 }
 
-view Dates(exchange: OwnExchange, today: Day) {
+view Dates(exchange: OwnExchange, owed: Int, today: Day) {
   live terms = exchange.terms
 
   <div class="card stack dates" class.dropped={@terms.status is not :agreed}>
@@ -69,6 +74,8 @@ view Dates(exchange: OwnExchange, today: Day) {
       {
         if @terms.status is :agreed {
           translate("Agreed dates")
+        } else if @terms.plan.is_payback {
+          translate("This visit won't take place")
         } else {
           translate("These visits won't take place")
         }
@@ -79,22 +86,28 @@ view Dates(exchange: OwnExchange, today: Day) {
     <div class="row changes">
       if exchange.is_partner_disabled {
         if @terms.status is :agreed and not @terms.plan.has_begun(today) {
-          <CallOffAloneButton exchange={exchange}/>
+          <CallOffAloneButton exchange={exchange} owed={owed}/>
         }
       } else if @terms.has_visit_to_move(today) and @terms.request is none {
         <a class="button" href="/exchanges/{exchange.id}/dates">
           {translate("Suggest other dates")}
         </a>
-        if not @terms.plan.has_begun(today) { <CallOffButton exchange={exchange}/> }
+        if not @terms.plan.has_begun(today) { <CallOffButton exchange={exchange} owed={owed}/> }
       }
 
       // A dialog that was opened to ask closes if the partner is disabled, rather than act alone.
-      <CutButtons key={exchange.is_partner_disabled} exchange={exchange} today={today}/>
+      <CutButtons key={exchange.is_partner_disabled} exchange={exchange} owed={owed} today={today}/>
     </div>
   </div>
 }
 
-view CallOffButton(exchange: OwnExchange) {
+// A payback's days are owed again once it's called off, so the question says what that comes to.
+fn with_debt_left(detail: Str, exchange: OwnExchange, owed: Int) -> Text {
+  left = exchange.terms.owed_after(none, exchange.side, owed) else return detail
+  "{debt_views.describe_left(left, exchange.partner.farmer)} {detail}"
+}
+
+view CallOffButton(exchange: OwnExchange, owed: Int) {
   live decision = calls.deciding_on(exchange.terms)
 
   <button
@@ -102,7 +115,7 @@ view CallOffButton(exchange: OwnExchange) {
     on.click={
       question = translate("Ask to call this exchange off?")
       detail = translate("The agreed dates stand unless you both accept this.")
-      if await dialog.confirm(question, detail, accept: translate("Ask")) {
+      if await dialog.confirm(question, with_debt_left(detail, exchange, owed), accept: translate("Ask")) {
         await Server.exchanges.ask(exchange.id, @decision.seen, none)
       }
     }
@@ -111,7 +124,7 @@ view CallOffButton(exchange: OwnExchange) {
   </button>
 }
 
-view CallOffAloneButton(exchange: OwnExchange) {
+view CallOffAloneButton(exchange: OwnExchange, owed: Int) {
   live decision = calls.deciding_on(exchange.terms)
 
   <button
@@ -120,7 +133,7 @@ view CallOffAloneButton(exchange: OwnExchange) {
       detail = translate("This takes effect at once, and can't be undone.")
       if await dialog.confirm(
         question,
-        detail,
+        with_debt_left(detail, exchange, owed),
         accept: translate("Confirm"),
         is_destructive: true,
       ) {

@@ -4,10 +4,10 @@ import router
 import ../../share/periods { Day }
 import ../../src/account
 import ../../src/calendar
-import ../../src/debts
+import ../../src/debts { Debt }
 import ../../src/exchanges { OwnExchange }
 import ../../src/farms { FarmCard }
-import ./debt_views { Debts }
+import ./debt_views { Debts, owed_by }
 import ./exchange_screen { ApprovalWarning }
 import ./farm_views
 import ./first_steps { FirstSteps }
@@ -43,6 +43,7 @@ view HomeScreen() at "/" in Shell {
   <Group
     title={translate("Waiting for your answer")}
     members={@open.filter(it => it.terms.awaits(it.side))}
+    own_debts={@own_debts}
     today={@today}
   />
   if @farm is some(farm) {
@@ -52,16 +53,19 @@ view HomeScreen() at "/" in Shell {
   <Group
     title={translate("Agreed exchanges")}
     members={@others.filter(it => it.terms.status is :agreed)}
+    own_debts={@own_debts}
     today={@today}
   />
   <Group
     title={translate("Your proposals")}
     members={@others.filter(it => it.terms.status is :proposed)}
+    own_debts={@own_debts}
     today={@today}
   />
   <Group
     title={translate("Earlier exchanges")}
     members={@all.filter(it => not it.terms.is_open(@today)).reversed()}
+    own_debts={@own_debts}
     today={@today}
   />
 }
@@ -109,18 +113,19 @@ fn remainder_label(remainder: Int) -> Text {
   translate("Remainder")
 }
 
-view Group(title: Str, members: [OwnExchange], today: Day) {
+view Group(title: Str, members: [OwnExchange], own_debts: [Debt], today: Day) {
   if members.is_empty() { return }
   <section aria-label={title}>
     <h2>{title}</h2>
     <div class="stack">
-      for exchange in members { <ExchangeTile exchange={exchange} today={today}/> }
+      for exchange in members { <ExchangeTile exchange={exchange} owed={owed_by(own_debts, exchange.partner.id)} today={today}/> }
     </div>
   </section>
 }
 
-view ExchangeTile(exchange: OwnExchange, today: Day) {
+view ExchangeTile(exchange: OwnExchange, owed: Int, today: Day) {
   OwnExchange { id, side, partner, terms, .. } = exchange
+  leaves = if terms.status is :proposed { terms.owed_after(terms.plan, side, owed) } else { none }
 
   <a
     class="card tile"
@@ -132,7 +137,7 @@ view ExchangeTile(exchange: OwnExchange, today: Day) {
       <StatusBadge terms={terms} today={today}/>
       <h3>{partner.profile.name}</h3>
       <small class="muted">{farm_views.byline(partner)}</small>
-      <small>{plan_views.remainder(terms.plan, side, partner.farmer)}</small>
+      <small>{plan_views.remainder(terms.plan, side, partner.farmer, leaves)}</small>
       <ApprovalWarning exchange={exchange} today={today}/>
       if terms.request is some(request) and terms.is_open(today) {
         <b class="primary">"{request_card.headline(exchange, request)} →"</b>

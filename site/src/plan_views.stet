@@ -5,6 +5,7 @@ import ../../share/periods { Day }
 import ../../share/plans { Side, Visit }
 import ../../share/schedules { Schedule }
 import ../../share/terms { Terms }
+import ./debt_views
 import ./timeline { Kind }
 import ./words
 
@@ -21,8 +22,9 @@ pub fn kind_of(host: Side, side: Side) -> Kind {
   if host == side { :vacation } else { :relief }
 }
 
-// The hosts of the two visits, in the order that those take place. One that's dropped is last.
+// The hosts of the visits, in the order that those take place. One that's dropped is last.
 pub fn hosts_in_order(plan: Schedule) -> List<Side> {
+  if plan.as_payback() is some(payback) { return [payback.host] }
   Side.all.sorted_by(host => plan.at(host)?.period.first else Int.max_value())
 }
 
@@ -56,18 +58,20 @@ pub view Visits(plan: Schedule, side: Side, partner: Str, replaces: Schedule? = 
   </div>
 }
 
-pub view Balance(plan: Schedule, side: Side, partner: Str) {
+// `leaves` is what the reader would be owed, if this is a payback that's still to be decided.
+pub view Balance(plan: Schedule, side: Side, partner: Str, leaves: Int? = none) {
   live most = max(plan.milkings_at(:proposer), plan.milkings_at(:partner))
 
   <div class="balance">
-    <Tally label={say(:milks_for_you(partner))} kind={:vacation} kept={plan.at(side)} most={@most}/>
-    <Tally
-      label={say(:you_milk_for(partner))}
-      kind={:relief}
-      kept={plan.at(side.other())}
-      most={@most}
-    />
-    <p class="remainder"><Icon name={icons.scale}/>{remainder(plan, side, partner)}</p>
+    for host in [side, side.other()].filter(it => hosts_in_order(plan).has(it)) key host {
+      <Tally
+        label={if host == side { say(:milks_for_you(partner)) } else { say(:you_milk_for(partner)) }}
+        kind={kind_of(host, side)}
+        kept={plan.at(host)}
+        most={@most}
+      />
+    }
+    <p class="remainder"><Icon name={icons.scale}/>{remainder(plan, side, partner, leaves)}</p>
   </div>
 }
 
@@ -92,7 +96,9 @@ view Tally(label: Str, kind: Kind, kept: Visit?, most: Int) {
   </div>
 }
 
-pub fn remainder(plan: Schedule, side: Side, partner: Str) -> Text {
+pub fn remainder(plan: Schedule, side: Side, partner: Str, leaves: Int?) -> Text {
+  if leaves is some(owed) { return debt_views.describe_left(owed, partner) }
+  if plan.is_payback { return translate("A payback, with no return visit.") }
   extra = plan.remainder(side)
   if extra > 0 { return say(:you_give_more(partner, extra)) }
   if extra < 0 { return say(:they_give_more(partner, -extra)) }
@@ -112,11 +118,14 @@ pub fn status_label(terms: Terms, today: Day) -> Text {
 }
 
 pub view StatusBadge(terms: Terms, today: Day) {
-  <span
-    class="badge"
-    class.success={terms.status is :agreed}
-    class.warning={terms.status is :proposed}
-  >
-    {status_label(terms, today)}
+  <span class="row">
+    <span
+      class="badge"
+      class.success={terms.status is :agreed}
+      class.warning={terms.status is :proposed}
+    >
+      {status_label(terms, today)}
+    </span>
+    if terms.plan.is_payback { <span class="badge">{translate("Payback")}</span> }
   </span>
 }

@@ -5,10 +5,12 @@ import widgets/dialog
 import ../../share/periods { Day }
 import ../../share/terms { Request }
 import ../../src/exchanges { OwnExchange }
+import ./debt_views
 import ./plan_views { Balance, Visits }
 
 table Say                       | text: Literal? {
   proposes(name: Text)          | `{name} proposes these dates`
+  proposes_payback(name: Text) | `{name} proposes this payback`
   asks_to_move(name: Text)      | `{name} asks to change the dates`
   asks_to_call_off(name: Text)  | `{name} asks to call this exchange off`
   asks_to_cut_short(name: Text) | `{name} asks to cut a visit short`
@@ -20,7 +22,9 @@ Say is translated
 
 pub fn headline(exchange: OwnExchange, request: Request) -> Text {
   (is_own, name) = (request.by == exchange.side, exchange.partner.farmer)
-  if exchange.terms.status is :proposed {
+  if exchange.terms.status is :proposed and exchange.terms.plan.is_payback {
+    if is_own { translate("You've proposed this payback") } else { say(:proposes_payback(name)) }
+  } else if exchange.terms.status is :proposed {
     if is_own { translate("You've proposed these dates") } else { say(:proposes(name)) }
   } else if request.plan is none {
     if is_own {
@@ -40,15 +44,18 @@ pub fn headline(exchange: OwnExchange, request: Request) -> Text {
   }
 }
 
-pub view RequestCard(exchange: OwnExchange, request: Request, today: Day) {
+pub view RequestCard(exchange: OwnExchange, request: Request, owed: Int, today: Day) {
   live partner = exchange.partner.farmer
   live agreed = exchange.terms.agreed_plan()
+  live leaves = exchange.terms.owed_after(request.plan, exchange.side, owed)
 
   <div class="card stack request" class.attention={request.by != exchange.side}>
     <h2>{headline(exchange, request)}</h2>
     if request.plan is some(plan) {
       <Visits plan={plan} side={exchange.side} partner={@partner} replaces={@agreed}/>
-      <Balance plan={plan} side={exchange.side} partner={@partner}/>
+      <Balance plan={plan} side={exchange.side} partner={@partner} leaves={@leaves}/>
+    } else if @leaves is some(left) {
+      <p><b>{debt_views.describe_left(left, @partner)}</b></p>
     }
     if exchange.obstacle is some(obstacle) {
       <p class="alert warning">

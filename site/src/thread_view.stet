@@ -8,6 +8,7 @@ import ./words
 
 table Say                              | text: Literal? {
   proposed(first: Text, second: Text)  | `Dates proposed: {first} and {second}`
+  proposed_payback(dates: Text) | `Payback proposed: {dates}`
   kept_both(first: Text, second: Text) | `Resulting dates: {first} and {second}`
   kept_one(dates: Text)                | `Resulting dates: {dates}`
 }
@@ -48,6 +49,7 @@ pub view Thread(id: Text, entries: [ShownEntry], partner: Text) {
 fn describe(event: Event) -> Text {
   match event {
     :wrote(message) => message
+    :asked(some(plan)) if plan.is_payback => say(:proposed_payback(dates_of(plan)[0]))
     :asked(some(plan)) => {
       dates = dates_of(plan)
       say(:proposed(dates[0], dates[1]))
