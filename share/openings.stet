@@ -22,6 +22,12 @@ pub fn Opening.has_room_for(self, period: Period) -> Bool {
 
 fn Opening.longest(self) -> Period? { @windows.max_by(window => window.days()) }
 
+// As many of these days as there's room for, for a payback to start from.
+pub fn Opening.suggestion(self, most_days: Int) -> Period? {
+  window = try @longest()
+  middle(window, min(most_days, window.days()))
+}
+
 pub data Openings { at_proposer: Opening, at_partner: Opening }
 
 pub fn Openings.at(self, host: Side) -> Opening {

@@ -62,6 +62,14 @@ pub fn open_exchange(db: State, user_id: Str, id: Str, today: Day) -> (Exchange,
   (found, side)
 }
 
+// A farmer can always see the other farm in each of their exchanges.
+pub fn partner_farm(db: State, user_id: Str, partner_id: Str) -> Farm {
+  is_partner = partner_id != user_id
+    and db.exchanges_of(user_id).any(((_, shared)) => shared.side_of(partner_id) is not none)
+  if is_partner and db.farms.get(partner_id) is some(farm) { return farm }
+  fail calls.not_found("There's no such farm.")
+}
+
 // A farmer who's disabled can't answer, so their partner may give up days without them. A farm is
 // closed for just as long as its farmer is disabled.
 pub fn is_partner_disabled(db: State, found: Exchange, side: Side) -> Bool {

@@ -77,7 +77,10 @@ test "on any day, a farmer whose partner agrees or is disabled can be free by to
 
     set_account("bo", is_disabled: false)
     (ann_next_day, bo_next_day) = ann_and_bo_on(tomorrow)
-    expect ann_next_day.open_tab("/").texts(css("section h2")) == ["Earlier exchanges"]
+
+    // Only calling it off leaves no debt.
+    expect ann_next_day.open_tab("/").texts(css("section h2")).join(", ")
+      == if today == "07-09" { "Earlier exchanges" } else { "Milkings owed, Earlier exchanges" }
     ann_next_day.send(Server.dry_periods.remove(period("11-01", "12-31")))
     bo_next_day.send(Server.dry_periods.remove(period("07-01", "08-31")))
   })

@@ -99,6 +99,7 @@ export query room_to_move(user: User, db: State, now: Now, id: Text) -> Openings
   claim if succeeds
       and dry_periods_are_apart(db)
       and db.exchanges.row(id) is some(moving)
+      and not moving.terms.plan.is_payback
       and moving.terms.agreed_plan()?.has_begun(calendar.today(now)) != true {
     every plan: Plan {
       result.offer(plan)
@@ -121,8 +122,15 @@ export query room_to_move(user: User, db: State, now: Now, id: Text) -> Openings
 
   // A parlor no longer matters once its visit has begun, and an agreed visit always suits its own.
   if exchange.terms.agreed_plan()?.has_begun(today) != true {
-    if not cover.knows_parlor(own, other) { fail booking.explain(:unknown_parlor, is_host: false) }
-    if not cover.knows_parlor(other, own) { fail booking.explain(:unknown_parlor, is_host: true) }
+    // In a payback, one of the two milks for nobody.
+    only_host = exchange.terms.plan.as_payback()?.host
+    if only_host != side and not cover.knows_parlor(own, other) {
+      fail booking.explain(:unknown_parlor, is_host: false)
+    }
+
+    if only_host != side.other() and not cover.knows_parlor(other, own) {
+      fail booking.explain(:unknown_parlor, is_host: true)
+    }
   }
 
   free = openings_between(db, exchange.proposer_id, exchange.partner_id, today, apart_from: id)
@@ -163,7 +171,7 @@ spec fn could_trade(db: State, one_id: Str, other_id: Str) -> Bool {
     and other.profile.can_run.has(one.profile.parlor)
 }
 
-fn openings_between(
+pub fn openings_between(
   db: State,
   proposer_id: Str,
   partner_id: Str,

@@ -1,10 +1,18 @@
 // A payback on the page. After the drop, Ann owes Bo 14 milkings.
 import test_tabs { css }
 import server/scenarios { wait }
-import ./fixtures { after_the_drop, agreed_payback, ann_and_bo_on, payback_of, proposed_payback }
+import ./calendar { period }
+import ./debts
+import ./dry_periods
+import ./farms { edit_profile, own_farm }
+import ./fixtures {
+  agreed, owes, say_yes, summer_farmer, winter_farmer, after_the_drop, agreed_payback,
+  ann_and_bo_on, payback_of, proposed_payback,
+}
 import ./languages { Language }
 import ./main { play }
 import ./people { set_account }
+import ./reviews { get_approved, get_sent_back }
 
 with scenarios, test_tabs
 
@@ -89,5 +97,125 @@ test "so does calling it off, together or alone" {
     anns.click("Confirm")
     expect anns.texts(css(".debt b, .dates h2"))
       == ["You owe bo 14 milkings.", "This visit won't take place"]
+  })
+}
+
+test "either farmer proposes a payback from My year, on the days that are offered" {
+  (language, is_ann) = (each(Language.en, Language.fr), each(true, false))
+  (first, last) =
+    (language.pick("First day", "Premier jour"), language.pick("Last day", "Dernier jour"))
+  send = language.pick("Send these dates", "Envoyer ces dates")
+  play(() => {
+    (ann, bo, _) = after_the_drop()
+    tab = language.open(if is_ann { ann } else { bo }, "/")
+    tab.click(language.pick("Propose a payback", "Proposer un rattrapage"))
+    expect tab.has_text(css(".planner"), language.pick("up to 5 days", "5 jours au plus"))
+    expect tab.has_text(
+      css(".planner"),
+      language.pick("Nov 1 – Dec 31, 2027", "1 nov. – 31 déc. 2027"),
+    )
+    expect tab.count(css(if is_ann { ".card.relief" } else { ".card.vacation" })) == 1
+    expect tab.texts(css(".sum b")) == [language.pick("15 milkings", "15 traites")]
+
+    for (from, to, why) in [
+      ("2027-12-06", "2027-12-11", language.pick("longer than the debt", "plus long que")),
+      ("2027-10-30", "2027-11-03", language.pick("aren't possible", "ne sont pas possibles")),
+    ] {
+      tab.type(first, from)
+      tab.type(last, to)
+      expect tab.is_disabled(send) and tab.has_text(css(".alert"), why)
+    }
+
+    tab.click(language.pick("November 15, 2027", "15 novembre 2027"))
+    tab.click(language.pick("November 16, 2027", "16 novembre 2027"))
+    left = if is_ann {
+      language.pick(
+        "After this, you would owe bo 8 milkings.",
+        "Ensuite, vous devriez 8 traites à bo.",
+      )
+    } else {
+      language.pick(
+        "After this, ann would owe you 8 milkings.",
+        "Ensuite, ann vous devrait 8 traites.",
+      )
+    }
+
+    expect tab.texts(css(".remainder")) == [left]
+    tab.click(send)
+    expect tab.texts(css(".request .remainder")) == [left]
+    say_yes(if is_ann { bo } else { ann }, tab.address().split('/').list()[2].cut('?').0)
+    expect owes(ann, bo) == 8
+  })
+}
+
+test "the page says why a payback has no possible days" {
+  (reason, hers, his) = each(
+    ("paid", "too small for a whole day", "too small for a whole day"),
+    ("proposed", "already a proposal", "already a proposal"),
+    ("sent back", "have to be approved", "have to be approved"),
+    ("parlor", "isn't one that you can run", "can't run your kind of parlor"),
+    ("in milk", "on which your herd is dry", "on which their herd is dry"),
+  )
+
+  play(() => {
+    (ann, bo, _) = after_the_drop()
+    match reason {
+      "paid" => _ = agreed_payback(ann, bo, payback_of())
+      "proposed" => _ = proposed_payback(ann, bo, payback_of())
+      "sent back" => get_sent_back(bo)
+      "parlor" => {
+        edit_profile(ann, farm => farm.can_run = [:parallel])
+        get_approved(ann)
+      }
+      else => ann.send(Server.dry_periods.remove(period("11-01", "12-31")))
+    }
+
+    for (farmer, why) in [(ann, hers), (bo, his)] {
+      tab = farmer.open_tab("/")
+      tab.click("Propose a payback")
+      expect tab.has_text(css(".empty, .alert"), why) and tab.count(css(".planner")) == 0
+    }
+  })
+}
+
+test "only a partner is offered a payback, and not until something is owed" {
+  play(() => {
+    (ann, bo, cy) = (winter_farmer("ann"), summer_farmer("bo"), summer_farmer("cy"))
+    _ = agreed(ann, bo)
+    ann_id = own_farm(ann).id
+    expect bo.open_tab("/partners/{ann_id}/payback").texts(css(".empty"))
+      == ["Neither of you owes the other any milkings."]
+    for farmer in [ann, cy] {
+      expect farmer.send(Server.debts.payback_offer(ann_id)) fails e and e.kind is :not_found
+    }
+  })
+}
+
+test "other dates can change a payback's length until it's agreed, and then only its start" {
+  play(() => {
+    (ann, bo, _) = after_the_drop()
+    edit_profile(bo, farm => farm.can_run = [:bucket])  // He doesn't have to milk for her.
+    get_approved(bo)
+    id = proposed_payback(bo, ann, payback_of(host: :proposer))
+    anns = ann.open_tab("/exchanges/{id}")
+    anns.click("Suggest other dates")
+    expect anns.value("First day") == "2027-12-06" and anns.value("Last day") == "2027-12-10"
+    anns.type("Last day", "2027-12-09")
+    anns.click("Send these dates")
+    say_yes(bo, id)
+    expect owes(ann, bo) == 2
+
+    bos = bo.open_tab("/exchanges/{id}")
+    bos.click("Suggest other dates")
+    expect bos.is_visible("A payback that's moved has to keep its length.")
+    bos.type("Starts on", "2027-12-29")
+    expect bos.is_disabled("Send these dates")
+    bos.type("Starts on", "2027-12-13")
+    bos.click("Send these dates")
+    expect bos.texts(css(".request strong, .request del, .request .remainder")) == [
+      "Dec 13 – Dec 16, 2027",
+      "Dec 6 – Dec 9, 2027",
+      "After this, ann would owe you 2 milkings.",
+    ]
   })
 }

@@ -40,6 +40,7 @@
   "site/src/plan_views.Say.they_give_more: Remainder: {name} gives {count, plural, one {# milking} other {# milkings}} more than you.": "Reliquat : {name} assure {count, plural, one {# traite} other {# traites}} de plus que vous.",
   "site/src/plan_views.Say.you_give_more: Remainder: you give {count, plural, one {# milking} other {# milkings}} more than {name}.": "Reliquat : vous assurez {count, plural, one {# traite} other {# traites}} de plus que {name}.",
   "site/src/planner.Say.possible: Possible days: {dates}": "Jours possibles : {dates}",
+  "site/src/planner.Say.at_most: The debt allows a payback of {count, plural, one {# day} other {up to # days}}.": "La dette permet un rattrapage de {count, plural, one {# jour} other {# jours au plus}}.",
   "site/src/request_card.Say.proposes: {name} proposes these dates": "{name} propose ces dates",
   "site/src/request_card.Say.asks_to_move: {name} asks to change the dates": "{name} demande à changer les dates",
   "site/src/request_card.Say.asks_to_call_off: {name} asks to call this exchange off": "{name} demande à annuler cet échange",
@@ -487,5 +488,10 @@
   "text: A payback, with no return visit.": "Un rattrapage, sans remplacement en retour.",
   "text: Payback": "Rattrapage",
   "text: You've proposed this payback": "Vous avez proposé ce rattrapage",
-  "text: This visit won't take place": "Ce remplacement n’aura pas lieu"
+  "text: This visit won't take place": "Ce remplacement n’aura pas lieu",
+  "text: Propose a payback": "Proposer un rattrapage",
+  "text: Pick a first and a last day.": "Choisissez un premier et un dernier jour.",
+  "text: Fill in both dates, with the first day before the last.": "Renseignez les deux dates, le premier jour précédant le dernier.",
+  "text: There's no day to come on which their herd is dry, yours is in milk, and you're both free.": "Il n’y a aucun jour à venir où son troupeau est tari, le vôtre en lactation, et où vous êtes libres tous les deux.",
+  "text: There's no day to come on which your herd is dry, theirs is in milk, and you're both free.": "Il n’y a aucun jour à venir où votre troupeau est tari, le sien en lactation, et où vous êtes libres tous les deux."
 }

@@ -2,6 +2,7 @@
 import icons { Icon }
 import messages { translate }
 import ../../src/debts { Debt }
+import ../../src/farms { FarmCard }
 import ./words
 
 table Say | text: Literal? {
@@ -38,13 +39,21 @@ pub view Debts(all: [Debt]) {
             <b>{describe(owed, partner.farmer)}</b>
             <small>"{partner.profile.name} · {words.place(partner.profile)}"</small>
           </div>
+          <PaybackLink partner={partner}/>
         </div>
       }
     </div>
   </section>
 }
 
-pub view DebtNote(owed: Int, partner: Str) {
+view PaybackLink(partner: FarmCard) {
+  <a class="button end" href="/partners/{partner.id}/payback">{translate("Propose a payback")}</a>
+}
+
+pub view DebtNote(owed: Int, partner: FarmCard, offers_payback: Bool = false) {
   if owed == 0 { return }
-  <p class="row debt"><Icon name={icons.scale}/><b>{describe(owed, partner)}</b></p>
+  <p class="row debt">
+    <Icon name={icons.scale}/><b>{describe(owed, partner.farmer)}</b>
+    if offers_payback { <PaybackLink partner={partner}/> }
+  </p>
 }

@@ -32,7 +32,7 @@ view ExchangeScreen(id: Text) at "/exchanges/{id}" in Shell {
     <StatusBadge terms={@exchange.terms} today={@today}/>
   </header>
   <ApprovalWarning exchange={@exchange} today={@today}/>
-  if @exchange.terms.plan.is_payback { <DebtNote owed={@owed} partner={@partner.farmer}/> }
+  if @exchange.terms.plan.is_payback { <DebtNote owed={@owed} partner={@partner}/> }
   <div class="panels">
     <div class="stack">
       if @exchange.terms.request is some(request) and @exchange.terms.is_open(@today) {

@@ -3,7 +3,7 @@ import messages { translate }
 import time { Date }
 import ../../share/openings { Opening, Openings }
 import ../../share/periods { Period }
-import ../../share/plans { Plan, Side, Visit }
+import ../../share/plans { Payback, Plan, Side, Visit }
 import ../../share/schedules { Schedule }
 import ./day_picker { DayPicker }
 import ./layout { Field }
@@ -13,6 +13,7 @@ import ./words
 
 table Say               | text: Literal? {
   possible(dates: Text) | `Possible days: {dates}`
+  at_most(count: Int) | `The debt allows a payback of {count, plural, one {# day} other {up to # days}}.`
 }
 
 Say is translated
@@ -48,13 +49,7 @@ pub view Planner(
     and openings.at_proposer.has_room_for(plan.at_proposer.period)
     and openings.at_partner.has_room_for(plan.at_partner.period)
 
-  // One click picks the first day, and the next picks the last.
-  fn pick(date: Date) {
-    is_last = @is_picking_last and @first is some(first) and first <= date
-    if not is_last { @first = date }
-    @last = date
-    @is_picking_last = not is_last
-  }
+  fn pick(date: Date) { pick_end(edit @first, edit @last, edit @is_picking_last, date) }
 
   <form class="planner" on.submit={if @plan is some(plan) { await on.send(plan) }}>
     <p class="muted">
@@ -120,8 +115,73 @@ pub view Planner(
   </form>
 }
 
-// Once days have been given up, the visit that's still to come keeps its length, so only its start
-// is chosen.
+// One click picks the first day, and the next picks the last.
+fn pick_end(edit first: Date?, edit last: Date?, edit is_picking_last: Bool, date: Date) {
+  is_last = is_picking_last and first is some(start) and start <= date
+  if not is_last { first = date }
+  last = date
+  is_picking_last = not is_last
+}
+
+// `owed` is what the partner owes the reader, which decides whose farm the visit is at.
+pub view PaybackPlanner(
+  owed: Int,
+  opening: Opening,
+  side: Side,
+  partner: Str,
+  start: Period? = none,
+  on.send: Payback,
+) {
+  live host = if owed > 0 { side } else { side.other() }
+  live most_days = plans.payback_days(owed.abs(), opening.milkings_per_day)
+  live suggested = start else opening.suggestion(@most_days)
+
+  var first: Date? = @suggested.map(it => Date.from_day_number(it.first))
+  var last: Date? = @suggested.map(it => Date.from_day_number(it.last))
+  var is_picking_last = false
+
+  live chosen = period_of(@first, @last)
+  live payback = @chosen.map(period => Payback {
+    host: @host,
+    visit: Visit { period, milkings_per_day: opening.milkings_per_day },
+  })
+  live fits = @chosen is some(period) and period.days() <= @most_days and opening.has_room_for(period)
+
+  <form class="planner" on.submit={if @payback is some(payback) { await on.send(payback) }}>
+    <p class="muted">"{say(:at_most(@most_days))} {translate("Pick a first and a last day.")}"</p>
+    <div class="cards">
+      <VisitPicker
+        kind={kind_of(@host, side)}
+        partner={partner}
+        opening={opening}
+        chosen={@chosen}
+        has_begun={false}
+        on.pick={pick_end(edit @first, edit @last, edit @is_picking_last, value)}
+      >
+        <Field label={translate("First day")} type="date" value={edit @first}/>
+        <Field label={translate("Last day")} type="date" value={edit @last}/>
+      </VisitPicker>
+      <div class="card stack">
+        if @payback is some(payback) {
+          if payback.visit.period.days() > @most_days {
+            <p class="alert danger" role="alert">
+              {translate("That payback is longer than the debt now allows.")}
+            </p>
+          } else {
+            plan = schedules.of_payback(payback)
+            <Balance plan={plan} side={side} partner={partner} leaves={owed + plan.remainder(side)}/>
+          }
+        } else {
+          <p class="muted">{translate("Fill in both dates, with the first day before the last.")}</p>
+        }
+        <button class="primary" disabled={not @fits}>{translate("Send these dates")}</button>
+      </div>
+    </div>
+  </form>
+}
+
+// Once days have been given up, or a payback is agreed, the visit that's still to come keeps its
+// length, so only its start is chosen.
 pub view StartPlanner(
   agreed: Schedule,
   host: Side,
@@ -137,7 +197,13 @@ pub view StartPlanner(
 
   <form class="planner" on.submit={if @plan is some(plan) { await on.send(plan) }}>
     <p class="muted">
-      {translate("Days have been given up, so a visit that's moved has to keep its length.")}
+      {
+        if agreed.is_payback {
+          translate("A payback that's moved has to keep its length.")
+        } else {
+          translate("Days have been given up, so a visit that's moved has to keep its length.")
+        }
+      }
     </p>
     <div class="cards">
       <VisitPicker

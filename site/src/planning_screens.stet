@@ -1,18 +1,19 @@
-// The two screens that have the planner: one for a new exchange, and one for other dates.
+// The screens that have a planner: for a new exchange, for a payback, and for other dates.
 import calls
 import messages { translate }
 import router
-import ../../share/plans { Side }
+import ../../share/periods { Period }
+import ../../share/plans { Payback, Side }
 import ../../share/schedules { Schedule }
 import ../../src/calendar
-import ../../src/debts
-import ../../src/exchanges
+import ../../src/debts { PaybackOffer }
+import ../../src/exchanges { OwnExchange }
 import ../../src/matching
 import ./debt_views { DebtNote, owed_by }
 import ./farm_views { FarmFacts }
 import ./layout { Shell }
 import ./partners_screen { distance, mismatch }
-import ./planner { Planner, StartPlanner }
+import ./planner { PaybackPlanner, Planner, StartPlanner }
 
 view ProposalScreen(id: Text) at "/partners/{id}" in Shell {
   live candidate = await Server.matching.candidate(id)
@@ -25,14 +26,9 @@ view ProposalScreen(id: Text) at "/partners/{id}" in Shell {
     <p>"{farm_views.byline(@farm)} · {distance(@candidate.km)}"</p>
   </hgroup>
   <div class="card stack"><FarmFacts farm={@farm}/></div>
-  <DebtNote owed={owed_by(@own_debts, id)} partner={@farm.farmer}/>
+  <DebtNote owed={owed_by(@own_debts, id)} partner={@farm} offers_payback={true}/>
   if @candidate.open_proposal is some(proposal) {
-    <p class="alert">
-      <span>
-        {translate("There's already a proposal between your two farms. Settle that one first.")} " "
-        <a href="/exchanges/{proposal}">{translate("See the proposal")}</a>
-      </span>
-    </p>
+    <OpenProposal id={proposal}/>
   } else if @candidate.fit is :good(openings) and openings.suggestion() is some(start) {
     <Planner
       start={schedules.of(start)}
@@ -49,6 +45,86 @@ view ProposalScreen(id: Text) at "/partners/{id}" in Shell {
   }
 }
 
+view OpenProposal(id: Text) {
+  <p class="alert">
+    <span>
+      {translate("There's already a proposal between your two farms. Settle that one first.")} " "
+      <a href="/exchanges/{id}">{translate("See the proposal")}</a>
+    </span>
+  </p>
+}
+
+view PaybackScreen(id: Text) at "/partners/{id}/payback" in Shell {
+  live offer = await Server.debts.payback_offer(id)
+  live farm = @offer.debt.partner
+
+  <title>{translate("Propose a payback")}</title>
+  <hgroup><h1>{translate("Propose a payback")}</h1><p>{@farm.profile.name}</p></hgroup>
+  <div class="card stack"><FarmFacts farm={@farm}/></div>
+  <DebtNote owed={@offer.debt.owed} partner={@farm}/>
+  if @offer.open_proposal is some(proposal) {
+    <OpenProposal id={proposal}/>
+  } else {
+    <PaybackDays
+      offer={@offer}
+      side={:proposer}
+      on.send={
+        proposal = await Server.exchanges.propose_payback(id, value)
+        router.push("/exchanges/{proposal}")
+      }
+    />
+  }
+}
+
+// Offers the days that are possible, or says why there are none.
+view PaybackDays(offer: PaybackOffer, side: Side, start: Period? = none, on.send: Payback) {
+  live is_host = offer.debt.owed > 0
+
+  match offer.room {
+    :open(opening) => <PaybackPlanner
+      key={@is_host}
+      owed={offer.debt.owed}
+      opening={opening}
+      side={side}
+      partner={offer.debt.partner.farmer}
+      start={start}
+      on.send={await on.send(value)}
+    />
+    :nothing_owed => <Why text={translate("Neither of you owes the other any milkings.")}/>
+    :not_approved => <Why text={translate("Both farms have to be approved by an adviser first.")}/>
+    :too_small => <Why text={translate("The debt is too small for a whole day of payback.")}/>
+    :unknown_parlor if @is_host => <Why text={translate("Your partner can't run your kind of parlor.")}/>
+    :unknown_parlor => <Why text={translate("Your partner's parlor isn't one that you can run.")}/>
+    :no_dates if @is_host => <Why
+      text={translate(
+        "There's no day to come on which their herd is dry, yours is in milk, and you're both free."
+      )}
+    />
+    :no_dates => <Why
+      text={translate(
+        "There's no day to come on which your herd is dry, theirs is in milk, and you're both free."
+      )}
+    />
+  }
+}
+
+view Why(text: Str) { <p class="empty">{text}</p> }
+
+// Until a payback is agreed, other dates for it are chosen as the first were.
+view OtherPaybackDays(exchange: OwnExchange, on.send: Payback) {
+  live offer = Server.debts.payback_offer(exchange.partner.id)
+  live proposed = exchange.terms.plan.as_payback()?.visit.period
+
+  if @offer is some(offer) {
+    <PaybackDays
+      offer={offer}
+      side={exchange.side}
+      start={if exchange.obstacle is none { @proposed } else { none }}
+      on.send={await on.send(value)}
+    />
+  }
+}
+
 view OtherDatesScreen(id: Text) at "/exchanges/{id}/dates" in Shell {
   live exchange = await Server.exchanges.one(id)
   live openings = await Server.matching.room_to_move(id)
@@ -57,6 +133,10 @@ view OtherDatesScreen(id: Text) at "/exchanges/{id}/dates" in Shell {
   live owed = owed_by(@own_debts, @exchange.partner.id)
   live decision = calls.deciding_on(@exchange.terms)
   live begun = @exchange.terms.begun_at(@today)
+  live only_host = @exchange.terms.plan.as_payback()?.host
+  live hosts = Side.all.filter(host => @only_host != host.other())
+  live keeps_length =
+    if @exchange.terms.plan.is_cut { @exchange.terms.host_to_come(@today) } else { @only_host }
   live asked = @exchange.terms.request?.plan
   live requested = if @exchange.obstacle is none and @asked?.is_cut == false {
     @asked
@@ -76,12 +156,14 @@ view OtherDatesScreen(id: Text) at "/exchanges/{id}/dates" in Shell {
     </hgroup>
     <a class="button" href="/exchanges/{id}">{translate("Back to the exchange")}</a>
   </header>
-  <DebtNote owed={@owed} partner={@exchange.partner.farmer}/>
+  <DebtNote owed={@owed} partner={@exchange.partner}/>
   if not @exchange.terms.has_visit_to_move(@today) {
     <p class="empty">{translate("A visit that has begun can't be moved.")}</p>
-  } else if Side.all.any(host => @openings.at(host).windows.is_empty()) {
+  } else if @exchange.terms.plan.is_payback and @exchange.terms.status is :proposed {
+    <OtherPaybackDays exchange={@exchange} on.send={await send(schedules.of_payback(value))}/>
+  } else if @hosts.any(host => @openings.at(host).windows.is_empty()) {
     <p class="empty">{translate("No dates suit you both")}</p>
-  } else if @exchange.terms.plan.is_cut and @exchange.terms.host_to_come(@today) is some(host) {
+  } else if @keeps_length is some(host) {
     <StartPlanner
       agreed={@exchange.terms.plan}
       host={host}
