@@ -1,6 +1,7 @@
 // A payback on the page. After the drop, Ann owes Bo 14 milkings.
 import test_tabs { css }
 import server/scenarios { wait }
+import ./account { signed_in }
 import ./calendar { period }
 import ./debts
 import ./dry_periods
@@ -216,6 +217,46 @@ test "other dates can change a payback's length until it's agreed, and then only
       "Dec 13 – Dec 16, 2027",
       "Dec 6 – Dec 9, 2027",
       "After this, ann would owe you 2 milkings.",
+    ]
+  })
+}
+
+test "a payback is marked in the calendar, the totals and the adviser's list" {
+  (language, is_anns_proposal) = (each(Language.en, Language.fr), each(true, false))
+  december = language.pick("Dec 6 – Dec 10, 2027", "6 déc. – 10 déc. 2027")
+  (one, five, fifteen) = (
+    language.pick("Paybacks: 1 of these", "dont 1 en rattrapage"),
+    language.pick("Paybacks: 5 of these", "dont 5 en rattrapage"),
+    language.pick("Paybacks: 15 of these", "dont 15 en rattrapage"),
+  )
+
+  play(() => {
+    (ann, bo, _) = after_the_drop()
+    _ = if is_anns_proposal {
+      agreed_payback(ann, bo, payback_of())
+    } else {
+      agreed_payback(bo, ann, payback_of(host: :proposer))
+    }
+
+    (anns, bos) = (language.open(ann, "/"), language.open(bo, "/"))
+    expect bos.texts(css(".stats dd")) == ["5", five, "15", fifteen, "14", "1"]
+    expect anns.texts(css(".stats dd")) == ["0", "14", "15", fifteen, "1"]
+    expect bos.attribute(css(".bar.vacation.payback"), "aria-label")
+      == "{language.pick("Payback · Your vacation", "Rattrapage · Vos vacances")} · {december}"
+    expect anns.attribute(css(".bar.relief.payback"), "aria-label")
+      == "{language.pick("Payback · You milk for them", "Rattrapage · Vous remplacez")} · {december}"
+    expect anns.texts(css(".legend span")).last() == language.pick("Payback", "Rattrapage")
+
+    office = language.open(signed_in("admin"), "/overview")
+    expect office.texts(css(".stats dd")) == ["2", one, "12", five, "29", fifteen]
+    expect office.texts(css("tbody td"))[..4] == [
+      "Ferme bo {december} · {language.pick("15 milkings", "15 traites")}",
+      language.pick(
+        "Ferme ann A payback, with no return visit.",
+        "Ferme ann Un rattrapage, sans remplacement en retour.",
+      ),
+      "",
+      language.pick("Agreed", "Convenu"),
     ]
   })
 }

@@ -57,6 +57,7 @@
   "site/src/words.Say.goats: {count, plural, one {# goat} other {# goats}}": "{count, plural, one {# chèvre} other {# chèvres}}",
   "site/src/words.Say.milkings: {count, plural, one {# milking} other {# milkings}}": "{count, plural, one {# traite} other {# traites}}",
   "site/src/words.Say.weekdays: {first} to {last}": "du {first} au {last}",
+  "site/src/words.Say.in_paybacks: Paybacks: {count} of these": "dont {count} en rattrapage",
   "site/src/debt_views.Say.they_owe: {name} owes you {count, plural, one {# milking} other {# milkings}}.": "{name} vous doit {count, plural, one {# traite} other {# traites}}.",
   "site/src/debt_views.Say.you_owe: You owe {name} {count, plural, one {# milking} other {# milkings}}.": "Vous devez {count, plural, one {# traite} other {# traites}} à {name}.",
   "site/src/debt_views.Say.they_would_owe: After this, {name} would owe you {count, plural, one {# milking} other {# milkings}}.": "Ensuite, {name} vous devrait {count, plural, one {# traite} other {# traites}}.",

@@ -12,9 +12,9 @@ import ./exchange_screen { ApprovalWarning }
 import ./farm_views
 import ./first_steps { FirstSteps }
 import ./layout { Shell }
-import ./plan_views { StatusBadge, Visits }
+import ./plan_views { StatusBadge, Total, Visits }
 import ./request_card
-import ./timeline { Kind, Legend, Strip, Timeline, bars }
+import ./timeline { Bar, Kind, Legend, Strip, Timeline, bars }
 
 view HomeScreen() at "/" in Shell {
   live farm = await Server.farms.mine()
@@ -74,30 +74,41 @@ fn first_day(exchange: OwnExchange) -> Day {
   exchange.terms.plan.visits().map(it => it.period.first).min() else panic("it has a visit")
 }
 
+fn days_off(agreed: [OwnExchange], today: Day) -> Int {
+  vacations = agreed.filter_map(it => it.terms.plan.at(it.side))
+  vacations.sum(it => max(0, it.period.last - max(it.period.first, today) + 1))
+}
+
+fn got(exchange: OwnExchange) -> Int { exchange.terms.plan.milkings_at(exchange.side) }
+fn given(exchange: OwnExchange) -> Int { exchange.terms.plan.milkings_at(exchange.side.other()) }
+
+fn visit_bars(agreed: [OwnExchange], kind: Kind) -> List<Bar> {
+  agreed.filter_map(it => {
+    visit = try it.terms.plan.at(if kind is :vacation { it.side } else { it.side.other() })
+    some(Bar { kind, period: visit.period, is_payback: it.terms.plan.is_payback })
+  })
+}
+
 view Year(farm: FarmCard, agreed: [OwnExchange], today: Day) {
-  live vacations = agreed.filter_map(it => it.terms.plan.at(it.side))
-  live reliefs = agreed.filter_map(it => it.terms.plan.at(it.side.other()))
-  live days_off = @vacations.sum(it => max(0, it.period.last - max(it.period.first, today) + 1))
+  live paybacks = agreed.filter(it => it.terms.plan.is_payback)
   live remainder = agreed.sum(it => it.terms.plan.remainder(it.side))
   live strip = Strip {
     label: "",
-    bars: bars(:dry, farm.dry_periods)
-      + bars(:vacation, @vacations.map(it => it.period))
-      + bars(:relief, @reliefs.map(it => it.period)),
+    bars: bars(:dry, farm.dry_periods) + visit_bars(agreed, :vacation) + visit_bars(agreed, :relief),
   }
 
   <div class="card stack year">
     <Timeline today={today} strips={[@strip]}/>
-    <Legend kinds={Kind.all}/>
+    <Legend kinds={Kind.all} has_payback={not @paybacks.is_empty()}/>
     if not agreed.is_empty() {
       <dl class="stats">
-        <div><dt>{translate("Days off to come")}</dt><dd>"{@days_off}"</dd></div>
-        <div>
-          <dt>{translate("Milkings you get")}</dt><dd>"{@vacations.sum(it => it.milkings())}"</dd>
-        </div>
-        <div>
-          <dt>{translate("Milkings you give")}</dt><dd>"{@reliefs.sum(it => it.milkings())}"</dd>
-        </div>
+        <Total
+          label={translate("Days off to come")}
+          all={days_off(agreed, today)}
+          in_paybacks={days_off(@paybacks, today)}
+        />
+        <Total label={translate("Milkings you get")} all={agreed.sum(got)} in_paybacks={@paybacks.sum(got)}/>
+        <Total label={translate("Milkings you give")} all={agreed.sum(given)} in_paybacks={@paybacks.sum(given)}/>
         <div><dt>{remainder_label(@remainder)}</dt><dd>"{@remainder.abs()}"</dd></div>
       </dl>
       <small class="muted">

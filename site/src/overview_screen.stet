@@ -3,52 +3,60 @@ import fields
 import messages { translate }
 import extra/data_table { DataTable, column }
 import ../../share/periods { Day }
-import ../../share/plans { Visit }
+import ../../share/plans { Side, Visit }
+import ../../share/terms { Terms }
 import ../../src/calendar
 import ../../src/overview { ListedExchange }
 import ./layout { Shell }
-import ./plan_views
+import ./plan_views { Total }
 import ./words
 
 view OverviewScreen() at "/overview" in Shell {
   live all = await Server.overview.exchanges()
   live today = await Server.calendar.current_day()
-  live agreed = @all.filter_map(exchange => exchange.terms.agreed_plan())
-  live visits = @agreed.flat_map(plan => plan.visits())
+  live agreed = @all.map(exchange => exchange.terms).filter(it => it.status is :agreed)
+  live paybacks = @agreed.filter(it => it.plan.is_payback)
 
   <title>{translate("Exchanges")}</title>
   <h1>{translate("Exchanges")}</h1>
   <dl class="stats">
-    <div><dt>{translate("Agreed exchanges")}</dt><dd>"{@agreed.size}"</dd></div>
-    <div>
-      <dt>{translate("Days of vacation")}</dt><dd>"{@visits.sum(it => it.period.days())}"</dd>
-    </div>
-    <div><dt>{translate("Milkings traded")}</dt><dd>"{@visits.sum(it => it.milkings())}"</dd></div>
+    <Total label={translate("Agreed exchanges")} all={@agreed.size} in_paybacks={@paybacks.size}/>
+    <Total label={translate("Days of vacation")} all={@agreed.sum(days)} in_paybacks={@paybacks.sum(days)}/>
+    <Total label={translate("Milkings traded")} all={@agreed.sum(milkings)} in_paybacks={@paybacks.sum(milkings)}/>
   </dl>
   <section><ExchangeTable rows={@all.map(exchange => as_row(exchange, @today))}/></section>
 }
 
+fn days(terms: Terms) -> Int { Side.all.sum(host => terms.plan.days_at(host)) }
+fn milkings(terms: Terms) -> Int { Side.all.sum(host => terms.plan.milkings_at(host)) }
+
 data Row {
   id: Text,
-  proposer: Text,
-  at_proposer: Text,
-  partner: Text,
-  at_partner: Text,
-  remainder: Int,
+  host: Text,
+  visit: Text,
+  helper: Text,
+  return_visit: Text,
+  remainder: Int?,
   status: Text,
 }
 
 Row is fields.Fields
 
+// A payback's one visit goes first, whoever proposed it.
 fn as_row(exchange: ListedExchange, today: Day) -> Row {
   ListedExchange { id, proposer, partner, terms } = exchange
+  first = terms.plan.as_payback()?.host else Side.proposer
   Row {
     id,
-    proposer,
-    at_proposer: describe(terms.plan.at_proposer),
-    partner,
-    at_partner: describe(terms.plan.at_partner),
-    remainder: terms.plan.remainder(:proposer).abs(),
+    host: if first is :proposer { proposer } else { partner },
+    visit: describe(terms.plan.at(first)),
+    helper: if first is :proposer { partner } else { proposer },
+    return_visit: if terms.plan.is_payback {
+      translate("A payback, with no return visit.")
+    } else {
+      describe(terms.plan.at_partner)
+    },
+    remainder: if terms.plan.is_payback { none } else { terms.plan.remainder(:proposer).abs() },
     status: plan_views.status_label(terms, today),
   }
 }
@@ -60,8 +68,8 @@ fn describe(kept: Visit?) -> Text {
 
 view ExchangeTable(rows: List<Row>) {
   live columns = [
-    column("proposer", translate("Visit to"), cell_class: "wrap"),
-    column("partner", translate("Return visit to"), cell_class: "wrap"),
+    column("host", translate("Visit to"), cell_class: "wrap"),
+    column("helper", translate("Return visit to"), cell_class: "wrap"),
     column("remainder", translate("Remainder")),
     column("status", translate("Status"), filter: true),
   ]
@@ -74,10 +82,8 @@ view ExchangeTable(rows: List<Row>) {
   >
     view cell(row, field) {
       match field {
-        "proposer" => <div class="two-lines">
-          "{row.proposer} " <small>{row.at_proposer}</small>
-        </div>
-        "partner" => <div class="two-lines">"{row.partner} " <small>{row.at_partner}</small></div>
+        "host" => <div class="two-lines">"{row.host} " <small>{row.visit}</small></div>
+        "helper" => <div class="two-lines">"{row.helper} " <small>{row.return_visit}</small></div>
         else => "{@table.cell_text(row, field)}"
       }
     }

@@ -105,6 +105,14 @@ pub fn remainder(plan: Schedule, side: Side, partner: Str, leaves: Int?) -> Text
   translate("An even trade, with no remainder.")
 }
 
+// A figure for a list of `stats`, with the part of it that comes from paybacks.
+pub view Total(label: Str, all: Int, in_paybacks: Int) {
+  <div>
+    <dt>{label}</dt><dd>"{all}"</dd>
+    if in_paybacks > 0 { <dd>{words.in_paybacks(in_paybacks)}</dd> }
+  </div>
+}
+
 pub fn status_label(terms: Terms, today: Day) -> Text {
   match terms.status {
     :proposed => translate("Proposed")

@@ -6,7 +6,7 @@ import ../../share/periods { Day, Period }
 import ./words
 
 pub type Kind = dry | vacation | relief
-pub data Bar { kind: Kind, period: Period }
+pub data Bar { kind: Kind, period: Period, is_payback: Bool = false }
 pub data Strip { label: Text, bars: List<Bar> }
 
 pub fn Kind.label(self) -> Text {
@@ -52,10 +52,12 @@ pub view Timeline(today: Day, strips: [Strip]) {
 
 view BarOnStrip(bar: Bar, start: Day, length: Int) {
   live first = max(bar.period.first, start)
-  live description = "{bar.kind.label()} · {words.period(bar.period)}"
+  live mark = if bar.is_payback { "{translate("Payback")} · " } else { "" }
+  live description = "{@mark}{bar.kind.label()} · {words.period(bar.period)}"
 
   <span
     class="bar {bar.kind.name}"
+    class.payback={bar.is_payback}
     role="img"
     tabindex="0"
     aria-label={@description}
@@ -65,10 +67,11 @@ view BarOnStrip(bar: Bar, start: Day, length: Int) {
   ></span>
 }
 
-pub view Legend(kinds: [Kind]) {
+pub view Legend(kinds: [Kind], has_payback: Bool = false) {
   <p class="legend">
     <span class="in-milk">{translate("Herd in milk")}</span>
     for kind in kinds key kind { <span class={kind.name}>{kind.label()}</span> }
+    if has_payback { <span class="payback">{translate("Payback")}</span> }
   </p>
 }
 
