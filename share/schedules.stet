@@ -55,18 +55,33 @@ pub fn Schedule.visits(self) -> List<Visit> { Side.all.filter_map(host => @at(ho
 pub fn Schedule.days_at(self, host: Side) -> Int { @at(host)?.period.days() else 0 }
 pub fn Schedule.milkings_at(self, host: Side) -> Int { @at(host)?.milkings() else 0 }
 
-// How many more milkings this farmer gives than they get. It's negative if they get more.
-pub fn Schedule.remainder(self, side: Side) -> Int {
-  claim result
-    == (milkings_in(@at_partner) - milkings_in(@at_proposer))
-      * (if side is :proposer { 1 } else { -1 })
+// How many of each visit's milkings weren't done. They're kept apart from its dates, since they
+// change no sizing.
+pub data Missed { at_proposer: Size = 0, at_partner: Size = 0 }
 
-  // Until it's cut, nobody is short by as much as a day of the return visit.
+pub fn Missed.at(self, host: Side) -> Size {
+  if host is :proposer { @at_proposer } else { @at_partner }
+}
+
+pub fn Schedule.counted_at(self, host: Side, missed: Missed) -> Int {
+  @milkings_at(host) - missed.at(host)
+}
+
+// How many more milkings this farmer gives than they get. It's negative if they get more.
+pub fn Schedule.remainder(self, side: Side, missed: Missed = Missed {}) -> Int {
+  claim result
+    == (
+      (milkings_in(@at_partner) - missed.at_partner)
+        - (milkings_in(@at_proposer) - missed.at_proposer)
+    ) * (if side is :proposer { 1 } else { -1 })
+
+  // Until it's cut or milkings are missed, nobody is short by as much as a day of the return visit.
   claim @is_cut
     or @is_payback
+    or missed != Missed {}
     or (@at_partner is some(back) and -back.milkings_per_day < result < back.milkings_per_day)
 
-  @milkings_at(side.other()) - @milkings_at(side)
+  @counted_at(side.other(), missed) - @counted_at(side, missed)
 }
 
 spec fn milkings_in(kept: Visit?) -> Int {

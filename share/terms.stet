@@ -1,16 +1,19 @@
 // Where an exchange stands between its two farmers.
 import ./periods { Day }
 import ./plans { Side, Visit }
-import ./schedules { Cut, Schedule }
+import ./schedules { Cut, Missed, Schedule }
 
 pub type Status = proposed | agreed | declined | withdrawn | called_off
 
+// How many milkings were missed in the visit to one farm.
+pub data MissedCount { host: Side, milkings: Size }
+
 // What one farmer has asked for, and the other hasn't answered. With no plan, it's a request to
-// call the exchange off.
-pub data Request { by: Side, plan: Schedule? }
+// call the exchange off. One to record missed milkings asks for the plan that's already agreed.
+pub data Request { by: Side, plan: Schedule?, missed: MissedCount? = none }
 
 // `plan` is the one that was last agreed, or else the one that was last proposed.
-pub data Terms { status: Status, plan: Schedule, request: Request? = none }
+pub data Terms { status: Status, plan: Schedule, request: Request? = none, missed: Missed = Missed {} }
 
 pub fn Terms.agreed_plan(self) -> Schedule? {
   claim result == (if @status == :agreed { some(@plan) } else { none })
@@ -60,6 +63,23 @@ pub fn Terms.is_open(self, today: Day) -> Bool {
   @status is :proposed or (@status is :agreed and not @plan.is_over(today))
 }
 
+// ## Missed milkings
+
+// The milkings that count, at this farmer's farm.
+pub fn Terms.counted_at(self, host: Side) -> Int { @plan.counted_at(host, @missed) }
+
+pub fn Terms.remainder(self, side: Side) -> Int { @plan.remainder(side, missed: @missed) }
+
+// What would be recorded if this count were accepted.
+pub fn Terms.missed_after(self, count: MissedCount) -> Missed {
+  match count.host {
+    :proposer => Missed { ..@missed, at_proposer: count.milkings }
+    :partner => Missed { ..@missed, at_partner: count.milkings }
+  }
+}
+
+pub fn Terms.asks_about_missed(self) -> Bool { @status is :agreed and @request?.missed is not none }
+
 // ## Debts
 
 // A payback counts as soon as it's agreed, so that nothing is paid back twice.
@@ -69,7 +89,7 @@ pub fn Terms.counts_toward_debt(self, today: Day) -> Bool {
 
 // What this exchange adds to the milkings that one farmer is owed by the other.
 pub fn Terms.owed_to(self, side: Side, today: Day) -> Int {
-  if @counts_toward_debt(today) { @plan.remainder(side) } else { 0 }
+  if @counts_toward_debt(today) { @remainder(side) } else { 0 }
 }
 
 // What a farmer who's `owed` so much now would be owed if this payback had these dates, or with

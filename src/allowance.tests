@@ -3,8 +3,8 @@ import server/scenarios { TestClient, checkpoint, kill, start, wait }
 import ./calendar { period, until_just_before_midnight }
 import ./exchanges
 import ./fixtures {
-  agreed, ann_and_bo_on, ask_for, ask_to_keep, kept, plan_of, proposed, say_yes, seen_by,
-  summer_farmer, winter_farmer,
+  agreed, ann_and_bo_on, ask_for, ask_to_keep, ask_to_miss, after_the_drop, proposed_payback,
+  payback_of, kept, plan_of, proposed, say_yes, seen_by, summer_farmer, winter_farmer,
 }
 import ./main { play }
 import ./people { set_account }
@@ -84,6 +84,18 @@ test "cutting a visit short counts toward the hundred, even alone" {
     expect ask_to_keep(ann, id, stopping) fails e and e.message == too_many
     expect ann.send(Server.exchanges.give_up_alone(id, seen_by(ann, id), stopping)) fails e
       and e.message == too_many
+  })
+}
+
+test "so do proposing a payback and asking to record missed milkings" {
+  set_time_limit(5m)
+  play(() => {
+    (ann, bo, id) = after_the_drop()
+    for _ in 0..98 { ask_to_miss(ann, id, 1) }
+    payback = proposed_payback(ann, bo, payback_of())
+    ann.send(Server.exchanges.withdraw(payback, seen_by(ann, payback)))
+    expect ask_to_miss(ann, id, 2) fails e and e.message == too_many
+    expect proposed_payback(ann, bo, payback_of()) fails e and e.message == too_many
   })
 }
 

@@ -3,6 +3,7 @@ import calls { CallError }
 import ../share/periods { Day }
 import ../share/plans { Payback, Side, Visit }
 import ../share/schedules { Cut, Schedule }
+import ../share/terms { MissedCount, Terms }
 import ./cover { Obstacle }
 import ./fair_dates { can_visit, is_fair, is_fair_cut, takes_no_booked_day }
 import ./guarantees { dry_periods_are_apart }
@@ -152,6 +153,24 @@ fn visit_refusal(
 
   if not db.is_free(exchange.farmer(reader.other()), visit.period, apart_from: id) {
     return calls.invalid("Your partner isn't free on all of those days.")
+  }
+
+  none
+}
+
+// Returns why this count can't be recorded. Nothing about either farm matters.
+pub fn missed_refusal(terms: Terms, count: MissedCount, today: Day) -> CallError? {
+  visit = terms.agreed_visit(count.host) else return calls.invalid("That visit isn't agreed.")
+  if not visit.is_over(today) {
+    return calls.invalid("Missed milkings can only be recorded once the visit has ended.")
+  }
+
+  if count.milkings > visit.milkings() {
+    return calls.invalid("That's more milkings than the visit had.")
+  }
+
+  if count.milkings == terms.missed.at(count.host) {
+    return calls.invalid("That's the number that's already recorded.")
   }
 
   none

@@ -3,7 +3,7 @@
 import ../share/periods { Day }
 import ../share/plans { Side, Visit }
 import ../share/schedules { Schedule }
-import ../share/terms { Status }
+import ../share/terms { MissedCount, Status, Terms }
 import ./cover
 import ./state { Exchange, State }
 
@@ -30,13 +30,40 @@ pub fn has_consent(db: State, before: Exchange?, after: Exchange?, user_id: Str)
       and (agreed is none or (agreed is some(kept) and only_gives_up_days(standing, kept))))
 }
 
-// An exchange starts as a proposal and never goes back a step. Once it has ended, or both its
-// visits are over, nothing in it changes.
+// A count of missed milkings changes only to what the other farmer has asked for.
+pub fn has_consent_to_miss(before: Exchange?, after: Exchange?, host: Side, user_id: Str) -> Bool {
+  milkings = after?.terms.missed.at(host) else return false
+  milkings == (before?.terms.missed.at(host) else 0)
+    or (before is some(was)
+      and was.terms.request is some(asked)
+      and was.side_of(user_id) == asked.by.other()
+      and asked.missed == MissedCount { host, milkings })
+}
+
+// A new count is for an agreed visit that has ended, fits in it, and comes with no other change.
+pub fn could_be_missed(before: Exchange?, after: Exchange?, host: Side, today: Day) -> Bool {
+  terms = after?.terms else return true
+  if terms.missed.at(host) == (before?.terms.missed.at(host) else 0) { return true }
+  terms.agreed_visit(host) is some(visit)
+    and visit.period.last < today
+    and terms.missed.at(host) <= visit.milkings()
+    and terms.agreed_plan() == before?.terms.agreed_plan()
+}
+
+// An exchange starts as a proposal and never goes back a step. Once it has ended, nothing in it
+// changes, and once its visits are over, nothing but its missed milkings and requests about them.
 pub fn only_moves_on(before: Exchange?, after: Exchange?, today: Day) -> Bool {
   status = after?.terms.status else return false
   was = before?.terms else return status is :proposed
   has_day_left = lasts_until(was.plan.at_proposer, today) or lasts_until(was.plan.at_partner, today)
-  can_become(was.status, status) and (was.status is :proposed or has_day_left)
+  can_become(was.status, status)
+    and (was.status is :proposed or has_day_left or is_only_about_missed(was, after?.terms))
+}
+
+fn is_only_about_missed(before: Terms, after: Terms?) -> Bool {
+  terms = after else return false
+  request = if terms.request is none { before.request } else { terms.request }
+  terms.status == before.status and terms.plan == before.plan and request?.missed is not none
 }
 
 fn lasts_until(visit: Visit?, day: Day) -> Bool { visit is some(kept) and day <= kept.period.last }

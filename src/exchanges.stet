@@ -5,7 +5,7 @@ import server/backend { Now, Tx, User }
 import ../share/periods { Day }
 import ../share/plans { Payback, Plan, Side }
 import ../share/schedules { Schedule }
-import ../share/terms { Request, Status, Terms }
+import ../share/terms { MissedCount, Request, Status, Terms }
 import ./access
 import ./allowance
 import ./booking
@@ -128,6 +128,25 @@ export mutation ask(edit db: State, edit tx: Tx, id: Text, seen: Seen<Terms>, wa
   })
 }
 
+// Asks to record how many of a visit's milkings were missed, even if the exchange is over. This too
+// replaces any open request.
+export mutation ask_to_record(
+  edit db: State,
+  edit tx: Tx,
+  id: Text,
+  seen: Seen<Terms>,
+  count: MissedCount,
+) {
+  (exchange, side) = access.exchange(db, tx.user_id, id)
+  seen.check_unchanged(exchange.terms)
+  check_count(tx, exchange.terms, count)
+  allowance.spend(edit db, tx)
+  request = Request { by: side, plan: exchange.terms.plan, missed: count }
+  db.exchanges.put(id, Exchange { ..exchange, terms: Terms { ..exchange.terms, request } })
+  visit = exchange.terms.plan.at(count.host) else panic("it has been checked")
+  threads.record(edit db, edit tx, id, :asked_to_record(visit, count.milkings))
+}
+
 // The farms may have changed since the request was made, so it's checked again.
 export mutation accept(edit db: State, edit tx: Tx, id: Text, seen: Seen<Terms>) {
   // A fair proposal can be accepted by the farmer who was asked, and is then agreed as they saw it.
@@ -137,6 +156,7 @@ export mutation accept(edit db: State, edit tx: Tx, id: Text, seen: Seen<Terms>)
       and was.terms.status == :proposed
       and was.terms.request is some(request)
       and not was.terms.plan.is_payback
+      and request.missed is none
       and request.plan?.as_plan() is some(dates)
       and tx.user_id == was.farmer(request.by.other())
       and is_fair(old db, was.proposer_id, was.partner_id, dates, calendar.today(tx.now), none) {
@@ -148,14 +168,22 @@ export mutation accept(edit db: State, edit tx: Tx, id: Text, seen: Seen<Terms>)
       and was.terms == seen.value
       and was.terms.request is some(request)
       and tx.user_id == was.farmer(request.by.other())
+      and request.missed is none
       and is_fair_cut(was.terms, request.plan, calendar.today(tx.now)) {
     succeeds and db.exchanges.row(id)?.terms.agreed_plan() == request.plan
   }
 
-  (exchange, side) = as_seen(db, tx, id, seen)
-  wanted = request_to_answer(exchange.terms, side).plan
-  check_plan(db, tx, id, exchange, wanted, side)
-  settle(edit db, id, exchange, wanted)
+  (exchange, side) = as_seen_to_answer(db, tx, id, seen)
+  asked = request_to_answer(exchange.terms, side)
+  if asked.missed is some(count) {
+    check_count(tx, exchange.terms, count)
+    recorded = Terms { ..exchange.terms, request: none, missed: exchange.terms.missed_after(count) }
+    db.exchanges.put(id, Exchange { ..exchange, terms: recorded })
+  } else {
+    check_plan(db, tx, id, exchange, asked.plan, side)
+    settle(edit db, id, exchange, asked.plan)
+  }
+
   threads.record(edit db, edit tx, id, :accepted)
 }
 
@@ -199,14 +227,14 @@ export mutation give_up_alone(
 }
 
 export mutation decline(edit db: State, edit tx: Tx, id: Text, seen: Seen<Terms>) {
-  (exchange, side) = as_seen(db, tx, id, seen)
+  (exchange, side) = as_seen_to_answer(db, tx, id, seen)
   _ = request_to_answer(exchange.terms, side)
   db.exchanges.put(id, Exchange { ..exchange, terms: without_request(exchange.terms, :declined) })
   threads.record(edit db, edit tx, id, :declined)
 }
 
 export mutation withdraw(edit db: State, edit tx: Tx, id: Text, seen: Seen<Terms>) {
-  (exchange, side) = as_seen(db, tx, id, seen)
+  (exchange, side) = as_seen_to_answer(db, tx, id, seen)
   if exchange.terms.request?.by != side { fail calls.invalid("You have no request to withdraw.") }
   db.exchanges.put(id, Exchange { ..exchange, terms: without_request(exchange.terms, :withdrawn) })
   threads.record(edit db, edit tx, id, :withdrew)
@@ -217,6 +245,19 @@ fn as_seen(db: State, tx: Tx, id: Str, seen: Seen<Terms>) -> (Exchange, Side) {
   (exchange, side) = access.open_exchange(db, tx.user_id, id, calendar.today(tx.now))
   seen.check_unchanged(exchange.terms)
   (exchange, side)
+}
+
+// The same, except that a request about missed milkings can be answered once the exchange is over.
+fn as_seen_to_answer(db: State, tx: Tx, id: Str, seen: Seen<Terms>) -> (Exchange, Side) {
+  if not seen.value.asks_about_missed() { return as_seen(db, tx, id, seen) }
+  (exchange, side) = access.exchange(db, tx.user_id, id)
+  seen.check_unchanged(exchange.terms)
+  (exchange, side)
+}
+
+fn check_count(tx: Tx, current: Terms, count: MissedCount) {
+  today = calendar.today(tx.now)
+  if booking.missed_refusal(current, count, today) is some(refusal) { fail refusal }
 }
 
 fn check_plan(db: State, tx: Tx, id: Str, exchange: Exchange, wanted: Schedule?, side: Side) {
@@ -244,8 +285,8 @@ fn settle(edit db: State, id: Str, exchange: Exchange, wanted: Schedule?) {
   claim if nobody_is_booked_twice(old db) { nobody_is_booked_twice(db) }
 
   settled = match wanted {
-    some(plan) => Terms { status: :agreed, plan }
-    none => Terms { status: :called_off, plan: exchange.terms.plan }
+    some(plan) => Terms { ..exchange.terms, status: :agreed, plan, request: none }
+    none => Terms { ..exchange.terms, status: :called_off, request: none }
   }
 
   db.exchanges.put(id, Exchange { ..exchange, terms: settled })
@@ -254,7 +295,8 @@ fn settle(edit db: State, id: Str, exchange: Exchange, wanted: Schedule?) {
 // A proposal ends with its request, but an agreed exchange goes on as it was.
 fn without_request(current: Terms, ending: Status) -> Terms {
   Terms {
+    ..current,
     status: if current.status is :proposed { ending } else { current.status },
-    plan: current.plan,
+    request: none,
   }
 }

@@ -5,7 +5,7 @@ import ../share/periods { Period }
 import ../share/plans { Payback, Plan, Side, Visit }
 import ../share/profile { Profile }
 import ../share/schedules { Schedule }
-import ../share/terms { Terms }
+import ../share/terms { MissedCount, Terms }
 import ./account { signed_in }
 import ./calendar { day, period }
 import ./debts
@@ -149,4 +149,10 @@ pub fn agreed_payback(proposer: TestClient, partner: TestClient, payback: Paybac
   id = proposed_payback(proposer, partner, payback)
   say_yes(partner, id)
   id
+}
+
+// In the usual exchange, the visit to the proposer's farm is July's.
+pub fn ask_to_miss(farmer: TestClient, id: Str, milkings: Size, host: Side = :proposer) {
+  count = MissedCount { host, milkings }
+  farmer.send(Server.exchanges.ask_to_record(id, seen_by(farmer, id), count))
 }

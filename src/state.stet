@@ -6,7 +6,7 @@ import server/saved_state
 import server/store
 import ../share/handover { Handover }
 import ../share/periods { Day, Period }
-import ../share/plans { Side }
+import ../share/plans { Side, Visit }
 import ../share/profile { Profile }
 import ../share/schedules { Cut, Schedule }
 import ../share/terms { Terms }
@@ -80,6 +80,7 @@ pub type Event =
   | accepted
   | declined
   | withdrew
+  | asked_to_record(visit: Visit, missed: Size)
 
 pub data Entry { by: Side, at: Moment, event: Event }
 
@@ -204,6 +205,14 @@ pub State is saved_state.Stored {
     kept_consent = tx.keeps_rule("it takes both farmers to agree or move a visit", both_agree)
     proved require kept_consent
 
+    both_count = exchanges.all_changes(before.exchanges, (_, was, exchange) => {
+      exchange_rules.has_consent_to_miss(was, exchange, :proposer, tx.user_id)
+        and exchange_rules.has_consent_to_miss(was, exchange, :partner, tx.user_id)
+    })
+
+    kept_counts = tx.keeps_rule("it takes both farmers to record missed milkings", both_count)
+    proved require kept_counts
+
     today = calendar.today(tx.now)
     past_is_fixed = exchanges.all_changes(before.exchanges, (_, was, exchange) => {
       exchange_rules.leaves_past_alone(was, exchange, :proposer, today)
@@ -212,6 +221,14 @@ pub State is saved_state.Stored {
 
     kept_past = tx.keeps_rule("only days that are still to come can change", past_is_fixed)
     proved require kept_past
+
+    only_real_misses = exchanges.all_changes(before.exchanges, (_, was, exchange) => {
+      exchange_rules.could_be_missed(was, exchange, :proposer, today)
+        and exchange_rules.could_be_missed(was, exchange, :partner, today)
+    })
+
+    kept_misses = tx.keeps_rule("only an ended visit's milkings are missed", only_real_misses)
+    proved require kept_misses
 
     only_cuts_unbalance = exchanges.all_changes(before.exchanges, (_, was, exchange) => {
       exchange_rules.stays_in_balance(was, exchange, today)

@@ -1,6 +1,7 @@
 // These tests break each rule in `State.rules` on purpose. The mutations never do, so nothing else
 // would notice if a rule were weakened or removed.
-import ../share/terms { Request, Status }
+import ../share/schedules { Missed }
+import ../share/terms { MissedCount, Request, Status }
 import ./calendar { date, period }
 import ./farms { profile_of }
 import ./fixtures { kept, payback_of, schedule_of, summer_profile }
@@ -288,13 +289,67 @@ test "a request that's left on an ended exchange can't be accepted" {
   expect broken_by_accepting(sample) == never_reopened
 }
 
-test "an exchange takes no request after its last day" {
+test "an exchange takes no request about its dates after its last day" {
   sample = ann_and_bo(settled(schedule_of()))
   asking = Terms { ..settled(schedule_of()), request: Request { by: :proposer, plan: none } }
   expect broken_rule(sample, "ann", :farmer, "11-12", db => put_terms(edit db, "bo", asking))
     is none
   expect broken_rule(sample, "ann", :farmer, "11-13", db => put_terms(edit db, "bo", asking))
     == never_reopened
+}
+
+// Ann has asked to record that so many of July's 14 milkings were missed.
+fn asking_to_miss(milkings: Size) -> Terms {
+  missed = MissedCount { host: :proposer, milkings }
+  Terms {
+    ..settled(schedule_of()),
+    request: Request { by: :proposer, plan: schedule_of(), missed },
+  }
+}
+
+fn having_missed(in_july: Size, in_november: Size = 0) -> Terms {
+  Terms {
+    ..settled(schedule_of()),
+    missed: Missed { at_proposer: in_july, at_partner: in_november },
+  }
+}
+
+fn broken_by_putting(sample: State, user_id: Str, today: Str, wanted: Terms) -> Text? {
+  broken_rule(sample, user_id, :farmer, today, db => put_terms(edit db, "bo", wanted))
+}
+
+test "it takes both farmers to record missed milkings, even if one is disabled" {
+  var sample = ann_and_bo(asking_to_miss(4))
+  rule = "it takes both farmers to record missed milkings"
+  expect broken_by_putting(sample, "bo", "11-13", having_missed(4)) is none
+  for other in [
+    having_missed(5),
+    having_missed(0, in_november: 4),
+    having_missed(4, in_november: 1),
+  ] {
+    expect broken_by_putting(sample, "bo", "11-13", other) == rule
+  }
+
+  expect broken_by_putting(ann_and_bo(having_missed(4)), "bo", "09-01", having_missed(0)) == rule
+  close_bo(edit sample)
+  expect broken_by_putting(sample, "ann", "09-01", having_missed(4)) == rule
+}
+
+test "only an ended visit's milkings are missed" {
+  rule = "only an ended visit's milkings are missed"
+  expect broken_by_putting(ann_and_bo(asking_to_miss(14)), "bo", "07-17", having_missed(14)) is none
+  expect broken_by_putting(ann_and_bo(asking_to_miss(14)), "bo", "07-16", having_missed(14)) == rule
+  expect broken_by_putting(ann_and_bo(asking_to_miss(15)), "bo", "07-17", having_missed(15)) == rule
+}
+
+test "a request about missed milkings doesn't open a completed exchange to any other" {
+  expect broken_by_putting(ann_and_bo(having_missed(0)), "ann", "11-13", asking_to_miss(4)) is none
+  calling_off = Terms { ..settled(schedule_of()), request: Request { by: :partner, plan: none } }
+  expect broken_by_putting(ann_and_bo(asking_to_miss(4)), "bo", "11-13", calling_off)
+    == never_reopened
+  called_off = Terms { status: :called_off, plan: schedule_of() }
+  asking = Terms { ..asking_to_miss(4), status: :called_off }
+  expect broken_by_putting(ann_and_bo(called_off), "ann", "11-13", asking) == never_reopened
 }
 
 test "an exchange starts as a proposal, and once agreed can only be called off" {

@@ -52,6 +52,7 @@
   "site/src/thread_view.Say.kept_both: Resulting dates: {first} and {second}": "Dates résultantes : {first} et {second}",
   "site/src/thread_view.Say.kept_one: Resulting dates: {dates}": "Dates résultantes : {dates}",
   "site/src/thread_view.Say.proposed_payback: Payback proposed: {dates}": "Rattrapage proposé : {dates}",
+  "site/src/thread_view.Say.asked_to_record: Asked to record {count, plural, one {# missed milking} other {# missed milkings}} for {dates}": "Demande de noter {count, plural, one {# traite manquée} other {# traites manquées}} : {dates}",
   "site/src/words.Say.milkings_per_day: {count, plural, one {# milking a day} other {# milkings a day}}": "{count, plural, one {# traite par jour} other {# traites par jour}}",
   "site/src/words.Say.days: {count, plural, one {# day} other {# days}}": "{count, plural, one {# jour} other {# jours}}",
   "site/src/words.Say.goats: {count, plural, one {# goat} other {# goats}}": "{count, plural, one {# chèvre} other {# chèvres}}",
@@ -494,5 +495,9 @@
   "text: Pick a first and a last day.": "Choisissez un premier et un dernier jour.",
   "text: Fill in both dates, with the first day before the last.": "Renseignez les deux dates, le premier jour précédant le dernier.",
   "text: There's no day to come on which their herd is dry, yours is in milk, and you're both free.": "Il n’y a aucun jour à venir où son troupeau est tari, le vôtre en lactation, et où vous êtes libres tous les deux.",
-  "text: There's no day to come on which your herd is dry, theirs is in milk, and you're both free.": "Il n’y a aucun jour à venir où votre troupeau est tari, le sien en lactation, et où vous êtes libres tous les deux."
+  "text: There's no day to come on which your herd is dry, theirs is in milk, and you're both free.": "Il n’y a aucun jour à venir où votre troupeau est tari, le sien en lactation, et où vous êtes libres tous les deux.",
+  "text: That visit isn't agreed.": "Ce remplacement n’est pas convenu.",
+  "text: Missed milkings can only be recorded once the visit has ended.": "Les traites manquées ne peuvent être notées qu’une fois le remplacement terminé.",
+  "text: That's more milkings than the visit had.": "Ce remplacement ne comptait pas autant de traites.",
+  "text: That's the number that's already recorded.": "C’est déjà le nombre qui est noté."
 }

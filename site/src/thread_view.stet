@@ -9,6 +9,7 @@ import ./words
 table Say                              | text: Literal? {
   proposed(first: Text, second: Text)  | `Dates proposed: {first} and {second}`
   proposed_payback(dates: Text) | `Payback proposed: {dates}`
+  asked_to_record(count: Int, dates: Text) | `Asked to record {count, plural, one {# missed milking} other {# missed milkings}} for {dates}`
   kept_both(first: Text, second: Text) | `Resulting dates: {first} and {second}`
   kept_one(dates: Text)                | `Resulting dates: {dates}`
 }
@@ -61,6 +62,7 @@ fn describe(event: Event) -> Text {
     :called_off_alone => translate("Called the exchange off alone")
     :cut_alone(:end_on(_, _), kept) => "{translate("Cut a visit short alone")}\n{dates_kept(kept)}"
     :cut_alone(:drop(_), kept) => "{translate("Dropped a visit alone")}\n{dates_kept(kept)}"
+    :asked_to_record(visit, missed) => say(:asked_to_record(missed, words.period(visit.period)))
     :accepted => translate("Request accepted")
     :declined => translate("Request declined")
     :withdrew => translate("Request withdrawn")
