@@ -56,7 +56,7 @@ pub fn Terms.host_to_come(self, today: Day) -> Side? {
 // The cut that a request for these dates is, unless it's a move or calls the exchange off.
 pub fn Terms.cut_to(self, wanted: Schedule?) -> Cut? { (try @agreed_plan()).cut_to(try wanted) }
 
-pub fn Terms.awaits(self, side: Side) -> Bool { @request?.by == side.other() }
+pub fn Terms.awaits(self, side: Side, today: Day) -> Bool { @open_request(today)?.by == side.other() }
 
 // Whether it's still being discussed, or has a visit that hasn't ended.
 pub fn Terms.is_open(self, today: Day) -> Bool {
@@ -80,6 +80,11 @@ pub fn Terms.missed_after(self, count: MissedCount) -> Missed {
 
 pub fn Terms.asks_about_missed(self) -> Bool { @status is :agreed and @request?.missed is not none }
 
+// Any other request lapses when the exchange is over.
+pub fn Terms.open_request(self, today: Day) -> Request? {
+  if @is_open(today) or @asks_about_missed() { @request } else { none }
+}
+
 // ## Debts
 
 // A payback counts as soon as it's agreed, so that nothing is paid back twice.
@@ -94,7 +99,8 @@ pub fn Terms.owed_to(self, side: Side, today: Day) -> Int {
 
 // What a farmer who's `owed` so much now would be owed if this payback had these dates, or with
 // none, were called off. It's none for an ordinary exchange, which shows its remainder instead.
-pub fn Terms.owed_after(self, wanted: Schedule?, side: Side, owed: Int) -> Int? {
+pub fn Terms.owed_after(self, wanted: Schedule?, side: Side, owed: Int, missed: Missed? = none) -> Int? {
   if not @plan.is_payback { return none }
-  owed - (@agreed_plan()?.remainder(side) else 0) + (wanted?.remainder(side) else 0)
+  counted = if @status is :agreed { @remainder(side) } else { 0 }
+  owed - counted + (wanted?.remainder(side, missed: missed else @missed) else 0)
 }

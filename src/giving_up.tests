@@ -69,7 +69,7 @@ test "on any day, a farmer whose partner agrees or is disabled can be free by to
     set_account("bo", is_bo_disabled)
     for _ in 0..2 {
       asking = ann.open_tab(address)
-      button = asking.texts(css(".dates button")).first() else break
+      button = asking.texts(css(".changes button")).first() else break
       asking.click(button)
       asking.click(css("dialog .primary, dialog .danger"))
       if not is_bo_disabled { bo.open_tab(address).click("Accept") }

@@ -48,6 +48,8 @@
   "site/src/request_card.Say.asks_to_drop: {name} asks to drop a visit": "{name} demande à supprimer un remplacement",
   "site/src/request_card.Say.waiting_for: Waiting for {name} to answer.": "{name} n’a pas encore répondu.",
   "site/src/request_card.Say.proposes_payback: {name} proposes this payback": "{name} propose ce rattrapage",
+  "site/src/request_card.Say.asks_to_record: {name} asks to record missed milkings": "{name} demande à noter des traites manquées",
+  "site/src/request_card.Say.recount: Missed milkings for {dates}: {asked}, in place of {recorded}.": "Traites manquées ({dates}) : {asked}, au lieu de {recorded}.",
   "site/src/thread_view.Say.proposed: Dates proposed: {first} and {second}": "Dates proposées : {first} et {second}",
   "site/src/thread_view.Say.kept_both: Resulting dates: {first} and {second}": "Dates résultantes : {first} et {second}",
   "site/src/thread_view.Say.kept_one: Resulting dates: {dates}": "Dates résultantes : {dates}",
@@ -59,10 +61,13 @@
   "site/src/words.Say.milkings: {count, plural, one {# milking} other {# milkings}}": "{count, plural, one {# traite} other {# traites}}",
   "site/src/words.Say.weekdays: {first} to {last}": "du {first} au {last}",
   "site/src/words.Say.in_paybacks: Paybacks: {count} of these": "dont {count} en rattrapage",
+  "site/src/words.Say.missed: {count, plural, one {# milking missed} other {# milkings missed}}": "{count, plural, one {# traite manquée} other {# traites manquées}}",
   "site/src/debt_views.Say.they_owe: {name} owes you {count, plural, one {# milking} other {# milkings}}.": "{name} vous doit {count, plural, one {# traite} other {# traites}}.",
   "site/src/debt_views.Say.you_owe: You owe {name} {count, plural, one {# milking} other {# milkings}}.": "Vous devez {count, plural, one {# traite} other {# traites}} à {name}.",
   "site/src/debt_views.Say.they_would_owe: After this, {name} would owe you {count, plural, one {# milking} other {# milkings}}.": "Ensuite, {name} vous devrait {count, plural, one {# traite} other {# traites}}.",
   "site/src/debt_views.Say.you_would_owe: After this, you would owe {name} {count, plural, one {# milking} other {# milkings}}.": "Ensuite, vous devriez {count, plural, one {# traite} other {# traites}} à {name}.",
+  "site/src/missed_buttons.Say.record: Record missed milkings for {dates}": "Noter des traites manquées ({dates})",
+  "site/src/missed_buttons.Say.limits: Enter a number from 0 to {most}. It replaces the {recorded} that's recorded, so it has to differ.": "Saisissez un nombre de 0 à {most}. Il remplace celui qui est noté ({recorded}), et doit donc en différer.",
   "document: Milking Weeks": "Semaines de traite",
   "text: This isn't valid.": "Cette valeur n’est pas valide.",
   "text: Enter a whole number.": "Saisissez un nombre entier.",
@@ -499,5 +504,8 @@
   "text: That visit isn't agreed.": "Ce remplacement n’est pas convenu.",
   "text: Missed milkings can only be recorded once the visit has ended.": "Les traites manquées ne peuvent être notées qu’une fois le remplacement terminé.",
   "text: That's more milkings than the visit had.": "Ce remplacement ne comptait pas autant de traites.",
-  "text: That's the number that's already recorded.": "C’est déjà le nombre qui est noté."
+  "text: That's the number that's already recorded.": "C’est déjà le nombre qui est noté.",
+  "text: You've asked to record missed milkings": "Vous avez demandé à noter des traites manquées",
+  "text: Milkings missed": "Traites manquées",
+  "text: This counts only if you both accept it, and changes no dates.": "Cela ne compte qu’avec votre accord à tous les deux, et ne change aucune date."
 }

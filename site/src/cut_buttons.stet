@@ -107,8 +107,8 @@ view CutDialog(title: Str, exchange: OwnExchange, kept: Schedule?, leaves: Int? 
     >
       children()
       if kept is some(plan) {
-        <Visits plan={plan} side={exchange.side} partner={@partner} replaces={exchange.terms.plan}/>
-        <Balance plan={plan} side={exchange.side} partner={@partner} leaves={leaves}/>
+        <Visits plan={plan} missed={exchange.terms.missed} side={exchange.side} partner={@partner} replaces={exchange.terms.plan}/>
+        <Balance plan={plan} missed={exchange.terms.missed} side={exchange.side} partner={@partner} leaves={leaves}/>
       }
       <p class="muted">
         {

@@ -13,6 +13,7 @@ import ./debt_views { DebtNote, owed_by }
 import ./farm_views { FarmFacts }
 import ./handover_views { PartnerHandover }
 import ./layout { Shell }
+import ./missed_buttons { MissedButtons }
 import ./plan_views { Balance, StatusBadge, Visits }
 import ./request_card { RequestCard }
 import ./thread_view { Thread }
@@ -35,7 +36,7 @@ view ExchangeScreen(id: Text) at "/exchanges/{id}" in Shell {
   if @exchange.terms.plan.is_payback { <DebtNote owed={@owed} partner={@partner}/> }
   <div class="panels">
     <div class="stack">
-      if @exchange.terms.request is some(request) and @exchange.terms.is_open(@today) {
+      if @exchange.terms.open_request(@today) is some(request) {
         <RequestCard exchange={@exchange} request={request} owed={@owed} today={@today}/>
       }
       if @exchange.terms.status is not :proposed { <Dates exchange={@exchange} owed={@owed} today={@today}/> }
@@ -81,14 +82,14 @@ view Dates(exchange: OwnExchange, owed: Int, today: Day) {
         }
       }
     </h2>
-    <Visits plan={@terms.plan} side={exchange.side} partner={exchange.partner.farmer}/>
-    <Balance plan={@terms.plan} side={exchange.side} partner={exchange.partner.farmer}/>
+    <Visits plan={@terms.plan} missed={@terms.missed} side={exchange.side} partner={exchange.partner.farmer}/>
+    <Balance plan={@terms.plan} missed={@terms.missed} side={exchange.side} partner={exchange.partner.farmer}/>
     <div class="row changes">
       if exchange.is_partner_disabled {
         if @terms.status is :agreed and not @terms.plan.has_begun(today) {
           <CallOffAloneButton exchange={exchange} owed={owed}/>
         }
-      } else if @terms.has_visit_to_move(today) and @terms.request is none {
+      } else if @terms.has_visit_to_move(today) and (@terms.request is none or @terms.asks_about_missed()) {
         <a class="button" href="/exchanges/{exchange.id}/dates">
           {translate("Suggest other dates")}
         </a>
@@ -98,6 +99,7 @@ view Dates(exchange: OwnExchange, owed: Int, today: Day) {
       // A dialog that was opened to ask closes if the partner is disabled, rather than act alone.
       <CutButtons key={exchange.is_partner_disabled} exchange={exchange} owed={owed} today={today}/>
     </div>
+    <div class="row counts"><MissedButtons exchange={exchange} owed={owed} today={today}/></div>
   </div>
 }
 

@@ -22,8 +22,8 @@ view HomeScreen() at "/" in Shell {
   live own_debts = await Server.debts.mine()
   live today = await Server.calendar.current_day()
   live is_adviser = await Server.account.is_adviser()
-  live open = @all.filter(it => it.terms.is_open(@today)).sorted_by(first_day)
-  live others = @open.filter(it => not it.terms.awaits(it.side))
+  live others = @all.filter(it => not it.terms.awaits(it.side, @today))
+  live open = @others.filter(it => it.terms.is_open(@today)).sorted_by(first_day)
 
   task send_adviser_to_work {
     if @is_adviser and @farm is none { router.replace("/farms") }
@@ -42,7 +42,7 @@ view HomeScreen() at "/" in Shell {
   <FirstSteps farm={@farm} has_exchange={not @all.is_empty()}/>
   <Group
     title={translate("Waiting for your answer")}
-    members={@open.filter(it => it.terms.awaits(it.side))}
+    members={@all.filter(it => it.terms.awaits(it.side, @today)).sorted_by(first_day)}
     own_debts={@own_debts}
     today={@today}
   />
@@ -52,19 +52,19 @@ view HomeScreen() at "/" in Shell {
   <Debts all={@own_debts}/>
   <Group
     title={translate("Agreed exchanges")}
-    members={@others.filter(it => it.terms.status is :agreed)}
+    members={@open.filter(it => it.terms.status is :agreed)}
     own_debts={@own_debts}
     today={@today}
   />
   <Group
     title={translate("Your proposals")}
-    members={@others.filter(it => it.terms.status is :proposed)}
+    members={@open.filter(it => it.terms.status is :proposed)}
     own_debts={@own_debts}
     today={@today}
   />
   <Group
     title={translate("Earlier exchanges")}
-    members={@all.filter(it => not it.terms.is_open(@today)).reversed()}
+    members={@others.filter(it => not it.terms.is_open(@today)).reversed()}
     own_debts={@own_debts}
     today={@today}
   />
@@ -79,8 +79,8 @@ fn days_off(agreed: [OwnExchange], today: Day) -> Int {
   vacations.sum(it => max(0, it.period.last - max(it.period.first, today) + 1))
 }
 
-fn got(exchange: OwnExchange) -> Int { exchange.terms.plan.milkings_at(exchange.side) }
-fn given(exchange: OwnExchange) -> Int { exchange.terms.plan.milkings_at(exchange.side.other()) }
+fn got(exchange: OwnExchange) -> Int { exchange.terms.counted_at(exchange.side) }
+fn given(exchange: OwnExchange) -> Int { exchange.terms.counted_at(exchange.side.other()) }
 
 fn visit_bars(agreed: [OwnExchange], kind: Kind) -> List<Bar> {
   agreed.filter_map(it => {
@@ -91,7 +91,7 @@ fn visit_bars(agreed: [OwnExchange], kind: Kind) -> List<Bar> {
 
 view Year(farm: FarmCard, agreed: [OwnExchange], today: Day) {
   live paybacks = agreed.filter(it => it.terms.plan.is_payback)
-  live remainder = agreed.sum(it => it.terms.plan.remainder(it.side))
+  live remainder = agreed.sum(it => it.terms.remainder(it.side))
   live strip = Strip {
     label: "",
     bars: bars(:dry, farm.dry_periods) + visit_bars(agreed, :vacation) + visit_bars(agreed, :relief),
@@ -140,7 +140,7 @@ view ExchangeTile(exchange: OwnExchange, owed: Int, today: Day) {
 
   <a
     class="card tile"
-    class.attention={terms.is_open(today) and terms.awaits(side)}
+    class.attention={terms.awaits(side, today)}
     class.dropped={terms.status is :declined | :withdrawn | :called_off}
     href="/exchanges/{id}"
   >
@@ -148,12 +148,12 @@ view ExchangeTile(exchange: OwnExchange, owed: Int, today: Day) {
       <StatusBadge terms={terms} today={today}/>
       <h3>{partner.profile.name}</h3>
       <small class="muted">{farm_views.byline(partner)}</small>
-      <small>{plan_views.remainder(terms.plan, side, partner.farmer, leaves)}</small>
+      <small>{plan_views.remainder(terms.plan, terms.missed, side, partner.farmer, leaves)}</small>
       <ApprovalWarning exchange={exchange} today={today}/>
-      if terms.request is some(request) and terms.is_open(today) {
+      if terms.open_request(today) is some(request) {
         <b class="primary">"{request_card.headline(exchange, request)} →"</b>
       }
     </div>
-    <Visits plan={terms.plan} side={side} partner={partner.farmer}/>
+    <Visits plan={terms.plan} missed={terms.missed} side={side} partner={partner.farmer}/>
   </a>
 }

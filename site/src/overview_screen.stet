@@ -3,7 +3,7 @@ import fields
 import messages { translate }
 import extra/data_table { DataTable, column }
 import ../../share/periods { Day }
-import ../../share/plans { Side, Visit }
+import ../../share/plans { Side }
 import ../../share/terms { Terms }
 import ../../src/calendar
 import ../../src/overview { ListedExchange }
@@ -28,7 +28,7 @@ view OverviewScreen() at "/overview" in Shell {
 }
 
 fn days(terms: Terms) -> Int { Side.all.sum(host => terms.plan.days_at(host)) }
-fn milkings(terms: Terms) -> Int { Side.all.sum(host => terms.plan.milkings_at(host)) }
+fn milkings(terms: Terms) -> Int { Side.all.sum(host => terms.counted_at(host)) }
 
 data Row {
   id: Text,
@@ -49,21 +49,23 @@ fn as_row(exchange: ListedExchange, today: Day) -> Row {
   Row {
     id,
     host: if first is :proposer { proposer } else { partner },
-    visit: describe(terms.plan.at(first)),
+    visit: describe(terms, first),
     helper: if first is :proposer { partner } else { proposer },
     return_visit: if terms.plan.is_payback {
       translate("A payback, with no return visit.")
     } else {
-      describe(terms.plan.at_partner)
+      describe(terms, :partner)
     },
-    remainder: if terms.plan.is_payback { none } else { terms.plan.remainder(:proposer).abs() },
+    remainder: if terms.plan.is_payback { none } else { terms.remainder(:proposer).abs() },
     status: plan_views.status_label(terms, today),
   }
 }
 
-fn describe(kept: Visit?) -> Text {
-  visit = kept else return translate("Dropped")
-  "{words.period(visit.period)} · {words.milkings(visit.milkings())}"
+fn describe(terms: Terms, host: Side) -> Text {
+  visit = terms.plan.at(host) else return translate("Dropped")
+  counted = "{words.period(visit.period)} · {words.milkings(terms.counted_at(host))}"
+  missed = terms.missed.at(host)
+  if missed > 0 { "{counted} · {words.missed(missed)}" } else { counted }
 }
 
 view ExchangeTable(rows: List<Row>) {

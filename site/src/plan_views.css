@@ -14,3 +14,4 @@ del { color: var(--muted-foreground); font-size: .9rem }
 .blocks span { flex: 1; background: var(--fill) }
 .blocks span + span { box-shadow: inset 2px 0 var(--card) }
 .remainder { display: flex; align-items: center; gap: .5rem; margin: 0; font-weight: 600 }
+.missed { font-weight: 600 }

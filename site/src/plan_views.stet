@@ -3,7 +3,7 @@ import icons { Icon }
 import messages { translate }
 import ../../share/periods { Day }
 import ../../share/plans { Side, Visit }
-import ../../share/schedules { Schedule }
+import ../../share/schedules { Missed, Schedule }
 import ../../share/terms { Terms }
 import ./debt_views
 import ./timeline { Kind }
@@ -38,7 +38,7 @@ pub view VisitTitle(kind: Kind, partner: Str) {
 }
 
 // If the plan would replace another, the dates that it changes are shown struck out.
-pub view Visits(plan: Schedule, side: Side, partner: Str, replaces: Schedule? = none) {
+pub view Visits(plan: Schedule, missed: Missed, side: Side, partner: Str, replaces: Schedule? = none) {
   <div class="visits">
     for host in hosts_in_order(plan) key host {
       kind = kind_of(host, side)
@@ -47,6 +47,7 @@ pub view Visits(plan: Schedule, side: Side, partner: Str, replaces: Schedule? = 
         if plan.at(host) is some(visit) {
           <strong>{words.period(visit.period)}</strong>
           <small>"{words.weekdays(visit.period)} · {words.days(visit.period.days())}"</small>
+          if missed.at(host) > 0 { <small class="missed">{words.missed(missed.at(host))}</small> }
         } else {
           <strong>{translate("Dropped")}</strong>
         }
@@ -59,7 +60,7 @@ pub view Visits(plan: Schedule, side: Side, partner: Str, replaces: Schedule? = 
 }
 
 // `leaves` is what the reader would be owed, if this is a payback that's still to be decided.
-pub view Balance(plan: Schedule, side: Side, partner: Str, leaves: Int? = none) {
+pub view Balance(plan: Schedule, missed: Missed, side: Side, partner: Str, leaves: Int? = none) {
   live most = max(plan.milkings_at(:proposer), plan.milkings_at(:partner))
 
   <div class="balance">
@@ -68,38 +69,43 @@ pub view Balance(plan: Schedule, side: Side, partner: Str, leaves: Int? = none) 
         label={if host == side { say(:milks_for_you(partner)) } else { say(:you_milk_for(partner)) }}
         kind={kind_of(host, side)}
         kept={plan.at(host)}
+        missed={missed.at(host)}
         most={@most}
       />
     }
-    <p class="remainder"><Icon name={icons.scale}/>{remainder(plan, side, partner, leaves)}</p>
+    <p class="remainder"><Icon name={icons.scale}/>{remainder(plan, missed, side, partner, leaves)}</p>
   </div>
 }
 
 const max_blocks = 70
 
 // A bar whose length is the visit's milkings, with a block for each day if there's room.
-view Tally(label: Str, kind: Kind, kept: Visit?, most: Int) {
+view Tally(label: Str, kind: Kind, kept: Visit?, missed: Int, most: Int) {
+  live counted = (kept?.milkings() else 0) - missed
+
   <div class="tally {kind.name}">
     <span>{label}</span>
     <span class="sum">
       if kept is some(visit) {
-        "{words.days(visit.period.days())} × {visit.milkings_per_day} = "
+        "{words.days(visit.period.days())} × {visit.milkings_per_day} "
+        if missed > 0 { "− {missed} " }
+        "= "
       }
-      <b>{words.milkings(kept?.milkings() else 0)}</b>
+      <b>{words.milkings(@counted)}</b>
     </span>
     if kept is some(visit) {
-      <div class="blocks" style.width="{visit.milkings() * 100 / most}%">
-        blocks = if visit.period.days() <= max_blocks { visit.period.days() } else { 1 }
+      <div class="blocks" style.width="{@counted * 100 / most}%">
+        blocks = if missed == 0 and visit.period.days() <= max_blocks { visit.period.days() } else { 1 }
         for _block in 0..blocks { <span></span> }
       </div>
     }
   </div>
 }
 
-pub fn remainder(plan: Schedule, side: Side, partner: Str, leaves: Int?) -> Text {
+pub fn remainder(plan: Schedule, missed: Missed, side: Side, partner: Str, leaves: Int?) -> Text {
   if leaves is some(owed) { return debt_views.describe_left(owed, partner) }
   if plan.is_payback { return translate("A payback, with no return visit.") }
-  extra = plan.remainder(side)
+  extra = plan.remainder(side, missed: missed)
   if extra > 0 { return say(:you_give_more(partner, extra)) }
   if extra < 0 { return say(:they_give_more(partner, -extra)) }
   translate("An even trade, with no remainder.")

@@ -4,7 +4,7 @@ import time { Date }
 import ../../share/openings { Opening, Openings }
 import ../../share/periods { Period }
 import ../../share/plans { Payback, Plan, Side, Visit }
-import ../../share/schedules { Schedule }
+import ../../share/schedules { Missed, Schedule }
 import ./day_picker { DayPicker }
 import ./layout { Field }
 import ./plan_views { Balance, VisitTitle, kind_of }
@@ -25,6 +25,7 @@ pub view Planner(
   side: Side,
   partner: Str,
   begun: [Side] = [],
+  missed: Missed = Missed {},
   on.send: Plan,
 ) {
   var first: Date? = start.at_proposer.map(it => Date.from_day_number(it.period.first))
@@ -100,7 +101,7 @@ pub view Planner(
     </div>
     <div class="card stack">
       if @plan is some(plan) {
-        <Balance plan={schedules.of(plan)} side={side} partner={partner}/>
+        <Balance plan={schedules.of(plan)} missed={missed} side={side} partner={partner}/>
       } else if @is_mismatched {
         <p class="alert danger" role="alert">
           {translate("One visit has begun, so give the other a length that matches it.")}
@@ -169,7 +170,7 @@ pub view PaybackPlanner(
             </p>
           } else {
             plan = schedules.of_payback(payback)
-            <Balance plan={plan} side={side} partner={partner} leaves={owed + plan.remainder(side)}/>
+            <Balance plan={plan} missed={Missed {}} side={side} partner={partner} leaves={owed + plan.remainder(side)}/>
           }
         } else {
           <p class="muted">{translate("Fill in both dates, with the first day before the last.")}</p>
@@ -184,6 +185,7 @@ pub view PaybackPlanner(
 // length, so only its start is chosen.
 pub view StartPlanner(
   agreed: Schedule,
+  missed: Missed,
   host: Side,
   opening: Opening,
   side: Side,
@@ -221,7 +223,7 @@ pub view StartPlanner(
         </label>
       </VisitPicker>
       <div class="card stack">
-        <Balance plan={agreed} side={side} partner={partner}/>
+        <Balance plan={agreed} missed={missed} side={side} partner={partner}/>
         <button class="primary" disabled={not @fits}>{translate("Send these dates")}</button>
       </div>
     </div>

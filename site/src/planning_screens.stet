@@ -166,6 +166,7 @@ view OtherDatesScreen(id: Text) at "/exchanges/{id}/dates" in Shell {
   } else if @keeps_length is some(host) {
     <StartPlanner
       agreed={@exchange.terms.plan}
+      missed={@exchange.terms.missed}
       host={host}
       opening={@openings.at(host)}
       side={@exchange.side}
@@ -181,6 +182,7 @@ view OtherDatesScreen(id: Text) at "/exchanges/{id}/dates" in Shell {
       side={@exchange.side}
       partner={@exchange.partner.farmer}
       begun={@begun}
+      missed={@exchange.terms.missed}
       on.send={await send(schedules.of(value))}
     />
   }

@@ -12,6 +12,7 @@ table Say                           | text: Literal? {
   days(count: Int)                  | `{count, plural, one {# day} other {# days}}`
   goats(count: Int)                 | `{count, plural, one {# goat} other {# goats}}`
   milkings(count: Int)              | `{count, plural, one {# milking} other {# milkings}}`
+  missed(count: Int) | `{count, plural, one {# milking missed} other {# milkings missed}}`
   in_paybacks(count: Int) | `Paybacks: {count} of these`
   weekdays(first: Text, last: Text) | `{first} to {last}`
 }
@@ -23,6 +24,7 @@ pub fn milkings_per_day(count: Int) -> Text { say(:milkings_per_day(count)) }
 pub fn days(count: Int) -> Text { say(:days(count)) }
 pub fn milkings(count: Int) -> Text { say(:milkings(count)) }
 pub fn in_paybacks(count: Int) -> Text { say(:in_paybacks(count)) }
+pub fn missed(count: Int) -> Text { say(:missed(count)) }
 pub fn goats(count: Int) -> Text { say(:goats(count)) }
 
 pub fn place(farm: Profile) -> Text { "{farm.town}, {departments.with_code(farm.department).name}" }
