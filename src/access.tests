@@ -1,16 +1,21 @@
 import calls { Edit, ExportCall, Seen }
+import time { Date }
 import server/access_test { Customer }
-import server/scenarios { TestClient, anonymous, checkpoint }
+import server/scenarios { TestClient, anonymous, checkpoint, move_clock }
 import server/two_worlds
 import ../share/handover { Handover, Instructions }
+import ../share/periods { Period }
+import ../share/plans { Payback, Visit }
+import ../share/terms { MissedCount }
 import ./account { joined, mailed_code, signed_in }
 import ./calendar { date, period }
+import ./debts
 import ./dry_periods { add_dry }
 import ./exchanges
 import ./farms
 import ./fixtures {
-  agreed, ask_for, plan_of, proposed, say_yes, seen_by, summer_farmer, summer_plan_of,
-  winter_farmer,
+  agreed, approved_farmer, ask_for, ask_to_keep, ask_to_miss, summer_profile, terms_of, plan_of,
+  proposed, say_yes, seen_by, summer_farmer, summer_plan_of, winter_farmer,
 }
 import ./handovers
 import ./main { play }
@@ -120,12 +125,54 @@ test "not even a partner can tell why a farm was sent back" with scenarios {
   })
 }
 
+test "no other farmer can tell what two farmers owe each other" with scenarios {
+  set_time_limit(10m)
+  two_worlds.run(play, worlds => {
+    (ann, cy) = (winter_farmer("ann"), summer_farmer("cy"))
+    _ = agreed(ann, cy)
+    (bo, id) = owed_by(ann, "bo")
+    (seen, outsiders) = (seen_by(ann, id), [cy, anonymous()])
+    _ = worlds.secretly_either(
+      owner: ann,
+      outsiders: outsiders,
+      () => ann.post_call(Server.exchanges.ask_to_record(id, seen, missing(1))),
+      () => ann.post_call(Server.exchanges.ask_to_record(id, seen, missing(4))),
+    )
+
+    say_yes(bo, id)
+    try_hard_routes(outsiders)
+  })
+}
+
+fn missing(milkings: Size) -> MissedCount { MissedCount { host: :proposer, milkings } }
+
+// A newcomer milks for this farmer on the next two days, and the return visit is dropped. Returns
+// the newcomer and that exchange, three days later.
+fn owed_by(farmer: TestClient, name: Str) -> (TestClient, Text) {
+  (today, farm) = (farmer.send(Server.calendar.current_day()), farms.own_farm(farmer))
+  days = Period { first: today + 1, last: today + 2 }
+  (first, last) = (Date.from_day_number(days.first), Date.from_day_number(days.last))
+  helper = approved_farmer(name, summer_profile(name), "{first}", "{last}")
+  vacation = Visit { period: days, milkings_per_day: farm.profile.milkings_per_day }
+  id = agreed(farmer, helper, plans.sized(vacation, farm.dry_periods[0].first, 3))
+  move_clock(72h)
+  ask_to_keep(helper, id, terms_of(helper, id).plan.after(:drop(:partner)) else panic("it has two"))
+  say_yes(farmer, id)
+  (helper, id)
+}
+
+fn paying_back(partner: TestClient, on: Str) -> ExportCall<Text> {
+  payback = Payback { host: :partner, visit: Visit { period: period(on, on), milkings_per_day: 3 } }
+  Server.exchanges.propose_payback(farms.own_farm(partner).id, payback)
+}
+
 // Calls the routes that two_worlds can't get to work by itself, since they need a saved period, a
-// farm that was sent back, an open request, a disabled partner or a mailed code. The first outsider
-// is a summer farmer, whose farm and free days are left as they were.
+// farm that was sent back, an open request, a disabled partner, a debt or a mailed code. The first
+// outsider is a summer farmer, whose farm and free days are left as they were.
 fn try_hard_routes(outsiders: [TestClient]) {
   try_farm_routes(outsiders)
   try_exchange_routes(outsiders)
+  try_debt_routes(outsiders)
 
   since = checkpoint()
   signed_in("admin").send(Server.people.invite("Flo", "flo@example.com", :farmer))
@@ -165,6 +212,13 @@ fn try_exchange_routes(outsiders: [TestClient]) {
   send_as_each(outsiders, Server.exchanges.give_up_alone(stranded, seen_by(farmer, stranded), none))
 }
 
+fn try_debt_routes(outsiders: [TestClient]) {
+  (yan, id) = owed_by(outsiders[0], "yan")
+  send_as_each(outsiders, Server.exchanges.ask_to_record(id, seen_by(yan, id), missing(1)))
+  send_as_each(outsiders, Server.debts.payback_offer(farms.own_farm(yan).id))
+  send_as_each(outsiders, paying_back(yan, "08-30"))
+}
+
 // The call has to work for the first of them, or it would only test the start of its route.
 fn send_as_each<T: Owned>(outsiders: [TestClient], call: ExportCall<T>) {
   replies = outsiders.map(outsider => outsider.post_call(call))
@@ -193,8 +247,9 @@ fn set_up_users(name: Str) -> Customer {
   get_approved(user)
   trade(user, partner, name)
   lose_a_partner(user, "gone-{name}")
+  creditor = run_up_a_debt(user, "owed-{name}")
   Customer {
-    people: [user, partner],
+    people: [user, partner, creditor],
     staff: [copy admin, copy clerk],  // They may see every user's data.
     staff_only: ["/_calls/people/*", "/_calls/reviews/*", "/_calls/overview/*"],
     refused: [(signed_out, "/_calls/account/my_name"), (clerk, only_for_admins)],
@@ -222,6 +277,16 @@ fn lose_a_partner(user: TestClient, name: Str) {
   _ = agreed(gone, user, summer_plan_of("12-25", "12-26", "08-25"))
   set_account(name, is_disabled: true)
   user.send(Server.exchanges.give_up_alone(id, seen_by(user, id), none))
+}
+
+// Leaves a farmer with a debt, missed milkings, and a proposal to pay some of it back. Returns
+// the partner who's owed.
+fn run_up_a_debt(user: TestClient, name: Str) -> TestClient {
+  (helper, id) = owed_by(user, name)
+  ask_to_miss(user, id, 1)
+  say_yes(helper, id)
+  _ = user.send(paying_back(helper, "11-20"))
+  helper
 }
 
 fn saving_notes(instructions: Instructions) -> ExportCall<Handover> {
