@@ -13,7 +13,12 @@ pub data MissedCount { host: Side, milkings: Size }
 pub data Request { by: Side, plan: Schedule?, missed: MissedCount? = none }
 
 // `plan` is the one that was last agreed, or else the one that was last proposed.
-pub data Terms { status: Status, plan: Schedule, request: Request? = none, missed: Missed = Missed {} }
+pub data Terms {
+  status: Status,
+  plan: Schedule,
+  request: Request? = none,
+  missed: Missed = Missed {},
+}
 
 pub fn Terms.agreed_plan(self) -> Schedule? {
   claim result == (if @status == :agreed { some(@plan) } else { none })
@@ -56,7 +61,9 @@ pub fn Terms.host_to_come(self, today: Day) -> Side? {
 // The cut that a request for these dates is, unless it's a move or calls the exchange off.
 pub fn Terms.cut_to(self, wanted: Schedule?) -> Cut? { (try @agreed_plan()).cut_to(try wanted) }
 
-pub fn Terms.awaits(self, side: Side, today: Day) -> Bool { @open_request(today)?.by == side.other() }
+pub fn Terms.awaits(self, side: Side, today: Day) -> Bool {
+  @open_request(today)?.by == side.other()
+}
 
 // Whether it's still being discussed, or has a visit that hasn't ended.
 pub fn Terms.is_open(self, today: Day) -> Bool {
@@ -99,7 +106,13 @@ pub fn Terms.owed_to(self, side: Side, today: Day) -> Int {
 
 // What a farmer who's `owed` so much now would be owed if this payback had these dates, or with
 // none, were called off. It's none for an ordinary exchange, which shows its remainder instead.
-pub fn Terms.owed_after(self, wanted: Schedule?, side: Side, owed: Int, missed: Missed? = none) -> Int? {
+pub fn Terms.owed_after(
+  self,
+  wanted: Schedule?,
+  side: Side,
+  owed: Int,
+  missed: Missed? = none,
+) -> Int? {
   if not @plan.is_payback { return none }
   counted = if @status is :agreed { @remainder(side) } else { 0 }
   owed - counted + (wanted?.remainder(side, missed: missed else @missed) else 0)

@@ -1,9 +1,7 @@
 import test_tabs { css }
 import server/scenarios
 import ./account { signed_in }
-import ./calendar { period }
 import ./dry_periods { add_dry }
-import ./exchanges
 import ./farms { own_farm }
 import ./fixtures {
   after_the_drop, agreed, ann_and_bo_on, ask_for, owes, plan_of, proposed, say_yes, summer_farmer,

@@ -5,7 +5,6 @@ import server/scenarios { checkpoint, kill, start, wait }
 import ../share/schedules { Missed }
 import ../share/terms { MissedCount, Terms }
 import ./calendar { period }
-import ./dry_periods { add_dry }
 import ./exchanges
 import ./fixtures {
   after_the_drop, agreed, agreed_payback, ann_and_bo_on, ask_for, ask_to_keep, ask_to_miss, kept,

@@ -3,7 +3,6 @@
 import test_tabs { css }
 import server/scenarios { wait }
 import ./account { signed_in }
-import ./calendar { period }
 import ./dry_periods { add_dry }
 import ./fixtures {
   after_the_drop, agreed, agreed_payback, ann_and_bo_on, ask_for, ask_to_keep, ask_to_miss, kept,

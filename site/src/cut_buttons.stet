@@ -85,7 +85,14 @@ view DropButton(exchange: OwnExchange, host: Side) {
   }
 }
 
-view CutDialog(title: Str, exchange: OwnExchange, kept: Schedule?, leaves: Int? = none, on.close, children: view()) {
+view CutDialog(
+  title: Str,
+  exchange: OwnExchange,
+  kept: Schedule?,
+  leaves: Int? = none,
+  on.close,
+  children: view(),
+) {
   live decision = calls.deciding_on(exchange.terms)
   live partner = exchange.partner.farmer
   live is_alone = exchange.is_partner_disabled
@@ -107,8 +114,20 @@ view CutDialog(title: Str, exchange: OwnExchange, kept: Schedule?, leaves: Int? 
     >
       children()
       if kept is some(plan) {
-        <Visits plan={plan} missed={exchange.terms.missed} side={exchange.side} partner={@partner} replaces={exchange.terms.plan}/>
-        <Balance plan={plan} missed={exchange.terms.missed} side={exchange.side} partner={@partner} leaves={leaves}/>
+        <Visits
+          plan={plan}
+          missed={exchange.terms.missed}
+          side={exchange.side}
+          partner={@partner}
+          replaces={exchange.terms.plan}
+        />
+        <Balance
+          plan={plan}
+          missed={exchange.terms.missed}
+          side={exchange.side}
+          partner={@partner}
+          leaves={leaves}
+        />
       }
       <p class="muted">
         {

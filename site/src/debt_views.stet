@@ -5,11 +5,11 @@ import ../../src/debts { Debt }
 import ../../src/farms { FarmCard }
 import ./words
 
-table Say | text: Literal? {
-  they_owe(name: Text, count: Int) | `{name} owes you {count, plural, one {# milking} other {# milkings}}.`
-  you_owe(name: Text, count: Int) | `You owe {name} {count, plural, one {# milking} other {# milkings}}.`
+table Say                                | text: Literal? {
+  they_owe(name: Text, count: Int)       | `{name} owes you {count, plural, one {# milking} other {# milkings}}.`
+  you_owe(name: Text, count: Int)        | `You owe {name} {count, plural, one {# milking} other {# milkings}}.`
   they_would_owe(name: Text, count: Int) | `After this, {name} would owe you {count, plural, one {# milking} other {# milkings}}.`
-  you_would_owe(name: Text, count: Int) | `After this, you would owe {name} {count, plural, one {# milking} other {# milkings}}.`
+  you_would_owe(name: Text, count: Int)  | `After this, you would owe {name} {count, plural, one {# milking} other {# milkings}}.`
 }
 
 Say is translated

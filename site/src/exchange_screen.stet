@@ -39,7 +39,9 @@ view ExchangeScreen(id: Text) at "/exchanges/{id}" in Shell {
       if @exchange.terms.open_request(@today) is some(request) {
         <RequestCard exchange={@exchange} request={request} owed={@owed} today={@today}/>
       }
-      if @exchange.terms.status is not :proposed { <Dates exchange={@exchange} owed={@owed} today={@today}/> }
+      if @exchange.terms.status is not :proposed {
+        <Dates exchange={@exchange} owed={@owed} today={@today}/>
+      }
       <PartnerHandover handover={@handover}/>
       <div class="card stack">
         <h2>{translate("Their farm")}</h2>
@@ -82,14 +84,25 @@ view Dates(exchange: OwnExchange, owed: Int, today: Day) {
         }
       }
     </h2>
-    <Visits plan={@terms.plan} missed={@terms.missed} side={exchange.side} partner={exchange.partner.farmer}/>
-    <Balance plan={@terms.plan} missed={@terms.missed} side={exchange.side} partner={exchange.partner.farmer}/>
+    <Visits
+      plan={@terms.plan}
+      missed={@terms.missed}
+      side={exchange.side}
+      partner={exchange.partner.farmer}
+    />
+    <Balance
+      plan={@terms.plan}
+      missed={@terms.missed}
+      side={exchange.side}
+      partner={exchange.partner.farmer}
+    />
     <div class="row changes">
       if exchange.is_partner_disabled {
         if @terms.status is :agreed and not @terms.plan.has_begun(today) {
           <CallOffAloneButton exchange={exchange} owed={owed}/>
         }
-      } else if @terms.has_visit_to_move(today) and (@terms.request is none or @terms.asks_about_missed()) {
+      } else if @terms.has_visit_to_move(today)
+          and (@terms.request is none or @terms.asks_about_missed()) {
         <a class="button" href="/exchanges/{exchange.id}/dates">
           {translate("Suggest other dates")}
         </a>
@@ -117,7 +130,11 @@ view CallOffButton(exchange: OwnExchange, owed: Int) {
     on.click={
       question = translate("Ask to call this exchange off?")
       detail = translate("The agreed dates stand unless you both accept this.")
-      if await dialog.confirm(question, with_debt_left(detail, exchange, owed), accept: translate("Ask")) {
+      if await dialog.confirm(
+        question,
+        with_debt_left(detail, exchange, owed),
+        accept: translate("Ask"),
+      ) {
         await Server.exchanges.ask(exchange.id, @decision.seen, none)
       }
     }

@@ -94,7 +94,9 @@ view Year(farm: FarmCard, agreed: [OwnExchange], today: Day) {
   live remainder = agreed.sum(it => it.terms.remainder(it.side))
   live strip = Strip {
     label: "",
-    bars: bars(:dry, farm.dry_periods) + visit_bars(agreed, :vacation) + visit_bars(agreed, :relief),
+    bars: bars(:dry, farm.dry_periods)
+      + visit_bars(agreed, :vacation)
+      + visit_bars(agreed, :relief),
   }
 
   <div class="card stack year">
@@ -107,8 +109,16 @@ view Year(farm: FarmCard, agreed: [OwnExchange], today: Day) {
           all={days_off(agreed, today)}
           in_paybacks={days_off(@paybacks, today)}
         />
-        <Total label={translate("Milkings you get")} all={agreed.sum(got)} in_paybacks={@paybacks.sum(got)}/>
-        <Total label={translate("Milkings you give")} all={agreed.sum(given)} in_paybacks={@paybacks.sum(given)}/>
+        <Total
+          label={translate("Milkings you get")}
+          all={agreed.sum(got)}
+          in_paybacks={@paybacks.sum(got)}
+        />
+        <Total
+          label={translate("Milkings you give")}
+          all={agreed.sum(given)}
+          in_paybacks={@paybacks.sum(given)}
+        />
         <div><dt>{remainder_label(@remainder)}</dt><dd>"{@remainder.abs()}"</dd></div>
       </dl>
       <small class="muted">
@@ -129,7 +139,13 @@ view Group(title: Str, members: [OwnExchange], own_debts: [Debt], today: Day) {
   <section aria-label={title}>
     <h2>{title}</h2>
     <div class="stack">
-      for exchange in members { <ExchangeTile exchange={exchange} owed={owed_by(own_debts, exchange.partner.id)} today={today}/> }
+      for exchange in members {
+        <ExchangeTile
+          exchange={exchange}
+          owed={owed_by(own_debts, exchange.partner.id)}
+          today={today}
+        />
+      }
     </div>
   </section>
 }

@@ -10,8 +10,8 @@ import ./layout { Field }
 import ./plan_views { Balance, hosts_in_order }
 import ./words
 
-table Say | text: Literal? {
-  record(dates: Text) | `Record missed milkings for {dates}`
+table Say                          | text: Literal? {
+  record(dates: Text)              | `Record missed milkings for {dates}`
   limits(most: Int, recorded: Int) | `Enter a number from 0 to {most}. It replaces the {recorded} that's recorded, so it has to differ.`
 }
 
@@ -32,7 +32,13 @@ view MissedButton(exchange: OwnExchange, host: Side, visit: Visit, owed: Int) {
     {say(:record(words.period(visit.period)))}
   </button>
   if @is_open {
-    <MissedDialog exchange={exchange} host={host} visit={visit} owed={owed} on.close={@is_open = false}/>
+    <MissedDialog
+      exchange={exchange}
+      host={host}
+      visit={visit}
+      owed={owed}
+      on.close={@is_open = false}
+    />
   }
 }
 
@@ -42,7 +48,9 @@ view MissedDialog(exchange: OwnExchange, host: Side, visit: Visit, owed: Int, on
   live decision = calls.deciding_on(@terms)
   live title = say(:record(words.period(visit.period)))
   live recorded = @terms.missed.at(host)
-  live count = if @typed is some(milkings) and 0 <= milkings <= visit.milkings() and milkings != @recorded {
+  live count = if @typed is some(milkings)
+      and 0 <= milkings <= visit.milkings()
+      and milkings != @recorded {
     some(MissedCount { host, milkings })
   } else {
     none
@@ -73,7 +81,9 @@ view MissedDialog(exchange: OwnExchange, host: Side, visit: Visit, owed: Int, on
           {say(:limits(visit.milkings(), @recorded))}
         </p>
       }
-      <p class="muted">{translate("This counts only if you both accept it, and changes no dates.")}</p>
+      <p class="muted">
+        {translate("This counts only if you both accept it, and changes no dates.")}
+      </p>
       <footer>
         <button type="button" on.click={on.close()}>{translate("Cancel")}</button>
         <button class="primary" disabled={@count is none}>{translate("Ask")}</button>

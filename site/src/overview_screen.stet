@@ -21,8 +21,16 @@ view OverviewScreen() at "/overview" in Shell {
   <h1>{translate("Exchanges")}</h1>
   <dl class="stats">
     <Total label={translate("Agreed exchanges")} all={@agreed.size} in_paybacks={@paybacks.size}/>
-    <Total label={translate("Days of vacation")} all={@agreed.sum(days)} in_paybacks={@paybacks.sum(days)}/>
-    <Total label={translate("Milkings traded")} all={@agreed.sum(milkings)} in_paybacks={@paybacks.sum(milkings)}/>
+    <Total
+      label={translate("Days of vacation")}
+      all={@agreed.sum(days)}
+      in_paybacks={@paybacks.sum(days)}
+    />
+    <Total
+      label={translate("Milkings traded")}
+      all={@agreed.sum(milkings)}
+      in_paybacks={@paybacks.sum(milkings)}
+    />
   </dl>
   <section><ExchangeTable rows={@all.map(exchange => as_row(exchange, @today))}/></section>
 }

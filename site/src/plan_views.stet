@@ -38,7 +38,13 @@ pub view VisitTitle(kind: Kind, partner: Str) {
 }
 
 // If the plan would replace another, the dates that it changes are shown struck out.
-pub view Visits(plan: Schedule, missed: Missed, side: Side, partner: Str, replaces: Schedule? = none) {
+pub view Visits(
+  plan: Schedule,
+  missed: Missed,
+  side: Side,
+  partner: Str,
+  replaces: Schedule? = none,
+) {
   <div class="visits">
     for host in hosts_in_order(plan) key host {
       kind = kind_of(host, side)
@@ -47,7 +53,9 @@ pub view Visits(plan: Schedule, missed: Missed, side: Side, partner: Str, replac
         if plan.at(host) is some(visit) {
           <strong>{words.period(visit.period)}</strong>
           <small>"{words.weekdays(visit.period)} · {words.days(visit.period.days())}"</small>
-          if missed.at(host) > 0 { <small class="missed">{words.missed(missed.at(host))}</small> }
+          if missed.at(host) > 0 {
+            <small class="missed">{words.missed(missed.at(host))}</small>
+          }
         } else {
           <strong>{translate("Dropped")}</strong>
         }
@@ -66,14 +74,18 @@ pub view Balance(plan: Schedule, missed: Missed, side: Side, partner: Str, leave
   <div class="balance">
     for host in [side, side.other()].filter(it => hosts_in_order(plan).has(it)) key host {
       <Tally
-        label={if host == side { say(:milks_for_you(partner)) } else { say(:you_milk_for(partner)) }}
+        label={
+          if host == side { say(:milks_for_you(partner)) } else { say(:you_milk_for(partner)) }
+        }
         kind={kind_of(host, side)}
         kept={plan.at(host)}
         missed={missed.at(host)}
         most={@most}
       />
     }
-    <p class="remainder"><Icon name={icons.scale}/>{remainder(plan, missed, side, partner, leaves)}</p>
+    <p class="remainder">
+      <Icon name={icons.scale}/>{remainder(plan, missed, side, partner, leaves)}
+    </p>
   </div>
 }
 
@@ -95,7 +107,11 @@ view Tally(label: Str, kind: Kind, kept: Visit?, missed: Int, most: Int) {
     </span>
     if kept is some(visit) {
       <div class="blocks" style.width="{@counted * 100 / most}%">
-        blocks = if missed == 0 and visit.period.days() <= max_blocks { visit.period.days() } else { 1 }
+        blocks = if missed == 0 and visit.period.days() <= max_blocks {
+          visit.period.days()
+        } else {
+          1
+        }
         for _block in 0..blocks { <span></span> }
       </div>
     }

@@ -13,7 +13,7 @@ import ./words
 
 table Say               | text: Literal? {
   possible(dates: Text) | `Possible days: {dates}`
-  at_most(count: Int) | `The debt allows a payback of {count, plural, one {# day} other {up to # days}}.`
+  at_most(count: Int)   | `The debt allows a payback of {count, plural, one {# day} other {up to # days}}.`
 }
 
 Say is translated
@@ -50,7 +50,9 @@ pub view Planner(
     and openings.at_proposer.has_room_for(plan.at_proposer.period)
     and openings.at_partner.has_room_for(plan.at_partner.period)
 
-  fn pick(date: Date) { pick_end(edit @first, edit @last, edit @is_picking_last, date) }
+  fn pick(date: Date) {
+    pick_end(edit @first, edit @last, edit @is_picking_last, date)
+  }
 
   <form class="planner" on.submit={if @plan is some(plan) { await on.send(plan) }}>
     <p class="muted">
@@ -146,7 +148,9 @@ pub view PaybackPlanner(
     host: @host,
     visit: Visit { period, milkings_per_day: opening.milkings_per_day },
   })
-  live fits = @chosen is some(period) and period.days() <= @most_days and opening.has_room_for(period)
+
+  live fits =
+    @chosen is some(period) and period.days() <= @most_days and opening.has_room_for(period)
 
   <form class="planner" on.submit={if @payback is some(payback) { await on.send(payback) }}>
     <p class="muted">"{say(:at_most(@most_days))} {translate("Pick a first and a last day.")}"</p>
@@ -170,10 +174,18 @@ pub view PaybackPlanner(
             </p>
           } else {
             plan = schedules.of_payback(payback)
-            <Balance plan={plan} missed={Missed {}} side={side} partner={partner} leaves={owed + plan.remainder(side)}/>
+            <Balance
+              plan={plan}
+              missed={Missed {}}
+              side={side}
+              partner={partner}
+              leaves={owed + plan.remainder(side)}
+            />
           }
         } else {
-          <p class="muted">{translate("Fill in both dates, with the first day before the last.")}</p>
+          <p class="muted">
+            {translate("Fill in both dates, with the first day before the last.")}
+          </p>
         }
         <button class="primary" disabled={not @fits}>{translate("Send these dates")}</button>
       </div>

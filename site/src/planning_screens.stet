@@ -93,7 +93,9 @@ view PaybackDays(offer: PaybackOffer, side: Side, start: Period? = none, on.send
     :nothing_owed => <Why text={translate("Neither of you owes the other any milkings.")}/>
     :not_approved => <Why text={translate("Both farms have to be approved by an adviser first.")}/>
     :too_small => <Why text={translate("The debt is too small for a whole day of payback.")}/>
-    :unknown_parlor if @is_host => <Why text={translate("Your partner can't run your kind of parlor.")}/>
+    :unknown_parlor if @is_host => <Why
+      text={translate("Your partner can't run your kind of parlor.")}
+    />
     :unknown_parlor => <Why text={translate("Your partner's parlor isn't one that you can run.")}/>
     :no_dates if @is_host => <Why
       text={translate(
@@ -135,8 +137,12 @@ view OtherDatesScreen(id: Text) at "/exchanges/{id}/dates" in Shell {
   live begun = @exchange.terms.begun_at(@today)
   live only_host = @exchange.terms.plan.as_payback()?.host
   live hosts = Side.all.filter(host => @only_host != host.other())
-  live keeps_length =
-    if @exchange.terms.plan.is_cut { @exchange.terms.host_to_come(@today) } else { @only_host }
+  live keeps_length = if @exchange.terms.plan.is_cut {
+    @exchange.terms.host_to_come(@today)
+  } else {
+    @only_host
+  }
+
   live asked = @exchange.terms.request?.plan
   live requested = if @exchange.obstacle is none and @asked?.is_cut == false {
     @asked

@@ -9,16 +9,16 @@ import ./debt_views
 import ./plan_views { Balance, Visits }
 import ./words
 
-table Say                       | text: Literal? {
-  proposes(name: Text)          | `{name} proposes these dates`
-  proposes_payback(name: Text) | `{name} proposes this payback`
-  asks_to_move(name: Text)      | `{name} asks to change the dates`
-  asks_to_call_off(name: Text)  | `{name} asks to call this exchange off`
-  asks_to_cut_short(name: Text) | `{name} asks to cut a visit short`
-  asks_to_drop(name: Text)      | `{name} asks to drop a visit`
-  asks_to_record(name: Text) | `{name} asks to record missed milkings`
+table Say                                         | text: Literal? {
+  proposes(name: Text)                            | `{name} proposes these dates`
+  proposes_payback(name: Text)                    | `{name} proposes this payback`
+  asks_to_move(name: Text)                        | `{name} asks to change the dates`
+  asks_to_call_off(name: Text)                    | `{name} asks to call this exchange off`
+  asks_to_cut_short(name: Text)                   | `{name} asks to cut a visit short`
+  asks_to_drop(name: Text)                        | `{name} asks to drop a visit`
+  asks_to_record(name: Text)                      | `{name} asks to record missed milkings`
   recount(dates: Text, asked: Int, recorded: Int) | `Missed milkings for {dates}: {asked}, in place of {recorded}.`
-  waiting_for(name: Text)       | `Waiting for {name} to answer.`
+  waiting_for(name: Text)                         | `Waiting for {name} to answer.`
 }
 
 Say is translated
@@ -30,7 +30,11 @@ pub fn headline(exchange: OwnExchange, request: Request) -> Text {
   } else if exchange.terms.status is :proposed {
     if is_own { translate("You've proposed these dates") } else { say(:proposes(name)) }
   } else if request.missed is not none {
-    if is_own { translate("You've asked to record missed milkings") } else { say(:asks_to_record(name)) }
+    if is_own {
+      translate("You've asked to record missed milkings")
+    } else {
+      say(:asks_to_record(name))
+    }
   } else if request.plan is none {
     if is_own {
       translate("You've asked to call this exchange off")
@@ -52,7 +56,8 @@ pub fn headline(exchange: OwnExchange, request: Request) -> Text {
 pub view RequestCard(exchange: OwnExchange, request: Request, owed: Int, today: Day) {
   live partner = exchange.partner.farmer
   live agreed = exchange.terms.agreed_plan()
-  live missed = request.missed.map(count => exchange.terms.missed_after(count)) else exchange.terms.missed
+  live missed =
+    request.missed.map(count => exchange.terms.missed_after(count)) else exchange.terms.missed
   live leaves = exchange.terms.owed_after(request.plan, exchange.side, owed, missed: @missed)
 
   <div class="card stack request" class.attention={request.by != exchange.side}>
@@ -62,8 +67,20 @@ pub view RequestCard(exchange: OwnExchange, request: Request, owed: Int, today: 
       <p class="recount">{say(:recount(words.period(visit.period), count.milkings, recorded))}</p>
     }
     if request.plan is some(plan) {
-      <Visits plan={plan} missed={@missed} side={exchange.side} partner={@partner} replaces={@agreed}/>
-      <Balance plan={plan} missed={@missed} side={exchange.side} partner={@partner} leaves={@leaves}/>
+      <Visits
+        plan={plan}
+        missed={@missed}
+        side={exchange.side}
+        partner={@partner}
+        replaces={@agreed}
+      />
+      <Balance
+        plan={plan}
+        missed={@missed}
+        side={exchange.side}
+        partner={@partner}
+        leaves={@leaves}
+      />
     } else if @leaves is some(left) {
       <p><b>{debt_views.describe_left(left, @partner)}</b></p>
     }
@@ -73,7 +90,9 @@ pub view RequestCard(exchange: OwnExchange, request: Request, owed: Int, today: 
       </p>
     }
     if request.missed is not none {
-      <p class="muted">{translate("This counts only if you both accept it, and changes no dates.")}</p>
+      <p class="muted">
+        {translate("This counts only if you both accept it, and changes no dates.")}
+      </p>
     } else if @agreed is not none {
       <p class="muted">{translate("The agreed dates stand unless you both accept this.")}</p>
     }
@@ -112,7 +131,9 @@ view Answers(exchange: OwnExchange, today: Day) {
         {translate("Withdraw")}
       </button>
     }
-    if exchange.terms.has_visit_to_move(today) and not exchange.is_partner_disabled and not exchange.terms.asks_about_missed() {
+    if exchange.terms.has_visit_to_move(today)
+        and not exchange.is_partner_disabled
+        and not exchange.terms.asks_about_missed() {
       <a class="button" href="/exchanges/{exchange.id}/dates">{translate("Suggest other dates")}</a>
     }
   </div>

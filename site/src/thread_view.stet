@@ -6,12 +6,12 @@ import ../../src/threads { Event, ShownEntry }
 import ./plan_views { hosts_in_order }
 import ./words
 
-table Say                              | text: Literal? {
-  proposed(first: Text, second: Text)  | `Dates proposed: {first} and {second}`
-  proposed_payback(dates: Text) | `Payback proposed: {dates}`
+table Say                                  | text: Literal? {
+  proposed(first: Text, second: Text)      | `Dates proposed: {first} and {second}`
+  proposed_payback(dates: Text)            | `Payback proposed: {dates}`
   asked_to_record(count: Int, dates: Text) | `Asked to record {count, plural, one {# missed milking} other {# missed milkings}} for {dates}`
-  kept_both(first: Text, second: Text) | `Resulting dates: {first} and {second}`
-  kept_one(dates: Text)                | `Resulting dates: {dates}`
+  kept_both(first: Text, second: Text)     | `Resulting dates: {first} and {second}`
+  kept_one(dates: Text)                    | `Resulting dates: {dates}`
 }
 
 Say is translated

@@ -12,8 +12,8 @@ table Say                           | text: Literal? {
   days(count: Int)                  | `{count, plural, one {# day} other {# days}}`
   goats(count: Int)                 | `{count, plural, one {# goat} other {# goats}}`
   milkings(count: Int)              | `{count, plural, one {# milking} other {# milkings}}`
-  missed(count: Int) | `{count, plural, one {# milking missed} other {# milkings missed}}`
-  in_paybacks(count: Int) | `Paybacks: {count} of these`
+  missed(count: Int)                | `{count, plural, one {# milking missed} other {# milkings missed}}`
+  in_paybacks(count: Int)           | `Paybacks: {count} of these`
   weekdays(first: Text, last: Text) | `{first} to {last}`
 }
 
