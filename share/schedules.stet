@@ -60,6 +60,10 @@ pub fn Schedule.milkings_at(self, host: Side) -> Int { @at(host)?.milkings() els
 pub data Missed { at_proposer: Size = 0, at_partner: Size = 0 }
 
 pub fn Missed.at(self, host: Side) -> Size {
+  // The rules and the code both call this, so only this claim would notice a mistake in it.
+  claim (host, result) == (Side.proposer, @at_proposer)
+    or (host, result) == (Side.partner, @at_partner)
+
   if host is :proposer { @at_proposer } else { @at_partner }
 }
 

@@ -78,8 +78,15 @@ pub fn is_partner_disabled(db: State, found: Exchange, side: Side) -> Bool {
 
 // Otherwise an adviser could give themselves the right to act alone.
 pub fn check_may_disable(db: State, staff_id: Str, farmer_id: Str, today: Day) {
-  is_partner = db.exchanges_of(staff_id).any(((_, shared)) => {
-    shared.side_of(farmer_id) is not none and shared.terms.agreed_plan()?.is_over(today) == false
+  claim fails == any id: Text {
+    db.exchanges.row(id) is some(shared)
+      and shared.side_of(staff_id) is not none
+      and shared.side_of(farmer_id) is not none
+      and shared.terms.agreed_plan()?.is_over(today) == false
+  }
+
+  is_partner = db.exchanges_of(farmer_id).any(((_, shared)) => {
+    shared.side_of(staff_id) is not none and shared.terms.agreed_plan()?.is_over(today) == false
   })
 
   if is_partner {

@@ -5,9 +5,12 @@ import ../share/plans { Payback, Side, Visit }
 import ../share/schedules { Cut, Schedule }
 import ../share/terms { MissedCount, Terms }
 import ./cover { Obstacle }
-import ./fair_dates { can_visit, is_fair, is_fair_cut, takes_no_booked_day }
-import ./guarantees { dry_periods_are_apart }
+import ./fair_dates {
+  can_visit, is_fair, is_fair_count, is_fair_cut, is_fair_payback, takes_no_booked_day,
+}
+import ./guarantees { dry_periods_are_apart, every_visit_is_sound, farmers_take_turns, takes_turns }
 import ./state { Exchange, State }
+import ./true_debts { is_within_debt }
 
 // Returns why the exchange can't have this plan, worded for the farmer on the `reader`'s side. With
 // no plan, it's about calling the exchange off.
@@ -27,6 +30,21 @@ pub fn refusal(
       == is_fair(db, exchange.proposer_id, exchange.partner_id, dates, today, some(id))
   }
 
+  claim if dry_periods_are_apart(db)
+      and exchange.terms.status == :proposed
+      and exchange.terms.plan.is_payback
+      and wanted?.is_cut == false
+      and wanted?.as_payback() is some(payback) {
+    (result is none) == is_fair_payback(
+      db,
+      exchange.farmer(payback.host.other()),
+      exchange.farmer(payback.host),
+      payback.visit,
+      today,
+      some(id),
+    )
+  }
+
   claim if exchange.terms.cut_to(wanted) is not none {
     (result is none) == is_fair_cut(exchange.terms, wanted, today)
   }
@@ -34,6 +52,14 @@ pub fn refusal(
   claim if result is none and wanted is some(dates) {
     takes_no_booked_day(db, id, exchange, dates, :proposer)
       and takes_no_booked_day(db, id, exchange, dates, :partner)
+  }
+
+  claim if result is none
+      and wanted is some(dates)
+      and db.exchanges.row(id) == exchange
+      and every_visit_is_sound(db, today)
+      and farmers_take_turns(db) {
+    takes_turns(dates)
   }
 
   plan = wanted else {
@@ -85,8 +111,8 @@ fn cut_refusal(agreed: Schedule, cut: Cut, today: Day) -> CallError? {
   }
 }
 
-// A payback needn't balance, and nor does a schedule that says it's cut, so their lengths have to be
-// the agreed ones.
+// A payback needn't balance, and nor does a schedule that says it's cut, so their lengths have to
+// be the agreed ones.
 fn length_refusal(agreed: Schedule?, wanted: Schedule) -> CallError? {
   if agreed is some(kept) and (kept.is_cut or kept.is_payback) {
     if wanted.is_cut == kept.is_cut
@@ -95,7 +121,10 @@ fn length_refusal(agreed: Schedule?, wanted: Schedule) -> CallError? {
       return none
     }
 
-    if kept.is_payback { return calls.invalid("A payback that's moved has to keep its length.") }
+    if kept.is_payback {
+      return calls.invalid("A payback that's moved has to keep its length.")
+    }
+
     return calls.invalid("Days have been given up, so a visit that's moved has to keep its length.")
   }
 
@@ -103,14 +132,31 @@ fn length_refusal(agreed: Schedule?, wanted: Schedule) -> CallError? {
 }
 
 fn debt_refusal(db: State, exchange: Exchange, payback: Payback, today: Day) -> CallError? {
+  claim (result is none) == is_within_debt(
+    db,
+    exchange.farmer(payback.host.other()),
+    exchange.farmer(payback.host),
+    payback.visit,
+    today,
+  )
+
   Payback { host, visit } = payback
   owed = db.owed_to(exchange.farmer(host), by: exchange.farmer(host.other()), today)
   most_days = plans.payback_days(owed, visit.milkings_per_day)
   if visit.period.days() <= most_days { return none }
 
-  if owed == 0 { return calls.invalid("Neither of you owes the other any milkings.") }
-  if owed < 0 { return calls.invalid("Only the farmer who owes milkings can pay them back.") }
-  if most_days == 0 { return calls.invalid("The debt is too small for a whole day of payback.") }
+  if owed == 0 {
+    return calls.invalid("Neither of you owes the other any milkings.")
+  }
+
+  if owed < 0 {
+    return calls.invalid("Only the farmer who owes milkings can pay them back.")
+  }
+
+  if most_days == 0 {
+    return calls.invalid("The debt is too small for a whole day of payback.")
+  }
+
   calls.invalid("That payback is longer than the debt now allows.")
 }
 
@@ -160,6 +206,8 @@ fn visit_refusal(
 
 // Returns why this count can't be recorded. Nothing about either farm matters.
 pub fn missed_refusal(terms: Terms, count: MissedCount, today: Day) -> CallError? {
+  claim (result is none) == is_fair_count(terms, count, today)
+
   visit = terms.agreed_visit(count.host) else return calls.invalid("That visit isn't agreed.")
   if not visit.is_over(today) {
     return calls.invalid("Missed milkings can only be recorded once the visit has ended.")

@@ -2,30 +2,34 @@
 import server/backend { Now, User }
 import ../share/openings { Opening }
 import ../share/periods { Day }
-import ../share/plans
+import ../share/plans { Visit }
 import ./access
 import ./calendar
 import ./cover
+import ./fair_dates { is_fair_payback }
+import ./guarantees { dry_periods_are_apart }
 import ./farms { FarmCard }
 import ./matching
 import ./state { State }
+import ./true_debts { difference, truly_owed }
 
 // `owed` is what the partner owes the reader, and is negative if the reader owes them.
 pub data Debt { partner: FarmCard, owed: Int }
 
 // The caller's debts that aren't zero, whichever way they go.
 export query mine(user: User, db: State, now: Now) -> List<Debt> {
-  today = calendar.today(now)
-  var partner_ids = List<Text>()
-  for (_, exchange) in db.exchanges_of(user.id) {
-    side = exchange.side_of(user.id) else panic("it's one of theirs")
-    partner_id = exchange.farmer(side.other())
-    if exchange.terms.counts_toward_debt(today) and not partner_ids.has(partner_id) {
-      partner_ids.push(partner_id)
+  claim succeeds and every it in result {
+    it.owed != 0 and it.owed == truly_owed(db, user.id, it.partner.id, calendar.today(now))
+  }
+
+  claim succeeds and every id: Text {
+    if truly_owed(db, user.id, id, calendar.today(now)) != 0 {
+      any it in result { it.partner.id == id }
     }
   }
 
-  partner_ids.filter_map(id => {
+  today = calendar.today(now)
+  partners_to_count(db, user.id, today).filter_map(id => {
     owed = db.owed_to(user.id, by: id, today)
     if owed == 0 { return none }
     partner = db.farms.get(id) else panic("a farm is never removed")
@@ -33,14 +37,61 @@ export query mine(user: User, db: State, now: Now) -> List<Debt> {
   })
 }
 
+// Each farmer with whom this one has an exchange that counts, once.
+fn partners_to_count(db: State, farmer_id: Str, today: Day) -> List<Text> {
+  claim every key: Text {
+    every id: Text {
+      if db.exchanges.row(key) is some(exchange)
+          and difference(exchange, farmer_id, id, today) != 0 {
+        result.has(id)
+      }
+    }
+  }
+
+  var ids = List<Text>()
+  own = db.exchanges_of(farmer_id)
+  for done, (_, exchange) in own {
+    invariant every it in own[..done] {
+      every id: Text { difference(it.1, farmer_id, id, today) == 0 or ids.has(id) }
+    }
+
+    side = exchange.side_of(farmer_id) else panic("it's one of theirs")
+    partner_id = exchange.farmer(side.other())
+    if exchange.terms.counts_toward_debt(today) and not ids.has(partner_id) { ids.push(partner_id) }
+  }
+
+  ids
+}
+
 pub type Room = open(Opening) | nothing_owed | not_approved | too_small | unknown_parlor | no_dates
+
+pub spec fn Room.offers(self, visit: Visit, owed: Int) -> Bool {
+  self is :open(opening)
+    and opening.offers(visit)
+    and visit.period.days() <= plans.payback_days(owed, opening.milkings_per_day)
+}
 
 pub data PaybackOffer { debt: Debt, room: Room, open_proposal: Text? }
 
 export query payback_offer(user: User, db: State, now: Now, partner_id: Text) -> PaybackOffer {
+  claim if succeeds {
+    result.debt.owed == truly_owed(db, user.id, partner_id, calendar.today(now))
+  }
+
+  // The days that it offers are exactly the fair ones, and are at the farm that's owed.
+  claim if succeeds and dry_periods_are_apart(db) {
+    every visit: Visit {
+      is_fair_payback(db, partner_id, user.id, visit, calendar.today(now), none)
+          == result.room.offers(visit, result.debt.owed)
+        and is_fair_payback(db, user.id, partner_id, visit, calendar.today(now), none)
+          == result.room.offers(visit, -result.debt.owed)
+    }
+  }
+
   today = calendar.today(now)
   partner = access.partner_farm(db, user.id, partner_id)
   owed = db.owed_to(user.id, by: partner_id, today)
+  proof true_debts.both_see_the_same(db, user.id, partner_id, today)
   PaybackOffer {
     debt: Debt { partner: farms.card(db, partner_id, partner, today), owed },
     room: if owed > 0 {
@@ -53,6 +104,14 @@ export query payback_offer(user: User, db: State, now: Now, partner_id: Text) ->
 }
 
 fn room_to_pay(db: State, host_id: Str, helper_id: Str, owed: Int, today: Day) -> Room {
+  proved require host_id != helper_id and owed == truly_owed(db, host_id, helper_id, today) >= 0
+
+  claim if dry_periods_are_apart(db) {
+    every visit: Visit {
+      result.offers(visit, owed) == is_fair_payback(db, helper_id, host_id, visit, today, none)
+    }
+  }
+
   if owed == 0 { return :nothing_owed }
   (some(host), some(helper)) =
     (db.approved_farm(host_id), db.approved_farm(helper_id)) else return :not_approved

@@ -106,7 +106,10 @@ pub fn stays_in_balance(before: Exchange?, after: Exchange?, today: Day) -> Bool
   was = before?.terms.agreed_plan() else return not plan.is_cut
   keeps_lengths = plan.days_at(:proposer) == was.days_at(:proposer)
     and plan.days_at(:partner) == was.days_at(:partner)
-  if not plan.is_cut { return not was.is_cut and (keeps_lengths or not plan.is_payback) }
+  if not plan.is_cut {
+    return not was.is_cut and (keeps_lengths or not plan.is_payback)
+  }
+
   (was.has_begun(today) and only_gives_up_days(was, plan)) or (was.is_cut and keeps_lengths)
 }
 

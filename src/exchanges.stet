@@ -10,7 +10,9 @@ import ./access
 import ./allowance
 import ./booking
 import ./calendar
-import ./fair_dates { are_negotiating, is_fair, is_fair_cut, takes_no_booked_day }
+import ./fair_dates {
+  are_negotiating, is_fair, is_fair_count, is_fair_cut, is_fair_payback, takes_no_booked_day,
+}
 import ./farms { FarmCard }
 import ./guarantees { dry_periods_are_apart, nobody_is_booked_twice, sent_on }
 import ./state { Event, Exchange, State }
@@ -76,6 +78,15 @@ export mutation propose_payback(
   partner_id: Text,
   payback: Payback,
 ) -> Text {
+  spec host_id = if payback.host is :proposer { (old tx).user_id } else { partner_id }
+  spec helper_id = if payback.host is :proposer { partner_id } else { (old tx).user_id }
+  claim if dry_periods_are_apart(old db) {
+    succeeds
+      == (is_fair_payback(old db, helper_id, host_id, payback.visit, calendar.today(tx.now), none)
+        and not are_negotiating(old db, tx.user_id, partner_id)
+        and sent_on(old db, tx.user_id, calendar.today(tx.now)) < 100)
+  }
+
   make_proposal(edit db, edit tx, partner_id, schedules.of_payback(payback))
 }
 
@@ -137,6 +148,16 @@ export mutation ask_to_record(
   seen: Seen<Terms>,
   count: MissedCount,
 ) {
+  claim if (old db).exchanges.row(id) is some(was)
+      and was.terms == seen.value
+      and was.side_of(tx.user_id) is some(by)
+      and sent_on(old db, tx.user_id, calendar.today(tx.now)) < 100 {
+    succeeds == is_fair_count(was.terms, count, calendar.today(tx.now))
+      and if succeeds {
+        db.exchanges.row(id)?.terms.request == Request { by, plan: was.terms.plan, missed: count }
+      }
+  }
+
   (exchange, side) = access.exchange(db, tx.user_id, id)
   seen.check_unchanged(exchange.terms)
   check_count(tx, exchange.terms, count)
@@ -161,6 +182,38 @@ export mutation accept(edit db: State, edit tx: Tx, id: Text, seen: Seen<Terms>)
       and tx.user_id == was.farmer(request.by.other())
       and is_fair(old db, was.proposer_id, was.partner_id, dates, calendar.today(tx.now), none) {
     succeeds and db.exchanges.row(id)?.terms.agreed_plan() == request.plan
+  }
+
+  // So can a payback, while the debt allows it.
+  claim if dry_periods_are_apart(old db)
+      and (old db).exchanges.row(id) is some(was)
+      and was.terms == seen.value
+      and was.terms.status == :proposed
+      and was.terms.plan.is_payback
+      and was.terms.request is some(request)
+      and request.missed is none
+      and request.plan?.is_cut == false
+      and request.plan?.as_payback() is some(payback)
+      and tx.user_id == was.farmer(request.by.other())
+      and is_fair_payback(
+        old db,
+        was.farmer(payback.host.other()),
+        was.farmer(payback.host),
+        payback.visit,
+        calendar.today(tx.now),
+        none,
+      ) {
+    succeeds and db.exchanges.row(id)?.terms.agreed_plan() == request.plan
+  }
+
+  // So can a count of missed milkings, even once the exchange is over.
+  claim if (old db).exchanges.row(id) is some(was)
+      and was.terms == seen.value
+      and was.terms.request is some(request)
+      and request.missed is some(count)
+      and tx.user_id == was.farmer(request.by.other())
+      and is_fair_count(was.terms, count, calendar.today(tx.now)) {
+    succeeds and db.exchanges.row(id)?.terms.missed.at(count.host) == count.milkings
   }
 
   // So can a cut, for as long as it stays fair.

@@ -3,10 +3,11 @@
 import ../share/periods { Period }
 import ../share/plans { Plan, Side, Visit }
 import ../share/schedules { Cut, Schedule }
-import ../share/terms { Terms }
+import ../share/terms { MissedCount, Terms }
 import ./cover
 import ./guarantees { has_a_day_in, takes_part }
 import ./state { Exchange, State }
+import ./true_debts { is_within_debt }
 
 // `replacing` is the exchange, if any, whose own days don't count as taken.
 pub spec fn is_fair(
@@ -19,6 +20,18 @@ pub spec fn is_fair(
 ) -> Bool {
   can_visit(db, partner_id, proposer_id, plan.at_proposer, today, replacing)
     and can_visit(db, proposer_id, partner_id, plan.at_partner, today, replacing)
+}
+
+pub spec fn is_fair_payback(
+  db: State,
+  helper_id: Str,
+  host_id: Str,
+  visit: Visit,
+  today: Int,
+  replacing: Text?,
+) -> Bool {
+  can_visit(db, helper_id, host_id, visit, today, replacing)
+    and is_within_debt(db, helper_id, host_id, visit, today)
 }
 
 // Whether these are two farms, and both are approved.
@@ -89,4 +102,12 @@ pub spec fn is_fair_cut(terms: Terms, wanted: Schedule?, today: Int) -> Bool {
         and begun.period.first <= today < dropped.period.first
     }
   }
+}
+
+// Whether this is a new number of missed milkings, for an agreed visit that has ended and had them.
+pub spec fn is_fair_count(terms: Terms, count: MissedCount, today: Int) -> Bool {
+  terms.agreed_visit(count.host) is some(visit)
+    and visit.period.last < today
+    and count.milkings <= visit.milkings()
+    and count.milkings != terms.missed.at(count.host)
 }

@@ -5,6 +5,7 @@ import ../share/plans { Side, Visit }
 import ../share/schedules { Schedule }
 import ./cover
 import ./state { Exchange, State }
+import ./true_debts { is_within_debt }
 
 // On each day of every agreed visit that hasn't ended, the helper's herd is dry, and there's a herd
 // to milk in a parlor that they can run.
@@ -80,13 +81,56 @@ pub spec fn nobody_is_overruled(before: State, after: State, user_id: Str) -> Bo
   }
 }
 
+// Whoever comes to be due at a farm for a payback owed its farmer that much, counting every payback
+// that they had agreed before. From then on it never grows, or turns round.
+pub spec fn nobody_pays_twice(before: State, after: State, today: Int) -> Bool {
+  every id: Text {
+    every host: Side {
+      if after.exchanges.row(id) is some(exchange)
+          and exchange.terms.plan.is_payback
+          and exchange.terms.agreed_visit(host) is some(visit) {
+        if before.exchanges.row(id)?.terms.agreed_plan() is some(was) {
+          was.is_payback and visit.period.days() <= was.days_at(host)
+        } else {
+          is_within_debt(before, exchange.farmer(host.other()), exchange.farmer(host), visit, today)
+        }
+      }
+    }
+  }
+}
+
+// A farmer only loses the credit for a milking, or gets it back, if one of the two asked and the
+// other accepted, after the visit. The exchange keeps its dates and its status.
+pub spec fn nobody_is_docked_alone(before: State, after: State, user_id: Str, today: Int) -> Bool {
+  every id: Text {
+    every host: Side {
+      if after.exchanges.row(id)?.terms is some(terms)
+          and terms.missed.at(host) != (before.exchanges.row(id)?.terms.missed.at(host) else 0) {
+        before.exchanges.row(id) is some(was)
+          and was.terms.request is some(request)
+          and was.farmer(request.by.other()) == user_id
+          and request.missed?.host == host
+          and request.missed?.milkings == terms.missed.at(host)
+          and terms.status == was.terms.status
+          and terms.plan == was.terms.plan
+          and terms.plan.at(host)?.is_over(today) == true
+          and terms.counted_at(host) >= 0
+      }
+    }
+  }
+}
+
 // The two visits of one agreed exchange never share a day, even once they're over.
 pub spec fn farmers_take_turns(db: State) -> Bool {
   every id: Text {
     if db.exchanges.row(id)?.terms is some(terms) and terms.status == :agreed {
-      not share_a_day(terms.plan.at_proposer?.period, terms.plan.at_partner?.period)
+      takes_turns(terms.plan)
     }
   }
+}
+
+pub spec fn takes_turns(plan: Schedule) -> Bool {
+  not share_a_day(plan.at_proposer?.period, plan.at_partner?.period)
 }
 
 // Nor do the visits of two agreed exchanges that have a farmer in common.

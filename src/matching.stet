@@ -8,7 +8,7 @@ import ./access
 import ./booking
 import ./calendar
 import ./cover
-import ./fair_dates { are_approved, has_no_visit, is_fair }
+import ./fair_dates { are_approved, can_visit, has_no_visit, is_fair }
 import ./farms { FarmCard }
 import ./guarantees { dry_periods_are_apart }
 import ./state { Exchange, State }
@@ -165,10 +165,14 @@ fn if_begun(agreed: Visit?, today: Day) -> Opening? {
 // Whether nothing but dates could stand in the way.
 spec fn could_trade(db: State, one_id: Str, other_id: Str) -> Bool {
   are_approved(db, one_id, other_id)
-    and db.farms.row(one_id) is some(one)
-    and db.farms.row(other_id) is some(other)
-    and one.profile.can_run.has(other.profile.parlor)
-    and other.profile.can_run.has(one.profile.parlor)
+    and can_run(db, one_id, other_id)
+    and can_run(db, other_id, one_id)
+}
+
+spec fn can_run(db: State, helper_id: Str, host_id: Str) -> Bool {
+  db.farms.row(helper_id) is some(helper)
+    and db.farms.row(host_id) is some(host)
+    and helper.profile.can_run.has(host.profile.parlor)
 }
 
 pub fn openings_between(
@@ -184,6 +188,14 @@ pub fn openings_between(
   claim if dry_periods_are_apart(db) and could_trade(db, proposer_id, partner_id) {
     every plan: Plan {
       result.offer(plan) == is_fair(db, proposer_id, partner_id, plan, today, apart_from)
+    }
+  }
+
+  // A payback needs just one of the two.
+  claim if dry_periods_are_apart(db) and can_run(db, partner_id, proposer_id) {
+    every visit: Visit {
+      result.at_proposer.offers(visit)
+        == can_visit(db, partner_id, proposer_id, visit, today, apart_from)
     }
   }
 

@@ -17,10 +17,12 @@ import ./fair_dates { are_negotiating }
 import ./farm_rules
 import ./guarantees {
   dry_periods_are_apart, every_visit_is_sound, farmers_take_turns, helpers_know_where_to_go,
-  nobody_is_booked_twice, nobody_is_flooded, nobody_is_overruled, past_is_kept,
+  nobody_is_booked_twice, nobody_is_flooded, nobody_is_overruled, nobody_is_docked_alone,
+  nobody_pays_twice, past_is_kept,
 }
 import ./roles { Role }
 import ./thread_rules
+import ./true_debts { difference, truly_owed }
 
 // A form shows the message that follows each `where`.
 pub type UserName = Text
@@ -55,6 +57,8 @@ pub fn Exchange.side_of(self, user_id: Str) -> Side? {
 
 // What this exchange adds to one farmer's debt to another, which is nothing unless it's theirs.
 pub fn Exchange.owed_to(self, farmer_id: Str, by: Str, today: Day) -> Int {
+  claim result == difference(self, farmer_id, by, today)
+
   side = @side_of(farmer_id) else return 0
   if @farmer(side.other()) == by { @terms.owed_to(side, today) } else { 0 }
 }
@@ -142,7 +146,15 @@ pub fn State.open_proposal(self, farmer_id: Str, other_id: Str) -> Text? {
 // How many milkings a farmer is owed by another. It's negative if they're the one who owes. A debt
 // is never saved, since it changes as days pass.
 pub fn State.owed_to(self, farmer_id: Str, by: Str, today: Day) -> Int {
-  @exchanges_of(farmer_id).sum(((_, exchange)) => exchange.owed_to(farmer_id, by, today))
+  claim result == truly_owed(self, farmer_id, by, today)
+
+  own = @exchanges_of(farmer_id)
+  proof true_debts.adds_up_alike(
+    own,
+    @exchanges.entries(),
+    row => difference(row.1, farmer_id, by, today),
+  )
+  own.sum(((_, exchange)) => exchange.owed_to(farmer_id, by, today))
 }
 
 pub const database = saved_state.Database<State>.new()
@@ -313,6 +325,8 @@ pub State is saved_state.Stored {
       proved require if every_visit_is_sound(before, today) { every_visit_is_sound(after, today) }
       proved require past_is_kept(before, after, today)
       proved require nobody_is_overruled(before, after, tx.user_id)
+      proved require nobody_pays_twice(before, after, today)
+      proved require nobody_is_docked_alone(before, after, tx.user_id, today)
       proved require helpers_know_where_to_go(before, after, today)
       proved require if nobody_is_booked_twice(before) { nobody_is_booked_twice(after) }
       proved require if dry_periods_are_apart(before) { dry_periods_are_apart(after) }
