@@ -28,7 +28,7 @@ pub view MissedButtons(exchange: OwnExchange, owed: Int, today: Day) {
 view MissedButton(exchange: OwnExchange, host: Side, visit: Visit, owed: Int) {
   var is_open = false
 
-  <button class="ghost opener" on.click={@is_open = true}>
+  <button class="opener" on.click={@is_open = true}>
     {say(:record(words.period(visit.period)))}
   </button>
   if @is_open {

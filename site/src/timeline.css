@@ -19,4 +19,4 @@ i { position: absolute; inset-block: -.15rem; width: 2px; background: var(--fore
 .legend span::before { content: ""; width: .85rem; height: .85rem; border-radius: .25rem; background: var(--fill) }
 .in-milk { --fill: var(--milk) }
 .legend .payback { --fill: var(--muted-foreground) }
-.bar.payback, .legend .payback::before { background: repeating-linear-gradient(135deg, var(--fill) 0 3px, var(--card) 3px 5px) }
+.bar.payback, .legend .payback::before { background: repeating-linear-gradient(135deg, var(--fill) 0 3px, var(--on-fill, var(--card)) 3px 4.5px) }
