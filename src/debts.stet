@@ -10,7 +10,7 @@ import ./fair_dates { is_fair_payback }
 import ./guarantees { dry_periods_are_apart }
 import ./farms { FarmCard }
 import ./matching
-import ./state { State }
+import ./state { Exchange, State }
 import ./true_debts { difference, truly_owed }
 
 // `owed` is what the partner owes the reader, and is negative if the reader owes them.
@@ -29,35 +29,35 @@ export query mine(user: User, db: State, now: Now) -> List<Debt> {
   }
 
   today = calendar.today(now)
-  partners_to_count(db, user.id, today).filter_map(id => {
-    owed = db.owed_to(user.id, by: id, today)
+  counted = db.counted_exchanges(user.id, today)
+  partner_ids = partners_in(counted, user.id)
+  prove every id: Text {
+    partner_ids.has(id) or truly_owed(db, user.id, id, today) == 0
+  } by {
+    if not partner_ids.has(id) {
+      sum_bounds(counted, row => difference(row.1, user.id, id, today), 0, 0)
+    }
+  }
+
+  partner_ids.filter_map(id => {
+    owed = counted.sum(((_, exchange)) => exchange.owed_to(user.id, by: id, today))
     if owed == 0 { return none }
     partner = db.farms.get(id) else panic("a farm is never removed")
     some(Debt { partner: farms.card(db, id, partner, today), owed })
   })
 }
 
-// Each farmer with whom this one has an exchange that counts, once.
-fn partners_to_count(db: State, farmer_id: Str, today: Day) -> List<Text> {
-  claim every key: Text {
-    every id: Text {
-      if db.exchanges.row(key) is some(exchange)
-          and difference(exchange, farmer_id, id, today) != 0 {
-        result.has(id)
-      }
-    }
+// The other farmer in each of these exchanges, once.
+fn partners_in(own: [(Text, Exchange)], farmer_id: Str) -> List<Text> {
+  claim every it in own {
+    if it.1.side_of(farmer_id) is some(side) { result.has(it.1.farmer(side.other())) }
   }
 
   var ids = List<Text>()
-  own = db.exchanges_of(farmer_id)
-  for done, (_, exchange) in own {
-    invariant every it in own[..done] {
-      every id: Text { difference(it.1, farmer_id, id, today) == 0 or ids.has(id) }
-    }
-
+  for (_, exchange) in own {
     side = exchange.side_of(farmer_id) else panic("it's one of theirs")
-    partner_id = exchange.farmer(side.other())
-    if exchange.terms.counts_toward_debt(today) and not ids.has(partner_id) { ids.push(partner_id) }
+    id = exchange.farmer(side.other())
+    if not ids.has(id) { ids.push(id) }
   }
 
   ids

@@ -53,18 +53,6 @@ pub proof fn both_see_the_same(db: State, one_id: Str, other_id: Str, today: Int
   claim truly_owed(db, one_id, other_id, today) == -truly_owed(db, other_id, one_id, today)
 }
 
-pub proof fn comes_from_an_exchange(db: State, farmer_id: Str, by: Str, today: Int) {
-  about truly_owed(db, farmer_id, by, today)
-  claim truly_owed(db, farmer_id, by, today) == 0 or any key: Text {
-    db.exchanges.row(key) is some(exchange) and difference(exchange, farmer_id, by, today) != 0
-  }
-
-  rows = db.exchanges.entries()
-  if every row in rows { difference(row.1, farmer_id, by, today) == 0 } {
-    sum_bounds(rows, row => difference(row.1, farmer_id, by, today), 0, 0)
-  }
-}
-
 pub spec fn has_no_id_twice(rows: [(Text, Exchange)]) -> Bool {
   every i in 0..rows.size {
     every j in 0..i { rows[j].0 != rows[i].0 }
