@@ -45,9 +45,10 @@
 - A payback is an exchange with one visit, by the farmer who owes. Either can propose it, and the farms needn't be a match, so only the helper has to know the other's parlor. It lasts from one day up to the whole number of days closest to the debt, at the host's milkings per day, and the shorter on a tie. If that's zero days, there's none.
 - Until a payback is agreed, its length and direction are checked against the debt at each step, and other dates can change both. Once agreed, it stands whatever the debt becomes, and can be moved at the same length, called off before it begins, or cut short. Days that are given up are owed again. A payback never becomes an ordinary exchange, or the reverse.
 - A payback has no remainder. Its farmers see the debt that it would leave, and it's marked in the calendar, the totals and the adviser's list.
-- Once an agreed visit has ended, either farmer can ask to record how many of its milkings were missed, from zero to all. The number replaces the earlier one, which starts at zero, and has to differ from it. It needs no approved farm, and it's the only request that can be made or answered once the exchange is over.
+- Once an agreed visit has ended, either farmer can ask to record how many of its milkings were missed, from zero to all. The number replaces the earlier one, which starts at zero, and has to differ from it. It needs no approved farm, and it's the only request that can be made or answered once the exchange is over. A farmer can accept one that their partner made before being disabled.
 - Missed milkings are shown with their visit, and don't count in the remainder, the debt, the totals or the adviser's figures. They change no sizing, and no count of days.
 - A host may change their town or the size of their herd under an agreed visit.
+- If both an agreed visit and an open proposal stop a change of department, the farmer is told of the visit first.
 - A refused edit of a farm names only the ways out that are open. It suggests a move only if both farms are approved and the edit leaves room for the visit at its present length.
 - A visit counts as done once its last day has passed. An ordinary exchange adds to the debt only once it's over.
 - A farm that's sent back, or whose farmer is disabled, is no longer offered to others, and its agreed exchanges stand. Its partners are shown that it isn't approved, but not why. If the farmer is enabled again, the farm waits for approval.

@@ -2,7 +2,7 @@
 
 A relief exchange for French goat farmers. While one herd is dry, its farmer milks for another, who returns the favor when their own herd rests.
 
-Farmers describe their farm and its dry periods, and a cooperative adviser approves it. The app finds the pairs who can cover for each other. One picks vacation dates, the return visit is sized to match in milkings, and the other accepts or suggests other dates. If a herd kids early, they can agree to cut a visit short or drop one. Each exchange has a private thread, and agreeing to it unlocks the partner's phone number and milking instructions. The page is in French or English, to suit the browser. NOTES.md has the rules and the open questions.
+Farmers describe their farm and its dry periods, and a cooperative adviser approves it. The app finds the pairs who can cover for each other. One picks vacation dates, the return visit is sized to match in milkings, and the other accepts or suggests other dates. If a herd kids early, they can agree to cut a visit short or drop one, and afterward they can agree that some milkings were missed. What one then owes the other is a *debt*, which a one-way visit, a *payback*, can settle. Each exchange has a private thread, and agreeing to it unlocks the partner's phone number and milking instructions. The page is in French or English, to suit the browser. NOTES.md has the rules and the open questions.
 
 ## Starting it
 It's written in Stet, and its tests and `stet run --watch` need Node 22.15 or later.
@@ -19,47 +19,56 @@ The proofs trust Stet's store, take today's date as given, and say nothing of a 
 - On every day of an agreed visit that hasn't ended, the helper's herd is dry, the host's is in milk and is milked as often as was counted, and the helper can run the parlor. Editing a farm can't undo that, or put the host's in another department.
 - No farmer has two agreed visits that share a day, whether in one exchange or in two.
 - Agreed days appear, change or go only when one of the two farmers accepts what the other asked for, except that a farmer can give days up alone while the other's farm is closed. That a farm is closed just while its farmer is disabled is only tested.
+- A farm doesn't change department while it has an open proposal. Nobody closes the farm of a partner whose agreed exchange with them isn't over.
 - New dates need both farms to be approved.
 - No day up to and including today is ever added to a visit or taken from it. A visit that has begun can only be cut short.
-- An exchange balances until days are given up, which can only happen once a visit has begun. After that, neither visit grows, and one that's moved keeps its length.
-- An exchange that was declined, withdrawn, called off or completed never changes again.
+- An ordinary exchange's dates balance until days are given up, which can only happen once a visit has begun. After that, neither visit grows, and one that's moved keeps its length.
+- A payback is only agreed from the farmer who owes, for no more days than come closest to the debt at that moment, which counts every payback agreed before. It then never grows or changes direction, and keeps its length unless it's cut short. No exchange turns into a payback, or stops being one.
+- A count of missed milkings changes only when one of the two farmers accepts the number that the other asked for. It's for an agreed visit that has ended, is no more than that visit had, and changes no date or status.
+- An exchange that was declined, withdrawn or called off never changes again. In a completed one, only the missed milkings and a request about them can.
 - Only its farmer edits a farm or its handover notes. Only an adviser approves a farm, never their own, and it doesn't stay approved if its name, place, parlors or milkings per day change.
 - Two different dry periods of a farm never overlap or touch.
 - Nothing in a thread is ever edited or removed. Only the exchange's two farmers add to it, each in their own name and at the true time. Every change to an exchange adds an entry, but that it names the right step is only tested.
 - A farmer can take a step or write a message only a hundred times a day, not counting the steps that close a request.
 
-**Sizing.** The return visit is the closest whole number of days. The remainder is the true difference in milkings over the days that are kept. Until days are given up, it's less than one day of the return visit. A plan that's sent to the server is checked against that size at run time, on every call.
+**Sizing.** The return visit is the closest whole number of days. The remainder is the true difference in milkings over the days that are kept, less those that were missed. In an ordinary exchange, until days are given up or milkings are missed, it's less than one day of the return visit. A plan that's sent to the server is checked against that size at run time, on every call.
 
 **Giving up days.** A *cut* drops the visit that's still to come once the other has begun, or ends the one under way early, today at the soonest.
 - A cut never adds or moves a day. Dropping a visit leaves the other as it was. Ending one early gives a later one the closest whole number of days, unless that would lengthen it, and leaves an earlier one alone.
 - Either farmer can ask for a cut, within their daily hundred, whether or not the farms are approved. The other can accept it for as long as its dates allow, and it's agreed as they saw it.
 - Within the daily hundred, acting alone succeeds exactly when the partner's farm is closed, and it's a cut or calls off an exchange that hasn't begun.
 
+**Debts.** A farmer is sent each of their debts that isn't zero, and no others. Each is the true difference in milkings over the two farmers' completed exchanges and agreed paybacks, less those that were missed, so their partner is sent the same.
+- A payback is *fair* if the debt allows it, and its visit is fair as below. The days that are offered for one are exactly the fair ones.
+- Proposing one is refused exactly when it isn't fair, the two farms already have a proposal open, or its farmer has sent their hundred. While it stays fair, the other can accept it, and it's agreed as they saw it.
+- Within the daily hundred, a farmer can ask to record missed milkings exactly when the visit was agreed and has ended, and the number fits in it and is new. Their partner can accept that, even if the exchange is over or a farm isn't approved.
+
 **Finding pairs.** Dates are *fair* if they balance, both farms are approved, and each visit starts after today, suits both herds and the parlor, and clashes with nothing that either farmer has agreed.
 - A farmer whose farm is approved is sent every other approved farm, and no others. One is a match exactly when they have fair dates to propose to it. NOTES.md has the rare case in which only the other farmer has any.
 - The dates that a match offers are exactly the fair ones. Its suggested dates are fair, and its days off are the longest fair vacation that the reader can propose.
 - A proposal is refused exactly when its dates aren't fair, the two farms already have one open, or its farmer has already sent a hundred requests and messages that day. While its dates stay fair, the farmer who was asked can accept it, and it's agreed as they saw it.
-- As long as neither visit has begun, either farmer is offered exactly the fair dates for a move.
-- The free days that a match or a move offers are only worked out for two approved farms.
+- As long as neither visit of an ordinary exchange has begun, either farmer is offered exactly the fair dates for a move.
+- The free days that a match, a payback or a move offers are only worked out for two approved farms.
 
 These stop at what the server's functions and those in share/ return. That the page shows it is only tested.
 
 **Privacy.** Only four functions can open handover notes or a thread, and one of those is the rule that checks a new entry. Each does so only for the owner, an agreed partner or the exchange's two farmers. A farmer's notes make no difference to what the two queries for notes send anyone else, even in a refusal.
 
 ## What's only tested
-- That fair requests succeed, apart from making and accepting a proposal or a cut. That each refusal, and each farm that isn't a match, gives the right reason.
-- Moving one visit once the other has begun.
-- That the ways out which a refused edit suggests do work, and that a farm can change department once its visits have ended.
+- That fair requests succeed, apart from making and accepting a proposal, a payback, a cut or a count of missed milkings. That each refusal, and each farm that isn't a match, gives the right reason.
+- Moving one visit once the other has begun, and other dates for a payback.
+- The debt that a payback would leave, as it's shown beforehand. src/debt_model.tests also compares the debt with a plain model, over generated steps.
+- That the ways out which a refused edit suggests do work, and that a farm can change department once its visits have ended and its proposals are settled. That a partner can be disabled by someone else, or once the exchange is over.
 - Distances, and the order of the matches. The prefectures' positions are approximate, and only a few distances are tested.
 - Today's date in Paris, the other limits on dry periods, and that one which is over gets in nobody's way.
 - Who can see an exchange, or a farm outside the list of partners.
-- That no route gives away notes, messages, an email address or why a farm was sent back. Timing isn't tested.
+- That no route gives away notes, messages, another pair's debt, an email address or why a farm was sent back. Timing isn't tested.
 - Stale screens, people acting at once, lost replies, restarts and email.
-- Everything on the page. Whose visit is whose, the remainder and the totals are read back from both farmers' sides, in both languages. French scenes go from registering a farm to ending an exchange, but leave out signing in, most of accounts, handover notes and sending a farm back. test/french.sh fails if a sentence that's marked for translation has no French, but can't see one that isn't marked. No test can tell whether the French is good.
+- Everything on the page. Whose visit is whose, the remainder, the debt and the totals are read back from both farmers' sides, in both languages. French scenes go from registering a farm to ending an exchange, but leave out signing in, most of accounts, handover notes and sending a farm back. test/french.sh fails if a sentence that's marked for translation has no French, but can't see one that isn't marked. No test can tell whether the French is good.
 
 ## Finding your way
 - share/ has what the page and the server both use. Start with plans.stet, which sizes the return visit, and schedules.stet, which has an exchange's visits and how they're cut.
-- src/ is the server. state.stet has the data and its rules, guarantees.stet what must never happen, fair_dates.stet what has to be allowed, and access.stet who may see what.
+- src/ is the server. state.stet has the data and its rules, guarantees.stet what must never happen, fair_dates.stet what has to be allowed, true_debts.stet what a debt is, and access.stet who may see what.
 - site/ is the page, and site/catalogs/fr.json is its French. `stet build` lists any sentence that's missing there.
 
 The page uses Stet's look, data tables, dialogs, toasts, tabs, menus, tooltips, combobox and icons. MultiSelect is left out, since six kinds of parlor are easier to see as checkboxes. Matches are cards and not table rows, so that each has room for a timeline, and People is the starter's list. The timeline and the calendar are written by hand, since this copy of Stet has no chart or date picker.
