@@ -1,12 +1,12 @@
 # Notes
 
 ## Open questions
-- **May an adviser who has a farm work out other farmers' debts?** They're never shown one, but the adviser's list has each exchange's milkings, as it has to, and those add up to the debt.
+- **Should a search list a match who is free on those days, if the return visit wouldn't fit?** For now it doesn't, since "Propose dates" has to be ready to send (rule 14). The page says how many are left out for that reason, and suggests fewer days.
 
 ## Who may see and do what
 - **A visitor** can sign in, or join as a farmer. They see nothing else.
 - **A farmer** has one farm, which only they can edit. Once it's approved, they see the other approved farms, with their dry dates and the days that are still free for an exchange, and can propose one. They see only their own exchanges and debts, and can always see the other farm in each, but its free days only while both farms are approved.
-- **An adviser** sees every farm and the dates of every exchange, approves a farm or sends it back, and invites or disables farmers. They can't change an exchange. They may have a farm too.
+- **An adviser** sees every farm and the dates of every exchange, approves a farm or sends it back, and invites or disables farmers. They can't change an exchange. They may have a farm too, and still see each exchange's milkings, though debts could be added up from them.
 - **An admin** is an adviser who also gives out roles.
 
 ## Rules that always hold
@@ -28,12 +28,17 @@
 16. A payback is only ever agreed from the farmer who owes, for no more days than the debt then allows, so nothing is paid back twice.
 17. Recording missed milkings takes both farmers, and never changes a date or reopens an exchange.
 18. No adviser or admin disables a farmer with whom they have an agreed exchange that isn't over.
+19. Whoever is listed for a farmer's dates can milk for them on every one of those days.
+20. Searching reserves nothing, changes nothing, and tells nobody.
 
 ## Other rules
 - "Today" is the date in Paris. A visit is whole days, includes its first and last, starts tomorrow at the earliest, and has begun on its first day.
 - The proposer's vacation sets the size, even if the return visit comes first. If two lengths are equally close, the return visit takes the shorter, and it's never less than a day.
 - A herd is milked one to three times a day, and is taken to be in milk on any day outside its dry periods.
 - A dry period lasts at most a year, and ends between today and two years from now. A farm can have twelve that haven't ended, and those can't overlap or touch. One that has ended is hidden and stands in the way of nothing. Changing them needs no new approval.
+- A search of Partners takes a first and a last day, which can be the same. It keeps the matches to whom that vacation could be proposed, in their usual order, and counts them. A match with an open proposal is kept on the same terms, and leads to that proposal.
+- Until both days are filled in, nothing is searched and nothing is said. If the last is before the first, or else the first isn't after today, the page says so and lists every match. A farmer with no match isn't offered a search.
+- A search's dates are in the page's address, so they last through a reload and Back. The planner opens on them, with the return visit in the middle of the longest run of free days. If they're no longer possible, it shows them and says so, and never puts others in their place.
 - A proposal reserves no days, and is checked again when it's accepted. Two farms have one open proposal at a time.
 - An exchange has one open request at a time. Any new request replaces it, whoever made it, and acting alone ends it.
 - A farmer can send a hundred proposals, requests and messages a day, in all. Accepting, declining and withdrawing don't count, and are never held back. Acting alone does count.
@@ -52,5 +57,6 @@
 - A refused edit of a farm names only the ways out that are open. It suggests a move only if both farms are approved and the edit leaves room for the visit at its present length.
 - A visit counts as done once its last day has passed. An ordinary exchange adds to the debt only once it's over.
 - A farm that's sent back, or whose farmer is disabled, is no longer offered to others, and its agreed exchanges stand. Its partners are shown that it isn't approved, but not why. If the farmer is enabled again, the farm waits for approval.
+- On My year, "Waiting for your answer" comes before the first steps. Once a farmer has had an exchange, only the steps that are left are shown. Any proposal that they made or received counts as one, whatever became of it.
 - Farms are in metropolitan France. Distances are straight lines between the departments' prefectures, to the nearest 10 km.
 - A farmer gets an email, in French and English, when their farm is reviewed or their partner does something. They also get one when a partner in an agreed exchange that isn't over is disabled or sent back, and if there are several such exchanges, it leads to the oldest. An email has only a link. A message sends none if it follows its writer's own message or step by less than an hour.
