@@ -68,6 +68,17 @@ pub fn Openings.suggestion(self) -> Plan? {
   @centered_plan(min(7, @longest_vacation()))
 }
 
+// A plan for just these days off. It's none unless the partner can come on all of them, and there's
+// room to pay them back.
+pub fn Openings.plan_for(self, vacation: Period) -> Plan? {
+  claim if result is some(plan) { @offer(plan) and plan.at_proposer.period == vacation }
+  claim every plan: Plan {
+    if @offer(plan) and plan.at_proposer.period == vacation { result is not none }
+  }
+
+  if @at_proposer.has_room_for(vacation) { @with_return_visit(vacation) } else { none }
+}
+
 // Each visit goes in the middle of its window, where a herd that dries off late or kids early is
 // least likely to upset it.
 fn Openings.centered_plan(self, days: Int) -> Plan? {
@@ -76,7 +87,10 @@ fn Openings.centered_plan(self, days: Int) -> Plan? {
     if @offer(plan) and 1 <= days <= days_off(plan) { result is not none }
   }
 
-  period = try middle(try @at_proposer.longest(), days)
+  @with_return_visit(try middle(try @at_proposer.longest(), days))
+}
+
+fn Openings.with_return_visit(self, period: Period) -> Plan? {
   vacation = Visit { period, milkings_per_day: @at_proposer.milkings_per_day }
   per_day = @at_partner.milkings_per_day
   return_visit = try middle(try @at_partner.longest(), plans.return_days(vacation, per_day))

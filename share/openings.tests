@@ -38,3 +38,25 @@ test "the suggestion is a week, and each visit is in the middle of its longest w
   expect plan?.at_proposer.period == Period { first: 103, last: 109 }
   expect plan?.at_partner.period == Period { first: 3, last: 7 }
 }
+
+fn return_visit_for(free: Openings, first: periods.Day, last: periods.Day) -> Period? {
+  plan = try free.plan_for(Period { first, last })
+  expect plan.at_proposer.period == Period { first, last }
+  plan.at_partner.period
+}
+
+test "a chosen vacation has to fit in one window, which needn't be the longest" {
+  free = Openings { at_proposer: opening([6, 11], 2), at_partner: opening([3, 10], 3) }
+  expect return_visit_for(free, 1, 6) == Period { first: 104, last: 107 }
+  expect return_visit_for(free, 111, 111) == Period { first: 105, last: 105 }
+  for (first, last) in [(0, 3), (4, 7), (6, 101), (50, 50)] {
+    expect return_visit_for(free, first, last) is none
+  }
+}
+
+test "a chosen vacation has no plan unless it can be paid back in one window" {
+  free = Openings { at_proposer: opening([20], 2), at_partner: opening([2, 3], 3) }
+  expect return_visit_for(free, 1, 5) == Period { first: 101, last: 103 }
+  expect return_visit_for(free, 1, 6) is none
+  expect return_visit_for(Openings { ..free, at_partner: opening([], 3) }, 1, 1) is none
+}
