@@ -18,7 +18,8 @@ table Say               | text: Literal? {
 
 Say is translated
 
-// `begun` has the hosts whose visits can no longer be moved.
+// `begun` has the hosts whose visits can no longer be moved. `wanted` takes the place of the
+// vacation in `start`, and is shown even if it isn't possible.
 pub view Planner(
   start: Schedule,
   openings: Openings,
@@ -26,10 +27,13 @@ pub view Planner(
   partner: Str,
   begun: [Side] = [],
   missed: Missed = Missed {},
+  wanted: Period? = none,
   on.send: Plan,
 ) {
-  var first: Date? = start.at_proposer.map(it => Date.from_day_number(it.period.first))
-  var last: Date? = start.at_proposer.map(it => Date.from_day_number(it.period.last))
+  live first_choice = wanted else start.at_proposer?.period
+
+  var first: Date? = @first_choice.map(it => Date.from_day_number(it.first))
+  var last: Date? = @first_choice.map(it => Date.from_day_number(it.last))
   var return_from: Date? = start.at_partner.map(it => Date.from_day_number(it.period.first))
   var is_picking_last = false
 
@@ -273,7 +277,7 @@ view VisitPicker(
   </div>
 }
 
-fn period_of(first: Date?, last: Date?) -> Period? { periods.between_dates(try first, try last) }
+pub fn period_of(first: Date?, last: Date?) -> Period? { periods.between_dates(try first, try last) }
 
 fn sized_plan(openings: Openings, vacation: Period?, return_from: Date?) -> Plan? {
   visit = Visit { period: try vacation, milkings_per_day: openings.at_proposer.milkings_per_day }

@@ -2,6 +2,7 @@
 import calls
 import messages { translate }
 import router
+import time { Date }
 import ../../share/periods { Period }
 import ../../share/plans { Payback, Side }
 import ../../share/schedules { Schedule }
@@ -13,12 +14,14 @@ import ./debt_views { DebtNote, owed_by }
 import ./farm_views { FarmFacts }
 import ./layout { Shell }
 import ./partners_screen { distance, mismatch }
-import ./planner { PaybackPlanner, Planner, StartPlanner }
+import ./planner { PaybackPlanner, Planner, StartPlanner, period_of }
 
-view ProposalScreen(id: Text) at "/partners/{id}" in Shell {
+// `first` and `last` are the vacation that was searched for, if any.
+view ProposalScreen(id: Text, first: Date? = none, last: Date? = none) at "/partners/{id}" in Shell {
   live candidate = await Server.matching.candidate(id)
   live own_debts = await Server.debts.mine()
   live farm = @candidate.farm
+  live wanted = period_of(first, last)
 
   <title>{@farm.profile.name}</title>
   <hgroup>
@@ -29,9 +32,11 @@ view ProposalScreen(id: Text) at "/partners/{id}" in Shell {
   <DebtNote owed={owed_by(@own_debts, id)} partner={@farm} offers_payback={true}/>
   if @candidate.open_proposal is some(proposal) {
     <OpenProposal id={proposal}/>
-  } else if @candidate.fit is :good(openings) and openings.suggestion() is some(start) {
+  } else if @candidate.fit is :good(openings) and openings.suggestion() is some(suggested) {
+    found = if @wanted is some(vacation) { openings.plan_for(vacation) } else { none }
     <Planner
-      start={schedules.of(start)}
+      start={schedules.of(found else suggested)}
+      wanted={@wanted}
       openings={openings}
       side={:proposer}
       partner={@farm.farmer}
