@@ -1,9 +1,13 @@
 // Looking for a partner who can come on given days.
 import test_tabs { BrowserTab, css }
-import server/scenarios { TestClient }
+import server/scenarios { TestClient, wait }
 import ./exchanges
 import ./farms { own_farm }
-import ./fixtures { agreed, plan_of, schedule_of, summer_farmer, winter_farmer }
+import ./fixtures {
+  agreed, approved_farmer, plan_of, proposed, say_yes, schedule_of, summer_farmer, summer_profile,
+  winter_farmer,
+}
+import ./languages { Language }
 import ./main { play }
 
 with scenarios
@@ -47,5 +51,146 @@ test "the planner suggests a week if its address has no whole vacation" with tes
       tab = ann.open_tab(planner_address(bo, "2027-07-10", last))
       expect dates_in(tab) == ("2027-07-28", "2027-08-03")
     }
+  })
+}
+
+// Returns Ann, Bo and Di. Cy is dry from June 1 to July 12.
+fn four_farmers() -> (TestClient, TestClient, TestClient) {
+  _ = approved_farmer("cy", summer_profile("cy"), "06-01", "07-12")
+  (winter_farmer("ann"), summer_farmer("bo"), winter_farmer("di"))
+}
+
+fn search(tab: BrowserTab, first: Str, last: Str) {
+  tab.type("First day", "2027-{first}")
+  tab.type("Last day", "2027-{last}")
+}
+
+fn cards(tab: BrowserTab) -> List<Text> { tab.texts(css("article h3")) }
+fn days_on_cards(tab: BrowserTab) -> List<Text> { tab.texts(css("article strong")) }
+fn told(tab: BrowserTab) -> List<Text> { tab.texts(css("[role=search] [role=status] p")) }
+
+fn lists_everyone(tab: BrowserTab) -> Bool {
+  cards(tab) == ["Ferme bo", "Ferme cy"]
+    and days_on_cards(tab) == ["Up to 62 days off", "Up to 42 days off"]
+}
+
+test "a search keeps the matches who can come, and its vacation is ready to send" with test_tabs {
+  play(() => {
+    (ann, bo, _) = four_farmers()
+    tab = ann.open_tab("/partners")
+    expect lists_everyone(tab) and told(tab).is_empty()
+    search(tab, "07-10", "07-16")
+    expect cards(tab) == ["Ferme bo"] and told(tab) == ["1 of 2 matches"]
+    expect days_on_cards(tab) == ["Jul 10 – Jul 16, 2027"]
+
+    tab.click("Propose dates")
+    expect dates_in(tab) == ("2027-07-10", "2027-07-16")
+    expect tab.texts(css(".sum")) == ["7 days × 2 = 14 milkings", "5 days × 3 = 15 milkings"]
+    tab.click("Send these dates")
+    expect bo.send(Server.exchanges.mine()).map(it => (it.terms.status, it.terms.plan))
+      == [(:proposed, schedule_of("07-10", "07-16", "11-29"))]
+  })
+}
+
+test "a search includes both its days, which can be the same" with test_tabs {
+  play(() => {
+    tab = four_farmers().0.open_tab("/partners")
+    search(tab, "07-01", "07-12")
+    expect cards(tab) == ["Ferme bo", "Ferme cy"] and told(tab) == ["2 of 2 matches"]
+    search(tab, "07-12", "07-12")
+    expect cards(tab) == ["Ferme bo", "Ferme cy"]
+    expect days_on_cards(tab) == ["Jul 12, 2027", "Jul 12, 2027"]
+    search(tab, "07-01", "07-13")
+    expect cards(tab) == ["Ferme bo"]
+    search(tab, "06-30", "07-12")
+    expect cards(tab) == ["Ferme cy"]
+  })
+}
+
+test "a search that finds nobody says so, and one button clears it" with test_tabs {
+  play(() => {
+    tab = four_farmers().0.open_tab("/partners")
+    other_farms = tab.texts(css("td"))
+    search(tab, "09-06", "09-12")
+    expect cards(tab).is_empty() and told(tab) == ["No match can come on those days."]
+    expect tab.texts(css("td")) == other_farms
+      and tab.count(css("tbody tr")) == 1
+      and tab.has_text(css("tbody"), "Ferme di")
+
+    tab.click("Clear the dates")
+    expect dates_in(tab) == ("", "") and lists_everyone(tab) and told(tab).is_empty()
+    tab.reload()
+    expect dates_in(tab) == ("", "") and lists_everyone(tab)
+  })
+}
+
+test "another farmer's proposal hides a match only once it's agreed" with test_tabs {
+  play(() => {
+    (ann, bo, di) = four_farmers()
+    id = proposed(di, bo, plan_of("07-16", "07-20", "11-08"))
+    tab = ann.open_tab("/partners")
+    search(tab, "07-10", "07-16")
+    expect cards(tab) == ["Ferme bo"]
+    say_yes(bo, id)
+    wait(2s)
+    expect cards(tab).is_empty() and told(tab) == ["No match can come on those days."]
+    search(tab, "07-10", "07-15")
+    expect cards(tab) == ["Ferme bo"]
+  })
+}
+
+test "dates that aren't a vacation leave the list as it was" with test_tabs {
+  play(() => {
+    tab = four_farmers().0.open_tab("/partners")
+    for field in ["First day", "Last day"] {
+      tab.type(field, "2027-07-10")
+      expect lists_everyone(tab) and told(tab).is_empty()
+      tab.click("Clear the dates")
+    }
+
+    search(tab, "07-16", "07-10")
+    expect lists_everyone(tab) and told(tab) == ["The last day can't be before the first."]
+    search(tab, "03-01", "03-07")
+    expect lists_everyone(tab) and told(tab) == ["The first day has to be after today."]
+    search(tab, "03-02", "03-08")
+    expect cards(tab).is_empty() and told(tab) == ["No match can come on those days."]
+  })
+}
+
+test "a match who couldn't be paid back is left out, and the page says why" with test_tabs {
+  play(() => {
+    (_, tab) = (winter_farmer("ann"), summer_farmer("bo").open_tab("/partners"))
+    search(tab, "11-01", "12-12")
+    expect cards(tab).is_empty()
+      and told(tab) == [
+        "No match can come on those days.",
+        "1 match is free then, but there's no room for a return visit that long. Try fewer days.",
+      ]
+    search(tab, "11-01", "12-11")
+    expect told(tab) == ["1 of 1 match"]
+    tab.click("Propose dates")
+    tab.click("Send these dates")
+    expect tab.is_visible("You've proposed these dates")
+  })
+}
+
+test "a farmer searches in French" with test_tabs {
+  play(() => {
+    tab = Language.fr.open(four_farmers().0, "/partners")
+    for (first, last, answer) in [
+      ("07-01", "07-12", "2 fermes compatibles sur 2"),
+      ("09-06", "09-12", "Aucune ferme compatible ne peut vous remplacer à ces dates."),
+      ("07-16", "07-10", "Le dernier jour ne peut pas précéder le premier."),
+      ("03-01", "03-07", "Le premier jour doit être demain au plus tôt."),
+      ("07-10", "07-16", "1 ferme compatible sur 2"),
+    ] {
+      tab.type("Premier jour", "2027-{first}")
+      tab.type("Dernier jour", "2027-{last}")
+      expect told(tab) == [answer]
+    }
+
+    expect days_on_cards(tab) == ["10 juil. – 16 juil. 2027"]
+    tab.click("Effacer les dates")
+    expect cards(tab) == ["Ferme bo", "Ferme cy"]
   })
 }

@@ -33,6 +33,8 @@
   "deps/extra/data_table/pagination.Say.pagination_next: Next page": "Page suivante",
   "site/src/partners_screen.Say.km: About {count} km": "Environ {count} km",
   "site/src/partners_screen.Say.longest_vacation: {count, plural, one {# day off} other {Up to # days off}}": "{count, plural, one {# jour de congé} other {Jusqu’à # jours de congé}}",
+  "site/src/partners_screen.Say.found: {count} of {total, plural, one {# match} other {# matches}}": "{count, plural, one {# ferme compatible} other {# fermes compatibles}} sur {total}",
+  "site/src/partners_screen.Say.too_long: {count, plural, one {# match is} other {# matches are}} free then, but there's no room for a return visit that long. Try fewer days.": "{count, plural, one {# ferme compatible est libre} other {# fermes compatibles sont libres}} à ces dates, mais un remplacement en retour aussi long n’est pas possible. Essayez avec moins de jours.",
   "site/src/people_screen.Say.make: Make {role}": "Nommer {role}",
   "site/src/people_screen.Say.make_person: Make {email} {role}": "Nommer {email} {role}",
   "site/src/plan_views.Say.milks_for_you: {name} milks for you": "{name} vous remplace",
@@ -507,5 +509,9 @@
   "text: That's the number that's already recorded.": "C’est déjà le nombre qui est noté.",
   "text: You've asked to record missed milkings": "Vous avez demandé à noter des traites manquées",
   "text: Milkings missed": "Traites manquées",
-  "text: This counts only if you both accept it, and changes no dates.": "Cela ne compte qu’avec votre accord à tous les deux, et ne change aucune date."
+  "text: This counts only if you both accept it, and changes no dates.": "Cela ne compte qu’avec votre accord à tous les deux, et ne change aucune date.",
+  "text: When do you want to be away?": "Quand voulez-vous partir ?",
+  "text: Clear the dates": "Effacer les dates",
+  "text: The first day has to be after today.": "Le premier jour doit être demain au plus tôt.",
+  "text: No match can come on those days.": "Aucune ferme compatible ne peut vous remplacer à ces dates."
 }

@@ -1,29 +1,36 @@
 // The farms that a farmer could trade with, and why the others don't fit.
 import fields
 import messages { translate }
+import time { Date }
 import extra/data_table { DataTable, column }
 import ../../share/openings { Openings }
-import ../../share/periods { Day }
+import ../../share/periods { Day, Period }
 import ../../src/calendar
 import ../../src/farms { FarmCard }
 import ../../src/matching { Candidate }
 import ./farm_views
 import ./layout { Shell }
 import ./timeline { Legend, Strip, Timeline }
+import ./vacation_search { SearchFields, search_of }
 import ./words
 
-table Say                      | text: Literal? {
-  km(count: Int)               | `About {count} km`
-  longest_vacation(count: Int) | `{count, plural, one {# day off} other {Up to # days off}}`
+table Say                       | text: Literal? {
+  km(count: Int)                | `About {count} km`
+  longest_vacation(count: Int)  | `{count, plural, one {# day off} other {Up to # days off}}`
+  found(count: Int, total: Int) | `{count} of {total, plural, one {# match} other {# matches}}`
+  too_long(count: Int)          | `{count, plural, one {# match is} other {# matches are}} free then, but there's no room for a return visit that long. Try fewer days.`
 }
 
 Say is translated
 
-view PartnersScreen() at "/partners" in Shell {
+// The search is made here, in what the server has already sent, so it calls nobody.
+view PartnersScreen(edit first: Date? = none, edit last: Date? = none) at "/partners" in Shell {
   live own = await Server.farms.mine()
   live candidates = await Server.matching.candidates()
   live today = await Server.calendar.current_day()
   live others = @candidates.filter_map(as_row)
+  live search = search_of(@first, @last, @today)
+  live wanted = if @search is :vacation(period) { some(period) } else { none }
 
   <title>{translate("Partners")}</title>
   <hgroup>
@@ -42,12 +49,21 @@ view PartnersScreen() at "/partners" in Shell {
         )}
       </p>
     } else {
-      <Legend kinds={[:dry]}/>
+      <SearchFields first={edit @first} last={edit @last} search={@search}>
+        if @wanted is some(vacation) { <Found candidates={@candidates} vacation={vacation}/> }
+      </SearchFields>
+      if @candidates.any(it => is_listed(it, @wanted)) { <Legend kinds={[:dry]}/> }
     }
     <div class="cards matches">
       for candidate in @candidates key candidate.farm.id {
-        if candidate.fit is :good(openings) {
-          <Match own={own.card} candidate={candidate} openings={openings} today={@today}/>
+        if is_listed(candidate, @wanted) and candidate.fit is :good(openings) {
+          <Match
+            own={own.card}
+            candidate={candidate}
+            openings={openings}
+            wanted={@wanted}
+            today={@today}
+          />
         }
       }
     </div>
@@ -59,7 +75,27 @@ view PartnersScreen() at "/partners" in Shell {
   }
 }
 
-view Match(own: FarmCard, candidate: Candidate, openings: Openings, today: Day) {
+fn is_listed(candidate: Candidate, wanted: Period?) -> Bool {
+  :good(openings) = candidate.fit else return false
+  vacation = wanted else return true
+  openings.plan_for(vacation) is not none
+}
+
+view Found(candidates: [Candidate], vacation: Period) {
+  live listed = candidates.count(it => is_listed(it, vacation))
+  live free = candidates.count(
+    it => it.fit is :good(openings) and openings.at_proposer.has_room_for(vacation)
+  )
+
+  if @listed == 0 {
+    <p>{translate("No match can come on those days.")}</p>
+  } else {
+    <p>{say(:found(@listed, candidates.count(it => it.fit is :good(_))))}</p>
+  }
+  if @free > @listed { <p class="muted">{say(:too_long(@free - @listed))}</p> }
+}
+
+view Match(own: FarmCard, candidate: Candidate, openings: Openings, wanted: Period?, today: Day) {
   live farm = candidate.farm
   live strips = [
     Strip { label: translate("You"), bars: timeline.bars(:dry, own.dry_periods) },
@@ -78,14 +114,24 @@ view Match(own: FarmCard, candidate: Candidate, openings: Openings, today: Day) 
     </div>
     <Timeline today={today} strips={@strips}/>
     <div class="row">
-      <strong>{say(:longest_vacation(openings.longest_vacation()))}</strong>
+      <strong>
+        {wanted.map(words.period) else say(:longest_vacation(openings.longest_vacation()))}
+      </strong>
       if candidate.open_proposal is some(id) {
         <a class="button end" href="/exchanges/{id}">{translate("See the proposal")}</a>
       } else {
-        <a class="button primary end" href="/partners/{@farm.id}">{translate("Propose dates")}</a>
+        <a class="button primary end" href={planner_address(@farm.id, wanted)}>
+          {translate("Propose dates")}
+        </a>
       }
     </div>
   </article>
+}
+
+fn planner_address(id: Str, wanted: Period?) -> Href {
+  vacation = wanted else return "/partners/{id}"
+  (first, last) = (Date.from_day_number(vacation.first), Date.from_day_number(vacation.last))
+  "/partners/{id}?first={first}&last={last}"
 }
 
 pub fn distance(km: Int) -> Text {

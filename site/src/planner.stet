@@ -277,7 +277,9 @@ view VisitPicker(
   </div>
 }
 
-pub fn period_of(first: Date?, last: Date?) -> Period? { periods.between_dates(try first, try last) }
+pub fn period_of(first: Date?, last: Date?) -> Period? {
+  periods.between_dates(try first, try last)
+}
 
 fn sized_plan(openings: Openings, vacation: Period?, return_from: Date?) -> Plan? {
   visit = Visit { period: try vacation, milkings_per_day: openings.at_proposer.milkings_per_day }

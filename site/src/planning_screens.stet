@@ -17,7 +17,11 @@ import ./partners_screen { distance, mismatch }
 import ./planner { PaybackPlanner, Planner, StartPlanner, period_of }
 
 // `first` and `last` are the vacation that was searched for, if any.
-view ProposalScreen(id: Text, first: Date? = none, last: Date? = none) at "/partners/{id}" in Shell {
+view ProposalScreen(
+  id: Text,
+  first: Date? = none,
+  last: Date? = none,
+) at "/partners/{id}" in Shell {
   live candidate = await Server.matching.candidate(id)
   live own_debts = await Server.debts.mine()
   live farm = @candidate.farm
