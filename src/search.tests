@@ -1,6 +1,6 @@
 // Looking for a partner who can come on given days.
 import test_tabs { BrowserTab, css }
-import server/scenarios { TestClient, wait }
+import server/scenarios { TestClient, checkpoint, wait }
 import ./exchanges
 import ./farms { own_farm }
 import ./fixtures {
@@ -192,5 +192,57 @@ test "a farmer searches in French" with test_tabs {
     expect days_on_cards(tab) == ["10 juil. – 16 juil. 2027"]
     tab.click("Effacer les dates")
     expect cards(tab) == ["Ferme bo", "Ferme cy"]
+  })
+}
+
+test "a search lasts through Back and a reload, and its match knows nothing of it" with test_tabs {
+  play(() => {
+    (ann, bo, _) = four_farmers()
+    bos = [bo.open_tab("/"), bo.open_tab("/partners"), bo.open_tab("/partners/{own_farm(ann).id}")]
+    wait(20s)
+    (since, shown_to_bo) = (checkpoint(), bos.map(it => it.screen()))
+
+    tab = ann.open_tab("/partners")
+    search(tab, "07-10", "07-16")
+    tab.click("Propose dates")
+    tab.back()
+    expect dates_in(tab) == ("2027-07-10", "2027-07-16") and cards(tab) == ["Ferme bo"]
+    tab.reload()
+    expect dates_in(tab) == ("2027-07-10", "2027-07-16") and cards(tab) == ["Ferme bo"]
+
+    wait(20s)
+    for page in bos { page.reload() }
+    expect bos.map(it => it.screen()) == shown_to_bo
+    expect since.outgoing_calls("").is_empty() and not since.was_logged("2027-07-10")
+
+    id = proposed(ann, bo)
+    wait(20s)
+    expect since.outgoing_calls("MAIL bo@example.com").size == 1
+    expect cards(tab) == ["Ferme bo"] and days_on_cards(tab) == ["Jul 10 – Jul 16, 2027"]
+    expect not tab.is_visible("Propose dates")
+    tab.click("See the proposal")
+    expect tab.address() == "/exchanges/{id}"
+  })
+}
+
+test "a search needs no call to the server" with test_tabs {
+  play(() => {
+    tab = four_farmers().0.open_tab("/partners")
+    tab.set_network(:offline)
+    search(tab, "07-10", "07-16")
+    expect cards(tab) == ["Ferme bo"] and told(tab) == ["1 of 2 matches"]
+  })
+}
+
+test "a search lasts through a change of language" with test_tabs {
+  play(() => {
+    tab = four_farmers().0.open_tab("/partners")
+    search(tab, "07-10", "07-16")
+    tab.click("Français")
+    expect told(tab) == ["1 ferme compatible sur 2"]
+    tab.click("Proposer des dates")
+    tab.click("English")
+    tab.reload()
+    expect dates_in(tab) == ("2027-07-10", "2027-07-16")
   })
 }

@@ -83,11 +83,26 @@ pub view Brand() {
   <a class="brand" href="/"><img src="/goat.svg" alt=""/>{translate("Milking Weeks")}</a>
 }
 
+// It keeps the rest of the address, which may have a search in it.
 pub view LanguageLink() {
   if locale.language().starts_with("fr") {
-    <a class="button ghost small" href="?lang=en" lang="en" aria-label="English">"EN"</a>
+    <a
+      class="button ghost small"
+      href={router.with_current_query("?lang=en")}
+      lang="en"
+      aria-label="English"
+    >
+      "EN"
+    </a>
   } else {
-    <a class="button ghost small" href="?lang=fr" lang="fr" aria-label="Français">"FR"</a>
+    <a
+      class="button ghost small"
+      href={router.with_current_query("?lang=fr")}
+      lang="fr"
+      aria-label="Français"
+    >
+      "FR"
+    </a>
   }
 }
 
