@@ -4,8 +4,13 @@ import server/scenarios { wait }
 import ./account { joined, signed_in }
 import ./dry_periods { add_dry }
 import ./farms { registered }
-import ./fixtures { agreed, ask_for, plan_of, proposed, say_yes, summer_farmer, winter_farmer }
+import ./fixtures {
+  agreed, ann_and_bo_on, approved_farmer, ask_for, ask_to_miss, summer_profile, plan_of, proposed,
+  say_yes, summer_farmer, winter_farmer,
+}
+import ./languages { Language }
 import ./main { play }
+import ./reviews { get_sent_back }
 
 with scenarios
 
@@ -20,6 +25,30 @@ test "a newcomer is shown their next step, and an adviser the farms" with test_t
       == ["Add a dry period", "Waiting for approval"]
     expect summer_farmer("cy").open_tab("/").texts(css("ol a")) == ["Find a partner"]
     expect signed_in("admin").open_tab("/").address() == "/farms"
+  })
+}
+
+test "after an exchange, only the steps that are left show, below what awaits an answer"
+    with test_tabs {
+  language = each(Language.en, Language.fr)
+  play(() => {
+    _ = approved_farmer("cy", summer_profile("cy"), "06-01", "07-12")
+    id = agreed(winter_farmer("ann"), summer_farmer("bo"))
+    (ann, bo) = ann_and_bo_on("11-20")
+    ask_to_miss(ann, id, 2)
+
+    tab = language.open(bo, "/")
+    tab.resize(390, 800)
+    expect tab.texts(css("main h2, ol h3"))[..2] == [
+      language.pick("Waiting for your answer", "En attente de votre réponse"),
+      language.pick("Say when your herd rests", "Indiquez vos dates de tarissement"),
+    ]
+    expect tab.count(css("ol li")) == 1
+    expect language.open(signed_in("cy"), "/").count(css("ol li")) == 4
+
+    get_sent_back(bo)
+    wait(2s)
+    expect tab.texts(css("ol .mark")) == ["2", "3"]
   })
 }
 

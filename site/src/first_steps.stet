@@ -1,4 +1,5 @@
-// What a farmer has left to do before they can have a vacation. It goes away once all is done.
+// What a farmer has left to do before they can have a vacation. Once they've had an exchange, it
+// leaves out the steps that are done, and it goes away once they all are.
 import icons { Icon }
 import messages { translate }
 import ../../src/farms { ReviewedFarm }
@@ -15,6 +16,7 @@ pub view FirstSteps(farm: ReviewedFarm?, has_exchange: Bool) {
       title={translate("Register your farm")}
       hint={translate("Your herd, your parlor, and the other kinds that you can run.")}
       is_done={farm is not none}
+      hides_if_done={has_exchange}
     >
       <a class="button primary" href="/farm">{translate("Describe my farm")}</a>
     </Step>
@@ -23,6 +25,7 @@ pub view FirstSteps(farm: ReviewedFarm?, has_exchange: Bool) {
       title={translate("Say when your herd rests")}
       hint={translate("Those are the days on which you could milk for someone else.")}
       is_done={@has_dates}
+      hides_if_done={has_exchange}
     >
       if farm is not none {
         <a class="button primary" href="/farm?tab=dry">{translate("Add a dry period")}</a>
@@ -33,6 +36,7 @@ pub view FirstSteps(farm: ReviewedFarm?, has_exchange: Bool) {
       title={translate("Get your adviser's approval")}
       hint={translate("You'll get an email when they've looked at your farm.")}
       is_done={@is_approved}
+      hides_if_done={has_exchange}
     >
       if farm is some(own) { <a href="/farm">{farm_views.review_label(own.review)}</a> }
     </Step>
@@ -41,6 +45,7 @@ pub view FirstSteps(farm: ReviewedFarm?, has_exchange: Bool) {
       title={translate("Propose an exchange")}
       hint={translate("Choose your vacation, and the return visit is sized to match.")}
       is_done={has_exchange}
+      hides_if_done={has_exchange}
     >
       if @has_dates and @is_approved {
         <a class="button primary" href="/partners">{translate("Find a partner")}</a>
@@ -49,7 +54,15 @@ pub view FirstSteps(farm: ReviewedFarm?, has_exchange: Bool) {
   </ol>
 }
 
-view Step(number: Int, title: Str, hint: Str, is_done: Bool, children: view()) {
+view Step(
+  number: Int,
+  title: Str,
+  hint: Str,
+  is_done: Bool,
+  hides_if_done: Bool,
+  children: view(),
+) {
+  if is_done and hides_if_done { return }
   <li class="card" class.done={is_done}>
     <span class="mark">
       if is_done {

@@ -39,13 +39,13 @@ view HomeScreen() at "/" in Shell {
       <a class="button primary" href="/partners">{translate("Find a partner")}</a>
     }
   </header>
-  <FirstSteps farm={@farm} has_exchange={not @all.is_empty()}/>
   <Group
     title={translate("Waiting for your answer")}
     members={@all.filter(it => it.terms.awaits(it.side, @today)).sorted_by(first_day)}
     own_debts={@own_debts}
     today={@today}
   />
+  <FirstSteps farm={@farm} has_exchange={not @all.is_empty()}/>
   if @farm is some(farm) {
     <Year farm={farm.card} agreed={@all.filter(it => it.terms.status is :agreed)} today={@today}/>
   }
