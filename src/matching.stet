@@ -46,6 +46,49 @@ pub proof fn match_keeps_its_word(db: State, user_id: Str, shown: Candidate, tod
   }
 }
 
+// A search lists a match if `plan_for` has a plan, and the planner opens on that plan.
+pub proof fn search_keeps_its_word(
+  db: State,
+  user_id: Str,
+  shown: Candidate,
+  vacation: Period,
+  today: Int,
+) {
+  require is_rightly_judged(db, user_id, shown, today)
+
+  // What the planner opens on is that vacation, and can be proposed.
+  claim if shown.fit is :good(free) and free.plan_for(vacation) is some(plan) {
+    plan.at_proposer.period == vacation and is_fair(db, user_id, shown.farm.id, plan, today, none)
+  }
+
+  // Nobody to whom it could be proposed is left out.
+  claim every plan: Plan {
+    if is_fair(db, user_id, shown.farm.id, plan, today, none)
+        and plan.at_proposer.period == vacation {
+      shown.fit is :good(free) and free.plan_for(vacation) is not none
+    }
+  }
+
+  // There's no day of it on which whoever is listed would leave the herd unmilked.
+  claim if shown.fit is :good(free) and free.plan_for(vacation) is not none {
+    db.farms.row(shown.farm.id) is some(helper)
+      and db.farms.row(user_id) is some(host)
+      and helper.profile.can_run.has(host.profile.parlor)
+      and every day in vacation.first..=vacation.last {
+        day > today and cover.is_dry(helper, day) and not is_away(db, shown.farm.id, day)
+      }
+  }
+}
+
+// Whether a farmer has agreed to be away on this day, to milk or on vacation.
+spec fn is_away(db: State, farmer_id: Str, day: Int) -> Bool {
+  any id: Text {
+    db.exchanges.row(id) is some(exchange)
+      and exchange.side_of(farmer_id) is not none
+      and any host: Side { exchange.terms.agreed_visit(host)?.period.has(day) == true }
+  }
+}
+
 // Every other approved farm, nearest first.
 export query candidates(user: User, db: State, now: Now) -> List<Candidate> {
   claim succeeds and every id: Text {

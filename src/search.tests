@@ -214,9 +214,11 @@ test "a search lasts through Back and a reload, and its match knows nothing of i
     for page in bos { page.reload() }
     expect bos.map(it => it.screen()) == shown_to_bo
     expect since.outgoing_calls("").is_empty() and not since.was_logged("2027-07-10")
+    expect not since.was_logged("audit:")  // Every mutation logs such a line.
 
     id = proposed(ann, bo)
     wait(20s)
+    expect since.was_logged("audit:")
     expect since.outgoing_calls("MAIL bo@example.com").size == 1
     expect cards(tab) == ["Ferme bo"] and days_on_cards(tab) == ["Jul 10 – Jul 16, 2027"]
     expect not tab.is_visible("Propose dates")

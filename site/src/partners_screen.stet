@@ -5,6 +5,7 @@ import time { Date }
 import extra/data_table { DataTable, column }
 import ../../share/openings { Openings }
 import ../../share/periods { Day, Period }
+import ../../share/plans { Plan }
 import ../../src/calendar
 import ../../src/farms { FarmCard }
 import ../../src/matching { Candidate }
@@ -76,6 +77,12 @@ view PartnersScreen(edit first: Date? = none, edit last: Date? = none) at "/part
 }
 
 fn is_listed(candidate: Candidate, wanted: Period?) -> Bool {
+  claim result
+    == (candidate.fit is :good(free)
+      and if wanted is some(days) {
+        any plan: Plan { free.offer(plan) and plan.at_proposer.period == days }
+      })
+
   :good(openings) = candidate.fit else return false
   vacation = wanted else return true
   openings.plan_for(vacation) is not none

@@ -7,6 +7,13 @@ import ./layout { Field }
 pub type Search = unfinished | backwards | too_soon | vacation(Period)
 
 pub fn search_of(first: Date?, last: Date?, today: Day) -> Search {
+  claim every days: Period {
+    (result == :vacation(days))
+      == (first?.day_number() == days.first
+        and last?.day_number() == days.last
+        and today < days.first)
+  }
+
   (some(from), some(to)) = (first, last) else return :unfinished
   period = periods.between_dates(from, to) else return :backwards
   if period.first <= today { :too_soon } else { :vacation(period) }
