@@ -248,3 +248,34 @@ test "a search lasts through a change of language" with test_tabs {
     expect dates_in(tab) == ("2027-07-10", "2027-07-16")
   })
 }
+
+test "dates at the ends of the calendar find nobody, and can't be sent" with test_tabs {
+  (first, last, answer) = each(
+    ("2027-07-10", "9999-12-31", "No match can come on those days."),
+    ("9999-12-31", "9999-12-31", "No match can come on those days."),
+    ("0001-01-01", "9999-12-31", "The first day has to be after today."),
+  )
+  play(() => {
+    (ann, bo) = (winter_farmer("ann"), summer_farmer("bo"))
+    tab = ann.open_tab("/partners?first={first}&last={last}")
+    expect told(tab) == [answer]
+    tab.visit(planner_address(bo, first, last))
+    expect dates_in(tab) == (first, last) and tab.is_disabled("Send these dates")
+  })
+}
+
+test "a search and its longest answer fit a small phone" with test_tabs {
+  language = each(Language.en, Language.fr)
+  play(() => {
+    (_, bo) = (winter_farmer("ann"), summer_farmer("bo"))
+    tab = language.open(bo, "/partners")
+    tab.resize(320, 640)
+    tab.type(language.pick("First day", "Premier jour"), "2027-11-01")
+    for last in ["2027-12-11", "2027-12-12"] {
+      tab.type(language.pick("Last day", "Dernier jour"), last)
+      expect not tab.overflows_horizontally(css("html, [role=search], article"))
+    }
+
+    expect told(tab).size == 2
+  })
+}
