@@ -2,10 +2,10 @@
 
 A relief exchange for French goat farmers. While one herd is dry, its farmer milks for another, who returns the favor when their own herd rests.
 
-Farmers describe their farm and its dry periods, and a cooperative adviser approves it. The app finds the pairs who can cover for each other. One picks vacation dates, the return visit is sized to match in milkings, and the other accepts or suggests other dates. If a herd kids early, they can agree to cut a visit short or drop one, and afterward they can agree that some milkings were missed. What one then owes the other is a *debt*, which a one-way visit, a *payback*, can settle. Each exchange has a private thread, and agreeing to it unlocks the partner's phone number and milking instructions. The page is in French or English, to suit the browser. NOTES.md has the rules and the open questions.
+Farmers describe their farm and its dry periods, and a cooperative adviser approves it. The app finds the pairs who can cover for each other, and a farmer who already knows their dates can search for who could come then. One picks vacation dates, the return visit is sized to match in milkings, and the other accepts or suggests other dates. If a herd kids early, they can agree to cut a visit short or drop one, and afterward they can agree that some milkings were missed. What one then owes the other is a *debt*, which a one-way visit, a *payback*, can settle. Each exchange has a private thread, and agreeing to it unlocks the partner's phone number and milking instructions. The page is in French or English, to suit the browser. NOTES.md has the rules and the open questions.
 
 ## Starting it
-It's written in Stet, and its tests and `stet run --watch` need Node 22.15 or later.
+It's written in Stet, and its tests and `stet run --watch` need Node 22.15 or later. A few tests also need Chromium.
 
     ADMIN_EMAIL=you@example.com ADMIN_PASSWORD=… stet run --watch    # http://127.0.0.1:8081
     stet prove --thorough && stet test --thorough --scripts          # checks everything
@@ -46,11 +46,12 @@ The proofs trust Stet's store, take today's date as given, and say nothing of a 
 **Finding pairs.** Dates are *fair* if they balance, both farms are approved, and each visit starts after today, suits both herds and the parlor, and clashes with nothing that either farmer has agreed.
 - A farmer whose farm is approved is sent every other approved farm, and no others. One is a match exactly when they have fair dates to propose to it. NOTES.md has the rare case in which only the other farmer has any.
 - The dates that a match offers are exactly the fair ones. Its suggested dates are fair, and its days off are the longest fair vacation that the reader can propose.
+- A search keeps a match exactly when there are fair dates with that vacation, and finds such dates for the planner. So on every day of it, whoever is listed has a dry herd and no agreed visit, and can run the parlor. That's as of when the server sent the list.
 - A proposal is refused exactly when its dates aren't fair, the two farms already have one open, or its farmer has already sent a hundred requests and messages that day. While its dates stay fair, the farmer who was asked can accept it, and it's agreed as they saw it.
 - As long as neither visit of an ordinary exchange has begun, either farmer is offered exactly the fair dates for a move.
 - The free days that a match, a payback or a move offers are only worked out for two approved farms.
 
-These stop at what the server's functions and those in share/ return. That the page shows it is only tested.
+These stop at what the server's functions, those in share/ and the search's filter return. That the page shows it is only tested.
 
 **Privacy.** Only four functions can open handover notes or a thread, and one of those is the rule that checks a new entry. Each does so only for the owner, an agreed partner or the exchange's two farmers. A farmer's notes make no difference to what the two queries for notes send anyone else, even in a refusal.
 
@@ -59,6 +60,7 @@ These stop at what the server's functions and those in share/ return. That the p
 - Moving one visit once the other has begun, and other dates for a payback.
 - The debt that a payback would leave, as it's shown beforehand. src/debt_model.tests also compares the debt with a plain model, over generated steps.
 - That the ways out which a refused edit suggests do work, and that a farm can change department once its visits have ended and its proposals are settled. That a partner can be disabled by someone else, or once the exchange is over.
+- That searching reserves nothing, changes nothing and tells nobody. It filters the list that the page already has, and calls nothing. Its counts and messages, and that its dates last through Back and a reload.
 - Distances, and the order of the matches. The prefectures' positions are approximate, and only a few distances are tested.
 - Today's date in Paris, the other limits on dry periods, and that one which is over gets in nobody's way.
 - Who can see an exchange, or a farm outside the list of partners.
@@ -71,7 +73,7 @@ These stop at what the server's functions and those in share/ return. That the p
 - src/ is the server. state.stet has the data and its rules, guarantees.stet what must never happen, fair_dates.stet what has to be allowed, true_debts.stet what a debt is, and access.stet who may see what.
 - site/ is the page, and site/catalogs/fr.json is its French. `stet build` lists any sentence that's missing there.
 
-The page uses Stet's look, data tables, dialogs, toasts, tabs, menus, tooltips, combobox and icons. MultiSelect is left out, since six kinds of parlor are easier to see as checkboxes. Matches are cards and not table rows, so that each has room for a timeline, and People is the starter's list. The timeline and the calendar are written by hand, since this copy of Stet has no chart or date picker.
+The page uses Stet's look, data tables, dialogs, toasts, tabs, menus, tooltips, combobox and icons. MultiSelect is left out, since six kinds of parlor are easier to see as checkboxes. Matches are cards and not table rows, so that each has room for a timeline, and People is the starter's list. The search uses the browser's own date fields. The timeline and the calendar are written by hand, since this copy of Stet has no chart or date picker.
 
 ## Putting it online
 Stet's pages are experimental, and `stet doc KNOWN.pages` lists their known bugs.
