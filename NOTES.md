@@ -38,7 +38,7 @@
 - A dry period lasts at most a year, and ends between today and two years from now. A farm can have twelve that haven't ended, and those can't overlap or touch. One that has ended is hidden and stands in the way of nothing. Changing them needs no new approval.
 - A search of Partners takes a first and a last day, which can be the same. It keeps the matches to whom that vacation could be proposed, in their usual order, and counts them. A match with an open proposal is kept on the same terms, and leads to that proposal.
 - Until both days are filled in, nothing is searched and nothing is said. If the last is before the first, or else the first isn't after today, the page says so and lists every match. A farmer with no match isn't offered a search.
-- A search's dates are in the page's address, so they last through a reload and Back. The planner opens on them, with the return visit in the middle of the longest run of free days. If they're no longer possible, it shows them and says so, and never puts others in their place.
+- A search's dates are in the page's address, so they last through a reload, Back and a change of language. The Partners link in the menu starts afresh. The planner opens on them, with the return visit in the middle of the longest run of free days. If they're no longer possible, it shows them and says so, and never puts others in their place.
 - A proposal reserves no days, and is checked again when it's accepted. Two farms have one open proposal at a time.
 - An exchange has one open request at a time. Any new request replaces it, whoever made it, and acting alone ends it.
 - A farmer can send a hundred proposals, requests and messages a day, in all. Accepting, declining and withdrawing don't count, and are never held back. Acting alone does count.
