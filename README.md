@@ -13,47 +13,48 @@ It's written in Stet, and its tests and `stet run --watch` need Node 22.15 or la
 Sign in as that admin to approve farms, or to invite advisers under People. Farmers join by themselves, with a mailed code, which `stet run` prints. The server also starts with no settings, but then nobody can approve a farm. Admins can demote or disable each other.
 
 ## What's proved
-The proofs trust Stet's store, take today's date as given, and say nothing of a call that panics.
+The proofs are about the server and the search's filter. They trust Stet's store, take as given today's date and who is signed in with what role, and say nothing of a call that panics. That the page shows the right thing is only tested.
+
+Several rules say that one farmer *accepts* what the other asked for. What's proved is that only the farmer who was asked can make the change, and only to what was asked. It's only tested that nothing but Accept does so, and that Accept is refused if the request has changed since they saw it.
 
 **Saved data.** These hold for every change that the server can make, starting from an empty store. They don't cover rows that another release saved.
-- On every day of an agreed visit that hasn't ended, the helper's herd is dry, the host's is in milk and is milked as often as was counted, and the helper can run the parlor. Editing a farm can't undo that, or put the host's in another department.
+- On every day of an agreed visit that hasn't ended, the helper's herd is dry, the host's is in milk and is milked as often as was counted, and the helper can run the parlor. Editing a farm can't undo that, or move the host's farm to another department.
 - No farmer has two agreed visits that share a day, whether in one exchange or in two.
-- Agreed days appear, change or go only when one of the two farmers accepts what the other asked for, except that a farmer can give days up alone while the other's farm is closed. That a farm is closed just while its farmer is disabled is only tested.
-- A farm doesn't change department while it has an open proposal. Nobody closes the farm of a partner whose agreed exchange with them isn't over.
-- New dates need both farms to be approved.
+- Agreed days appear, change or go only when one of the two farmers accepts what the other asked for, except that a farmer can give days up alone while the other's farm is *closed*. Disabling a farmer closes their farm and enabling them ends that, which is only tested.
+- Nobody closes the farm of a partner whose agreed exchange with them isn't over.
+- A farm doesn't change department while it has an open proposal.
+- New dates are only agreed while both farms are approved.
 - No day up to and including today is ever added to a visit or taken from it. A visit that has begun can only be cut short.
 - An ordinary exchange's dates balance until days are given up, which can only happen once a visit has begun. After that, neither visit grows, and one that's moved keeps its length.
-- A payback is only agreed from the farmer who owes, for no more days than come closest to the debt at that moment, which counts every payback agreed before. It then never grows or changes direction, and keeps its length unless it's cut short. No exchange turns into a payback, or stops being one.
+- A payback is only agreed if its helper is the farmer who owes, and for no more days than come closest to the debt. That debt counts every payback agreed before. Once agreed, a payback never grows or changes direction, and keeps its length unless it's cut short. No exchange turns into a payback, or stops being one.
 - A count of missed milkings changes only when one of the two farmers accepts the number that the other asked for. It's for an agreed visit that has ended, is no more than that visit had, and changes no date or status.
 - An exchange that was declined, withdrawn or called off never changes again. In a completed one, only the missed milkings and a request about them can.
 - Only its farmer edits a farm or its handover notes. Only an adviser approves a farm, never their own, and it doesn't stay approved if its name, place, parlors or milkings per day change.
 - Two different dry periods of a farm never overlap or touch.
 - Nothing in a thread is ever edited or removed. Only the exchange's two farmers add to it, each in their own name and at the true time. Every change to an exchange adds an entry, but that it names the right step is only tested.
-- A farmer can take a step or write a message only a hundred times a day, not counting the steps that close a request.
+- A farmer can send at most a hundred proposals, requests and messages a day, which is their *daily limit*. A step that closes a request needn't count.
 
-**Sizing.** The return visit is the closest whole number of days. The remainder is the true difference in milkings over the days that are kept, less those that were missed. In an ordinary exchange, until days are given up or milkings are missed, it's less than one day of the return visit. A plan that's sent to the server is checked against that size at run time, on every call.
+**Sizing.** The return visit is the whole number of days that comes closest in milkings, and at least one. The remainder is the true difference in milkings over the days that are kept, less those that were missed. In an ordinary exchange, until days are given up or milkings are missed, it's less than one day of the return visit. A plan that's sent to the server is checked against that size at run time, on every call.
 
 **Giving up days.** A *cut* drops the visit that's still to come once the other has begun, or ends the one under way early, today at the soonest.
 - A cut never adds or moves a day. Dropping a visit leaves the other as it was. Ending one early gives a later one the closest whole number of days, unless that would lengthen it, and leaves an earlier one alone.
-- Either farmer can ask for a cut, within their daily hundred, whether or not the farms are approved. The other can accept it for as long as its dates allow, and it's agreed as they saw it.
-- Within the daily hundred, acting alone succeeds exactly when the partner's farm is closed, and it's a cut or calls off an exchange that hasn't begun.
+- Either farmer can ask for a cut, within the daily limit, whether or not the farms are approved. The other can accept it for as long as its dates allow.
+- While their partner's farm is closed, a farmer can make a cut alone, or call off an exchange that hasn't begun, within the daily limit. They can change no dates alone otherwise.
 
 **Debts.** A farmer is sent each of their debts that isn't zero, and no others. Each is the true difference in milkings over the two farmers' completed exchanges and agreed paybacks, less those that were missed, so their partner is sent the same.
-- A payback is *fair* if the debt allows it, and its visit is fair as below. The days that are offered for one are exactly the fair ones.
-- Proposing one is refused exactly when it isn't fair, the two farms already have a proposal open, or its farmer has sent their hundred. While it stays fair, the other can accept it, and it's agreed as they saw it.
-- Within the daily hundred, a farmer can ask to record missed milkings exactly when the visit was agreed and has ended, and the number fits in it and is new. Their partner can accept that, even if the exchange is over or a farm isn't approved.
+- A payback is *fair* if the debt allows it, and its one visit passes the tests under Finding pairs. The days that are offered for one are exactly the fair ones.
+- Proposing one is refused exactly when it isn't fair, the two farms already have a proposal open, or its farmer has reached the daily limit. While it stays fair, the other can accept it.
+- Within the daily limit, a farmer can ask to record missed milkings exactly when the visit was agreed and has ended, and the number fits in it and is new. Their partner can accept that, even if the exchange is over or a farm isn't approved.
 
 **Finding pairs.** Dates are *fair* if they balance, both farms are approved, and each visit starts after today, suits both herds and the parlor, and clashes with nothing that either farmer has agreed.
-- A farmer whose farm is approved is sent every other approved farm, and no others. One is a match exactly when they have fair dates to propose to it. NOTES.md has the rare case in which only the other farmer has any.
+- A farmer whose farm is approved is sent every other approved farm, and no others. One is a match exactly when they have fair dates to propose to it. Rarely, only the other farmer has any (rule 14 in NOTES.md).
 - The dates that a match offers are exactly the fair ones. Its suggested dates are fair, and its days off are the longest fair vacation that the reader can propose.
-- A search keeps a match exactly when there are fair dates with that vacation, and finds such dates for the planner. So on every day of it, whoever is listed has a dry herd and no agreed visit, and can run the parlor. That's as of when the server sent the list.
-- A proposal is refused exactly when its dates aren't fair, the two farms already have one open, or its farmer has already sent a hundred requests and messages that day. While its dates stay fair, the farmer who was asked can accept it, and it's agreed as they saw it.
+- A search keeps a match exactly when that vacation and some return visit would be fair, and finds such a return visit for the planner. So on every day of the vacation, whoever is listed has a dry herd and no agreed visit, and can run the parlor. That's as of when the server sent the list. Someone who could come is left out if there's no room for the return visit.
+- A proposal is refused exactly when its dates aren't fair, the two farms already have one open, or its farmer has reached the daily limit. While its dates stay fair, the farmer who was asked can accept it. That it's saved with the dates and the partner that were chosen is only tested, as it is for a payback.
 - As long as neither visit of an ordinary exchange has begun, either farmer is offered exactly the fair dates for a move.
 - The free days that a match, a payback or a move offers are only worked out for two approved farms.
 
-These stop at what the server's functions, those in share/ and the search's filter return. That the page shows it is only tested.
-
-**Privacy.** Only four functions can open handover notes or a thread, and one of those is the rule that checks a new entry. Each does so only for the owner, an agreed partner or the exchange's two farmers. A farmer's notes make no difference to what the two queries for notes send anyone else, even in a refusal.
+**Privacy.** The server only opens a farmer's handover notes for them, or for a partner whose agreed exchange with them isn't over. It only opens a thread for the exchange's two farmers. Anyone else who asks for the notes learns nothing about them, even from a refusal. That nothing passes on notes or messages once they're opened is only tested.
 
 ## What's only tested
 - That fair requests succeed, apart from making and accepting a proposal, a payback, a cut or a count of missed milkings. That each refusal, and each farm that isn't a match, gives the right reason.
@@ -63,7 +64,7 @@ These stop at what the server's functions, those in share/ and the search's filt
 - That searching reserves nothing, changes nothing and tells nobody. It filters the list that the page already has, and calls nothing. Its counts and messages, and that its dates last through Back and a reload.
 - Distances, and the order of the matches. The prefectures' positions are approximate, and only a few distances are tested.
 - Today's date in Paris, the other limits on dry periods, and that one which is over gets in nobody's way.
-- Who can see an exchange, or a farm outside the list of partners.
+- Who can see an exchange, or a farm outside the list of partners. Signing in, and who can give out roles.
 - That no route gives away notes, messages, another pair's debt, an email address or why a farm was sent back. Timing isn't tested.
 - Stale screens, people acting at once, lost replies, restarts and email.
 - Everything on the page. Whose visit is whose, the remainder, the debt and the totals are read back from both farmers' sides, in both languages. French scenes go from registering a farm to ending an exchange, but leave out signing in, most of accounts, handover notes and sending a farm back. test/french.sh fails if a sentence that's marked for translation has no French, but can't see one that isn't marked. No test can tell whether the French is good.
