@@ -30,3 +30,33 @@ Each of these follows NOTES.md, and could still hurt a farmer.
 - A search with a two-digit year, such as 06/30/27, lists every match. The field turns red, but the page gives no reason.
 - If a partner's farm is waiting for approval, "Suggest other dates" is still offered, and leads to a bare page that says "That farm isn't open to exchanges."
 - A name of 80 letters with no space makes a partner's pages wider than a phone. Long real names fit at 320 pixels.
+
+## 2027-01-08, a second review, of 5b976a4
+One small bug, in the French. I found no lost data, leak, double booking or wrong sum. The code is the same as in the review above, so its bug is still open. Ann, Bo and their exchange are as they are there.
+
+### What I tried
+- **Mail,** through a small local relay: addresses with accents, capitals, `+` or `'`, a mailbox that's refused or full among good ones, and `kill -9` with a mail waiting. That one went five minutes later, and nobody else's was held up.
+- **Accounts:** joining, bad codes and passwords in French, a reset link of a farmer who's then disabled, two admins removing each other at once, editing a farm while being disabled, and restarting with a farmer's address or a new one as ADMIN_EMAIL.
+- **Saved data:** a store from the first release (bc427b4) with requests open, which read the same and could be accepted, and a tab left open over that upgrade. The server refuses to start on a store that's cut short, missing under DATA_THERE, or from a later release. One behind a link works.
+- **The page,** in Chromium: unsaved typing through Back, reload, FR/EN and signing out, one form in two tabs, names and messages that look like markup, six browser languages, time zones from Tahiti to Nouméa, and French in dark mode on a small phone.
+- **Scenes:** two requests in a row, disabling and enabling a partner, a proposal whose dates have passed, and an exchange that ends while its page is open.
+- **Size:** 504 farms and 3,090 exchanges. The adviser's pages took half a second. With all of those exchanges on one farm, and 90 of them agreed, its Partners and My year took 7 to 8 seconds, which no real farmer would reach.
+- **Not tried:** a real phone, another browser, a relay with TLS or a login, and the Dockerfile and out/backup, since `stet deploy` doesn't run with this copy of Stet. `stet release` passed, but couldn't `--verify`.
+
+### Bug
+**1. The French page refuses an adviser's screen in English.**
+- **Input:** with the page in French, a farmer opens /farms, /overview or /people. Or an admin makes an adviser a farmer while that adviser has Fermes open.
+- **Right answer:** a refusal in French, like the one for someone else's exchange. README.md says "The page is in French or English, to suit the browser."
+- **What it did:** under the French menu, the heading read "You don't have permission to do that." A reload showed the same.
+
+### For the owner to decide
+1. **A second request cancels the first, with no warning.** NOTES.md says that it replaces it, but the page doesn't, and offers both buttons side by side.
+   - On November 20, Ann asks to record 4 missed milkings for July, and then 1 for November. Bo accepts. The thread shows her two requests and then "Request accepted", but July's are never recorded. They're shown as even, where with both counts he would owe her 4.
+   - On July 12, Bo asks to cut his visit short today, and then to drop November. Ann accepts. He has lost his vacation for good, and is still due at her farm until July 16. The second dialog did show July 10–16, but not that his first request would go.
+2. **A farmer who's enabled again isn't told what was called off meanwhile.** Bo is disabled, Ann calls their exchange off alone, and he's enabled again. He gets no email about it, then or later, and it shows only at the bottom of My year, under "Earlier exchanges". He may still be counting on her for November.
+3. **Disable takes one click, with no question,** and on a phone it's among the other rows' buttons. From that click his partners can call exchanges off alone, and enabling him doesn't bring back his farm's approval.
+
+### Too small to call bugs
+- An exchange that was called off still says "Remainder: ann gives 1 milking more than you" on My year. It isn't counted anywhere.
+- In Department, typing "Rhône" and Enter picks Bouches-du-Rhône, and "Loire" offers Indre-et-Loire first. "deux sevres" finds nothing, and nor does "Côtes d’Armor" with a curly apostrophe.
+- Going to another tab of My farm empties unsaved handover notes or details. A notice quotes the text, so it can be copied back.
