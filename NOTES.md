@@ -30,6 +30,7 @@
 18. No adviser or admin disables a farmer with whom they have an agreed exchange that isn't over.
 19. Whoever is listed for a farmer's dates can milk for them on every one of those days.
 20. Searching reserves nothing, changes nothing, and tells nobody.
+21. On an agreed or completed exchange, a farmer never replaces an open request without being told first.
 
 ## Other rules
 - "Today" is the date in Paris. A visit is whole days, includes its first and last, starts tomorrow at the earliest, and has begun on its first day.
@@ -40,7 +41,7 @@
 - Until both days are filled in, nothing is searched and nothing is said. If the last is before the first, or else the first isn't after today, the page says so and lists every match. A farmer with no match isn't offered a search.
 - A search's dates are in the page's address, so they last through a reload, Back and a change of language. The Partners link in the menu starts afresh. The planner opens on them, with the return visit in the middle of the longest run of free days. If they're no longer possible, it shows them and says so, and never puts others in their place.
 - A proposal reserves no days, and is checked again when it's accepted. Two farms have one open proposal at a time.
-- An exchange has one open request at a time. Any new request replaces it, whoever made it, and acting alone ends it.
+- An exchange has one open request at a time. Any new request replaces it, whoever made it, and acting alone ends it. The farmer is first told which request will go and whose it is, and can back out. The thread then marks that request as replaced. Other dates for a proposal get no warning or mark, and nor does a request that lapsed when its exchange ended.
 - A farmer can send a hundred proposals, requests and messages a day, in all. Accepting, declining and withdrawing don't count, and are never held back. Acting alone does count.
 - Once a visit has begun, the exchange can't be called off. Its other visit can still be moved, at a length that still balances, or dropped, after which it counts no milkings and can't be brought back.
 - The visit under way can be cut short, to a last day from today until the day before its present one. If the other visit is still to come, it keeps its first day and shrinks to the closest whole number of days, sized as a return visit is. It can then only be moved at that length. If it's over or dropped, it stays so.

@@ -59,6 +59,7 @@ Several rules say that one farmer *accepts* what the other asked for. What's pro
 ## What's only tested
 - That fair requests succeed, apart from making and accepting a proposal, a payback, a cut or a count of missed milkings. That each refusal, and each farm that isn't a match, gives the right reason.
 - Moving one visit once the other has begun, and other dates for a payback.
+- That a farmer is told before they replace an open request, and that the thread marks it. src/replacing.tests tries every control of an exchange against each kind of request.
 - The debt that a payback would leave, as it's shown beforehand. src/debt_model.tests also compares the debt with a plain model, over generated steps.
 - That the ways out which a refused edit suggests do work, and that a farm can change department once its visits have ended and its proposals are settled. That a partner can be disabled by someone else, or once the exchange is over.
 - That searching reserves nothing, changes nothing and tells nobody. It filters the list that the page already has, and calls nothing. Its counts and messages, and that its dates last through Back and a reload.

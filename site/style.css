@@ -58,6 +58,9 @@ textarea.tall { min-height: 10rem }
 .choices label { padding: .6rem .75rem; border: 1px solid var(--border); border-radius: var(--radius) }
 .choices label:has(:checked) { border-color: var(--ring); background: var(--selected) }
 
+/* On a phone, a long dialog opens scrolled to its buttons, which would hide the warning. */
+dialog .replacing { position: sticky; top: -1rem; z-index: 1; background: linear-gradient(var(--warning-soft) 0 0), var(--background) }
+
 /* Signing in */
 .sign-in { width: 100%; max-width: 24rem; margin-inline: auto }
 .signed-out { visibility: hidden }

@@ -109,6 +109,7 @@ test "a visit that has begun is fixed, even if an old request would have moved i
     expect tab.is_disabled("First day") and tab.is_disabled("Last day")
     tab.click("December 1, 2027")
     tab.click("Send these dates")
+    tab.click("Replace it")
     expect terms_of(bo, id).request?.plan == schedule_of("03-02", "03-08", "12-01")
 
     tab.click("Withdraw")
@@ -205,6 +206,7 @@ test "on any day of an exchange, the dates that the page offers to send are take
     }
 
     planner.click("Send these dates")
+    if request != "none" { planner.click("Replace it") }
     expect terms_of(bo, id).request?.plan
       == if vacation_is_first {
         schedule_of(first, last, "12-01")

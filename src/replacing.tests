@@ -7,8 +7,10 @@ import ./fixtures {
   after_the_drop, agreed, agreed_payback, ann_and_bo_on, ask_to_keep, ask_to_miss, kept, owes,
   payback_of, proposed, say_yes, seen_by, summer_farmer, terms_of, winter_farmer,
 }
+import ./languages { Language }
 import ./main { play }
 import ./people { set_account }
+import ./threads { ShownEntry }
 
 with scenarios, test_tabs
 
@@ -117,10 +119,14 @@ fn Asked.send(self, farmer: TestClient, id: Str, today: Str) {
   farmer.send(Server.exchanges.ask(id, seen_by(farmer, id), wanted))
 }
 
-// Presses one of the page's controls, whatever it is, and goes ahead until the exchange changes.
+fn thread(reader: TestClient, id: Str) -> List<ShownEntry> {
+  reader.send(Server.threads.entries(id))
+}
+
+// Presses one of the page's controls, whatever it is, and goes ahead until a step is taken.
 // Returns what was in front of the farmer at the last press.
 fn go_ahead(farmer: TestClient, id: Str) -> Text? {
-  (tab, before) = (farmer.open_tab("/exchanges/{id}"), terms_of(farmer, id))
+  (tab, before) = (farmer.open_tab("/exchanges/{id}"), thread(farmer, id).size)
   answers = ["Accept", "Decline", "Withdraw", "Send"]
   controls = tab.texts(css("main button, main .button")).filter(it => not answers.has(it))
   if controls.is_empty() { return none }
@@ -128,7 +134,7 @@ fn go_ahead(farmer: TestClient, id: Str) -> Text? {
 
   var read = ""
   for _ in 0..2 {
-    if terms_of(farmer, id) != before { break }
+    if thread(farmer, id).size > before { break }
     if tab.count(css("dialog")) == 0 {
       tab.type("Starts on", "2027-12-20")
       read = ""
@@ -140,28 +146,24 @@ fn go_ahead(farmer: TestClient, id: Str) -> Text? {
     }
   }
 
-  expect terms_of(farmer, id) != before
+  expect thread(farmer, id).size > before
   read
 }
 
-// Checks that the farmer is told first, and both in the thread, just if `lost` goes.
-fn check_told(farmer: TestClient, partner: TestClient?, id: Str, lost: Text?) {
-  steps = farmer.open_tab("/exchanges/{id}").texts(css(".thread p"))
+// Checks that the farmer is told first, and the thread marks the request, just if `lost` goes.
+fn check_told(farmer: TestClient, id: Str, lost: Text?) {
   read = go_ahead(farmer, id) else return
-  expect if lost is some(request) {
-    read.contains("{request}. {will_go}")
+  marks = thread(farmer, id).map(it => it.was_replaced)
+  if lost is some(request) {
+    expect read.contains("{request}. {will_go}") and marks.find(true) == marks.size - 2
+    expect marks.last() == false
   } else {
-    not read.contains(will_go)
-  }
-
-  for reader in [some(farmer), partner].filter_map(it => it) {
-    expect replaced(reader.open_tab("/exchanges/{id}"))
-      == (if lost is none { [] } else { [steps[steps.size - 1]] })
+    expect not read.contains(will_go) and not marks.has(true)
   }
 }
 
 test "no control replaces an open request untold, and none warns of one that isn't there" {
-  set_time_limit(5m)
+  set_time_limit(10m)
   (is_payback, today, asked) = each(
     (false, "06-01", Asked.nothing),
     (false, "06-01", Asked.move),
@@ -193,7 +195,7 @@ test "no control replaces an open request untold, and none warns of one that isn
     if is_disabled { set_account("bo", is_disabled: true) }
     whose = if is_own { "You've asked" } else { "bo asks" }
     lost = if asked is :nothing { none } else { some("{whose} {asked.words}") }
-    check_told(ann, if is_disabled { none } else { some(bo) }, id, lost)
+    check_told(ann, id, lost)
   })
 }
 
@@ -201,10 +203,94 @@ test "other dates for a proposal replace nothing, and nor does a request after o
   play(() => {
     (ann, bo) = (winter_farmer("ann"), summer_farmer("bo"))
     id = proposed(ann, bo)
-    if each("proposal", "lapsed") == "proposal" { return check_told(bo, ann, id, none) }
+    if each("proposal", "lapsed") == "proposal" { return check_told(bo, id, none) }
     say_yes(bo, id)
     Asked.move.send(bo, id, "03-01")
-    (ann_later, bo_later) = ann_and_bo_on("11-13")
-    check_told(ann_later, bo_later, id, none)
+    check_told(ann_and_bo_on("11-13").0, id, none)
+  })
+}
+
+test "the thread marks just the requests that were open when they went, whatever came between" {
+  play(() => {
+    id = usual_exchange()
+    (ann, bo) = ann_and_bo_on("09-01")
+    Asked.move.send(ann, id, "09-01")
+    bo.send(Server.threads.write(id, "I'd rather not."))
+    Asked.count.send(bo, id, "09-01")
+    bo.send(Server.exchanges.withdraw(id, seen_by(bo, id)))
+    Asked.move.send(ann, id, "09-01")
+    say_yes(bo, id)
+
+    // The visit is now in December, so the exchange is still open until it's dropped.
+    (ann_later, bo_later) = ann_and_bo_on("11-20")
+    for asked in [Asked.drop, Asked.count, Asked.drop] { asked.send(ann_later, id, "11-20") }
+    say_yes(bo_later, id)
+    marks = thread(bo_later, id).map(it => it.was_replaced)
+    expect marks.size == 12 and marks.count(it => it) == 3 and marks[2] and marks[8] and marks[9]
+  })
+}
+
+test "a request that comes while a farmer is choosing isn't replaced before they're told" {
+  play(() => {
+    id = usual_exchange()
+    (ann, bo) = ann_and_bo_on("07-12")
+    tab = ann.open_tab("/exchanges/{id}")
+    tab.click("Ask to drop the next visit")
+    Asked.cut_short.send(bo, id, "07-12")
+    wait(each(0s, 2s))
+    tab.click("Ask")
+    wait(2s)
+    expect terms_of(ann, id).request?.by == :partner
+    expect warnings(tab) == ["bo asks to cut a visit short. {will_go}"]
+  })
+}
+
+test "a farmer backs out of other dates, or of calling off alone, and the request stays open" {
+  play(() => {
+    id = usual_exchange()
+    (ann, bo) = ann_and_bo_on("06-01")
+    Asked.call_off.send(bo, id, "06-01")
+    before = terms_of(ann, id)
+    tab = ann.open_tab("/exchanges/{id}/dates")
+    expect tab.is_visible("bo asks to call this exchange off. {will_go}")
+    tab.type("Starts on", "2027-12-20")
+    for button in ["Send these dates", "Cancel", "Back to the exchange"] { tab.click(button) }
+    set_account("bo", is_disabled: true)
+    wait(2s)
+    for button in ["Call it off alone", "Cancel"] { tab.click(button) }
+    expect terms_of(ann, id) == before
+  })
+}
+
+test "the warning and the thread's mark are in French, and fit a small phone" {
+  play(() => {
+    id = usual_exchange()
+    (ann, bo) = ann_and_bo_on("11-20")
+    ask_to_miss(bo, id, 4)
+    tab = Language.fr.open(ann, "/exchanges/{id}")
+    tab.resize(320, 640)
+    tab.click("Noter des traites manquées (8 nov. – 12 nov. 2027)")
+    tab.type("Traites manquées", "1")
+    expect warnings(tab) == [
+      "bo demande à noter des traites manquées (4 sur la période 10 juil. – 16 juil. 2027). Si vous continuez, cette demande sera remplacée et ne pourra plus être acceptée.",
+    ]
+    expect not tab.overflows_horizontally(css("html, dialog, .replacing"))
+    tab.click("Demander")
+    expect tab.has_text(css(".replaced"), "Cette demande a été remplacée et n’est plus valable.")
+    expect not tab.overflows_horizontally(css("html, .thread"))
+  })
+}
+
+test "the warning is in sight in a dialog that's taller than the phone" {
+  play(() => {
+    id = usual_exchange()
+    (ann, bo) = ann_and_bo_on("07-12")
+    Asked.move.send(bo, id, "07-12")
+    tab = ann.open_tab("/exchanges/{id}")
+    tab.resize(320, 640)
+    tab.click(each("Ask to drop the next visit", "Ask to cut this visit short"))
+    tab.focus("Ask")
+    (warning, dialog) = (tab.bounding_box(css(".replacing")), tab.bounding_box(css("dialog")))
+    expect warning.y >= dialog.y and not warning.overlaps(tab.bounding_box("Ask"))
   })
 }

@@ -2,21 +2,64 @@
 import server/backend { Tx, User }
 import server/private_rows { Private }
 import ../share/plans { Side }
+import ../share/schedules { Schedule }
 import ./access
 import ./allowance
+import ./calendar
 import ./notices
 import ./state { Entry, Message, State }
 import ./thread_rules
 
 pub type Event = state.Event
 
-pub data ShownEntry { is_own: Bool, at: Moment, event: Event }
+pub data ShownEntry { is_own: Bool, at: Moment, event: Event, was_replaced: Bool }
 
 // Oldest first.
 export query entries(user: User, db: State, id: Text) -> List<ShownEntry> {
   (_, side) = access.exchange(db, user.id, id)
-  access.thread(db, user, id)
-    .map(entry => ShownEntry { is_own: entry.by == side, at: entry.at, event: entry.event })
+  thread = access.thread(db, user, id)
+  replaced = replaced_requests(thread)
+  List.filled_by(thread.size, i => ShownEntry {
+    is_own: thread[i].by == side,
+    at: thread[i].at,
+    event: thread[i].event,
+    was_replaced: replaced.has(i),
+  })
+}
+
+// The positions of the requests that were still open, on an agreed exchange, when the next step
+// did something other than answer them.
+fn replaced_requests(thread: [Entry]) -> Set<Int> {
+  var replaced = Set<Int>()
+  var agreed: Schedule? = none
+  var unanswered: Int? = none
+  for i, entry in thread {
+    if entry.event is :wrote(_) { continue }
+    if unanswered.take() is some(at) {
+      request = thread[at].event
+      if entry.event is :accepted | :declined | :withdrew {
+        if entry.event is :accepted and request is :asked(some(plan)) | :asked_to_cut(_, plan) {
+          agreed = plan
+        }
+
+        continue
+      }
+
+      // Only a count of missed milkings stays open once the exchange is over.
+      if agreed is some(plan)
+          and (request is :asked_to_record(_, _) or not plan.is_over(calendar.today(entry.at))) {
+        replaced.add(at)
+      }
+    }
+
+    match entry.event {
+      :asked(_) | :asked_to_cut(_, _) | :asked_to_record(_, _) => unanswered = i
+      :cut_alone(_, kept) => agreed = kept
+      :called_off_alone | :accepted | :declined | :withdrew | :wrote(_) => {}
+    }
+  }
+
+  replaced
 }
 
 export mutation write(user: User, edit db: State, edit tx: Tx, id: Text, message: Message) {

@@ -52,6 +52,8 @@
   "site/src/request_card.Say.proposes_payback: {name} proposes this payback": "{name} propose ce rattrapage",
   "site/src/request_card.Say.asks_to_record: {name} asks to record missed milkings": "{name} demande à noter des traites manquées",
   "site/src/request_card.Say.recount: Missed milkings for {dates}: {asked}, in place of {recorded}.": "Traites manquées ({dates}) : {asked}, au lieu de {recorded}.",
+  "site/src/request_card.Say.with_count: {request} ({count} for {dates})": "{request} ({count} sur la période {dates})",
+  "site/src/request_card.Say.will_go: {request}. If you go ahead, that request is replaced, and can no longer be accepted.": "{request}. Si vous continuez, cette demande sera remplacée et ne pourra plus être acceptée.",
   "site/src/thread_view.Say.proposed: Dates proposed: {first} and {second}": "Dates proposées : {first} et {second}",
   "site/src/thread_view.Say.kept_both: Resulting dates: {first} and {second}": "Dates résultantes : {first} et {second}",
   "site/src/thread_view.Say.kept_one: Resulting dates: {dates}": "Dates résultantes : {dates}",
@@ -369,6 +371,9 @@
   "text: Request accepted": "Demande acceptée",
   "text: Request declined": "Demande refusée",
   "text: Request withdrawn": "Demande retirée",
+  "text: This request was replaced, and no longer stands.": "Cette demande a été remplacée et n’est plus valable.",
+  "text: Replace the open request?": "Remplacer la demande en cours ?",
+  "text: Replace it": "Oui, remplacer",
   "text: Today": "Aujourd’hui",
   "text: Herd dry": "Tarissement",
   "text: You milk for them": "Vous remplacez",

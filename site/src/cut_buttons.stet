@@ -9,13 +9,14 @@ import ../../share/schedules { Schedule }
 import ../../src/exchanges { OwnExchange }
 import ./layout { Field }
 import ./plan_views { Balance, Visits }
+import ./request_card { ReplacingWarning }
 
 pub view CutButtons(exchange: OwnExchange, owed: Int, today: Day) {
   if exchange.terms.host_to_cut_short(today) is some(host) {
     <CutShortButton key={host} exchange={exchange} host={host} owed={owed} today={today}/>
   }
   if exchange.terms.host_to_come(today) is some(host) {
-    <DropButton exchange={exchange} host={host}/>
+    <DropButton exchange={exchange} host={host} today={today}/>
   }
 }
 
@@ -47,6 +48,7 @@ view CutShortButton(exchange: OwnExchange, host: Side, owed: Int, today: Day) {
     <CutDialog
       title={translate("Cut this visit short")}
       exchange={exchange}
+      today={today}
       kept={@kept}
       leaves={exchange.terms.owed_after(@kept, exchange.side, owed)}
       on.close={@is_open = false}
@@ -61,7 +63,7 @@ view CutShortButton(exchange: OwnExchange, host: Side, owed: Int, today: Day) {
   }
 }
 
-view DropButton(exchange: OwnExchange, host: Side) {
+view DropButton(exchange: OwnExchange, host: Side, today: Day) {
   var is_open = false
 
   <button class="opener" on.click={@is_open = true}>
@@ -77,6 +79,7 @@ view DropButton(exchange: OwnExchange, host: Side) {
     <CutDialog
       title={translate("Drop the next visit")}
       exchange={exchange}
+      today={today}
       kept={exchange.terms.plan.after(:drop(host))}
       on.close={@is_open = false}
     >
@@ -88,6 +91,7 @@ view DropButton(exchange: OwnExchange, host: Side) {
 view CutDialog(
   title: Str,
   exchange: OwnExchange,
+  today: Day,
   kept: Schedule?,
   leaves: Int? = none,
   on.close,
@@ -112,6 +116,7 @@ view CutDialog(
         }
       }
     >
+      <ReplacingWarning exchange={exchange} today={today}/>
       children()
       if kept is some(plan) {
         <Visits

@@ -15,7 +15,7 @@ import ./handover_views { PartnerHandover }
 import ./layout { Shell }
 import ./missed_buttons { MissedButtons }
 import ./plan_views { Balance, StatusBadge, Visits }
-import ./request_card { RequestCard }
+import ./request_card { RequestCard, replacing_warning }
 import ./thread_view { Thread }
 
 view ExchangeScreen(id: Text) at "/exchanges/{id}" in Shell {
@@ -99,7 +99,7 @@ view Dates(exchange: OwnExchange, owed: Int, today: Day) {
     <div class="row changes">
       if exchange.is_partner_disabled {
         if @terms.status is :agreed and not @terms.plan.has_begun(today) {
-          <CallOffAloneButton exchange={exchange} owed={owed}/>
+          <CallOffAloneButton exchange={exchange} owed={owed} today={today}/>
         }
       } else if @terms.has_visit_to_move(today)
           and (@terms.request is none or @terms.asks_about_missed()) {
@@ -143,13 +143,14 @@ view CallOffButton(exchange: OwnExchange, owed: Int) {
   </button>
 }
 
-view CallOffAloneButton(exchange: OwnExchange, owed: Int) {
+view CallOffAloneButton(exchange: OwnExchange, owed: Int, today: Day) {
   live decision = calls.deciding_on(exchange.terms)
 
   <button
     on.click={
       question = translate("Call this exchange off alone?")
-      detail = translate("This takes effect at once, and can't be undone.")
+      var detail = translate("This takes effect at once, and can't be undone.")
+      if replacing_warning(exchange, today) is some(warning) { detail = "{warning} {detail}" }
       if await dialog.confirm(
         question,
         with_debt_left(detail, exchange, owed),

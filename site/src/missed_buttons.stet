@@ -8,6 +8,7 @@ import ../../share/terms { MissedCount }
 import ../../src/exchanges { OwnExchange }
 import ./layout { Field }
 import ./plan_views { Balance, hosts_in_order }
+import ./request_card { ReplacingWarning }
 import ./words
 
 table Say                          | text: Literal? {
@@ -20,12 +21,12 @@ Say is translated
 pub view MissedButtons(exchange: OwnExchange, owed: Int, today: Day) {
   for host in hosts_in_order(exchange.terms.plan) key host {
     if exchange.terms.agreed_visit(host) is some(visit) and visit.is_over(today) {
-      <MissedButton exchange={exchange} host={host} visit={visit} owed={owed}/>
+      <MissedButton exchange={exchange} host={host} visit={visit} owed={owed} today={today}/>
     }
   }
 }
 
-view MissedButton(exchange: OwnExchange, host: Side, visit: Visit, owed: Int) {
+view MissedButton(exchange: OwnExchange, host: Side, visit: Visit, owed: Int, today: Day) {
   var is_open = false
 
   <button class="opener" on.click={@is_open = true}>
@@ -37,12 +38,13 @@ view MissedButton(exchange: OwnExchange, host: Side, visit: Visit, owed: Int) {
       host={host}
       visit={visit}
       owed={owed}
+      today={today}
       on.close={@is_open = false}
     />
   }
 }
 
-view MissedDialog(exchange: OwnExchange, host: Side, visit: Visit, owed: Int, on.close) {
+view MissedDialog(exchange: OwnExchange, host: Side, visit: Visit, owed: Int, today: Day, on.close) {
   var typed: Int? = none
   live terms = exchange.terms
   live decision = calls.deciding_on(@terms)
@@ -66,6 +68,7 @@ view MissedDialog(exchange: OwnExchange, host: Side, visit: Visit, owed: Int, on
         }
       }
     >
+      <ReplacingWarning exchange={exchange} today={today}/>
       <Field label={translate("Milkings missed")} inputmode="numeric" value={edit @typed}/>
       if @count is some(count) {
         missed = @terms.missed_after(count)

@@ -3,6 +3,7 @@ import calls
 import messages { translate }
 import router
 import time { Date }
+import widgets/dialog
 import ../../share/periods { Period }
 import ../../share/plans { Payback, Side }
 import ../../share/schedules { Schedule }
@@ -15,6 +16,7 @@ import ./farm_views { FarmFacts }
 import ./layout { Shell }
 import ./partners_screen { distance, mismatch }
 import ./planner { PaybackPlanner, Planner, StartPlanner, period_of }
+import ./request_card { ReplacingWarning, replacing_warning }
 
 // `first` and `last` are the vacation that was searched for, if any.
 view ProposalScreen(
@@ -159,7 +161,13 @@ view OtherDatesScreen(id: Text) at "/exchanges/{id}/dates" in Shell {
     none
   }
 
+  // The warning above the planner may be out of sight by the time that the dates are sent.
   fn send(wanted: Schedule) {
+    if replacing_warning(@exchange, @today) is some(warning) {
+      question = translate("Replace the open request?")
+      if not await dialog.confirm(question, warning, accept: translate("Replace it")) { return }
+    }
+
     await Server.exchanges.ask(id, @decision.seen, wanted)
     router.push("/exchanges/{id}")
   }
@@ -171,6 +179,7 @@ view OtherDatesScreen(id: Text) at "/exchanges/{id}/dates" in Shell {
     </hgroup>
     <a class="button" href="/exchanges/{id}">{translate("Back to the exchange")}</a>
   </header>
+  <ReplacingWarning exchange={@exchange} today={@today}/>
   <DebtNote owed={@owed} partner={@exchange.partner}/>
   if not @exchange.terms.has_visit_to_move(@today) {
     <p class="empty">{translate("A visit that has begun can't be moved.")}</p>

@@ -18,6 +18,8 @@ table Say                                         | text: Literal? {
   asks_to_drop(name: Text)                        | `{name} asks to drop a visit`
   asks_to_record(name: Text)                      | `{name} asks to record missed milkings`
   recount(dates: Text, asked: Int, recorded: Int) | `Missed milkings for {dates}: {asked}, in place of {recorded}.`
+  with_count(request: Text, count: Int, dates: Text) | `{request} ({count} for {dates})`
+  will_go(request: Text) | `{request}. If you go ahead, that request is replaced, and can no longer be accepted.`
   waiting_for(name: Text)                         | `Waiting for {name} to answer.`
 }
 
@@ -50,6 +52,25 @@ pub fn headline(exchange: OwnExchange, request: Request) -> Text {
     }
   } else {
     if is_own { translate("You've asked to change the dates") } else { say(:asks_to_move(name)) }
+  }
+}
+
+// What a farmer has to be told before they ask for something else, or act alone. Other dates for a
+// proposal need no warning.
+pub fn replacing_warning(exchange: OwnExchange, today: Day) -> Text? {
+  agreed = try exchange.terms.agreed_plan()
+  request = try exchange.terms.open_request(today)
+  var what = headline(exchange, request)
+  if request.missed is some(count) and agreed.at(count.host) is some(visit) {
+    what = say(:with_count(what, count.milkings, words.period(visit.period)))
+  }
+
+  say(:will_go(what))
+}
+
+pub view ReplacingWarning(exchange: OwnExchange, today: Day) {
+  if replacing_warning(exchange, today) is some(warning) {
+    <p class="alert warning replacing" role="alert">{warning}</p>
   }
 }
 

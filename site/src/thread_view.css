@@ -4,3 +4,4 @@ small { color: var(--muted-foreground) }
 p { margin: 0 }
 .message { justify-self: start; max-width: 88%; padding: .5rem .8rem; border: 0; border-radius: .8rem; background: var(--milk); font-size: inherit }
 .message.own { justify-self: end; background: var(--selected) }
+.replaced p { color: var(--muted-foreground); text-decoration: line-through }

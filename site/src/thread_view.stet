@@ -21,7 +21,7 @@ pub view Thread(id: Text, entries: [ShownEntry], partner: Text) {
     <h2>{translate("Messages and history")}</h2>
     <ol class="thread">
       for i, entry in entries key i {
-        <li class.own={entry.is_own} class.message={entry.event is :wrote(_)}>
+        <li class.own={entry.is_own} class.message={entry.event is :wrote(_)} class.replaced={entry.was_replaced}>
           <small>
             <b>
               {if entry.is_own { translate("You") } else { partner }}
@@ -30,6 +30,9 @@ pub view Thread(id: Text, entries: [ShownEntry], partner: Text) {
             <RelativeTime at={entry.at} is_past={true}/>
           </small>
           <p class="written">{describe(entry.event)}</p>
+          if entry.was_replaced {
+            <em class="warning">{translate("This request was replaced, and no longer stands.")}</em>
+          }
         </li>
       }
     </ol>
