@@ -7,7 +7,7 @@ import ./exchanges
 import ./farms
 import ./farms { edit_profile, own_farm }
 import ./fixtures {
-  agreed, ann_and_bo_on, kept, plan_of, proposed, say_yes, terms_of, seen_by, signed_in_on,
+  agreed, ann_and_bo_on, ask_for, kept, plan_of, proposed, say_yes, terms_of, seen_by, signed_in_on,
   summer_farmer, summer_plan_of, winter_farmer,
 }
 import ./main { play }
@@ -233,5 +233,58 @@ test "a refused edit suggests a move only if there's room for one" {
     _ = agreed(winter_farmer("ann"), summer_farmer("bo"))
     expect refusal_of(change, signed_in_on(change.farmer, today))
       == "That change {spoils_a_visit}. {advice}"
+  })
+}
+
+// ## When a dry period shifts
+
+const three_steps = "To keep the visit, save the old and new dry days together as one period, ask "
+  + "your partner to move it to the new days, and then take the old days off."
+
+// Returns what the farmer is told to do, or none if the change is saved.
+fn advice_for(farmer: TestClient, dry: Period, first: Str, last: Str) -> Text? {
+  farmer.send(Server.dry_periods.change(dry, date(first), date(last))) catch e {
+    return e.message.replace("That change {spoils_a_visit}. ", "")
+  }
+
+  none
+}
+
+test "if only the new dry days have room, three steps keep the visit" {
+  play(() => {
+    (ann, bo, summer) = (winter_farmer("ann"), summer_farmer("bo"), period("07-01", "08-31"))
+    id = agreed(ann, bo)
+    expect advice_for(bo, summer, "09-01", "10-31")
+      == "{three_steps} Or ask your partner to call it off."
+    expect advice_for(bo, summer, "07-01", "10-31") is none
+    ask_for(bo, id, plan_of("09-10", "09-16"))
+    say_yes(ann, id)
+    expect advice_for(bo, period("07-01", "10-31"), "09-01", "10-31") is none
+  })
+}
+
+test "a simple move is suggested if it would do, and none if the new days are too few" {
+  play(() => {
+    (ann, bo, summer) = (winter_farmer("ann"), summer_farmer("bo"), period("07-01", "08-31"))
+    id = agreed(ann, bo)
+    expect advice_for(bo, summer, "09-01", "09-05") == "First ask your partner to call it off."
+    expect advice_for(bo, summer, "07-12", "09-10")
+      == "First ask your partner to move it or call it off."
+    ask_for(bo, id, plan_of("08-10", "08-16"))
+    say_yes(ann, id)
+    expect advice_for(bo, summer, "07-12", "09-10") is none
+  })
+}
+
+test "the three steps also keep a visit once the other has begun" {
+  play(() => {
+    id = agreed(winter_farmer("ann"), summer_farmer("bo"))
+    ((ann, bo), winter) = (ann_and_bo_on("08-01"), period("11-01", "12-31"))
+    expect advice_for(ann, winter, "12-29", "2028-02-27")
+      == "{three_steps} Or ask your partner to drop it."
+    expect advice_for(ann, winter, "11-01", "2028-02-27") is none
+    ask_for(ann, id, plan_of(return_from: "12-29"))
+    say_yes(bo, id)
+    expect advice_for(ann, period("11-01", "2028-02-27"), "12-29", "2028-02-27") is none
   })
 }
