@@ -44,7 +44,14 @@ view MissedButton(exchange: OwnExchange, host: Side, visit: Visit, owed: Int, to
   }
 }
 
-view MissedDialog(exchange: OwnExchange, host: Side, visit: Visit, owed: Int, today: Day, on.close) {
+view MissedDialog(
+  exchange: OwnExchange,
+  host: Side,
+  visit: Visit,
+  owed: Int,
+  today: Day,
+  on.close,
+) {
   var typed: Int? = none
   live terms = exchange.terms
   live decision = calls.deciding_on(@terms)

@@ -19,7 +19,7 @@ table Say                                         | text: Literal? {
   asks_to_record(name: Text)                      | `{name} asks to record missed milkings`
   recount(dates: Text, asked: Int, recorded: Int) | `Missed milkings for {dates}: {asked}, in place of {recorded}.`
   with_count(request: Text, count: Int, dates: Text) | `{request} ({count} for {dates})`
-  will_go(request: Text) | `{request}. If you go ahead, that request is replaced, and can no longer be accepted.`
+  will_go(request: Text)                          | `{request}. If you go ahead, that request is replaced, and can no longer be accepted.`
   waiting_for(name: Text)                         | `Waiting for {name} to answer.`
 }
 

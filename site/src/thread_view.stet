@@ -21,7 +21,11 @@ pub view Thread(id: Text, entries: [ShownEntry], partner: Text) {
     <h2>{translate("Messages and history")}</h2>
     <ol class="thread">
       for i, entry in entries key i {
-        <li class.own={entry.is_own} class.message={entry.event is :wrote(_)} class.replaced={entry.was_replaced}>
+        <li
+          class.own={entry.is_own}
+          class.message={entry.event is :wrote(_)}
+          class.replaced={entry.was_replaced}
+        >
           <small>
             <b>
               {if entry.is_own { translate("You") } else { partner }}
