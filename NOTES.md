@@ -31,6 +31,7 @@
 19. Whoever is listed for a farmer's dates can milk for them on every one of those days.
 20. Searching reserves nothing, changes nothing, and tells nobody.
 21. On an agreed or completed exchange, a farmer never replaces an open request without being told first.
+22. Whatever a refused edit tells a farmer to do about a visit, they can do it, and that visit then no longer stops the edit.
 
 ## Other rules
 - "Today" is the date in Paris. A visit is whole days, includes its first and last, starts tomorrow at the earliest, and has begun on its first day.
@@ -55,7 +56,8 @@
 - Missed milkings are shown with their visit, and don't count in the remainder, the debt, the totals or the adviser's figures. They change no sizing, and no count of days.
 - A host may change their town or the size of their herd under an agreed visit.
 - If both an agreed visit and an open proposal stop a change of department, the farmer is told of the visit first.
-- A refused edit of a farm names only the ways out that are open. It suggests a move only if both farms are approved and the edit leaves room for the visit at its present length.
+- A refused edit of a farm names only the ways out that are open. It suggests simply moving a visit only if that could be done now, at its present length, to days that also suit the edit. If only the new dry days have room, it gives three steps: save the old and new dry days together, move the visit, and take the old days off. It suggests no move if a farm isn't approved, or if those days couldn't be saved together, as when they'd last over a year, make a thirteenth period or spoil another visit.
+- If an edit spoils several visits, its advice is about one at a time, starting with the oldest exchange and its proposer's vacation.
 - A visit counts as done once its last day has passed. An ordinary exchange adds to the debt only once it's over.
 - A farm that's sent back, or whose farmer is disabled, is no longer offered to others, and its agreed exchanges stand. Its partners are shown that it isn't approved, but not why. If the farmer is enabled again, the farm waits for approval.
 - On My year, "Waiting for your answer" comes before the first steps. Once a farmer has had an exchange, only the steps that are left are shown. Any proposal that they made or received counts as one, whatever became of it.

@@ -33,7 +33,7 @@ fn World.call(
   var db = copy @db
   @calls_made += 1  // Each call has its own time, so that its ids are new.
   var tx = saved_state.fake_tx(who, Date.from_day_number(@today).start_of_day() + 1s * @calls_made)
-  change(edit db, edit tx) catch e { return "{e}" }
+  change(edit db, edit tx) catch CallError(e) { return e.message }
   @db = db
   none
 }
@@ -178,6 +178,11 @@ fn check_advice(world: World, change: Change) {
   expect advice.contains("move it or") == can_move
   expect advice.contains("together")
     == (not can_move and world.can_take_three_steps(change, dry, visit))
+
+  if advice.contains("together") {
+    expect advice.contains("as one period")
+      == change.from?.touches(change.to else panic("it's a change"))
+  }
 
   var after = copy world
   plan = world.exchange(id).terms.plan

@@ -1,4 +1,5 @@
 import tasks
+import test_tabs { css }
 import server/scenarios { TestClient, move_clock, wait }
 import ../share/plans { Side }
 import ./calendar { date, day, period }
@@ -10,6 +11,7 @@ import ./fixtures {
   agreed, ann_and_bo_on, ask_for, kept, plan_of, proposed, say_yes, terms_of, seen_by, signed_in_on,
   summer_farmer, summer_plan_of, winter_farmer,
 }
+import ./languages { Language }
 import ./main { play }
 import ./people { set_account }
 import ./reviews { get_sent_back }
@@ -238,8 +240,8 @@ test "a refused edit suggests a move only if there's room for one" {
 
 // ## When a dry period shifts
 
-const three_steps = "To keep the visit, save the old and new dry days together as one period, ask "
-  + "your partner to move it to the new days, and then take the old days off."
+const three_steps = "To keep it, save the old and new dry days together as one period, ask your "
+  + "partner to move the visit to the new days, and then take the old days off."
 
 // Returns what the farmer is told to do, or none if the change is saved.
 fn advice_for(farmer: TestClient, dry: Period, first: Str, last: Str) -> Text? {
@@ -286,5 +288,59 @@ test "the three steps also keep a visit once the other has begun" {
     ask_for(ann, id, plan_of(return_from: "12-29"))
     say_yes(bo, id)
     expect advice_for(ann, period("11-01", "2028-02-27"), "12-29", "2028-02-27") is none
+  })
+}
+
+test "the three steps aren't suggested if the old and new dry days can't be saved together" {
+  play(() => {
+    (ann, bo, summer) = (winter_farmer("ann"), summer_farmer("bo"), period("07-01", "08-31"))
+    add_dry(ann, "04-01", "04-30")
+    _ = agreed(ann, bo, plan_of(return_from: "04-05"))
+    no_move = "First ask your partner to call it off."
+
+    // Together, these would last 366 days and 367.
+    expect advice_for(bo, summer, "08-30", "2028-06-30")?.starts_with(three_steps) == true
+    expect advice_for(bo, summer, "08-30", "2028-07-01") == no_move
+
+    // His herd would be dry during his own vacation.
+    expect advice_for(bo, summer, "04-09", "06-30") == no_move
+
+    // There's room for a twelfth period, and not for a thirteenth.
+    for month in 1..=10 {
+      add_dry(bo, "2028-{month.zero_pad(2)}-01", "2028-{month.zero_pad(2)}-02")
+    }
+
+    expect advice_for(bo, summer, "09-02", "10-31")?.contains("by adding a second period") == true
+    add_dry(bo, "2028-11-01", "2028-11-02")
+    expect advice_for(bo, summer, "09-02", "10-31") == no_move
+  })
+}
+
+test "a farmer takes the three steps on a small phone, in French" with test_tabs {
+  play(() => {
+    (ann, bo) = (winter_farmer("ann"), summer_farmer("bo"))
+    id = agreed(ann, bo)
+    tab = Language.fr.open(bo, "/farm")
+    tab.resize(320, 640)
+    for button in ["Tarissements", "Modifier"] { tab.click(button) }
+    tab.type("Premier jour", "2027-09-01")
+    tab.type("Dernier jour", "2027-10-31")
+    tab.click("Enregistrer")
+    expect tab.has_text(css("dialog"), "les anciens et les nouveaux jours en un seul tarissement")
+    expect not tab.overflows_horizontally(css("html, dialog"))
+    tab.type("Premier jour", "2027-07-01")
+    tab.click("Enregistrer")
+
+    tab.visit("/exchanges/{id}/dates")
+    tab.type("Premier jour", "2027-09-10")
+    tab.type("Dernier jour", "2027-09-16")
+    tab.click("Envoyer ces dates")
+    say_yes(ann, id)
+
+    tab.visit("/farm?tab=dry")
+    tab.click("Modifier")
+    tab.type("Premier jour", "2027-09-01")
+    tab.click("Enregistrer")
+    expect own_farm(bo).dry_periods == [period("09-01", "10-31")]
   })
 }

@@ -22,7 +22,14 @@ export mutation add(edit db: State, edit tx: Tx, first: Date, last: Date) {
 export mutation change(edit db: State, edit tx: Tx, period: Period, first: Date, last: Date) {
   (farm, today) = (access.own_farm(db, tx.user_id), calendar.today(tx.now))
   dry_periods = with_dates(all_but(farm.dry_periods, period), first, last, today)
-  commitments.save_farm(edit db, tx.user_id, Farm { ..farm, dry_periods }, today)
+  together = with_old_and_new(farm.dry_periods, period, first, last, today)
+  commitments.save_farm(
+    edit db,
+    tx.user_id,
+    Farm { ..farm, dry_periods },
+    today,
+    together: together,
+  )
 }
 
 export mutation remove(edit db: State, edit tx: Tx, period: Period) {
@@ -37,6 +44,25 @@ fn all_but(saved: [Period], period: Period) -> List<Period> {
   }
 
   saved.filter(other => other != period)
+}
+
+// What the farmer would have if they kept a period's old days beside its new ones, or none if that
+// would go over a limit.
+fn with_old_and_new(
+  saved: [Period],
+  period: Period,
+  first: Date,
+  last: Date,
+  today: Day,
+) -> List<Period>? {
+  wanted = try periods.between_dates(first, last)
+  {
+    if not wanted.touches(period) { return with_dates(saved, first, last, today) }
+    (from, to) = (Date.from_day_number(period.first), Date.from_day_number(period.last))
+    with_dates(all_but(saved, period), min(from, first), max(to, last), today)
+  } catch _ {
+    none
+  }
 }
 
 // Those that are over are dropped. The farmer can't see them, so they mustn't get in the way.

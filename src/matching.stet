@@ -183,19 +183,17 @@ export query room_to_move(user: User, db: State, now: Now, id: Text) -> Openings
   }
 }
 
-// Whether one of an exchange's visits could be moved to a run of so many free days.
-pub fn has_room_elsewhere(
+// The runs of days that one of an exchange's visits could be moved to.
+pub fn windows_to_move(
   db: State,
   id: Str,
   exchange: Exchange,
   at: Side,
-  days: Int,
   today: Day,
-) -> Bool {
+) -> List<Period> {
   (proposer_id, partner_id) = (exchange.proposer_id, exchange.partner_id)
-  if db.approved_farm(proposer_id) is none or db.approved_farm(partner_id) is none { return false }
-  free = openings_between(db, proposer_id, partner_id, today, apart_from: id)
-  free.at(at).windows.any(window => window.days() >= days)
+  if db.approved_farm(proposer_id) is none or db.approved_farm(partner_id) is none { return [] }
+  openings_between(db, proposer_id, partner_id, today, apart_from: id).at(at).windows
 }
 
 // A visit that has begun stays as it was, even if its farm is now milked more or less often.

@@ -427,6 +427,10 @@
   "text: That change doesn't fit a visit that you've agreed to. First ask your partner to call it off.": "Cette modification est incompatible avec un remplacement convenu. Demandez d’abord à votre partenaire de l’annuler.",
   "text: That change doesn't fit a visit that you've agreed to. First ask your partner to move it or drop it.": "Cette modification est incompatible avec un remplacement convenu. Demandez d’abord à votre partenaire de le décaler ou de le supprimer.",
   "text: That change doesn't fit a visit that you've agreed to. First ask your partner to drop it.": "Cette modification est incompatible avec un remplacement convenu. Demandez d’abord à votre partenaire de le supprimer.",
+  "text: That change doesn't fit a visit that you've agreed to. To keep it, save the old and new dry days together as one period, ask your partner to move the visit to the new days, and then take the old days off. Or ask your partner to call it off.": "Cette modification est incompatible avec un remplacement convenu. Pour le conserver, enregistrez ensemble les anciens et les nouveaux jours en un seul tarissement, demandez à votre partenaire de décaler le remplacement vers les nouveaux jours, puis retirez les anciens. Sinon, demandez à votre partenaire de l’annuler.",
+  "text: That change doesn't fit a visit that you've agreed to. To keep it, save the old and new dry days together by adding a second period, ask your partner to move the visit to the new days, and then take the old days off. Or ask your partner to call it off.": "Cette modification est incompatible avec un remplacement convenu. Pour le conserver, enregistrez ensemble les anciens et les nouveaux jours en ajoutant un second tarissement, demandez à votre partenaire de décaler le remplacement vers les nouveaux jours, puis retirez les anciens. Sinon, demandez à votre partenaire de l’annuler.",
+  "text: That change doesn't fit a visit that you've agreed to. To keep it, save the old and new dry days together as one period, ask your partner to move the visit to the new days, and then take the old days off. Or ask your partner to drop it.": "Cette modification est incompatible avec un remplacement convenu. Pour le conserver, enregistrez ensemble les anciens et les nouveaux jours en un seul tarissement, demandez à votre partenaire de décaler le remplacement vers les nouveaux jours, puis retirez les anciens. Sinon, demandez à votre partenaire de le supprimer.",
+  "text: That change doesn't fit a visit that you've agreed to. To keep it, save the old and new dry days together by adding a second period, ask your partner to move the visit to the new days, and then take the old days off. Or ask your partner to drop it.": "Cette modification est incompatible avec un remplacement convenu. Pour le conserver, enregistrez ensemble les anciens et les nouveaux jours en ajoutant un second tarissement, demandez à votre partenaire de décaler le remplacement vers les nouveaux jours, puis retirez les anciens. Sinon, demandez à votre partenaire de le supprimer.",
   "text: That change doesn't fit a visit that you've agreed to. First ask your partner to cut it short.": "Cette modification est incompatible avec un remplacement convenu. Demandez d’abord à votre partenaire de l’écourter.",
   "text: That change doesn't fit a visit that you've agreed to. Ask your partner to cut it short, and try again once it has ended.": "Cette modification est incompatible avec un remplacement convenu. Demandez à votre partenaire de l’écourter, et réessayez quand il sera terminé.",
   "text: That change doesn't fit a visit that you've agreed to. Try again tomorrow, once it has ended.": "Cette modification est incompatible avec un remplacement convenu. Réessayez demain, quand il sera terminé.",
