@@ -2,17 +2,16 @@
 import calls { Edit }
 import tasks
 import test_tabs { css }
-import server/scenarios { TestClient, checkpoint, wait }
+import server/scenarios { checkpoint, wait }
 import ../share/profile { Profile }
-import ../share/schedules { Schedule }
 import ../share/terms { Terms }
 import ./calendar { period }
 import ./exchanges
 import ./farms { edit_profile, own_farm }
 import ./account { signed_in }
 import ./fixtures {
-  agreed, ann_and_bo_on, ask_for, ask_to_keep, kept, plan_of, proposed, say_yes, schedule_of,
-  seen_by, signed_in_on, terms_of, summer_farmer, winter_farmer,
+  agreed, ann_and_bo_on, ask_for, ask_to_keep, give_up, kept, plan_of, proposed, say_yes,
+  schedule_of, seen_by, signed_in_on, terms_of, summer_farmer, winter_farmer,
 }
 import ./languages { Language }
 import ./main { play }
@@ -23,10 +22,6 @@ import ./handovers
 with scenarios
 
 fn usual_exchange() -> Text { agreed(winter_farmer("ann"), summer_farmer("bo")) }
-
-fn give_up(farmer: TestClient, id: Str, wanted: Schedule?) {
-  farmer.send(Server.exchanges.give_up_alone(id, seen_by(farmer, id), wanted))
-}
 
 test "a farmer is told that their partner is disabled, and calls the exchange off alone"
     with test_tabs {

@@ -116,6 +116,10 @@ pub fn ask_to_keep(farmer: TestClient, id: Str, wanted: Schedule) {
   farmer.send(Server.exchanges.ask(id, seen_by(farmer, id), wanted))
 }
 
+pub fn give_up(farmer: TestClient, id: Str, wanted: Schedule?) {
+  farmer.send(Server.exchanges.give_up_alone(id, seen_by(farmer, id), wanted))
+}
+
 // Ann and Bo agree to the usual exchange, and on September 1 to drop her visit, so she owes him 14.
 pub fn after_the_drop() -> (TestClient, TestClient, Text) {
   id = agreed(winter_farmer("ann"), summer_farmer("bo"))

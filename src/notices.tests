@@ -1,7 +1,8 @@
 import server/scenarios { Checkpoint, checkpoint, last_as_reply, wait }
+import ./calendar { period }
 import ./fixtures {
-  agreed, ann_and_bo_on, ask_for, plan_of, proposed, say_yes, summer_farmer, summer_plan_of,
-  winter_farmer,
+  agreed, ann_and_bo_on, ask_for, give_up, kept, plan_of, proposed, say_yes, signed_in_on,
+  summer_farmer, summer_plan_of, winter_farmer,
 }
 import ./main { play }
 import ./people { set_account }
@@ -82,5 +83,44 @@ test "when a farm is closed or sent back, just those who count on it get one lin
     }
 
     expect not last_mail_to("cy", since).contains("tank")
+  })
+}
+
+// ## A farmer who's enabled again
+
+test "a farmer who's enabled again gets one link to the exchange that was called off meanwhile" {
+  play(() => {
+    id = agreed(winter_farmer("ann"), summer_farmer("bo"))
+    wait(20s)
+    (ann, since) = (signed_in_on("ann", "06-01"), checkpoint())
+    set_account("bo", is_disabled: true)
+    give_up(ann, id, none)
+    expect mails_to("bo", since) == 0
+
+    set_account("bo", is_disabled: false)
+    expect mails_to("bo", since) == 1
+    expect last_mail_to("bo", since).lines() == [
+      "Vous avez des nouvelles d'une autre ferme.",
+      "You have news from another farm.",
+      "",
+      "https://app.example/exchanges/{id}",
+    ]
+
+    for is_disabled in [true, false] { set_account("bo", is_disabled) }
+    expect mails_to("bo", since) == 1
+  })
+}
+
+test "two cuts of one exchange send him one email" {
+  play(() => {
+    id = agreed(winter_farmer("ann"), summer_farmer("bo"))
+    wait(20s)
+    (ann, since) = (signed_in_on("ann", "07-12"), checkpoint())
+    set_account("bo", is_disabled: true)
+    give_up(ann, id, kept(period("07-10", "07-12"), period("11-08", "11-09")))
+    give_up(ann, id, kept(period("07-10", "07-12"), none))
+    expect mails_to("bo", since) == 0
+    set_account("bo", is_disabled: false)
+    expect mails_to("bo", since) == 1
   })
 }
