@@ -1,7 +1,8 @@
-import server/scenarios { Checkpoint, checkpoint, last_as_reply, wait }
-import ./calendar { period }
+import server/scenarios { Checkpoint, checkpoint, last_as_reply, set_peer, wait }
+import ./account { signed_in }
+import ./calendar { day, period }
 import ./fixtures {
-  agreed, ann_and_bo_on, ask_for, give_up, kept, plan_of, proposed, say_yes, signed_in_on,
+  agreed, ann_and_bo_on, ask_for, give_up, kept, plan_of, proposed, say_yes, signed_in_on, terms_of,
   summer_farmer, summer_plan_of, winter_farmer,
 }
 import ./main { play }
@@ -123,4 +124,81 @@ test "two cuts of one exchange send him one email" {
     set_account("bo", is_disabled: false)
     expect mails_to("bo", since) == 1
   })
+}
+
+type Which = Int where 0 <= it <= 2
+type Step = disable | enable | give_up(Which) | write(Which) | pause
+type Steps = List<Step> where it.size <= 12
+
+// Bo starts disabled, on July 12. He has three exchanges that can lose days, and two that already
+// have: one by agreement, and one that he called off alone himself.
+fn compare(steps: [Step], is_relay_down: Bool) {
+  play(() => {
+    (ann, bo, cy) = (winter_farmer("ann"), summer_farmer("bo"), winter_farmer("cy"))
+    ids = [
+      agreed(ann, bo),
+      agreed(ann, bo, plan_of("08-01", "08-03", "12-01")),
+      agreed(bo, cy, summer_plan_of("12-10", "12-11", "08-10")),
+    ]
+    by_agreement = agreed(cy, bo, plan_of("08-20", "08-22", "12-20"))
+    ask_for(cy, by_agreement, none)
+    say_yes(bo, by_agreement)
+    by_himself = agreed(winter_farmer("di"), bo, plan_of("08-20", "08-22", "12-20"))
+    set_account("di", is_disabled: true)
+    give_up(bo, by_himself, none)
+    wait(20s)
+
+    partners = [signed_in_on("ann", "07-12"), signed_in("ann"), signed_in("cy")]
+    since = checkpoint()
+    if is_relay_down { set_peer("smtp", :down, optional: true) }
+    set_account("bo", is_disabled: true)
+    var is_disabled = true, lost = Set<Text>(), due = List<Text>()
+    for step in steps {
+      match step {
+        :disable | :enable => {
+          is_disabled = step is :disable
+          set_account("bo", is_disabled)
+          if not is_disabled {
+            for id in replace(edit lost, Set()) { due.push("https://app.example/exchanges/{id}") }
+          }
+        }
+        :give_up(which) if is_disabled => {
+          terms = terms_of(partners[which], ids[which])
+          last = terms.plan.at_proposer?.period.last else 0
+          if terms.status is not :agreed or last == day("07-12") { continue }
+          wanted = if which == 0 { terms.plan.after(:end_on(:proposer, last - 1)) } else { none }
+          give_up(partners[which], ids[which], wanted)
+          lost.add(ids[which])
+        }
+        :write(which) if is_disabled =>
+          partners[which].send(Server.threads.write(ids[which], "Hello?"))
+        :pause => wait(20s)
+        else => {}
+      }
+    }
+
+    set_peer("smtp", :ok, optional: true)
+    wait(if is_relay_down { 1h } else { 20s })
+    links = since.outgoing_calls("MAIL bo@example.com").map(mail => Text(mail.body.lines()[3]))
+    expect links.sorted() == due.sorted()
+  })
+}
+
+test "each enabling sends one link for each exchange that lost days meanwhile, and no others" (
+  steps: Steps,
+  is_relay_down: Bool,
+) {
+  set_time_limit(5m)
+  compare(steps + [Step.enable], is_relay_down)
+}
+
+test "that holds if he's disabled again and again, even before the mail has gone" {
+  compare(
+    [
+      :give_up(0), :write(1), :give_up(0), :disable, :give_up(2), :enable, :enable,
+      :disable, :pause, :write(2), :enable,
+      :disable, :give_up(0), :give_up(1), :enable, :disable,
+    ],
+    each(false, true),
+  )
 }
