@@ -63,3 +63,4 @@
 - On My year, "Waiting for your answer" comes before the first steps. Once a farmer has had an exchange, only the steps that are left are shown. Any proposal that they made or received counts as one, whatever became of it.
 - Farms are in metropolitan France. Distances are straight lines between the departments' prefectures, to the nearest 10 km.
 - A farmer gets an email, in French and English, when their farm is reviewed or their partner does something. They also get one when a partner in an agreed exchange that isn't over is disabled or sent back, and if there are several such exchanges, it leads to the oldest. An email has only a link. A message sends none if it follows its writer's own message or step by less than an hour.
+- A disabled farmer gets no email. On being enabled, they get one for each exchange in which a partner gave up days alone meanwhile, and for no others. If it was an earlier release that disabled them, that takes in any earlier time that they were disabled too.

@@ -54,7 +54,7 @@ Several rules say that one farmer *accepts* what the other asked for. What's pro
 - As long as neither visit of an ordinary exchange has begun, either farmer is offered exactly the fair dates for a move.
 - The free days that a match, a payback or a move offers are only worked out for two approved farms.
 
-**Privacy.** The server only opens a farmer's handover notes for them, or for a partner whose agreed exchange with them isn't over. It only opens a thread for the exchange's two farmers. Anyone else who asks for the notes learns nothing about them, even from a refusal. That nothing passes on notes or messages once they're opened is only tested.
+**Privacy.** The server only opens a farmer's handover notes for them, or for a partner whose agreed exchange with them isn't over. It only opens a thread for the exchange's two farmers, which includes looking on behalf of a disabled one for days that they've lost. Anyone else who asks for the notes learns nothing about them, even from a refusal. That nothing passes on notes or messages once they're opened is only tested.
 
 ## What's only tested
 - That fair requests succeed, apart from making and accepting a proposal, a payback, a cut or a count of missed milkings. That each refusal, and each farm that isn't a match, gives the right reason.
@@ -68,7 +68,7 @@ Several rules say that one farmer *accepts* what the other asked for. What's pro
 - Today's date in Paris, the other limits on dry periods, and that one which is over gets in nobody's way.
 - Who can see an exchange, or a farm outside the list of partners. Signing in, and who can give out roles.
 - That no route gives away notes, messages, another pair's debt, an email address or why a farm was sent back. Timing isn't tested.
-- Stale screens, people acting at once, lost replies, restarts and email.
+- Stale screens, people acting at once, lost replies, restarts and email. src/notices.tests compares the emails that a farmer gets on being enabled with a plain model.
 - Everything on the page. Whose visit is whose, the remainder, the debt and the totals are read back from both farmers' sides, in both languages. French scenes go from registering a farm to ending an exchange, but leave out signing in, most of accounts, handover notes and sending a farm back. test/french.sh fails if a sentence that's marked for translation has no French, but can't see one that isn't marked. No test can tell whether the French is good.
 
 ## Finding your way

@@ -135,3 +135,29 @@ pub fn thread(db: State, user: User, id: Str) -> List<Entry> {
     copy (stored.read(reader) else panic("an entry is kept under its exchange's id"))
   })
 }
+
+// Whether a disabled farmer's partner has given up days of this exchange alone since they were
+// disabled. It's asked on their behalf, so it takes an id, and gives nothing else of the thread.
+pub fn has_lost_days(db: State, farmer_id: Str, id: Str) -> Bool {
+  claim before private_rows.read_as(owner) {
+    db.exchanges.row(owner)?.side_of(farmer_id) is not none
+      and db.farms.row(farmer_id)?.review == :closed
+  }
+
+  side = db.exchanges.get(id)?.side_of(farmer_id) else return false
+  if db.farms.get(farmer_id)?.review != :closed { return false }
+
+  // An earlier release didn't save when, but nor did it ever tell them, so the whole thread counts.
+  since = db.disabled_since.get(farmer_id) else ""
+  reader = private_rows.read_as(id)
+  for row in db.threads.all().under(id) {
+    if row.key().1 > since
+        and row.value().read(reader) is some(entry)
+        and entry.by != side
+        and entry.event is :called_off_alone | :cut_alone(_, _) {
+      return true
+    }
+  }
+
+  false
+}

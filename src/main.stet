@@ -24,6 +24,7 @@ claim never uses private_rows.read_as except [
   access.own_handover,
   access.partner_handover,
   access.thread,
+  access.has_lost_days,
   thread_rules.is_in_own_name,
 ]
 

@@ -10,7 +10,9 @@ import ./account_mail
 import ./mail_settings { Mailer }
 import ./state { database }
 
-pub type Topic = review | exchange(Text)
+// `days_lost` is for a farmer who's being enabled. It's sent even if they're disabled again before
+// it goes, since nothing would send it later.
+pub type Topic = review | exchange(Text) | days_lost(Text)
 
 Topic is Json
 
@@ -25,8 +27,10 @@ Notices is jobs.Queue {
   Value = Notice
 }
 
-// The email is sent only if the change is saved.
+// The email is sent only if the change is saved. A disabled farmer's isn't queued, or a slow relay
+// could deliver it once they were enabled.
 pub fn add(edit tx: Tx, farmer_id: Str, topic: Topic) {
+  if tx.members.get(farmer_id)?.disabled == true and topic is not :days_lost(_) { return }
   Notices {}.add(edit tx, farmer_id, Notice { farmer_id, topic })
 }
 
@@ -40,7 +44,7 @@ pub fn send_all() {
 
 fn send(mailer: Mailer, site_url: Href, notice: Notice) {
   farmer = database.members().get(notice.farmer_id) else return
-  if farmer.disabled { return }
+  if farmer.disabled and notice.topic is not :days_lost(_) { return }
   address =
     smtp.Address.parse_international(farmer.name) else fail jobs.give_up(error.other("bad address"))
 
@@ -65,7 +69,7 @@ fn wording(topic: Topic, site_url: Href) -> (Text, Text) {
         "Un conseiller a examiné votre ferme.\nAn adviser has reviewed your farm.\n\n{link}\n",
       )
     }
-    :exchange(id) => {
+    :exchange(id) | :days_lost(id) => {
       link: Href = "{site_url}/exchanges/{id}"
       (
         "Votre échange / Your exchange",

@@ -50,8 +50,22 @@ fn decide(staff: Staff, edit db: State, edit tx: Tx, seen: Seen<ReviewedFarm>, r
 pub fn set_closed(edit db: State, edit tx: Tx, id: Str, is_closed: Bool) {
   farm = db.farms.get(id) else return
   if is_closed == (farm.review is :closed) { return }
+  if is_closed {
+    db.disabled_since.put(id, tx.new_id())
+    warn_partners(db, edit tx, id)
+  } else {
+    tell_what_was_lost(db, edit tx, id)
+    db.disabled_since.remove(id)
+  }
+
   db.farms.put(id, Farm { ..farm, review: if is_closed { :closed } else { :waiting } })
-  if is_closed { warn_partners(db, edit tx, id) }
+}
+
+// They got no email while they were disabled, and may still be counting on those days.
+fn tell_what_was_lost(db: State, edit tx: Tx, farmer_id: Str) {
+  for (id, _) in db.exchanges_of(farmer_id) {
+    if access.has_lost_days(db, farmer_id, id) { notices.add(edit tx, farmer_id, :days_lost(id)) }
+  }
 }
 
 // Each farmer who's counting on this one gets one email, however many exchanges they have together.

@@ -101,6 +101,10 @@ pub type State {
   // By the ids of the exchange and of the entry. The exchange is the owner.
   pub threads: store.Table<(Text, Text), Private<Entry>> = store.Table(),
   pub tallies: store.Table<Text, Tally> = store.Table(),  // by user id
+
+  // By the user id of a farmer who's disabled, an id that was made just then. Ids sort by time, so
+  // the entries that follow it in a thread are the ones that they've missed.
+  pub disabled_since: store.Table<Text, Text> = store.Table(),
 }
 
 pub State is store.Tables
@@ -206,7 +210,7 @@ pub State is saved_state.Stored {
   // nothing is saved. To add a rule, copy one of these, and test it in state.tests.
   fn rules(before: State, after: State, edit tx: saved_state.Tx) {
     // A new table won't compile until it's listed here. Give it a rule, or write `name: _`.
-    State { names, farms, handovers, exchanges, threads, tallies: _ } = after
+    State { names, farms, handovers, exchanges, threads, tallies: _, disabled_since: _ } = after
 
     only_own_name = names.all_changes(before.names, (member_id, _, _) => member_id == tx.user_id)
     tx.guard_rule(

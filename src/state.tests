@@ -2,6 +2,7 @@
 // would notice if a rule were weakened or removed.
 import ../share/schedules { Missed }
 import ../share/terms { MissedCount, Request, Status }
+import ./access
 import ./calendar { date, period }
 import ./farms { profile_of }
 import ./fixtures { kept, payback_of, schedule_of, summer_profile }
@@ -476,4 +477,18 @@ test "each step of an exchange adds to its thread" {
     records_steps: false,
     db => put_terms(edit db, "bo", settled(schedule_of())),
   ) == "each step of an exchange adds to its thread"
+}
+
+test "a farmer whom an earlier release disabled is still told of the days that they lost" {
+  var sample = three_farms()
+  edit_farm(edit sample, "bo", farm => farm.review = :closed)
+  terms = Terms { status: :called_off, plan: schedule_of() }
+  for (id, by) in [("hers", Side.proposer), ("his", Side.partner)] {
+    sample.exchanges.put(id, Exchange { proposer_id: "ann", partner_id: "bo", terms })
+    entry = Entry { by, at: date("06-01").start_of_day(), event: :called_off_alone }
+    sample.threads.put((id, "0668"), Private(id, entry))
+  }
+
+  expect access.has_lost_days(sample, "bo", "hers")
+    and not access.has_lost_days(sample, "bo", "his")
 }
