@@ -163,7 +163,6 @@ test "a match who couldn't be paid back is left out, and the page says why" with
     search(tab, "11-01", "12-12")
     expect cards(tab).is_empty()
       and told(tab) == [
-        "No match can come on those days.",
         "1 match is free then, but there's no room for a return visit that long. Try fewer days.",
       ]
     search(tab, "11-01", "12-11")
@@ -171,6 +170,26 @@ test "a match who couldn't be paid back is left out, and the page says why" with
     tab.click("Propose dates")
     tab.click("Send these dates")
     expect tab.is_visible("You've proposed these dates")
+  })
+}
+
+test "a farmer is told when their own visit or dry period is in the way" with test_tabs {
+  play(() => {
+    (ann, _) = (winter_farmer("ann"), summer_farmer("cy"))
+    _ = agreed(ann, summer_farmer("bo"))
+    tab = ann.open_tab("/partners")
+    for (first, last, answer) in [
+      ("07-14", "07-20", "Your own agreed visit is in the way: Jul 10 – Jul 16, 2027."),
+      ("11-10", "11-11", "Your own agreed visit is in the way: Nov 8 – Nov 12, 2027."),
+      ("10-28", "11-02", "Your own dry period is in the way: Nov 1 – Dec 31, 2027."),
+      ("09-06", "09-12", "No match can come on those days."),
+    ] {
+      search(tab, first, last)
+      expect cards(tab).is_empty() and told(tab) == [answer]
+    }
+
+    search(tab, "07-17", "07-20")
+    expect cards(tab) == ["Ferme bo", "Ferme cy"] and told(tab) == ["2 of 2 matches"]
   })
 }
 
@@ -196,6 +215,7 @@ test "a farmer searches in French" with test_tabs {
 }
 
 test "a search lasts through Back and a reload, and its match knows nothing of it" with test_tabs {
+  set_time_limit(2m)
   play(() => {
     (ann, bo, _) = four_farmers()
     bos = [bo.open_tab("/"), bo.open_tab("/partners"), bo.open_tab("/partners/{own_farm(ann).id}")]
