@@ -1,7 +1,7 @@
 # Notes
 
 ## Open questions
-- **Should a search list a match who is free on those days, if the return visit wouldn't fit?** For now it doesn't, since "Propose dates" has to be ready to send (rule 14). The page says how many are left out for that reason, and suggests fewer days.
+- **Should a refused edit say which visit is in the way?** For now it doesn't, and its advice is about one visit at a time. That only matters if an edit spoils several, when a farmer may try the advice on the wrong one.
 
 ## Who may see and do what
 - **A visitor** can sign in, or join as a farmer. They see nothing else.
@@ -39,6 +39,7 @@
 - A herd is milked one to three times a day, and is taken to be in milk on any day outside its dry periods.
 - A dry period lasts at most a year, and ends between today and two years from now. A farm can have twelve that haven't ended, and those can't overlap or touch. One that has ended is hidden and stands in the way of nothing. Changing them needs no new approval.
 - A search of Partners takes a first and a last day, which can be the same. It keeps the matches to whom that vacation could be proposed, in their usual order, and counts them. A match with an open proposal is kept on the same terms, and leads to that proposal.
+- A match who is free on those days stays out of the list if the return visit wouldn't fit, and a line says how many are. If nobody is listed, that's the only line. If the farmer's own dates are in the way, the page instead gives those of their earliest agreed visit that is, as host or helper, or else of their earliest such dry period. It says that no match can come only when neither applies.
 - Until both days are filled in, nothing is searched and nothing is said. If the last is before the first, or else the first isn't after today, the page says so and lists every match. A farmer with no match isn't offered a search.
 - A search's dates are in the page's address, so they last through a reload, Back and a change of language. The Partners link in the menu starts afresh. The planner opens on them, with the return visit in the middle of the longest run of free days. If they're no longer possible, it shows them and says so, and never puts others in their place.
 - A proposal reserves no days, and is checked again when it's accepted. Two farms have one open proposal at a time.

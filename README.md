@@ -63,7 +63,7 @@ Several rules say that one farmer *accepts* what the other asked for. What's pro
 - The debt that a payback would leave, as it's shown beforehand. src/debt_model.tests also compares the debt with a plain model, over generated steps.
 - That the ways out which a refused edit suggests do work. src/advice_model.tests tries every move on drawn calendars, and expects one to be suggested exactly when it works.
 - That a farm can change department once its visits have ended and its proposals are settled. That a partner can be disabled by someone else, or once the exchange is over.
-- That searching reserves nothing, changes nothing and tells nobody. It filters the list that the page already has, and calls nothing. Its counts and messages, and that its dates last through Back and a reload.
+- That searching reserves nothing, changes nothing and tells nobody. It filters the list that the page already has, and calls nothing. Its counts and messages, which src/search_model.tests compares with a day-by-day model, and that its dates last through Back and a reload.
 - Distances, and the order of the matches. The prefectures' positions are approximate, and only a few distances are tested.
 - Today's date in Paris, the other limits on dry periods, and that one which is over gets in nobody's way.
 - Who can see an exchange, or a farm outside the list of partners. Signing in, and who can give out roles.

@@ -137,6 +137,15 @@ fn assess(db: State, user_id: Str, other_id: Str, today: Day) -> Candidate {
   }
 }
 
+// The days of the caller's agreed visits, whether they're the host or the helper.
+export query own_visits(user: User, db: State) -> List<Period> {
+  claim succeeds and every period: Period {
+    cover.avoids(period, result) == has_no_visit(db, user.id, period, none)
+  }
+
+  booked_days(db, user.id, none)
+}
+
 // The days that an exchange's visits could be moved to.
 export query room_to_move(user: User, db: State, now: Now, id: Text) -> Openings {
   claim if succeeds

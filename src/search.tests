@@ -214,6 +214,38 @@ test "a farmer searches in French" with test_tabs {
   })
 }
 
+test "the farmer's own dates are named in French, on a small phone" with test_tabs {
+  play(() => {
+    ann = winter_farmer("ann")
+    _ = agreed(ann, summer_farmer("bo"))
+    tab = Language.fr.open(ann, "/partners")
+    tab.resize(320, 640)
+    tab.type("Premier jour", "2027-10-28")
+    for (last, answer) in [
+      ("11-02", "votre propre tarissement : 1 nov. – 31 déc. 2027."),
+      ("11-08", "l’un de vos remplacements convenus : 8 nov. – 12 nov. 2027."),
+    ] {
+      tab.type("Dernier jour", "2027-{last}")
+      expect told(tab) == ["Ces dates chevauchent {answer}"]
+      expect not tab.overflows_horizontally(css("html, [role=search]"))
+    }
+  })
+}
+
+test "matches who are left out are still counted below those who are listed" with test_tabs {
+  play(() => {
+    (bo, _) = (summer_farmer("bo"), winter_farmer("ann"))
+    _ = approved_farmer("cy", summer_profile("cy"), "11-01", "12-31")
+    tab = bo.open_tab("/partners")
+    search(tab, "11-01", "12-12")
+    expect cards(tab) == ["Ferme cy"]
+      and told(tab) == [
+        "1 of 2 matches",
+        "1 match is free then, but there's no room for a return visit that long. Try fewer days.",
+      ]
+  })
+}
+
 test "a search lasts through Back and a reload, and its match knows nothing of it" with test_tabs {
   set_time_limit(2m)
   play(() => {
@@ -271,7 +303,7 @@ test "a search lasts through a change of language" with test_tabs {
 
 test "dates at the ends of the calendar find nobody, and can't be sent" with test_tabs {
   (first, last, answer) = each(
-    ("2027-07-10", "9999-12-31", "No match can come on those days."),
+    ("2027-07-10", "9999-12-31", "Your own dry period is in the way: Nov 1 – Dec 31, 2027."),
     ("9999-12-31", "9999-12-31", "No match can come on those days."),
     ("0001-01-01", "9999-12-31", "The first day has to be after today."),
   )
@@ -296,6 +328,6 @@ test "a search and its longest answer fit a small phone" with test_tabs {
       expect not tab.overflows_horizontally(css("html, [role=search], article"))
     }
 
-    expect told(tab).size == 2
+    expect told(tab).size == 1 and told(tab)[0].contains(language.pick("no room", "aussi long"))
   })
 }

@@ -35,6 +35,8 @@
   "site/src/partners_screen.Say.longest_vacation: {count, plural, one {# day off} other {Up to # days off}}": "{count, plural, one {# jour de congé} other {Jusqu’à # jours de congé}}",
   "site/src/partners_screen.Say.found: {count} of {total, plural, one {# match} other {# matches}}": "{count, plural, one {# ferme compatible} other {# fermes compatibles}} sur {total}",
   "site/src/partners_screen.Say.too_long: {count, plural, one {# match is} other {# matches are}} free then, but there's no room for a return visit that long. Try fewer days.": "{count, plural, one {# ferme compatible est libre} other {# fermes compatibles sont libres}} à ces dates, mais un remplacement en retour aussi long n’est pas possible. Essayez avec moins de jours.",
+  "site/src/partners_screen.Say.own_visit: Your own agreed visit is in the way: {dates}.": "Ces dates chevauchent l’un de vos remplacements convenus : {dates}.",
+  "site/src/partners_screen.Say.own_dry_period: Your own dry period is in the way: {dates}.": "Ces dates chevauchent votre propre tarissement : {dates}.",
   "site/src/people_screen.Say.make: Make {role}": "Nommer {role}",
   "site/src/people_screen.Say.make_person: Make {email} {role}": "Nommer {email} {role}",
   "site/src/plan_views.Say.milks_for_you: {name} milks for you": "{name} vous remplace",

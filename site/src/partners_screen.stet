@@ -20,6 +20,8 @@ table Say                       | text: Literal? {
   longest_vacation(count: Int)  | `{count, plural, one {# day off} other {Up to # days off}}`
   found(count: Int, total: Int) | `{count} of {total, plural, one {# match} other {# matches}}`
   too_long(count: Int)          | `{count, plural, one {# match is} other {# matches are}} free then, but there's no room for a return visit that long. Try fewer days.`
+  own_visit(dates: Text)        | `Your own agreed visit is in the way: {dates}.`
+  own_dry_period(dates: Text)   | `Your own dry period is in the way: {dates}.`
 }
 
 Say is translated
@@ -28,6 +30,7 @@ Say is translated
 view PartnersScreen(edit first: Date? = none, edit last: Date? = none) at "/partners" in Shell {
   live own = await Server.farms.mine()
   live candidates = await Server.matching.candidates()
+  live own_visits = await Server.matching.own_visits()
   live today = await Server.calendar.current_day()
   live others = @candidates.filter_map(as_row)
   live search = search_of(@first, @last, @today)
@@ -51,7 +54,14 @@ view PartnersScreen(edit first: Date? = none, edit last: Date? = none) at "/part
       </p>
     } else {
       <SearchFields first={edit @first} last={edit @last} search={@search}>
-        if @wanted is some(vacation) { <Found candidates={@candidates} vacation={vacation}/> }
+        if @wanted is some(vacation) {
+          <Found
+            candidates={@candidates}
+            vacation={vacation}
+            own_visits={@own_visits}
+            own_dry_periods={own.card.dry_periods}
+          />
+        }
       </SearchFields>
       if @candidates.any(it => is_listed(it, @wanted)) { <Legend kinds={[:dry]}/> }
     }
@@ -88,18 +98,33 @@ fn is_listed(candidate: Candidate, wanted: Period?) -> Bool {
   openings.plan_for(vacation) is not none
 }
 
-view Found(candidates: [Candidate], vacation: Period) {
+view Found(
+  candidates: [Candidate],
+  vacation: Period,
+  own_visits: [Period],
+  own_dry_periods: [Period],
+) {
   live listed = candidates.count(it => is_listed(it, vacation))
   live free = candidates.count(
     it => it.fit is :good(openings) and openings.at_proposer.has_room_for(vacation)
   )
 
-  if @listed == 0 {
-    <p>{translate("No match can come on those days.")}</p>
-  } else {
+  if @listed > 0 {
     <p>{say(:found(@listed, candidates.count(it => it.fit is :good(_))))}</p>
+  } else if earliest_in_the_way(own_visits, vacation) is some(visit) {
+    <p>{say(:own_visit(words.period(visit)))}</p>
+  } else if earliest_in_the_way(own_dry_periods, vacation) is some(dry) {
+    <p>{say(:own_dry_period(words.period(dry)))}</p>
+  } else if @free == 0 {
+    <p>{translate("No match can come on those days.")}</p>
   }
-  if @free > @listed { <p class="muted">{say(:too_long(@free - @listed))}</p> }
+  if @free > @listed {
+    <p class.muted={@listed > 0}>{say(:too_long(@free - @listed))}</p>
+  }
+}
+
+fn earliest_in_the_way(taken: [Period], vacation: Period) -> Period? {
+  taken.filter(period => period.overlaps(vacation)).min_by(period => period.first)
 }
 
 view Match(own: FarmCard, candidate: Candidate, openings: Openings, wanted: Period?, today: Day) {
