@@ -5,6 +5,7 @@ import ./account { joined, signed_in }
 import ./fixtures { proposed, summer_farmer, winter_farmer }
 import ./languages { Language }
 import ./main { play }
+import ./people { invited }
 
 with scenarios
 
@@ -128,5 +129,33 @@ test "the buttons for an invitation are named in French" with test_tabs {
     expect office.is_visible("Désactiver flo@example.com")
     office.click("Supprimer flo@example.com")
     expect office.count(css("main li")) == 1
+  })
+}
+
+fn no_permission(language: Language) -> Text {
+  language.pick("You don't have permission to do that.", "Vous n’avez pas le droit de faire cela.")
+}
+
+test "a farmer is refused an adviser's screens in their own language" with test_tabs {
+  language = each(Language.en, Language.fr)
+  play(() => {
+    ann = winter_farmer("ann")
+    for path in ["/farms", "/overview", "/people"] {
+      expect language.open(ann, path).texts(css("h1")) == [no_permission(language)]
+    }
+  })
+}
+
+test "so is an adviser who's made a farmer, before and after a reload" with test_tabs {
+  language = each(Language.en, Language.fr)
+  play(() => {
+    (adviser, id) = invited("flo", :adviser)
+    tab = language.open(adviser, "/farms")
+    expect tab.texts(css("h1")) == [language.pick("Farms", "Fermes")]
+    signed_in("admin").send(Server.people.set_role(id, :farmer))
+    wait(5s)
+    expect tab.texts(css("h1")) == [no_permission(language)]
+    tab.reload()
+    expect tab.texts(css("h1")) == [no_permission(language)]
   })
 }
