@@ -69,12 +69,12 @@ Several rules say that one farmer *accepts* what the other asked for. What's pro
 - Who can see an exchange, or a farm outside the list of partners. Signing in, and who can give out roles.
 - That no route gives away notes, messages, another pair's debt, an email address or why a farm was sent back. Timing isn't tested.
 - Stale screens, people acting at once, lost replies, restarts and email. src/notices.tests compares the emails that a farmer gets on being enabled with a plain model.
-- Everything on the page. Whose visit is whose, the remainder, the debt and the totals are read back from both farmers' sides, in both languages. French scenes go from registering a farm to ending an exchange, but leave out signing in, most of accounts, handover notes and sending a farm back. test/french.sh fails if a sentence that's marked for translation has no French, but can't see one that isn't marked. No test can tell whether the French is good.
+- Everything on the page. Whose visit is whose, the remainder, the debt and the totals are read back from both farmers' sides, in both languages. French scenes go from registering a farm to ending an exchange, but leave out signing in, most of accounts, handover notes and sending a farm back. test/french.sh fails if a sentence that's marked for translation has no French, but can't see one that isn't marked. Nor does it see every refusal that Stet's server words by itself, so src/refusals.tests provokes those that are known. No test can tell whether the French is good.
 
 ## Finding your way
 - share/ has what the page and the server both use. Start with plans.stet, which sizes the return visit, and schedules.stet, which has an exchange's visits and how they're cut.
 - src/ is the server. state.stet has the data and its rules, guarantees.stet what must never happen, fair_dates.stet what has to be allowed, true_debts.stet what a debt is, and access.stet who may see what.
-- site/ is the page, and site/catalogs/fr.json is its French. `stet build` lists any sentence that's missing there.
+- site/ is the page, and site/catalogs/fr.json is its French. `stet build` lists any sentence that's missing there, apart from a few of Stet's own refusals, whose entries have to stay though it doesn't ask for them.
 
 The page uses Stet's look, data tables, dialogs, toasts, tabs, menus, tooltips, combobox and icons. MultiSelect is left out, since six kinds of parlor are easier to see as checkboxes. Matches are cards and not table rows, so that each has room for a timeline, and People is the starter's list. The search uses the browser's own date fields. The timeline and the calendar are written by hand, since this copy of Stet has no chart or date picker.
 

@@ -472,6 +472,10 @@
   "text: Those are the dates that it already has.": "Ce sont déjà les dates de cet échange.",
   "text: Those details don't match an account.": "Ces identifiants ne correspondent à aucun compte.",
   "text: You aren't allowed to do that.": "Vous n’avez pas le droit de faire cela.",
+  "text: You don't have permission to do that.": "Vous n’avez pas le droit de faire cela.",
+  "text: There's nothing here.": "Cet élément n’existe pas ou n’existe plus.",
+  "text: That account may be in use, so it can't be withdrawn.": "Ce compte est peut-être déjà utilisé, et ne peut donc pas être supprimé.",
+  "text: the request is too large": "Ce que vous avez envoyé est trop volumineux.",
   "text: You can only go away during your own dry period.": "Vous ne pouvez aller traire ailleurs que pendant votre tarissement.",
   "text: You can't disable or enable your own account.": "Vous ne pouvez pas désactiver ou réactiver votre propre compte.",
   "text: You can't have more than twelve dry periods to come.": "Vous ne pouvez pas avoir plus de douze tarissements à venir.",
