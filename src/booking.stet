@@ -62,6 +62,39 @@ pub fn refusal(
     takes_turns(dates)
   }
 
+  // No day that has come is added or taken away.
+  claim if result is none {
+    every host: Side {
+      every day: Int {
+        day > today
+          or (wanted?.milkings_on(host, day) else 0)
+            == (exchange.terms.agreed_plan()?.milkings_on(host, day) else 0)
+      }
+    }
+  }
+
+  // Each visit keeps to days that it had, or else suits both farms.
+  claim if result is none and wanted is some(dates) {
+    is_kept_or_sound(db, exchange, dates, :proposer)
+      and is_kept_or_sound(db, exchange, dates, :partner)
+  }
+
+  // A payback is within the debt when it's agreed, and never grows afterward.
+  claim every host: Side {
+    if result is none
+        and wanted is some(dates)
+        and dates.is_payback
+        and dates.at(host) is some(visit) {
+      match exchange.terms.status {
+        :agreed => exchange.terms.plan.is_payback
+          and visit.period.days() <= exchange.terms.plan.days_at(host)
+        :proposed =>
+          is_within_debt(db, exchange.farmer(host.other()), exchange.farmer(host), visit, today)
+        else => true
+      }
+    }
+  }
+
   plan = wanted else {
     if exchange.terms.status is :proposed {
       return calls.invalid("Nothing is agreed yet, so there's nothing to call off.")
@@ -93,6 +126,16 @@ pub fn refusal(
   }
 
   visit_refusal(db, id, exchange, :partner, plan.at_partner, reader, today)
+}
+
+spec fn is_kept_or_sound(db: State, exchange: Exchange, wanted: Schedule, at: Side) -> Bool {
+  visit = wanted.at(at) else return true
+  (exchange.terms.agreed_visit(at) is some(agreed)
+      and agreed.period.contains(visit.period)
+      and agreed.milkings_per_day == visit.milkings_per_day)
+    or (db.farms.row(exchange.farmer(at.other())) is some(helper)
+      and db.farms.row(exchange.farmer(at)) is some(host)
+      and cover.is_sound(helper, host, visit))
 }
 
 // Giving up days asks nothing new of either farm, so only the date matters.
