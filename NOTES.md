@@ -31,7 +31,7 @@
 19. Whoever is listed for a farmer's dates can milk for them on every one of those days.
 20. Searching reserves nothing, changes nothing, and tells nobody.
 21. On an agreed or completed exchange, a farmer never replaces an open request without being told first.
-22. Whatever a refused edit tells a farmer to do about a visit, they can do it, and that visit then no longer stops the edit.
+22. Whatever a refused edit tells a farmer to do about a visit, they can do it, within the daily limit on requests, and that visit then no longer stops the edit.
 
 ## Other rules
 - "Today" is the date in Paris. A visit is whole days, includes its first and last, starts tomorrow at the earliest, and has begun on its first day.
@@ -39,7 +39,8 @@
 - A herd is milked one to three times a day, and is taken to be in milk on any day outside its dry periods.
 - A dry period lasts at most a year, and ends between today and two years from now. A farm can have twelve that haven't ended, and those can't overlap or touch. One that has ended is hidden and stands in the way of nothing. Changing them needs no new approval.
 - A search of Partners takes a first and a last day, which can be the same. It keeps the matches to whom that vacation could be proposed, in their usual order, and counts them. A match with an open proposal is kept on the same terms, and leads to that proposal.
-- A match who is free on those days stays out of the list if the return visit wouldn't fit, and a line says how many are. If nobody is listed, that's the only line. If the farmer's own dates are in the way, the page instead gives those of their earliest agreed visit that is, as host or helper, or else of their earliest such dry period. It says that no match can come only when neither applies.
+- A match who is free on those days stays out of the list if the return visit wouldn't fit. A line says how many are left out for that reason, and if nobody is listed, it's the only line.
+- If a search overlaps the farmer's own agreed visits, as host or helper, it gives the dates of the earliest of them. Otherwise it does the same for their dry periods. It says that no match can come only if their own dates are clear and no match is free.
 - Until both days are filled in, nothing is searched and nothing is said. If the last is before the first, or else the first isn't after today, the page says so and lists every match. A farmer with no match isn't offered a search.
 - A search's dates are in the page's address, so they last through a reload, Back and a change of language. The Partners link in the menu starts afresh. The planner opens on them, with the return visit in the middle of the longest run of free days. If they're no longer possible, it shows them and says so, and never puts others in their place.
 - A proposal reserves no days, and is checked again when it's accepted. Two farms have one open proposal at a time.
