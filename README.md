@@ -2,7 +2,7 @@
 
 A relief exchange for French goat farmers. While one herd is dry, its farmer milks for another, who returns the favor when their own herd rests.
 
-Farmers describe their farm and its dry periods, and a cooperative adviser approves it. The app finds the pairs who can cover for each other, and a farmer who already knows their dates can search for who could come then. One picks vacation dates, the return visit is sized to match in milkings, and the other accepts or suggests other dates. If a herd kids early, they can agree to cut a visit short or drop one, and afterward they can agree that some milkings were missed. What one then owes the other is a *debt*, which a one-way visit, a *payback*, can settle. Each exchange has a private thread, and agreeing to it unlocks the partner's phone number and milking instructions. The page is in French or English, to suit the browser. NOTES.md has the rules and the open questions.
+Farmers describe their farm and its dry periods, and a cooperative adviser approves it. The app finds the pairs who can cover for each other, and a farmer who already knows their dates can search for who could come then. One picks vacation dates, the return visit is sized to match in milkings, and the other accepts or suggests other dates. If a herd kids early, they can agree to cut a visit short or drop one, and afterward they can agree that some milkings were missed. What one then owes the other is a *debt*, which a one-way visit, a *payback*, can settle. Each exchange has a private thread, and agreeing to it unlocks the partner's phone number and milking instructions. The page is in French or English, to suit the browser. NOTES.md has the rules.
 
 ## Starting it
 It's written in Stet, and its tests and `stet run --watch` need Node 22.15 or later. A few tests also need Chromium.
@@ -47,7 +47,7 @@ Several rules say that one farmer *accepts* what the other asked for. What's pro
 - Within the daily limit, a farmer can ask to record missed milkings exactly when the visit was agreed and has ended, and the number fits in it and is new. Their partner can accept that, even if the exchange is over or a farm isn't approved.
 
 **Finding pairs.** Dates are *fair* if they balance, both farms are approved, and each visit starts after today, suits both herds and the parlor, and clashes with nothing that either farmer has agreed.
-- A farmer whose farm is approved is sent every other approved farm, and no others. One is a match exactly when they have fair dates to propose to it. Rarely, only the other farmer has any (rule 14 in NOTES.md).
+- A farmer whose farm is approved is sent every other approved farm, and no others. One is a match exactly when they have fair dates to propose to it. Rarely, only the other farmer has any (rule 15 in NOTES.md).
 - The dates that a match offers are exactly the fair ones. Its suggested dates are fair, and its days off are the longest fair vacation that the reader can propose.
 - A search keeps a match exactly when that vacation and some return visit would be fair, and finds such a return visit for the planner. So on every day of the vacation, whoever is listed has a dry herd and no agreed visit, and can run the parlor. That's as of when the server sent the list. Someone who could come is left out if there's no room for the return visit.
 - A proposal is refused exactly when its dates aren't fair, the two farms already have one open, or its farmer has reached the daily limit. While its dates stay fair, the farmer who was asked can accept it. That it's saved with the dates and the partner that were chosen is only tested, as it is for a payback.
@@ -71,6 +71,18 @@ Several rules say that one farmer *accepts* what the other asked for. What's pro
 - Stale screens, people acting at once, lost replies, restarts and email. src/notices.tests compares the emails that a farmer gets on being enabled with a plain model.
 - Everything on the page. Whose visit is whose, the remainder, the debt and the totals are read back from both farmers' sides, in both languages. French scenes go from registering a farm to ending an exchange, but leave out signing in, most of accounts, handover notes and sending a farm back. test/french.sh fails if a sentence that's marked for translation has no French, but can't see one that isn't marked. Nor does it see every refusal that Stet's server words by itself, so src/refusals.tests provokes those that are known. No test can tell whether the French is good.
 
+## Limits
+- **A helper who never came can decline to record the missed milkings.** They then count as given, and the helper can still hold the host to the return visit. An adviser can't correct that.
+- **An agreed payback stands after its debt has gone,** as it may if missed milkings are recorded later. It then takes both farmers to call it off, and if it goes ahead, it makes a debt the other way.
+- **A refused edit of a farm doesn't name the visit that's in the way.** If the edit spoils several, it advises on one at a time.
+- With only a day or two free, one farmer may see a match that the other doesn't.
+- A host can change their town or the size of their herd under an agreed visit, without asking the helper.
+- Advisers aren't shown debts, but they see each exchange's milkings, and could add those up.
+- Farms have to be in metropolitan France, and be milked one to three times a day.
+- A dry period lasts at most a year, and ends within the next two. A farm can have twelve that haven't ended, and those can't overlap or touch.
+- Two farms can have one proposal open at a time. A farmer can send a hundred proposals, requests and messages a day, which is their *daily limit*.
+- No French speaker has checked the French, and the page has only been tried in Chromium. Stet's pages are themselves experimental.
+
 ## Finding your way
 - share/ has what the page and the server both use. Start with plans.stet, which sizes the return visit, and schedules.stet, which has an exchange's visits and how they're cut.
 - src/ is the server. state.stet has the data and its rules, guarantees.stet what must never happen, fair_dates.stet what has to be allowed, true_debts.stet what a debt is, and access.stet who may see what.
@@ -79,8 +91,6 @@ Several rules say that one farmer *accepts* what the other asked for. What's pro
 The page uses Stet's look, data tables, dialogs, toasts, tabs, menus, tooltips, combobox and icons. MultiSelect is left out, since six kinds of parlor are easier to see as checkboxes. Matches are cards and not table rows, so that each has room for a timeline, and People is the starter's list. The search uses the browser's own date fields. The timeline and the calendar are written by hand, since this copy of Stet has no chart or date picker.
 
 ## Putting it online
-Stet's pages are experimental, and `stet doc KNOWN.pages` lists their known bugs.
-
 For a hosting service, run `stet release --verify --target x86_64-linux-gnu` and then `stet deploy docker`, which adds a Dockerfile and out/backup. Ship everything in out/, and give it these settings. `stet doc DEPLOY BACKUPS` has the rest.
 - HOST=0.0.0.0 serves other machines, and PORT is 8080 by default. HOSTS lists the names that people call it by, separated by commas, such as notes.example.com or a router's nas.lan or nas.fritz.box. The server refuses any other, apart from an address or a local name such as localhost.
 - STET_BEHIND_PROXY=https says that a proxy in front of it handles TLS. With no proxy, as on a local network, set it to `none`. Passwords and cookies then travel unencrypted.
