@@ -7,21 +7,20 @@ import ../share/handover { Handover, Instructions }
 import ../share/periods { Period }
 import ../share/plans { Payback, Visit }
 import ../share/terms { MissedCount }
-import ./account { joined, mailed_code, signed_in }
-import ./calendar { date, period }
+import ./calendar
 import ./debts
-import ./dry_periods { add_dry }
+import ./dry_periods
 import ./exchanges
 import ./farms
 import ./fixtures {
-  agreed, approved_farmer, ask_for, ask_to_keep, ask_to_miss, summer_profile, terms_of, plan_of,
-  proposed, say_yes, seen_by, summer_farmer, summer_plan_of, winter_farmer,
+  add_dry, agreed, approved_farmer, ask_for, ask_to_keep, ask_to_miss, date, get_approved,
+  get_sent_back, invited, joined, mailed_code, period, plan_of, play, proposed, say_yes, seen_by,
+  set_account, signed_in, summer_farmer, summer_plan_of, summer_profile, terms_of, winter_farmer,
 }
 import ./handovers
-import ./main { play }
-import ./people { invited, set_account }
+import ./people
 import ./reset
-import ./reviews { get_approved, get_sent_back }
+import ./reviews
 import ./threads
 
 // This fails if a user can see or change what's another's, or use what's only for staff. It finds
@@ -45,7 +44,7 @@ test "a farmer who's disabled loses their exchange, its thread and their partner
     (ann, bo) = (winter_farmer("ann"), summer_farmer("bo"))
     id = agreed(ann, bo)
     calling_off = Server.exchanges.ask(id, seen_by(bo, id), none)
-    signed_in("admin").send(Server.people.set_disabled(farms.own_farm(bo).id, true))
+    signed_in("admin").send(Server.people.set_disabled(fixtures.own_farm(bo).id, true))
     expect bo.send(Server.exchanges.one(id)) fails e and e.kind is :signed_out
     expect bo.send(Server.threads.entries(id)) fails e and e.kind is :signed_out
     expect bo.send(Server.handovers.of_partner(id)) fails e and e.kind is :signed_out
@@ -112,7 +111,7 @@ test "not even a partner can tell why a farm was sent back" with scenarios {
   two_worlds.run(play, worlds => {
     (ann, bo, admin) = (winter_farmer("ann"), summer_farmer("bo"), signed_in("admin"))
     _ = agreed(ann, bo)
-    seen = Seen.of(admin.send(Server.reviews.one(farms.own_farm(ann).id)).farm)
+    seen = Seen.of(admin.send(Server.reviews.one(fixtures.own_farm(ann).id)).farm)
     outsiders = [bo, anonymous()]
     _ = worlds.secretly_either(
       owner: ann,
@@ -149,7 +148,7 @@ fn missing(milkings: Size) -> MissedCount { MissedCount { host: :proposer, milki
 // A newcomer milks for this farmer on the next two days, and the return visit is dropped. Returns
 // the newcomer and that exchange, three days later.
 fn owed_by(farmer: TestClient, name: Str) -> (TestClient, Text) {
-  (today, farm) = (farmer.send(Server.calendar.current_day()), farms.own_farm(farmer))
+  (today, farm) = (farmer.send(Server.calendar.current_day()), fixtures.own_farm(farmer))
   days = Period { first: today + 1, last: today + 2 }
   (first, last) = (Date.from_day_number(days.first), Date.from_day_number(days.last))
   helper = approved_farmer(name, summer_profile(name), "{first}", "{last}")
@@ -163,7 +162,7 @@ fn owed_by(farmer: TestClient, name: Str) -> (TestClient, Text) {
 
 fn paying_back(partner: TestClient, on: Str) -> ExportCall<Text> {
   payback = Payback { host: :partner, visit: Visit { period: period(on, on), milkings_per_day: 3 } }
-  Server.exchanges.propose_payback(farms.own_farm(partner).id, payback)
+  Server.exchanges.propose_payback(fixtures.own_farm(partner).id, payback)
 }
 
 // Calls the routes that two_worlds can't get to work by itself, since they need a saved period, a
@@ -195,7 +194,7 @@ fn try_farm_routes(outsiders: [TestClient]) {
 fn try_exchange_routes(outsiders: [TestClient]) {
   (farmer, zoe) = (outsiders[0], winter_farmer("zoe"))
   proposing =
-    Server.exchanges.propose(farms.own_farm(zoe).id, summer_plan_of("12-20", "12-21", "08-20"))
+    Server.exchanges.propose(fixtures.own_farm(zoe).id, summer_plan_of("12-20", "12-21", "08-20"))
   send_as_each(outsiders, proposing)
   first = zoe.send(Server.exchanges.mine())[0].id
   send_as_each(outsiders, Server.exchanges.withdraw(first, seen_by(farmer, first)))
@@ -215,7 +214,7 @@ fn try_exchange_routes(outsiders: [TestClient]) {
 fn try_debt_routes(outsiders: [TestClient]) {
   (yan, id) = owed_by(outsiders[0], "yan")
   send_as_each(outsiders, Server.exchanges.ask_to_record(id, seen_by(yan, id), missing(1)))
-  send_as_each(outsiders, Server.debts.payback_offer(farms.own_farm(yan).id))
+  send_as_each(outsiders, Server.debts.payback_offer(fixtures.own_farm(yan).id))
   send_as_each(outsiders, paying_back(yan, "08-30"))
 }
 

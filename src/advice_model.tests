@@ -10,11 +10,9 @@ import ../share/periods { Day, Period }
 import ../share/plans { Side, Visit }
 import ../share/profile { Profile }
 import ../share/schedules { Schedule }
-import ./calendar { day }
 import ./dry_periods
 import ./exchanges
-import ./farms { profile_of }
-import ./fixtures { summer_profile }
+import ./fixtures { day, profile_of, summer_profile }
 import ./matching
 import ./state { Exchange, Farm, State }
 

@@ -1,13 +1,11 @@
 import tasks
 import server/scenarios { TestClient, checkpoint, kill, start, wait }
-import ./calendar { period, until_just_before_midnight }
 import ./exchanges
 import ./fixtures {
-  agreed, ann_and_bo_on, ask_for, ask_to_keep, ask_to_miss, after_the_drop, proposed_payback,
-  payback_of, kept, plan_of, proposed, say_yes, seen_by, summer_farmer, winter_farmer,
+  after_the_drop, agreed, ann_and_bo_on, ask_for, ask_to_keep, ask_to_miss, kept, payback_of,
+  period, plan_of, play, proposed, proposed_payback, say_yes, seen_by, set_account, summer_farmer,
+  until_just_before_midnight, winter_farmer,
 }
-import ./main { play }
-import ./people { set_account }
 import ./threads
 
 with scenarios

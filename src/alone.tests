@@ -5,18 +5,14 @@ import test_tabs { css }
 import server/scenarios { checkpoint, wait }
 import ../share/profile { Profile }
 import ../share/terms { Terms }
-import ./calendar { period }
 import ./exchanges
-import ./farms { edit_profile, own_farm }
-import ./account { signed_in }
+import ./farms
 import ./fixtures {
-  agreed, ann_and_bo_on, ask_for, ask_to_keep, give_up, kept, plan_of, proposed, say_yes,
-  schedule_of, seen_by, signed_in_on, terms_of, summer_farmer, winter_farmer,
+  Language, agreed, ann_and_bo_on, ask_for, ask_to_keep, edit_profile, get_sent_back, give_up, kept,
+  own_farm, period, plan_of, play, proposed, say_yes, schedule_of, set_account, signed_in,
+  signed_in_on, summer_farmer, terms_of, winter_farmer,
 }
-import ./languages { Language }
-import ./main { play }
-import ./people { set_account }
-import ./reviews { get_sent_back }
+import ./people
 import ./handovers
 
 with scenarios

@@ -1,16 +1,13 @@
 import tasks
 import server/scenarios { wait }
 import ../share/profile { Profile }
-import ./calendar { date, day, period }
-import ./dry_periods { add_dry }
+import ./dry_periods
 import ./exchanges
-import ./farms { edit_profile, own_farm, registered }
 import ./fixtures {
-  agreed, approved_farmer, ask_for, plan_of, proposed, say_yes, seen_by, summer_farmer,
-  summer_profile, winter_farmer,
+  add_dry, agreed, approved_farmer, ask_for, date, day, edit_profile, get_approved, own_farm,
+  period, plan_of, play, proposed, registered, say_yes, seen_by, summer_farmer, summer_profile,
+  winter_farmer,
 }
-import ./main { play }
-import ./reviews { get_approved }
 
 with scenarios
 

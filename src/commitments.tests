@@ -2,19 +2,14 @@ import tasks
 import test_tabs { css }
 import server/scenarios { TestClient, move_clock, wait }
 import ../share/plans { Side }
-import ./calendar { date, day, period }
-import ./dry_periods { add_dry }
+import ./dry_periods
 import ./exchanges
 import ./farms
-import ./farms { edit_profile, own_farm }
 import ./fixtures {
-  agreed, ann_and_bo_on, ask_for, kept, plan_of, proposed, say_yes, terms_of, seen_by, signed_in_on,
-  summer_farmer, summer_plan_of, winter_farmer,
+  Language, add_dry, agreed, ann_and_bo_on, ask_for, date, day, edit_profile, get_sent_back, kept,
+  own_farm, period, plan_of, play, proposed, say_yes, seen_by, set_account, signed_in_on,
+  summer_farmer, summer_plan_of, terms_of, winter_farmer,
 }
-import ./languages { Language }
-import ./main { play }
-import ./people { set_account }
-import ./reviews { get_sent_back }
 
 with scenarios
 

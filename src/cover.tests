@@ -1,4 +1,4 @@
-import ./farms { profile_of }
+import ./fixtures { profile_of }
 
 fn farm_with(dry_periods: List<Period>) -> Farm { Farm { profile: profile_of("ann"), dry_periods } }
 

@@ -2,16 +2,14 @@
 // November 8–12.
 import tasks
 import server/scenarios { kill, start }
-import ./calendar { date, period }
-import ./dry_periods { add_dry }
+import ./dry_periods
 import ./exchanges
 import ./fixtures {
-  agreed, ann_and_bo_on, approved_farmer, ask_for, ask_to_keep, kept, plan_of, say_yes, schedule_of,
-  seen_by, summer_farmer, summer_profile, terms_of, winter_farmer,
+  add_dry, agreed, ann_and_bo_on, approved_farmer, ask_for, ask_to_keep, date, get_sent_back, kept,
+  period, plan_of, play, say_yes, schedule_of, seen_by, summer_farmer, summer_profile, terms_of,
+  winter_farmer,
 }
 import ./handovers
-import ./main { play }
-import ./reviews { get_sent_back }
 
 with scenarios
 

@@ -4,14 +4,11 @@ import calls { CallError }
 import server/scenarios { TestClient, move_clock }
 import ../share/periods { Period }
 import ../share/plans { Payback, Side, Visit }
-import ./account { signed_in }
-import ./calendar { day }
-import ./dry_periods { add_dry }
 import ./exchanges
 import ./fixtures {
-  after_the_drop, ask_to_miss, owes, proposed_payback, say_yes, seen_by, terms_of,
+  add_dry, after_the_drop, ask_to_miss, day, give_up, owes, play, proposed_payback, say_yes,
+  seen_by, signed_in, terms_of,
 }
-import ./main { play }
 
 type Few = Int where 0 <= it <= 5
 type Count = Int where 0 <= it <= 15

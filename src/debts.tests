@@ -1,14 +1,9 @@
 import test_tabs { css }
 import server/scenarios
-import ./account { signed_in }
-import ./dry_periods { add_dry }
-import ./farms { own_farm }
 import ./fixtures {
-  after_the_drop, agreed, ann_and_bo_on, ask_for, owes, plan_of, proposed, say_yes, summer_farmer,
-  summer_plan_of, winter_farmer,
+  Language, add_dry, after_the_drop, agreed, ann_and_bo_on, ask_for, owes, own_farm, plan_of, play,
+  proposed, say_yes, signed_in, summer_farmer, summer_plan_of, winter_farmer,
 }
-import ./languages { Language }
-import ./main { play }
 
 with scenarios
 

@@ -1,16 +1,9 @@
 import calls { ExportCall }
 import test_tabs { css, role }
 import server/scenarios { TestClient, wait }
-import ./account { joined }
-import ./calendar { date, period }
-import ./farms { own_farm, registered }
-import ./main { play }
+import ./fixtures { add_dry, date, joined, own_farm, period, play, registered }
 
 with scenarios
-
-pub fn add_dry(farmer: TestClient, first: Str, last: Str) {
-  farmer.send(Server.dry_periods.add(date(first), date(last)))
-}
 
 test "a farmer adds, changes and removes dry periods, which are listed in order" with test_tabs {
   play(() => {

@@ -1,14 +1,9 @@
 import test_tabs { css }
 import server/scenarios { kill, start, wait }
-import ./account { signed_in }
-import ./dry_periods { add_dry }
-import ./farms { own_farm }
 import ./fixtures {
-  agreed, ask_for, plan_of, proposed, say_yes, schedule_of, seen_by, summer_farmer, terms_of,
-  winter_farmer,
+  add_dry, agreed, ask_for, get_sent_back, own_farm, plan_of, play, proposed, say_yes, schedule_of,
+  seen_by, signed_in, summer_farmer, terms_of, winter_farmer,
 }
-import ./main { play }
-import ./reviews { get_sent_back }
 
 with scenarios
 

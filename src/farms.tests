@@ -1,35 +1,6 @@
 import test_tabs
 import server/scenarios { TestClient, anonymous, kill, start }
-import ./account { joined }
-import ./main { play }
-
-pub fn profile_of(name: Str) -> Profile {
-  Profile {
-    name: "Ferme {name}",
-    town: "Melle",
-    department: "79",
-    goats: 120,
-    parlor: :parallel,
-    can_run: [:parallel],
-  }
-}
-
-pub fn registered(name: Str, profile: Profile? = none) -> TestClient {
-  farmer = joined(name)
-  _ = farmer.send(Server.farms.save(Edit.of(none, some(profile else profile_of(name)))))
-  farmer
-}
-
-pub fn own_farm(farmer: TestClient) -> FarmCard {
-  farmer.send(Server.farms.mine())?.card else panic("they have no farm")
-}
-
-pub fn edit_profile(farmer: TestClient, make_edit: fn(edit Profile)) {
-  saved = own_farm(farmer).profile
-  var edited = copy saved
-  make_edit(edit edited)
-  _ = farmer.send(Server.farms.save(Edit.of(some(saved), some(edited))))
-}
+import ./fixtures { joined, own_farm, play, profile_of }
 
 test "a farmer registers a farm, which is still there after a restart" with scenarios, test_tabs {
   play(() => {

@@ -1,11 +1,10 @@
 // A farmer's way through the app, all in French.
 import test_tabs { css }
 import server/scenarios { anonymous, wait }
-import ./account { joined, signed_in }
-import ./fixtures { proposed, summer_farmer, winter_farmer }
-import ./languages { Language }
-import ./main { play }
-import ./people { invited }
+import ./fixtures {
+  Language, invited, joined, play, proposed, signed_in, summer_farmer, winter_farmer,
+}
+import ./people
 
 with scenarios
 

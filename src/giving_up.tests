@@ -1,16 +1,11 @@
 // Cutting a visit short and dropping one, through the page.
 import test_tabs { BrowserTab, css }
 import server/scenarios { checkpoint, wait }
-import ./account { signed_in }
-import ./calendar { date, period }
 import ./dry_periods
 import ./fixtures {
-  agreed, ann_and_bo_on, ask_to_keep, kept, say_yes, schedule_of, terms_of, summer_farmer,
-  summer_plan_of, winter_farmer,
+  Language, agreed, ann_and_bo_on, ask_to_keep, date, kept, period, play, say_yes, schedule_of,
+  set_account, signed_in, summer_farmer, summer_plan_of, terms_of, winter_farmer,
 }
-import ./languages { Language }
-import ./main { play }
-import ./people { set_account }
 
 with scenarios
 

@@ -1,9 +1,9 @@
 import test_tabs { css }
 import server/scenarios { wait }
-import ./account { signed_in }
-import ./dry_periods { add_dry }
-import ./fixtures { agreed, ask_for, plan_of, proposed, say_yes, summer_farmer, winter_farmer }
-import ./main { play }
+import ./fixtures {
+  add_dry, agreed, ask_for, plan_of, play, proposed, say_yes, signed_in, summer_farmer,
+  winter_farmer,
+}
 
 with scenarios
 

@@ -1,16 +1,11 @@
 // A farmer's first screen.
 import test_tabs { BrowserTab, css }
 import server/scenarios { wait }
-import ./account { joined, signed_in }
-import ./dry_periods { add_dry }
-import ./farms { registered }
 import ./fixtures {
-  agreed, ann_and_bo_on, approved_farmer, ask_for, ask_to_miss, summer_profile, plan_of, proposed,
-  say_yes, summer_farmer, winter_farmer,
+  Language, add_dry, agreed, ann_and_bo_on, approved_farmer, ask_for, ask_to_miss, get_sent_back,
+  joined, plan_of, play, proposed, registered, say_yes, signed_in, summer_farmer, summer_profile,
+  winter_farmer,
 }
-import ./languages { Language }
-import ./main { play }
-import ./reviews { get_sent_back }
 
 with scenarios
 

@@ -1,10 +1,7 @@
 // What the markup check can't see of using the page without a mouse.
 import test_tabs { css }
 import server/scenarios
-import ./account { signed_in }
-import ./farms { own_farm }
-import ./fixtures { agreed, summer_farmer, winter_farmer }
-import ./main { play }
+import ./fixtures { agreed, own_farm, play, signed_in, summer_farmer, winter_farmer }
 
 // The mark for today is let off, since its tooltip has no date.
 const out_of_reach = "[data-tip]:not(a, button, [tabindex='0'], .strip > i)"

@@ -28,7 +28,8 @@ claim never uses private_rows.read_as except [
   thread_rules.is_in_own_name,
 ]
 
-fn main() {
+// It's pub so that `play`, in fixtures.tests, can run it.
+pub fn main() {
   system.private_file_modes()  // so that this machine's other users can't read what it saves
   host = settings.host("HOST") else "127.0.0.1"
   port = settings.port("PORT") else 8080

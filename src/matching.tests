@@ -1,15 +1,11 @@
 import test_tabs { css }
 import server/scenarios { TestClient, wait }
 import ../share/profile { Profile }
-import ./calendar { period }
-import ./dry_periods { add_dry }
 import ./exchanges
-import ./farms { edit_profile, own_farm, registered }
 import ./fixtures {
-  agreed, approved_farmer, plan_of, proposed, summer_farmer, summer_profile, winter_farmer,
+  add_dry, agreed, approved_farmer, edit_profile, get_approved, get_sent_back, own_farm, period,
+  plan_of, play, proposed, registered, summer_farmer, summer_profile, winter_farmer,
 }
-import ./main { play }
-import ./reviews { get_approved, get_sent_back }
 
 with scenarios
 

@@ -4,17 +4,13 @@ import tasks
 import server/scenarios { checkpoint, kill, start, wait }
 import ../share/schedules { Missed }
 import ../share/terms { MissedCount, Terms }
-import ./calendar { period }
 import ./exchanges
 import ./fixtures {
-  after_the_drop, agreed, agreed_payback, ann_and_bo_on, ask_for, ask_to_keep, ask_to_miss, kept,
-  owes, payback_of, plan_of, proposed, proposed_payback, say_yes, schedule_of, seen_by,
-  summer_farmer, terms_of, winter_farmer,
+  after_the_drop, agreed, agreed_payback, ann_and_bo_on, ask_for, ask_to_keep, ask_to_miss,
+  get_sent_back, kept, owes, payback_of, period, plan_of, play, proposed, proposed_payback, say_yes,
+  schedule_of, seen_by, set_account, summer_farmer, terms_of, winter_farmer,
 }
 import ./handovers
-import ./main { play }
-import ./people { set_account }
-import ./reviews { get_sent_back }
 
 with scenarios
 

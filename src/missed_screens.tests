@@ -2,14 +2,11 @@
 // November.
 import test_tabs { css }
 import server/scenarios { wait }
-import ./account { signed_in }
-import ./dry_periods { add_dry }
 import ./fixtures {
-  after_the_drop, agreed, agreed_payback, ann_and_bo_on, ask_for, ask_to_keep, ask_to_miss, kept,
-  owes, payback_of, plan_of, proposed_payback, say_yes, summer_farmer, winter_farmer,
+  Language, add_dry, after_the_drop, agreed, agreed_payback, ann_and_bo_on, ask_for, ask_to_miss,
+  owes, payback_of, plan_of, play, proposed_payback, say_yes, signed_in, summer_farmer,
+  winter_farmer,
 }
-import ./languages { Language }
-import ./main { play }
 
 with scenarios, test_tabs
 

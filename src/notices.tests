@@ -1,13 +1,9 @@
 import server/scenarios { Checkpoint, checkpoint, last_as_reply, set_peer, wait }
-import ./account { signed_in }
-import ./calendar { day, period }
 import ./fixtures {
-  agreed, ann_and_bo_on, ask_for, give_up, kept, plan_of, proposed, say_yes, signed_in_on, terms_of,
-  summer_farmer, summer_plan_of, winter_farmer,
+  agreed, ann_and_bo_on, ask_for, day, get_approved, get_sent_back, give_up, kept, period, plan_of,
+  play, proposed, say_yes, set_account, signed_in, signed_in_on, summer_farmer, summer_plan_of,
+  terms_of, winter_farmer,
 }
-import ./main { play }
-import ./people { set_account }
-import ./reviews { get_approved, get_sent_back }
 import ./threads
 
 with scenarios

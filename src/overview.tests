@@ -1,8 +1,6 @@
 import test_tabs { css }
 import server/scenarios { wait }
-import ./account { signed_in }
-import ./fixtures { agreed, plan_of, proposed, summer_farmer, winter_farmer }
-import ./main { play }
+import ./fixtures { agreed, plan_of, play, proposed, signed_in, summer_farmer, winter_farmer }
 
 test "only an adviser sees every exchange, and the totals of the agreed ones"
     with scenarios, test_tabs {

@@ -1,19 +1,13 @@
 // A payback on the page. After the drop, Ann owes Bo 14 milkings.
 import test_tabs { css }
 import server/scenarios { wait }
-import ./account { signed_in }
-import ./calendar { period }
 import ./debts
 import ./dry_periods
-import ./farms { edit_profile, own_farm }
 import ./fixtures {
-  agreed, owes, say_yes, summer_farmer, winter_farmer, after_the_drop, agreed_payback,
-  ann_and_bo_on, payback_of, proposed_payback,
+  Language, after_the_drop, agreed, agreed_payback, ann_and_bo_on, edit_profile, get_approved,
+  get_sent_back, owes, own_farm, payback_of, period, play, proposed_payback, say_yes, set_account,
+  signed_in, summer_farmer, winter_farmer,
 }
-import ./languages { Language }
-import ./main { play }
-import ./people { set_account }
-import ./reviews { get_approved, get_sent_back }
 
 with scenarios, test_tabs
 

@@ -4,21 +4,17 @@ import tasks
 import server/scenarios { TestClient, checkpoint, kill, start, wait }
 import ../share/plans { Payback, Visit }
 import ../share/schedules { Schedule }
-import ./calendar { date, day, period }
 import ./debts
-import ./dry_periods { add_dry }
+import ./dry_periods
 import ./exchanges
-import ./farms { edit_profile, own_farm }
 import ./fixtures {
-  after_the_drop, agreed, agreed_payback, ann_and_bo_on, ask_for, ask_to_keep, kept, owes,
-  payback_of, plan_of, proposed, proposed_payback, say_yes, seen_by, signed_in_on, summer_farmer,
+  add_dry, after_the_drop, agreed, agreed_payback, ann_and_bo_on, ask_for, ask_to_keep, date, day,
+  edit_profile, get_approved, get_sent_back, kept, owes, own_farm, payback_of, period, plan_of,
+  play, proposed, proposed_payback, say_yes, seen_by, set_account, signed_in_on, summer_farmer,
   terms_of, winter_farmer,
 }
 import ./handovers
-import ./main { play }
 import ./matching
-import ./people { set_account }
-import ./reviews { get_sent_back }
 
 with scenarios
 
@@ -165,11 +161,11 @@ test "a payback needs both farms approved, and only its helper to know the other
     (ann, bo, _) = after_the_drop()
     edit_profile(bo, farm => farm.can_run = [:bucket])
     expect proposed_payback(ann, bo, payback_of()) fails e and e.message.contains("isn't open")
-    reviews.get_approved(bo)
+    get_approved(bo)
     id = proposed_payback(ann, bo, payback_of())
     get_sent_back(ann)
     expect say_yes(bo, id) fails e and e.message.contains("have to be approved")
-    reviews.get_approved(ann)
+    get_approved(ann)
     say_yes(bo, id)
   })
 }

@@ -1,14 +1,11 @@
 // Choosing dates through the page.
 import test_tabs { css }
 import server/scenarios { wait }
-import ./calendar { period, until_just_before_midnight }
-import ./dry_periods { add_dry }
 import ./exchanges
 import ./fixtures {
-  agreed, ann_and_bo_on, ask_for, ask_to_keep, kept, plan_of, say_yes, schedule_of, summer_farmer,
-  terms_of, winter_farmer,
+  add_dry, agreed, ann_and_bo_on, ask_for, ask_to_keep, kept, period, plan_of, play, say_yes,
+  schedule_of, summer_farmer, terms_of, until_just_before_midnight, winter_farmer,
 }
-import ./main { play }
 
 with scenarios
 

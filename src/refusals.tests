@@ -4,10 +4,10 @@ import calls { CallErrorKind, ExportCall, RefusalBody }
 import json
 import tasks
 import server/scenarios { TestClient, anonymous, set_disk_fault }
-import ./account { joined, signed_in }
-import ./main { play }
+import ./account
+import ./fixtures { invited, joined, play, signed_in }
 import ./overview
-import ./people { invited }
+import ./people
 import ./reset
 import ./reviews
 

@@ -1,15 +1,12 @@
 // An exchange has one open request at a time, so a farmer is told before they replace one.
 import test_tabs { BrowserTab, css }
 import server/scenarios { TestClient, wait }
-import ./calendar { day, period }
 import ./exchanges
 import ./fixtures {
-  after_the_drop, agreed, agreed_payback, ann_and_bo_on, ask_to_keep, ask_to_miss, kept, owes,
-  payback_of, proposed, say_yes, seen_by, summer_farmer, terms_of, winter_farmer,
+  Language, after_the_drop, agreed, agreed_payback, ann_and_bo_on, ask_to_keep, ask_to_miss, day,
+  kept, owes, payback_of, period, play, proposed, say_yes, seen_by, set_account, summer_farmer,
+  terms_of, winter_farmer,
 }
-import ./languages { Language }
-import ./main { play }
-import ./people { set_account }
 import ./threads { ShownEntry }
 
 with scenarios, test_tabs

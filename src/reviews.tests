@@ -2,25 +2,14 @@ import calls { Edit }
 import test_tabs { css }
 import server/scenarios { TestClient, wait }
 import ../share/profile { Profile }
-import ./account { signed_in }
-import ./dry_periods { add_dry }
-import ./farms { edit_profile, own_farm, profile_of, registered }
-import ./main { play }
-import ./people { invited }
+import ./farms
+import ./fixtures {
+  add_dry, as_reviewed, edit_profile, get_approved, get_sent_back, invited, own_farm, play,
+  profile_of, registered, signed_in,
+}
+import ./people
 
 with scenarios
-
-fn as_reviewed(farmer: TestClient) -> ReviewedFarm {
-  farmer.send(Server.farms.mine()) else panic("they have no farm")
-}
-
-pub fn get_approved(farmer: TestClient, adviser: TestClient? = none) {
-  (adviser else signed_in("admin")).send(Server.reviews.approve(Seen.of(as_reviewed(farmer))))
-}
-
-pub fn get_sent_back(farmer: TestClient, reason: Reason = "Call me.") {
-  signed_in("admin").send(Server.reviews.send_back(Seen.of(as_reviewed(farmer)), reason))
-}
 
 test "only an adviser approves a farm, and never their own" {
   play(() => {

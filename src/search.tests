@@ -2,13 +2,10 @@
 import test_tabs { BrowserTab, css }
 import server/scenarios { TestClient, checkpoint, wait }
 import ./exchanges
-import ./farms { own_farm }
 import ./fixtures {
-  agreed, approved_farmer, plan_of, proposed, say_yes, schedule_of, summer_farmer, summer_profile,
-  winter_farmer,
+  Language, agreed, approved_farmer, own_farm, plan_of, play, proposed, say_yes, schedule_of,
+  summer_farmer, summer_profile, winter_farmer,
 }
-import ./languages { Language }
-import ./main { play }
 
 with scenarios
 

@@ -3,13 +3,10 @@ import test_tabs { css }
 import time { Date }
 import server/scenarios
 import ../share/periods { Period }
-import ./calendar { period }
-import ./dry_periods { add_dry }
 import ./fixtures {
-  agreed, approved_farmer, ask_for, plan_of, proposed, say_yes, summer_farmer, summer_plan_of,
-  summer_profile, winter_farmer,
+  add_dry, agreed, approved_farmer, ask_for, period, plan_of, play, proposed, say_yes,
+  summer_farmer, summer_plan_of, summer_profile, winter_farmer,
 }
-import ./main { play }
 
 with scenarios, test_tabs
 

@@ -3,14 +3,10 @@ import test_tabs { BrowserTab, css }
 import server/scenarios { TestClient, wait }
 import ../share/plans { Visit }
 import ../share/profile { Profile }
-import ./account { signed_in }
-import ./calendar { day, period }
 import ./fixtures {
-  agreed, approved_farmer, ask_for, plan_of, proposed, say_yes, summer_farmer, summer_plan_of,
-  summer_profile, winter_farmer,
+  Language, agreed, approved_farmer, ask_for, day, period, plan_of, play, signed_in, summer_farmer,
+  summer_plan_of, summer_profile, winter_farmer,
 }
-import ./languages { Language }
-import ./main { play }
 
 with scenarios
 

@@ -3,9 +3,7 @@
 import ../share/schedules { Missed }
 import ../share/terms { MissedCount, Request, Status }
 import ./access
-import ./calendar { date, period }
-import ./farms { profile_of }
-import ./fixtures { kept, payback_of, schedule_of, summer_profile }
+import ./fixtures { date, kept, payback_of, period, profile_of, schedule_of, summer_profile }
 
 // Ann's herd rests in winter, and Bo's and Cy's in summer.
 fn three_farms() -> State {

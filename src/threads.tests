@@ -1,9 +1,9 @@
 import test_tabs { css }
 import server/scenarios { wait }
-import ./account { signed_in }
 import ./exchanges
-import ./fixtures { agreed, ask_for, plan_of, proposed, seen_by, summer_farmer, winter_farmer }
-import ./main { play }
+import ./fixtures {
+  agreed, ask_for, plan_of, play, proposed, seen_by, signed_in, summer_farmer, winter_farmer,
+}
 
 with scenarios
 
