@@ -13,9 +13,10 @@ import ./dry_periods
 import ./exchanges
 import ./farms
 import ./fixtures {
-  add_dry, agreed, approved_farmer, ask_for, ask_to_keep, ask_to_miss, date, get_approved,
-  get_sent_back, invited, joined, mailed_code, period, plan_of, play, proposed, say_yes, seen_by,
-  set_account, signed_in, summer_farmer, summer_plan_of, summer_profile, terms_of, winter_farmer,
+  add_dry, agreed, ann_and_bo, approved_farmer, ask_for, ask_to_keep, ask_to_miss, date,
+  get_approved, get_sent_back, invited, joined, mailed_code, period, plan_of, play, proposed,
+  say_yes, seen_by, set_account, signed_in, summer_farmer, summer_plan_of, summer_profile, terms_of,
+  usual_exchange, winter_farmer,
 }
 import ./handovers
 import ./people
@@ -41,8 +42,7 @@ test "each route keeps users apart" with scenarios {
 test "a farmer who's disabled loses their exchange, its thread and their partner's notes"
     with scenarios {
   play(() => {
-    (ann, bo) = (winter_farmer("ann"), summer_farmer("bo"))
-    id = agreed(ann, bo)
+    (ann, bo, id) = usual_exchange()
     calling_off = Server.exchanges.ask(id, seen_by(bo, id), none)
     signed_in("admin").send(Server.people.set_disabled(fixtures.own_farm(bo).id, true))
     expect bo.send(Server.exchanges.one(id)) fails e and e.kind is :signed_out
@@ -72,7 +72,7 @@ test "only advisers can tell what a farmer's email address is" with scenarios {
 test "nobody but an agreed partner can tell what's in a farmer's notes" with scenarios {
   set_time_limit(10m)
   two_worlds.run(play, worlds => {
-    (ann, bo) = (winter_farmer("ann"), summer_farmer("bo"))
+    (ann, bo) = ann_and_bo()
     outsiders = [copy bo, signed_in("admin"), anonymous()]
     _ = worlds.secretly_either(
       owner: ann,
@@ -109,8 +109,8 @@ test "nobody else can tell what two farmers write to each other" with scenarios 
 test "not even a partner can tell why a farm was sent back" with scenarios {
   set_time_limit(10m)
   two_worlds.run(play, worlds => {
-    (ann, bo, admin) = (winter_farmer("ann"), summer_farmer("bo"), signed_in("admin"))
-    _ = agreed(ann, bo)
+    (ann, bo, _) = usual_exchange()
+    admin = signed_in("admin")
     seen = Seen.of(admin.send(Server.reviews.one(fixtures.own_farm(ann).id)).farm)
     outsiders = [bo, anonymous()]
     _ = worlds.secretly_either(

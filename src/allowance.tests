@@ -2,9 +2,9 @@ import tasks
 import server/scenarios { TestClient, checkpoint, kill, start, wait }
 import ./exchanges
 import ./fixtures {
-  after_the_drop, agreed, ann_and_bo_on, ask_for, ask_to_keep, ask_to_miss, kept, payback_of,
-  period, plan_of, play, proposed, proposed_payback, say_yes, seen_by, set_account, summer_farmer,
-  until_just_before_midnight, winter_farmer,
+  after_the_drop, ann_and_bo_on, ask_for, ask_to_keep, ask_to_miss, kept, payback_of, period,
+  plan_of, play, proposed, proposed_payback, say_yes, seen_by, set_account, summer_farmer,
+  until_just_before_midnight, usual_exchange, winter_farmer,
 }
 import ./threads
 
@@ -30,8 +30,7 @@ test "one farmer can't flood another with proposals, requests or messages" {
   (nuisance, mails) =
     each((Nuisance.proposals, 198), (Nuisance.requests, 99), (Nuisance.messages, 1))
   play(() => {
-    (ann, bo) = (winter_farmer("ann"), summer_farmer("bo"))
-    id = agreed(ann, bo)
+    (ann, bo, id) = usual_exchange()
     wait(20s)
     since = checkpoint()
     for _ in 0..99 { pester(ann, bo, id, nuisance) }
@@ -47,8 +46,7 @@ test "one farmer can't flood another with proposals, requests or messages" {
 test "a farmer who has sent all that they may can still answer, and starts afresh at midnight" {
   set_time_limit(5m)
   play(() => {
-    (ann, bo) = (winter_farmer("ann"), summer_farmer("bo"))
-    id = agreed(ann, bo)
+    (ann, bo, id) = usual_exchange()
 
     // A refusal costs nothing, and of three messages that race for the last place, one gets it.
     expect proposed(ann, bo) fails e and e.message.contains("another visit")
@@ -73,7 +71,7 @@ test "a farmer who has sent all that they may can still answer, and starts afres
 test "cutting a visit short counts toward the hundred, even alone" {
   set_time_limit(5m)
   play(() => {
-    id = agreed(winter_farmer("ann"), summer_farmer("bo"))
+    (_, _, id) = usual_exchange()
     (ann, _) = ann_and_bo_on("07-12")
     (july, stopping) = (period("07-10", "07-16"), kept(period("07-10", "07-12"), none))
     for _ in 0..99 { ask_to_keep(ann, id, kept(july, none)) }

@@ -10,19 +10,18 @@ import ./farms
 import ./fixtures {
   Language, agreed, ann_and_bo_on, ask_for, ask_to_keep, edit_profile, get_sent_back, give_up, kept,
   own_farm, period, plan_of, play, proposed, say_yes, schedule_of, set_account, signed_in,
-  signed_in_on, summer_farmer, terms_of, winter_farmer,
+  signed_in_on, summer_farmer, terms_of, usual_exchange, winter_farmer,
 }
 import ./people
 import ./handovers
 
 with scenarios
 
-fn usual_exchange() -> Text { agreed(winter_farmer("ann"), summer_farmer("bo")) }
-
 test "a farmer is told that their partner is disabled, and calls the exchange off alone"
     with test_tabs {
   play(() => {
-    address = "/exchanges/{agreed(winter_farmer("ann"), summer_farmer("bo"))}"
+    (_, _, id) = usual_exchange()
+    address = "/exchanges/{id}"
     (ann, _) = ann_and_bo_on("06-01")
     wait(20s)
     since = checkpoint()
@@ -44,7 +43,7 @@ test "a farmer is told that their partner is disabled, and calls the exchange of
 
 test "days are given up alone within the same limits, and nothing is moved alone" {
   play(() => {
-    id = usual_exchange()
+    (_, _, id) = usual_exchange()
     (july, stopping) =
       (period("07-10", "07-16"), kept(period("07-10", "07-12"), period("11-08", "11-09")))
     (ann_in_june, bo) = ann_and_bo_on("06-01")
@@ -77,7 +76,7 @@ test "days are given up alone within the same limits, and nothing is moved alone
 
 test "a farm that's approved, sent back, waiting or enabled again gives no right to act alone" {
   play(() => {
-    id = usual_exchange()
+    (_, _, id) = usual_exchange()
     (ann, bo) = ann_and_bo_on("06-01")
     match each("approved", "sent back", "waiting", "enabled again") {
       "sent back" => get_sent_back(bo)
@@ -106,8 +105,8 @@ test "a proposal to a disabled farmer can't be agreed alone" {
 
 test "a farmer who edits their farm just as they're disabled still leaves it closed" {
   play(() => {
-    (ann, bo, admin) = (winter_farmer("ann"), summer_farmer("bo"), signed_in("admin"))
-    id = agreed(ann, bo)
+    (ann, bo, id) = usual_exchange()
+    admin = signed_in("admin")
     farm = own_farm(bo)
     disabling = Server.people.set_disabled(farm.id, true)
     renaming = Server.farms.save(
@@ -133,7 +132,8 @@ test "a visit is cut short and another dropped alone, and both farmers read who 
   november = language.pick("Nov 8 – Nov 9, 2027", "8 nov. – 9 nov. 2027")
   confirm = language.pick("Confirm", "Confirmer")
   play(() => {
-    address = "/exchanges/{usual_exchange()}"
+    (_, _, id) = usual_exchange()
+    address = "/exchanges/{id}"
     tab = language.open(signed_in_on("ann", "07-12"), "/")
     set_account("bo", is_disabled: true)
     wait(2s)
@@ -173,7 +173,7 @@ test "a visit is cut short and another dropped alone, and both farmers read who 
 
 test "a farmer who set out to ask doesn't act alone by accident" with test_tabs {
   play(() => {
-    id = usual_exchange()
+    (_, _, id) = usual_exchange()
     tab = signed_in_on("ann", "07-12").open_tab("/exchanges/{id}")
     tab.click("Ask to drop the next visit")
     set_account("bo", is_disabled: true)
@@ -185,8 +185,7 @@ test "a farmer who set out to ask doesn't act alone by accident" with test_tabs 
 test "an adviser or admin can't disable their own partner until the exchange is over"
     with test_tabs {
   play(() => {
-    (ann, bo) = (winter_farmer("ann"), summer_farmer("bo"))
-    _ = agreed(ann, bo)
+    (ann, bo, _) = usual_exchange()
     disabling = Server.people.set_disabled(own_farm(bo).id, true)
     signed_in("admin").send(Server.people.set_role(own_farm(ann).id, each(:adviser, :admin)))
 

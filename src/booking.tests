@@ -4,16 +4,16 @@ import ../share/profile { Profile }
 import ./dry_periods
 import ./exchanges
 import ./fixtures {
-  add_dry, agreed, approved_farmer, ask_for, date, day, edit_profile, get_approved, own_farm,
-  period, plan_of, play, proposed, registered, say_yes, seen_by, summer_farmer, summer_profile,
-  winter_farmer,
+  add_dry, agreed, ann_and_bo, approved_farmer, ask_for, date, day, edit_profile, get_approved,
+  own_farm, period, plan_of, play, proposed, registered, say_yes, seen_by, summer_farmer,
+  summer_profile, winter_farmer,
 }
 
 with scenarios
 
 test "a visit has to be while the helper's herd is dry, and the host's is in milk" {
   play(() => {
-    (ann, bo) = (winter_farmer("ann"), summer_farmer("bo"))
+    (ann, bo) = ann_and_bo()
     expect proposed(ann, bo, plan_of("08-26", "09-01")) fails e
       and e.message.contains("partner's dry period")
     expect proposed(ann, bo, plan_of(return_from: "12-28")) fails e
@@ -57,7 +57,7 @@ test "a proposal takes two approved farms" {
 
 test "a plan that doesn't balance is refused, even if it's sent without the page" {
   play(() => {
-    (ann, bo) = (winter_farmer("ann"), summer_farmer("bo"))
+    (ann, bo) = ann_and_bo()
     var forged = Server.exchanges.propose(own_farm(bo).id, plan_of())
     forged.body = forged.body.replace("\"last\":{day("11-12")}", "\"last\":{day("11-11")}")
     expect ann.send(forged) fails e and e.message.contains("don't balance")
@@ -66,7 +66,7 @@ test "a plan that doesn't balance is refused, even if it's sent without the page
 
 test "a proposal can't be accepted if a farm has changed under it" {
   play(() => {
-    (ann, bo) = (winter_farmer("ann"), summer_farmer("bo"))
+    (ann, bo) = ann_and_bo()
     id = proposed(ann, bo)
     edit_profile(ann, farm => farm.milkings_per_day = 3)
     expect say_yes(bo, id) fails e and e.message.contains("have to be approved")
@@ -77,7 +77,7 @@ test "a proposal can't be accepted if a farm has changed under it" {
 
 test "a proposal can't be accepted once its first day has come" {
   play(() => {
-    (ann, bo) = (winter_farmer("ann"), summer_farmer("bo"))
+    (ann, bo) = ann_and_bo()
     add_dry(bo, "02-01", "03-31")
     too_late = "A visit can't start before tomorrow."
     expect proposed(ann, bo, plan_of("03-01", "03-07")) fails e and e.message == too_late

@@ -6,9 +6,9 @@ import ./dry_periods
 import ./exchanges
 import ./farms
 import ./fixtures {
-  Language, add_dry, agreed, ann_and_bo_on, ask_for, date, day, edit_profile, get_sent_back, kept,
-  own_farm, period, plan_of, play, proposed, say_yes, seen_by, set_account, signed_in_on,
-  summer_farmer, summer_plan_of, terms_of, winter_farmer,
+  Language, add_dry, agreed, ann_and_bo, ann_and_bo_on, ask_for, date, day, edit_profile,
+  get_sent_back, kept, own_farm, period, plan_of, play, proposed, say_yes, seen_by, set_account,
+  signed_in_on, summer_farmer, summer_plan_of, terms_of, usual_exchange, winter_farmer,
 }
 
 with scenarios
@@ -17,8 +17,8 @@ const spoils_a_visit = "doesn't fit a visit that you've agreed to"
 
 test "a farm can be edited only in ways that keep its agreed visits possible" {
   play(() => {
-    (ann, bo, winter) = (winter_farmer("ann"), summer_farmer("bo"), period("11-01", "12-31"))
-    _ = agreed(ann, bo)
+    (ann, bo, _) = usual_exchange()
+    winter = period("11-01", "12-31")
     ending_early = Server.dry_periods.change(winter, date("11-01"), date("11-11"))
     expect ann.send(ending_early) fails e and e.message.contains(spoils_a_visit)
     expect ann.send(Server.dry_periods.remove(winter)) fails e
@@ -39,7 +39,7 @@ test "a farm can be edited only in ways that keep its agreed visits possible" {
 
 test "a visit binds a farm through its last day, and no longer" {
   play(() => {
-    (ann, bo) = (winter_farmer("ann"), summer_farmer("bo"))
+    (ann, bo) = ann_and_bo()
     add_dry(bo, "03-01", "03-31")
     _ = agreed(ann, bo, plan_of("03-02", "03-02"))
     removing = Server.dry_periods.remove(period("03-01", "03-31"))
@@ -52,7 +52,7 @@ test "a visit binds a farm through its last day, and no longer" {
 
 test "if one farmer accepts just as the other removes their dry period, only one succeeds" {
   play(() => {
-    (ann, bo) = (winter_farmer("ann"), summer_farmer("bo"))
+    (ann, bo) = ann_and_bo()
     id = proposed(ann, bo)
     accepting = Server.exchanges.accept(id, seen_by(bo, id))
     removing = Server.dry_periods.remove(period("11-01", "12-31"))
@@ -70,7 +70,7 @@ test "if one farmer accepts just as the other removes their dry period, only one
 
 test "a farmer whose visit is under way is told to cut it short, and not to call it off" {
   play(() => {
-    _ = agreed(winter_farmer("ann"), summer_farmer("bo"))
+    _ = usual_exchange()
     (_, bo) = ann_and_bo_on("07-12")
     kidding = Server.dry_periods.change(period("07-01", "08-31"), date("07-01"), date("07-13"))
     expect bo.send(kidding) fails e
@@ -81,7 +81,7 @@ test "a farmer whose visit is under way is told to cut it short, and not to call
 test "a farm stays in its department until every agreed visit to it has ended" {
   (name, last_day, day_after) = each(("ann", "07-16", "07-17"), ("bo", "11-12", "11-13"))
   play(() => {
-    _ = agreed(winter_farmer("ann"), summer_farmer("bo"))
+    _ = usual_exchange()
     for today in ["06-01", last_day] {
       farmer = signed_in_on(name, today)
       expect edit_profile(farmer, farm => farm.department = "07") fails e
@@ -98,7 +98,7 @@ test "a farm stays in its department until every agreed visit to it has ended" {
 
 test "a farm can move once the visit to it is called off, dropped or cut short" {
   play(() => {
-    id = agreed(winter_farmer("ann"), summer_farmer("bo"))
+    (_, _, id) = usual_exchange()
     (today, wanted, name, moving_day) = each(
       ("06-01", none, "ann", "06-01"),
       ("09-01", some(kept(period("07-10", "07-16"), none)), "bo", "09-01"),
@@ -116,7 +116,7 @@ test "a farm can move once the visit to it is called off, dropped or cut short" 
 
 test "a farm stays in its department until its open proposal is settled, made or received" {
   play(() => {
-    _ = agreed(winter_farmer("ann"), summer_farmer("bo"))
+    _ = usual_exchange()
     (ann, _) = ann_and_bo_on("07-17")
     cy = summer_farmer("cy")
     id = proposed(cy, ann, summer_plan_of("12-20", "12-21", "08-20"))
@@ -181,7 +181,7 @@ test "whichever way out a refused edit suggests can be taken, and the edit is th
   )
 
   play(() => {
-    id = agreed(winter_farmer("ann"), summer_farmer("bo"))
+    (_, _, id) = usual_exchange()
     (ann, bo) = ann_and_bo_on(today)
     (farmer, partner) = if change.farmer == "ann" { (ann, bo) } else { (bo, ann) }
     standing = each("approved", "sent back", "disabled")
@@ -227,7 +227,7 @@ test "a refused edit suggests a move only if there's room for one" {
   )
 
   play(() => {
-    _ = agreed(winter_farmer("ann"), summer_farmer("bo"))
+    _ = usual_exchange()
     expect refusal_of(change, signed_in_on(change.farmer, today))
       == "That change {spoils_a_visit}. {advice}"
   })
@@ -249,8 +249,8 @@ fn advice_for(farmer: TestClient, dry: Period, first: Str, last: Str) -> Text? {
 
 test "if only the new dry days have room, three steps keep the visit" {
   play(() => {
-    (ann, bo, summer) = (winter_farmer("ann"), summer_farmer("bo"), period("07-01", "08-31"))
-    id = agreed(ann, bo)
+    (ann, bo, id) = usual_exchange()
+    summer = period("07-01", "08-31")
     expect advice_for(bo, summer, "09-01", "10-31")
       == "{three_steps} Or ask your partner to call it off."
     expect advice_for(bo, summer, "07-01", "10-31") is none
@@ -262,8 +262,8 @@ test "if only the new dry days have room, three steps keep the visit" {
 
 test "a simple move is suggested if it would do, and none if the new days are too few" {
   play(() => {
-    (ann, bo, summer) = (winter_farmer("ann"), summer_farmer("bo"), period("07-01", "08-31"))
-    id = agreed(ann, bo)
+    (ann, bo, id) = usual_exchange()
+    summer = period("07-01", "08-31")
     expect advice_for(bo, summer, "09-01", "09-05") == "First ask your partner to call it off."
     expect advice_for(bo, summer, "07-12", "09-10")
       == "First ask your partner to move it or call it off."
@@ -275,7 +275,7 @@ test "a simple move is suggested if it would do, and none if the new days are to
 
 test "the three steps also keep a visit once the other has begun" {
   play(() => {
-    id = agreed(winter_farmer("ann"), summer_farmer("bo"))
+    (_, _, id) = usual_exchange()
     ((ann, bo), winter) = (ann_and_bo_on("08-01"), period("11-01", "12-31"))
     expect advice_for(ann, winter, "12-29", "2028-02-27")
       == "{three_steps} Or ask your partner to drop it."
@@ -313,8 +313,7 @@ test "the three steps aren't suggested if the old and new dry days can't be save
 
 test "a farmer takes the three steps on a small phone, in French" with test_tabs {
   play(() => {
-    (ann, bo) = (winter_farmer("ann"), summer_farmer("bo"))
-    id = agreed(ann, bo)
+    (ann, bo, id) = usual_exchange()
     tab = Language.fr.open(bo, "/farm")
     tab.resize(320, 640)
     for button in ["Tarissements", "Modifier"] { tab.click(button) }

@@ -1,23 +1,20 @@
-// Cutting a visit short and dropping one. Bo milks for Ann on July 10–16, and she for him on
-// November 8–12.
+// Cutting a visit short and dropping one, on the server. Bo milks for Ann on July 10–16, and she
+// for him on November 8–12. cuts_screens.tests has the page's half.
 import tasks
 import server/scenarios { kill, start }
 import ./dry_periods
 import ./exchanges
 import ./fixtures {
   add_dry, agreed, ann_and_bo_on, approved_farmer, ask_for, ask_to_keep, date, get_sent_back, kept,
-  period, plan_of, play, say_yes, schedule_of, seen_by, summer_farmer, summer_profile, terms_of,
-  winter_farmer,
+  period, plan_of, play, say_yes, schedule_of, seen_by, summer_profile, terms_of, usual_exchange,
 }
 import ./handovers
 
 with scenarios
 
-fn usual_exchange() -> Text { agreed(winter_farmer("ann"), summer_farmer("bo")) }
-
 test "a visit is cut short once the partner accepts, even if a farm was sent back" {
   play(() => {
-    id = usual_exchange()
+    (_, _, id) = usual_exchange()
     (ann, bo) = ann_and_bo_on("07-12")
     if each(false, true) { get_sent_back(bo) }
     shorter = kept(period("07-10", "07-13"), period("11-08", "11-10"))
@@ -38,7 +35,7 @@ test "a visit is cut short once the partner accepts, even if a farm was sent bac
 
 test "after a cut, the other visit can be moved, but only at its new length" {
   play(() => {
-    id = usual_exchange()
+    (_, _, id) = usual_exchange()
     (ann, bo) = ann_and_bo_on("07-12")
     july = period("07-10", "07-13")
     ask_to_keep(bo, id, kept(july, period("11-08", "11-10")))
@@ -72,7 +69,7 @@ test "only days after today can be given up, and only once a visit has begun" {
   )
 
   play(() => {
-    id = usual_exchange()
+    (_, _, id) = usual_exchange()
     (_, bo) = ann_and_bo_on(today)
     expect ask_to_keep(bo, id, wanted) fails e and e.message.contains(reason)
   })
@@ -80,7 +77,7 @@ test "only days after today can be given up, and only once a visit has begun" {
 
 test "a schedule with no visits is refused, even if it's sent without the page" {
   play(() => {
-    id = usual_exchange()
+    (_, _, id) = usual_exchange()
     (_, bo) = ann_and_bo_on("07-12")
     var forged = Server.exchanges.ask(id, seen_by(bo, id), none)
     forged.body = forged.body.replace(`{"id":`, `{"wanted":{"is_cut":true},"id":`)
@@ -90,7 +87,7 @@ test "a schedule with no visits is refused, even if it's sent without the page" 
 
 test "the second visit can be cut short, which frees its days and leaves the first alone" {
   play(() => {
-    id = usual_exchange()
+    (_, _, id) = usual_exchange()
     (ann, bo) = ann_and_bo_on("11-09")
     cy = approved_farmer("cy", summer_profile("cy"), "2028-07-01", "2028-08-31")
     next = plan_of("2028-07-10", "2028-07-14", "11-10")
@@ -109,7 +106,7 @@ test "the second visit can be cut short, which frees its days and leaves the fir
 
 test "a dropped visit stays dropped, while the one under way goes on" {
   play(() => {
-    id = usual_exchange()
+    (_, _, id) = usual_exchange()
     (ann, bo) = ann_and_bo_on("07-12")
     ask_to_keep(ann, id, kept(period("07-10", "07-16"), none))
     say_yes(bo, id)
@@ -130,7 +127,7 @@ test "a dropped visit stays dropped, while the one under way goes on" {
 
 test "if one farmer accepts a cut just as the other asks for another, only one succeeds" {
   play(() => {
-    id = usual_exchange()
+    (_, _, id) = usual_exchange()
     (ann, bo) = ann_and_bo_on("07-12")
     shorter = kept(period("07-10", "07-13"), period("11-08", "11-10"))
     ask_to_keep(bo, id, shorter)

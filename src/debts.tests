@@ -2,14 +2,14 @@ import test_tabs { css }
 import server/scenarios
 import ./fixtures {
   Language, add_dry, after_the_drop, agreed, ann_and_bo_on, ask_for, owes, own_farm, plan_of, play,
-  proposed, say_yes, signed_in, summer_farmer, summer_plan_of, winter_farmer,
+  proposed, say_yes, signed_in, summer_farmer, summer_plan_of, usual_exchange, winter_farmer,
 }
 
 with scenarios
 
 test "an exchange counts once it's over, and remainders add up, whoever proposed" {
   play(() => {
-    _ = agreed(winter_farmer("ann"), summer_farmer("bo"))
+    _ = usual_exchange()
     (ann_on_last_day, _) = ann_and_bo_on("11-12")
     expect ann_on_last_day.send(Server.debts.mine()).is_empty()
 

@@ -1,15 +1,15 @@
 import test_tabs { css }
 import server/scenarios { kill, start, wait }
 import ./fixtures {
-  add_dry, agreed, ask_for, get_sent_back, own_farm, plan_of, play, proposed, say_yes, schedule_of,
-  seen_by, signed_in, summer_farmer, terms_of, winter_farmer,
+  add_dry, agreed, ann_and_bo, ask_for, get_sent_back, own_farm, plan_of, play, proposed, say_yes,
+  schedule_of, seen_by, signed_in, summer_farmer, terms_of, usual_exchange, winter_farmer,
 }
 
 with scenarios
 
 test "a proposal is agreed once the other farmer accepts it, and nobody else can" {
   play(() => {
-    (ann, bo) = (winter_farmer("ann"), summer_farmer("bo"))
+    (ann, bo) = ann_and_bo()
     id = proposed(ann, bo)
     expect say_yes(ann, id) fails e and e.message.contains("Only your partner")
     for outsider in [summer_farmer("cy"), signed_in("admin")] {
@@ -29,7 +29,7 @@ test "a proposal is agreed once the other farmer accepts it, and nobody else can
 
 test "two farms have one proposal at a time, until it's declined or withdrawn" {
   play(() => {
-    (ann, bo) = (winter_farmer("ann"), summer_farmer("bo"))
+    (ann, bo) = ann_and_bo()
     first = proposed(ann, bo)
     expect proposed(ann, bo) fails e and e.message.contains("already a proposal")
     expect bo.send(Server.exchanges.withdraw(first, seen_by(bo, first))) fails e
@@ -48,7 +48,7 @@ test "two farms have one proposal at a time, until it's declined or withdrawn" {
 
 test "a proposal is saved once, even if the server crashes or the reply is lost" {
   play(() => {
-    (ann, bo) = (winter_farmer("ann"), summer_farmer("bo"))
+    (ann, bo) = ann_and_bo()
     proposing = Server.exchanges.propose(own_farm(bo).id, plan_of())
     same_call = ann.with_header("idempotency-key", "first-proposal")
     _ = simulate(() => same_call.post_call(proposing))
@@ -72,8 +72,7 @@ test "a farmer who answers with other dates has to wait for the proposer" {
 
 test "agreed dates stand until the other farmer accepts a change" {
   play(() => {
-    (ann, bo) = (winter_farmer("ann"), summer_farmer("bo"))
-    id = agreed(ann, bo)
+    (ann, bo, id) = usual_exchange()
     changes: List<Plan?> = [plan_of("08-01", "08-03"), none]
     for wanted in changes {
       standing = terms_of(ann, id)
@@ -95,8 +94,7 @@ test "agreed dates stand until the other farmer accepts a change" {
 
 test "dates that are swapped in while a farmer is deciding aren't accepted" {
   play(() => {
-    (ann, bo) = (winter_farmer("ann"), summer_farmer("bo"))
-    id = agreed(ann, bo)
+    (ann, bo, id) = usual_exchange()
     expect ask_for(ann, id, plan_of("09-01", "09-07")) fails e and e.message.contains("dry period")
     ask_for(ann, id, plan_of("07-11", "07-17"))
     on_bos_screen = seen_by(bo, id)
@@ -108,7 +106,7 @@ test "dates that are swapped in while a farmer is deciding aren't accepted" {
 
 test "once a visit has begun, only the other can be moved, and neither can be called off" {
   play(() => {
-    (ann, bo) = (winter_farmer("ann"), summer_farmer("bo"))
+    (ann, bo) = ann_and_bo()
     add_dry(bo, "03-01", "03-31")
     id = agreed(ann, bo, plan_of("03-02", "03-08"))
     ask_for(ann, id, none)
@@ -125,7 +123,7 @@ test "once a visit has begun, only the other can be moved, and neither can be ca
 
 test "each farmer sees the visits and the remainder from their own side" with test_tabs {
   play(() => {
-    (ann, bo) = (winter_farmer("ann"), summer_farmer("bo"))
+    (ann, bo) = ann_and_bo()
     address = "/exchanges/{proposed(ann, bo)}"
     (anns, bos) = (ann.open_tab(address), bo.open_tab(address))
     expect anns.texts(css(".visit.vacation strong")) == ["Jul 10 – Jul 16, 2027"]
@@ -150,8 +148,8 @@ test "each farmer sees the visits and the remainder from their own side" with te
 
 test "an exchange is called off only when the other farmer accepts that" with test_tabs {
   play(() => {
-    (ann, bo) = (winter_farmer("ann"), summer_farmer("bo"))
-    address = "/exchanges/{agreed(ann, bo)}"
+    (ann, bo, id) = usual_exchange()
+    address = "/exchanges/{id}"
     anns = ann.open_tab(address)
     anns.click("Ask to call it off")
     anns.click("Ask")
@@ -169,7 +167,7 @@ test "an exchange is called off only when the other farmer accepts that" with te
 
 test "a proposal that can no longer be accepted says why" with test_tabs {
   play(() => {
-    (ann, bo) = (winter_farmer("ann"), summer_farmer("bo"))
+    (ann, bo) = ann_and_bo()
     id = proposed(ann, bo)
     _ = agreed(winter_farmer("zoe"), bo)
     tab = bo.open_tab("/exchanges/{id}")
@@ -180,7 +178,7 @@ test "a proposal that can no longer be accepted says why" with test_tabs {
 
 test "a farmer can read an exchange in French, even what the server says of it" with test_tabs {
   play(() => {
-    (ann, bo) = (winter_farmer("ann"), summer_farmer("bo"))
+    (ann, bo) = ann_and_bo()
     id = proposed(ann, bo)
     _ = agreed(winter_farmer("zoe"), bo)
     tab = bo.open_tab("/exchanges/{id}")
@@ -197,8 +195,7 @@ test "a farmer can read an exchange in French, even what the server says of it" 
 
 test "an exchange stands if a farm loses its approval, and the partner is warned" with test_tabs {
   play(() => {
-    (ann, bo) = (winter_farmer("ann"), summer_farmer("bo"))
-    id = agreed(ann, bo)
+    (ann, bo, id) = usual_exchange()
     tab = ann.open_tab(if each(true, false) { "/" } else { "/exchanges/{id}" })
     expect tab.count(css(".alert")) == 0
     get_sent_back(bo, "Your tank is broken.")

@@ -223,6 +223,8 @@ pub fn summer_farmer(name: Str) -> TestClient {
   approved_farmer(name, summer_profile(name), "07-01", "08-31")
 }
 
+pub fn ann_and_bo() -> (TestClient, TestClient) { (winter_farmer("ann"), summer_farmer("bo")) }
+
 // ## Exchanges
 
 // What a winter farmer proposes to a summer one. The usual plan trades 14 milkings for 15, which
@@ -255,6 +257,19 @@ pub fn agreed(proposer: TestClient, partner: TestClient, plan: Plan? = none) -> 
   id = proposed(proposer, partner, plan)
   say_yes(partner, id)
   id
+}
+
+// Returns Ann, Bo and the id of their agreed exchange. Whichever of them proposes it, she gets 14
+// milkings on July 10–16, and he gets 15 on November 8–12.
+pub fn usual_exchange(is_anns_proposal: Bool = true) -> (TestClient, TestClient, Text) {
+  (ann, bo) = ann_and_bo()
+  id = if is_anns_proposal {
+    agreed(ann, bo)
+  } else {
+    agreed(bo, ann, summer_plan_of("11-08", "11-12", "07-10"))
+  }
+
+  (ann, bo, id)
 }
 
 pub fn terms_of(farmer: TestClient, id: Str) -> Terms {
@@ -300,7 +315,7 @@ pub fn ask_to_miss(farmer: TestClient, id: Str, milkings: Size, host: Side = :pr
 
 // Ann and Bo agree to the usual exchange, and on September 1 to drop her visit, so she owes him 14.
 pub fn after_the_drop() -> (TestClient, TestClient, Text) {
-  id = agreed(winter_farmer("ann"), summer_farmer("bo"))
+  (_, _, id) = usual_exchange()
   (ann, bo) = ann_and_bo_on("09-01")
   ask_to_keep(ann, id, kept(period("07-10", "07-16"), none))
   say_yes(bo, id)

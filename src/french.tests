@@ -2,7 +2,7 @@
 import test_tabs { css }
 import server/scenarios { anonymous, wait }
 import ./fixtures {
-  Language, invited, joined, play, proposed, signed_in, summer_farmer, winter_farmer,
+  Language, ann_and_bo, invited, joined, play, proposed, signed_in, summer_farmer, winter_farmer,
 }
 import ./people
 
@@ -92,7 +92,7 @@ test "both farmers read in French how an exchange ended, and can't take it up ag
     ("Annulé", "Demande acceptée"),
   )
   play(() => {
-    (ann, bo) = (winter_farmer("ann"), summer_farmer("bo"))
+    (ann, bo) = ann_and_bo()
     address = "/exchanges/{proposed(ann, bo)}"
     (anns, bos) = (Language.fr.open(ann, address), Language.fr.open(bo, address))
     match status {

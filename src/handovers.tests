@@ -1,15 +1,14 @@
 import test_tabs { css }
 import server/scenarios { wait }
 import ./fixtures {
-  add_dry, agreed, ask_for, plan_of, play, proposed, say_yes, signed_in, summer_farmer,
-  winter_farmer,
+  add_dry, agreed, ann_and_bo, ask_for, plan_of, play, proposed, say_yes, signed_in,
 }
 
 with scenarios
 
 test "a partner sees a farmer's notes only while their exchange is agreed" with test_tabs {
   play(() => {
-    (ann, bo) = (winter_farmer("ann"), summer_farmer("bo"))
+    (ann, bo) = ann_and_bo()
     anns = ann.open_tab("/farm")
     anns.click("Handover notes")
     anns.type("Phone", "06 39 98 12 34")
@@ -32,7 +31,7 @@ test "a partner sees a farmer's notes only while their exchange is agreed" with 
 
 test "the notes are hidden again after the last visit" {
   play(() => {
-    (ann, bo) = (winter_farmer("ann"), summer_farmer("bo"))
+    (ann, bo) = ann_and_bo()
     add_dry(bo, "03-02", "03-02")
     add_dry(ann, "03-03", "03-03")
     reading = Server.handovers.of_partner(agreed(ann, bo, plan_of("03-02", "03-02", "03-03")))

@@ -2,9 +2,9 @@
 import test_tabs { BrowserTab, css }
 import server/scenarios { wait }
 import ./fixtures {
-  Language, add_dry, agreed, ann_and_bo_on, approved_farmer, ask_for, ask_to_miss, get_sent_back,
-  joined, plan_of, play, proposed, registered, say_yes, signed_in, summer_farmer, summer_profile,
-  winter_farmer,
+  Language, add_dry, agreed, ann_and_bo, ann_and_bo_on, approved_farmer, ask_for, ask_to_miss,
+  get_sent_back, joined, plan_of, play, proposed, registered, say_yes, signed_in, summer_farmer,
+  summer_profile, usual_exchange, winter_farmer,
 }
 
 with scenarios
@@ -28,7 +28,7 @@ test "after an exchange, only the steps that are left show, below what awaits an
   language = each(Language.en, Language.fr)
   play(() => {
     _ = approved_farmer("cy", summer_profile("cy"), "06-01", "07-12")
-    id = agreed(winter_farmer("ann"), summer_farmer("bo"))
+    (_, _, id) = usual_exchange()
     (ann, bo) = ann_and_bo_on("11-20")
     ask_to_miss(ann, id, 2)
 
@@ -81,7 +81,7 @@ test "exchanges are grouped, and only the agreed ones are counted and drawn" wit
 
 test "days off count down, and an exchange is completed after its last visit" with test_tabs {
   play(() => {
-    (ann, bo) = (winter_farmer("ann"), summer_farmer("bo"))
+    (ann, bo) = ann_and_bo()
     add_dry(ann, "03-02", "03-03")
     add_dry(bo, "03-04", "03-31")
     id = agreed(ann, bo, plan_of("03-04", "03-06", "03-02"))

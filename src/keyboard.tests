@@ -1,15 +1,15 @@
 // What the markup check can't see of using the page without a mouse.
 import test_tabs { css }
 import server/scenarios
-import ./fixtures { agreed, own_farm, play, signed_in, summer_farmer, winter_farmer }
+import ./fixtures { own_farm, play, signed_in, usual_exchange }
 
 // The mark for today is let off, since its tooltip has no date.
 const out_of_reach = "[data-tip]:not(a, button, [tabindex='0'], .strip > i)"
 
 test "on each screen, the keyboard can reach whatever has a tooltip" with scenarios, test_tabs {
   play(() => {
-    (ann, bo) = (winter_farmer("ann"), summer_farmer("bo"))
-    (exchange, other) = ("/exchanges/{agreed(ann, bo)}", own_farm(bo).id)
+    (ann, bo, id) = usual_exchange()
+    (exchange, other) = ("/exchanges/{id}", own_farm(bo).id)
     (farmer, office) = (ann.open_tab("/"), signed_in("admin").open_tab("/farms"))
     farmers_screens: List<Text> = [
       "/",

@@ -3,8 +3,9 @@ import server/scenarios { TestClient, wait }
 import ../share/profile { Profile }
 import ./exchanges
 import ./fixtures {
-  add_dry, agreed, approved_farmer, edit_profile, get_approved, get_sent_back, own_farm, period,
-  plan_of, play, proposed, registered, summer_farmer, summer_profile, winter_farmer,
+  add_dry, agreed, ann_and_bo, approved_farmer, edit_profile, get_approved, get_sent_back, own_farm,
+  period, plan_of, play, proposed, registered, summer_farmer, summer_profile, usual_exchange,
+  winter_farmer,
 }
 
 with scenarios
@@ -49,7 +50,7 @@ test "two farms aren't a pair if only one can cover for the other" {
 
 test "a vacation is no longer than its farmer can pay back" {
   play(() => {
-    (ann, bo) = (winter_farmer("ann"), summer_farmer("bo"))
+    (ann, bo) = ann_and_bo()
     expect openings_with(ann, bo).longest_vacation() == 62
 
     // Bo has 62 days to give 124 milkings. That pays for 41 of his own days, and not for 42.
@@ -75,8 +76,8 @@ test "the longest vacation can be agreed, and one that's a day longer can't" {
 
 test "agreed days are offered only to the exchange that has them" {
   play(() => {
-    (ann, bo, zoe) = (winter_farmer("ann"), summer_farmer("bo"), winter_farmer("zoe"))
-    id = agreed(ann, bo)
+    (ann, bo, id) = usual_exchange()
+    zoe = winter_farmer("zoe")
     around_it: List<Period> = [period("07-01", "07-09"), period("07-17", "08-31")]
     expect openings_with(zoe, bo).at_proposer.windows == around_it
     expect openings_with(bo, zoe).at_partner.windows == around_it
@@ -101,7 +102,7 @@ test "every suggestion can be agreed, until the two farms have no days left" {
 
 test "a visit that has been made keeps its count when the other is moved" {
   play(() => {
-    (ann, bo) = (winter_farmer("ann"), summer_farmer("bo"))
+    (ann, bo) = ann_and_bo()
     add_dry(bo, "03-01", "03-31")
     id = agreed(ann, bo, plan_of("03-02", "03-02"))
     wait(48h)
@@ -114,7 +115,7 @@ test "a visit that has been made keeps its count when the other is moved" {
 
 test "an open exchange doesn't show a farm's free days unless both farms are approved" {
   play(() => {
-    (ann, bo) = (winter_farmer("ann"), summer_farmer("bo"))
+    (ann, bo) = ann_and_bo()
     id = if each(true, false) { proposed(ann, bo) } else { agreed(ann, bo) }
     get_sent_back(ann)
     expect ann.send(Server.matching.room_to_move(id)) fails e
@@ -126,7 +127,7 @@ test "an open exchange doesn't show a farm's free days unless both farms are app
 
 test "no other dates are offered for a proposal once a farmer can't run the parlor" with test_tabs {
   play(() => {
-    (ann, bo) = (winter_farmer("ann"), summer_farmer("bo"))
+    (ann, bo) = ann_and_bo()
     address = "/exchanges/{proposed(ann, bo)}/dates"
     edit_profile(bo, farm => farm.parlor = :rotary)
     get_approved(bo)

@@ -6,19 +6,17 @@ import ../share/schedules { Missed }
 import ../share/terms { MissedCount, Terms }
 import ./exchanges
 import ./fixtures {
-  after_the_drop, agreed, agreed_payback, ann_and_bo_on, ask_for, ask_to_keep, ask_to_miss,
+  after_the_drop, agreed_payback, ann_and_bo, ann_and_bo_on, ask_for, ask_to_keep, ask_to_miss,
   get_sent_back, kept, owes, payback_of, period, plan_of, play, proposed, proposed_payback, say_yes,
-  schedule_of, seen_by, set_account, summer_farmer, terms_of, winter_farmer,
+  schedule_of, seen_by, set_account, terms_of, usual_exchange,
 }
 import ./handovers
 
 with scenarios
 
-fn usual_exchange() -> Text { agreed(winter_farmer("ann"), summer_farmer("bo")) }
-
 test "missed milkings count once the partner accepts, and can be corrected when it's all over" {
   play(() => {
-    id = usual_exchange()
+    (_, _, id) = usual_exchange()
     expect ask_to_miss(ann_and_bo_on("07-16").0, id, 4) fails e and e.message.contains("has ended")
     (ann, bo) = ann_and_bo_on("07-17")
     expect ask_to_miss(ann, id, 15) fails e and e.message.contains("more milkings than")
@@ -55,7 +53,7 @@ test "missed milkings count once the partner accepts, and can be corrected when 
 
 test "a count stays through every later step, and sizes nothing" {
   play(() => {
-    id = usual_exchange()
+    (_, _, id) = usual_exchange()
     (ann, bo) = ann_and_bo_on("07-17")
     ask_to_miss(ann, id, 4)
     say_yes(bo, id)
@@ -78,7 +76,7 @@ test "a count stays through every later step, and sizes nothing" {
 
 test "a request outlasts its exchange, needs no approved farm, is mailed, and can be turned down" {
   play(() => {
-    id = usual_exchange()
+    (_, _, id) = usual_exchange()
     (ann, bo) = ann_and_bo_on("11-12")
     for farmer in [copy ann, copy bo] { get_sent_back(farmer) }
     wait(20s)
@@ -104,7 +102,7 @@ test "a request outlasts its exchange, needs no approved farm, is mailed, and ca
 
 test "nothing is missed in a visit that was never agreed, or was called off" {
   play(() => {
-    (ann, bo) = (winter_farmer("ann"), summer_farmer("bo"))
+    (ann, bo) = ann_and_bo()
     id = proposed(ann, bo)
     if each(true, false) {
       say_yes(bo, id)
@@ -154,7 +152,7 @@ test "a payback can't be accepted once the debt has changed direction" {
 
 test "nobody records missed milkings alone" {
   play(() => {
-    id = usual_exchange()
+    (_, _, id) = usual_exchange()
     (ann, _) = ann_and_bo_on("09-01")
     set_account("bo", is_disabled: true)
     ask_to_miss(ann, id, 4)

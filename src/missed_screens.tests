@@ -3,16 +3,15 @@
 import test_tabs { css }
 import server/scenarios { wait }
 import ./fixtures {
-  Language, add_dry, after_the_drop, agreed, agreed_payback, ann_and_bo_on, ask_for, ask_to_miss,
-  owes, payback_of, plan_of, play, proposed_payback, say_yes, signed_in, summer_farmer,
-  winter_farmer,
+  Language, add_dry, after_the_drop, agreed_payback, ann_and_bo_on, ask_for, ask_to_miss, owes,
+  payback_of, plan_of, play, proposed_payback, say_yes, signed_in, usual_exchange,
 }
 
 with scenarios, test_tabs
 
 // The usual exchange, once both have agreed on July 17 that 4 of July's milkings were missed.
 fn with_four_missed() -> Text {
-  id = agreed(winter_farmer("ann"), summer_farmer("bo"))
+  (_, _, id) = usual_exchange()
   (ann, bo) = ann_and_bo_on("07-17")
   ask_to_miss(ann, id, 4)
   say_yes(bo, id)
@@ -33,7 +32,8 @@ test "missed milkings are asked for, accepted, shown with their visit and left o
   )
 
   play(() => {
-    address = "/exchanges/{agreed(winter_farmer("ann"), summer_farmer("bo"))}"
+    (_, _, id) = usual_exchange()
+    address = "/exchanges/{id}"
     expect not language.open(ann_and_bo_on("07-16").0, address).is_visible(record)
     (ann, bo) = ann_and_bo_on("07-17")
     anns = language.open(ann, address)

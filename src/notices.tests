@@ -1,8 +1,8 @@
 import server/scenarios { Checkpoint, checkpoint, last_as_reply, set_peer, wait }
 import ./fixtures {
-  agreed, ann_and_bo_on, ask_for, day, get_approved, get_sent_back, give_up, kept, period, plan_of,
-  play, proposed, say_yes, set_account, signed_in, signed_in_on, summer_farmer, summer_plan_of,
-  terms_of, winter_farmer,
+  agreed, ann_and_bo, ann_and_bo_on, ask_for, day, get_approved, get_sent_back, give_up, kept,
+  period, plan_of, play, proposed, say_yes, set_account, signed_in, signed_in_on, summer_farmer,
+  summer_plan_of, terms_of, usual_exchange, winter_farmer,
 }
 import ./threads
 
@@ -21,7 +21,7 @@ fn last_mail_to(name: Str, since: Checkpoint) -> Text {
 test "a farmer is mailed a link when their farm is reviewed, and when their partner acts" {
   play(() => {
     start = checkpoint()
-    (ann, bo) = (winter_farmer("ann"), summer_farmer("bo"))
+    (ann, bo) = ann_and_bo()
     expect last_mail_to("ann", start).contains("https://app.example/farm")
 
     since = checkpoint()
@@ -36,7 +36,7 @@ test "a farmer is mailed a link when their farm is reviewed, and when their part
 
 test "a run of messages sends one email" {
   play(() => {
-    (ann, bo) = (winter_farmer("ann"), summer_farmer("bo"))
+    (ann, bo) = ann_and_bo()
     id = proposed(ann, bo)
     wait(20s)
     since = checkpoint()
@@ -87,7 +87,7 @@ test "when a farm is closed or sent back, just those who count on it get one lin
 
 test "a farmer who's enabled again gets one link to the exchange that was called off meanwhile" {
   play(() => {
-    id = agreed(winter_farmer("ann"), summer_farmer("bo"))
+    (_, _, id) = usual_exchange()
     wait(20s)
     (ann, since) = (signed_in_on("ann", "06-01"), checkpoint())
     set_account("bo", is_disabled: true)
@@ -110,7 +110,7 @@ test "a farmer who's enabled again gets one link to the exchange that was called
 
 test "two cuts of one exchange send him one email" {
   play(() => {
-    id = agreed(winter_farmer("ann"), summer_farmer("bo"))
+    (_, _, id) = usual_exchange()
     wait(20s)
     (ann, since) = (signed_in_on("ann", "07-12"), checkpoint())
     set_account("bo", is_disabled: true)

@@ -4,9 +4,9 @@ import server/scenarios { wait }
 import ./debts
 import ./dry_periods
 import ./fixtures {
-  Language, after_the_drop, agreed, agreed_payback, ann_and_bo_on, edit_profile, get_approved,
+  Language, after_the_drop, agreed_payback, ann_and_bo_on, edit_profile, get_approved,
   get_sent_back, owes, own_farm, payback_of, period, play, proposed_payback, say_yes, set_account,
-  signed_in, summer_farmer, winter_farmer,
+  signed_in, summer_farmer, usual_exchange,
 }
 
 with scenarios, test_tabs
@@ -175,8 +175,8 @@ test "the page says why a payback has no possible days" {
 
 test "only a partner is offered a payback, and not until something is owed" {
   play(() => {
-    (ann, bo, cy) = (winter_farmer("ann"), summer_farmer("bo"), summer_farmer("cy"))
-    _ = agreed(ann, bo)
+    (ann, bo, _) = usual_exchange()
+    cy = summer_farmer("cy")
     ann_id = own_farm(ann).id
     expect bo.open_tab("/partners/{ann_id}/payback").texts(css(".empty"))
       == ["Neither of you owes the other any milkings."]

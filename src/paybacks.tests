@@ -10,8 +10,8 @@ import ./exchanges
 import ./fixtures {
   add_dry, after_the_drop, agreed, agreed_payback, ann_and_bo_on, ask_for, ask_to_keep, date, day,
   edit_profile, get_approved, get_sent_back, kept, owes, own_farm, payback_of, period, plan_of,
-  play, proposed, proposed_payback, say_yes, seen_by, set_account, signed_in_on, summer_farmer,
-  terms_of, winter_farmer,
+  play, proposed, proposed_payback, say_yes, seen_by, set_account, signed_in_on, terms_of,
+  usual_exchange,
 }
 import ./handovers
 import ./matching
@@ -30,7 +30,7 @@ fn at_anns(first: Str, last: Str) -> Payback {
 
 test "a debt of half a day can't be paid back until it has grown" {
   play(() => {
-    _ = agreed(winter_farmer("ann"), summer_farmer("bo"))
+    _ = usual_exchange()
     (ann, bo) = ann_and_bo_on("11-13")
     add_dry(bo, "2028-07-01", "2028-08-31")
     expect proposed_payback(ann, bo, at_anns("2028-08-01", "2028-08-01")) fails e

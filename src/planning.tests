@@ -3,8 +3,9 @@ import test_tabs { css }
 import server/scenarios { wait }
 import ./exchanges
 import ./fixtures {
-  add_dry, agreed, ann_and_bo_on, ask_for, ask_to_keep, kept, period, plan_of, play, say_yes,
-  schedule_of, summer_farmer, terms_of, until_just_before_midnight, winter_farmer,
+  add_dry, agreed, ann_and_bo, ann_and_bo_on, ask_for, ask_to_keep, kept, period, plan_of, play,
+  say_yes, schedule_of, summer_farmer, terms_of, until_just_before_midnight, usual_exchange,
+  winter_farmer,
 }
 
 with scenarios
@@ -37,7 +38,7 @@ test "a farmer picks a vacation on the calendar, and the return visit is sized" 
 
 test "the calendar offers only the free days, in the months that have them" with test_tabs {
   play(() => {
-    (ann, bo) = (winter_farmer("ann"), summer_farmer("bo"))
+    (ann, bo) = ann_and_bo()
     add_dry(bo, "06-28", "06-29")
     _ = agreed(winter_farmer("zoe"), bo, plan_of("07-06", "08-28"))
     tab = ann.open_tab("/partners")
@@ -76,8 +77,8 @@ test "dates that don't fit can't be sent, and the planner says why" with test_ta
 
 test "a farmer asks to move an agreed visit, and it moves when the other accepts" with test_tabs {
   play(() => {
-    (ann, bo) = (winter_farmer("ann"), summer_farmer("bo"))
-    address = "/exchanges/{agreed(ann, bo)}"
+    (ann, bo, id) = usual_exchange()
+    address = "/exchanges/{id}"
     bos = bo.open_tab(address)
     bos.click("Suggest other dates")
     expect bos.texts(css(".visit-title")) == ["You milk for ann", "Your vacation"]
@@ -95,7 +96,7 @@ test "a farmer asks to move an agreed visit, and it moves when the other accepts
 
 test "a visit that has begun is fixed, even if an old request would have moved it" with test_tabs {
   play(() => {
-    (ann, bo) = (winter_farmer("ann"), summer_farmer("bo"))
+    (ann, bo) = ann_and_bo()
     add_dry(bo, "03-01", "03-31")
     id = agreed(ann, bo, plan_of("03-02", "03-08"))
     ask_for(bo, id, plan_of("03-12", "03-18"))
@@ -116,7 +117,7 @@ test "a visit that has begun is fixed, even if an old request would have moved i
 
 test "a return visit that has begun fixes the vacation's length" with test_tabs {
   play(() => {
-    (ann, bo) = (winter_farmer("ann"), summer_farmer("bo"))
+    (ann, bo) = ann_and_bo()
     add_dry(ann, "03-01", "03-31")
     id = agreed(ann, bo, plan_of(return_from: "03-02"))
     wait(24h)
@@ -140,7 +141,7 @@ test "a return visit that has begun fixes the vacation's length" with test_tabs 
 
 test "a vacation that begins while the planner is open is shown as it was agreed" with test_tabs {
   play(() => {
-    (ann, bo) = (winter_farmer("ann"), summer_farmer("bo"))
+    (ann, bo) = ann_and_bo()
     add_dry(bo, "03-01", "03-31")
     id = agreed(ann, bo, plan_of("03-02", "03-08"))
     wait(until_just_before_midnight)
@@ -154,7 +155,7 @@ test "a vacation that begins while the planner is open is shown as it was agreed
 
 test "other dates aren't offered once both visits have begun" with test_tabs {
   play(() => {
-    (ann, bo) = (winter_farmer("ann"), summer_farmer("bo"))
+    (ann, bo) = ann_and_bo()
     add_dry(bo, "03-02", "03-03")
     add_dry(ann, "03-04", "03-31")
     id = agreed(ann, bo, plan_of("03-02", "03-03", "03-04"))
@@ -177,7 +178,7 @@ test "on any day of an exchange, the dates that the page offers to send are take
   }
 
   play(() => {
-    (ann, bo) = (winter_farmer("ann"), summer_farmer("bo"))
+    (ann, bo) = ann_and_bo()
     add_dry(bo, first, last)
     add_dry(ann, return_from, return_to)
     id = agreed(ann, bo, plan_of(first, last, return_from))
@@ -216,7 +217,7 @@ test "on any day of an exchange, the dates that the page offers to send are take
 test "after a cut, the return visit moves at its new length, even if the planner was open"
     with test_tabs {
   play(() => {
-    id = agreed(winter_farmer("ann"), summer_farmer("bo"))
+    (_, _, id) = usual_exchange()
     (ann, bo) = ann_and_bo_on("07-12")
     july = period("07-10", "07-13")
     ask_to_keep(bo, id, kept(july, period("11-08", "11-10")))
@@ -240,7 +241,7 @@ test "after a cut, the return visit moves at its new length, even if the planner
 
 test "a return visit that comes first and is cut short fixes the vacation's length" with test_tabs {
   play(() => {
-    (first_ann, first_bo) = (winter_farmer("ann"), summer_farmer("bo"))
+    (first_ann, first_bo) = ann_and_bo()
     add_dry(first_bo, "2028-07-01", "2028-08-31")
     id = agreed(first_ann, first_bo, plan_of("2028-07-10", "2028-07-16"))
     (ann, bo) = ann_and_bo_on("11-09")

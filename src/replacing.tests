@@ -3,9 +3,9 @@ import test_tabs { BrowserTab, css }
 import server/scenarios { TestClient, wait }
 import ./exchanges
 import ./fixtures {
-  Language, after_the_drop, agreed, agreed_payback, ann_and_bo_on, ask_to_keep, ask_to_miss, day,
-  kept, owes, payback_of, period, play, proposed, say_yes, seen_by, set_account, summer_farmer,
-  terms_of, winter_farmer,
+  Language, after_the_drop, agreed_payback, ann_and_bo, ann_and_bo_on, ask_to_keep, ask_to_miss,
+  day, kept, owes, payback_of, period, play, proposed, say_yes, seen_by, set_account, terms_of,
+  usual_exchange,
 }
 import ./threads { ShownEntry }
 
@@ -14,8 +14,6 @@ with scenarios, test_tabs
 const july = "Jul 10 – Jul 16, 2027"
 const november = "Nov 8 – Nov 12, 2027"
 const will_go = "If you go ahead, that request is replaced, and can no longer be accepted."
-
-fn usual_exchange() -> Text { agreed(winter_farmer("ann"), summer_farmer("bo")) }
 
 fn warnings(tab: BrowserTab) -> List<Text> { tab.texts(css("dialog .replacing")) }
 fn replaced(tab: BrowserTab) -> List<Text> { tab.texts(css(".thread .replaced p")) }
@@ -27,7 +25,7 @@ fn start_to_record(tab: BrowserTab, dates: Str, milkings: Int) {
 
 test "a farmer who's told that her first count would go backs out, and both are recorded" {
   play(() => {
-    id = usual_exchange()
+    (_, _, id) = usual_exchange()
     (ann, bo) = ann_and_bo_on("11-20")
     tab = ann.open_tab("/exchanges/{id}")
     start_to_record(tab, july, 4)
@@ -51,7 +49,7 @@ test "a farmer who's told that her first count would go backs out, and both are 
 
 test "if she goes ahead, both read in the thread that the first count was replaced" {
   play(() => {
-    id = usual_exchange()
+    (_, _, id) = usual_exchange()
     (ann, bo) = ann_and_bo_on("11-20")
     tab = ann.open_tab("/exchanges/{id}")
     for (dates, milkings) in [(july, 4), (november, 1)] {
@@ -70,7 +68,7 @@ test "if she goes ahead, both read in the thread that the first count was replac
 
 test "whoever starts to drop a visit is told whose request to cut one short would go" {
   play(() => {
-    id = usual_exchange()
+    (_, _, id) = usual_exchange()
     (ann, bo) = ann_and_bo_on("07-12")
     ask_to_keep(bo, id, kept(period("07-10", "07-12"), period("11-08", "11-09")))
     before = terms_of(ann, id)
@@ -183,7 +181,7 @@ test "no control replaces an open request untold, and none warns of one that isn
       (ann, bo, _) = after_the_drop()
       agreed_payback(ann, bo, payback_of())
     } else {
-      usual_exchange()
+      usual_exchange().2
     }
 
     (ann, bo) = ann_and_bo_on(today)
@@ -198,7 +196,7 @@ test "no control replaces an open request untold, and none warns of one that isn
 
 test "other dates for a proposal replace nothing, and nor does a request after one has lapsed" {
   play(() => {
-    (ann, bo) = (winter_farmer("ann"), summer_farmer("bo"))
+    (ann, bo) = ann_and_bo()
     id = proposed(ann, bo)
     if each("proposal", "lapsed") == "proposal" { return check_told(bo, id, none) }
     say_yes(bo, id)
@@ -209,7 +207,7 @@ test "other dates for a proposal replace nothing, and nor does a request after o
 
 test "the thread marks just the requests that were open when they went, whatever came between" {
   play(() => {
-    id = usual_exchange()
+    (_, _, id) = usual_exchange()
     (ann, bo) = ann_and_bo_on("09-01")
     Asked.move.send(ann, id, "09-01")
     bo.send(Server.threads.write(id, "I'd rather not."))
@@ -229,7 +227,7 @@ test "the thread marks just the requests that were open when they went, whatever
 
 test "a request that comes while a farmer is choosing isn't replaced before they're told" {
   play(() => {
-    id = usual_exchange()
+    (_, _, id) = usual_exchange()
     (ann, bo) = ann_and_bo_on("07-12")
     tab = ann.open_tab("/exchanges/{id}")
     tab.click("Ask to drop the next visit")
@@ -244,7 +242,7 @@ test "a request that comes while a farmer is choosing isn't replaced before they
 
 test "a farmer backs out of other dates, or of calling off alone, and the request stays open" {
   play(() => {
-    id = usual_exchange()
+    (_, _, id) = usual_exchange()
     (ann, bo) = ann_and_bo_on("06-01")
     Asked.call_off.send(bo, id, "06-01")
     before = terms_of(ann, id)
@@ -261,7 +259,7 @@ test "a farmer backs out of other dates, or of calling off alone, and the reques
 
 test "the warning and the thread's mark are in French, and fit a small phone" {
   play(() => {
-    id = usual_exchange()
+    (_, _, id) = usual_exchange()
     (ann, bo) = ann_and_bo_on("11-20")
     ask_to_miss(bo, id, 4)
     tab = Language.fr.open(ann, "/exchanges/{id}")
@@ -280,7 +278,7 @@ test "the warning and the thread's mark are in French, and fit a small phone" {
 
 test "the warning is in sight in a dialog that's taller than the phone" {
   play(() => {
-    id = usual_exchange()
+    (_, _, id) = usual_exchange()
     (ann, bo) = ann_and_bo_on("07-12")
     Asked.move.send(bo, id, "07-12")
     tab = ann.open_tab("/exchanges/{id}")

@@ -3,8 +3,8 @@ import test_tabs { BrowserTab, css }
 import server/scenarios { TestClient, checkpoint, wait }
 import ./exchanges
 import ./fixtures {
-  Language, agreed, approved_farmer, own_farm, plan_of, play, proposed, say_yes, schedule_of,
-  summer_farmer, summer_profile, winter_farmer,
+  Language, agreed, ann_and_bo, approved_farmer, own_farm, plan_of, play, proposed, say_yes,
+  schedule_of, summer_farmer, summer_profile, winter_farmer,
 }
 
 with scenarios
@@ -18,7 +18,7 @@ fn dates_in(tab: BrowserTab) -> (Text, Text) { (tab.value("First day"), tab.valu
 test "the planner opens on the vacation in its address, with a return visit that fits"
     with test_tabs {
   play(() => {
-    (ann, bo) = (winter_farmer("ann"), summer_farmer("bo"))
+    (ann, bo) = ann_and_bo()
 
     // These 62 days take 42 to pay back, which wouldn't fit after the start that suits a week.
     tab = ann.open_tab(planner_address(bo, "2027-07-01", "2027-08-31"))
@@ -32,7 +32,7 @@ test "the planner opens on the vacation in its address, with a return visit that
 test "the planner keeps a vacation that's no longer possible, and says so" with test_tabs {
   (first, last) = each(("2027-07-10", "2027-07-16"), ("2027-02-01", "2027-02-07"))
   play(() => {
-    (ann, bo) = (winter_farmer("ann"), summer_farmer("bo"))
+    (ann, bo) = ann_and_bo()
     _ = agreed(winter_farmer("di"), bo, plan_of("07-16", "07-20"))
     tab = ann.open_tab(planner_address(bo, first, last))
     expect dates_in(tab) == (first, last)
@@ -43,7 +43,7 @@ test "the planner keeps a vacation that's no longer possible, and says so" with 
 
 test "the planner suggests a week if its address has no whole vacation" with test_tabs {
   play(() => {
-    (ann, bo) = (winter_farmer("ann"), summer_farmer("bo"))
+    (ann, bo) = ann_and_bo()
     for last in ["", "2027-07-09", "soon"] {
       tab = ann.open_tab(planner_address(bo, "2027-07-10", last))
       expect dates_in(tab) == ("2027-07-28", "2027-08-03")
@@ -305,7 +305,7 @@ test "dates at the ends of the calendar find nobody, and can't be sent" with tes
     ("0001-01-01", "9999-12-31", "The first day has to be after today."),
   )
   play(() => {
-    (ann, bo) = (winter_farmer("ann"), summer_farmer("bo"))
+    (ann, bo) = ann_and_bo()
     tab = ann.open_tab("/partners?first={first}&last={last}")
     expect told(tab) == [answer]
     tab.visit(planner_address(bo, first, last))
@@ -316,7 +316,7 @@ test "dates at the ends of the calendar find nobody, and can't be sent" with tes
 test "a search and its longest answer fit a small phone" with test_tabs {
   language = each(Language.en, Language.fr)
   play(() => {
-    (_, bo) = (winter_farmer("ann"), summer_farmer("bo"))
+    (_, bo) = ann_and_bo()
     tab = language.open(bo, "/partners")
     tab.resize(320, 640)
     tab.type(language.pick("First day", "Premier jour"), "2027-11-01")

@@ -4,8 +4,8 @@ import time { Date }
 import server/scenarios
 import ../share/periods { Period }
 import ./fixtures {
-  add_dry, agreed, approved_farmer, ask_for, period, plan_of, play, proposed, say_yes,
-  summer_farmer, summer_plan_of, summer_profile, winter_farmer,
+  add_dry, agreed, ann_and_bo, approved_farmer, ask_for, period, plan_of, play, proposed, say_yes,
+  summer_plan_of, summer_profile, winter_farmer,
 }
 
 with scenarios, test_tabs
@@ -56,7 +56,7 @@ fn expected(vacation: Period) -> List<Text> {
 test "a search blames the matches only if none is free and the farmer's own dates are clear" {
   set_time_limit(5m)
   play(() => {
-    (ann, bo) = (winter_farmer("ann"), summer_farmer("bo"))
+    (ann, bo) = ann_and_bo()
     cy = approved_farmer("cy", summer_profile("cy"), "08-13", "11-15")
     add_dry(ann, "05-01", "05-02")
     add_dry(ann, "04-01", "04-10")

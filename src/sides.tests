@@ -5,19 +5,10 @@ import ../share/plans { Visit }
 import ../share/profile { Profile }
 import ./fixtures {
   Language, agreed, approved_farmer, ask_for, day, period, plan_of, play, signed_in, summer_farmer,
-  summer_plan_of, summer_profile, winter_farmer,
+  summer_profile, usual_exchange,
 }
 
 with scenarios
-
-// Whichever of them proposes it, Ann gets 14 milkings in July and Bo gets 15 in November.
-fn usual_exchange(ann: TestClient, bo: TestClient, proposer: Str) -> Text {
-  if proposer == "ann" {
-    agreed(ann, bo)
-  } else {
-    agreed(bo, ann, summer_plan_of("11-08", "11-12", "07-10"))
-  }
-}
 
 // The title and the dates of each visit in a part of the screen.
 fn visits_in(tab: BrowserTab, part: Str) -> List<Text> {
@@ -34,15 +25,14 @@ fn balance_in(tab: BrowserTab, part: Str) -> List<Text> {
 fn tile_remainders(tab: BrowserTab) -> List<Text> { tab.texts(css(".summary > small:not(.muted)")) }
 
 test "an exchange reads the same to a farmer, whichever of them proposed it" with test_tabs {
-  (language, proposer) = (each(Language.en, Language.fr), each("ann", "bo"))
+  (language, is_anns_proposal) = (each(Language.en, Language.fr), each(true, false))
   july = language.pick("Jul 10 – Jul 16, 2027", "10 juil. – 16 juil. 2027")
   november = language.pick("Nov 8 – Nov 12, 2027", "8 nov. – 12 nov. 2027")
   vacation = language.pick("Your vacation", "Vos vacances")
   fourteen = language.pick("7 days × 2 = 14 milkings", "7 jours × 2 = 14 traites")
   fifteen = language.pick("5 days × 3 = 15 milkings", "5 jours × 3 = 15 traites")
   play(() => {
-    (ann, bo) = (winter_farmer("ann"), summer_farmer("bo"))
-    _ = usual_exchange(ann, bo, proposer)
+    (ann, bo, _) = usual_exchange(is_anns_proposal: is_anns_proposal)
 
     anns = language.open(ann, "/")
     for_bo = language.pick("You milk for bo", "Vous remplacez bo")
@@ -91,8 +81,7 @@ test "a request to move has its own remainder, which counts once it's accepted" 
   august = language.pick("Aug 1 – Aug 5, 2027", "1 août – 5 août 2027")
   december = language.pick("Dec 1 – Dec 3, 2027", "1 déc. – 3 déc. 2027")
   play(() => {
-    (ann, bo) = (winter_farmer("ann"), summer_farmer("bo"))
-    id = agreed(ann, bo)                                 // 14 milkings for 15
+    (ann, bo, id) = usual_exchange()                     // 14 milkings for 15
     ask_for(bo, id, plan_of("08-01", "08-05", "12-01"))  // 10 for 9
 
     anns = language.open(ann, "/exchanges/{id}")
@@ -127,14 +116,14 @@ fn totals_on(tab: BrowserTab) -> Text { tab.texts(css(".stats dt, .stats dd")).j
 test "the totals add up both sides of a farmer's exchanges, and remainders cancel" with test_tabs {
   language = each(Language.en, Language.fr)
   play(() => {
-    (ann, bo, cy) = (winter_farmer("ann"), summer_farmer("bo"), summer_farmer("cy"))
+    (ann, bo, _) = usual_exchange(is_anns_proposal: false)  // Ann gets 14, and Bo 15.
+    cy = summer_farmer("cy")
     di = approved_farmer(
       "di",
       Profile { ..summer_profile("di"), milkings_per_day: 1 },
       "04-01",
       "04-30",
     )
-    _ = usual_exchange(ann, bo, "bo")                        // Ann gets 14, and Bo 15.
     _ = agreed(ann, cy, plan_of("08-01", "08-05", "12-01"))  // Ann gets 10, and Cy 9.
 
     // Di gets 1, and Cy 3.
@@ -184,8 +173,8 @@ test "the planner shows each farmer their own side, as the dates change" with te
   last_day = language.pick("Last day", "Dernier jour")
   vacation = language.pick("Your vacation", "Vos vacances")
   play(() => {
-    (ann, bo) = (winter_farmer("ann"), summer_farmer("bo"))
-    address = "/exchanges/{usual_exchange(ann, bo, "bo")}/dates"
+    (ann, bo, id) = usual_exchange(is_anns_proposal: false)
+    address = "/exchanges/{id}/dates"
     (anns, bos) = (language.open(ann, address), language.open(bo, address))
     expect bos.texts(css(".visit-title"))
       == [vacation, language.pick("You milk for ann", "Vous remplacez ann")]

@@ -2,15 +2,15 @@ import test_tabs { css }
 import server/scenarios { wait }
 import ./exchanges
 import ./fixtures {
-  agreed, ask_for, plan_of, play, proposed, seen_by, signed_in, summer_farmer, winter_farmer,
+  ask_for, plan_of, play, proposed, seen_by, signed_in, summer_farmer, usual_exchange,
+  winter_farmer,
 }
 
 with scenarios
 
 test "both farmers see every message and step, in order, and only this exchange's" with test_tabs {
   play(() => {
-    (ann, bo) = (winter_farmer("ann"), summer_farmer("bo"))
-    id = agreed(ann, bo)
+    (ann, bo, id) = usual_exchange()
     _ = proposed(ann, bo, plan_of("08-01", "08-07", "12-01"))
     ask_for(bo, id, none)
     ann.send(Server.exchanges.decline(id, seen_by(ann, id)))

@@ -3,15 +3,16 @@ import test_tabs { BrowserTab, css }
 import server/scenarios { checkpoint, wait }
 import ./dry_periods
 import ./fixtures {
-  Language, agreed, ann_and_bo_on, ask_to_keep, date, kept, period, play, say_yes, schedule_of,
-  set_account, signed_in, summer_farmer, summer_plan_of, terms_of, winter_farmer,
+  Language, ann_and_bo_on, ask_to_keep, date, kept, period, play, say_yes, schedule_of, set_account,
+  signed_in, terms_of, usual_exchange,
 }
 
 with scenarios
 
 test "a farmer whose herd kids early gets home, once his partner agrees" with test_tabs {
   play(() => {
-    address = "/exchanges/{agreed(winter_farmer("ann"), summer_farmer("bo"))}"
+    (_, _, id) = usual_exchange()
+    address = "/exchanges/{id}"
     (ann, bo) = ann_and_bo_on("07-12")
     bos = bo.open_tab(address)
     bos.click("Ask to cut this visit short")
@@ -30,7 +31,8 @@ test "a farmer whose herd kids early gets home, once his partner agrees" with te
 
 test "after the first visit, the two farmers can drop the second" with test_tabs {
   play(() => {
-    address = "/exchanges/{agreed(winter_farmer("ann"), summer_farmer("bo"))}"
+    (_, _, id) = usual_exchange()
+    address = "/exchanges/{id}"
     (ann, bo) = ann_and_bo_on("09-01")
     anns = ann.open_tab(address)
     anns.click("Ask to drop the next visit")
@@ -59,7 +61,8 @@ test "on any day, a farmer whose partner agrees or is disabled can be free by to
   )
   (is_anns_proposal, is_bo_disabled) = (each(true, false), each(false, true))
   play(() => {
-    address = "/exchanges/{usual_exchange(is_anns_proposal)}"
+    (_, _, id) = usual_exchange(is_anns_proposal: is_anns_proposal)
+    address = "/exchanges/{id}"
     (ann, bo) = ann_and_bo_on(today)
     set_account("bo", is_bo_disabled)
     for _ in 0..2 {
@@ -81,13 +84,6 @@ test "on any day, a farmer whose partner agrees or is disabled can be free by to
   })
 }
 
-// Either way, Bo milks for Ann on July 10–16, and she for him on November 8–12.
-fn usual_exchange(is_anns_proposal: Bool) -> Text {
-  (ann, bo) = (winter_farmer("ann"), summer_farmer("bo"))
-  if is_anns_proposal { return agreed(ann, bo) }
-  agreed(bo, ann, summer_plan_of("11-08", "11-12", "07-10"))
-}
-
 fn outcome_in(tab: BrowserTab, part: Str) -> List<Text> {
   tab.texts(css("{part} .visit strong, {part} .remainder"))
 }
@@ -97,7 +93,8 @@ test "both farmers see what a cut leaves beforehand, and their totals follow" wi
   july = language.pick("Jul 10 – Jul 16, 2027", "10 juil. – 16 juil. 2027")
   november = language.pick("Nov 8 – Nov 9, 2027", "8 nov. – 9 nov. 2027")
   play(() => {
-    address = "/exchanges/{usual_exchange(is_anns_proposal)}"
+    (_, _, id) = usual_exchange(is_anns_proposal: is_anns_proposal)
+    address = "/exchanges/{id}"
     (ann, bo) = ann_and_bo_on("11-09")
     anns = language.open(ann, address)
     anns.click(language.pick("Ask to cut this visit short", "Demander à écourter ce remplacement"))
@@ -151,7 +148,8 @@ test "a dropped visit counts no milkings, for either farmer or for the adviser" 
   july = language.pick("Jul 10 – Jul 16, 2027", "10 juil. – 16 juil. 2027")
   dropped = language.pick("Dropped", "Supprimé")
   play(() => {
-    address = "/exchanges/{usual_exchange(is_anns_proposal)}"
+    (_, _, id) = usual_exchange(is_anns_proposal: is_anns_proposal)
+    address = "/exchanges/{id}"
     (ann, bo) = ann_and_bo_on("07-12")
     anns = language.open(ann, address)
     anns.click(
@@ -192,7 +190,8 @@ test "a dropped visit counts no milkings, for either farmer or for the adviser" 
 
 test "the page only sends a last day from today until before the present one" with test_tabs {
   play(() => {
-    address = "/exchanges/{usual_exchange(true)}"
+    (_, _, id) = usual_exchange()
+    address = "/exchanges/{id}"
     early = ann_and_bo_on("07-09").1.open_tab(address)
     expect early.texts(css(".changes > *")) == ["Suggest other dates", "Ask to call it off"]
     early.close()
@@ -219,7 +218,7 @@ test "a cut that's answered too late can't be accepted, and the page says why" w
   )
 
   play(() => {
-    id = usual_exchange(true)
+    (_, _, id) = usual_exchange()
     ask_to_keep(ann_and_bo_on("07-12").1, id, wanted)
     (ann, bo) = ann_and_bo_on(answered_on)
     expect say_yes(ann, id) fails e and e.message == reason
