@@ -7,8 +7,8 @@ import ./exchanges
 import ./farms
 import ./fixtures {
   Language, add_dry, agreed, ann_and_bo, ann_and_bo_on, ask_for, date, day, edit_profile,
-  get_sent_back, kept, own_farm, period, plan_of, play, proposed, say_yes, seen_by, set_account,
-  signed_in_on, summer_farmer, summer_plan_of, terms_of, usual_exchange, winter_farmer,
+  get_sent_back, give_up, kept, own_farm, period, plan_of, play, proposed, say_yes, seen_by,
+  set_account, signed_in_on, summer_farmer, summer_plan_of, terms_of, usual_exchange, winter_farmer,
 }
 
 with scenarios
@@ -336,5 +336,50 @@ test "a farmer takes the three steps on a small phone, in French" with test_tabs
     tab.type("Premier jour", "2027-09-01")
     tab.click("Enregistrer")
     expect own_farm(bo).dry_periods == [period("09-01", "10-31")]
+  })
+}
+
+// ## When a dry period is removed, or the farm's details change
+
+fn advice_on_removing(farmer: TestClient, dry: Period) -> Text? {
+  farmer.send(Server.dry_periods.remove(dry)) catch e {
+    return e.message.replace("That change {spoils_a_visit}. ", "")
+  }
+
+  none
+}
+
+test "no move is suggested for other milkings per day" {
+  play(() => {
+    (ann, _, _) = usual_exchange()
+    expect edit_profile(ann, farm => farm.milkings_per_day = 3) fails e
+      and e.message == "That change {spoils_a_visit}. First ask your partner to call it off."
+  })
+}
+
+test "a move to another dry period is suggested only if the whole visit fits in it" {
+  play(() => {
+    (ann, bo, id) = usual_exchange()
+    summer = period("07-01", "08-31")
+    add_dry(bo, "09-10", "09-15")
+    expect advice_on_removing(bo, summer) == "First ask your partner to call it off."
+    expect advice_for(bo, period("09-10", "09-15"), "09-10", "09-16") is none
+    expect advice_on_removing(bo, summer) == "First ask your partner to move it or call it off."
+    ask_for(bo, id, plan_of("09-10", "09-16"))
+    say_yes(ann, id)
+    expect advice_on_removing(bo, summer) is none
+  })
+}
+
+test "an edit that spoils two exchanges is advised on one at a time, the oldest first" {
+  play(() => {
+    (_, bo, with_ann) = usual_exchange()
+    summer = period("07-01", "08-31")
+    _ = agreed(winter_farmer("cy"), bo, plan_of("08-10", "08-16", "12-06"))
+    add_dry(bo, "09-10", "09-16")
+    set_account("ann", is_disabled: true)
+    expect advice_on_removing(bo, summer) == "Call it off first, which you can do alone."
+    give_up(bo, with_ann, none)
+    expect advice_on_removing(bo, summer) == "First ask your partner to move it or call it off."
   })
 }

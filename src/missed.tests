@@ -7,8 +7,8 @@ import ../share/terms { MissedCount, Terms }
 import ./exchanges
 import ./fixtures {
   after_the_drop, agreed_payback, ann_and_bo, ann_and_bo_on, ask_for, ask_to_keep, ask_to_miss,
-  get_sent_back, kept, owes, payback_of, period, plan_of, play, proposed, proposed_payback, say_yes,
-  schedule_of, seen_by, set_account, terms_of, usual_exchange,
+  get_sent_back, give_up, kept, owes, payback_of, period, plan_of, play, proposed, proposed_payback,
+  say_yes, schedule_of, seen_by, set_account, terms_of, usual_exchange,
 }
 import ./handovers
 
@@ -186,5 +186,20 @@ test "if one farmer accepts a count just as the other asks for another, only one
       expect replies.count(reply => reply.contains("changed_elsewhere")) == 1
       expect owes(ann, bo) == if replies[0].status() == 200 { 13 } else { 14 }
     })
+  })
+}
+
+test "a helper who declines the missed milkings still holds the host to the return visit" {
+  play(() => {
+    (_, _, id) = usual_exchange()
+    (ann, bo) = ann_and_bo_on("07-20")
+    ask_to_miss(ann, id, 14)
+    bo.send(Server.exchanges.decline(id, seen_by(bo, id)))
+    expect terms_of(ann, id).agreed_visit(:partner)?.period == period("11-08", "11-12")
+    expect give_up(ann, id, kept(period("07-10", "07-16"), none)) fails e
+      and e.message == "Your partner can answer, so you have to ask them."
+
+    (ann_later, bo_later) = ann_and_bo_on("11-13")
+    expect owes(bo_later, ann_later) == 1
   })
 }

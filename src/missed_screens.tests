@@ -2,9 +2,10 @@
 // November.
 import test_tabs { css }
 import server/scenarios { wait }
+import ./exchanges
 import ./fixtures {
   Language, add_dry, after_the_drop, agreed_payback, ann_and_bo_on, ask_for, ask_to_miss, owes,
-  payback_of, plan_of, play, proposed_payback, say_yes, signed_in, usual_exchange,
+  payback_of, plan_of, play, proposed_payback, say_yes, seen_by, signed_in, usual_exchange,
 }
 
 with scenarios, test_tabs
@@ -186,5 +187,26 @@ test "a payback whose helper never came is owed again in full" {
     anns.click("Accept")
     expect anns.texts(css(".debt b, .sum"))
       == ["You owe bo 14 milkings.", "5 days × 3 − 15 = 0 milkings"]
+  })
+}
+
+test "a count's card has no other dates, and a request that replaces it can be declined" {
+  play(() => {
+    (_, _, id) = usual_exchange()
+    (ann, bo) = ann_and_bo_on("07-20")
+    ask_to_miss(ann, id, 4)
+    bos = bo.open_tab("/exchanges/{id}")
+    expect bos.texts(css(".request button, .request a")) == ["Accept", "Decline"]
+    expect bos.texts(css(".dates a")) == ["Suggest other dates"]
+    bos.click("Ask to drop the next visit")
+    expect bos.has_text(css("dialog .replacing"), "ann asks to record missed milkings (4 for Jul")
+    bos.click("Ask")
+
+    ann.send(Server.exchanges.decline(id, seen_by(ann, id)))
+    wait(2s)
+    expect bos.count(css(".request")) == 0
+    expect bos.texts(css(".thread .replaced p"))
+      == ["Asked to record 4 missed milkings for Jul 10 – Jul 16, 2027"]
+    expect bos.texts(css(".remainder")) == ["Remainder: ann gives 1 milking more than you."]
   })
 }

@@ -254,3 +254,20 @@ test "a payback is marked in the calendar, the totals and the adviser's list" {
     ]
   })
 }
+
+test "an agreed payback can be moved to the last days of a dry period, and no later" {
+  play(() => {
+    (ann, bo, _) = after_the_drop()
+    id = agreed_payback(ann, bo, payback_of())
+    anns = ann.open_tab("/exchanges/{id}")
+    anns.click("Suggest other dates")
+    anns.type("Starts on", "2027-12-28")
+    expect anns.texts(css("output, .planner .alert"))
+      == ["Dec 28, 2027 – Jan 1, 2028", "Some of these days aren't possible. Choose another start."]
+    expect anns.is_disabled("Send these dates")
+    anns.type("Starts on", "2027-12-27")
+    anns.click("Send these dates")
+    expect bo.open_tab("/exchanges/{id}").texts(css(".request h2, .request .remainder"))
+      == ["ann asks to change the dates", "After this, you would owe ann 1 milking."]
+  })
+}

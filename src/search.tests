@@ -1,10 +1,11 @@
 // Looking for a partner who can come on given days.
 import test_tabs { BrowserTab, css }
 import server/scenarios { TestClient, checkpoint, wait }
+import ./dry_periods
 import ./exchanges
 import ./fixtures {
-  Language, agreed, ann_and_bo, approved_farmer, own_farm, plan_of, play, proposed, say_yes,
-  schedule_of, summer_farmer, summer_profile, winter_farmer,
+  Language, agreed, ann_and_bo, approved_farmer, date, own_farm, period, plan_of, play, proposed,
+  say_yes, schedule_of, summer_farmer, summer_profile, usual_exchange, winter_farmer,
 }
 
 with scenarios
@@ -326,5 +327,25 @@ test "a search and its longest answer fit a small phone" with test_tabs {
     }
 
     expect told(tab).size == 1 and told(tab)[0].contains(language.pick("no room", "aussi long"))
+  })
+}
+
+test "a dry period that runs into next year is in the way until its last day" with test_tabs {
+  language = each(Language.en, Language.fr)
+  play(() => {
+    (ann, _, _) = usual_exchange()
+    ann.send(Server.dry_periods.change(period("11-01", "12-31"), date("11-01"), date("2028-02-27")))
+    tab = language.open(ann, "/partners")
+    tab.type(language.pick("First day", "Premier jour"), "2028-02-27")
+    tab.type(language.pick("Last day", "Dernier jour"), "2028-03-02")
+    expect told(tab) == [
+      language.pick(
+        "Your own dry period is in the way: Nov 1, 2027 – Feb 27, 2028.",
+        "Ces dates chevauchent votre propre tarissement : 1 nov. 2027 – 27 févr. 2028.",
+      ),
+    ]
+
+    tab.visit("/partners?first=2028-02-28&last=2028-03-02&lang=en")
+    expect told(tab) == ["No match can come on those days."]
   })
 }

@@ -1,0 +1,2 @@
+
+3533584600 13742 5 3 13330
