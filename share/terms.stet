@@ -8,9 +8,16 @@ pub type Status = proposed | agreed | declined | withdrawn | called_off
 // How many milkings were missed in the visit to one farm.
 pub data MissedCount { host: Side, milkings: Size }
 
-// What one farmer has asked for, and the other hasn't answered. With no plan, it's a request to
-// call the exchange off. One to record missed milkings asks for the plan that's already agreed.
-pub data Request { by: Side, plan: Schedule?, missed: MissedCount? = none }
+// What a farmer can ask for. A cut comes with the dates that it leaves.
+pub type Change =
+  | propose(Schedule)
+  | move(Schedule)
+  | call_off
+  | cut(Cut, Schedule)
+  | record(MissedCount)
+
+// What one farmer has asked for, and the other hasn't answered.
+pub data Request { by: Side, change: Change }
 
 // `plan` is the one that was last agreed, or else the one that was last proposed.
 pub data Terms {
@@ -58,13 +65,6 @@ pub fn Terms.host_to_come(self, today: Day) -> Side? {
   Side.all.first_where(host => @agreed_visit(host)?.has_begun(today) == false)
 }
 
-// The cut that a request for these dates is, unless it's a move or calls the exchange off.
-pub fn Terms.cut_to(self, wanted: Schedule?) -> Cut? { (try @agreed_plan()).cut_to(try wanted) }
-
-pub fn Terms.awaits(self, side: Side, today: Day) -> Bool {
-  @open_request(today)?.by == side.other()
-}
-
 // Whether it's still being discussed, or has a visit that hasn't ended.
 pub fn Terms.is_open(self, today: Day) -> Bool {
   @status is :proposed or (@status is :agreed and not @plan.is_over(today))
@@ -77,19 +77,70 @@ pub fn Terms.counted_at(self, host: Side) -> Int { @plan.counted_at(host, @misse
 
 pub fn Terms.remainder(self, side: Side) -> Int { @plan.remainder(side, missed: @missed) }
 
-// What would be recorded if this count were accepted.
-pub fn Terms.missed_after(self, count: MissedCount) -> Missed {
-  match count.host {
-    :proposer => Missed { ..@missed, at_proposer: count.milkings }
-    :partner => Missed { ..@missed, at_partner: count.milkings }
+// ## Requests
+
+// What it comes to if a farmer asks for these dates, or for none.
+pub fn Terms.change_to(self, wanted: Schedule?) -> Change {
+  dates = wanted else return :call_off
+  agreed = @agreed_plan() else return :propose(dates)
+  if agreed.cut_to(dates) is some(cut) { :cut(cut, dates) } else { :move(dates) }
+}
+
+// The dates that it would have after a change, or none if it would be called off.
+pub fn Terms.dates_after(self, change: Change) -> Schedule? {
+  match change {
+    :propose(dates) | :move(dates) | :cut(_, dates) => dates
+    :call_off => none
+    :record(_) => @plan
   }
 }
 
-pub fn Terms.asks_about_missed(self) -> Bool { @status is :agreed and @request?.missed is not none }
+// This replaces any open request, and changes nothing that's agreed.
+pub fn Terms.with_request(self, request: Request) -> Terms {
+  var asking = Terms { ..self, request }
+  if request.change is :propose(dates) { asking.plan = dates }
+  asking
+}
 
-// Any other request lapses when the exchange is over.
+// For a request that's declined or withdrawn. A proposal then has that `ending`, but an agreed
+// exchange goes on as it was.
+pub fn Terms.without_request(self, ending: Status) -> Terms {
+  Terms { ..self, status: if @status is :proposed { ending } else { @status }, request: none }
+}
+
+// The terms once a change is accepted, or made alone.
+pub fn Terms.after(self, change: Change) -> Terms {
+  var changed = Terms { ..self, request: none }
+  match change {
+    :propose(dates) | :move(dates) | :cut(_, dates) => {
+      changed.status = :agreed
+      changed.plan = dates
+    }
+    :call_off => changed.status = :called_off
+    :record(count) if count.host is :proposer => changed.missed.at_proposer = count.milkings
+    :record(count) => changed.missed.at_partner = count.milkings
+  }
+
+  changed
+}
+
+pub fn Terms.asks_about_missed(self) -> Bool {
+  @status is :agreed and @request?.change is some(:record(_))
+}
+
+// A request lapses when the exchange is over, unless it's about missed milkings.
 pub fn Terms.open_request(self, today: Day) -> Request? {
   if @is_open(today) or @asks_about_missed() { @request } else { none }
+}
+
+pub fn Terms.awaits(self, side: Side, today: Day) -> Bool {
+  @open_request(today)?.by == side.other()
+}
+
+// The request that would be lost if a farmer asked for something else, or acted alone. Other dates
+// for a proposal are just an answer to it.
+pub fn Terms.request_at_stake(self, today: Day) -> Request? {
+  if @status is :agreed { @open_request(today) } else { none }
 }
 
 // ## Debts
@@ -104,16 +155,13 @@ pub fn Terms.owed_to(self, side: Side, today: Day) -> Int {
   if @counts_toward_debt(today) { @remainder(side) } else { 0 }
 }
 
-// What a farmer who's `owed` so much now would be owed if this payback had these dates, or with
-// none, were called off. It's none for an ordinary exchange, which shows its remainder instead.
-pub fn Terms.owed_after(
-  self,
-  wanted: Schedule?,
-  side: Side,
-  owed: Int,
-  missed: Missed? = none,
-) -> Int? {
+// What a farmer who's `owed` so much now would be owed after a change to this payback. It's none
+// for an ordinary exchange, which shows its remainder instead.
+pub fn Terms.owed_after(self, change: Change, side: Side, owed: Int) -> Int? {
   if not @plan.is_payback { return none }
-  counted = if @status is :agreed { @remainder(side) } else { 0 }
-  owed - counted + (wanted?.remainder(side, missed: missed else @missed) else 0)
+  owed - @agreed_remainder(side) + @after(change).agreed_remainder(side)
+}
+
+fn Terms.agreed_remainder(self, side: Side) -> Int {
+  if @status is :agreed { @remainder(side) } else { 0 }
 }

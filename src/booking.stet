@@ -3,7 +3,7 @@ import calls { CallError }
 import ../share/periods { Day }
 import ../share/plans { Payback, Side, Visit }
 import ../share/schedules { Cut, Schedule }
-import ../share/terms { MissedCount, Terms }
+import ../share/terms { Change, MissedCount, Terms }
 import ./cover { Obstacle }
 import ./fair_dates {
   can_visit, is_fair, is_fair_count, is_fair_cut, is_fair_payback, takes_no_booked_day,
@@ -12,19 +12,20 @@ import ./guarantees { dry_periods_are_apart, every_visit_is_sound, farmers_take_
 import ./state { Exchange, State }
 import ./true_debts { is_within_debt }
 
-// Returns why the exchange can't have this plan, worded for the farmer on the `reader`'s side. With
-// no plan, it's about calling the exchange off.
+// Returns why the exchange can't have this change, worded for the farmer on the `reader`'s side.
 pub fn refusal(
   db: State,
   id: Str,
   exchange: Exchange,
-  wanted: Schedule?,
+  change: Change,
   reader: Side,
   today: Day,
 ) -> CallError? {
+  spec wanted = exchange.terms.dates_after(change)
   claim if dry_periods_are_apart(db)
       and exchange.terms.status == :proposed
       and not exchange.terms.plan.is_payback
+      and change is :propose(_) | :move(_)
       and wanted?.as_plan() is some(dates) {
     (result is none)
       == is_fair(db, exchange.proposer_id, exchange.partner_id, dates, today, some(id))
@@ -33,6 +34,7 @@ pub fn refusal(
   claim if dry_periods_are_apart(db)
       and exchange.terms.status == :proposed
       and exchange.terms.plan.is_payback
+      and change is :propose(_) | :move(_)
       and wanted?.is_cut == false
       and wanted?.as_payback() is some(payback) {
     (result is none) == is_fair_payback(
@@ -45,7 +47,7 @@ pub fn refusal(
     )
   }
 
-  claim if exchange.terms.cut_to(wanted) is not none {
+  claim if change is :cut(_, _) {
     (result is none) == is_fair_cut(exchange.terms, wanted, today)
   }
 
@@ -95,19 +97,31 @@ pub fn refusal(
     }
   }
 
-  plan = wanted else {
-    if exchange.terms.status is :proposed {
-      return calls.invalid("Nothing is agreed yet, so there's nothing to call off.")
-    }
+  match change {
+    :propose(dates) | :move(dates) => dates_refusal(db, id, exchange, dates, reader, today)
+    :call_off => call_off_refusal(exchange.terms, today)
+    :cut(cut, kept) => cut_refusal(exchange.terms, cut, kept, today)
+    :record(count) => missed_refusal(exchange.terms, count, today)
+  }
+}
 
-    if not exchange.terms.plan.has_begun(today) { return none }
-    return calls.invalid("An exchange can't be called off once a visit has begun.")
+fn call_off_refusal(terms: Terms, today: Day) -> CallError? {
+  if terms.status is :proposed {
+    return calls.invalid("Nothing is agreed yet, so there's nothing to call off.")
   }
 
-  if exchange.terms.cut_to(plan) is some(cut) {
-    return cut_refusal(exchange.terms.plan, cut, today)
-  }
+  if not terms.plan.has_begun(today) { return none }
+  calls.invalid("An exchange can't be called off once a visit has begun.")
+}
 
+fn dates_refusal(
+  db: State,
+  id: Str,
+  exchange: Exchange,
+  plan: Schedule,
+  reader: Side,
+  today: Day,
+) -> CallError? {
   if plan.is_payback != exchange.terms.plan.is_payback {
     return calls.invalid("A payback has one visit, and any other exchange has two.")
   }
@@ -139,7 +153,11 @@ spec fn is_kept_or_sound(db: State, exchange: Exchange, wanted: Schedule, at: Si
 }
 
 // Giving up days asks nothing new of either farm, so only the date matters.
-fn cut_refusal(agreed: Schedule, cut: Cut, today: Day) -> CallError? {
+fn cut_refusal(terms: Terms, cut: Cut, kept: Schedule, today: Day) -> CallError? {
+  // The agreed dates can't change while a request is open.
+  require terms.status == :agreed and terms.plan.after(cut) == kept
+
+  agreed = terms.plan
   if not agreed.has_begun(today) {
     return calls.invalid("Until a visit has begun, an exchange can only be moved or called off.")
   }
@@ -248,7 +266,7 @@ fn visit_refusal(
 }
 
 // Returns why this count can't be recorded. Nothing about either farm matters.
-pub fn missed_refusal(terms: Terms, count: MissedCount, today: Day) -> CallError? {
+fn missed_refusal(terms: Terms, count: MissedCount, today: Day) -> CallError? {
   claim (result is none) == is_fair_count(terms, count, today)
 
   visit = terms.agreed_visit(count.host) else return calls.invalid("That visit isn't agreed.")

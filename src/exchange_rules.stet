@@ -3,7 +3,7 @@
 import ../share/periods { Day }
 import ../share/plans { Side, Visit }
 import ../share/schedules { Schedule }
-import ../share/terms { MissedCount, Status, Terms }
+import ../share/terms { Change, MissedCount, Status, Terms }
 import ./cover
 import ./state { Exchange, State }
 
@@ -24,10 +24,18 @@ pub fn has_consent(db: State, before: Exchange?, after: Exchange?, user_id: Str)
 
   agreed = exchange.terms.agreed_plan()
   agreed == before?.terms.agreed_plan()
-    or (open_request is some(asked) and asked.by != side and asked.plan == agreed)
+    or (open_request is some(asked) and asked.by != side and asks_for(asked.change, agreed))
     or (db.farms.get(exchange.farmer(side.other()))?.review == :closed
       and before?.terms.agreed_plan() is some(standing)
       and (agreed is none or (agreed is some(kept) and only_gives_up_days(standing, kept))))
+}
+
+fn asks_for(change: Change, agreed: Schedule?) -> Bool {
+  match change {
+    :propose(dates) | :move(dates) | :cut(_, dates) => agreed == dates
+    :call_off => agreed is none
+    :record(_) => false
+  }
 }
 
 // A count of missed milkings changes only to what the other farmer has asked for.
@@ -37,7 +45,7 @@ pub fn has_consent_to_miss(before: Exchange?, after: Exchange?, host: Side, user
     or (before is some(was)
       and was.terms.request is some(asked)
       and was.side_of(user_id) == asked.by.other()
-      and asked.missed == MissedCount { host, milkings })
+      and asked.change == :record(MissedCount { host, milkings }))
 }
 
 // A new count is for an agreed visit that has ended, fits in it, and comes with no other change.
@@ -63,7 +71,9 @@ pub fn only_moves_on(before: Exchange?, after: Exchange?, today: Day) -> Bool {
 fn is_only_about_missed(before: Terms, after: Terms?) -> Bool {
   terms = after else return false
   request = if terms.request is none { before.request } else { terms.request }
-  terms.status == before.status and terms.plan == before.plan and request?.missed is not none
+  terms.status == before.status
+    and terms.plan == before.plan
+    and request?.change is some(:record(_))
 }
 
 fn lasts_until(visit: Visit?, day: Day) -> Bool { visit is some(kept) and day <= kept.period.last }

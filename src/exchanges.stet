@@ -5,7 +5,7 @@ import server/backend { Now, Tx, User }
 import ../share/periods { Day }
 import ../share/plans { Payback, Plan, Side }
 import ../share/schedules { Schedule }
-import ../share/terms { MissedCount, Request, Status, Terms }
+import ../share/terms { Change, MissedCount, Request, Terms }
 import ./access
 import ./allowance
 import ./booking
@@ -42,7 +42,7 @@ fn shown(db: State, user_id: Str, id: Str, today: Day) -> OwnExchange {
   partner_id = exchange.farmer(side.other())
   partner = db.farms.get(partner_id) else panic("a farm is never removed")
   refusal = if exchange.terms.request is some(request) {
-    booking.refusal(db, id, exchange, request.plan, side, today)
+    booking.refusal(db, id, exchange, request.change, side, today)
   } else {
     none
   }
@@ -100,19 +100,18 @@ fn make_proposal(edit db: State, edit tx: Tx, partner_id: Text, dates: Schedule)
   proposal = Terms {
     status: :proposed,
     plan: dates,
-    request: Request { by: :proposer, plan: dates },
+    request: Request { by: :proposer, change: :propose(dates) },
   }
 
   exchange = Exchange { proposer_id: tx.user_id, partner_id, terms: proposal }
-  check_plan(db, tx, id, exchange, dates, :proposer)
+  check(db, tx, id, exchange, :propose(dates), :proposer)
   allowance.spend(edit db, tx)
   db.exchanges.insert(id, exchange)
   threads.record(edit db, edit tx, id, :asked(dates))
   id
 }
 
-// Asks for other dates, for what a cut would leave, or with no plan, to call the exchange off. This
-// replaces any open request, and changes nothing that's agreed.
+// Asks for other dates, for what a cut would leave, or with none, to call the exchange off.
 export mutation ask(edit db: State, edit tx: Tx, id: Text, seen: Seen<Terms>, wanted: Schedule?) {
   // Either farmer can ask for a fair cut, whatever has become of their farms.
   claim if (old db).exchanges.row(id) is some(was)
@@ -120,7 +119,12 @@ export mutation ask(edit db: State, edit tx: Tx, id: Text, seen: Seen<Terms>, wa
       and was.side_of(tx.user_id) is some(by)
       and is_fair_cut(was.terms, wanted, calendar.today(tx.now))
       and sent_on(old db, tx.user_id, calendar.today(tx.now)) < 100 {
-    succeeds and db.exchanges.row(id)?.terms.request == Request { by, plan: wanted }
+    succeeds
+      and db.exchanges.row(id)?.terms.request is some(request)
+      and request.by == by
+      and request.change is :cut(cut, kept)
+      and kept == wanted
+      and was.terms.plan.after(cut) == kept
   }
 
   (exchange, side) = as_seen(db, tx, id, seen)
@@ -128,19 +132,10 @@ export mutation ask(edit db: State, edit tx: Tx, id: Text, seen: Seen<Terms>, wa
     fail calls.invalid("Those are the dates that it already has.")
   }
 
-  var asking = Terms { ..exchange.terms, request: Request { by: side, plan: wanted } }
-  if asking.status is :proposed and wanted is some(plan) { asking.plan = plan }
-  check_plan(db, tx, id, exchange, wanted, side)
-  allowance.spend(edit db, tx)
-  db.exchanges.put(id, Exchange { ..exchange, terms: asking })
-  threads.record(edit db, edit tx, id, match (exchange.terms.cut_to(wanted), wanted) {
-    (some(cut), some(kept)) => :asked_to_cut(cut, kept)
-    else => :asked(wanted)
-  })
+  make_request(edit db, edit tx, id, exchange, side, exchange.terms.change_to(wanted))
 }
 
-// Asks to record how many of a visit's milkings were missed, even if the exchange is over. This too
-// replaces any open request.
+// Asks to record how many of a visit's milkings were missed, even if the exchange is over.
 export mutation ask_to_record(
   edit db: State,
   edit tx: Tx,
@@ -154,18 +149,38 @@ export mutation ask_to_record(
       and sent_on(old db, tx.user_id, calendar.today(tx.now)) < 100 {
     succeeds == is_fair_count(was.terms, count, calendar.today(tx.now))
       and if succeeds {
-        db.exchanges.row(id)?.terms.request == Request { by, plan: was.terms.plan, missed: count }
+        db.exchanges.row(id)?.terms.request == Request { by, change: :record(count) }
       }
   }
 
-  (exchange, side) = access.exchange(db, tx.user_id, id)
-  seen.check_unchanged(exchange.terms)
-  check_count(tx, exchange.terms, count)
+  (exchange, side) = as_seen(db, tx, id, seen, even_if_over: true)
+  make_request(edit db, edit tx, id, exchange, side, :record(count))
+}
+
+fn make_request(
+  edit db: State,
+  edit tx: Tx,
+  id: Str,
+  exchange: Exchange,
+  by: Side,
+  change: Change,
+) {
+  check(db, tx, id, exchange, change, by)
   allowance.spend(edit db, tx)
-  request = Request { by: side, plan: exchange.terms.plan, missed: count }
-  db.exchanges.put(id, Exchange { ..exchange, terms: Terms { ..exchange.terms, request } })
-  visit = exchange.terms.plan.at(count.host) else panic("it has been checked")
-  threads.record(edit db, edit tx, id, :asked_to_record(visit, count.milkings))
+  db.exchanges.put(id, Exchange {
+    ..exchange,
+    terms: exchange.terms.with_request(Request { by, change }),
+  })
+
+  threads.record(edit db, edit tx, id, match change {
+    :propose(dates) | :move(dates) => :asked(dates)
+    :call_off => :asked(none)
+    :cut(cut, kept) => :asked_to_cut(cut, kept)
+    :record(count) => :asked_to_record(
+      exchange.terms.plan.at(count.host) else panic("it has been checked"),
+      count.milkings,
+    )
+  })
 }
 
 // The farms may have changed since the request was made, so it's checked again.
@@ -177,11 +192,11 @@ export mutation accept(edit db: State, edit tx: Tx, id: Text, seen: Seen<Terms>)
       and was.terms.status == :proposed
       and was.terms.request is some(request)
       and not was.terms.plan.is_payback
-      and request.missed is none
-      and request.plan?.as_plan() is some(dates)
+      and request.change is :propose(wanted) | :move(wanted)
+      and wanted.as_plan() is some(dates)
       and tx.user_id == was.farmer(request.by.other())
       and is_fair(old db, was.proposer_id, was.partner_id, dates, calendar.today(tx.now), none) {
-    succeeds and db.exchanges.row(id)?.terms.agreed_plan() == request.plan
+    succeeds and db.exchanges.row(id)?.terms.agreed_plan() == wanted
   }
 
   // So can a payback, while the debt allows it.
@@ -191,9 +206,9 @@ export mutation accept(edit db: State, edit tx: Tx, id: Text, seen: Seen<Terms>)
       and was.terms.status == :proposed
       and was.terms.plan.is_payback
       and was.terms.request is some(request)
-      and request.missed is none
-      and request.plan?.is_cut == false
-      and request.plan?.as_payback() is some(payback)
+      and request.change is :propose(wanted) | :move(wanted)
+      and not wanted.is_cut
+      and wanted.as_payback() is some(payback)
       and tx.user_id == was.farmer(request.by.other())
       and is_fair_payback(
         old db,
@@ -203,14 +218,14 @@ export mutation accept(edit db: State, edit tx: Tx, id: Text, seen: Seen<Terms>)
         calendar.today(tx.now),
         none,
       ) {
-    succeeds and db.exchanges.row(id)?.terms.agreed_plan() == request.plan
+    succeeds and db.exchanges.row(id)?.terms.agreed_plan() == wanted
   }
 
   // So can a count of missed milkings, even once the exchange is over.
   claim if (old db).exchanges.row(id) is some(was)
       and was.terms == seen.value
       and was.terms.request is some(request)
-      and request.missed is some(count)
+      and request.change is :record(count)
       and tx.user_id == was.farmer(request.by.other())
       and is_fair_count(was.terms, count, calendar.today(tx.now)) {
     succeeds and db.exchanges.row(id)?.terms.missed.at(count.host) == count.milkings
@@ -221,26 +236,19 @@ export mutation accept(edit db: State, edit tx: Tx, id: Text, seen: Seen<Terms>)
       and was.terms == seen.value
       and was.terms.request is some(request)
       and tx.user_id == was.farmer(request.by.other())
-      and request.missed is none
-      and is_fair_cut(was.terms, request.plan, calendar.today(tx.now)) {
-    succeeds and db.exchanges.row(id)?.terms.agreed_plan() == request.plan
+      and request.change is :cut(_, wanted)
+      and is_fair_cut(was.terms, wanted, calendar.today(tx.now)) {
+    succeeds and db.exchanges.row(id)?.terms.agreed_plan() == wanted
   }
 
   (exchange, side) = as_seen_to_answer(db, tx, id, seen)
-  asked = request_to_answer(exchange.terms, side)
-  if asked.missed is some(count) {
-    check_count(tx, exchange.terms, count)
-    recorded = Terms { ..exchange.terms, request: none, missed: exchange.terms.missed_after(count) }
-    db.exchanges.put(id, Exchange { ..exchange, terms: recorded })
-  } else {
-    check_plan(db, tx, id, exchange, asked.plan, side)
-    settle(edit db, id, exchange, asked.plan)
-  }
-
+  change = request_to_answer(exchange.terms, side).change
+  check(db, tx, id, exchange, change, side)
+  settle(edit db, id, exchange, change)
   threads.record(edit db, edit tx, id, :accepted)
 }
 
-// Makes a cut, or with no plan, calls the exchange off, without waiting for a partner who's
+// Makes a cut, or with no dates, calls the exchange off, without waiting for a partner who's
 // disabled. It isn't part of `ask`, so that nobody does this when they only meant to ask.
 export mutation give_up_alone(
   edit db: State,
@@ -267,55 +275,58 @@ export mutation give_up_alone(
     fail calls.forbidden("Your partner can answer, so you have to ask them.")
   }
 
-  event: Event = match (exchange.terms.cut_to(wanted), wanted) {
-    (_, none) => :called_off_alone
-    (some(cut), some(kept)) => :cut_alone(cut, kept)
+  change = exchange.terms.change_to(wanted)
+  event: Event = match change {
+    :call_off => :called_off_alone
+    :cut(cut, kept) => :cut_alone(cut, kept)
     else => fail calls.forbidden("A visit can only be moved if you both agree.")
   }
 
-  check_plan(db, tx, id, exchange, wanted, side)
+  check(db, tx, id, exchange, change, side)
   allowance.spend(edit db, tx)
-  settle(edit db, id, exchange, wanted)
+  settle(edit db, id, exchange, change)
   threads.record(edit db, edit tx, id, event)
 }
 
 export mutation decline(edit db: State, edit tx: Tx, id: Text, seen: Seen<Terms>) {
   (exchange, side) = as_seen_to_answer(db, tx, id, seen)
   _ = request_to_answer(exchange.terms, side)
-  db.exchanges.put(id, Exchange { ..exchange, terms: without_request(exchange.terms, :declined) })
+  db.exchanges.put(id, Exchange { ..exchange, terms: exchange.terms.without_request(:declined) })
   threads.record(edit db, edit tx, id, :declined)
 }
 
 export mutation withdraw(edit db: State, edit tx: Tx, id: Text, seen: Seen<Terms>) {
   (exchange, side) = as_seen_to_answer(db, tx, id, seen)
   if exchange.terms.request?.by != side { fail calls.invalid("You have no request to withdraw.") }
-  db.exchanges.put(id, Exchange { ..exchange, terms: without_request(exchange.terms, :withdrawn) })
+  db.exchanges.put(id, Exchange { ..exchange, terms: exchange.terms.without_request(:withdrawn) })
   threads.record(edit db, edit tx, id, :withdrew)
 }
 
-// Returns the caller's exchange and their side of it, if it's open and is as their screen shows it.
-fn as_seen(db: State, tx: Tx, id: Str, seen: Seen<Terms>) -> (Exchange, Side) {
-  (exchange, side) = access.open_exchange(db, tx.user_id, id, calendar.today(tx.now))
+// Returns the caller's exchange and their side of it, if it's as their screen shows it.
+fn as_seen(
+  db: State,
+  tx: Tx,
+  id: Str,
+  seen: Seen<Terms>,
+  even_if_over: Bool = false,
+) -> (Exchange, Side) {
+  (exchange, side) = if even_if_over {
+    access.exchange(db, tx.user_id, id)
+  } else {
+    access.open_exchange(db, tx.user_id, id, calendar.today(tx.now))
+  }
+
   seen.check_unchanged(exchange.terms)
   (exchange, side)
 }
 
-// The same, except that a request about missed milkings can be answered once the exchange is over.
 fn as_seen_to_answer(db: State, tx: Tx, id: Str, seen: Seen<Terms>) -> (Exchange, Side) {
-  if not seen.value.asks_about_missed() { return as_seen(db, tx, id, seen) }
-  (exchange, side) = access.exchange(db, tx.user_id, id)
-  seen.check_unchanged(exchange.terms)
-  (exchange, side)
+  as_seen(db, tx, id, seen, even_if_over: seen.value.asks_about_missed())
 }
 
-fn check_count(tx: Tx, current: Terms, count: MissedCount) {
+fn check(db: State, tx: Tx, id: Str, exchange: Exchange, change: Change, side: Side) {
   today = calendar.today(tx.now)
-  if booking.missed_refusal(current, count, today) is some(refusal) { fail refusal }
-}
-
-fn check_plan(db: State, tx: Tx, id: Str, exchange: Exchange, wanted: Schedule?, side: Side) {
-  today = calendar.today(tx.now)
-  if booking.refusal(db, id, exchange, wanted, side, today) is some(refusal) { fail refusal }
+  if booking.refusal(db, id, exchange, change, side, today) is some(refusal) { fail refusal }
 }
 
 fn request_to_answer(current: Terms, side: Side) -> Request {
@@ -327,29 +338,14 @@ fn request_to_answer(current: Terms, side: Side) -> Request {
   request
 }
 
-// Makes these the agreed dates, or with none, calls the exchange off.
-fn settle(edit db: State, id: Str, exchange: Exchange, wanted: Schedule?) {
+fn settle(edit db: State, id: Str, exchange: Exchange, change: Change) {
   proved require db.exchanges.row(id) == exchange
-  proved require if wanted is some(dates) {
+  proved require if exchange.terms.dates_after(change) is some(dates) {
     takes_no_booked_day(db, id, exchange, dates, :proposer)
       and takes_no_booked_day(db, id, exchange, dates, :partner)
   }
 
   claim if nobody_is_booked_twice(old db) { nobody_is_booked_twice(db) }
 
-  settled = match wanted {
-    some(plan) => Terms { ..exchange.terms, status: :agreed, plan, request: none }
-    none => Terms { ..exchange.terms, status: :called_off, request: none }
-  }
-
-  db.exchanges.put(id, Exchange { ..exchange, terms: settled })
-}
-
-// A proposal ends with its request, but an agreed exchange goes on as it was.
-fn without_request(current: Terms, ending: Status) -> Terms {
-  Terms {
-    ..current,
-    status: if current.status is :proposed { ending } else { current.status },
-    request: none,
-  }
+  db.exchanges.put(id, Exchange { ..exchange, terms: exchange.terms.after(change) })
 }

@@ -3,6 +3,7 @@
 import ../share/periods { Period }
 import ../share/plans { Side, Visit }
 import ../share/schedules { Schedule }
+import ../share/terms { Change }
 import ./cover
 import ./state { Exchange, State }
 import ./true_debts { is_within_debt }
@@ -72,12 +73,19 @@ pub spec fn nobody_is_overruled(before: State, after: State, user_id: Str) -> Bo
             and exchange.side_of(user_id) is some(side)
             and ((exchange.terms.request is some(request)
                 and request.by != side
-                and milkings_due(after, id, host, day)
-                  == (request.plan?.milkings_on(host, day) else 0))
+                and asks_for(request.change, host, day, milkings_due(after, id, host, day)))
               or (before.farms.row(exchange.farmer(side.other()))?.review == :closed
                 and milkings_due(after, id, host, day) == 0)))
       }
     }
+  }
+}
+
+spec fn asks_for(change: Change, host: Side, day: Int, milkings: Int) -> Bool {
+  match change {
+    :propose(dates) | :move(dates) | :cut(_, dates) => dates.milkings_on(host, day) == milkings
+    :call_off => milkings == 0
+    :record(_) => false
   }
 }
 
@@ -109,8 +117,9 @@ pub spec fn nobody_is_docked_alone(before: State, after: State, user_id: Str, to
         before.exchanges.row(id) is some(was)
           and was.terms.request is some(request)
           and was.farmer(request.by.other()) == user_id
-          and request.missed?.host == host
-          and request.missed?.milkings == terms.missed.at(host)
+          and request.change is :record(count)
+          and count.host == host
+          and count.milkings == terms.missed.at(host)
           and terms.status == was.terms.status
           and terms.plan == was.terms.plan
           and terms.plan.at(host)?.is_over(today) == true

@@ -108,7 +108,7 @@ test "a visit that has begun is fixed, even if an old request would have moved i
     tab.click("December 1, 2027")
     tab.click("Send these dates")
     tab.click("Replace it")
-    expect terms_of(bo, id).request?.plan == schedule_of("03-02", "03-08", "12-01")
+    expect terms_of(bo, id).request?.change == :move(schedule_of("03-02", "03-08", "12-01"))
 
     tab.click("Withdraw")
     expect tab.is_visible("Suggest other dates") and not tab.is_visible("Ask to call it off")
@@ -135,7 +135,7 @@ test "a return visit that has begun fixes the vacation's length" with test_tabs 
     expect tab.count(css(".alert")) == 0
       and tab.is_visible("Remainder: you give 1 milking more than bo.")
     tab.click("Send these dates")
-    expect terms_of(bo, id).request?.plan == schedule_of("07-14", "07-20", "03-02")
+    expect terms_of(bo, id).request?.change == :move(schedule_of("07-14", "07-20", "03-02"))
   })
 }
 
@@ -205,12 +205,13 @@ test "on any day of an exchange, the dates that the page offers to send are take
 
     planner.click("Send these dates")
     if request != "none" { planner.click("Replace it") }
-    expect terms_of(bo, id).request?.plan
-      == if vacation_is_first {
-        schedule_of(first, last, "12-01")
-      } else {
-        schedule_of("07-01", "07-03", return_from)
-      }
+    wanted = if vacation_is_first {
+      schedule_of(first, last, "12-01")
+    } else {
+      schedule_of("07-01", "07-03", return_from)
+    }
+
+    expect terms_of(bo, id).request?.change == :move(wanted)
   })
 }
 

@@ -23,6 +23,7 @@ import ./guarantees {
 import ./roles { Role }
 import ./thread_rules
 import ./true_debts { difference, truly_owed }
+import ./upgrades { ExchangeV1 }
 
 // A form shows the message that follows each `where`.
 pub type UserName = Text
@@ -41,6 +42,18 @@ pub data FarmSecrets { handover: Handover }
 
 pub data Exchange { proposer_id: Text, partner_id: Text, terms: Terms }
   where proposer_id != partner_id
+
+pub Exchange is store.Row {
+  version = 2
+
+  fn upgrade(take old: ExchangeV1) -> Exchange {
+    Exchange {
+      proposer_id: old.proposer_id,
+      partner_id: old.partner_id,
+      terms: old.terms.upgraded(),
+    }
+  }
+}
 
 pub fn Exchange.farmer(self, side: Side) -> Text {
   claim (side, result) == (Side.proposer, @proposer_id)

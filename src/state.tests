@@ -116,7 +116,7 @@ fn put_terms(edit db: State, with_ann: Str, wanted: Terms) {
 }
 
 fn asked_by(by: Side, plan: Schedule) -> Terms {
-  Terms { status: :proposed, plan, request: Request { by, plan } }
+  Terms { status: :proposed, plan, request: Request { by, change: :propose(plan) } }
 }
 
 fn settled(plan: Schedule) -> Terms { Terms { status: :agreed, plan } }
@@ -186,8 +186,11 @@ test "only days that are still to come can change" {
   expect broken_by_accepting(sample, "07-09") is none
   expect broken_by_accepting(sample, "07-10") == rule
 
-  calling_off =
-    ann_and_bo(Terms { ..settled(schedule_of()), request: Request { by: :proposer, plan: none } })
+  calling_off = ann_and_bo(Terms {
+    ..settled(schedule_of()),
+    request: Request { by: :proposer, change: :call_off },
+  })
+
   called_off = Terms { status: :called_off, plan: schedule_of() }
   expect broken_rule(
     calling_off,
@@ -205,7 +208,8 @@ test "a return visit that comes first can't be agreed once it has begun" {
 
 // The rule that Bo would break by accepting Ann's request for other dates.
 fn broken_by_changing(agreed: Schedule, wanted: Schedule, today: Str) -> Text? {
-  sample = ann_and_bo(Terms { ..settled(agreed), request: Request { by: :proposer, plan: wanted } })
+  request = Request { by: :proposer, change: settled(agreed).change_to(wanted) }
+  sample = ann_and_bo(settled(agreed).with_request(request))
   broken_rule(sample, "bo", :farmer, today, db => put_terms(edit db, "bo", settled(wanted)))
 }
 
@@ -290,7 +294,7 @@ test "a request that's left on an ended exchange can't be accepted" {
 
 test "an exchange takes no request about its dates after its last day" {
   sample = ann_and_bo(settled(schedule_of()))
-  asking = Terms { ..settled(schedule_of()), request: Request { by: :proposer, plan: none } }
+  asking = Terms { ..settled(schedule_of()), request: Request { by: :proposer, change: :call_off } }
   expect broken_rule(sample, "ann", :farmer, "11-12", db => put_terms(edit db, "bo", asking))
     is none
   expect broken_rule(sample, "ann", :farmer, "11-13", db => put_terms(edit db, "bo", asking))
@@ -300,10 +304,7 @@ test "an exchange takes no request about its dates after its last day" {
 // Ann has asked to record that so many of July's 14 milkings were missed.
 fn asking_to_miss(milkings: Size) -> Terms {
   missed = MissedCount { host: :proposer, milkings }
-  Terms {
-    ..settled(schedule_of()),
-    request: Request { by: :proposer, plan: schedule_of(), missed },
-  }
+  Terms { ..settled(schedule_of()), request: Request { by: :proposer, change: :record(missed) } }
 }
 
 fn having_missed(in_july: Size, in_november: Size = 0) -> Terms {
@@ -343,7 +344,11 @@ test "only an ended visit's milkings are missed" {
 
 test "a request about missed milkings doesn't open a completed exchange to any other" {
   expect broken_by_putting(ann_and_bo(having_missed(0)), "ann", "11-13", asking_to_miss(4)) is none
-  calling_off = Terms { ..settled(schedule_of()), request: Request { by: :partner, plan: none } }
+  calling_off = Terms {
+    ..settled(schedule_of()),
+    request: Request { by: :partner, change: :call_off },
+  }
+
   expect broken_by_putting(ann_and_bo(asking_to_miss(4)), "bo", "11-13", calling_off)
     == never_reopened
   called_off = Terms { status: :called_off, plan: schedule_of() }
@@ -357,8 +362,11 @@ test "an exchange starts as a proposal, and once agreed can only be called off" 
   expect broken_rule(three_farms(), "ann", db => put_terms(edit db, "bo", changed))
     == if status is :proposed { none } else { some(never_reopened) }
 
-  calling_off =
-    ann_and_bo(Terms { ..settled(schedule_of()), request: Request { by: :proposer, plan: none } })
+  calling_off = ann_and_bo(Terms {
+    ..settled(schedule_of()),
+    request: Request { by: :proposer, change: :call_off },
+  })
+
   expect broken_rule(calling_off, "bo", db => put_terms(edit db, "bo", changed))
     == if status is :called_off { none } else { some(never_reopened) }
 }

@@ -50,7 +50,7 @@ view CutShortButton(exchange: OwnExchange, host: Side, owed: Int, today: Day) {
       exchange={exchange}
       today={today}
       kept={@kept}
-      leaves={exchange.terms.owed_after(@kept, exchange.side, owed)}
+      leaves={exchange.terms.owed_after(exchange.terms.change_to(@kept), exchange.side, owed)}
       on.close={@is_open = false}
     >
       <Field label={translate("New last day")} type="date" value={edit @last}/>

@@ -118,7 +118,7 @@ view Dates(exchange: OwnExchange, owed: Int, today: Day) {
 
 // A payback's days are owed again once it's called off, so the question says what that comes to.
 fn with_debt_left(detail: Str, exchange: OwnExchange, owed: Int) -> Text {
-  left = exchange.terms.owed_after(none, exchange.side, owed) else return detail
+  left = exchange.terms.owed_after(:call_off, exchange.side, owed) else return detail
   "{debt_views.describe_left(left, exchange.partner.farmer)} {detail}"
 }
 

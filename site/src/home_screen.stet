@@ -152,7 +152,11 @@ view Group(title: Str, members: [OwnExchange], own_debts: [Debt], today: Day) {
 
 view ExchangeTile(exchange: OwnExchange, owed: Int, today: Day) {
   OwnExchange { id, side, partner, terms, .. } = exchange
-  leaves = if terms.status is :proposed { terms.owed_after(terms.plan, side, owed) } else { none }
+  leaves = if terms.status is :proposed {
+    terms.owed_after(:propose(terms.plan), side, owed)
+  } else {
+    none
+  }
 
   <a
     class="card tile"

@@ -78,13 +78,13 @@ view MissedDialog(
       <ReplacingWarning exchange={exchange} today={today}/>
       <Field label={translate("Milkings missed")} inputmode="numeric" value={edit @typed}/>
       if @count is some(count) {
-        missed = @terms.missed_after(count)
+        missed = @terms.after(:record(count)).missed
         <Balance
           plan={@terms.plan}
           missed={missed}
           side={exchange.side}
           partner={exchange.partner.farmer}
-          leaves={@terms.owed_after(@terms.plan, exchange.side, owed, missed: missed)}
+          leaves={@terms.owed_after(:record(count), exchange.side, owed)}
         />
       } else {
         <p class="alert" class.danger={@typed is not none} role="status">

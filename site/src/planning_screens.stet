@@ -154,9 +154,9 @@ view OtherDatesScreen(id: Text) at "/exchanges/{id}/dates" in Shell {
     @only_host
   }
 
-  live asked = @exchange.terms.request?.plan
-  live requested = if @exchange.obstacle is none and @asked?.is_cut == false {
-    @asked
+  live requested = if @exchange.obstacle is none
+      and @exchange.terms.request?.change is some(:move(dates)) {
+    some(dates)
   } else {
     none
   }

@@ -3,7 +3,7 @@ import calls
 import messages { translate }
 import widgets/dialog
 import ../../share/periods { Day }
-import ../../share/terms { Request }
+import ../../share/terms { Change, Request }
 import ../../src/exchanges { OwnExchange }
 import ./debt_views
 import ./plan_views { Balance, Visits }
@@ -26,42 +26,42 @@ table Say                                         | text: Literal? {
 Say is translated
 
 pub fn headline(exchange: OwnExchange, request: Request) -> Text {
-  (is_own, name) = (request.by == exchange.side, exchange.partner.farmer)
-  if exchange.terms.status is :proposed and exchange.terms.plan.is_payback {
-    if is_own { translate("You've proposed this payback") } else { say(:proposes_payback(name)) }
-  } else if exchange.terms.status is :proposed {
-    if is_own { translate("You've proposed these dates") } else { say(:proposes(name)) }
-  } else if request.missed is not none {
-    if is_own {
-      translate("You've asked to record missed milkings")
-    } else {
-      say(:asks_to_record(name))
-    }
-  } else if request.plan is none {
-    if is_own {
-      translate("You've asked to call this exchange off")
-    } else {
-      say(:asks_to_call_off(name))
-    }
-  } else if exchange.terms.cut_to(request.plan) is some(cut) {
-    match cut {
-      :end_on(_, _) if is_own => translate("You've asked to cut a visit short")
-      :end_on(_, _) => say(:asks_to_cut_short(name))
-      :drop(_) if is_own => translate("You've asked to drop a visit")
-      :drop(_) => say(:asks_to_drop(name))
-    }
+  if request.by == exchange.side {
+    own_headline(request.change)
   } else {
-    if is_own { translate("You've asked to change the dates") } else { say(:asks_to_move(name)) }
+    partner_headline(request.change, exchange.partner.farmer)
   }
 }
 
-// What a farmer has to be told before they ask for something else, or act alone. Other dates for a
-// proposal need no warning.
+fn own_headline(change: Change) -> Text {
+  match change {
+    :propose(dates) if dates.is_payback => translate("You've proposed this payback")
+    :propose(_) => translate("You've proposed these dates")
+    :move(_) => translate("You've asked to change the dates")
+    :call_off => translate("You've asked to call this exchange off")
+    :cut(:end_on(_, _), _) => translate("You've asked to cut a visit short")
+    :cut(:drop(_), _) => translate("You've asked to drop a visit")
+    :record(_) => translate("You've asked to record missed milkings")
+  }
+}
+
+fn partner_headline(change: Change, name: Str) -> Text {
+  match change {
+    :propose(dates) if dates.is_payback => say(:proposes_payback(name))
+    :propose(_) => say(:proposes(name))
+    :move(_) => say(:asks_to_move(name))
+    :call_off => say(:asks_to_call_off(name))
+    :cut(:end_on(_, _), _) => say(:asks_to_cut_short(name))
+    :cut(:drop(_), _) => say(:asks_to_drop(name))
+    :record(_) => say(:asks_to_record(name))
+  }
+}
+
+// What a farmer has to be told before they ask for something else, or act alone.
 pub fn replacing_warning(exchange: OwnExchange, today: Day) -> Text? {
-  agreed = try exchange.terms.agreed_plan()
-  request = try exchange.terms.open_request(today)
+  request = try exchange.terms.request_at_stake(today)
   var what = headline(exchange, request)
-  if request.missed is some(count) and agreed.at(count.host) is some(visit) {
+  if request.change is :record(count) and exchange.terms.agreed_visit(count.host) is some(visit) {
     what = say(:with_count(what, count.milkings, words.period(visit.period)))
   }
 
@@ -77,17 +77,16 @@ pub view ReplacingWarning(exchange: OwnExchange, today: Day) {
 pub view RequestCard(exchange: OwnExchange, request: Request, owed: Int, today: Day) {
   live partner = exchange.partner.farmer
   live agreed = exchange.terms.agreed_plan()
-  live missed =
-    request.missed.map(count => exchange.terms.missed_after(count)) else exchange.terms.missed
-  live leaves = exchange.terms.owed_after(request.plan, exchange.side, owed, missed: @missed)
+  live missed = exchange.terms.after(request.change).missed
+  live leaves = exchange.terms.owed_after(request.change, exchange.side, owed)
 
   <div class="card stack request" class.attention={request.by != exchange.side}>
     <h2>{headline(exchange, request)}</h2>
-    if request.missed is some(count) and @agreed?.at(count.host) is some(visit) {
+    if request.change is :record(count) and @agreed?.at(count.host) is some(visit) {
       recorded = exchange.terms.missed.at(count.host)
       <p class="recount">{say(:recount(words.period(visit.period), count.milkings, recorded))}</p>
     }
-    if request.plan is some(plan) {
+    if exchange.terms.dates_after(request.change) is some(plan) {
       <Visits
         plan={plan}
         missed={@missed}
@@ -110,7 +109,7 @@ pub view RequestCard(exchange: OwnExchange, request: Request, owed: Int, today: 
         "{translate("This can't be accepted now.")} {translate(obstacle)}"
       </p>
     }
-    if request.missed is not none {
+    if request.change is :record(_) {
       <p class="muted">
         {translate("This counts only if you both accept it, and changes no dates.")}
       </p>
