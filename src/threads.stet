@@ -2,7 +2,7 @@
 import server/backend { Tx, User }
 import server/private_rows { Private }
 import ../share/plans { Side }
-import ../share/schedules { Schedule }
+import ../share/terms { MissedCount, Request, Terms }
 import ./access
 import ./allowance
 import ./calendar
@@ -16,9 +16,9 @@ pub data ShownEntry { is_own: Bool, at: Moment, event: Event, was_replaced: Bool
 
 // Oldest first.
 export query entries(user: User, db: State, id: Text) -> List<ShownEntry> {
-  (_, side) = access.exchange(db, user.id, id)
+  (exchange, side) = access.exchange(db, user.id, id)
   thread = access.thread(db, user, id)
-  replaced = replaced_requests(thread)
+  replaced = replaced_requests(exchange.terms, thread)
   List.filled_by(thread.size, i => ShownEntry {
     is_own: thread[i].by == side,
     at: thread[i].at,
@@ -27,39 +27,42 @@ export query entries(user: User, db: State, id: Text) -> List<ShownEntry> {
   })
 }
 
-// The positions of the requests that were still open, on an agreed exchange, when the next step
-// did something other than answer them.
-fn replaced_requests(thread: [Entry]) -> Set<Int> {
+// The positions of the requests that were replaced. That isn't saved, so this replays the thread,
+// to see what was at stake at each step.
+fn replaced_requests(current: Terms, thread: [Entry]) -> Set<Int> {
   var replaced = Set<Int>()
-  var agreed: Schedule? = none
-  var unanswered: Int? = none
+  var replayed = Terms { status: :proposed, plan: current.plan }  // The first entry sets its dates.
+  var last_step = 0
   for i, entry in thread {
     if entry.event is :wrote(_) { continue }
-    if unanswered.take() is some(at) {
-      request = thread[at].event
-      if entry.event is :accepted | :declined | :withdrew {
-        if entry.event is :accepted and request is :asked(some(plan)) | :asked_to_cut(_, plan) {
-          agreed = plan
-        }
-
-        continue
-      }
-
-      // Only a count of missed milkings stays open once the exchange is over.
-      if agreed is some(plan)
-          and (request is :asked_to_record(_, _) or not plan.is_over(calendar.today(entry.at))) {
-        replaced.add(at)
-      }
+    is_answer = entry.event is :accepted | :declined | :withdrew
+    if not is_answer and replayed.request_at_stake(calendar.today(entry.at)) is not none {
+      replaced.add(last_step)
     }
 
-    match entry.event {
-      :asked(_) | :asked_to_cut(_, _) | :asked_to_record(_, _) => unanswered = i
-      :cut_alone(_, kept) => agreed = kept
-      :called_off_alone | :accepted | :declined | :withdrew | :wrote(_) => {}
-    }
+    replayed = after_entry(replayed, entry)
+    last_step = i
   }
 
   replaced
+}
+
+fn after_entry(before: Terms, entry: Entry) -> Terms {
+  by = entry.by
+  match entry.event {
+    :wrote(_) => before
+    :asked(wanted) => before.with_request(Request { by, change: before.change_to(wanted) })
+    :asked_to_cut(cut, kept) => before.with_request(Request { by, change: :cut(cut, kept) })
+    :asked_to_record(visit, milkings) => {
+      host: Side = if before.plan.at_proposer == visit { :proposer } else { :partner }
+      before.with_request(Request { by, change: :record(MissedCount { host, milkings }) })
+    }
+    :accepted => before.after(before.request?.change else panic("only a request is accepted"))
+    :declined => before.without_request(:declined)
+    :withdrew => before.without_request(:withdrawn)
+    :called_off_alone => before.after(:call_off)
+    :cut_alone(cut, kept) => before.after(:cut(cut, kept))
+  }
 }
 
 export mutation write(user: User, edit db: State, edit tx: Tx, id: Text, message: Message) {
