@@ -69,7 +69,7 @@ Several rules say that one farmer *accepts* what the other asked for. What's pro
 - Who can see an exchange, or a farm outside the list of partners. Signing in, and who can give out roles.
 - That no route gives away notes, messages, another pair's debt, an email address or why a farm was sent back. Timing isn't tested.
 - Stale screens, people acting at once, lost replies, restarts and email. src/notices.tests compares the emails that a farmer gets on being enabled with a plain model.
-- Everything on the page. Whose visit is whose, the remainder, the debt and the totals are read back from both farmers' sides, in both languages. French scenes go from registering a farm to ending an exchange, but leave out signing in, most of accounts, handover notes and sending a farm back. test/french.sh fails if a sentence that's marked for translation has no French, but can't see one that isn't marked. Nor does it see every refusal that Stet's server words by itself, so src/refusals.tests provokes those that are known. No test can tell whether the French is good.
+- Everything on the page. Whose visit is whose, the remainder, the debt and the totals are read back from both farmers' sides, in both languages. French scenes go from registering a farm to ending an exchange, but leave out signing in, most of accounts, handover notes and sending a farm back. test/french.sh fails if a sentence that's marked for translation has no French, but can't see one that isn't marked. Nor does it see every refusal that Stet's server words by itself, so src/refusals.tests provokes those that are known. src/advice.tests looks up the advice on a refused edit. No test can tell whether the French is good.
 
 ## Limits
 - **A helper who never came can decline to record the missed milkings.** They then count as given, and the helper can still hold the host to the return visit. An adviser can't correct that.

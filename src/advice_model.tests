@@ -7,7 +7,7 @@ import time { Date }
 import server/backend { Tx }
 import server/saved_state
 import ../share/periods { Day, Period }
-import ../share/plans { Side, Visit }
+import ../share/plans { Side }
 import ../share/profile { Profile }
 import ../share/schedules { Schedule }
 import ./dry_periods

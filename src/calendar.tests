@@ -1,5 +1,4 @@
 import time
-import ../share/periods { Period }
 import ./fixtures { day }
 
 fn today_at(moment: Str) -> Day { today(time.parse(moment) else panic("not a time")) }

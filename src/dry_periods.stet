@@ -1,5 +1,5 @@
 // The dates on which a farmer's herd rests.
-import calls
+import calls { CallError }
 import time { Date }
 import server/backend { Tx }
 import ../share/periods { Day, Period }
@@ -22,14 +22,7 @@ export mutation add(edit db: State, edit tx: Tx, first: Date, last: Date) {
 export mutation change(edit db: State, edit tx: Tx, period: Period, first: Date, last: Date) {
   (farm, today) = (access.own_farm(db, tx.user_id), calendar.today(tx.now))
   dry_periods = with_dates(all_but(farm.dry_periods, period), first, last, today)
-  together = with_old_and_new(farm.dry_periods, period, first, last, today)
-  commitments.save_farm(
-    edit db,
-    tx.user_id,
-    Farm { ..farm, dry_periods },
-    today,
-    together: together,
-  )
+  commitments.save_farm(edit db, tx.user_id, Farm { ..farm, dry_periods }, today)
 }
 
 export mutation remove(edit db: State, edit tx: Tx, period: Period) {
@@ -46,25 +39,6 @@ fn all_but(saved: [Period], period: Period) -> List<Period> {
   saved.filter(other => other != period)
 }
 
-// What the farmer would have if they kept a period's old days beside its new ones, or none if that
-// would go over a limit.
-fn with_old_and_new(
-  saved: [Period],
-  period: Period,
-  first: Date,
-  last: Date,
-  today: Day,
-) -> List<Period>? {
-  wanted = try periods.between_dates(first, last)
-  {
-    if not wanted.touches(period) { return with_dates(saved, first, last, today) }
-    (from, to) = (Date.from_day_number(period.first), Date.from_day_number(period.last))
-    with_dates(all_but(saved, period), min(from, first), max(to, last), today)
-  } catch _ {
-    none
-  }
-}
-
 // Those that are over are dropped. The farmer can't see them, so they mustn't get in the way.
 fn with_dates(saved: [Period], first: Date, last: Date, today: Day) -> List<Period> {
   claim if succeeds {
@@ -74,22 +48,32 @@ fn with_dates(saved: [Period], first: Date, last: Date, today: Day) -> List<Peri
   others = periods.unfinished(saved, today)
   period = periods.between_dates(first, last)
     else fail calls.invalid("The last day can't be before the first.")
-  if period.last < today { fail calls.invalid("That dry period is already over.") }
+  if refusal(others, period, today) is some(found) { fail found }
+  in_order(others, period)
+}
+
+// Returns why a farm can't have this dry period beside the others that haven't ended.
+pub fn refusal(others: [Period], period: Period, today: Day) -> CallError? {
+  if period.last < today { return calls.invalid("That dry period is already over.") }
   if period.days() > max_days {
-    fail calls.invalid("A dry period can't be longer than a year.")
+    return calls.invalid("A dry period can't be longer than a year.")
   }
 
   if period.last > today + max_days_ahead {
-    fail calls.invalid("Enter dates within the next two years.")
+    return calls.invalid("Enter dates within the next two years.")
   }
 
   if others.any(other => other.touches(period)) {
-    fail calls.invalid("That runs into another of your dry periods. Change that one instead.")
+    return calls.invalid("That runs into another of your dry periods. Change that one instead.")
   }
 
   if others.size >= max_unfinished {
-    fail calls.invalid("You can't have more than twelve dry periods to come.")
+    return calls.invalid("You can't have more than twelve dry periods to come.")
   }
 
-  (others + [period]).sorted_by(it => it.first)
+  none
+}
+
+pub fn in_order(others: [Period], added: Period) -> List<Period> {
+  (others + [added]).sorted_by(it => it.first)
 }

@@ -1,5 +1,5 @@
 import test_tabs
-import server/scenarios { TestClient, anonymous, kill, start }
+import server/scenarios { anonymous, kill, start }
 import ./fixtures { joined, own_farm, play, profile_of }
 
 test "a farmer registers a farm, which is still there after a restart" with scenarios, test_tabs {

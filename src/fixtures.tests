@@ -1,5 +1,6 @@
 // Every helper that more than one test file uses.
 import calls { Edit, Seen }
+import json
 import test_tabs { BrowserTab }
 import time
 import server/scenarios {
@@ -49,6 +50,14 @@ pub fn Language.open(self, reader: TestClient, path: Str) -> BrowserTab {
 
 pub fn Language.pick(self, english: Str, french: Str) -> Text {
   if self is :en { english } else { french }
+}
+
+const catalog: [u8] = embed "../site/catalogs/fr.json"
+
+// Those of the sentences that the French catalog lacks.
+pub fn without_french(sentences: [Text]) -> Set<Text> {
+  french = json.decode<Map<Text, Text>>(catalog) catch _ { panic("the catalog is JSON") }
+  Set.of(sentences).filter(it => (french.get("text: {it}") else "").is_empty())
 }
 
 // ## Dates

@@ -3,7 +3,7 @@
 import tasks
 import server/scenarios { TestClient, checkpoint, kill, start, wait }
 import ../share/plans { Payback, Visit }
-import ../share/schedules { Schedule }
+import ../share/schedules
 import ./debts
 import ./dry_periods
 import ./exchanges

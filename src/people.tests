@@ -1,5 +1,5 @@
-import test_tabs { open_tab }
-import server/scenarios { TestClient, anonymous, checkpoint }
+import test_tabs
+import server/scenarios { anonymous, checkpoint }
 import ./fixtures { id_of, invited, mailed_code, play, signed_in }
 import ./people
 import ./reset

@@ -5,18 +5,11 @@ import json
 import tasks
 import server/scenarios { TestClient, anonymous, set_disk_fault }
 import ./account
-import ./fixtures { invited, joined, play, signed_in }
+import ./fixtures { invited, joined, play, signed_in, without_french }
 import ./overview
 import ./people
 import ./reset
 import ./reviews
-
-const catalog: [u8] = embed "../site/catalogs/fr.json"
-
-fn without_french(sentences: [Text]) -> Set<Text> {
-  french = json.decode<Map<Text, Text>>(catalog) catch _ { panic("the catalog is JSON") }
-  Set.of(sentences).filter(it => (french.get("text: {it}") else "").is_empty())
-}
 
 // The sentences that the page would look up. For any other reply, it uses a kind's usual words.
 fn refusals<T: Owned>(caller: TestClient, call: ExportCall<T>, at_once: Int = 1) -> List<Text> {

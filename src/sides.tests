@@ -1,6 +1,6 @@
 // Whose visit is whose, the remainder and the totals, as each farmer reads them in each language.
 import test_tabs { BrowserTab, css }
-import server/scenarios { TestClient, wait }
+import server/scenarios { wait }
 import ../share/plans { Visit }
 import ../share/profile { Profile }
 import ./fixtures {
