@@ -1,14 +1,13 @@
-// Whether two farmers can agree to a plan, and if not, how to tell them why.
+// Whether two farmers can agree to a change, and if not, how to tell them why.
 import calls { CallError }
 import ../share/periods { Day }
 import ../share/plans { Payback, Side, Visit }
 import ../share/schedules { Cut, Schedule }
 import ../share/terms { Change, MissedCount, Terms }
 import ./cover { Obstacle }
-import ./fair_dates {
-  can_visit, is_fair, is_fair_count, is_fair_cut, is_fair_payback, takes_no_booked_day,
-}
-import ./guarantees { dry_periods_are_apart, every_visit_is_sound, farmers_take_turns, takes_turns }
+import ./fair_dates { can_visit, is_fair_count, is_fair_cut, is_fair_proposal }
+import ./guarantees { dry_periods_are_apart }
+import ./safe_dates { is_safe }
 import ./state { Exchange, State }
 import ./true_debts { is_within_debt }
 
@@ -21,80 +20,8 @@ pub fn refusal(
   reader: Side,
   today: Day,
 ) -> CallError? {
-  spec wanted = exchange.terms.dates_after(change)
-  claim if dry_periods_are_apart(db)
-      and exchange.terms.status == :proposed
-      and not exchange.terms.plan.is_payback
-      and change is :propose(_) | :move(_)
-      and wanted?.as_plan() is some(dates) {
-    (result is none)
-      == is_fair(db, exchange.proposer_id, exchange.partner_id, dates, today, some(id))
-  }
-
-  claim if dry_periods_are_apart(db)
-      and exchange.terms.status == :proposed
-      and exchange.terms.plan.is_payback
-      and change is :propose(_) | :move(_)
-      and wanted?.is_cut == false
-      and wanted?.as_payback() is some(payback) {
-    (result is none) == is_fair_payback(
-      db,
-      exchange.farmer(payback.host.other()),
-      exchange.farmer(payback.host),
-      payback.visit,
-      today,
-      some(id),
-    )
-  }
-
-  claim if change is :cut(_, _) {
-    (result is none) == is_fair_cut(exchange.terms, wanted, today)
-  }
-
-  claim if result is none and wanted is some(dates) {
-    takes_no_booked_day(db, id, exchange, dates, :proposer)
-      and takes_no_booked_day(db, id, exchange, dates, :partner)
-  }
-
-  claim if result is none
-      and wanted is some(dates)
-      and db.exchanges.row(id) == exchange
-      and every_visit_is_sound(db, today)
-      and farmers_take_turns(db) {
-    takes_turns(dates)
-  }
-
-  // No day that has come is added or taken away.
   claim if result is none {
-    every host: Side {
-      every day: Int {
-        day > today
-          or (wanted?.milkings_on(host, day) else 0)
-            == (exchange.terms.agreed_plan()?.milkings_on(host, day) else 0)
-      }
-    }
-  }
-
-  // Each visit keeps to days that it had, or else suits both farms.
-  claim if result is none and wanted is some(dates) {
-    is_kept_or_sound(db, exchange, dates, :proposer)
-      and is_kept_or_sound(db, exchange, dates, :partner)
-  }
-
-  // A payback is within the debt when it's agreed, and never grows afterward.
-  claim every host: Side {
-    if result is none
-        and wanted is some(dates)
-        and dates.is_payback
-        and dates.at(host) is some(visit) {
-      match exchange.terms.status {
-        :agreed => exchange.terms.plan.is_payback
-          and visit.period.days() <= exchange.terms.plan.days_at(host)
-        :proposed =>
-          is_within_debt(db, exchange.farmer(host.other()), exchange.farmer(host), visit, today)
-        else => true
-      }
-    }
+    is_safe(db, id, exchange, exchange.terms.dates_after(change), today)
   }
 
   match change {
@@ -105,71 +32,28 @@ pub fn refusal(
   }
 }
 
-fn call_off_refusal(terms: Terms, today: Day) -> CallError? {
-  if terms.status is :proposed {
-    return calls.invalid("Nothing is agreed yet, so there's nothing to call off.")
-  }
-
-  if not terms.plan.has_begun(today) { return none }
-  calls.invalid("An exchange can't be called off once a visit has begun.")
-}
+// ## Proposals and moves
 
 fn dates_refusal(
   db: State,
   id: Str,
   exchange: Exchange,
-  plan: Schedule,
+  dates: Schedule,
   reader: Side,
   today: Day,
 ) -> CallError? {
-  if plan.is_payback != exchange.terms.plan.is_payback {
+  claim if dry_periods_are_apart(db) and exchange.terms.status == :proposed {
+    (result is none) == is_fair_proposal(db, exchange, dates, today, some(id))
+  }
+
+  if dates.is_payback != exchange.terms.plan.is_payback {
     return calls.invalid("A payback has one visit, and any other exchange has two.")
   }
 
-  if length_refusal(exchange.terms.agreed_plan(), plan) is some(found) { return found }
-
-  // Once it's agreed, a payback stands even if the debt changes.
-  if exchange.terms.status is :proposed
-      and plan.as_payback() is some(payback)
-      and debt_refusal(db, exchange, payback, today) is some(found) {
-    return found
-  }
-
-  if visit_refusal(db, id, exchange, :proposer, plan.at_proposer, reader, today) is some(found) {
-    return found
-  }
-
-  visit_refusal(db, id, exchange, :partner, plan.at_partner, reader, today)
-}
-
-spec fn is_kept_or_sound(db: State, exchange: Exchange, wanted: Schedule, at: Side) -> Bool {
-  visit = wanted.at(at) else return true
-  (exchange.terms.agreed_visit(at) is some(agreed)
-      and agreed.period.contains(visit.period)
-      and agreed.milkings_per_day == visit.milkings_per_day)
-    or (db.farms.row(exchange.farmer(at.other())) is some(helper)
-      and db.farms.row(exchange.farmer(at)) is some(host)
-      and cover.is_sound(helper, host, visit))
-}
-
-// Giving up days asks nothing new of either farm, so only the date matters.
-fn cut_refusal(terms: Terms, cut: Cut, kept: Schedule, today: Day) -> CallError? {
-  // The agreed dates can't change while a request is open.
-  require terms.status == :agreed and terms.plan.after(cut) == kept
-
-  agreed = terms.plan
-  if not agreed.has_begun(today) {
-    return calls.invalid("Until a visit has begun, an exchange can only be moved or called off.")
-  }
-
-  match cut {
-    :drop(host) if agreed.at(host)?.has_begun(today) == true =>
-      calls.invalid("The visit has begun, so it can't be dropped.")
-    :end_on(host, _) if agreed.at(host)?.has_begun(today) != true =>
-      calls.invalid("Only the visit that's under way can be cut short.")
-    :end_on(_, last) if last < today => calls.invalid("The new last day has passed.")
-    else => none
-  }
+  length_refusal(exchange.terms.agreed_plan(), dates)
+    else payback_refusal(db, exchange, dates, today)
+    else visit_refusal(db, id, exchange, :proposer, dates.at_proposer, reader, today)
+    else visit_refusal(db, id, exchange, :partner, dates.at_partner, reader, today)
 }
 
 // A payback needn't balance, and nor does a schedule that says it's cut, so their lengths have to
@@ -190,6 +74,12 @@ fn length_refusal(agreed: Schedule?, wanted: Schedule) -> CallError? {
   }
 
   if wanted.is_cut { calls.invalid("The two visits don't balance.") } else { none }
+}
+
+// Once it's agreed, a payback stands even if the debt changes.
+fn payback_refusal(db: State, exchange: Exchange, dates: Schedule, today: Day) -> CallError? {
+  if exchange.terms.status is not :proposed { return none }
+  debt_refusal(db, exchange, try dates.as_payback(), today)
 }
 
 fn debt_refusal(db: State, exchange: Exchange, payback: Payback, today: Day) -> CallError? {
@@ -265,6 +155,55 @@ fn visit_refusal(
   none
 }
 
+pub fn explain(obstacle: Obstacle, is_host: Bool) -> CallError {
+  match obstacle {
+    :unknown_parlor if is_host => calls.invalid("Your partner can't run your kind of parlor.")
+    :unknown_parlor => calls.invalid("Your partner's parlor isn't one that you can run.")
+    :helper_in_milk if is_host =>
+      calls.invalid("Your vacation has to fall within your partner's dry period.")
+    :helper_in_milk => calls.invalid("You can only go away during your own dry period.")
+    :host_dry if is_host => calls.invalid("Your own herd is dry for some of your vacation.")
+    :host_dry => calls.invalid("Your partner's herd is dry for some of your visit.")
+    :other_milkings =>
+      calls.invalid("A farm's milkings per day have changed, so choose the dates again.")
+  }
+}
+
+// ## Giving up days
+
+fn call_off_refusal(terms: Terms, today: Day) -> CallError? {
+  if terms.status is :proposed {
+    return calls.invalid("Nothing is agreed yet, so there's nothing to call off.")
+  }
+
+  if not terms.plan.has_begun(today) { return none }
+  calls.invalid("An exchange can't be called off once a visit has begun.")
+}
+
+// Giving up days asks nothing new of either farm, so only the date matters.
+fn cut_refusal(terms: Terms, cut: Cut, kept: Schedule, today: Day) -> CallError? {
+  // The agreed dates can't change while a request is open.
+  require terms.status == :agreed and terms.plan.after(cut) == kept
+
+  claim (result is none) == is_fair_cut(terms, kept, today)
+
+  agreed = terms.plan
+  if not agreed.has_begun(today) {
+    return calls.invalid("Until a visit has begun, an exchange can only be moved or called off.")
+  }
+
+  match cut {
+    :drop(host) if agreed.at(host)?.has_begun(today) == true =>
+      calls.invalid("The visit has begun, so it can't be dropped.")
+    :end_on(host, _) if agreed.at(host)?.has_begun(today) != true =>
+      calls.invalid("Only the visit that's under way can be cut short.")
+    :end_on(_, last) if last < today => calls.invalid("The new last day has passed.")
+    else => none
+  }
+}
+
+// ## Missed milkings
+
 // Returns why this count can't be recorded. Nothing about either farm matters.
 fn missed_refusal(terms: Terms, count: MissedCount, today: Day) -> CallError? {
   claim (result is none) == is_fair_count(terms, count, today)
@@ -283,18 +222,4 @@ fn missed_refusal(terms: Terms, count: MissedCount, today: Day) -> CallError? {
   }
 
   none
-}
-
-pub fn explain(obstacle: Obstacle, is_host: Bool) -> CallError {
-  match obstacle {
-    :unknown_parlor if is_host => calls.invalid("Your partner can't run your kind of parlor.")
-    :unknown_parlor => calls.invalid("Your partner's parlor isn't one that you can run.")
-    :helper_in_milk if is_host =>
-      calls.invalid("Your vacation has to fall within your partner's dry period.")
-    :helper_in_milk => calls.invalid("You can only go away during your own dry period.")
-    :host_dry if is_host => calls.invalid("Your own herd is dry for some of your vacation.")
-    :host_dry => calls.invalid("Your partner's herd is dry for some of your visit.")
-    :other_milkings =>
-      calls.invalid("A farm's milkings per day have changed, so choose the dates again.")
-  }
 }

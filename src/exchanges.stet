@@ -11,10 +11,11 @@ import ./allowance
 import ./booking
 import ./calendar
 import ./fair_dates {
-  are_negotiating, is_fair, is_fair_count, is_fair_cut, is_fair_payback, takes_no_booked_day,
+  are_negotiating, is_fair, is_fair_count, is_fair_cut, is_fair_payback, is_fair_proposal,
 }
 import ./farms { FarmCard }
 import ./guarantees { dry_periods_are_apart, nobody_is_booked_twice, sent_on }
+import ./safe_dates { takes_no_booked_day }
 import ./state { Event, Exchange, State }
 import ./threads
 
@@ -185,60 +186,27 @@ fn make_request(
 
 // The farms may have changed since the request was made, so it's checked again.
 export mutation accept(edit db: State, edit tx: Tx, id: Text, seen: Seen<Terms>) {
-  // A fair proposal can be accepted by the farmer who was asked, and is then agreed as they saw it.
-  claim if dry_periods_are_apart(old db)
-      and (old db).exchanges.row(id) is some(was)
-      and was.terms == seen.value
-      and was.terms.status == :proposed
-      and was.terms.request is some(request)
-      and not was.terms.plan.is_payback
-      and request.change is :propose(wanted) | :move(wanted)
-      and wanted.as_plan() is some(dates)
-      and tx.user_id == was.farmer(request.by.other())
-      and is_fair(old db, was.proposer_id, was.partner_id, dates, calendar.today(tx.now), none) {
-    succeeds and db.exchanges.row(id)?.terms.agreed_plan() == wanted
-  }
+  spec today = calendar.today((old tx).now)
 
-  // So can a payback, while the debt allows it.
-  claim if dry_periods_are_apart(old db)
-      and (old db).exchanges.row(id) is some(was)
-      and was.terms == seen.value
-      and was.terms.status == :proposed
-      and was.terms.plan.is_payback
-      and was.terms.request is some(request)
-      and request.change is :propose(wanted) | :move(wanted)
-      and not wanted.is_cut
-      and wanted.as_payback() is some(payback)
-      and tx.user_id == was.farmer(request.by.other())
-      and is_fair_payback(
-        old db,
-        was.farmer(payback.host.other()),
-        was.farmer(payback.host),
-        payback.visit,
-        calendar.today(tx.now),
-        none,
-      ) {
-    succeeds and db.exchanges.row(id)?.terms.agreed_plan() == wanted
-  }
-
-  // So can a count of missed milkings, even once the exchange is over.
+  // The farmer who was asked can accept a request while it's fair, and gets just what they saw.
+  // That a fair move or calling off goes through is only tested.
   claim if (old db).exchanges.row(id) is some(was)
       and was.terms == seen.value
       and was.terms.request is some(request)
-      and request.change is :record(count)
-      and tx.user_id == was.farmer(request.by.other())
-      and is_fair_count(was.terms, count, calendar.today(tx.now)) {
-    succeeds and db.exchanges.row(id)?.terms.missed.at(count.host) == count.milkings
-  }
-
-  // So can a cut, for as long as it stays fair.
-  claim if (old db).exchanges.row(id) is some(was)
-      and was.terms == seen.value
-      and was.terms.request is some(request)
-      and tx.user_id == was.farmer(request.by.other())
-      and request.change is :cut(_, wanted)
-      and is_fair_cut(was.terms, wanted, calendar.today(tx.now)) {
-    succeeds and db.exchanges.row(id)?.terms.agreed_plan() == wanted
+      and tx.user_id == was.farmer(request.by.other()) {
+    match request.change {
+      :propose(dates) | :move(dates) => if dry_periods_are_apart(old db)
+          and is_fair_proposal(old db, was, dates, today, none) {
+        succeeds and db.exchanges.row(id)?.terms.agreed_plan() == dates
+      }
+      :cut(_, kept) => if is_fair_cut(was.terms, kept, today) {
+        succeeds and db.exchanges.row(id)?.terms.agreed_plan() == kept
+      }
+      :record(count) => if is_fair_count(was.terms, count, today) {
+        succeeds and db.exchanges.row(id)?.terms.missed.at(count.host) == count.milkings
+      }
+      :call_off => true
+    }
   }
 
   (exchange, side) = as_seen_to_answer(db, tx, id, seen)

@@ -1,7 +1,7 @@
 // The dates that two farmers should be able to agree to, taken from the rules in NOTES.md. Both
 // finding pairs and proposing are proved against this, so they can't drift apart.
 import ../share/periods { Period }
-import ../share/plans { Plan, Side, Visit }
+import ../share/plans { Payback, Plan, Visit }
 import ../share/schedules { Cut, Schedule }
 import ../share/terms { MissedCount, Terms }
 import ./cover
@@ -32,6 +32,32 @@ pub spec fn is_fair_payback(
 ) -> Bool {
   can_visit(db, helper_id, host_id, visit, today, replacing)
     and is_within_debt(db, helper_id, host_id, visit, today)
+}
+
+// Whether an exchange is a proposal, and these dates are fair for the kind that it is.
+pub spec fn is_fair_proposal(
+  db: State,
+  exchange: Exchange,
+  dates: Schedule,
+  today: Int,
+  replacing: Text?,
+) -> Bool {
+  exchange.terms.status == :proposed
+    and if exchange.terms.plan.is_payback {
+      not dates.is_cut
+        and dates.as_payback() is some(Payback { host, visit })
+        and is_fair_payback(
+          db,
+          exchange.farmer(host.other()),
+          exchange.farmer(host),
+          visit,
+          today,
+          replacing,
+        )
+    } else {
+      dates.as_plan() is some(plan)
+        and is_fair(db, exchange.proposer_id, exchange.partner_id, plan, today, replacing)
+    }
 }
 
 // Whether these are two farms, and both are approved.
@@ -67,20 +93,6 @@ pub spec fn has_no_visit(db: State, farmer_id: Str, period: Period, replacing: T
       not has_a_day_in(exchange.terms.plan, period)
     }
   }
-}
-
-// Whether a visit only keeps days that it had, or else is on days that both farmers have free.
-pub spec fn takes_no_booked_day(
-  db: State,
-  id: Text,
-  exchange: Exchange,
-  wanted: Schedule,
-  host: Side,
-) -> Bool {
-  visit = wanted.at(host) else return true
-  exchange.terms.agreed_visit(host)?.period.contains(visit.period) == true
-    or (has_no_visit(db, exchange.proposer_id, visit.period, some(id))
-      and has_no_visit(db, exchange.partner_id, visit.period, some(id)))
 }
 
 pub spec fn are_negotiating(db: State, one_id: Str, other_id: Str) -> Bool {
