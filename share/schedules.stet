@@ -2,8 +2,9 @@
 import ./periods { Day, Period }
 import ./plans { Payback, Plan, Side, Visit }
 
-// A schedule starts with both of a plan's visits, and has to balance until it's cut. A visit that
-// was dropped is none, and one is always left. A payback has just one from the start.
+// The dates that an exchange has. A `Plan` is only ever two whole visits, but a schedule can also
+// be cut, or be a payback. It has to balance until it's cut. A visit that was dropped is none, and
+// one is always left. A payback has just one from the start.
 pub data Schedule {
   at_proposer: Visit?,
   at_partner: Visit?,

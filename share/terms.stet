@@ -19,28 +19,28 @@ pub type Change =
 // What one farmer has asked for, and the other hasn't answered.
 pub data Request { by: Side, change: Change }
 
-// `plan` is the one that was last agreed, or else the one that was last proposed.
+// `schedule` is the one that was last agreed, or else the one that was last proposed.
 pub data Terms {
   status: Status,
-  plan: Schedule,
+  schedule: Schedule,
   request: Request? = none,
   missed: Missed = Missed {},
 }
 
-pub fn Terms.agreed_plan(self) -> Schedule? {
-  claim result == (if @status == :agreed { some(@plan) } else { none })
+pub fn Terms.agreed_schedule(self) -> Schedule? {
+  claim result == (if @status == :agreed { some(@schedule) } else { none })
 
-  if @status is :agreed { @plan } else { none }
+  if @status is :agreed { @schedule } else { none }
 }
 
 pub fn Terms.agreed_visit(self, host: Side) -> Visit? {
   // The rules and the code both call this, so only these claims would notice a mistake in it.
   claim if @status != :agreed { result is none }
   claim if @status == :agreed {
-    result == (if host == :proposer { @plan.at_proposer } else { @plan.at_partner })
+    result == (if host == :proposer { @schedule.at_proposer } else { @schedule.at_partner })
   }
 
-  @agreed_plan()?.at(host)
+  @agreed_schedule()?.at(host)
 }
 
 // The hosts of the agreed visits that have begun, and so can no longer be moved.
@@ -49,7 +49,7 @@ pub fn Terms.begun_at(self, today: Day) -> List<Side> {
 }
 
 pub fn Terms.has_visit_to_move(self, today: Day) -> Bool {
-  @is_open(today) and @begun_at(today).size < @plan.visits().size
+  @is_open(today) and @begun_at(today).size < @schedule.visits().size
 }
 
 // The host of the visit that's under way, unless this is its last day.
@@ -61,28 +61,28 @@ pub fn Terms.host_to_cut_short(self, today: Day) -> Side? {
 
 // The host of the visit that's still to come, once the other has begun.
 pub fn Terms.host_to_come(self, today: Day) -> Side? {
-  if not @plan.has_begun(today) { return none }
+  if not @schedule.has_begun(today) { return none }
   Side.all.first_where(host => @agreed_visit(host)?.has_begun(today) == false)
 }
 
 // Whether it's still being discussed, or has a visit that hasn't ended.
 pub fn Terms.is_open(self, today: Day) -> Bool {
-  @status is :proposed or (@status is :agreed and not @plan.is_over(today))
+  @status is :proposed or (@status is :agreed and not @schedule.is_over(today))
 }
 
 // ## Missed milkings
 
 // The milkings that count, at this farmer's farm.
-pub fn Terms.counted_at(self, host: Side) -> Int { @plan.counted_at(host, @missed) }
+pub fn Terms.counted_at(self, host: Side) -> Int { @schedule.counted_at(host, @missed) }
 
-pub fn Terms.remainder(self, side: Side) -> Int { @plan.remainder(side, missed: @missed) }
+pub fn Terms.remainder(self, side: Side) -> Int { @schedule.remainder(side, missed: @missed) }
 
 // ## Requests
 
 // What it comes to if a farmer asks for these dates, or for none.
 pub fn Terms.change_to(self, wanted: Schedule?) -> Change {
   dates = wanted else return :call_off
-  agreed = @agreed_plan() else return :propose(dates)
+  agreed = @agreed_schedule() else return :propose(dates)
   if agreed.cut_to(dates) is some(cut) { :cut(cut, dates) } else { :move(dates) }
 }
 
@@ -91,14 +91,14 @@ pub fn Terms.dates_after(self, change: Change) -> Schedule? {
   match change {
     :propose(dates) | :move(dates) | :cut(_, dates) => dates
     :call_off => none
-    :record(_) => @plan
+    :record(_) => @schedule
   }
 }
 
 // This replaces any open request, and changes nothing that's agreed.
 pub fn Terms.with_request(self, request: Request) -> Terms {
   var asking = Terms { ..self, request }
-  if request.change is :propose(dates) { asking.plan = dates }
+  if request.change is :propose(dates) { asking.schedule = dates }
   asking
 }
 
@@ -114,7 +114,7 @@ pub fn Terms.after(self, change: Change) -> Terms {
   match change {
     :propose(dates) | :move(dates) | :cut(_, dates) => {
       changed.status = :agreed
-      changed.plan = dates
+      changed.schedule = dates
     }
     :call_off => changed.status = :called_off
     :record(count) if count.host is :proposer => changed.missed.at_proposer = count.milkings
@@ -147,7 +147,7 @@ pub fn Terms.request_at_stake(self, today: Day) -> Request? {
 
 // A payback counts as soon as it's agreed, so that nothing is paid back twice.
 pub fn Terms.counts_toward_debt(self, today: Day) -> Bool {
-  @status is :agreed and (@plan.is_payback or @plan.is_over(today))
+  @status is :agreed and (@schedule.is_payback or @schedule.is_over(today))
 }
 
 // What this exchange adds to the milkings that one farmer is owed by the other.
@@ -158,7 +158,7 @@ pub fn Terms.owed_to(self, side: Side, today: Day) -> Int {
 // What a farmer who's `owed` so much now would be owed after a change to this payback. It's none
 // for an ordinary exchange, which shows its remainder instead.
 pub fn Terms.owed_after(self, change: Change, side: Side, owed: Int) -> Int? {
-  if not @plan.is_payback { return none }
+  if not @schedule.is_payback { return none }
   owed - @agreed_remainder(side) + @after(change).agreed_remainder(side)
 }
 

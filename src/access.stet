@@ -82,11 +82,11 @@ pub fn check_may_disable(db: State, staff_id: Str, farmer_id: Str, today: Day) {
     db.exchanges.row(id) is some(shared)
       and shared.side_of(staff_id) is not none
       and shared.side_of(farmer_id) is not none
-      and shared.terms.agreed_plan()?.is_over(today) == false
+      and shared.terms.agreed_schedule()?.is_over(today) == false
   }
 
   is_partner = db.exchanges_of(farmer_id).any(((_, shared)) => {
-    shared.side_of(staff_id) is not none and shared.terms.agreed_plan()?.is_over(today) == false
+    shared.side_of(staff_id) is not none and shared.terms.agreed_schedule()?.is_over(today) == false
   })
 
   if is_partner {
@@ -112,12 +112,12 @@ pub fn partner_handover(db: State, user: User, id: Str, today: Day) -> Handover?
       and shared.side_of(owner) is not none
       and shared.terms.status == :agreed
       and any host: Side {
-        shared.terms.plan.at(host) is some(visit) and today <= visit.period.last
+        shared.terms.schedule.at(host) is some(visit) and today <= visit.period.last
       }
   }
 
   (found, side) = exchange(db, user.id, id)
-  if (try found.terms.agreed_plan()).is_over(today) { return none }
+  if (try found.terms.agreed_schedule()).is_over(today) { return none }
   read_handover(db, private_rows.read_as(found.farmer(side.other())))
 }
 

@@ -155,7 +155,11 @@ fn owed_by(farmer: TestClient, name: Str) -> (TestClient, Text) {
   vacation = Visit { period: days, milkings_per_day: farm.profile.milkings_per_day }
   id = agreed(farmer, helper, plans.sized(vacation, farm.dry_periods[0].first, 3))
   move_clock(72h)
-  ask_to_keep(helper, id, terms_of(helper, id).plan.after(:drop(:partner)) else panic("it has two"))
+  ask_to_keep(
+    helper,
+    id,
+    terms_of(helper, id).schedule.after(:drop(:partner)) else panic("it has two"),
+  )
   say_yes(farmer, id)
   (helper, id)
 }

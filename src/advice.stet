@@ -51,7 +51,7 @@ fn way_out(db: State, clash: Clash, unedited: Farm, today: Day) -> WayOut {
   }
 
   move = way_to_move(db, clash, unedited, today)
-  if exchange.terms.plan.has_begun(today) { :drop(move) } else { :call_off(move) }
+  if exchange.terms.schedule.has_begun(today) { :drop(move) } else { :call_off(move) }
 }
 
 // A move is agreed before the edit is saved, so its days have to suit both the edited farm and the
@@ -95,7 +95,7 @@ fn Clash.can_move(self, db: State, suiting: Farm, and_then: Farm, today: Day) ->
   (sooner, later) = (@windows(db, suiting, today), @windows(db, and_then, today))
   sooner.any(one => later.any(other => {
     shared = periods.between(max(one.first, other.first), min(one.last, other.last))
-    (shared?.days() else 0) >= @exchange.terms.plan.days_at(@host)
+    (shared?.days() else 0) >= @exchange.terms.schedule.days_at(@host)
   }))
 }
 

@@ -82,12 +82,12 @@ test "whichever way out a refused edit suggests can be taken, and the edit is th
       way => refusal.lower_ascii().contains(way)
     )
     if not ways.is_empty() {
-      plan = terms_of(farmer, id).plan
+      schedule = terms_of(farmer, id).schedule
       wanted = match ways[each(0..ways.size)] {
         "move it" =>
-          plan.moved(change.host, day(if change.host is :proposer { "07-01" } else { "11-01" }))
-        "drop it" => plan.after(:drop(change.host))
-        "cut it short" => plan.after(:end_on(change.host, day(today)))
+          schedule.moved(change.host, day(if change.host is :proposer { "07-01" } else { "11-01" }))
+        "drop it" => schedule.after(:drop(change.host))
+        "cut it short" => schedule.after(:end_on(change.host, day(today)))
         else => none
       }
 

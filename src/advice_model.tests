@@ -144,7 +144,7 @@ fn World.lets_through(self, change: Change, dry: [Period], visit: (Text, Side)) 
 fn World.can_move_for(self, change: Change, dry: [Period], visit: (Text, Side)) -> Bool {
   for first in day_zero()..day_zero() + 2 * span {
     var after = copy self
-    wanted = @exchange(visit.0).terms.plan.moved(visit.1, first)
+    wanted = @exchange(visit.0).terms.schedule.moved(visit.1, first)
     if after.agree_on(visit.0, wanted) and after.lets_through(change, dry, visit) { return true }
   }
 
@@ -183,11 +183,11 @@ fn check_advice(world: World, change: Change) {
   }
 
   var after = copy world
-  plan = world.exchange(id).terms.plan
+  schedule = world.exchange(id).terms.schedule
   if advice.contains("call it off") { expect after.agree_on(id, none) }
-  if advice.contains("drop it") { expect after.agree_on(id, plan.after(:drop(host))) }
+  if advice.contains("drop it") { expect after.agree_on(id, schedule.after(:drop(host))) }
   if advice.contains("cut it short") {
-    expect after.agree_on(id, plan.after(:end_on(host, world.today)))
+    expect after.agree_on(id, schedule.after(:end_on(host, world.today)))
   }
 
   if advice.contains("has ended") { after.today += 1 }

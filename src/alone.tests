@@ -66,9 +66,9 @@ test "days are given up alone within the same limits, and nothing is moved alone
 
     // Asking is still only asking.
     ask_to_keep(ann, id, kept(july, none))
-    expect terms_of(ann, id).agreed_plan() == schedule_of()
+    expect terms_of(ann, id).agreed_schedule() == schedule_of()
     give_up(ann, id, stopping)
-    expect terms_of(ann, id) == Terms { status: :agreed, plan: stopping }
+    expect terms_of(ann, id) == Terms { status: :agreed, schedule: stopping }
     expect give_up(ann, id, kept(period("07-10", "07-12"), period("11-15", "11-16"))) fails e
       and e.message.contains("if you both agree")
   })

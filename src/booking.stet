@@ -46,11 +46,11 @@ fn dates_refusal(
     (result is none) == is_fair_proposal(db, exchange, dates, today, some(id))
   }
 
-  if dates.is_payback != exchange.terms.plan.is_payback {
+  if dates.is_payback != exchange.terms.schedule.is_payback {
     return calls.invalid("A payback has one visit, and any other exchange has two.")
   }
 
-  length_refusal(exchange.terms.agreed_plan(), dates)
+  length_refusal(exchange.terms.agreed_schedule(), dates)
     else payback_refusal(db, exchange, dates, today)
     else visit_refusal(db, id, exchange, :proposer, dates.at_proposer, reader, today)
     else visit_refusal(db, id, exchange, :partner, dates.at_partner, reader, today)
@@ -176,18 +176,18 @@ fn call_off_refusal(terms: Terms, today: Day) -> CallError? {
     return calls.invalid("Nothing is agreed yet, so there's nothing to call off.")
   }
 
-  if not terms.plan.has_begun(today) { return none }
+  if not terms.schedule.has_begun(today) { return none }
   calls.invalid("An exchange can't be called off once a visit has begun.")
 }
 
 // Giving up days asks nothing new of either farm, so only the date matters.
 fn cut_refusal(terms: Terms, cut: Cut, kept: Schedule, today: Day) -> CallError? {
   // The agreed dates can't change while a request is open.
-  require terms.status == :agreed and terms.plan.after(cut) == kept
+  require terms.status == :agreed and terms.schedule.after(cut) == kept
 
   claim (result is none) == is_fair_cut(terms, kept, today)
 
-  agreed = terms.plan
+  agreed = terms.schedule
   if not agreed.has_begun(today) {
     return calls.invalid("Until a visit has begun, an exchange can only be moved or called off.")
   }

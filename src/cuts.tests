@@ -20,12 +20,12 @@ test "a visit is cut short once the partner accepts, even if a farm was sent bac
     shorter = kept(period("07-10", "07-13"), period("11-08", "11-10"))
     ask_to_keep(bo, id, shorter)
     expect say_yes(bo, id) fails e and e.kind is :forbidden
-    expect terms_of(ann, id).agreed_plan() == schedule_of()
+    expect terms_of(ann, id).agreed_schedule() == schedule_of()
 
     say_yes(ann, id)
     kill()
     start([])
-    expect terms_of(bo, id).agreed_plan() == shorter and shorter.remainder(:proposer) == 1
+    expect terms_of(bo, id).agreed_schedule() == shorter and shorter.remainder(:proposer) == 1
     summer = period("07-01", "08-31")
     expect bo.send(Server.dry_periods.change(summer, date("07-01"), date("07-12"))) fails e
       and e.message.contains("doesn't fit a visit")
@@ -50,7 +50,7 @@ test "after a cut, the other visit can be moved, but only at its new length" {
       and e.message.contains("your own dry period")
     ask_to_keep(ann, id, kept(july, period("11-15", "11-17")))
     say_yes(bo, id)
-    expect terms_of(ann, id).agreed_plan() == kept(july, period("11-15", "11-17"))
+    expect terms_of(ann, id).agreed_schedule() == kept(july, period("11-15", "11-17"))
   })
 }
 
@@ -94,7 +94,7 @@ test "the second visit can be cut short, which frees its days and leaves the fir
     ask_to_keep(ann, id, kept(period("07-10", "07-16"), period("11-08", "11-09")))
     expect agreed(ann, cy, next) fails e and e.message.contains("You have another visit")
     say_yes(bo, id)
-    expect terms_of(bo, id).plan.remainder(:partner) == 8
+    expect terms_of(bo, id).schedule.remainder(:partner) == 8
     _ = agreed(ann, cy, next)
 
     expect ann.send(Server.handovers.of_partner(id)) is not none
@@ -117,7 +117,7 @@ test "a dropped visit stays dropped, while the one under way goes on" {
     if each(true, false) {
       ask_to_keep(bo, id, kept(period("07-10", "07-13"), none))
       say_yes(ann, id)
-      expect terms_of(bo, id).plan.remainder(:partner) == 8
+      expect terms_of(bo, id).schedule.remainder(:partner) == 8
     } else {
       expect ann_and_bo_on("07-16").1.send(Server.handovers.of_partner(id)) is not none
       expect ann_and_bo_on("07-17").1.send(Server.handovers.of_partner(id)) is none
@@ -142,7 +142,7 @@ test "if one farmer accepts a cut just as the other asks for another, only one s
 
       expect replies.count(reply => reply.status() == 200) == 1
       expect replies.count(reply => reply.contains("changed_elsewhere")) == 1
-      expect terms_of(ann, id).plan
+      expect terms_of(ann, id).schedule
         == if replies[0].status() == 200 { shorter } else { schedule_of() }
     })
   })

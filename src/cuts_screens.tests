@@ -224,7 +224,7 @@ test "a cut that's answered too late can't be accepted, and the page says why" w
     expect say_yes(ann, id) fails e and e.message == reason
     tab = ann.open_tab("/exchanges/{id}")
     expect tab.has_text(css(".request .alert"), reason) and not tab.is_visible("Accept")
-    expect terms_of(ann, id).agreed_plan() == schedule_of()
+    expect terms_of(ann, id).agreed_schedule() == schedule_of()
 
     // A new request takes its place.
     tab.click("Ask to cut this visit short")

@@ -101,7 +101,7 @@ fn Model.take_step(edit self, step: Step, ann: TestClient, bo: TestClient) {
       at = which % @agreed.size
       stay = copy @agreed[at]
       if stay.last <= @today { return }
-      wanted = terms_of(bo, stay.id).plan.after(:end_on(stay.host(), @today))
+      wanted = terms_of(bo, stay.id).schedule.after(:end_on(stay.host(), @today))
       bo.send(Server.exchanges.ask(stay.id, seen_by(bo, stay.id), wanted))
       say_yes(ann, stay.id)
       if stay.first <= @today { @agreed[at].last = @today } else { _ = @agreed.remove(at) }

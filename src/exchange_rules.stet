@@ -22,11 +22,11 @@ pub fn has_consent(db: State, before: Exchange?, after: Exchange?, user_id: Str)
     return false
   }
 
-  agreed = exchange.terms.agreed_plan()
-  agreed == before?.terms.agreed_plan()
+  agreed = exchange.terms.agreed_schedule()
+  agreed == before?.terms.agreed_schedule()
     or (open_request is some(asked) and asked.by != side and asks_for(asked.change, agreed))
     or (db.farms.get(exchange.farmer(side.other()))?.review == :closed
-      and before?.terms.agreed_plan() is some(standing)
+      and before?.terms.agreed_schedule() is some(standing)
       and (agreed is none or (agreed is some(kept) and only_gives_up_days(standing, kept))))
 }
 
@@ -55,7 +55,7 @@ pub fn could_be_missed(before: Exchange?, after: Exchange?, host: Side, today: D
   terms.agreed_visit(host) is some(visit)
     and visit.period.last < today
     and terms.missed.at(host) <= visit.milkings()
-    and terms.agreed_plan() == before?.terms.agreed_plan()
+    and terms.agreed_schedule() == before?.terms.agreed_schedule()
 }
 
 // An exchange starts as a proposal and never goes back a step. Once it has ended, nothing in it
@@ -63,7 +63,8 @@ pub fn could_be_missed(before: Exchange?, after: Exchange?, host: Side, today: D
 pub fn only_moves_on(before: Exchange?, after: Exchange?, today: Day) -> Bool {
   status = after?.terms.status else return false
   was = before?.terms else return status is :proposed
-  has_day_left = lasts_until(was.plan.at_proposer, today) or lasts_until(was.plan.at_partner, today)
+  has_day_left =
+    lasts_until(was.schedule.at_proposer, today) or lasts_until(was.schedule.at_partner, today)
   can_become(was.status, status)
     and (was.status is :proposed or has_day_left or is_only_about_missed(was, after?.terms))
 }
@@ -72,7 +73,7 @@ fn is_only_about_missed(before: Terms, after: Terms?) -> Bool {
   terms = after else return false
   request = if terms.request is none { before.request } else { terms.request }
   terms.status == before.status
-    and terms.plan == before.plan
+    and terms.schedule == before.schedule
     and request?.change is some(:record(_))
 }
 
@@ -108,19 +109,20 @@ fn only_gives_up_days(before: Schedule, after: Schedule) -> Bool {
 // A schedule's type makes it balance unless it's cut. It's only cut once a visit has begun, and
 // from then on a visit that's moved keeps its length. So does a payback's, once it's agreed.
 pub fn stays_in_balance(before: Exchange?, after: Exchange?, today: Day) -> Bool {
-  if before is some(earlier) and after?.terms.plan.is_payback != earlier.terms.plan.is_payback {
+  if before is some(earlier)
+      and after?.terms.schedule.is_payback != earlier.terms.schedule.is_payback {
     return false
   }
 
-  plan = after?.terms.agreed_plan() else return true
-  was = before?.terms.agreed_plan() else return not plan.is_cut
-  keeps_lengths = plan.days_at(:proposer) == was.days_at(:proposer)
-    and plan.days_at(:partner) == was.days_at(:partner)
-  if not plan.is_cut {
-    return not was.is_cut and (keeps_lengths or not plan.is_payback)
+  schedule = after?.terms.agreed_schedule() else return true
+  was = before?.terms.agreed_schedule() else return not schedule.is_cut
+  keeps_lengths = schedule.days_at(:proposer) == was.days_at(:proposer)
+    and schedule.days_at(:partner) == was.days_at(:partner)
+  if not schedule.is_cut {
+    return not was.is_cut and (keeps_lengths or not schedule.is_payback)
   }
 
-  (was.has_begun(today) and only_gives_up_days(was, plan)) or (was.is_cut and keeps_lengths)
+  (was.has_begun(today) and only_gives_up_days(was, schedule)) or (was.is_cut and keeps_lengths)
 }
 
 // A payback that's newly agreed is for a host who's owed it, to within less than half a day.
@@ -128,7 +130,7 @@ pub fn stays_in_balance(before: Exchange?, after: Exchange?, today: Day) -> Bool
 pub fn is_owed(db: State, before: Exchange?, after: Exchange?, host: Side, today: Day) -> Bool {
   exchange = after else return true
   visit = exchange.terms.agreed_visit(host) else return true
-  if not exchange.terms.plan.is_payback or before?.terms.status == :agreed { return true }
+  if not exchange.terms.schedule.is_payback or before?.terms.status == :agreed { return true }
   owed = db.owed_to(exchange.farmer(host), by: exchange.farmer(host.other()), today)
   2 * (visit.milkings() - owed) < visit.milkings_per_day
 }
@@ -138,7 +140,7 @@ pub fn can_be_kept(db: State, id: Str, before: Exchange?, after: Exchange?, at: 
   exchange = after else return true
   visit = exchange.terms.agreed_visit(at) else return true
   was = before?.terms.agreed_visit(at)
-  if was == visit or (exchange.terms.plan.is_cut and is_start_of(visit, was)) { return true }
+  if was == visit or (exchange.terms.schedule.is_cut and is_start_of(visit, was)) { return true }
 
   db.approved_farm(exchange.farmer(at.other())) is some(helper)
     and db.approved_farm(exchange.farmer(at)) is some(host)

@@ -100,7 +100,7 @@ fn make_proposal(edit db: State, edit tx: Tx, partner_id: Text, dates: Schedule)
   id = tx.new_id()
   proposal = Terms {
     status: :proposed,
-    plan: dates,
+    schedule: dates,
     request: Request { by: :proposer, change: :propose(dates) },
   }
 
@@ -125,11 +125,11 @@ export mutation ask(edit db: State, edit tx: Tx, id: Text, seen: Seen<Terms>, wa
       and request.by == by
       and request.change is :cut(cut, kept)
       and kept == wanted
-      and was.terms.plan.after(cut) == kept
+      and was.terms.schedule.after(cut) == kept
   }
 
   (exchange, side) = as_seen(db, tx, id, seen)
-  if wanted == exchange.terms.plan {
+  if wanted == exchange.terms.schedule {
     fail calls.invalid("Those are the dates that it already has.")
   }
 
@@ -178,7 +178,7 @@ fn make_request(
     :call_off => :asked(none)
     :cut(cut, kept) => :asked_to_cut(cut, kept)
     :record(count) => :asked_to_record(
-      exchange.terms.plan.at(count.host) else panic("it has been checked"),
+      exchange.terms.schedule.at(count.host) else panic("it has been checked"),
       count.milkings,
     )
   })
@@ -197,10 +197,10 @@ export mutation accept(edit db: State, edit tx: Tx, id: Text, seen: Seen<Terms>)
     match request.change {
       :propose(dates) | :move(dates) => if dry_periods_are_apart(old db)
           and is_fair_proposal(old db, was, dates, today, none) {
-        succeeds and db.exchanges.row(id)?.terms.agreed_plan() == dates
+        succeeds and db.exchanges.row(id)?.terms.agreed_schedule() == dates
       }
       :cut(_, kept) => if is_fair_cut(was.terms, kept, today) {
-        succeeds and db.exchanges.row(id)?.terms.agreed_plan() == kept
+        succeeds and db.exchanges.row(id)?.terms.agreed_schedule() == kept
       }
       :record(count) => if is_fair_count(was.terms, count, today) {
         succeeds and db.exchanges.row(id)?.terms.missed.at(count.host) == count.milkings
@@ -233,10 +233,10 @@ export mutation give_up_alone(
     succeeds
       == ((old db).farms.row(was.farmer(by.other()))?.review == :closed
         and (is_fair_cut(was.terms, wanted, today)
-          or (wanted is none and was.terms.agreed_plan()?.has_begun(today) == false)))
+          or (wanted is none and was.terms.agreed_schedule()?.has_begun(today) == false)))
   }
 
-  claim if succeeds { db.exchanges.row(id)?.terms.agreed_plan() == wanted }
+  claim if succeeds { db.exchanges.row(id)?.terms.agreed_schedule() == wanted }
 
   (exchange, side) = as_seen(db, tx, id, seen)
   if not access.is_partner_disabled(db, exchange, side) {

@@ -22,7 +22,7 @@ test "a proposal is agreed once the other farmer accepts it, and nobody else can
     say_yes(bo, id)
     kill()
     start([])
-    expect terms_of(ann, id) == Terms { status: :agreed, plan: schedule_of() }
+    expect terms_of(ann, id) == Terms { status: :agreed, schedule: schedule_of() }
     expect say_yes(bo, id) fails e and e.message == "There's no request to answer."
   })
 }
@@ -66,7 +66,7 @@ test "a farmer who answers with other dates has to wait for the proposer" {
     ask_for(bo, id, later)
     expect say_yes(bo, id) fails e and e.kind is :forbidden
     say_yes(ann, id)
-    expect terms_of(bo, id).agreed_plan() == schedules.of(later)
+    expect terms_of(bo, id).agreed_schedule() == schedules.of(later)
   })
 }
 
@@ -77,14 +77,14 @@ test "agreed dates stand until the other farmer accepts a change" {
     for wanted in changes {
       standing = terms_of(ann, id)
       ask_for(ann, id, wanted)
-      expect terms_of(bo, id).agreed_plan() == standing.plan
+      expect terms_of(bo, id).agreed_schedule() == standing.schedule
       expect say_yes(ann, id) fails e and e.kind is :forbidden
       bo.send(Server.exchanges.decline(id, seen_by(bo, id)))
       expect terms_of(bo, id) == standing
 
       ask_for(bo, id, wanted)
       say_yes(ann, id)
-      expect terms_of(bo, id).agreed_plan() == wanted.map(schedules.of)
+      expect terms_of(bo, id).agreed_schedule() == wanted.map(schedules.of)
     }
 
     // Calling it off has freed the days.

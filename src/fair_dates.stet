@@ -43,7 +43,7 @@ pub spec fn is_fair_proposal(
   replacing: Text?,
 ) -> Bool {
   exchange.terms.status == :proposed
-    and if exchange.terms.plan.is_payback {
+    and if exchange.terms.schedule.is_payback {
       not dates.is_cut
         and dates.as_payback() is some(Payback { host, visit })
         and is_fair_payback(
@@ -90,7 +90,7 @@ pub spec fn has_no_visit(db: State, farmer_id: Str, period: Period, replacing: T
         and db.exchanges.row(id) is some(exchange)
         and exchange.terms.status == :agreed
         and takes_part(exchange, farmer_id) {
-      not has_a_day_in(exchange.terms.plan, period)
+      not has_a_day_in(exchange.terms.schedule, period)
     }
   }
 }
@@ -107,10 +107,10 @@ pub spec fn are_negotiating(db: State, one_id: Str, other_id: Str) -> Bool {
 // Whether `wanted` is what's left of an agreed exchange after a cut that's allowed today.
 pub spec fn is_fair_cut(terms: Terms, wanted: Schedule?, today: Int) -> Bool {
   terms.status == :agreed and wanted is not none and any cut: Cut {
-    terms.plan.after(cut) == wanted and match cut {
-      :end_on(host, last) => terms.plan.milkings_on(host, today) > 0 and today <= last
-      :drop(host) => terms.plan.at(host.other()) is some(begun)
-        and terms.plan.at(host) is some(dropped)
+    terms.schedule.after(cut) == wanted and match cut {
+      :end_on(host, last) => terms.schedule.milkings_on(host, today) > 0 and today <= last
+      :drop(host) => terms.schedule.at(host.other()) is some(begun)
+        and terms.schedule.at(host) is some(dropped)
         and begun.period.first <= today < dropped.period.first
     }
   }

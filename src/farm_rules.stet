@@ -55,6 +55,6 @@ pub fn is_not_closed_by_partner(
 ) -> Bool {
   if after?.review != :closed or before?.review == :closed { return true }
   db.exchanges_of(id).all(((_, exchange)) => {
-    exchange.side_of(user_id) is none or exchange.terms.agreed_plan()?.is_over(today) != false
+    exchange.side_of(user_id) is none or exchange.terms.agreed_schedule()?.is_over(today) != false
   })
 }

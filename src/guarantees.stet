@@ -14,10 +14,10 @@ pub spec fn every_visit_is_sound(db: State, today: Int) -> Bool {
   every id: Text {
     if db.exchanges.row(id) is some(exchange) and exchange.terms.status == :agreed {
       is_sound(
-        db, exchange.partner_id, exchange.proposer_id, exchange.terms.plan.at_proposer, today,
+        db, exchange.partner_id, exchange.proposer_id, exchange.terms.schedule.at_proposer, today,
       )
         and is_sound(
-          db, exchange.proposer_id, exchange.partner_id, exchange.terms.plan.at_partner, today,
+          db, exchange.proposer_id, exchange.partner_id, exchange.terms.schedule.at_partner, today,
         )
     }
   }
@@ -46,7 +46,7 @@ pub spec fn helpers_know_where_to_go(before: State, after: State, today: Int) ->
 }
 
 spec fn milkings_due(db: State, id: Str, host: Side, day: Int) -> Int {
-  db.exchanges.row(id)?.terms.agreed_plan()?.milkings_on(host, day) else 0
+  db.exchanges.row(id)?.terms.agreed_schedule()?.milkings_on(host, day) else 0
 }
 
 // Nobody loses the credit for a day that has come, or is given any for one.
@@ -95,9 +95,9 @@ pub spec fn nobody_pays_twice(before: State, after: State, today: Int) -> Bool {
   every id: Text {
     every host: Side {
       if after.exchanges.row(id) is some(exchange)
-          and exchange.terms.plan.is_payback
+          and exchange.terms.schedule.is_payback
           and exchange.terms.agreed_visit(host) is some(visit) {
-        if before.exchanges.row(id)?.terms.agreed_plan() is some(was) {
+        if before.exchanges.row(id)?.terms.agreed_schedule() is some(was) {
           was.is_payback and visit.period.days() <= was.days_at(host)
         } else {
           is_within_debt(before, exchange.farmer(host.other()), exchange.farmer(host), visit, today)
@@ -121,8 +121,8 @@ pub spec fn nobody_is_docked_alone(before: State, after: State, user_id: Str, to
           and count.host == host
           and count.milkings == terms.missed.at(host)
           and terms.status == was.terms.status
-          and terms.plan == was.terms.plan
-          and terms.plan.at(host)?.is_over(today) == true
+          and terms.schedule == was.terms.schedule
+          and terms.schedule.at(host)?.is_over(today) == true
           and terms.counted_at(host) >= 0
       }
     }
@@ -133,13 +133,13 @@ pub spec fn nobody_is_docked_alone(before: State, after: State, user_id: Str, to
 pub spec fn farmers_take_turns(db: State) -> Bool {
   every id: Text {
     if db.exchanges.row(id)?.terms is some(terms) and terms.status == :agreed {
-      takes_turns(terms.plan)
+      takes_turns(terms.schedule)
     }
   }
 }
 
-pub spec fn takes_turns(plan: Schedule) -> Bool {
-  not share_a_day(plan.at_proposer?.period, plan.at_partner?.period)
+pub spec fn takes_turns(schedule: Schedule) -> Bool {
+  not share_a_day(schedule.at_proposer?.period, schedule.at_partner?.period)
 }
 
 // Nor do the visits of two agreed exchanges that have a farmer in common.
@@ -159,16 +159,17 @@ spec fn clash(one: Exchange, other: Exchange) -> Bool {
   one.terms.status == :agreed
     and other.terms.status == :agreed
     and (takes_part(other, one.proposer_id) or takes_part(other, one.partner_id))
-    and (has_a_day_in(other.terms.plan, one.terms.plan.at_proposer?.period)
-      or has_a_day_in(other.terms.plan, one.terms.plan.at_partner?.period))
+    and (has_a_day_in(other.terms.schedule, one.terms.schedule.at_proposer?.period)
+      or has_a_day_in(other.terms.schedule, one.terms.schedule.at_partner?.period))
 }
 
 pub spec fn takes_part(exchange: Exchange, farmer_id: Str) -> Bool {
   exchange.proposer_id == farmer_id or exchange.partner_id == farmer_id
 }
 
-pub spec fn has_a_day_in(plan: Schedule, period: Period?) -> Bool {
-  share_a_day(plan.at_proposer?.period, period) or share_a_day(plan.at_partner?.period, period)
+pub spec fn has_a_day_in(schedule: Schedule, period: Period?) -> Bool {
+  share_a_day(schedule.at_proposer?.period, period)
+    or share_a_day(schedule.at_partner?.period, period)
 }
 
 spec fn share_a_day(one: Period?, other: Period?) -> Bool {

@@ -151,8 +151,8 @@ export query room_to_move(user: User, db: State, now: Now, id: Text) -> Openings
   claim if succeeds
       and dry_periods_are_apart(db)
       and db.exchanges.row(id) is some(moving)
-      and not moving.terms.plan.is_payback
-      and moving.terms.agreed_plan()?.has_begun(calendar.today(now)) != true {
+      and not moving.terms.schedule.is_payback
+      and moving.terms.agreed_schedule()?.has_begun(calendar.today(now)) != true {
     every plan: Plan {
       result.offer(plan)
         == is_fair(db, moving.proposer_id, moving.partner_id, plan, calendar.today(now), some(id))
@@ -173,9 +173,9 @@ export query room_to_move(user: User, db: State, now: Now, id: Text) -> Openings
   (own, other) = access.pair(db, user.id, exchange.farmer(side.other()))
 
   // A parlor no longer matters once its visit has begun, and an agreed visit always suits its own.
-  if exchange.terms.agreed_plan()?.has_begun(today) != true {
+  if exchange.terms.agreed_schedule()?.has_begun(today) != true {
     // In a payback, one of the two milks for nobody.
-    only_host = exchange.terms.plan.as_payback()?.host
+    only_host = exchange.terms.schedule.as_payback()?.host
     if only_host != side and not cover.knows_parlor(own, other) {
       fail booking.explain(:unknown_parlor, is_host: false)
     }
@@ -274,12 +274,12 @@ fn booked_days(db: State, farmer_id: Str, apart_from: Text?) -> List<Period> {
   for done, (id, exchange) in own {
     invariant every period: Period {
       cover.avoids(period, booked) == every it in own[..done] {
-        apart_from == it.0 or it.1.terms.agreed_plan()?.overlaps(period) != true
+        apart_from == it.0 or it.1.terms.agreed_schedule()?.overlaps(period) != true
       }
     }
 
-    if apart_from != id and exchange.terms.agreed_plan() is some(plan) {
-      booked.extend(plan.visits().map(visit => visit.period))
+    if apart_from != id and exchange.terms.agreed_schedule() is some(agreed) {
+      booked.extend(agreed.visits().map(visit => visit.period))
     }
   }
 

@@ -95,7 +95,7 @@ test "every suggestion can be agreed, until the two farms have no days left" {
     }
 
     expect ann.send(Server.exchanges.mine())
-        .sum(it => it.terms.plan.at_proposer?.period.days() else 0)
+        .sum(it => it.terms.schedule.at_proposer?.period.days() else 0)
       == 24
   })
 }

@@ -30,7 +30,7 @@ test "missed milkings count once the partner accepts, and can be corrected when 
     start([])
     recorded = terms_of(ann, id)
     expect recorded
-      == Terms { status: :agreed, plan: schedule_of(), missed: Missed { at_proposer: 4 } }
+      == Terms { status: :agreed, schedule: schedule_of(), missed: Missed { at_proposer: 4 } }
     expect recorded.counted_at(:proposer) == 10 and recorded.remainder(:proposer) == 5
 
     (ann_later, bo_later) = ann_and_bo_on("11-20")
@@ -63,7 +63,7 @@ test "a count stays through every later step, and sizes nothing" {
     ask_for(ann, id, plan_of(return_from: "12-01"))  // This replaces his request.
     say_yes(bo, id)
     moved = terms_of(bo, id)
-    expect moved.plan.at_partner?.period == period("12-01", "12-05")
+    expect moved.schedule.at_partner?.period == period("12-01", "12-05")
       and moved.remainder(:proposer) == 5
 
     ask_to_keep(ann, id, kept(period("07-10", "07-16"), none))
@@ -96,7 +96,7 @@ test "a request outlasts its exchange, needs no approved farm, is mailed, and ca
 
     farmer.send(answer)
     expect owes(bo_later, ann_later) == debt and terms_of(farmer, id).request is none
-    expect terms_of(farmer, id).agreed_plan() == schedule_of()
+    expect terms_of(farmer, id).agreed_schedule() == schedule_of()
   })
 }
 
@@ -161,7 +161,7 @@ test "nobody records missed milkings alone" {
       and e.kind is :forbidden
     dropped = kept(period("07-10", "07-16"), none)
     ann.send(Server.exchanges.give_up_alone(id, seen_by(ann, id), dropped))
-    expect terms_of(ann, id) == Terms { status: :agreed, plan: dropped }
+    expect terms_of(ann, id) == Terms { status: :agreed, schedule: dropped }
   })
 }
 

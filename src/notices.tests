@@ -160,9 +160,14 @@ fn compare(steps: [Step], is_relay_down: Bool) {
         }
         :give_up(which) if is_disabled => {
           terms = terms_of(partners[which], ids[which])
-          last = terms.plan.at_proposer?.period.last else 0
+          last = terms.schedule.at_proposer?.period.last else 0
           if terms.status is not :agreed or last == day("07-12") { continue }
-          wanted = if which == 0 { terms.plan.after(:end_on(:proposer, last - 1)) } else { none }
+          wanted = if which == 0 {
+            terms.schedule.after(:end_on(:proposer, last - 1))
+          } else {
+            none
+          }
+
           give_up(partners[which], ids[which], wanted)
           lost.add(ids[which])
         }

@@ -119,17 +119,18 @@ test "an agreed payback binds both farms, moves only at its length, and can be c
     ask_to_move(bo, id, payback_of("12-13", "12-17"))
     if each(true, false) {
       say_yes(ann, id)
-      expect terms_of(bo, id).plan.as_payback() == payback_of("12-13", "12-17")
+      expect terms_of(bo, id).schedule.as_payback() == payback_of("12-13", "12-17")
       expect owes(bo, ann) == 1
       return
     }
 
     (ann_then, bo_then) = ann_and_bo_on("12-07")
     expect ask_for(ann_then, id, none) fails e and e.message.contains("can't be called off")
-    ended = terms_of(ann_then, id).plan.after(:end_on(:partner, day("12-07"))) else panic("it's on")
+    ended =
+      terms_of(ann_then, id).schedule.after(:end_on(:partner, day("12-07"))) else panic("it's on")
     ask_to_keep(ann_then, id, ended)
     say_yes(bo_then, id)
-    expect terms_of(bo_then, id).plan.as_payback() == payback_of("12-06", "12-07")
+    expect terms_of(bo_then, id).schedule.as_payback() == payback_of("12-06", "12-07")
     expect owes(ann_then, bo_then) == 8
   })
 }

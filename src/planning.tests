@@ -29,7 +29,7 @@ test "a farmer picks a vacation on the calendar, and the return visit is sized" 
     tab.click("Send these dates")
     wait(45s)
     expect tab.is_visible("You've proposed these dates")
-    expect bo.send(Server.exchanges.mine()).map(it => it.terms.plan)
+    expect bo.send(Server.exchanges.mine()).map(it => it.terms.schedule)
       == [schedule_of("07-10", "07-17")]
     tab.click("Partners")
     expect tab.is_visible("See the proposal") and not tab.is_visible("Propose dates")
@@ -236,7 +236,7 @@ test "after a cut, the return visit moves at its new length, even if the planner
     for _ in 0..2 { tab.click("Send these dates") }
     expect ann.open_tab("/exchanges/{id}").is_visible("bo asks to change the dates")
     say_yes(ann, id)
-    expect terms_of(bo, id).agreed_plan() == kept(july, period("11-15", "11-17"))
+    expect terms_of(bo, id).agreed_schedule() == kept(july, period("11-15", "11-17"))
   })
 }
 
@@ -263,7 +263,7 @@ test "a return visit that comes first and is cut short fixes the vacation's leng
     tab.type("Starts on", "2028-08-01")
     tab.click("Send these dates")
     say_yes(bo, id)
-    expect terms_of(bo, id).agreed_plan()
+    expect terms_of(bo, id).agreed_schedule()
       == kept(period("2028-08-01", "2028-08-04"), period("11-08", "11-10"))
   })
 }

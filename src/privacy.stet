@@ -27,8 +27,8 @@ pub fn notes_change_no_reply(
   is_partner = db.exchanges.get(exchange_id) is some(exchange)
     and exchange.side_of(user.id) is not none
     and exchange.side_of(farmer_id) is not none
-    and exchange.terms.agreed_plan() is some(plan)
-    and plan.visits().any(visit => calendar.today(now) <= visit.period.last)
+    and exchange.terms.agreed_schedule() is some(schedule)
+    and schedule.visits().any(visit => calendar.today(now) <= visit.period.last)
   if user.id == farmer_id or is_partner { return proof_only(true) }
 
   before = (

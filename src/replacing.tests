@@ -104,11 +104,11 @@ fn Asked.send(self, farmer: TestClient, id: Str, today: Str) {
   wanted = match self {
     :nothing => return
     :count => return ask_to_miss(farmer, id, 4)
-    :move => terms.plan.moved(:partner, day("12-13"))
+    :move => terms.schedule.moved(:partner, day("12-13"))
     :call_off => none
     :cut_short =>
-      terms.plan.after(:end_on(terms.host_to_cut_short(day(today)) else :partner, day(today)))
-    :drop => terms.plan.after(:drop(:partner))
+      terms.schedule.after(:end_on(terms.host_to_cut_short(day(today)) else :partner, day(today)))
+    :drop => terms.schedule.after(:drop(:partner))
   }
 
   farmer.send(Server.exchanges.ask(id, seen_by(farmer, id), wanted))

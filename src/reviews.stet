@@ -74,7 +74,7 @@ fn warn_partners(db: State, edit tx: Tx, farmer_id: Str) {
   for (id, exchange) in db.exchanges_of(farmer_id) {
     side = exchange.side_of(farmer_id) else panic("it's one of theirs")
     partner_id = exchange.farmer(side.other())
-    is_counted_on = exchange.terms.agreed_plan()?.is_over(calendar.today(tx.now)) == false
+    is_counted_on = exchange.terms.agreed_schedule()?.is_over(calendar.today(tx.now)) == false
     if is_counted_on and not warned.has(partner_id) {
       notices.add(edit tx, partner_id, :exchange(id))
       warned.add(partner_id)

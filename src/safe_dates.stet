@@ -27,7 +27,7 @@ spec fn keeps_the_past(exchange: Exchange, wanted: Schedule?, today: Int) -> Boo
     every day: Int {
       day > today
         or (wanted?.milkings_on(host, day) else 0)
-          == (exchange.terms.agreed_plan()?.milkings_on(host, day) else 0)
+          == (exchange.terms.agreed_schedule()?.milkings_on(host, day) else 0)
     }
   }
 }
@@ -80,8 +80,8 @@ spec fn pays_back_once(
 ) -> Bool {
   visit = wanted.at(host) else return true
   not wanted.is_payback or match exchange.terms.status {
-    :agreed =>
-      exchange.terms.plan.is_payback and visit.period.days() <= exchange.terms.plan.days_at(host)
+    :agreed => exchange.terms.schedule.is_payback
+      and visit.period.days() <= exchange.terms.schedule.days_at(host)
     :proposed =>
       is_within_debt(db, exchange.farmer(host.other()), exchange.farmer(host), visit, today)
     else => true

@@ -25,7 +25,7 @@ test "the planner opens on the vacation in its address, with a return visit that
     tab = ann.open_tab(planner_address(bo, "2027-07-01", "2027-08-31"))
     expect dates_in(tab) == ("2027-07-01", "2027-08-31")
     tab.click("Send these dates")
-    expect bo.send(Server.exchanges.mine()).map(it => it.terms.plan)
+    expect bo.send(Server.exchanges.mine()).map(it => it.terms.schedule)
       == [schedule_of("07-01", "08-31", "11-11")]
   })
 }
@@ -85,7 +85,7 @@ test "a search keeps the matches who can come, and its vacation is ready to send
     expect dates_in(tab) == ("2027-07-10", "2027-07-16")
     expect tab.texts(css(".sum")) == ["7 days × 2 = 14 milkings", "5 days × 3 = 15 milkings"]
     tab.click("Send these dates")
-    expect bo.send(Server.exchanges.mine()).map(it => (it.terms.status, it.terms.plan))
+    expect bo.send(Server.exchanges.mine()).map(it => (it.terms.status, it.terms.schedule))
       == [(:proposed, schedule_of("07-10", "07-16", "11-29"))]
   })
 }

@@ -140,12 +140,12 @@ pub fn State.is_free(self, farmer_id: Str, period: Period, apart_from: Str) -> B
     if id != apart_from
         and @exchanges.row(id) is some(other)
         and other.side_of(farmer_id) is not none {
-      other.terms.agreed_plan()?.overlaps(period) != true
+      other.terms.agreed_schedule()?.overlaps(period) != true
     }
   }
 
   @exchanges_of(farmer_id).all(((id, exchange)) => {
-    id == apart_from or exchange.terms.agreed_plan()?.overlaps(period) != true
+    id == apart_from or exchange.terms.agreed_schedule()?.overlaps(period) != true
   })
 }
 

@@ -115,11 +115,11 @@ fn put_terms(edit db: State, with_ann: Str, wanted: Terms) {
   db.exchanges.put(with_ann, Exchange { proposer_id: "ann", partner_id: with_ann, terms: wanted })
 }
 
-fn asked_by(by: Side, plan: Schedule) -> Terms {
-  Terms { status: :proposed, plan, request: Request { by, change: :propose(plan) } }
+fn asked_by(by: Side, schedule: Schedule) -> Terms {
+  Terms { status: :proposed, schedule, request: Request { by, change: :propose(schedule) } }
 }
 
-fn settled(plan: Schedule) -> Terms { Terms { status: :agreed, plan } }
+fn settled(schedule: Schedule) -> Terms { Terms { status: :agreed, schedule } }
 
 fn ann_and_bo(between_them: Terms) -> State {
   var sample = three_farms()
@@ -129,8 +129,8 @@ fn ann_and_bo(between_them: Terms) -> State {
 
 // The rule that Bo would break by accepting Ann's proposal.
 fn broken_by_accepting(sample: State, today: Str = "03-01") -> Text? {
-  plan = sample.exchanges.get("bo")?.terms.plan else panic("Ann has proposed nothing")
-  broken_rule(sample, "bo", :farmer, today, db => put_terms(edit db, "bo", settled(plan)))
+  schedule = sample.exchanges.get("bo")?.terms.schedule else panic("Ann has proposed nothing")
+  broken_rule(sample, "bo", :farmer, today, db => put_terms(edit db, "bo", settled(schedule)))
 }
 
 test "it takes both farmers to agree a visit" {
@@ -138,7 +138,7 @@ test "it takes both farmers to agree a visit" {
     ann_and_bo(asked_by(:proposer, schedule_of())),
     "it takes both farmers to agree or move a visit",
   )
-  other_plan = schedule_of("08-01", "08-07")
+  other_schedule = schedule_of("08-01", "08-07")
   expect broken_by_accepting(sample) is none
   expect broken_rule(
     sample,
@@ -146,16 +146,22 @@ test "it takes both farmers to agree a visit" {
     :admin,
     db => put_terms(edit db, "bo", settled(schedule_of())),
   ) == rule
-  expect broken_rule(sample, "bo", db => put_terms(edit db, "bo", settled(other_plan))) == rule
-  expect broken_rule(sample, "bo", db => put_terms(edit db, "bo", asked_by(:proposer, other_plan)))
-    == rule
+  expect broken_rule(sample, "bo", db => put_terms(edit db, "bo", settled(other_schedule))) == rule
+  expect broken_rule(
+    sample,
+    "bo",
+    db => put_terms(edit db, "bo", asked_by(:proposer, other_schedule)),
+  ) == rule
 }
 
 test "one farmer can't move, call off, remove or hand over an agreed exchange" {
   (sample, rule) =
     (ann_and_bo(settled(schedule_of())), "it takes both farmers to agree or move a visit")
-  changed =
-    each(settled(schedule_of("08-01", "08-07")), Terms { status: :called_off, plan: schedule_of() })
+  changed = each(settled(schedule_of("08-01", "08-07")), Terms {
+    status: :called_off,
+    schedule: schedule_of(),
+  })
+
   handed_over = Exchange { proposer_id: "ann", partner_id: "cy", terms: settled(schedule_of()) }
   expect broken_rule(sample, "ann", db => put_terms(edit db, "bo", changed)) == rule
   expect broken_rule(sample, "ann", db => db.exchanges.remove("bo")) == rule
@@ -168,7 +174,7 @@ test "one farmer alone can only give up days, and only if the other is disabled"
   edit_farm(edit sample, "bo", farm => farm.review = review)
   (july, rule) = (period("07-10", "07-12"), "it takes both farmers to agree or move a visit")
   (changed, today, gives_up) = each(
-    (Terms { status: :called_off, plan: schedule_of() }, "06-01", true),
+    (Terms { status: :called_off, schedule: schedule_of() }, "06-01", true),
     (settled(kept(july, period("11-08", "11-09"))), "07-12", true),
     (settled(kept(july, none)), "07-12", true),
     (settled(kept(july, period("11-09", "11-10"))), "07-12", false),
@@ -191,7 +197,7 @@ test "only days that are still to come can change" {
     request: Request { by: :proposer, change: :call_off },
   })
 
-  called_off = Terms { status: :called_off, plan: schedule_of() }
+  called_off = Terms { status: :called_off, schedule: schedule_of() }
   expect broken_rule(
     calling_off,
     "bo",
@@ -276,11 +282,11 @@ const never_reopened = "an exchange is never opened again"
 
 test "an exchange that was declined, withdrawn or called off never changes" {
   ending: Status = each(:declined, :withdrawn, :called_off)
-  sample = ann_and_bo(Terms { status: ending, plan: schedule_of() })
+  sample = ann_and_bo(Terms { status: ending, schedule: schedule_of() })
   changed = each(
     asked_by(:proposer, schedule_of()),
     Terms { ..asked_by(:proposer, schedule_of()), status: ending },
-    Terms { status: ending, plan: schedule_of("08-01", "08-07") },
+    Terms { status: ending, schedule: schedule_of("08-01", "08-07") },
   )
 
   expect broken_rule(sample, "ann", db => put_terms(edit db, "bo", changed)) == never_reopened
@@ -351,14 +357,14 @@ test "a request about missed milkings doesn't open a completed exchange to any o
 
   expect broken_by_putting(ann_and_bo(asking_to_miss(4)), "bo", "11-13", calling_off)
     == never_reopened
-  called_off = Terms { status: :called_off, plan: schedule_of() }
+  called_off = Terms { status: :called_off, schedule: schedule_of() }
   asking = Terms { ..asking_to_miss(4), status: :called_off }
   expect broken_by_putting(ann_and_bo(called_off), "ann", "11-13", asking) == never_reopened
 }
 
 test "an exchange starts as a proposal, and once agreed can only be called off" {
   status: Status = each(:proposed, :declined, :withdrawn, :called_off)
-  changed = Terms { status, plan: schedule_of() }
+  changed = Terms { status, schedule: schedule_of() }
   expect broken_rule(three_farms(), "ann", db => put_terms(edit db, "bo", changed))
     == if status is :proposed { none } else { some(never_reopened) }
 
@@ -410,7 +416,7 @@ test "a farm doesn't move under an agreed visit or an open proposal" {
     (settled(schedule_of()), last_day, "a farm doesn't move under an agreed visit"),
     (settled(schedule_of()), day_after, ""),
     (asked_by(:proposer, schedule_of()), "03-01", "a farm doesn't move under an open proposal"),
-    (Terms { status: :declined, plan: schedule_of() }, "03-01", ""),
+    (Terms { status: :declined, schedule: schedule_of() }, "03-01", ""),
   ] {
     broken = broken_rule(ann_and_bo(standing), farmer, :farmer, today, db => {
       edit_farm(edit db, farmer, farm => {
@@ -488,7 +494,7 @@ test "each step of an exchange adds to its thread" {
 test "a farmer whom an earlier release disabled is still told of the days that they lost" {
   var sample = three_farms()
   edit_farm(edit sample, "bo", farm => farm.review = :closed)
-  terms = Terms { status: :called_off, plan: schedule_of() }
+  terms = Terms { status: :called_off, schedule: schedule_of() }
   for (id, by) in [("hers", Side.proposer), ("his", Side.partner)] {
     sample.exchanges.put(id, Exchange { proposer_id: "ann", partner_id: "bo", terms })
     entry = Entry { by, at: date("06-01").start_of_day(), event: :called_off_alone }

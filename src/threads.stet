@@ -31,7 +31,9 @@ export query entries(user: User, db: State, id: Text) -> List<ShownEntry> {
 // to see what was at stake at each step.
 fn replaced_requests(current: Terms, thread: [Entry]) -> Set<Int> {
   var replaced = Set<Int>()
-  var replayed = Terms { status: :proposed, plan: current.plan }  // The first entry sets its dates.
+
+  // The first entry sets its dates.
+  var replayed = Terms { status: :proposed, schedule: current.schedule }
   var last_step = 0
   for i, entry in thread {
     if entry.event is :wrote(_) { continue }
@@ -54,7 +56,7 @@ fn after_entry(before: Terms, entry: Entry) -> Terms {
     :asked(wanted) => before.with_request(Request { by, change: before.change_to(wanted) })
     :asked_to_cut(cut, kept) => before.with_request(Request { by, change: :cut(cut, kept) })
     :asked_to_record(visit, milkings) => {
-      host: Side = if before.plan.at_proposer == visit { :proposer } else { :partner }
+      host: Side = if before.schedule.at_proposer == visit { :proposer } else { :partner }
       before.with_request(Request { by, change: :record(MissedCount { host, milkings }) })
     }
     :accepted => before.after(before.request?.change else panic("only a request is accepted"))

@@ -14,12 +14,13 @@ pub spec fn difference(exchange: Exchange, farmer_id: Str, by: Str, today: Int) 
 
 spec fn given(exchange: Exchange, helper_id: Str, host_id: Str, today: Int) -> Int {
   Exchange { proposer_id, partner_id, terms } = exchange
-  is_completed = is_past(terms.plan.at_proposer, today) and is_past(terms.plan.at_partner, today)
-  if terms.status != :agreed or not (is_completed or terms.plan.is_payback) { return 0 }
+  is_completed =
+    is_past(terms.schedule.at_proposer, today) and is_past(terms.schedule.at_partner, today)
+  if terms.status != :agreed or not (is_completed or terms.schedule.is_payback) { return 0 }
   if proposer_id == host_id and partner_id == helper_id {
-    planned(terms.plan.at_proposer) - terms.missed.at_proposer
+    planned(terms.schedule.at_proposer) - terms.missed.at_proposer
   } else if partner_id == host_id and proposer_id == helper_id {
-    planned(terms.plan.at_partner) - terms.missed.at_partner
+    planned(terms.schedule.at_partner) - terms.missed.at_partner
   } else {
     0
   }

@@ -22,7 +22,7 @@ pub data TermsV1 {
 pub data RequestV1 { by: Side, plan: Schedule?, missed: MissedCount? = none }
 
 pub fn TermsV1.upgraded(self) -> Terms {
-  standing = Terms { status: @status, plan: @plan, missed: @missed }
+  standing = Terms { status: @status, schedule: @plan, missed: @missed }
   asked = @request else return standing
   change: Change = if asked.missed is some(count) {
     :record(count)

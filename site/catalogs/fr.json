@@ -39,10 +39,10 @@
   "site/src/partners_screen.Say.own_dry_period: Your own dry period is in the way: {dates}.": "Ces dates chevauchent votre propre tarissement : {dates}.",
   "site/src/people_screen.Say.make: Make {role}": "Nommer {role}",
   "site/src/people_screen.Say.make_person: Make {email} {role}": "Nommer {email} {role}",
-  "site/src/plan_views.Say.milks_for_you: {name} milks for you": "{name} vous remplace",
-  "site/src/plan_views.Say.you_milk_for: You milk for {name}": "Vous remplacez {name}",
-  "site/src/plan_views.Say.they_give_more: Remainder: {name} gives {count, plural, one {# milking} other {# milkings}} more than you.": "Reliquat : {name} assure {count, plural, one {# traite} other {# traites}} de plus que vous.",
-  "site/src/plan_views.Say.you_give_more: Remainder: you give {count, plural, one {# milking} other {# milkings}} more than {name}.": "Reliquat : vous assurez {count, plural, one {# traite} other {# traites}} de plus que {name}.",
+  "site/src/schedule_views.Say.milks_for_you: {name} milks for you": "{name} vous remplace",
+  "site/src/schedule_views.Say.you_milk_for: You milk for {name}": "Vous remplacez {name}",
+  "site/src/schedule_views.Say.they_give_more: Remainder: {name} gives {count, plural, one {# milking} other {# milkings}} more than you.": "Reliquat : {name} assure {count, plural, one {# traite} other {# traites}} de plus que vous.",
+  "site/src/schedule_views.Say.you_give_more: Remainder: you give {count, plural, one {# milking} other {# milkings}} more than {name}.": "Reliquat : vous assurez {count, plural, one {# traite} other {# traites}} de plus que {name}.",
   "site/src/planner.Say.possible: Possible days: {dates}": "Jours possibles : {dates}",
   "site/src/planner.Say.at_most: The debt allows a payback of {count, plural, one {# day} other {up to # days}}.": "La dette permet un rattrapage de {count, plural, one {# jour} other {# jours au plus}}.",
   "site/src/request_card.Say.proposes: {name} proposes these dates": "{name} propose ces dates",

@@ -8,7 +8,7 @@ import ../../share/plans { Side }
 import ../../share/schedules { Schedule }
 import ../../src/exchanges { OwnExchange }
 import ./layout { Field }
-import ./plan_views { Balance, Visits }
+import ./schedule_views { Balance, Visits }
 import ./request_card { ReplacingWarning }
 
 pub view CutButtons(exchange: OwnExchange, owed: Int, today: Day) {
@@ -24,7 +24,7 @@ view CutShortButton(exchange: OwnExchange, host: Side, owed: Int, today: Day) {
   var is_open = false
   var last: Date? = none
   live kept = if @last is some(last) and last.day_number() >= today {
-    exchange.terms.plan.after(:end_on(host, last.day_number()))
+    exchange.terms.schedule.after(:end_on(host, last.day_number()))
   } else {
     none
   }
@@ -80,7 +80,7 @@ view DropButton(exchange: OwnExchange, host: Side, today: Day) {
       title={translate("Drop the next visit")}
       exchange={exchange}
       today={today}
-      kept={exchange.terms.plan.after(:drop(host))}
+      kept={exchange.terms.schedule.after(:drop(host))}
       on.close={@is_open = false}
     >
       <p class="muted">{translate("A visit that's dropped can't be brought back.")}</p>
@@ -118,16 +118,16 @@ view CutDialog(
     >
       <ReplacingWarning exchange={exchange} today={today}/>
       children()
-      if kept is some(plan) {
+      if kept is some(schedule) {
         <Visits
-          plan={plan}
+          schedule={schedule}
           missed={exchange.terms.missed}
           side={exchange.side}
           partner={@partner}
-          replaces={exchange.terms.plan}
+          replaces={exchange.terms.schedule}
         />
         <Balance
-          plan={plan}
+          schedule={schedule}
           missed={exchange.terms.missed}
           side={exchange.side}
           partner={@partner}

@@ -14,7 +14,7 @@ import ./farm_views { FarmFacts }
 import ./handover_views { PartnerHandover }
 import ./layout { Shell }
 import ./missed_buttons { MissedButtons }
-import ./plan_views { Balance, StatusBadge, Visits }
+import ./schedule_views { Balance, StatusBadge, Visits }
 import ./request_card { RequestCard, replacing_warning }
 import ./thread_view { Thread }
 
@@ -33,7 +33,7 @@ view ExchangeScreen(id: Text) at "/exchanges/{id}" in Shell {
     <StatusBadge terms={@exchange.terms} today={@today}/>
   </header>
   <ApprovalWarning exchange={@exchange} today={@today}/>
-  if @exchange.terms.plan.is_payback { <DebtNote owed={@owed} partner={@partner}/> }
+  if @exchange.terms.schedule.is_payback { <DebtNote owed={@owed} partner={@partner}/> }
   <div class="panels">
     <div class="stack">
       if @exchange.terms.open_request(@today) is some(request) {
@@ -77,7 +77,7 @@ view Dates(exchange: OwnExchange, owed: Int, today: Day) {
       {
         if @terms.status is :agreed {
           translate("Agreed dates")
-        } else if @terms.plan.is_payback {
+        } else if @terms.schedule.is_payback {
           translate("This visit won't take place")
         } else {
           translate("These visits won't take place")
@@ -85,20 +85,20 @@ view Dates(exchange: OwnExchange, owed: Int, today: Day) {
       }
     </h2>
     <Visits
-      plan={@terms.plan}
+      schedule={@terms.schedule}
       missed={@terms.missed}
       side={exchange.side}
       partner={exchange.partner.farmer}
     />
     <Balance
-      plan={@terms.plan}
+      schedule={@terms.schedule}
       missed={@terms.missed}
       side={exchange.side}
       partner={exchange.partner.farmer}
     />
     <div class="row changes">
       if exchange.is_partner_disabled {
-        if @terms.status is :agreed and not @terms.plan.has_begun(today) {
+        if @terms.status is :agreed and not @terms.schedule.has_begun(today) {
           <CallOffAloneButton exchange={exchange} owed={owed} today={today}/>
         }
       } else if @terms.has_visit_to_move(today)
@@ -106,7 +106,7 @@ view Dates(exchange: OwnExchange, owed: Int, today: Day) {
         <a class="button" href="/exchanges/{exchange.id}/dates">
           {translate("Suggest other dates")}
         </a>
-        if not @terms.plan.has_begun(today) { <CallOffButton exchange={exchange} owed={owed}/> }
+        if not @terms.schedule.has_begun(today) { <CallOffButton exchange={exchange} owed={owed}/> }
       }
 
       // A dialog that was opened to ask closes if the partner is disabled, rather than act alone.

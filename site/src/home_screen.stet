@@ -12,7 +12,7 @@ import ./exchange_screen { ApprovalWarning }
 import ./farm_views
 import ./first_steps { FirstSteps }
 import ./layout { Shell }
-import ./plan_views { StatusBadge, Total, Visits }
+import ./schedule_views { StatusBadge, Total, Visits }
 import ./request_card
 import ./timeline { Bar, Kind, Legend, Strip, Timeline, bars }
 
@@ -71,11 +71,11 @@ view HomeScreen() at "/" in Shell {
 }
 
 fn first_day(exchange: OwnExchange) -> Day {
-  exchange.terms.plan.visits().map(it => it.period.first).min() else panic("it has a visit")
+  exchange.terms.schedule.visits().map(it => it.period.first).min() else panic("it has a visit")
 }
 
 fn days_off(agreed: [OwnExchange], today: Day) -> Int {
-  vacations = agreed.filter_map(it => it.terms.plan.at(it.side))
+  vacations = agreed.filter_map(it => it.terms.schedule.at(it.side))
   vacations.sum(it => max(0, it.period.last - max(it.period.first, today) + 1))
 }
 
@@ -84,13 +84,13 @@ fn given(exchange: OwnExchange) -> Int { exchange.terms.counted_at(exchange.side
 
 fn visit_bars(agreed: [OwnExchange], kind: Kind) -> List<Bar> {
   agreed.filter_map(it => {
-    visit = try it.terms.plan.at(if kind is :vacation { it.side } else { it.side.other() })
-    some(Bar { kind, period: visit.period, is_payback: it.terms.plan.is_payback })
+    visit = try it.terms.schedule.at(if kind is :vacation { it.side } else { it.side.other() })
+    some(Bar { kind, period: visit.period, is_payback: it.terms.schedule.is_payback })
   })
 }
 
 view Year(farm: FarmCard, agreed: [OwnExchange], today: Day) {
-  live paybacks = agreed.filter(it => it.terms.plan.is_payback)
+  live paybacks = agreed.filter(it => it.terms.schedule.is_payback)
   live remainder = agreed.sum(it => it.terms.remainder(it.side))
   live strip = Strip {
     label: "",
@@ -153,7 +153,7 @@ view Group(title: Str, members: [OwnExchange], own_debts: [Debt], today: Day) {
 view ExchangeTile(exchange: OwnExchange, owed: Int, today: Day) {
   OwnExchange { id, side, partner, terms, .. } = exchange
   leaves = if terms.status is :proposed {
-    terms.owed_after(:propose(terms.plan), side, owed)
+    terms.owed_after(:propose(terms.schedule), side, owed)
   } else {
     none
   }
@@ -168,12 +168,14 @@ view ExchangeTile(exchange: OwnExchange, owed: Int, today: Day) {
       <StatusBadge terms={terms} today={today}/>
       <h3>{partner.profile.name}</h3>
       <small class="muted">{farm_views.byline(partner)}</small>
-      <small>{plan_views.remainder(terms.plan, terms.missed, side, partner.farmer, leaves)}</small>
+      <small>
+        {schedule_views.remainder(terms.schedule, terms.missed, side, partner.farmer, leaves)}
+      </small>
       <ApprovalWarning exchange={exchange} today={today}/>
       if terms.open_request(today) is some(request) {
         <b class="primary">"{request_card.headline(exchange, request)} →"</b>
       }
     </div>
-    <Visits plan={terms.plan} missed={terms.missed} side={side} partner={partner.farmer}/>
+    <Visits schedule={terms.schedule} missed={terms.missed} side={side} partner={partner.farmer}/>
   </a>
 }

@@ -7,7 +7,7 @@ import ../../share/plans { Side, Visit }
 import ../../share/terms { MissedCount }
 import ../../src/exchanges { OwnExchange }
 import ./layout { Field }
-import ./plan_views { Balance, hosts_in_order }
+import ./schedule_views { Balance, hosts_in_order }
 import ./request_card { ReplacingWarning }
 import ./words
 
@@ -19,7 +19,7 @@ table Say                          | text: Literal? {
 Say is translated
 
 pub view MissedButtons(exchange: OwnExchange, owed: Int, today: Day) {
-  for host in hosts_in_order(exchange.terms.plan) key host {
+  for host in hosts_in_order(exchange.terms.schedule) key host {
     if exchange.terms.agreed_visit(host) is some(visit) and visit.is_over(today) {
       <MissedButton exchange={exchange} host={host} visit={visit} owed={owed} today={today}/>
     }
@@ -80,7 +80,7 @@ view MissedDialog(
       if @count is some(count) {
         missed = @terms.after(:record(count)).missed
         <Balance
-          plan={@terms.plan}
+          schedule={@terms.schedule}
           missed={missed}
           side={exchange.side}
           partner={exchange.partner.farmer}

@@ -8,14 +8,14 @@ import ../../share/terms { Terms }
 import ../../src/calendar
 import ../../src/overview { ListedExchange }
 import ./layout { Shell }
-import ./plan_views { Total }
+import ./schedule_views { Total }
 import ./words
 
 view OverviewScreen() at "/overview" in Shell {
   live all = await Server.overview.exchanges()
   live today = await Server.calendar.current_day()
   live agreed = @all.map(exchange => exchange.terms).filter(it => it.status is :agreed)
-  live paybacks = @agreed.filter(it => it.plan.is_payback)
+  live paybacks = @agreed.filter(it => it.schedule.is_payback)
 
   <title>{translate("Exchanges")}</title>
   <h1>{translate("Exchanges")}</h1>
@@ -35,7 +35,7 @@ view OverviewScreen() at "/overview" in Shell {
   <section><ExchangeTable rows={@all.map(exchange => as_row(exchange, @today))}/></section>
 }
 
-fn days(terms: Terms) -> Int { Side.all.sum(host => terms.plan.days_at(host)) }
+fn days(terms: Terms) -> Int { Side.all.sum(host => terms.schedule.days_at(host)) }
 fn milkings(terms: Terms) -> Int { Side.all.sum(host => terms.counted_at(host)) }
 
 data Row {
@@ -53,24 +53,24 @@ Row is fields.Fields
 // A payback's one visit goes first, whoever proposed it.
 fn as_row(exchange: ListedExchange, today: Day) -> Row {
   ListedExchange { id, proposer, partner, terms } = exchange
-  first = terms.plan.as_payback()?.host else Side.proposer
+  first = terms.schedule.as_payback()?.host else Side.proposer
   Row {
     id,
     host: if first is :proposer { proposer } else { partner },
     visit: describe(terms, first),
     helper: if first is :proposer { partner } else { proposer },
-    return_visit: if terms.plan.is_payback {
+    return_visit: if terms.schedule.is_payback {
       translate("A payback, with no return visit.")
     } else {
       describe(terms, :partner)
     },
-    remainder: if terms.plan.is_payback { none } else { terms.remainder(:proposer).abs() },
-    status: plan_views.status_label(terms, today),
+    remainder: if terms.schedule.is_payback { none } else { terms.remainder(:proposer).abs() },
+    status: schedule_views.status_label(terms, today),
   }
 }
 
 fn describe(terms: Terms, host: Side) -> Text {
-  visit = terms.plan.at(host) else return translate("Dropped")
+  visit = terms.schedule.at(host) else return translate("Dropped")
   counted = "{words.period(visit.period)} · {words.milkings(terms.counted_at(host))}"
   missed = terms.missed.at(host)
   if missed > 0 { "{counted} · {words.missed(missed)}" } else { counted }

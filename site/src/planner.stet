@@ -7,7 +7,7 @@ import ../../share/plans { Payback, Plan, Side, Visit }
 import ../../share/schedules { Missed, Schedule }
 import ./day_picker { DayPicker }
 import ./layout { Field }
-import ./plan_views { Balance, VisitTitle, kind_of }
+import ./schedule_views { Balance, VisitTitle, kind_of }
 import ./timeline { Kind }
 import ./words
 
@@ -107,7 +107,7 @@ pub view Planner(
     </div>
     <div class="card stack">
       if @plan is some(plan) {
-        <Balance plan={schedules.of(plan)} missed={missed} side={side} partner={partner}/>
+        <Balance schedule={schedules.of(plan)} missed={missed} side={side} partner={partner}/>
       } else if @is_mismatched {
         <p class="alert danger" role="alert">
           {translate("One visit has begun, so give the other a length that matches it.")}
@@ -177,13 +177,13 @@ pub view PaybackPlanner(
               {translate("That payback is longer than the debt now allows.")}
             </p>
           } else {
-            plan = schedules.of_payback(payback)
+            schedule = schedules.of_payback(payback)
             <Balance
-              plan={plan}
+              schedule={schedule}
               missed={Missed {}}
               side={side}
               partner={partner}
-              leaves={owed + plan.remainder(side)}
+              leaves={owed + schedule.remainder(side)}
             />
           }
         } else {
@@ -209,11 +209,11 @@ pub view StartPlanner(
   on.send: Schedule,
 ) {
   var first: Date? = agreed.at(host).map(it => Date.from_day_number(it.period.first))
-  live plan = if @first is some(first) { agreed.moved(host, first.day_number()) } else { none }
-  live chosen = @plan?.at(host)?.period
+  live schedule = if @first is some(first) { agreed.moved(host, first.day_number()) } else { none }
+  live chosen = @schedule?.at(host)?.period
   live fits = @chosen is some(period) and opening.has_room_for(period)
 
-  <form class="planner" on.submit={if @plan is some(plan) { await on.send(plan) }}>
+  <form class="planner" on.submit={if @schedule is some(schedule) { await on.send(schedule) }}>
     <p class="muted">
       {
         if agreed.is_payback {
@@ -239,7 +239,7 @@ pub view StartPlanner(
         </label>
       </VisitPicker>
       <div class="card stack">
-        <Balance plan={agreed} missed={missed} side={side} partner={partner}/>
+        <Balance schedule={agreed} missed={missed} side={side} partner={partner}/>
         <button class="primary" disabled={not @fits}>{translate("Send these dates")}</button>
       </div>
     </div>

@@ -126,7 +126,7 @@ view Why(text: Str) { <p class="empty">{text}</p> }
 // Until a payback is agreed, other dates for it are chosen as the first were.
 view OtherPaybackDays(exchange: OwnExchange, on.send: Payback) {
   live offer = Server.debts.payback_offer(exchange.partner.id)
-  live proposed = exchange.terms.plan.as_payback()?.visit.period
+  live proposed = exchange.terms.schedule.as_payback()?.visit.period
 
   if @offer is some(offer) {
     <PaybackDays
@@ -146,9 +146,9 @@ view OtherDatesScreen(id: Text) at "/exchanges/{id}/dates" in Shell {
   live owed = owed_by(@own_debts, @exchange.partner.id)
   live decision = calls.deciding_on(@exchange.terms)
   live begun = @exchange.terms.begun_at(@today)
-  live only_host = @exchange.terms.plan.as_payback()?.host
+  live only_host = @exchange.terms.schedule.as_payback()?.host
   live hosts = Side.all.filter(host => @only_host != host.other())
-  live keeps_length = if @exchange.terms.plan.is_cut {
+  live keeps_length = if @exchange.terms.schedule.is_cut {
     @exchange.terms.host_to_come(@today)
   } else {
     @only_host
@@ -183,13 +183,13 @@ view OtherDatesScreen(id: Text) at "/exchanges/{id}/dates" in Shell {
   <DebtNote owed={@owed} partner={@exchange.partner}/>
   if not @exchange.terms.has_visit_to_move(@today) {
     <p class="empty">{translate("A visit that has begun can't be moved.")}</p>
-  } else if @exchange.terms.plan.is_payback and @exchange.terms.status is :proposed {
+  } else if @exchange.terms.schedule.is_payback and @exchange.terms.status is :proposed {
     <OtherPaybackDays exchange={@exchange} on.send={await send(schedules.of_payback(value))}/>
   } else if @hosts.any(host => @openings.at(host).windows.is_empty()) {
     <p class="empty">{translate("No dates suit you both")}</p>
   } else if @keeps_length is some(host) {
     <StartPlanner
-      agreed={@exchange.terms.plan}
+      agreed={@exchange.terms.schedule}
       missed={@exchange.terms.missed}
       host={host}
       opening={@openings.at(host)}
@@ -201,7 +201,7 @@ view OtherDatesScreen(id: Text) at "/exchanges/{id}/dates" in Shell {
     // If a visit begins while this is open, it starts over, so that it shows the agreed dates.
     <Planner
       key={@begun.size}
-      start={@requested else @exchange.terms.plan}
+      start={@requested else @exchange.terms.schedule}
       openings={@openings}
       side={@exchange.side}
       partner={@exchange.partner.farmer}

@@ -6,7 +6,7 @@ import ../../share/periods { Day }
 import ../../share/terms { Change, Request }
 import ../../src/exchanges { OwnExchange }
 import ./debt_views
-import ./plan_views { Balance, Visits }
+import ./schedule_views { Balance, Visits }
 import ./words
 
 table Say                                         | text: Literal? {
@@ -76,7 +76,7 @@ pub view ReplacingWarning(exchange: OwnExchange, today: Day) {
 
 pub view RequestCard(exchange: OwnExchange, request: Request, owed: Int, today: Day) {
   live partner = exchange.partner.farmer
-  live agreed = exchange.terms.agreed_plan()
+  live agreed = exchange.terms.agreed_schedule()
   live missed = exchange.terms.after(request.change).missed
   live leaves = exchange.terms.owed_after(request.change, exchange.side, owed)
 
@@ -86,16 +86,16 @@ pub view RequestCard(exchange: OwnExchange, request: Request, owed: Int, today: 
       recorded = exchange.terms.missed.at(count.host)
       <p class="recount">{say(:recount(words.period(visit.period), count.milkings, recorded))}</p>
     }
-    if exchange.terms.dates_after(request.change) is some(plan) {
+    if exchange.terms.dates_after(request.change) is some(schedule) {
       <Visits
-        plan={plan}
+        schedule={schedule}
         missed={@missed}
         side={exchange.side}
         partner={@partner}
         replaces={@agreed}
       />
       <Balance
-        plan={plan}
+        schedule={schedule}
         missed={@missed}
         side={exchange.side}
         partner={@partner}

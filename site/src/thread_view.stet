@@ -3,7 +3,7 @@ import messages { translate }
 import widgets/relative_time { RelativeTime }
 import ../../share/schedules { Schedule }
 import ../../src/threads { Event, ShownEntry }
-import ./plan_views { hosts_in_order }
+import ./schedule_views { hosts_in_order }
 import ./words
 
 table Say                                  | text: Literal? {
@@ -57,9 +57,9 @@ pub view Thread(id: Text, entries: [ShownEntry], partner: Text) {
 fn describe(event: Event) -> Text {
   match event {
     :wrote(message) => message
-    :asked(some(plan)) if plan.is_payback => say(:proposed_payback(dates_of(plan)[0]))
-    :asked(some(plan)) => {
-      dates = dates_of(plan)
+    :asked(some(schedule)) if schedule.is_payback => say(:proposed_payback(dates_of(schedule)[0]))
+    :asked(some(schedule)) => {
+      dates = dates_of(schedule)
       say(:proposed(dates[0], dates[1]))
     }
     :asked(none) => translate("Asked to call the exchange off")
@@ -76,11 +76,11 @@ fn describe(event: Event) -> Text {
   }
 }
 
-fn dates_of(plan: Schedule) -> List<Text> {
-  hosts_in_order(plan).filter_map(host => plan.at(host)?.period).map(words.period)
+fn dates_of(schedule: Schedule) -> List<Text> {
+  hosts_in_order(schedule).filter_map(host => schedule.at(host)?.period).map(words.period)
 }
 
-fn dates_kept(plan: Schedule) -> Text {
-  dates = dates_of(plan)
+fn dates_kept(schedule: Schedule) -> Text {
+  dates = dates_of(schedule)
   if dates is [first, second] { say(:kept_both(first, second)) } else { say(:kept_one(dates[0])) }
 }

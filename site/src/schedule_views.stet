@@ -1,4 +1,4 @@
-// A plan's two visits and their balance, as the farmer on one `side` sees them.
+// A schedule's two visits and their balance, as the farmer on one `side` sees them.
 import icons { Icon }
 import messages { translate }
 import ../../share/periods { Day }
@@ -23,9 +23,9 @@ pub fn kind_of(host: Side, side: Side) -> Kind {
 }
 
 // The hosts of the visits, in the order that those take place. One that's dropped is last.
-pub fn hosts_in_order(plan: Schedule) -> List<Side> {
-  if plan.as_payback() is some(payback) { return [payback.host] }
-  Side.all.sorted_by(host => plan.at(host)?.period.first else Int.max_value())
+pub fn hosts_in_order(schedule: Schedule) -> List<Side> {
+  if schedule.as_payback() is some(payback) { return [payback.host] }
+  Side.all.sorted_by(host => schedule.at(host)?.period.first else Int.max_value())
 }
 
 pub view VisitTitle(kind: Kind, partner: Str) {
@@ -37,20 +37,20 @@ pub view VisitTitle(kind: Kind, partner: Str) {
   </span>
 }
 
-// If the plan would replace another, the dates that it changes are shown struck out.
+// If the schedule would replace another, the dates that it changes are shown struck out.
 pub view Visits(
-  plan: Schedule,
+  schedule: Schedule,
   missed: Missed,
   side: Side,
   partner: Str,
   replaces: Schedule? = none,
 ) {
   <div class="visits">
-    for host in hosts_in_order(plan) key host {
+    for host in hosts_in_order(schedule) key host {
       kind = kind_of(host, side)
-      <div class="visit {kind.name}" class.dropped={plan.at(host) is none}>
+      <div class="visit {kind.name}" class.dropped={schedule.at(host) is none}>
         <VisitTitle kind={kind} partner={partner}/>
-        if plan.at(host) is some(visit) {
+        if schedule.at(host) is some(visit) {
           <strong>{words.period(visit.period)}</strong>
           <small>"{words.weekdays(visit.period)} · {words.days(visit.period.days())}"</small>
           if missed.at(host) > 0 {
@@ -59,7 +59,7 @@ pub view Visits(
         } else {
           <strong>{translate("Dropped")}</strong>
         }
-        if replaces?.at(host) is some(agreed) and agreed != plan.at(host) {
+        if replaces?.at(host) is some(agreed) and agreed != schedule.at(host) {
           <del>{words.period(agreed.period)}</del>
         }
       </div>
@@ -68,23 +68,29 @@ pub view Visits(
 }
 
 // `leaves` is what the reader would be owed, if this is a payback that's still to be decided.
-pub view Balance(plan: Schedule, missed: Missed, side: Side, partner: Str, leaves: Int? = none) {
-  live most = max(plan.milkings_at(:proposer), plan.milkings_at(:partner))
+pub view Balance(
+  schedule: Schedule,
+  missed: Missed,
+  side: Side,
+  partner: Str,
+  leaves: Int? = none,
+) {
+  live most = max(schedule.milkings_at(:proposer), schedule.milkings_at(:partner))
 
   <div class="balance">
-    for host in [side, side.other()].filter(it => hosts_in_order(plan).has(it)) key host {
+    for host in [side, side.other()].filter(it => hosts_in_order(schedule).has(it)) key host {
       <Tally
         label={
           if host == side { say(:milks_for_you(partner)) } else { say(:you_milk_for(partner)) }
         }
         kind={kind_of(host, side)}
-        kept={plan.at(host)}
+        kept={schedule.at(host)}
         missed={missed.at(host)}
         most={@most}
       />
     }
     <p class="remainder">
-      <Icon name={icons.scale}/>{remainder(plan, missed, side, partner, leaves)}
+      <Icon name={icons.scale}/>{remainder(schedule, missed, side, partner, leaves)}
     </p>
   </div>
 }
@@ -118,10 +124,16 @@ view Tally(label: Str, kind: Kind, kept: Visit?, missed: Int, most: Int) {
   </div>
 }
 
-pub fn remainder(plan: Schedule, missed: Missed, side: Side, partner: Str, leaves: Int?) -> Text {
+pub fn remainder(
+  schedule: Schedule,
+  missed: Missed,
+  side: Side,
+  partner: Str,
+  leaves: Int?,
+) -> Text {
   if leaves is some(owed) { return debt_views.describe_left(owed, partner) }
-  if plan.is_payback { return translate("A payback, with no return visit.") }
-  extra = plan.remainder(side, missed: missed)
+  if schedule.is_payback { return translate("A payback, with no return visit.") }
+  extra = schedule.remainder(side, missed: missed)
   if extra > 0 { return say(:you_give_more(partner, extra)) }
   if extra < 0 { return say(:they_give_more(partner, -extra)) }
   translate("An even trade, with no remainder.")
@@ -138,8 +150,8 @@ pub view Total(label: Str, all: Int, in_paybacks: Int) {
 pub fn status_label(terms: Terms, today: Day) -> Text {
   match terms.status {
     :proposed => translate("Proposed")
-    :agreed if terms.plan.is_over(today) => translate("Completed")
-    :agreed if terms.plan.has_begun(today) => translate("Under way")
+    :agreed if terms.schedule.is_over(today) => translate("Completed")
+    :agreed if terms.schedule.has_begun(today) => translate("Under way")
     :agreed => translate("Agreed")
     :declined => translate("Declined")
     :withdrawn => translate("Withdrawn")
@@ -156,6 +168,6 @@ pub view StatusBadge(terms: Terms, today: Day) {
     >
       {status_label(terms, today)}
     </span>
-    if terms.plan.is_payback { <span class="badge">{translate("Payback")}</span> }
+    if terms.schedule.is_payback { <span class="badge">{translate("Payback")}</span> }
   </span>
 }
