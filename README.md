@@ -85,7 +85,7 @@ Several rules say that one farmer *accepts* what the other asked for. What's pro
 
 ## Finding your way
 - share/ has what the page and the server both use. Start with plans.stet, which sizes the return visit, and schedules.stet, which has an exchange's visits and how they're cut.
-- src/ is the server. state.stet has the data and its rules, guarantees.stet what must never happen, fair_dates.stet what has to be allowed, true_debts.stet what a debt is, and access.stet who may see what.
+- src/ is the server. state.stet has the data and its rules, guarantees.stet what must never happen, fairness.stet what has to be allowed, true_debts.stet what a debt is, and access.stet who may see what.
 - site/ is the page, and site/catalogs/fr.json is its French. `stet build` lists any sentence that's missing there, apart from a few of Stet's own refusals, whose entries have to stay though it doesn't ask for them.
 
 The page uses Stet's look, data tables, dialogs, toasts, tabs, menus, tooltips, combobox and icons. MultiSelect is left out, since six kinds of parlor are easier to see as checkboxes. Matches are cards and not table rows, so that each has room for a timeline, and People is the starter's list. The search uses the browser's own date fields. The timeline and the calendar are written by hand, since this copy of Stet has no chart or date picker.

@@ -148,10 +148,10 @@ pub fn has_lost_days(db: State, farmer_id: Str, id: Str) -> Bool {
   if db.farms.get(farmer_id)?.review != :closed { return false }
 
   // An earlier release didn't save when, but nor did it ever tell them, so the whole thread counts.
-  since = db.disabled_since.get(farmer_id) else ""
+  id_at_disabling = db.ids_at_disabling.get(farmer_id) else ""
   reader = private_rows.read_as(id)
   for row in db.threads.all().under(id) {
-    if row.key().1 > since
+    if row.key().1 > id_at_disabling
         and row.value().read(reader) is some(entry)
         and entry.by != side
         and entry.event is :called_off_alone | :cut_alone(_, _) {

@@ -3,15 +3,15 @@
 import calls
 import server/backend { Tx }
 import ./calendar
-import ./state { State, Tally }
+import ./state { State, DailyCount }
 
 const max_per_day = 100
 
 // Counts a proposal, a request or a message, or else refuses it, which undoes the whole change.
 pub fn spend(edit db: State, tx: Tx) {
   day = calendar.today(tx.now)
-  sent = if db.tallies.get(tx.user_id) is some(tally) and tally.day == day {
-    tally.count
+  sent = if db.daily_counts.get(tx.user_id) is some(latest) and latest.day == day {
+    latest.count
   } else {
     0
   }
@@ -20,5 +20,5 @@ pub fn spend(edit db: State, tx: Tx) {
     fail calls.invalid("You've sent 100 requests and messages today. You can send more tomorrow.")
   }
 
-  db.tallies.put(tx.user_id, Tally { day, count: sent + 1 })
+  db.daily_counts.put(tx.user_id, DailyCount { day, count: sent + 1 })
 }

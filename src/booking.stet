@@ -5,7 +5,7 @@ import ../share/plans { Payback, Side, Visit }
 import ../share/schedules { Cut, Schedule }
 import ../share/terms { Change, MissedCount, Terms }
 import ./cover { Obstacle }
-import ./fair_dates { can_visit, is_fair_count, is_fair_cut, is_fair_proposal }
+import ./fairness { can_visit, is_fair_count, is_fair_cut, is_fair_proposal }
 import ./guarantees { dry_periods_are_apart }
 import ./safe_dates { is_safe }
 import ./state { Exchange, State }

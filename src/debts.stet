@@ -6,7 +6,7 @@ import ../share/plans { Visit }
 import ./access
 import ./calendar
 import ./cover
-import ./fair_dates { is_fair_payback }
+import ./fairness { is_fair_payback }
 import ./guarantees { dry_periods_are_apart }
 import ./farms { FarmCard }
 import ./matching

@@ -10,7 +10,7 @@ import ./access
 import ./allowance
 import ./booking
 import ./calendar
-import ./fair_dates {
+import ./fairness {
   are_negotiating, is_fair, is_fair_count, is_fair_cut, is_fair_payback, is_fair_proposal,
 }
 import ./farms { FarmCard }

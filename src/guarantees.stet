@@ -200,7 +200,7 @@ spec fn closes_request(before: Exchange?, after: Exchange?) -> Bool {
 }
 
 pub spec fn sent_on(db: State, farmer_id: Str, day: Int) -> Int {
-  if db.tallies.row(farmer_id) is some(tally) and tally.day == day { tally.count } else { 0 }
+  if db.daily_counts.row(farmer_id) is some(sent) and sent.day == day { sent.count } else { 0 }
 }
 
 pub proof fn hold_on_a_new_server(today: Int) {

@@ -8,7 +8,7 @@ import ./access
 import ./booking
 import ./calendar
 import ./cover
-import ./fair_dates { are_approved, can_visit, has_no_visit, is_fair }
+import ./fairness { are_approved, can_visit, has_no_visit, is_fair }
 import ./farms { FarmCard }
 import ./guarantees { dry_periods_are_apart }
 import ./state { Exchange, State }

@@ -51,11 +51,11 @@ pub fn set_closed(edit db: State, edit tx: Tx, id: Str, is_closed: Bool) {
   farm = db.farms.get(id) else return
   if is_closed == (farm.review is :closed) { return }
   if is_closed {
-    db.disabled_since.put(id, tx.new_id())
+    db.ids_at_disabling.put(id, tx.new_id())
     warn_partners(db, edit tx, id)
   } else {
     tell_what_was_lost(db, edit tx, id)
-    db.disabled_since.remove(id)
+    db.ids_at_disabling.remove(id)
   }
 
   db.farms.put(id, Farm { ..farm, review: if is_closed { :closed } else { :waiting } })

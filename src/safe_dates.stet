@@ -4,7 +4,7 @@
 import ../share/plans { Side }
 import ../share/schedules { Schedule }
 import ./cover
-import ./fair_dates { has_no_visit }
+import ./fairness { has_no_visit }
 import ./guarantees { every_visit_is_sound, farmers_take_turns, takes_turns }
 import ./state { Exchange, State }
 import ./true_debts { is_within_debt }

@@ -17,8 +17,8 @@ fn visits_in(tab: BrowserTab, part: Str) -> List<Text> {
 
 // What the reader gets, what they give, and the remainder.
 fn balance_in(tab: BrowserTab, part: Str) -> List<Text> {
-  tab.texts(css("{part} .tally.vacation > span"))
-    + tab.texts(css("{part} .tally.relief > span"))
+  tab.texts(css("{part} .milkings.vacation > span"))
+    + tab.texts(css("{part} .milkings.relief > span"))
     + tab.texts(css("{part} .remainder"))
 }
 

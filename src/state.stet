@@ -13,7 +13,7 @@ import ../share/terms { Terms }
 import ./calendar
 import ./commitments
 import ./exchange_rules
-import ./fair_dates { are_negotiating }
+import ./fairness { are_negotiating }
 import ./farm_rules
 import ./guarantees {
   dry_periods_are_apart, every_visit_is_sound, farmers_take_turns, helpers_know_where_to_go,
@@ -88,6 +88,8 @@ pub ExchangeIndexes is store.Indexes<Text, Exchange> {
 pub type Message = Text
   where not it.is_blank() and it.char_count() <= 2_000, "Write a message of up to 2,000 characters."
 
+// What happened in a thread. `asked` is a proposal or a move, or with no dates, asks to call the
+// exchange off. It's saved that way, so it doesn't have the cases of a `Change`.
 pub type Event =
   | wrote(Message)
   | asked(Schedule?)
@@ -102,7 +104,7 @@ pub type Event =
 pub data Entry { by: Side, at: Moment, event: Event }
 
 // How many requests and messages a farmer sent, on the last day that they sent any.
-pub data Tally { day: Day, count: Size }
+pub data DailyCount { day: Day, count: Size }
 
 pub type State {
   // By user id. Show these to others, and not email addresses.
@@ -113,14 +115,18 @@ pub type State {
 
   // By the ids of the exchange and of the entry. The exchange is the owner.
   pub threads: store.Table<(Text, Text), Private<Entry>> = store.Table(),
-  pub tallies: store.Table<Text, Tally> = store.Table(),  // by user id
+  pub daily_counts: store.Table<Text, DailyCount> = store.Table(),  // by user id
 
   // By the user id of a farmer who's disabled, an id that was made just then. Ids sort by time, so
   // the entries that follow it in a thread are the ones that they've missed.
-  pub disabled_since: store.Table<Text, Text> = store.Table(),
+  pub ids_at_disabling: store.Table<Text, Text> = store.Table(),
 }
 
-pub State is store.Tables
+// Two tables are saved under the names that they first had.
+pub State is store.Tables {
+  daily_counts as "tallies"
+  ids_at_disabling as "disabled_since"
+}
 
 pub fn State.approved_farm(self, id: Str) -> Farm? {
   claim (result is not none) == (@farms.row(id)?.review == :approved)
@@ -223,7 +229,8 @@ pub State is saved_state.Stored {
   // nothing is saved. To add a rule, copy one of these, and test it in state.tests.
   fn rules(before: State, after: State, edit tx: saved_state.Tx) {
     // A new table won't compile until it's listed here. Give it a rule, or write `name: _`.
-    State { names, farms, handovers, exchanges, threads, tallies: _, disabled_since: _ } = after
+    State { names, farms, handovers, exchanges, threads, daily_counts: _, ids_at_disabling: _ } =
+      after
 
     only_own_name = names.all_changes(before.names, (member_id, _, _) => member_id == tx.user_id)
     tx.guard_rule(

@@ -7,7 +7,7 @@
 del { color: var(--muted-foreground); font-size: .9rem }
 
 .balance { display: grid; gap: .75rem }
-.tally { display: flex; flex-wrap: wrap; justify-content: space-between; gap: .25rem 1rem; position: relative; padding-bottom: 1.2rem }
+.milkings { display: flex; flex-wrap: wrap; justify-content: space-between; gap: .25rem 1rem; position: relative; padding-bottom: 1.2rem }
 .sum { color: var(--muted-foreground) }
 .sum b { color: var(--foreground) }
 .blocks { position: absolute; bottom: 0; display: flex; height: .9rem; overflow: hidden; border-radius: .3rem }

@@ -79,7 +79,7 @@ pub view Balance(
 
   <div class="balance">
     for host in [side, side.other()].filter(it => hosts_in_order(schedule).has(it)) key host {
-      <Tally
+      <MilkingsBar
         label={
           if host == side { say(:milks_for_you(partner)) } else { say(:you_milk_for(partner)) }
         }
@@ -98,10 +98,10 @@ pub view Balance(
 const max_blocks = 70
 
 // A bar whose length is the visit's milkings, with a block for each day if there's room.
-view Tally(label: Str, kind: Kind, kept: Visit?, missed: Int, most: Int) {
+view MilkingsBar(label: Str, kind: Kind, kept: Visit?, missed: Int, most: Int) {
   live counted = (kept?.milkings() else 0) - missed
 
-  <div class="tally {kind.name}">
+  <div class="milkings {kind.name}">
     <span>{label}</span>
     <span class="sum">
       if kept is some(visit) {

@@ -1,5 +1,6 @@
-// The dates that two farmers should be able to agree to, taken from the rules in NOTES.md. Both
-// finding pairs and proposing are proved against this, so they can't drift apart.
+// What two farmers have to be able to agree to, taken from the rules in NOTES.md: dates, paybacks,
+// cuts and counts of missed milkings. Both what's offered and what's allowed are proved against
+// this, so they can't drift apart.
 import ../share/periods { Period }
 import ../share/plans { Payback, Plan, Visit }
 import ../share/schedules { Cut, Schedule }
