@@ -3,9 +3,9 @@ import test_tabs { css }
 import server/scenarios { wait }
 import ./exchanges
 import ./fixtures {
-  add_dry, agreed, ann_and_bo, ann_and_bo_on, ask_for, ask_to_keep, kept, period, plan_of, play,
-  say_yes, schedule_of, summer_farmer, terms_of, until_just_before_midnight, usual_exchange,
-  winter_farmer,
+  add_dry, after_the_drop, agreed, agreed_payback, ann_and_bo, ann_and_bo_on, ask_for, ask_to_keep,
+  kept, own_farm, payback_of, period, plan_of, play, say_yes, schedule_of, summer_farmer, terms_of,
+  until_just_before_midnight, usual_exchange, winter_farmer,
 }
 
 with scenarios
@@ -265,5 +265,32 @@ test "a return visit that comes first and is cut short fixes the vacation's leng
     say_yes(bo, id)
     expect terms_of(bo, id).agreed_schedule()
       == kept(period("2028-08-01", "2028-08-04"), period("11-08", "11-10"))
+  })
+}
+
+test "the dates that were typed in each planner come back after a reload" with test_tabs {
+  planner = each("both visits", "payback", "start")
+  play(() => {
+    (ann, bo, _) = after_the_drop()
+    add_dry(bo, "2028-07-01", "2028-08-31")
+    (address, typed): (Text, List<(Text, Text)>) = match planner {
+      "both visits" => (
+        "/partners/{own_farm(bo).id}",
+        [("First day", "2028-07-02"), ("Last day", "2028-07-04"), ("Starts on", "2027-11-02")],
+      )
+      "payback" => (
+        "/partners/{own_farm(bo).id}/payback",
+        [("First day", "2027-11-02"), ("Last day", "2027-11-04")],
+      )
+      else =>
+        ("/exchanges/{agreed_payback(ann, bo, payback_of())}/dates", [("Starts on", "2027-11-02")])
+    }
+
+    tab = ann.open_tab(address)
+    for (field, value) in typed { tab.type(field, value) }
+    sums = tab.texts(css(".sum, output"))
+    tab.reload()
+    for (field, value) in typed { expect tab.value(field) == value }
+    expect tab.texts(css(".sum, output")) == sums
   })
 }
