@@ -31,7 +31,6 @@
   "deps/extra/data_table/pagination.Say.pagination_number: {page, number}": "{page, number}",
   "deps/extra/data_table/pagination.Say.pagination_previous: Previous page": "Page précédente",
   "deps/extra/data_table/pagination.Say.pagination_next: Next page": "Page suivante",
-  "site/src/partners_screen.Say.km: About {count} km": "Environ {count} km",
   "site/src/partners_screen.Say.longest_vacation: {count, plural, one {# day off} other {Up to # days off}}": "{count, plural, one {# jour de congé} other {Jusqu’à # jours de congé}}",
   "site/src/partners_screen.Say.found: {count} of {total, plural, one {# match} other {# matches}}": "{count, plural, one {# ferme compatible} other {# fermes compatibles}} sur {total}",
   "site/src/partners_screen.Say.too_long: {count, plural, one {# match is} other {# matches are}} free then, but there's no room for a return visit that long. Try fewer days.": "{count, plural, one {# ferme compatible est libre} other {# fermes compatibles sont libres}} à ces dates, mais un remplacement en retour aussi long n’est pas possible. Essayez avec moins de jours.",
@@ -65,6 +64,7 @@
   "site/src/words.Say.days: {count, plural, one {# day} other {# days}}": "{count, plural, one {# jour} other {# jours}}",
   "site/src/words.Say.goats: {count, plural, one {# goat} other {# goats}}": "{count, plural, one {# chèvre} other {# chèvres}}",
   "site/src/words.Say.milkings: {count, plural, one {# milking} other {# milkings}}": "{count, plural, one {# traite} other {# traites}}",
+  "site/src/words.Say.km: About {count} km": "Environ {count} km",
   "site/src/words.Say.weekdays: {first} to {last}": "du {first} au {last}",
   "site/src/words.Say.in_paybacks: Paybacks: {count} of these": "dont {count} en rattrapage",
   "site/src/words.Say.missed: {count, plural, one {# milking missed} other {# milkings missed}}": "{count, plural, one {# traite manquée} other {# traites manquées}}",

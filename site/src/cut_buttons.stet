@@ -7,8 +7,8 @@ import ../../share/periods { Day }
 import ../../share/plans { Side }
 import ../../share/schedules { Schedule }
 import ../../src/exchanges { OwnExchange }
+import ./exchange_views { Outcome }
 import ./layout { Field }
-import ./schedule_views { Balance, Visits }
 import ./request_card { ReplacingWarning }
 
 pub view CutButtons(exchange: OwnExchange, owed: Int, today: Day) {
@@ -16,7 +16,7 @@ pub view CutButtons(exchange: OwnExchange, owed: Int, today: Day) {
     <CutShortButton key={host} exchange={exchange} host={host} owed={owed} today={today}/>
   }
   if exchange.terms.host_to_come(today) is some(host) {
-    <DropButton exchange={exchange} host={host} today={today}/>
+    <DropButton exchange={exchange} host={host} owed={owed} today={today}/>
   }
 }
 
@@ -50,7 +50,7 @@ view CutShortButton(exchange: OwnExchange, host: Side, owed: Int, today: Day) {
       exchange={exchange}
       today={today}
       kept={@kept}
-      leaves={exchange.terms.owed_after(exchange.terms.change_to(@kept), exchange.side, owed)}
+      owed={owed}
       on.close={@is_open = false}
     >
       <Field label={translate("New last day")} type="date" value={edit @last}/>
@@ -63,7 +63,7 @@ view CutShortButton(exchange: OwnExchange, host: Side, owed: Int, today: Day) {
   }
 }
 
-view DropButton(exchange: OwnExchange, host: Side, today: Day) {
+view DropButton(exchange: OwnExchange, host: Side, owed: Int, today: Day) {
   var is_open = false
 
   <button class="opener" on.click={@is_open = true}>
@@ -81,6 +81,7 @@ view DropButton(exchange: OwnExchange, host: Side, today: Day) {
       exchange={exchange}
       today={today}
       kept={exchange.terms.schedule.after(:drop(host))}
+      owed={owed}
       on.close={@is_open = false}
     >
       <p class="muted">{translate("A visit that's dropped can't be brought back.")}</p>
@@ -93,12 +94,11 @@ view CutDialog(
   exchange: OwnExchange,
   today: Day,
   kept: Schedule?,
-  leaves: Int? = none,
+  owed: Int,
   on.close,
   children: view(),
 ) {
   live decision = calls.deciding_on(exchange.terms)
-  live partner = exchange.partner.farmer
   live is_alone = exchange.is_partner_disabled
 
   <dialog.Dialog class="cut" aria-label={title} on.close={on.close()}>
@@ -118,21 +118,8 @@ view CutDialog(
     >
       <ReplacingWarning exchange={exchange} today={today}/>
       children()
-      if kept is some(schedule) {
-        <Visits
-          schedule={schedule}
-          missed={exchange.terms.missed}
-          side={exchange.side}
-          partner={@partner}
-          replaces={exchange.terms.schedule}
-        />
-        <Balance
-          schedule={schedule}
-          missed={exchange.terms.missed}
-          side={exchange.side}
-          partner={@partner}
-          leaves={leaves}
-        />
+      if kept is not none {
+        <Outcome exchange={exchange} change={exchange.terms.change_to(kept)} owed={owed}/>
       }
       <p class="muted">
         {

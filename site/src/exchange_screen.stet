@@ -10,12 +10,13 @@ import ../../src/handovers
 import ../../src/threads
 import ./cut_buttons { CutButtons }
 import ./debt_views { DebtNote, owed_by }
+import ./exchange_views { ApprovalWarning, StatusBadge, shown }
 import ./farm_views { FarmFacts }
 import ./handover_views { PartnerHandover }
 import ./layout { Shell }
 import ./missed_buttons { MissedButtons }
-import ./schedule_views { Balance, StatusBadge, Visits }
 import ./request_card { RequestCard, replacing_warning }
+import ./schedule_views { Balance, Visits }
 import ./thread_view { Thread }
 
 view ExchangeScreen(id: Text) at "/exchanges/{id}" in Shell {
@@ -52,23 +53,6 @@ view ExchangeScreen(id: Text) at "/exchanges/{id}" in Shell {
   </div>
 }
 
-pub view ApprovalWarning(exchange: OwnExchange, today: Day) {
-  if exchange.is_partner_disabled {
-    <p class="alert warning">
-      {translate("This farmer's account is disabled, so they can't answer you.")}
-      if exchange.terms.status is :agreed {
-        " {translate("You can give up the days that are still to come without them.")}"
-      }
-    </p>
-  } else if exchange.terms.is_open(today) and not exchange.is_partner_approved {
-    <p class="alert warning">
-      {translate(
-        "This farm isn't approved at the moment. Agreed dates stand, but ask your adviser if you're in doubt."
-      )}
-    </p>
-  }
-}
-
 view Dates(exchange: OwnExchange, owed: Int, today: Day) {
   live terms = exchange.terms
 
@@ -84,18 +68,8 @@ view Dates(exchange: OwnExchange, owed: Int, today: Day) {
         }
       }
     </h2>
-    <Visits
-      schedule={@terms.schedule}
-      missed={@terms.missed}
-      side={exchange.side}
-      partner={exchange.partner.farmer}
-    />
-    <Balance
-      schedule={@terms.schedule}
-      missed={@terms.missed}
-      side={exchange.side}
-      partner={exchange.partner.farmer}
-    />
+    <Visits shown={shown(exchange)}/>
+    <Balance shown={shown(exchange)}/>
     <div class="row changes">
       if exchange.is_partner_disabled {
         if @terms.status is :agreed and not @terms.schedule.has_begun(today) {

@@ -3,6 +3,7 @@ import icons { Icon }
 import locale
 import messages { translate }
 import ../../src/farms { FarmCard, Review }
+import ../../src/matching { Candidate }
 import ./words
 
 pub fn byline(farm: FarmCard) -> Text { "{farm.farmer} · {words.place(farm.profile)}" }
@@ -21,6 +22,16 @@ pub view FarmFacts(farm: FarmCard) {
     </div>
   </dl>
   if not @profile.about.is_blank() { <p class="written muted">{@profile.about}</p> }
+}
+
+// Says why a farm isn't a match, or returns none if it is.
+pub fn mismatch(candidate: Candidate) -> Text? {
+  match candidate.fit {
+    :good(_) => none
+    :cannot_run_theirs => translate("You can't run their parlor")
+    :cannot_run_yours => translate("They can't run your parlor")
+    :no_dates => translate("No dates suit you both")
+  }
 }
 
 pub fn review_label(review: Review) -> Text {

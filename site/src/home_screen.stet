@@ -8,12 +8,12 @@ import ../../src/debts { Debt }
 import ../../src/exchanges { OwnExchange }
 import ../../src/farms { FarmCard }
 import ./debt_views { Debts, owed_by }
-import ./exchange_screen { ApprovalWarning }
+import ./exchange_views { ApprovalWarning, StatusBadge, shown }
 import ./farm_views
 import ./first_steps { FirstSteps }
 import ./layout { Shell }
-import ./schedule_views { StatusBadge, Total, Visits }
 import ./request_card
+import ./schedule_views { Total, Visits }
 import ./timeline { Bar, Kind, Legend, Strip, Timeline, bars }
 
 view HomeScreen() at "/" in Shell {
@@ -168,14 +168,12 @@ view ExchangeTile(exchange: OwnExchange, owed: Int, today: Day) {
       <StatusBadge terms={terms} today={today}/>
       <h3>{partner.profile.name}</h3>
       <small class="muted">{farm_views.byline(partner)}</small>
-      <small>
-        {schedule_views.remainder(terms.schedule, terms.missed, side, partner.farmer, leaves)}
-      </small>
+      <small>{schedule_views.remainder(shown(exchange), leaves)}</small>
       <ApprovalWarning exchange={exchange} today={today}/>
       if terms.open_request(today) is some(request) {
         <b class="primary">"{request_card.headline(exchange, request)} →"</b>
       }
     </div>
-    <Visits schedule={terms.schedule} missed={terms.missed} side={side} partner={partner.farmer}/>
+    <Visits shown={shown(exchange)}/>
   </a>
 }

@@ -6,9 +6,10 @@ import ../../share/periods { Day }
 import ../../share/plans { Side, Visit }
 import ../../share/terms { MissedCount }
 import ../../src/exchanges { OwnExchange }
+import ./exchange_views { shown_after }
 import ./layout { Field }
-import ./schedule_views { Balance, hosts_in_order }
 import ./request_card { ReplacingWarning }
+import ./schedule_views { Balance, hosts_in_order }
 import ./words
 
 table Say                          | text: Literal? {
@@ -78,12 +79,8 @@ view MissedDialog(
       <ReplacingWarning exchange={exchange} today={today}/>
       <Field label={translate("Milkings missed")} inputmode="numeric" value={edit @typed}/>
       if @count is some(count) {
-        missed = @terms.after(:record(count)).missed
         <Balance
-          schedule={@terms.schedule}
-          missed={missed}
-          side={exchange.side}
-          partner={exchange.partner.farmer}
+          shown={shown_after(exchange, :record(count))}
           leaves={@terms.owed_after(:record(count), exchange.side, owed)}
         />
       } else {

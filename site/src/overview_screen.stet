@@ -7,6 +7,7 @@ import ../../share/plans { Side }
 import ../../share/terms { Terms }
 import ../../src/calendar
 import ../../src/overview { ListedExchange }
+import ./exchange_views
 import ./layout { Shell }
 import ./schedule_views { Total }
 import ./words
@@ -65,7 +66,7 @@ fn as_row(exchange: ListedExchange, today: Day) -> Row {
       describe(terms, :partner)
     },
     remainder: if terms.schedule.is_payback { none } else { terms.remainder(:proposer).abs() },
-    status: schedule_views.status_label(terms, today),
+    status: exchange_views.status_label(terms, today),
   }
 }
 

@@ -16,7 +16,6 @@ import ./vacation_search { SearchFields, search_of }
 import ./words
 
 table Say                       | text: Literal? {
-  km(count: Int)                | `About {count} km`
   longest_vacation(count: Int)  | `{count, plural, one {# day off} other {Up to # days off}}`
   found(count: Int, total: Int) | `{count} of {total, plural, one {# match} other {# matches}}`
   too_long(count: Int)          | `{count, plural, one {# match is} other {# matches are}} free then, but there's no room for a return visit that long. Try fewer days.`
@@ -137,7 +136,7 @@ view Match(own: FarmCard, candidate: Candidate, openings: Openings, wanted: Peri
   <article class="card stack">
     <div class="two-lines">
       <h3>{@farm.profile.name}</h3>
-      <small>"{farm_views.byline(@farm)} · {distance(candidate.km)}"</small>
+      <small>"{farm_views.byline(@farm)} · {words.distance(candidate.km)}"</small>
     </div>
     <div class="row">
       <span class="badge">{words.goats(@farm.profile.goats)}</span>
@@ -166,20 +165,6 @@ fn planner_address(id: Str, wanted: Period?) -> Href {
   "/partners/{id}?first={first}&last={last}"
 }
 
-pub fn distance(km: Int) -> Text {
-  if km == 0 { translate("Same department") } else { say(:km(km)) }
-}
-
-// Says why a farm isn't a match, or returns none if it is.
-pub fn mismatch(candidate: Candidate) -> Text? {
-  match candidate.fit {
-    :good(_) => none
-    :cannot_run_theirs => translate("You can't run their parlor")
-    :cannot_run_yours => translate("They can't run your parlor")
-    :no_dates => translate("No dates suit you both")
-  }
-}
-
 data Row { id: Text, name: Text, byline: Text, km: Int, parlor: Text, reason: Text }
 
 Row is fields.Fields
@@ -192,7 +177,7 @@ fn as_row(candidate: Candidate) -> Row? {
     byline: farm_views.byline(farm),
     km: candidate.km,
     parlor: words.parlor(farm.profile.parlor),
-    reason: try mismatch(candidate),
+    reason: try farm_views.mismatch(candidate),
   }
 }
 
@@ -211,7 +196,7 @@ view OtherFarms(rows: List<Row>) {
       view cell(row, field) {
         match field {
           "name" => <div class="two-lines">{row.name} <small>{row.byline}</small></div>
-          "km" => "{distance(row.km)}"
+          "km" => "{words.distance(row.km)}"
           else => "{@table.cell_text(row, field)}"
         }
       }

@@ -4,10 +4,10 @@ import time { Date }
 import ../../share/openings { Opening, Openings }
 import ../../share/periods { Period }
 import ../../share/plans { Payback, Plan, Side, Visit }
-import ../../share/schedules { Missed, Schedule }
+import ../../share/schedules { Schedule }
 import ./day_picker { DayPicker }
 import ./layout { Field }
-import ./schedule_views { Balance, VisitTitle, kind_of }
+import ./schedule_views { Balance, ShownSchedule, VisitTitle, kind_of }
 import ./timeline { Kind }
 import ./words
 
@@ -21,20 +21,18 @@ Say is translated
 // `begun` has the hosts whose visits can no longer be moved. `wanted` takes the place of the
 // vacation in `start`, and is shown even if it isn't possible.
 pub view Planner(
-  start: Schedule,
+  start: ShownSchedule,
   openings: Openings,
-  side: Side,
-  partner: Str,
   begun: [Side] = [],
-  missed: Missed = Missed {},
   wanted: Period? = none,
   on.send: Plan,
 ) {
-  live first_choice = wanted else start.at_proposer?.period
+  live first_choice = wanted else start.schedule.at_proposer?.period
 
   var first: Date? = @first_choice.map(it => Date.from_day_number(it.first))
   var last: Date? = @first_choice.map(it => Date.from_day_number(it.last))
-  var return_from: Date? = start.at_partner.map(it => Date.from_day_number(it.period.first))
+  var return_from: Date? =
+    start.schedule.at_partner.map(it => Date.from_day_number(it.period.first))
   var is_picking_last = false
 
   live vacation = period_of(@first, @last)
@@ -42,10 +40,10 @@ pub view Planner(
 
   // A return visit that has begun can't be resized, so then the vacation has to match it.
   live is_mismatched =
-    begun.has(:partner) and @sized is some(sized) and sized.at_partner != start.at_partner
+    begun.has(:partner) and @sized is some(sized) and sized.at_partner != start.schedule.at_partner
   live plan = if @is_mismatched { none } else { @sized }
   live return_visit = if begun.has(:partner) {
-    start.at_partner?.period
+    start.schedule.at_partner?.period
   } else {
     @plan?.at_partner.period
   }
@@ -66,8 +64,8 @@ pub view Planner(
     </p>
     <div class="cards">
       <VisitPicker
-        kind={kind_of(:proposer, side)}
-        partner={partner}
+        kind={kind_of(:proposer, start.side)}
+        partner={start.partner}
         opening={openings.at_proposer}
         chosen={@vacation}
         has_begun={begun.has(:proposer)}
@@ -87,8 +85,8 @@ pub view Planner(
         />
       </VisitPicker>
       <VisitPicker
-        kind={kind_of(:partner, side)}
-        partner={partner}
+        kind={kind_of(:partner, start.side)}
+        partner={start.partner}
         opening={openings.at_partner}
         chosen={@return_visit}
         has_begun={begun.has(:partner)}
@@ -107,7 +105,7 @@ pub view Planner(
     </div>
     <div class="card stack">
       if @plan is some(plan) {
-        <Balance schedule={schedules.of(plan)} missed={missed} side={side} partner={partner}/>
+        <Balance shown={start.with_dates(schedules.of(plan))}/>
       } else if @is_mismatched {
         <p class="alert danger" role="alert">
           {translate("One visit has begun, so give the other a length that matches it.")}
@@ -179,10 +177,7 @@ pub view PaybackPlanner(
           } else {
             schedule = schedules.of_payback(payback)
             <Balance
-              schedule={schedule}
-              missed={Missed {}}
-              side={side}
-              partner={partner}
+              shown={ShownSchedule { schedule, side, partner }}
               leaves={owed + schedule.remainder(side)}
             />
           }
@@ -199,24 +194,21 @@ pub view PaybackPlanner(
 
 // Once days have been given up, or a payback is agreed, the visit that's still to come keeps its
 // length, so only its start is chosen.
-pub view StartPlanner(
-  agreed: Schedule,
-  missed: Missed,
-  host: Side,
-  opening: Opening,
-  side: Side,
-  partner: Str,
-  on.send: Schedule,
-) {
-  var first: Date? = agreed.at(host).map(it => Date.from_day_number(it.period.first))
-  live schedule = if @first is some(first) { agreed.moved(host, first.day_number()) } else { none }
+pub view StartPlanner(agreed: ShownSchedule, host: Side, opening: Opening, on.send: Schedule) {
+  var first: Date? = agreed.schedule.at(host).map(it => Date.from_day_number(it.period.first))
+  live schedule = if @first is some(first) {
+    agreed.schedule.moved(host, first.day_number())
+  } else {
+    none
+  }
+
   live chosen = @schedule?.at(host)?.period
   live fits = @chosen is some(period) and opening.has_room_for(period)
 
   <form class="planner" on.submit={if @schedule is some(schedule) { await on.send(schedule) }}>
     <p class="muted">
       {
-        if agreed.is_payback {
+        if agreed.schedule.is_payback {
           translate("A payback that's moved has to keep its length.")
         } else {
           translate("Days have been given up, so a visit that's moved has to keep its length.")
@@ -225,8 +217,8 @@ pub view StartPlanner(
     </p>
     <div class="cards">
       <VisitPicker
-        kind={kind_of(host, side)}
-        partner={partner}
+        kind={kind_of(host, agreed.side)}
+        partner={agreed.partner}
         opening={opening}
         chosen={@chosen}
         has_begun={false}
@@ -239,7 +231,7 @@ pub view StartPlanner(
         </label>
       </VisitPicker>
       <div class="card stack">
-        <Balance schedule={agreed} missed={missed} side={side} partner={partner}/>
+        <Balance shown={agreed}/>
         <button class="primary" disabled={not @fits}>{translate("Send these dates")}</button>
       </div>
     </div>

@@ -12,11 +12,13 @@ import ../../src/debts { PaybackOffer }
 import ../../src/exchanges { OwnExchange }
 import ../../src/matching
 import ./debt_views { DebtNote, owed_by }
+import ./exchange_views { shown }
 import ./farm_views { FarmFacts }
 import ./layout { Shell }
-import ./partners_screen { distance, mismatch }
 import ./planner { PaybackPlanner, Planner, StartPlanner, period_of }
 import ./request_card { ReplacingWarning, replacing_warning }
+import ./schedule_views { ShownSchedule }
+import ./words
 
 // `first` and `last` are the vacation that was searched for, if any.
 view ProposalScreen(
@@ -32,7 +34,7 @@ view ProposalScreen(
   <title>{@farm.profile.name}</title>
   <hgroup>
     <h1>{@farm.profile.name}</h1>
-    <p>"{farm_views.byline(@farm)} · {distance(@candidate.km)}"</p>
+    <p>"{farm_views.byline(@farm)} · {words.distance(@candidate.km)}"</p>
   </hgroup>
   <div class="card stack"><FarmFacts farm={@farm}/></div>
   <DebtNote owed={owed_by(@own_debts, id)} partner={@farm} offers_payback={true}/>
@@ -41,18 +43,20 @@ view ProposalScreen(
   } else if @candidate.fit is :good(openings) and openings.suggestion() is some(suggested) {
     found = if @wanted is some(vacation) { openings.plan_for(vacation) } else { none }
     <Planner
-      start={schedules.of(found else suggested)}
+      start={ShownSchedule {
+        schedule: schedules.of(found else suggested),
+        side: :proposer,
+        partner: @farm.farmer,
+      }}
       wanted={@wanted}
       openings={openings}
-      side={:proposer}
-      partner={@farm.farmer}
       on.send={
         proposal = await Server.exchanges.propose(id, value)
         router.push("/exchanges/{proposal}")
       }
     />
   } else {
-    <p class="empty">{mismatch(@candidate) else ""}</p>
+    <p class="empty">{farm_views.mismatch(@candidate) else ""}</p>
   }
 }
 
@@ -189,24 +193,18 @@ view OtherDatesScreen(id: Text) at "/exchanges/{id}/dates" in Shell {
     <p class="empty">{translate("No dates suit you both")}</p>
   } else if @keeps_length is some(host) {
     <StartPlanner
-      agreed={@exchange.terms.schedule}
-      missed={@exchange.terms.missed}
+      agreed={shown(@exchange)}
       host={host}
       opening={@openings.at(host)}
-      side={@exchange.side}
-      partner={@exchange.partner.farmer}
       on.send={await send(value)}
     />
   } else {
     // If a visit begins while this is open, it starts over, so that it shows the agreed dates.
     <Planner
       key={@begun.size}
-      start={@requested else @exchange.terms.schedule}
+      start={shown(@exchange).with_dates(@requested else @exchange.terms.schedule)}
       openings={@openings}
-      side={@exchange.side}
-      partner={@exchange.partner.farmer}
       begun={@begun}
-      missed={@exchange.terms.missed}
       on.send={await send(schedules.of(value))}
     />
   }

@@ -6,7 +6,7 @@ import ../../share/periods { Day }
 import ../../share/terms { Change, Request }
 import ../../src/exchanges { OwnExchange }
 import ./debt_views
-import ./schedule_views { Balance, Visits }
+import ./exchange_views { Outcome }
 import ./words
 
 table Say                                         | text: Literal? {
@@ -75,45 +75,30 @@ pub view ReplacingWarning(exchange: OwnExchange, today: Day) {
 }
 
 pub view RequestCard(exchange: OwnExchange, request: Request, owed: Int, today: Day) {
-  live partner = exchange.partner.farmer
-  live agreed = exchange.terms.agreed_schedule()
-  live missed = exchange.terms.after(request.change).missed
-  live leaves = exchange.terms.owed_after(request.change, exchange.side, owed)
+  live terms = exchange.terms
+  live change = request.change
 
   <div class="card stack request" class.attention={request.by != exchange.side}>
     <h2>{headline(exchange, request)}</h2>
-    if request.change is :record(count) and @agreed?.at(count.host) is some(visit) {
-      recorded = exchange.terms.missed.at(count.host)
+    if @change is :record(count) and @terms.agreed_visit(count.host) is some(visit) {
+      recorded = @terms.missed.at(count.host)
       <p class="recount">{say(:recount(words.period(visit.period), count.milkings, recorded))}</p>
     }
-    if exchange.terms.dates_after(request.change) is some(schedule) {
-      <Visits
-        schedule={schedule}
-        missed={@missed}
-        side={exchange.side}
-        partner={@partner}
-        replaces={@agreed}
-      />
-      <Balance
-        schedule={schedule}
-        missed={@missed}
-        side={exchange.side}
-        partner={@partner}
-        leaves={@leaves}
-      />
-    } else if @leaves is some(left) {
-      <p><b>{debt_views.describe_left(left, @partner)}</b></p>
+    if @change is not :call_off {
+      <Outcome exchange={exchange} change={@change} owed={owed}/>
+    } else if @terms.owed_after(:call_off, exchange.side, owed) is some(left) {
+      <p><b>{debt_views.describe_left(left, exchange.partner.farmer)}</b></p>
     }
     if exchange.obstacle is some(obstacle) {
       <p class="alert warning">
         "{translate("This can't be accepted now.")} {translate(obstacle)}"
       </p>
     }
-    if request.change is :record(_) {
+    if @change is :record(_) {
       <p class="muted">
         {translate("This counts only if you both accept it, and changes no dates.")}
       </p>
-    } else if @agreed is not none {
+    } else if @terms.status is :agreed {
       <p class="muted">{translate("The agreed dates stand unless you both accept this.")}</p>
     }
     <Answers exchange={exchange} today={today}/>

@@ -1,10 +1,8 @@
 // A schedule's two visits and their balance, as the farmer on one `side` sees them.
 import icons { Icon }
 import messages { translate }
-import ../../share/periods { Day }
 import ../../share/plans { Side, Visit }
 import ../../share/schedules { Missed, Schedule }
-import ../../share/terms { Terms }
 import ./debt_views
 import ./timeline { Kind }
 import ./words
@@ -17,6 +15,13 @@ table Say                                | text: Literal? {
 }
 
 Say is translated
+
+// A schedule as one of its two farmers sees it. `partner` is the other's name.
+pub data ShownSchedule { schedule: Schedule, missed: Missed = Missed {}, side: Side, partner: Text }
+
+pub fn ShownSchedule.with_dates(self, schedule: Schedule) -> ShownSchedule {
+  ShownSchedule { ..self, schedule }
+}
 
 pub fn kind_of(host: Side, side: Side) -> Kind {
   if host == side { :vacation } else { :relief }
@@ -38,13 +43,9 @@ pub view VisitTitle(kind: Kind, partner: Str) {
 }
 
 // If the schedule would replace another, the dates that it changes are shown struck out.
-pub view Visits(
-  schedule: Schedule,
-  missed: Missed,
-  side: Side,
-  partner: Str,
-  replaces: Schedule? = none,
-) {
+pub view Visits(shown: ShownSchedule, replaces: Schedule? = none) {
+  ShownSchedule { schedule, missed, side, partner } = shown
+
   <div class="visits">
     for host in hosts_in_order(schedule) key host {
       kind = kind_of(host, side)
@@ -68,14 +69,9 @@ pub view Visits(
 }
 
 // `leaves` is what the reader would be owed, if this is a payback that's still to be decided.
-pub view Balance(
-  schedule: Schedule,
-  missed: Missed,
-  side: Side,
-  partner: Str,
-  leaves: Int? = none,
-) {
-  live most = max(schedule.milkings_at(:proposer), schedule.milkings_at(:partner))
+pub view Balance(shown: ShownSchedule, leaves: Int? = none) {
+  ShownSchedule { schedule, missed, side, partner } = shown
+  most = max(schedule.milkings_at(:proposer), schedule.milkings_at(:partner))
 
   <div class="balance">
     for host in [side, side.other()].filter(it => hosts_in_order(schedule).has(it)) key host {
@@ -86,11 +82,11 @@ pub view Balance(
         kind={kind_of(host, side)}
         kept={schedule.at(host)}
         missed={missed.at(host)}
-        most={@most}
+        most={most}
       />
     }
     <p class="remainder">
-      <Icon name={icons.scale}/>{remainder(schedule, missed, side, partner, leaves)}
+      <Icon name={icons.scale}/>{remainder(shown, leaves)}
     </p>
   </div>
 }
@@ -124,13 +120,8 @@ view MilkingsBar(label: Str, kind: Kind, kept: Visit?, missed: Int, most: Int) {
   </div>
 }
 
-pub fn remainder(
-  schedule: Schedule,
-  missed: Missed,
-  side: Side,
-  partner: Str,
-  leaves: Int?,
-) -> Text {
+pub fn remainder(shown: ShownSchedule, leaves: Int?) -> Text {
+  ShownSchedule { schedule, missed, side, partner } = shown
   if leaves is some(owed) { return debt_views.describe_left(owed, partner) }
   if schedule.is_payback { return translate("A payback, with no return visit.") }
   extra = schedule.remainder(side, missed: missed)
@@ -145,29 +136,4 @@ pub view Total(label: Str, all: Int, in_paybacks: Int) {
     <dt>{label}</dt><dd>"{all}"</dd>
     if in_paybacks > 0 { <dd>{words.in_paybacks(in_paybacks)}</dd> }
   </div>
-}
-
-pub fn status_label(terms: Terms, today: Day) -> Text {
-  match terms.status {
-    :proposed => translate("Proposed")
-    :agreed if terms.schedule.is_over(today) => translate("Completed")
-    :agreed if terms.schedule.has_begun(today) => translate("Under way")
-    :agreed => translate("Agreed")
-    :declined => translate("Declined")
-    :withdrawn => translate("Withdrawn")
-    :called_off => translate("Called off")
-  }
-}
-
-pub view StatusBadge(terms: Terms, today: Day) {
-  <span class="row">
-    <span
-      class="badge"
-      class.success={terms.status is :agreed}
-      class.warning={terms.status is :proposed}
-    >
-      {status_label(terms, today)}
-    </span>
-    if terms.schedule.is_payback { <span class="badge">{translate("Payback")}</span> }
-  </span>
 }

@@ -14,6 +14,7 @@ table Say                           | text: Literal? {
   milkings(count: Int)              | `{count, plural, one {# milking} other {# milkings}}`
   missed(count: Int)                | `{count, plural, one {# milking missed} other {# milkings missed}}`
   in_paybacks(count: Int)           | `Paybacks: {count} of these`
+  km(count: Int)                    | `About {count} km`
   weekdays(first: Text, last: Text) | `{first} to {last}`
 }
 
@@ -28,6 +29,10 @@ pub fn missed(count: Int) -> Text { say(:missed(count)) }
 pub fn goats(count: Int) -> Text { say(:goats(count)) }
 
 pub fn place(farm: Profile) -> Text { "{farm.town}, {departments.with_code(farm.department).name}" }
+
+pub fn distance(km: Int) -> Text {
+  if km == 0 { translate("Same department") } else { say(:km(km)) }
+}
 
 pub fn period(dates: Period) -> Text {
   (first, last) = (Date.from_day_number(dates.first), Date.from_day_number(dates.last))
