@@ -30,7 +30,7 @@ pub fn Opening.suggestion(self, most_days: Int) -> Period? {
 
 pub data Openings { at_proposer: Opening, at_partner: Opening }
 
-pub fn Openings.at(self, host: Side) -> Opening {
+pub fn Openings.at(self, host: Side) -> read Opening {
   if host is :proposer { @at_proposer } else { @at_partner }
 }
 

@@ -1,12 +1,13 @@
-// The form in which a farmer chooses dates, and sees the return visit sized to match as they do.
+// The forms in which a farmer chooses dates, and sees what they come to: for both visits, for a
+// payback, or for the start of one visit.
 import messages { translate }
 import time { Date }
 import ../../share/openings { Opening, Openings }
 import ../../share/periods { Period }
 import ../../share/plans { Payback, Plan, Side, Visit }
 import ../../share/schedules { Schedule }
+import ./date_fields { RangeFields, StartField, range_of, start_of }
 import ./day_picker { DayPicker }
-import ./layout { Field }
 import ./schedule_views { Balance, ShownSchedule, VisitTitle, kind_of }
 import ./timeline { Kind }
 import ./words
@@ -27,15 +28,10 @@ pub view Planner(
   wanted: Period? = none,
   on.send: Plan,
 ) {
-  live first_choice = wanted else start.schedule.at_proposer?.period
+  var range = range_of(wanted else start.schedule.at_proposer?.period)
+  var return_from = start_of(start.schedule.at_partner?.period)
 
-  var first: Date? = @first_choice.map(it => Date.from_day_number(it.first))
-  var last: Date? = @first_choice.map(it => Date.from_day_number(it.last))
-  var return_from: Date? =
-    start.schedule.at_partner.map(it => Date.from_day_number(it.period.first))
-  var is_picking_last = false
-
-  live vacation = period_of(@first, @last)
+  live vacation = @range.period()
   live sized = sized_plan(openings, @vacation, @return_from)
 
   // A return visit that has begun can't be resized, so then the vacation has to match it.
@@ -52,10 +48,6 @@ pub view Planner(
     and openings.at_proposer.has_room_for(plan.at_proposer.period)
     and openings.at_partner.has_room_for(plan.at_partner.period)
 
-  fn pick(date: Date) {
-    pick_end(edit @first, edit @last, edit @is_picking_last, date)
-  }
-
   <form class="planner" on.submit={if @plan is some(plan) { await on.send(plan) }}>
     <p class="muted">
       {translate(
@@ -69,20 +61,9 @@ pub view Planner(
         opening={openings.at_proposer}
         chosen={@vacation}
         has_begun={begun.has(:proposer)}
-        on.pick={pick(value)}
+        on.pick={@range.pick(value)}
       >
-        <Field
-          label={translate("First day")}
-          type="date"
-          value={edit @first}
-          disabled={begun.has(:proposer)}
-        />
-        <Field
-          label={translate("Last day")}
-          type="date"
-          value={edit @last}
-          disabled={begun.has(:proposer)}
-        />
+        <RangeFields range={edit @range} disabled={begun.has(:proposer)}/>
       </VisitPicker>
       <VisitPicker
         kind={kind_of(:partner, start.side)}
@@ -92,18 +73,10 @@ pub view Planner(
         has_begun={begun.has(:partner)}
         on.pick={@return_from = value}
       >
-        <Field
-          label={translate("Starts on")}
-          type="date"
-          value={edit @return_from}
-          disabled={begun.has(:partner)}
-        />
-        <label>
-          {translate("Sized to match")} <output>{@return_visit.map(words.period) else "—"}</output>
-        </label>
+        <StartField first={edit @return_from} sized={@return_visit} disabled={begun.has(:partner)}/>
       </VisitPicker>
     </div>
-    <div class="card stack">
+    <SendCard can_send={@fits}>
       if @plan is some(plan) {
         <Balance shown={start.with_dates(schedules.of(plan))}/>
       } else if @is_mismatched {
@@ -115,17 +88,8 @@ pub view Planner(
           {translate("Fill in all three dates, with the first day before the last.")}
         </p>
       }
-      <button class="primary" disabled={not @fits}>{translate("Send these dates")}</button>
-    </div>
+    </SendCard>
   </form>
-}
-
-// One click picks the first day, and the next picks the last.
-fn pick_end(edit first: Date?, edit last: Date?, edit is_picking_last: Bool, date: Date) {
-  is_last = is_picking_last and first is some(start) and start <= date
-  if not is_last { first = date }
-  last = date
-  is_picking_last = not is_last
 }
 
 // `owed` is what the partner owes the reader, which decides whose farm the visit is at.
@@ -139,13 +103,10 @@ pub view PaybackPlanner(
 ) {
   live host = if owed > 0 { side } else { side.other() }
   live most_days = plans.payback_days(owed.abs(), opening.milkings_per_day)
-  live suggested = start else opening.suggestion(@most_days)
 
-  var first: Date? = @suggested.map(it => Date.from_day_number(it.first))
-  var last: Date? = @suggested.map(it => Date.from_day_number(it.last))
-  var is_picking_last = false
+  var range = range_of(start else opening.suggestion(@most_days))
 
-  live chosen = period_of(@first, @last)
+  live chosen = @range.period()
   live payback = @chosen.map(period => Payback {
     host: @host,
     visit: Visit { period, milkings_per_day: opening.milkings_per_day },
@@ -162,13 +123,11 @@ pub view PaybackPlanner(
         partner={partner}
         opening={opening}
         chosen={@chosen}
-        has_begun={false}
-        on.pick={pick_end(edit @first, edit @last, edit @is_picking_last, value)}
+        on.pick={@range.pick(value)}
       >
-        <Field label={translate("First day")} type="date" value={edit @first}/>
-        <Field label={translate("Last day")} type="date" value={edit @last}/>
+        <RangeFields range={edit @range}/>
       </VisitPicker>
-      <div class="card stack">
+      <SendCard can_send={@fits}>
         if @payback is some(payback) {
           if payback.visit.period.days() > @most_days {
             <p class="alert danger" role="alert">
@@ -186,8 +145,7 @@ pub view PaybackPlanner(
             {translate("Fill in both dates, with the first day before the last.")}
           </p>
         }
-        <button class="primary" disabled={not @fits}>{translate("Send these dates")}</button>
-      </div>
+      </SendCard>
     </div>
   </form>
 }
@@ -195,7 +153,7 @@ pub view PaybackPlanner(
 // Once days have been given up, or a payback is agreed, the visit that's still to come keeps its
 // length, so only its start is chosen.
 pub view StartPlanner(agreed: ShownSchedule, host: Side, opening: Opening, on.send: Schedule) {
-  var first: Date? = agreed.schedule.at(host).map(it => Date.from_day_number(it.period.first))
+  var first = start_of(agreed.schedule.at(host)?.period)
   live schedule = if @first is some(first) {
     agreed.schedule.moved(host, first.day_number())
   } else {
@@ -221,19 +179,14 @@ pub view StartPlanner(agreed: ShownSchedule, host: Side, opening: Opening, on.se
         partner={agreed.partner}
         opening={opening}
         chosen={@chosen}
-        has_begun={false}
         misfit={translate("Some of these days aren't possible. Choose another start.")}
         on.pick={@first = value}
       >
-        <Field label={translate("Starts on")} type="date" value={edit @first}/>
-        <label>
-          {translate("Sized to match")} <output>{@chosen.map(words.period) else "—"}</output>
-        </label>
+        <StartField first={edit @first} sized={@chosen}/>
       </VisitPicker>
-      <div class="card stack">
+      <SendCard can_send={@fits}>
         <Balance shown={agreed}/>
-        <button class="primary" disabled={not @fits}>{translate("Send these dates")}</button>
-      </div>
+      </SendCard>
     </div>
   </form>
 }
@@ -243,7 +196,7 @@ view VisitPicker(
   partner: Str,
   opening: Opening,
   chosen: Period?,
-  has_begun: Bool,
+  has_begun: Bool = false,
   misfit: Text? = none,
   on.pick: Date,
   children: view(),
@@ -269,8 +222,11 @@ view VisitPicker(
   </div>
 }
 
-pub fn period_of(first: Date?, last: Date?) -> Period? {
-  periods.between_dates(try first, try last)
+view SendCard(can_send: Bool, children: view()) {
+  <div class="card stack">
+    children()
+    <button class="primary" disabled={not can_send}>{translate("Send these dates")}</button>
+  </div>
 }
 
 fn sized_plan(openings: Openings, vacation: Period?, return_from: Date?) -> Plan? {

@@ -4,20 +4,23 @@ import messages { translate }
 import router
 import time { Date }
 import widgets/dialog
-import ../../share/periods { Period }
+import ../../share/openings { Openings }
+import ../../share/periods { Day, Period }
 import ../../share/plans { Payback, Side }
 import ../../share/schedules { Schedule }
+import ../../share/terms { Terms }
 import ../../src/calendar
 import ../../src/debts { PaybackOffer }
 import ../../src/exchanges { OwnExchange }
 import ../../src/matching
+import ./date_fields { DateRange }
 import ./debt_views { DebtNote, owed_by }
 import ./exchange_views { shown }
 import ./farm_views { FarmFacts }
 import ./layout { Shell }
-import ./planner { PaybackPlanner, Planner, StartPlanner, period_of }
+import ./planner { PaybackPlanner, Planner, StartPlanner }
 import ./request_card { ReplacingWarning, replacing_warning }
-import ./schedule_views { ShownSchedule }
+import ./schedule_views { ShownSchedule, hosts_in_order }
 import ./words
 
 // `first` and `last` are the vacation that was searched for, if any.
@@ -29,7 +32,7 @@ view ProposalScreen(
   live candidate = await Server.matching.candidate(id)
   live own_debts = await Server.debts.mine()
   live farm = @candidate.farm
-  live wanted = period_of(first, last)
+  live wanted = DateRange { first, last }.period()
 
   <title>{@farm.profile.name}</title>
   <hgroup>
@@ -142,6 +145,33 @@ view OtherPaybackDays(exchange: OwnExchange, on.send: Payback) {
   }
 }
 
+// What can still be chosen, when a farmer suggests other dates.
+type Choice = too_late | no_room | payback_days | start_of_visit(host: Side) | both_visits
+
+fn choice_for(terms: Terms, openings: Openings, today: Day) -> Choice {
+  if not terms.has_visit_to_move(today) { return :too_late }
+  if terms.schedule.is_payback and terms.status is :proposed { return :payback_days }
+  if hosts_in_order(terms.schedule).any(host => openings.at(host).windows.is_empty()) {
+    return :no_room
+  }
+
+  // An agreed payback keeps its length, and so does what's left after a cut.
+  if terms.schedule.as_payback() is some(payback) { return :start_of_visit(payback.host) }
+  if terms.schedule.is_cut and terms.host_to_come(today) is some(host) {
+    return :start_of_visit(host)
+  }
+
+  :both_visits
+}
+
+// The planner opens on the move that's been asked for, if that could still be accepted.
+fn dates_to_start_from(exchange: OwnExchange) -> ShownSchedule {
+  match exchange.terms.request?.change {
+    some(:move(dates)) if exchange.obstacle is none => shown(exchange).with_dates(dates)
+    else => shown(exchange)
+  }
+}
+
 view OtherDatesScreen(id: Text) at "/exchanges/{id}/dates" in Shell {
   live exchange = await Server.exchanges.one(id)
   live openings = await Server.matching.room_to_move(id)
@@ -150,20 +180,6 @@ view OtherDatesScreen(id: Text) at "/exchanges/{id}/dates" in Shell {
   live owed = owed_by(@own_debts, @exchange.partner.id)
   live decision = calls.deciding_on(@exchange.terms)
   live begun = @exchange.terms.begun_at(@today)
-  live only_host = @exchange.terms.schedule.as_payback()?.host
-  live hosts = Side.all.filter(host => @only_host != host.other())
-  live keeps_length = if @exchange.terms.schedule.is_cut {
-    @exchange.terms.host_to_come(@today)
-  } else {
-    @only_host
-  }
-
-  live requested = if @exchange.obstacle is none
-      and @exchange.terms.request?.change is some(:move(dates)) {
-    some(dates)
-  } else {
-    none
-  }
 
   // The warning above the planner may be out of sight by the time that the dates are sent.
   fn send(wanted: Schedule) {
@@ -185,24 +201,23 @@ view OtherDatesScreen(id: Text) at "/exchanges/{id}/dates" in Shell {
   </header>
   <ReplacingWarning exchange={@exchange} today={@today}/>
   <DebtNote owed={@owed} partner={@exchange.partner}/>
-  if not @exchange.terms.has_visit_to_move(@today) {
-    <p class="empty">{translate("A visit that has begun can't be moved.")}</p>
-  } else if @exchange.terms.schedule.is_payback and @exchange.terms.status is :proposed {
-    <OtherPaybackDays exchange={@exchange} on.send={await send(schedules.of_payback(value))}/>
-  } else if @hosts.any(host => @openings.at(host).windows.is_empty()) {
-    <p class="empty">{translate("No dates suit you both")}</p>
-  } else if @keeps_length is some(host) {
-    <StartPlanner
+  match choice_for(@exchange.terms, @openings, @today) {
+    :too_late => <Why text={translate("A visit that has begun can't be moved.")}/>
+    :no_room => <Why text={translate("No dates suit you both")}/>
+    :payback_days => <OtherPaybackDays
+      exchange={@exchange}
+      on.send={await send(schedules.of_payback(value))}
+    />
+    :start_of_visit(host) => <StartPlanner
       agreed={shown(@exchange)}
       host={host}
       opening={@openings.at(host)}
       on.send={await send(value)}
     />
-  } else {
     // If a visit begins while this is open, it starts over, so that it shows the agreed dates.
-    <Planner
+    :both_visits => <Planner
       key={@begun.size}
-      start={shown(@exchange).with_dates(@requested else @exchange.terms.schedule)}
+      start={dates_to_start_from(@exchange)}
       openings={@openings}
       begun={@begun}
       on.send={await send(schedules.of(value))}

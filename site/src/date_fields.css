@@ -1,0 +1,1 @@
+output { padding-block: .3rem; font-weight: 600 }
