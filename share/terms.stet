@@ -87,7 +87,7 @@ pub fn Terms.change_to(self, wanted: Schedule?) -> Change {
 }
 
 // The dates that it would have after a change, or none if it would be called off.
-pub fn Terms.dates_after(self, change: Change) -> Schedule? {
+pub spec fn Terms.dates_after(self, change: Change) -> Schedule? {
   match change {
     :propose(dates) | :move(dates) | :cut(_, dates) => dates
     :call_off => none
@@ -110,18 +110,23 @@ pub fn Terms.without_request(self, ending: Status) -> Terms {
 
 // The terms once a change is accepted, or made alone.
 pub fn Terms.after(self, change: Change) -> Terms {
-  var changed = Terms { ..self, request: none }
   match change {
-    :propose(dates) | :move(dates) | :cut(_, dates) => {
-      changed.status = :agreed
-      changed.schedule = dates
+    :propose(dates) | :move(dates) | :cut(_, dates) => Terms {
+      ..self,
+      status: :agreed,
+      schedule: dates,
+      request: none,
     }
-    :call_off => changed.status = :called_off
-    :record(count) if count.host is :proposer => changed.missed.at_proposer = count.milkings
-    :record(count) => changed.missed.at_partner = count.milkings
+    :call_off => Terms { ..self, status: :called_off, request: none }
+    :record(count) => Terms { ..self, missed: @missed_after(count), request: none }
   }
+}
 
-  changed
+fn Terms.missed_after(self, count: MissedCount) -> Missed {
+  match count.host {
+    :proposer => Missed { ..@missed, at_proposer: count.milkings }
+    :partner => Missed { ..@missed, at_partner: count.milkings }
+  }
 }
 
 pub fn Terms.asks_about_missed(self) -> Bool {

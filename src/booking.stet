@@ -4,10 +4,10 @@ import ../share/periods { Day }
 import ../share/plans { Payback, Side, Visit }
 import ../share/schedules { Cut, Schedule }
 import ../share/terms { Change, MissedCount, Terms }
+import ./booking_proofs { keeps_guarantees, keeps_rules }
 import ./cover { Obstacle }
 import ./fairness { can_visit, is_fair_count, is_fair_cut, is_fair_proposal }
 import ./guarantees { dry_periods_are_apart }
-import ./safe_dates { is_safe }
 import ./state { Exchange, State }
 import ./true_debts { is_within_debt }
 
@@ -21,7 +21,12 @@ pub fn refusal(
   today: Day,
 ) -> CallError? {
   claim if result is none {
-    is_safe(db, id, exchange, exchange.terms.dates_after(change), today)
+    keeps_rules(db, id, exchange, change, :proposer, today)
+      and keeps_rules(db, id, exchange, change, :partner, today)
+  }
+
+  claim if result is none and exchange.terms.dates_after(change) is some(dates) {
+    keeps_guarantees(db, id, exchange, dates, today)
   }
 
   match change {

@@ -9,13 +9,13 @@ import ../share/terms { Change, MissedCount, Request, Terms }
 import ./access
 import ./allowance
 import ./booking
+import ./booking_proofs { takes_no_booked_day }
 import ./calendar
 import ./fairness {
   are_negotiating, is_fair, is_fair_count, is_fair_cut, is_fair_payback, is_fair_proposal,
 }
 import ./farms { FarmCard }
 import ./guarantees { dry_periods_are_apart, nobody_is_booked_twice, sent_on }
-import ./safe_dates { takes_no_booked_day }
 import ./state { Event, Exchange, State }
 import ./threads
 
