@@ -80,6 +80,7 @@ pub proof fn adds_up_alike(
   if all_rows.size > 0 {
     (rest, last) = (all_rows[..all_rows.size - 1], all_rows[all_rows.size - 1])
     if some_rows.find_where(row => identical(row, last)) is some(at) {
+      // Taking the same row out of both lists takes the same amount off both sums.
       sum_without(some_rows, at, amount)
       adds_up_alike(some_rows.without(at), rest, amount)
     } else {
