@@ -58,12 +58,12 @@ fn way_out(db: State, clash: Clash, unedited: Farm, today: Day) -> WayOut {
 // one that the farmer has until then.
 fn way_to_move(db: State, clash: Clash, unedited: Farm, today: Day) -> Move? {
   edited = db.farms.get(clash.farmer_id) else panic("it was just edited")
-  if clash.can_move(db, suiting: unedited, and_then: edited, today) { return :now }
+  wanted = clash.windows(db, edited, today)
+  if clash.fits_both(wanted, clash.windows(db, unedited, today)) { return :now }
 
   (widened, move) = try with_old_and_new_days(unedited, edited, today)
-  is_possible = clash.could_save(db, widened, today)
-    and clash.can_move(db, suiting: widened, and_then: edited, today)
-  if is_possible { move } else { none }
+  if not clash.could_save(db, widened, today) { return none }
+  if clash.fits_both(wanted, clash.windows(db, widened, today)) { move } else { none }
 }
 
 // If the edit shifts a dry period, this is the farm with both its old days and its new ones, unless
@@ -91,9 +91,9 @@ fn Clash.could_save(self, db: State, farm: Farm, today: Day) -> Bool {
   commitments.are_kept(@supposing(db, farm), @farmer_id, today)
 }
 
-fn Clash.can_move(self, db: State, suiting: Farm, and_then: Farm, today: Day) -> Bool {
-  (sooner, later) = (@windows(db, suiting, today), @windows(db, and_then, today))
-  sooner.any(one => later.any(other => {
+// Whether the whole visit fits in days that are in both lists.
+fn Clash.fits_both(self, windows: [Period], others: [Period]) -> Bool {
+  windows.any(one => others.any(other => {
     shared = periods.between(max(one.first, other.first), min(one.last, other.last))
     (shared?.days() else 0) >= @exchange.terms.schedule.days_at(@host)
   }))
