@@ -71,7 +71,7 @@ fn way_to_move(db: State, clash: Clash, unedited: Farm, today: Day) -> Move? {
 fn with_old_and_new_days(unedited: Farm, edited: Farm, today: Day) -> (Farm, Move)? {
   kept = periods.unfinished(unedited.dry_periods, today)
   old_days = try kept.first_where(it => not edited.dry_periods.has(it))
-  new_days = try edited.dry_periods.first_where(it => not kept.has(it))
+  new_days = try edited.dry_periods.first_where(it => not unedited.dry_periods.has(it))
   (others, added, move) = if new_days.touches(old_days) {
     joined = Period {
       first: min(old_days.first, new_days.first),
