@@ -39,14 +39,14 @@ Open http://127.0.0.1:8081/?lang=en. You'll play three people in turn, and can s
 The server also starts with no settings, but then there's no admin, and nobody can approve a farm. An admin can invite advisers under "People".
 
 ## What's proved and what's only tested
-Stet's prover checks these for every change that the server can make, starting from an empty store:
+These are the main things that are proved of the server, for any calls that are made to it, starting from an empty store:
 - A farmer is only sent away during their own dry period, to a parlor that they can run, and is never booked twice on one day. Editing a farm can't undo that.
-- Agreed dates change only to what one farmer asked for, and only by the other's doing. The exception is that a farmer can give up days alone while their partner's farm is closed. No day that has come is ever changed.
-- An ordinary exchange's dates balance in milkings until days are given up. Its remainder is the true difference, and so is a debt. A payback is only agreed for what's owed.
-- The dates that a match offers are exactly those that the rules allow.
+- Agreed dates change only to what one farmer asked for, and only by the other's doing. The exception is that a farmer can give up days alone while their partner's farm is closed, as it is when that partner is disabled. No day that has come is added to a visit or taken from it.
+- An ordinary exchange's dates balance in milkings until days are given up. Its remainder is the true difference, and so is a debt. A payback is only agreed from the farmer who owes, and for no more days than come closest to the debt.
+- The dates that a match offers are exactly those to come that balance, suit both farms and are free for both farmers.
 - Handover notes are opened only for their farmer and a partner in an agreed exchange that isn't over, and a thread only for its two farmers.
 
-The rest is only tested. That includes what the page shows, the French, email, signing in and roles, the reasons given for a refusal, and data that an earlier release saved. The proofs trust Stet's store, and take as given today's date and who is signed in. The last two sections of this file say exactly where they stop. This checks everything, and takes several minutes:
+What the page shows is only tested. So are the French, email, signing in and roles, the reasons given for a refusal, and data that an earlier release saved. The proofs trust Stet's store, and take as given today's date and who is signed in. The last two sections of this file give the full account. This checks everything, and takes several minutes:
 
     stet prove --thorough && stet test --thorough --scripts
 
