@@ -1,20 +1,28 @@
 #!/bin/sh
-# Fails if farmers can't join, or the admin can't sign in, in a plain `stet eval src/main.stet`.
+# Fails unless a plain `stet eval src/main.stet` runs the app just as the tests' `play` does.
 # That command picks its own scene, so no test in src/ can see this.
 cd "$(dirname "$0")/.." || exit
 
-# It exits with 0 when a line gives false or is stopped, so this counts the lines that give true.
+# The last line gives a whole mail, which shows the settings that no screen does.
 try_lines() {
-  output=$(stet eval src/main.stet "$@" <<'LINES'
+  stet eval src/main.stet "$@" <<'LINES'
 joined("ann").open_tab("/").is_visible("Describe my farm")
 signed_in("admin").open_tab("/").is_visible("People")
-import ./fixtures { agreed, summer_farmer, winter_farmer }
+import ./fixtures { agreed, invited, summer_farmer, winter_farmer }
 ann = winter_farmer("ann"); id = agreed(ann, summer_farmer("bo")); ann.open_tab("/exchanges/{id}").is_visible("Remainder: you give 1 milking more than bo.")
+since = checkpoint(); _ = invited("cy", :adviser); since.outgoing_calls("MAIL").map(it => it.text)
 LINES
-  ) && [ "$(printf '%s\n' "$output" | grep -c ' => true$')" = 3 ] && return
-  printf 'Each line should give true in: stet eval src/main.stet %s\n%s\n' "$*" "$output"
+}
+
+fail() {
+  printf '%s\n\nWith no option:\n%s\n\nWith --scene play:\n%s\n' "$1" "$plain" "$as_in_tests"
   exit 1
 }
 
-try_lines --scene play
-try_lines
+plain=$(try_lines)
+as_in_tests=$(try_lines --scene play)
+[ "$plain" = "$as_in_tests" ] || fail "A plain stet eval doesn't run the app as the tests do."
+
+# stet eval can exit with 0 when a line has gone wrong, so this reads its answers.
+[ "$(printf '%s\n' "$plain" | grep -c -e ' => true$' -e ' => \["MAIL cy@')" = 4 ] ||
+  fail "Three lines should give true, and the last a mail."
