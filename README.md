@@ -77,6 +77,7 @@ Back up before you upgrade. This release converts the exchanges that an earlier 
 - src/ is the server. state.stet has the saved data, exchanges.stet has the steps that farmers take, booking.stet decides whether each is allowed, and access.stet says who may see what.
 - That code is proved against files that are written apart from it. state_rules.stet has the rules that every change has to pass, guarantees.stet has what must never happen, fairness.stet has what must be allowed, and true_debts.stet says what a debt is.
 - The tests are in src/ and share/, and fixtures.tests has the helpers that they share. A file whose name ends in _screens.tests is the page's half of a subject.
+- To try a screen or take its picture, give `stet eval src/main.stet` a line such as `joined("ann").open_tab("/").screenshot("home")`. It has the tests' admin, who is `signed_in("admin")`, and their helpers. `stet doc WEB.trying` has more.
 - site/ is the page, and site/catalogs/fr.json is its French. `stet build` lists any sentence that's missing there, apart from the advice on a refused edit and a few of Stet's own refusals, whose entries have to stay though it doesn't ask for them.
 
 The page uses Stet's look, data tables, dialogs, toasts, tabs, menus, tooltips, combobox and icons. MultiSelect is left out, since six kinds of parlor are easier to see as checkboxes. Matches are cards and not table rows, so that each has room for a timeline, and People is the starter's list. The search uses the browser's own date fields. The timeline and the calendar are written by hand, since this copy of Stet has no chart or date picker.
@@ -147,3 +148,4 @@ The server only opens a farmer's handover notes for them, or for a partner whose
 - Each kind of request that an earlier release saved is shown, and can be accepted. src/earlier_store.tests opens such a store.
 - The page shows the right thing. Whose visit is whose, the remainder, the debt and the totals are read back from both farmers' sides, in both languages. src/readme.tests follows the example above, in several years.
 - The page is translated. French scenes go from registering a farm to ending an exchange, but leave out signing in, most of accounts, handover notes and sending a farm back. test/french.sh fails if a sentence that's marked for translation has no French, but can't see one that isn't marked. Nor does it see the advice on a refused edit, which src/advice.tests looks up, or every refusal that Stet's server words by itself, so src/refusals.tests provokes those that are known.
+- A plain `stet eval src/main.stet` runs the app as the tests do, so farmers can join and the admin can sign in. test/eval.sh compares the two.
